@@ -1,0 +1,91 @@
+// Lemmas about the order of deposits. None of this is built into the program.
+part of order
+
+// A chain that only says "the same" can be followed backward.
+proof fn chain_descends_or_reverses(relations: [Relation], steps: [Step], from: Int, to: Int) {
+  require is_chain(relations, steps, from, to)
+  claim lies_over(relations, from, to) or leads(relations, to, from)
+
+  chains.leads_to_itself(relations, to)
+  if steps.last() is some(last) {
+    earlier = steps[..steps.size - 1]
+    chain_descends_or_reverses(relations, earlier, from, last.from)
+    chains.chain_leads(relations, earlier, from, last.from)
+    chains.step_leads(relations, last)
+    if lies_over(relations, from, last.from) {
+      chains.leads_to_itself(relations, from)
+      lies_over_extends(relations, from, from, last.from, to)
+    } else if last.relation.is_same {
+      chains.step_leads(relations, Step { from: last.to, to: last.from, relation: last.relation })
+      chains.leads_on(relations, to, last.from, from)
+    }
+  }
+}
+
+proof fn descends_or_reverses(relations: [Relation], from: Int, to: Int) {
+  require leads(relations, from, to)
+  claim lies_over(relations, from, to) or leads(relations, to, from)
+
+  prove every chain: Chain {
+    if is_chain(relations, chain.steps, from, to) {
+      lies_over(relations, from, to) or leads(relations, to, from)
+    }
+  } by {
+    chain_descends_or_reverses(relations, chain.steps, from, to)
+  }
+}
+
+proof fn lies_over_extends(relations: [Relation], top: Int, upper: Int, lower: Int, bottom: Int) {
+  require leads(relations, top, upper), leads(relations, lower, bottom)
+  require lies_over(relations, upper, lower)
+  claim lies_over(relations, top, bottom) and leads(relations, top, bottom)
+
+  prove every relation in relations {
+    if not relation.is_same
+        and leads(relations, upper, relation.upper)
+        and leads(relations, relation.lower, lower) {
+      lies_over(relations, top, bottom) and leads(relations, top, bottom)
+    }
+  } by {
+    chains.leads_on(relations, top, upper, relation.upper)
+    chains.leads_on(relations, relation.lower, lower, bottom)
+    chains.step_leads(relations, Step { from: relation.upper, to: relation.lower, relation })
+    chains.leads_on(relations, top, relation.upper, relation.lower)
+    chains.leads_on(relations, top, relation.lower, bottom)
+  }
+}
+
+// A chain one way makes an order. Chains both ways do only if `deposit` lies over itself.
+proof fn order_follows_from_chains(relations: [Relation], deposit: Int, other: Int) {
+  spec down = leads(relations, deposit, other)
+  spec up = leads(relations, other, deposit)
+  spec is_disputed = lies_over(relations, deposit, deposit)
+  claim lies_over(relations, deposit, other) == (down and (is_disputed or not up))
+  claim lies_over(relations, other, deposit) == (up and (is_disputed or not down))
+
+  chains.leads_to_itself(relations, deposit)
+  chains.leads_to_itself(relations, other)
+  if down { descends_or_reverses(relations, deposit, other) }
+  if up { descends_or_reverses(relations, other, deposit) }
+  if is_disputed and down {
+    lies_over_extends(relations, deposit, deposit, deposit, other)
+  }
+
+  if is_disputed and up {
+    lies_over_extends(relations, other, deposit, deposit, deposit)
+  }
+
+  if lies_over(relations, deposit, other) {
+    lies_over_extends(relations, deposit, deposit, other, other)
+    if up {
+      lies_over_extends(relations, deposit, deposit, other, deposit)
+    }
+  }
+
+  if lies_over(relations, other, deposit) {
+    lies_over_extends(relations, other, other, deposit, deposit)
+    if down {
+      lies_over_extends(relations, deposit, other, deposit, deposit)
+    }
+  }
+}
