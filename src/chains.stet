@@ -91,7 +91,7 @@ pub fn Site.chain(self, from: Size, to: Size) -> List<Step>? {
 }
 
 // The deposit that this relation leads to from `here`, if it can be followed that way.
-fn Relation.across(self, here: Size, direction: Direction) -> Size? {
+pub fn Relation.across(self, here: Size, direction: Direction) -> Size? {
   if @upper == here and (@is_same or direction is :down) { return @lower }
   if @lower == here and (@is_same or direction is :up) { return @upper }
   none
