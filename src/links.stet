@@ -1,0 +1,77 @@
+// Which links the diagram needs. `under[a]` lists the boxes that box `a` is linked down to. Boxes
+// are numbered from the bottom up.
+part proofs/links
+
+import bitset { BitSet }
+
+// Whether one or more links lead down from `upper` to `lower`.
+pub spec fn descends(under: [List<Size>], upper: Int, lower: Int) -> Bool {
+  decreases upper
+
+  0 <= upper < under.size and any next in under[upper] {
+    next < upper and (next == lower or descends(under, next, lower))
+  }
+}
+
+// Whether two or more links do.
+pub spec fn is_implied(under: [List<Size>], upper: Int, lower: Int) -> Bool {
+  0 <= upper < under.size and any next in under[upper] { descends(under, next, lower) }
+}
+
+pub fn without_implied(stated: [List<Size>]) -> List<List<Size>> {
+  require every upper, lowers in stated {
+    every lower in lowers { lower < upper }
+  }
+
+  claim result.size == stated.size
+
+  // No order is lost, and none is made up.
+  claim every upper in 0..stated.size {
+    every lower: Size {
+      descends(result, upper, lower) == descends(stated, upper, lower)
+    }
+  }
+
+  // No link that's kept follows from the others.
+  claim every upper, lowers in result {
+    every lower in lowers { not is_implied(result, upper, lower) }
+  }
+
+  var kept = List<List<Size>>(), descendants = List<BitSet>()
+  for upper, lowers in stated {
+    invariant kept.size == upper and descendants.size == upper
+    invariant are_direct(stated, kept)
+    invariant every box, below in descendants {
+      every lower: Size { below.has(lower) == descends(stated, box, lower) }
+    }
+
+    var below = union_of(descendants, lowers)
+    prove every lower: Size { below.has(lower) == is_implied(stated, upper, lower) }
+    var direct = BitSet.of(lowers)
+    direct.remove_all(below)
+    below.add_all(direct)
+    kept.push(direct.list())
+    descendants.push(below)
+  }
+
+  proof order_is_kept(stated, kept, stated.size)
+  kept
+}
+
+fn union_of(sets: [BitSet], chosen: [Size]) -> BitSet {
+  require chosen.all(at => at < sets.size)
+  claim every item: Size {
+    result.has(item) == any at in chosen { sets[at].has(item) }
+  }
+
+  var union = BitSet.new()
+  for done, index in chosen {
+    invariant every item: Size {
+      union.has(item) == any at in chosen[..done] { sets[at].has(item) }
+    }
+
+    union.add_all(sets[index])
+  }
+
+  union
+}
