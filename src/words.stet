@@ -1,0 +1,111 @@
+// Splitting notes into sentences, and those into words, numbers and marks.
+import unicode
+
+// A range of the notes' bytes.
+pub data Span { start: Size, end: Size }
+
+// A caret just after the last character still counts as on the span.
+pub fn Span.touches(self, caret: Size) -> Bool { @start <= caret <= @end }
+
+pub fn Span.text_in(self, notes: Str) -> Str { notes[@start..@end] }
+
+// A number is one that could be a deposit's, such as 14 or 14a. It's `bracketed` if it's written as
+// (14), [14] or #14. A `figure` is anything else that starts with a digit, such as 3.5 or 20cm.
+pub type Kind = word | number | bracketed | figure | mark
+
+// `text` is in lower case, and a number's has no brackets or leading zeros.
+pub data Word { text: Text, kind: Kind, span: Span }
+
+pub fn Word.is_number(self) -> Bool { @kind is :number | :bracketed }
+
+const abbreviations = ["approx", "c", "ca", "cf", "fig", "no", "poss", "prob"]
+const closing_marks = [")", "]", "\"", "'", "”", "’"]
+
+// A sentence ends with its line, or at a space after a full stop, a ! or a ?. None is empty.
+pub fn sentences(notes: Str) -> List<List<Word>> {
+  var found = List<List<Word>>(), sentence = List<Word>(), at: Size = 0
+  while notes.decode_char(at) is some((char, size)) {
+    if unicode.trim(notes[at..at + size]).is_empty() or unicode.is_default_ignorable(char) {
+      if not sentence.is_empty() and (char == '\n' or is_finished(sentence)) {
+        found.push(replace(edit sentence, []))
+      }
+
+      at += size
+    } else {
+      word = bracketed_at(notes, at) else word_at(notes, at)
+      at = word.span.end
+      sentence.push(word)
+    }
+  }
+
+  if not sentence.is_empty() { found.push(sentence) }
+  found
+}
+
+fn is_finished(sentence: [Word]) -> Bool {
+  last = sentence.find_last_where(word => not closing_marks.has(word.text)) else return false
+  match sentence[last].text {
+    "!" | "?" => true
+    "." => last == 0 or not abbreviations.has(sentence[last - 1].text)
+    else => false
+  }
+}
+
+fn bracketed_at(notes: Str, start: Size) -> Word? {
+  closer = match notes[start] {
+    '(' => ")"
+    '[' => "]"
+    '#' => ""
+    else => return none
+  }
+
+  if not (try notes.get(start + 1)).is_digit() { return none }
+  inner = word_at(notes, start + 1)
+  if inner.kind is not :number or not notes[inner.span.end..].starts_with(closer) { return none }
+  Word {
+    text: inner.text,
+    kind: :bracketed,
+    span: Span { start, end: inner.span.end + closer.size },
+  }
+}
+
+fn word_at(notes: Str, start: Size) -> Word {
+  var end = start
+  while notes.decode_char(end) is some((char, size)) {
+    if unicode.is_letter(char) or char.is_digit() or (end > start and is_joint(notes, end, char)) {
+      end += size
+    } else if end > start {
+      break
+    } else {
+      span = Span { start, end: start + size }
+      return Word { text: span.text_in(notes), kind: :mark, span }
+    }
+  }
+
+  span = Span { start, end }
+  text = span.text_in(notes).lower_ascii()
+  if deposit_number(text) is some(number) { return Word { text: number, kind: :number, span } }
+  Word { kind: if text[0].is_digit() { :figure } else { :word }, text, span }
+}
+
+// Whether this mark holds one word together, as in doesn't, post-dates, 3.5 and 10–20.
+fn is_joint(notes: Str, at: Size, mark: Char) -> Bool {
+  next = notes.get(at + mark.utf8_size()) else return false
+  match mark {
+    '\'' | '’' | '-' => next.is_letter() or next.is_digit()
+    '.' | ',' | ':' | '/' | '–' => notes[at - 1].is_digit() and next.is_digit()
+    else => false
+  }
+}
+
+// Only the letters a to f may follow the digits, so that 5m and 20g are measurements.
+fn deposit_number(text: Str) -> Text? {
+  (digits, suffix) = unicode.split_prefix_where(text, char => char.is_digit())
+  if digits.is_empty() or suffix is not "" | "a" | "b" | "c" | "d" | "e" | "f" { return none }
+  text[min(digits.skip(0, "0"), digits.size - 1)..]
+}
+
+// Orders numbers as a person would: 9, 9a, 10.
+pub fn number_key(number: Str) -> (Int, Text) {
+  (number.bytes.count(byte => byte.is_digit()), number)
+}
