@@ -18,6 +18,13 @@ pub data Word { text: Text, kind: Kind, span: Span }
 
 pub fn Word.is_number(self) -> Bool { @kind is :number | :bracketed }
 
+// From the first of these words to the last.
+pub fn span_of(run: [Word]) -> Span {
+  require run.size > 0
+
+  Span { start: run[0].span.start, end: run[run.size - 1].span.end }
+}
+
 const abbreviations = ["approx", "c", "ca", "cf", "fig", "no", "poss", "prob"]
 const closing_marks = [")", "]", "\"", "'", "”", "’"]
 

@@ -1,0 +1,102 @@
+// The English that the editor knows.
+import ./words { Word }
+
+// What a phrase says of the deposit before it, compared with the one after it.
+pub type Sense = later | earlier | same
+
+pub data Phrase { words: List<Text>, sense: Sense }
+
+fn phrases_for(sense: Sense, listed: Str) -> List<Phrase> {
+  listed.split(',').map(phrase => Phrase { words: phrase.words().map(word => copy word), sense })
+}
+
+const later_phrases = """
+  over, above, on top of, lies on, lie on, lay on, rests on, rest on, sits on, sit on, overlies,
+  overlie, overlay, overlays, cuts, cut, cuts into, cut into, cuts through, cut through, truncates,
+  truncate, seals, seal, covers, cover, caps, cap, fills, fill, the fill of, a fill of, fills of,
+  the fills of, later than, younger than, postdates, postdate, post-dates, post-date
+  """
+
+const earlier_phrases = """
+  under, below, beneath, underneath, underlies, underlie, underlay, overlain by, overlaid by,
+  cut by, truncated by, sealed by, covered by, capped by, filled by, filled with, earlier than,
+  older than, predates, predate, pre-dates, pre-date
+  """
+
+const same_phrases = "the same as, same as, =, equals, equal to, equivalent to"
+
+const phrases = phrases_for(:later, later_phrases)
+  + phrases_for(:earlier, earlier_phrases)
+  + phrases_for(:same, same_phrases)
+
+const first_words = Set.of(phrases.map(phrase => phrase.words[0]))
+
+// The longest phrase that these words start with.
+pub fn phrase_starting(rest: [Word]) -> Phrase? {
+  if not first_words.has((try rest.first()).text) { return none }
+  var longest: Phrase? = none
+  for phrase in phrases {
+    if phrase.starts(rest) and phrase.words.size > (longest?.words.size else 0) { longest = phrase }
+  }
+
+  longest
+}
+
+fn Phrase.starts(self, rest: [Word]) -> Bool {
+  for at, text in @words {
+    if at >= rest.size or rest[at].text != text { return false }
+  }
+
+  true
+}
+
+fn set_of(listed: Str) -> Set<Text> { Set.of(listed.words().map(word => copy word)) }
+
+// These can come between a deposit and its phrase, as in "14 lies directly under 9".
+pub const fillers = set_of("""
+  is are was were lies lie lay sits sit rests rest directly immediately partly partially completely
+  entirely clearly definitely certainly stratigraphically just also both all itself in turn
+  """)
+
+pub const deposit_nouns = set_of("""
+  deposit deposits layer layers context contexts unit units stratum strata lens lenses feature
+  features cut cuts fill fills pit pits hearth hearths posthole postholes stakehole stakeholes floor
+  floors surface surfaces dump dumps midden burial burials ditch wall topsoil subsoil natural
+  """)
+
+pub const articles = set_of("the a an")
+
+// A statement can only start a sentence or follow one of these.
+pub const clause_openers =
+  set_of(`, ; : ( - – — * • " “ and but while whereas so then here because`)
+
+// "That" opens a clause only after one of these, so "It may be that" doesn't.
+pub const affirmations = set_of("show shows showed confirm confirms confirmed proves found clear")
+
+// After a number, any other word might be what it counts or measures, as in "9 covers 2 hearths".
+pub const followers = set_of(`, ; : . ! ( ) - – — & and but which while whereas where because so`)
+  .union(set_of("in at on to along across near towards throughout here there too directly"))
+
+// "20 to", "20 in" and so on are measurements if a number or one of these comes next.
+pub const range_marks = set_of("to in - – —")
+pub const dimensions = set_of(". thick deep wide long across thickness depth width length diameter")
+
+// These never describe a deposit, so "the bone from layer 3" isn't layer 3.
+pub const prepositions = set_of("""
+  of from in into inside within outside on onto at by to with without for near beside between among
+  around against along across behind through towards like than as that which where
+  """)
+
+// One of these anywhere makes the whole sentence a guess.
+pub const doubts = set_of("""
+  ? if whether unless or either perhaps maybe possibly probably poss prob presumably apparently
+  likely unlikely might could would should seems seem appears appear think thought suspect suppose
+  assume assuming guess doubt doubtful unsure uncertain unclear unconfirmed check wrong false
+  """)
+
+// One of these denies what follows it, as far as a semicolon or a "but".
+const denials = set_of("not no never neither nor none nothing nowhere cannot")
+
+pub fn is_denial(word: Str) -> Bool {
+  denials.has(word) or word.ends_with("n't") or word.ends_with("n’t")
+}
