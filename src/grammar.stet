@@ -6,29 +6,115 @@ import ./words { Span, Word }
 // `subject` and `object` are deposits' numbers.
 pub data Statement { subject: Text, sense: Sense, object: Text }
 
-// `phrases` are the words that made the statements, such as "lies under".
-pub data Reading { statements: List<Statement> = [], phrases: List<Span> = [] }
+pub data Reading {
+  statements: List<Statement> = [],
+  // The deposits that the sentence sets out to describe, as "20 is a lens of ash" does.
+  described: List<Text> = [],
+  // The words that made the statements, such as "lies under".
+  phrases: List<Span> = [],
+  // Words that look as if they relate deposits, but weren't taken to.
+  skipped: List<Span> = [],
+}
 
 pub fn read(sentence: [Word]) -> Reading {
-  var reading = Reading {}
-  if sentence.any(word => vocabulary.doubts.has(word.text)) { return reading }
-
-  var at: Size = 0, read_to: Size = 0, is_denied = false
-  while at < sentence.size {
-    if not is_denied
-        and subjects_at(sentence[read_to..], at - read_to) is some(subjects)
-        and predicate(sentence[at + subjects.size..]) is some(said) {
-      reading.add(subjects.numbers, said)
-      at += subjects.size + said.size
-      read_to = at
-    } else {
-      word = sentence[at].text
-      is_denied = vocabulary.is_denial(word) or (is_denied and word is not ";" | "but")
-      at += 1
+  var reader = Reader { is_guess: sentence.any(word => vocabulary.doubts.has(word.text)) }
+  while reader.at < sentence.size {
+    if not (reader.read_clause(sentence) or reader.read_description(sentence)) {
+      reader.pass_word(sentence)
     }
   }
 
-  reading
+  reader.reading
+}
+
+type Reader {
+  reading: Reading = Reading {},
+  at: Size = 0,
+  // Where the last statement ended.
+  read_to: Size = 0,
+  // The subjects that "and cuts 5" would have here, and those that "which cuts 5" would.
+  topic: List<Text> = [],
+  objects: List<Text> = [],
+  is_guess: Bool,
+  is_denied: Bool = false,
+}
+
+// Reads a statement if one starts here.
+fn Reader.read_clause(edit self, sentence: [Word]) -> Bool {
+  if @is_guess or @is_denied { return false }
+  rest = sentence[@at..]
+  if subjects_at(sentence[@read_to..], @at - @read_to) is some(subjects)
+      and @read_predicate(
+        subjects.numbers,
+        rest,
+        subjects.size + aside_size(rest[subjects.size..]),
+      ) {
+    @topic = subjects.numbers
+    return true
+  }
+
+  if rest[0].text == "which" and @objects.size == 1 and @read_predicate(@objects, rest, 1) {
+    @topic.clear()  // What comes next could be about either deposit.
+    return true
+  }
+
+  // In "11 fills 12, cut into 15" it's 12 that cuts, so there a comma needs a verb such as "cuts".
+  // In "14 lies under layer 9 and cut 10", "cut" may be no verb at all.
+  carries_on = match rest[0].text {
+    "and" => text_at(rest, 1) is not "cut" | "fill" or text_at(rest, 2) is "by" | "into"
+    "but" | ":" => true
+    "," => @objects.is_empty() or text_at(rest, 1).ends_with("s")
+    else => false
+  }
+
+  carries_on and not @topic.is_empty() and @read_predicate(@topic, rest, 1)
+}
+
+fn Reader.read_predicate(edit self, subjects: [Text], rest: [Word], start: Size) -> Bool {
+  said = predicate(rest[start..]) else return false
+  @reading.add(subjects, said)
+  @at += start + said.size
+  @read_to = @at
+  @objects = said.objects
+  true
+}
+
+// Reads the number in "20 is a lens of ash", "20: ash" or "Layer 20".
+fn Reader.read_description(edit self, sentence: [Word]) -> Bool {
+  if @at > 0 { return false }
+  subjects = deposits(sentence, _ => true) else return false
+  next = text_at(sentence, subjects.size)
+  is_heading = next is "" | "." and vocabulary.deposit_nouns.has(sentence[0].text)
+  if not (is_heading or vocabulary.description_verbs.has(next)) { return false }
+  @reading.described = subjects.numbers
+  @topic = subjects.numbers
+  @at = subjects.size
+  true
+}
+
+fn Reader.pass_word(edit self, sentence: [Word]) {
+  if apparent_phrase(sentence, @at) is some(span) { @reading.skipped.push(span) }
+  word = sentence[@at].text
+  @is_denied = vocabulary.is_denial(word) or (@is_denied and word is not ";" | "but")
+  @at += 1
+
+  if word == "," and text_at(sentence, @at) is "and" | "but" | "which" { return }
+  if word == ":" and @reading.described.has(text_at(sentence, @at - 2)) { return }
+  @objects.clear()
+  if vocabulary.clause_openers.has(word) or word is "that" | "which" | "where" { @topic.clear() }
+}
+
+// A phrase at this position that the writer may have meant as a statement.
+fn apparent_phrase(sentence: [Word], at: Size) -> Span? {
+  end = at + (try vocabulary.phrase_starting(sentence[at..])).words.size
+  after = sentence[end + (try name_size(sentence[end..], is_first: true))..]
+  is_apparent = if sentence[..at].any(word => word.is_number() or word.text is "it" | "this") {
+    not vocabulary.units.has(text_at(after, 0))
+  } else {
+    can_follow_object(after) and not vocabulary.deposit_nouns.has(sentence[end - 1].text)
+  }
+
+  if is_apparent { words.span_of(sentence[at..end]) } else { none }
 }
 
 fn Reading.add(edit self, subjects: [Text], said: Predicate) {
@@ -69,10 +155,29 @@ fn subjects_at(unread: [Word], at: Size) -> Deposits? {
   subjects
 }
 
+// Counts the words of ", a lens of ash," or "(10 cm of ash)", if one comes first.
+fn aside_size(rest: [Word]) -> Size {
+  closer = match (text_at(rest, 0), text_at(rest, 1)) {
+    ("(", _) => ")"
+    (",", next) if vocabulary.articles.has(next) => ","
+    else => return 0
+  }
+
+  if rest[1..].find_where(word => word.text == closer) is some(size) { size + 2 } else { 0 }
+}
+
 // Reads "lies under 9 and 10".
 fn predicate(rest: [Word]) -> Predicate? {
   found = try verb(rest)
-  objects = try deposits(rest[found.size..], after => can_follow_deposit(after))
+  objects = try deposits(rest[found.size..], after => can_follow_object(after))
+
+  // In "3 cuts 4 and 5 and 6 lie under 7", there's no telling where the first list ends.
+  listed = try deposits(rest[found.size..], _ => true)
+  after = rest[found.size + listed.size..]
+  if objects.numbers.size > 1 and verb(after) is not none and not after[0].text.ends_with("s") {
+    return none
+  }
+
   Predicate { size: found.size + objects.size, verb: found, objects: objects.numbers }
 }
 
@@ -107,10 +212,11 @@ fn deposits(rest: [Word], can_follow: fn([Word]) -> Bool) -> Deposits? {
   if found.numbers.is_empty() { none } else { found }
 }
 
-// Reads "14", "layer 14", "the grey ash layer 14" or "grey ash (14)", and counts the words. Later
-// in a list, a description needs an article, since "and abuts layer 9" would pass for one.
+// Reads "14", "layer 14", "the grey ash layer 14" or "grey ash (14)", and counts the words. It's
+// stricter later in a list, where "and abuts layer 9" and "and cuts 9" would pass for names.
 fn name_size(rest: [Word], is_first: Bool) -> Size? {
   may_describe = is_first or vocabulary.articles.has(text_at(rest, 0))
+  if not may_describe and vocabulary.phrase_starting(rest) is not none { return none }
   for at, word in rest {
     if word.kind is :bracketed or (word.kind is :number and at == 0) { return at + 1 }
     if vocabulary.deposit_nouns.has(word.text) and rest.get(at + 1)?.is_number() == true {
@@ -134,9 +240,11 @@ fn is_description(rest: [Word]) -> Bool {
     and vocabulary.phrase_starting(rest) is none
 }
 
-// Whether a number that's followed by these words is a deposit, and not a count or a measurement.
-fn can_follow_deposit(rest: [Word]) -> Bool {
+// Whether a number that's followed by these words can end a statement. It can't if it's a count, a
+// measurement or the subject of the next clause.
+fn can_follow_object(rest: [Word]) -> Bool {
   next = rest.first() else return true
+  if verb(rest[aside_size(rest)..]) is not none { return false }
   if vocabulary.range_marks.has(next.text) and rest.get(1) is some(then) {
     return then.kind is not :number | :figure and not vocabulary.dimensions.has(then.text)
   }

@@ -96,3 +96,68 @@ test "what's said of something in a deposit isn't said of the deposit" {
   ) == ""
   expect stated("12 cuts 15 and abuts layer 9.") == "12>15"
 }
+
+test "a sentence can carry on about the same deposit" {
+  expect stated("12 cuts 15, lies under 9, and is sealed by 2.") == "12>15 12<9 12<2"
+  expect stated("14 is a lens of ash and lies under 9.") == "14<9"
+  expect stated("14: grey ash, under 9 and over 15") == "14<9 14>15"
+  expect stated("14, a lens of ash, lies under 9.") == "14<9"
+  expect stated("14 (10 cm of ash) lies under 9.") == "14<9"
+}
+
+test "the next clause isn't taken for more of a list" {
+  expect stated("14 lies under 9 and cuts 15.") == "14<9 14>15"
+  expect stated("14 lies under layer 9 and cut 10.") == "14<9"
+  expect stated("14 lies under layer 9 and the cut 10.") == "14<9 14<10"
+  expect stated("3 cuts 4 and 5 in turn cuts 6.") == "3>4 5>6"
+  expect stated("3 cuts 4 and 5, a pit, cuts 6.") == "3>4 5>6"
+  expect stated("3 cuts 4 and 5 and 6 lie under 7.") == ""
+}
+
+test "which is about the deposit just before it" {
+  expect stated("3 cuts 4, which in turn overlies 5, which seals 6.") == "3>4 4>5 5>6"
+}
+
+test "a clause whose subject is unclear is left out" {
+  expect stated("11 fills 12, cut into 15.") == "11>12"
+  expect stated("3 cuts 4, which overlies 5 and seals 6.") == "3>4 4>5"
+  expect stated("3 cuts 4 and 5, which overlies 6.") == "3>4 3>5"
+  expect stated("3 cuts 4 and the hearth is red and lies under 9.") == "3>4"
+  expect stated("14 has a bone that is burnt and lies on 9.") == ""
+}
+
+test "a deposit is described by a sentence that starts with it" {
+  described = each("20 is a lens of ash.", "Layer 20", "(20): ash", "The pit 20 is probably old.")
+  expect read(words.sentences(described)[0]).described == ["20"]
+  other = each("20.", "20 shells were found.", "Sample 20 is ash.", "We cut 20.")
+  expect read(words.sentences(other)[0]).described.is_empty()
+}
+
+fn skipped(sentence: Str) -> Text {
+  read(words.sentences(sentence)[0]).skipped.map(span => span.text_in(sentence)).join(", ")
+}
+
+test skipped {
+  "It lies under 9."          => "under"
+  "It cuts 9."                => "cuts"
+  "Perhaps 12 cuts 15."       => "cuts"
+  "14 lies under 9 mostly."   => "under"
+  "11 fills 12, cut into 15." => "cut into"
+  "14 lies under 9."          => ""
+  "14 is over 20 cm thick."   => ""
+  "We found over 200 shells." => ""
+  "We drew cut 12."           => ""
+}
+
+// Random text hardly ever has a statement in it, so this makes sentences from words that matter.
+test "whatever the words, a statement names only numbers that are there" (choices: List<u8>) {
+  pool = "1 2 (3) , and which cuts lies under the layer is ( ) : but that shows - cm".words().list()
+  text = choices.map(choice => pool[choice % pool.size]).join(" ")
+  for sentence in words.sentences(text) {
+    for statement in read(sentence).statements {
+      expect [statement.subject, statement.object].all(number => {
+        sentence.any(word => word.is_number() and word.text == number)
+      })
+    }
+  }
+}

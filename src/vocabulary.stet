@@ -66,6 +66,9 @@ pub const deposit_nouns = set_of("""
 
 pub const articles = set_of("the a an")
 
+// A sentence that starts with a number and one of these describes a deposit.
+pub const description_verbs = set_of(": is was has contains consists comprises")
+
 // A statement can only start a sentence or follow one of these.
 pub const clause_openers =
   set_of(`, ; : ( - – — * • " “ and but while whereas so then here because`)
@@ -74,12 +77,17 @@ pub const clause_openers =
 pub const affirmations = set_of("show shows showed confirm confirms confirmed proves found clear")
 
 // After a number, any other word might be what it counts or measures, as in "9 covers 2 hearths".
-pub const followers = set_of(`, ; : . ! ( ) - – — & and but which while whereas where because so`)
-  .union(set_of("in at on to along across near towards throughout here there too directly"))
+pub const followers = set_of(
+  `, ; : . ! ? ( ) - – — & and or but which while whereas where because so`
+).union(set_of("in at on to along across near towards throughout here there too directly"))
 
 // "20 to", "20 in" and so on are measurements if a number or one of these comes next.
 pub const range_marks = set_of("to in - – —")
 pub const dimensions = set_of(". thick deep wide long across thickness depth width length diameter")
+
+pub const units = set_of("""
+  % ° mm cm m g kg l ml ft inch inches feet metres meters litres liters percent years bp
+  """)
 
 // These never describe a deposit, so "the bone from layer 3" isn't layer 3.
 pub const prepositions = set_of("""
