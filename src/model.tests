@@ -41,3 +41,19 @@ fn Known.conclude(edit self, first: (Int, Int), second: (Int, Int)) {
 }
 
 pub fn Known.is_contradictory(self) -> Bool { @later.any(pair => pair.0 == pair.1) }
+
+// The facts as notes, with a line for each.
+pub fn written(facts: [Fact]) -> Text {
+  var notes = ""
+  for fact in facts {
+    phrase = match fact.verb {
+      :over => "cuts"
+      :under => "lies under"
+      :same => "is the same as"
+    }
+
+    notes.add("{fact.subject} {phrase} {fact.object}.\n")
+  }
+
+  notes
+}

@@ -1,0 +1,111 @@
+// All that some notes say. It's worked out from their text alone, so nothing outlives the sentence
+// that it rested on.
+import ./chains { Relation, Site }
+import ./contradictions { Contradiction }
+import ./grammar { Reading, Statement }
+import ./order { Standing }
+import ./vocabulary
+import ./words { Span, Word }
+
+pub data Sentence { span: Span, reading: Reading }
+
+// A place where the notes give a deposit's number.
+pub data Mention { span: Span, deposit: Size }
+
+pub type Findings {
+  // The deposits' numbers, in order. Elsewhere a deposit is known by its index here.
+  pub readonly numbers: List<Text>,
+  pub readonly sentences: List<Sentence>,
+  pub readonly mentions: List<Mention>,
+  pub readonly site: Site,
+  pub readonly contradictions: List<Contradiction>,
+  // The site without the relations in those contradictions.
+  undisputed: Site,
+}
+
+pub fn Findings.of(notes: Str) -> Findings {
+  split = words.sentences(notes)
+  sentences = split.map(run => Sentence { span: words.span_of(run), reading: grammar.read(run) })
+  numbers = deposit_numbers(sentences)
+  var deposits = Map<Text, Size>()
+  for deposit, number in numbers { deposits[number] = deposit }
+
+  var relations = List<Relation>()
+  for index, sentence in sentences {
+    for statement in sentence.reading.statements {
+      relations.push(relation_of(statement, index, deposits))
+    }
+  }
+
+  site = Site.new(numbers.size, relations)
+  found = contradictions.find_all(site)
+  undisputed = contradictions.set_aside(site, found)
+  mentions = split.flat_map(run => mentions_in(run, deposits))
+  Findings { numbers, sentences, mentions, site, contradictions: found, undisputed }
+}
+
+fn deposit_numbers(sentences: [Sentence]) -> List<Text> {
+  var numbers = Set<Text>()
+  for sentence in sentences {
+    numbers.extend(sentence.reading.described)
+    for statement in sentence.reading.statements {
+      numbers.extend([statement.subject, statement.object])
+    }
+  }
+
+  numbers.keys().sorted_by(number => words.number_key(number))
+}
+
+fn relation_of(statement: Statement, sentence: Size, deposits: Map<Text, Size>) -> Relation {
+  subject = deposits.get(statement.subject) else panic("every subject is a deposit")
+  object = deposits.get(statement.object) else panic("every object is a deposit")
+  match statement.sense {
+    :later => Relation { upper: subject, lower: object, sentence }
+    :earlier => Relation { upper: object, lower: subject, sentence }
+    :same => Relation { upper: subject, lower: object, is_same: true, sentence }
+  }
+}
+
+fn mentions_in(sentence: [Word], deposits: Map<Text, Size>) -> List<Mention> {
+  var mentions = List<Mention>()
+  for at, word in sentence {
+    if not word.is_number() { continue }
+    if sentence.get(at + 1) is some(next) and vocabulary.units.has(next.text) { continue }
+    if deposits.get(word.text) is some(deposit) {
+      mentions.push(Mention { span: word.span, deposit })
+    }
+  }
+
+  mentions
+}
+
+pub fn Findings.deposit_at(self, caret: Size) -> Size? {
+  @mentions.last_where(mention => mention.span.touches(caret))?.deposit
+}
+
+pub fn Findings.sentence_at(self, caret: Size) -> Size? {
+  @sentences.find_where(sentence => sentence.span.touches(caret))
+}
+
+// The sentences in any contradiction, each once, in the order of the chains.
+pub fn Findings.disputed_sentences(self) -> Set<Size> {
+  Set.of(@contradictions.flat_map(found => found.steps.map(step => step.relation.sentence)))
+}
+
+// A standing is doubtful if it needs a statement that's part of a contradiction.
+pub data Verdict { standing: Standing, is_doubtful: Bool }
+
+// What's known of each deposit, as seen from this one.
+pub fn Findings.verdicts(self, deposit: Size) -> List<Verdict> {
+  claim result.size == @site.deposit_count()
+  claim every other, verdict in result {
+    verdict.standing == order.standing_of(@site.relations, other, deposit)
+  }
+
+  stated = order.standings(@site, deposit)
+  firm = order.standings(@undisputed, deposit)
+  List.filled_by(stated.size, other => Verdict {
+    standing: stated[other],
+    is_doubtful: stated[other] is :older | :younger and stated[other] != firm[other],
+  })
+}

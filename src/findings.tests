@@ -1,0 +1,37 @@
+import ./model { Fact }
+
+fn Findings.number_at(self, caret: Size) -> Text? { @numbers[try @deposit_at(caret)] }
+
+test "the deposits are those that are related or described" {
+  findings = Findings.of("14 lies under 09. It has 3 bones.\n20 is ash.")
+  expect findings.numbers == ["9", "14", "20"]
+  expect findings.site.relations == [Relation { upper: 0, lower: 1, sentence: 0 }]
+}
+
+test "the caret finds a deposit wherever it's mentioned, but not in a measurement" {
+  findings = Findings.of("14 cuts 9. See 14, 9 cm down.")
+  expect findings.number_at(each(0, 1, 2, 15, 17)) == "14"
+  expect findings.number_at(each(3, 11, 19)) is none
+}
+
+test "an order that needs a contradicted sentence is doubtful" {
+  findings = Findings.of("1 cuts 2. 2 cuts 3. 3 cuts 2. 3 cuts 4. 2 cuts 5.")
+  expect findings.verdicts(0).map(verdict => verdict.is_doubtful)
+    == [false, false, true, true, false]
+  expect findings.disputed_sentences().keys() == [2, 1]
+}
+
+test "written notes agree with the plain model" (facts: List<Fact>) {
+  known = model.known_from(facts)
+  findings = Findings.of(model.written(facts))
+  expect findings.contradictions.is_empty() != known.is_contradictory()
+
+  values = findings.numbers.map(number => number.to_int() else panic("the model writes digits"))
+  expect facts.all(fact => values.has(fact.subject) and values.has(fact.object))
+  for deposit, value in values {
+    for other, verdict in findings.verdicts(deposit) {
+      expect (verdict.standing is :older | :disputed) == known.later.has((value, values[other]))
+      expect (verdict.standing is :younger | :disputed) == known.later.has((values[other], value))
+    }
+  }
+}
