@@ -1,6 +1,18 @@
 // The state of the screen, and what the user can do to it.
 import ./notebook { Notebook }
+import ./notes_file { NotesFile }
 
-pub data App { notebook: Notebook }
+pub data App { notebook: Notebook, file: NotesFile, save_failure: Text? = none }
 
-pub fn App.new(text: Str) -> App { App { notebook: Notebook.new(text) } }
+pub fn App.open(path: Path) -> App {
+  (file, text) = notes_file.open(path)
+  App { notebook: Notebook.new(text), file }
+}
+
+pub fn App.is_saved(self) -> Bool { @file.holds(@notebook.page.text) }
+
+// Editing goes on after a failure, and the save is tried again.
+pub fn App.autosave(edit self) {
+  @save_failure = none
+  @file.save(@notebook.page.text) catch e { @save_failure = "{e}" }
+}

@@ -1,16 +1,19 @@
-// dignotes
+// dignotes FILE
 //
 // Edits field notes on the terminal until the user quits.
 import cli
 import io
+import printf
 import screen_io { ScreenIo }
 import terminal
 import extra/term_ui as ui
 import ./app { App }
 import ./view
 
-// Edits field notes.
-data Options is cli.Cli {}
+// Edits the field notes in FILE, beside a diagram of the order of their deposits.
+data Options { file: cli.File }
+
+Options is cli.Cli { file as "FILE" }
 
 // How long the program has to finish after a signal such as SIGTERM.
 const time_to_stop = 5s
@@ -29,15 +32,34 @@ fn run_on_screen(edit app: App) -> ui.Ending {
 }
 
 fn main() -> u8 {
-  _ = cli.read<Options>("dignotes") catch e { return cli.report(e) }
-  var app = App.new("")
+  options = cli.read<Options>("dignotes") catch e { return cli.report(e) }
+  var app = App.open(options.file.path()) catch e {
+    return io.report(1, "dignotes: can't read the notes: {e}")
+  }
+
   ending = run_on_screen(edit app) catch e {
+    _ = save_at_exit(edit app)
     return io.report(1, "dignotes: can't use the terminal: {e}")
   }
 
-  // Save the user's work however it ended, but act on what they chose only after a quit.
+  if not save_at_exit(edit app) { return 1 }
   match ending {
     :quit => 0
     :interrupted => 130  // as a shell reports Ctrl-C
   }
+}
+
+// If the notes can't be saved, this prints them and returns false.
+fn save_at_exit(edit app: App) -> Bool {
+  app.file.save(app.notebook.page.text) catch e {
+    for line in app.notebook.page.text.lines() { Console.print(printf.replace_control_chars(line)) }
+    Log.line("dignotes: can't save the notes, so they've been printed: {e}")
+    return false
+  }
+
+  if app.file.copy_number > 0 {
+    Log.line("dignotes: somebody else changed the file, so your notes are in {app.file.path()}")
+  }
+
+  true
 }

@@ -1,35 +1,51 @@
 // These tests run the real main on a fake terminal. Time is simulated, so waiting takes no time.
 import sockets { FakeSignals }
-import system { FakeEnv, FakeLog, FakeStdin, FakeStdout }
+import system { FakeDisk, FakeEnv, FakeLog, FakeStdin, FakeStdout }
 import unix { FakeTerminal }
 
-with Env = FakeEnv.new(),
+with Env = FakeEnv { vars: Map(), arguments: ["dig.txt"] },
+  Fs, Disk, FileInfo, FileControl = FakeDisk.new(),
   Log = FakeLog.new(),
   Signals = FakeSignals.new(),
   Stdin = FakeStdin { input: [], stays_open: true },
   Stdout, Console = FakeStdout.new(),
   Terminal = FakeTerminal.new()
 
-test "Ctrl-Q quits, and the terminal is put back" {
+test "Ctrl-Q saves and quits, and the terminal is put back" {
   // If the key were lost, the program would rightly keep running.
   run_as_written()
-  Stdin.after(1s, "ash")
-  Stdin.after(2s, "\x11")
+  io.save("dig.txt", "3 is ")
+  Stdin.after(1s, "ash\x11")
   expect main() == 0 and Terminal.mode is :normal
-  expect Stdout.out.contains("Notes")
+  expect Stdout.out.contains("dig.txt") and io.read_text("dig.txt") == "3 is ash"
 }
 
-test "Ctrl-C isn't a success" {
+test "Ctrl-C saves too, but isn't a success" {
   run_as_written()
-  Stdin.after(1s, "\x03")
-  expect main() == 130
+  Stdin.after(1s, "ash\x03")
+  expect main() == 130 and io.read_text("dig.txt") == "ash"
 }
 
-test "the terminal is put back after SIGTERM" {
+test "the notes are saved and the terminal is put back after SIGTERM" {
   run_as_written()  // If the signal were lost, the program would rightly keep running.
+  Stdin.after(900ms, "ash")
   Signals.after(1s, :term)
   _ = main()
   expect Terminal.mode is :normal and Signals.exit_signal == :term
+  expect io.read_text("dig.txt") == "ash"
+}
+
+test "notes that can't be saved are printed" {
+  run_as_written()
+  Fs.free_bytes = 0
+  Stdin.after(1s, "3 is ash\x11")
+  expect main() == 1 and Stdout.out.ends_with("3 is ash\n")
+}
+
+test "a file that isn't text is left alone" {
+  run_as_written()
+  io.save("dig.txt", [0xff, 0xd8])
+  expect main() == 1 and io.read("dig.txt") == [0xff, 0xd8]
 }
 
 test "it says so if there's no terminal" {

@@ -4,3 +4,4 @@ import extra/tui { Style }
 pub const deposit = Style { bold: true }
 pub const phrase = Style { underline: true }
 pub const skipped = Style { color: :magenta, italic: true }
+pub const alarm = Style { color: :red, bold: true }

@@ -1,8 +1,14 @@
 // A Session runs the view with no terminal.
+import io
+import system { FakeDisk, FakeLog }
+
+with Fs, Disk, FileInfo, FileControl = FakeDisk.new(), Log = FakeLog.new()
+
 type Screen { app: App, session: ui.Session }
 
 fn Screen.new(notes: Str, size: (Int, Int) = (80, 24)) -> Screen {
-  Screen { app: App.new(notes), session: ui.Session.new(size) }
+  io.save("dig.txt", notes)
+  Screen { app: App.open("dig.txt"), session: ui.Session.new(size) }
 }
 
 // Types these keys, and returns the text that's then on the screen.
@@ -17,4 +23,20 @@ test "what's typed is shown, and only Ctrl-Q or Ctrl-C quits" {
   expect screen.app.notebook.page.text == "quartz\n14 is ash" and not screen.session.has_quit()
   _ = screen.after(each("\x11", "\x03"))
   expect screen.session.has_quit()
+}
+
+test "the notes are saved a second after a change, and the title says when they aren't" {
+  var screen = Screen.new("3 is")
+  expect screen.after(" ash").contains("dig.txt *")
+  screen.session.advance(1s)
+  expect not screen.after("").contains("*") and io.read_text("dig.txt") == "3 is ash"
+}
+
+test "a failed save is shown until one succeeds" {
+  var screen = Screen.new("")
+  Fs.free_bytes = 0
+  expect screen.after("ash\x13").contains("Not saved")
+  Fs.free_bytes = 1000
+  screen.session.advance(1s)
+  expect not screen.after("").contains("Not saved") and io.read_text("dig.txt") == "ash"
 }

@@ -1,0 +1,67 @@
+// Loading and saving the notes, which are plain text.
+import file_changes { Snapshot }
+import io
+
+pub type NotesFile {
+  original: Path,
+  // Above 0 once somebody else has changed the original, and the notes go to a copy in the
+  // working folder.
+  pub readonly copy_number: Int = 0,
+  // What the file held when this editor last read or wrote it.
+  known: Snapshot,
+  // The text of a save that failed, and so may or may not have reached the file.
+  unconfirmed: Text? = none,
+}
+
+// A missing file counts as empty, and isn't created until there's something to save.
+pub fn open(path: Path) -> (NotesFile, Text) {
+  known = file_changes.snapshot(path)
+  text: Text = if known.bytes is some(bytes) {
+    bytes.utf8() else fail io.error(path, :not_utf8)
+  } else {
+    ""
+  }
+
+  (NotesFile { original: path, known }, text)
+}
+
+pub fn NotesFile.path(self) -> Path {
+  if @copy_number == 0 { @original } else { "./{@name()}.copy-{@copy_number}" }
+}
+
+// The last part of the original's path.
+pub fn NotesFile.name(self) -> Text {
+  shown = @original.display()
+  shown.cut_last('/').1 else shown
+}
+
+pub fn NotesFile.holds(self, text: Str) -> Bool {
+  @unconfirmed is none
+    and if @known.bytes is some(bytes) { bytes == text.bytes } else { text.is_empty() }
+}
+
+pub fn NotesFile.save(edit self, text: Str) {
+  if @holds(text) { return }
+  if @unconfirmed is some(attempt) {
+    current = file_changes.snapshot(@path())
+    if current.bytes is some(bytes) and bytes == attempt.bytes { @known = current }
+  }
+
+  @unconfirmed = text
+  while not @replace(text) {
+    @copy_number += 1
+    @known = Snapshot { bytes: none }
+  }
+
+  @known = Snapshot { bytes: copy text.bytes }
+  @unconfirmed = none
+}
+
+// Returns false if the file holds somebody else's work.
+fn NotesFile.replace(self, text: Str) -> Bool {
+  @known.replace_if_unchanged(@path(), text) catch io.Error { reason: :changed, .. } {
+    return false
+  }
+
+  true
+}
