@@ -12,13 +12,18 @@ pub fn Notebook.new(text: Str) -> Notebook {
   Notebook { page: Page.new(text), findings: Frozen.of(Findings.of(text)) }
 }
 
-pub fn Notebook.handle(edit self, event: Event) {
+// Returns false for an event that isn't for the notebook.
+pub fn Notebook.handle(edit self, event: Event) -> ignorable Bool {
   before = @page.text
-  @page.handle(event)
+  is_handled = @page.handle(event)
   if @page.text != before { @findings = Frozen.of(Findings.of(@page.text)) }
+  is_handled
 }
 
 pub fn Notebook.resize(edit self, columns: Size, height: Size) { @page.resize(columns, height) }
 
 // The deposit whose number the caret is on.
 pub fn Notebook.deposit(self) -> Size? { @findings.deposit_at(@page.caret()) }
+
+// The sentence that the caret is in.
+pub fn Notebook.sentence(self) -> Size? { @findings.sentence_at(@page.caret()) }

@@ -35,7 +35,8 @@ pub fn Page.move_caret(edit self, offset: Size) {
   @scroll_to_caret()
 }
 
-pub fn Page.handle(edit self, event: Event) {
+// Returns false for an event that isn't for the page.
+pub fn Page.handle(edit self, event: Event) -> ignorable Bool {
   match event {
     :key(:up, :plain) => @move_by_rows(-1)
     :key(:down, :plain) => @move_by_rows(1)
@@ -46,8 +47,10 @@ pub fn Page.handle(edit self, event: Event) {
     :key(:char('z'), :ctrl) => if @editor.undo() { @catch_up() }
     :key(:char('r'), :ctrl) => if @editor.redo() { @catch_up() }
     :key(:enter, :plain) => if @editor.handle_event(:key(:enter, :shift)) { @catch_up() }
-    else => if @editor.handle_event(event) { @catch_up() }
+    else => if @editor.handle_event(event) { @catch_up() } else { return false }
   }
+
+  true
 }
 
 // Call this whenever the editor has changed.

@@ -2,7 +2,8 @@
 import extra/term_ui as ui
 import extra/tui { Style, StyledRange }
 import ./app { App }
-import ./findings { Findings }
+import ./details
+import ./notebook { Notebook }
 import ./styles
 import ./words { Span }
 
@@ -12,16 +13,12 @@ const save_interval = 1s
 pub fn show(edit app: App) {
   if ui.is_pressed(:char('q'), mods: :ctrl) { ui.quit() }
   if ui.is_pressed(:char('s'), mods: :ctrl) { app.autosave() }
+  if ui.is_pressed(:escape) { ui.focus("notes") }
   if not app.is_saved() and ui.every("save", save_interval) { app.autosave() }
 
-  ui.panel(notes_title(app), height: :fill, padding: (1, 0), () => prose(edit app))
+  ui.panel(notes_title(app), height: :fill, padding: (1, 0), () => prose(edit app.notebook))
+  details_panel(app.notebook)
   file_warning(app)
-  ui.on_event(event => {
-    // Ctrl-C and Ctrl-L are left to the event loop, which quits and redraws.
-    if event is :key(:char('c' | 'l'), :ctrl) { return false }
-    app.notebook.handle(event)
-    true
-  })
 }
 
 fn notes_title(app: App) -> Text {
@@ -40,23 +37,47 @@ fn file_warning(app: App) {
   }
 }
 
-fn prose(edit app: App) {
-  ui.with_size((columns, rows) => {
-    app.notebook.resize(columns, rows)
-    ui.canvas(
-      (edit frame) => app.notebook.page.draw(edit frame, prose_styles(app.notebook.findings))
-    )
+fn prose(edit notebook: Notebook) {
+  ui.control("notes", width: :fill, height: :fill, children: has_focus => {
+    ui.on_event(event => notebook.handle(event))
+    ui.with_size((columns, rows) => {
+      notebook.resize(columns, rows)
+      ui.canvas((edit frame) => {
+        notebook.page.draw(edit frame, prose_styles(notebook))
+        if not has_focus { frame.cursor = none }
+      })
+    })
   })
 }
 
-fn prose_styles(findings: Findings) -> List<StyledRange> {
+fn details_panel(notebook: Notebook) {
+  shown = details.at_caret(notebook)
+  ui.panel(shown.title, height: :fixed(6), padding: (1, 0), () => ui.component(shown.title, () => {
+    ui.scroll("details", () => {
+      for paragraph in shown.paragraphs { ui.styled_text(paragraph) }
+    })
+  }))
+}
+
+fn prose_styles(notebook: Notebook) -> List<StyledRange> {
+  findings = notebook.findings
   var ranges = List<StyledRange>()
   for sentence in findings.sentences {
     for span in sentence.reading.phrases { ranges.push(styled(span, styles.phrase)) }
     for span in sentence.reading.skipped { ranges.push(styled(span, styles.skipped)) }
   }
 
-  for mention in findings.mentions { ranges.push(styled(mention.span, styles.deposit)) }
+  verdicts = notebook.deposit().map(deposit => findings.verdicts(deposit))
+  for mention in findings.mentions {
+    style = if verdicts is some(seen) {
+      styles.of_standing(seen[mention.deposit].standing)
+    } else {
+      styles.deposit
+    }
+
+    ranges.push(styled(mention.span, style))
+  }
+
   ranges
 }
 

@@ -40,3 +40,21 @@ test "a failed save is shown until one succeeds" {
   screen.session.advance(1s)
   expect not screen.after("").contains("Not saved") and io.read_text("dig.txt") == "ash"
 }
+
+const left = "\x1b[D"
+const end = "\x1b[F"
+
+test "the details follow the caret" {
+  var screen = Screen.new("")
+  expect screen.after("14 lies under 9.").contains("14 is older than 9.")
+  expect screen.after(left).contains("Older: 14")
+}
+
+test "Tab goes to the details to scroll a long list, and Esc comes back" {
+  var screen =
+    Screen.new(List.filled_by(200, n => "{n} cuts {n + 1}. ").join("") + "\n".repeat(30) + "0")
+  expect not screen.after("").contains("200")
+  expect screen.after("\t{end}").contains("200")
+  _ = screen.after("\x1b")
+  expect screen.after(" is turf").contains("0 is turf")
+}
