@@ -1,6 +1,6 @@
 // All that some notes say. It's worked out from their text alone, so nothing outlives the sentence
 // that it rested on.
-import ./chains { Relation, Site }
+import ./chains { Relation, Site, Step }
 import ./contradictions { Contradiction }
 import ./grammar { Reading, Statement }
 import ./order { Standing }
@@ -90,6 +90,12 @@ pub fn Findings.sentence_at(self, caret: Size) -> Size? {
 // The sentences in any contradiction, each once, in the order of the chains.
 pub fn Findings.disputed_sentences(self) -> Set<Size> {
   Set.of(@contradictions.flat_map(found => found.steps.map(step => step.relation.sentence)))
+}
+
+// A step of a chain in short, such as "9 over 14".
+pub fn Findings.summary(self, step: Step) -> Text {
+  sign = if step.relation.is_same { "=" } else { "over" }
+  "{@numbers[step.from]} {sign} {@numbers[step.to]}"
 }
 
 // A standing is doubtful if it needs a statement that's part of a contradiction.

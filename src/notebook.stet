@@ -2,6 +2,7 @@
 import extra/tui { Event }
 import ./findings { Findings }
 import ./page { Page }
+import ./words { Span }
 
 // The findings are frozen because the screen's state is copied for each key.
 pub type Notebook { pub readonly page: Page, pub readonly findings: Frozen<Findings> }
@@ -15,9 +16,29 @@ pub fn Notebook.new(text: Str) -> Notebook {
 // Returns false for an event that isn't for the notebook.
 pub fn Notebook.handle(edit self, event: Event) -> ignorable Bool {
   before = @page.text
-  is_handled = @page.handle(event)
+  var is_handled = true
+  match event {
+    :key(:char('d'), :ctrl) => if @sentence_to_delete() is some(span) { @page.delete(span) }
+    :key(:char('n'), :ctrl) => if @next_disputed() is some(span) { @page.move_caret(span.start) }
+    else => is_handled = @page.handle(event)
+  }
+
   if @page.text != before { @findings = Frozen.of(Findings.of(@page.text)) }
   is_handled
+}
+
+// The sentence at the caret, with the spaces after it.
+fn Notebook.sentence_to_delete(self) -> Span? {
+  span = @findings.sentences[try @sentence()].span
+  Span { ..span, end: @page.text.skip(span.end, " ") }
+}
+
+// The sentence that follows the caret's in the chains of the contradictions, or else the first.
+fn Notebook.next_disputed(self) -> Span? {
+  disputed = @findings.disputed_sentences().keys()
+  if disputed.is_empty() { return none }
+  next = if @sentence() is some(index) and disputed.find(index) is some(at) { at + 1 } else { 0 }
+  @findings.sentences[disputed[next % disputed.size]].span
 }
 
 pub fn Notebook.resize(edit self, columns: Size, height: Size) { @page.resize(columns, height) }
@@ -27,3 +48,12 @@ pub fn Notebook.deposit(self) -> Size? { @findings.deposit_at(@page.caret()) }
 
 // The sentence that the caret is in.
 pub fn Notebook.sentence(self) -> Size? { @findings.sentence_at(@page.caret()) }
+
+// The contradiction that the caret's sentence is part of, or else the first.
+pub fn Notebook.contradiction(self) -> Size? {
+  if @findings.contradictions.is_empty() { return none }
+  sentence = @sentence()
+  @findings.contradictions.find_where(
+    found => found.steps.any(step => step.relation.sentence == sentence)
+  ) else 0
+}

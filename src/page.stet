@@ -35,6 +35,14 @@ pub fn Page.move_caret(edit self, offset: Size) {
   @scroll_to_caret()
 }
 
+// This is one step for undo.
+pub fn Page.delete(edit self, span: Span) {
+  @editor.end_undo_step()
+  _ = @editor.replace(span.start, span.end, "")
+  @editor.end_undo_step()
+  @catch_up()
+}
+
 // Returns false for an event that isn't for the page.
 pub fn Page.handle(edit self, event: Event) -> ignorable Bool {
   match event {

@@ -3,7 +3,6 @@ import extra/tui { Style }
 import ./order { Standing }
 
 pub const deposit = Style { bold: true }
-pub const phrase = Style { underline: true }
 pub const skipped = Style { color: :magenta, italic: true }
 pub const alarm = Style { color: :red, bold: true }
 pub const muted = Style { dim: true }

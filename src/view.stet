@@ -1,6 +1,6 @@
 // What the screen shows, and what each key does.
 import extra/term_ui as ui
-import extra/tui { Style, StyledRange }
+import extra/tui { Run, Style, StyledRange }
 import ./app { App }
 import ./details
 import ./notebook { Notebook }
@@ -18,6 +18,7 @@ pub fn show(edit app: App) {
 
   ui.panel(notes_title(app), height: :fill, padding: (1, 0), () => prose(edit app.notebook))
   details_panel(app.notebook)
+  contradiction_panel(app.notebook)
   file_warning(app)
 }
 
@@ -59,11 +60,47 @@ fn details_panel(notebook: Notebook) {
   }))
 }
 
+fn contradiction_panel(notebook: Notebook) {
+  index = notebook.contradiction() else return
+  findings = notebook.findings
+  steps = findings.contradictions[index].steps
+  title = "Contradiction {index + 1} of {findings.contradictions.size} · ^N goes through it"
+  ui.panel(
+    title,
+    height: :fixed(min(steps.size + 3, 8)),
+    padding: (1, 0),
+    border_style: styles.disputed,
+    children: () => {
+      current = notebook.sentence()
+      ui.scroll_list("chain {index}", steps.size, item: at => ui.row(gap: 1, children: () => {
+        sentence = steps[at].relation.sentence
+        ui.label(findings.summary(steps[at]).pad_end(11), style: styles.alarm)
+        ui.text(
+          findings.sentences[sentence].span.text_in(notebook.page.text),
+          style: Style { reverse: sentence == current },
+          width: :fill,
+        )
+      }))
+
+      if ui.has_changed("sentence", "{current else -1}")
+          and steps.find_where(step => step.relation.sentence == current) is some(at) {
+        ui.scroll_to("chain {index}", at)
+      }
+    },
+  )
+}
+
 fn prose_styles(notebook: Notebook) -> List<StyledRange> {
   findings = notebook.findings
   var ranges = List<StyledRange>()
-  for sentence in findings.sentences {
-    for span in sentence.reading.phrases { ranges.push(styled(span, styles.phrase)) }
+  disputed = findings.disputed_sentences()
+  for index, sentence in findings.sentences {
+    plain = if disputed.has(index) { styles.disputed } else { Style {} }
+    ranges.push(styled(sentence.span, plain))
+    for span in sentence.reading.phrases {
+      ranges.push(styled(span, Style { ..plain, underline: true }))
+    }
+
     for span in sentence.reading.skipped { ranges.push(styled(span, styles.skipped)) }
   }
 

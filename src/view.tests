@@ -58,3 +58,19 @@ test "Tab goes to the details to scroll a long list, and Esc comes back" {
   _ = screen.after("\x1b")
   expect screen.after(" is turf").contains("0 is turf")
 }
+
+test "a contradiction is shown with its sentences, until one is deleted" {
+  var screen = Screen.new("14 lies under 9. 3 is ash. 14 is the same as 11. 11 seals 3.")
+  rows = screen.after(" 11 cuts 9.").lines()
+  top = rows.find_where(row => row.contains("Contradiction 1 of 1")) else panic("it isn't shown")
+  expect rows[top + 1].contains("11 over 9   11 cuts 9.")
+  expect rows[top + 2].contains("9 over 14   14 lies under 9.")
+  expect rows[top + 3].contains("14 = 11     14 is the same as 11.")
+  expect not screen.after("\x04").contains("Contradiction")
+}
+
+test "Ctrl-N scrolls a long chain" {
+  var screen = Screen.new(List.filled_by(12, n => "{n} cuts {(n + 1) % 12}. ").join(""))
+  expect not screen.after("").contains("9 over 10")
+  expect screen.after("\x0e".repeat(11)).contains("9 over 10")
+}

@@ -1,0 +1,52 @@
+import ./model { Fact }
+
+fn Notebook.control(edit self, letter: Char) { @handle(:key(:char(letter), :ctrl)) }
+
+// Each pair of numbers whose first is said to lie over its second.
+fn Notebook.pairs(self) -> Set<(Int, Int)> {
+  values = @findings.numbers.map(number => number.to_int() else panic("these tests use digits"))
+  var pairs = Set<(Int, Int)>()
+  for deposit, value in values {
+    for other, verdict in @findings.verdicts(deposit) {
+      if verdict.standing is :older | :disputed { pairs.add((value, values[other])) }
+    }
+  }
+
+  pairs
+}
+
+test "deleting a sentence withdraws what rested on it alone, and undo brings it back" {
+  var notebook = Notebook.new("1 cuts 2. 2 cuts 3. 3 cuts 4. 1 seals 4.")
+  notebook.page.move_caret(13)
+  notebook.control('d')
+  expect notebook.page.text == "1 cuts 2. 3 cuts 4. 1 seals 4."
+  expect notebook.pairs() == Set.of([(1, 2), (3, 4), (1, 4)])
+  notebook.control('z')
+  expect notebook.pairs().size == 6
+}
+
+test "after each deletion, what's known is what the rest implies" (
+  facts: List<Fact>,
+  picks: List<u8>,
+) {
+  var notebook = Notebook.new(model.written(facts)), rest = copy facts
+  for pick in picks.first_items(facts.size) {
+    index = pick % rest.size
+    notebook.page.move_caret(model.written(rest[..index]).size)
+    notebook.control('d')
+    notebook.handle(:key(:delete, :plain))  // This removes the empty line.
+    rest.remove(index)
+    expect notebook.pairs() == model.known_from(rest).later
+  }
+}
+
+test "Ctrl-N goes round the sentences of every contradiction" {
+  var notebook = Notebook.new("1 cuts 2. 2 cuts 1. 3 is ash. 4 cuts 4. ")
+  var visits = List<(Size?, Size?)>()
+  for _ in 0..4 {
+    notebook.control('n')
+    visits.push((notebook.contradiction(), notebook.sentence()))
+  }
+
+  expect visits == [(0, 3), (1, 1), (1, 0), (0, 3)]
+}
