@@ -26,7 +26,7 @@ test "written notes agree with the plain model" (facts: List<Fact>) {
   findings = Findings.of(model.written(facts))
   expect findings.contradictions.is_empty() != known.is_contradictory()
 
-  values = findings.numbers.map(number => number.to_int() else panic("the model writes digits"))
+  values = findings.numbers.map(number => model.value_of(number))
   expect facts.all(fact => values.has(fact.subject) and values.has(fact.object))
   for deposit, value in values {
     for other, verdict in findings.verdicts(deposit) {

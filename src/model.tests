@@ -57,3 +57,32 @@ pub fn written(facts: [Fact]) -> Text {
 
   notes
 }
+
+fn Known.is_above(self, upper: Int, lower: Int) -> Bool {
+  @later.has((upper, lower)) and not @later.has((lower, upper))
+}
+
+// The pairs that a diagram should link: one is above the other, and nothing comes between.
+pub fn Known.neighbors(self) -> Set<(Int, Int)> {
+  Set.of(@later.keys().filter(((upper, lower)) => {
+    is_between =
+      List.filled_by(deposit_count, middle => @is_above(upper, middle) and @is_above(middle, lower))
+    @is_above(upper, lower) and not is_between.has(true)
+  }))
+}
+
+// The same facts turned to agree with each other, since most generated lists don't.
+pub fn made_consistent(facts: [Fact]) -> List<Fact> {
+  facts.filter(fact => fact.subject != fact.object).map(fact => Fact {
+    subject: min(fact.subject, fact.object),
+    verb: :over,
+    object: max(fact.subject, fact.object),
+  })
+}
+
+// Every pair of one of the upper numbers and one of the lower.
+pub fn pairs_of(uppers: [Text], lowers: [Text]) -> List<(Int, Int)> {
+  uppers.flat_map(upper => lowers.map(lower => (value_of(upper), value_of(lower))))
+}
+
+pub fn value_of(number: Str) -> Int { number.to_int() else panic("the model writes only digits") }

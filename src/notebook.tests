@@ -4,7 +4,7 @@ fn Notebook.control(edit self, letter: Char) { @handle(:key(:char(letter), :ctrl
 
 // Each pair of numbers whose first is said to lie over its second.
 fn Notebook.pairs(self) -> Set<(Int, Int)> {
-  values = @findings.numbers.map(number => number.to_int() else panic("these tests use digits"))
+  values = @findings.numbers.map(number => model.value_of(number))
   var pairs = Set<(Int, Int)>()
   for deposit, value in values {
     for other, verdict in @findings.verdicts(deposit) {
