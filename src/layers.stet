@@ -14,7 +14,8 @@ pub data Layers { slots: List<Slot>, order: List<List<Size>> = [] }
 
 pub type Sweep = downward | upward
 
-// More sweeps than these seldom improve anything.
+// More sweeps than these seldom improve anything. The last has to be downward, since a layer's
+// final columns depend on those of the layer above.
 pub const sweeps: List<Sweep> = [:downward, :upward, :downward, :upward, :downward]
 
 pub fn Layers.of(diagram: Diagram) -> Layers {
@@ -48,6 +49,8 @@ pub fn Layers.of(diagram: Diagram) -> Layers {
 
   layers
 }
+
+pub fn Layers.is_line(self, slot: Size) -> Bool { @slots[slot].content is not :box(_) }
 
 // The layers' indexes in the order of this sweep.
 pub fn Layers.swept(self, sweep: Sweep) -> List<Size> {
