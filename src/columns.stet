@@ -84,13 +84,13 @@ fn Columns.wanted_left(self, sorted: Layers, slot: Size, sweep: Sweep) -> Int? {
   place = @places[slot]
   if sweep is :upward {
     bus = try place.leaving
-    return anchor(sorted, @buses[bus].lowers, lower => @places[lower].inlet(bus))
+    return anchor(sorted, slot, @buses[bus].lowers, lower => @places[lower].inlet(bus))
       - place.outlet_offset
   }
 
   if place.arriving.is_empty() { return none }
   shifts = place.arriving.map(bus => {
-    anchor(sorted, @buses[bus].uppers, upper => @places[upper].outlet()) - place.inlet(bus)
+    anchor(sorted, slot, @buses[bus].uppers, upper => @places[upper].outlet()) - place.inlet(bus)
   })
 
   shift = if sorted.is_line(slot) {
@@ -102,9 +102,13 @@ fn Columns.wanted_left(self, sorted: Layers, slot: Size, sweep: Sweep) -> Int? {
   place.left + shift
 }
 
-// The column that one side of a bus pulls the other toward: a passing line's, or else the middle.
-fn anchor(sorted: Layers, slots: [Size], column_of: fn(Size) -> Int) -> Int {
-  if slots.first_where(slot => sorted.is_line(slot)) is some(line) { return column_of(line) }
+// The column that the far side of a bus pulls a slot toward. That's its middle, unless the slot is
+// a line that can run straight on.
+fn anchor(sorted: Layers, pulled: Size, slots: [Size], column_of: fn(Size) -> Int) -> Int {
+  if sorted.is_line(pulled) and slots.first_where(slot => sorted.is_line(slot)) is some(line) {
+    return column_of(line)
+  }
+
   (column_of(slots[0]) + column_of(slots[slots.size - 1])).floor_div(2)
 }
 

@@ -67,7 +67,7 @@ fn reversed(under: [List<Size>]) -> List<List<Size>> {
   over
 }
 
-// Each group starts as high as it can, and then sinks if that doesn't lengthen its lines in all.
+// Each group starts as high as it can, and some then sink as low as they can.
 fn depths_of(under: [List<Size>], over: [List<Size>]) -> List<Size> {
   var depths = List.filled(under.size, Size(0))
   for group in reverse 0..under.size {
@@ -75,13 +75,20 @@ fn depths_of(under: [List<Size>], over: [List<Size>]) -> List<Size> {
   }
 
   for group, lowers in under {
-    if lowers.size >= over[group].size
+    if should_sink(under, over, group)
         and lowers.map(lower => depths[lower]).min() is some(highest) {
       depths[group] = highest - 1
     }
   }
 
   depths
+}
+
+// Whether sinking would shorten more links than it lengthens, or else share more of its lines.
+fn should_sink(under: [List<Size>], over: [List<Size>], group: Size) -> Bool {
+  sharers_above = over[group].sum(upper => under[upper].size)
+  sharers_below = under[group].sum(lower => over[lower].size)
+  (under[group].size, sharers_above) > (over[group].size, sharers_below)
 }
 
 // `lines` has the slot of each line in each layer that it's been through so far.

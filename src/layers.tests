@@ -20,6 +20,10 @@ test "a deposit with nothing over it sits just above what it cuts" {
   expect layered("1 cuts 2. 2 cuts 3. 3 cuts 4. 9 cuts 4.") == ["1", "2", "3 9", "4"]
 }
 
+test "a short side branch stays at its top" {
+  expect layered("1 cuts 2 and 9. 2 cuts 3. 3 cuts 4. 9 cuts 4.") == ["1", "2 9", "3 |", "4"]
+}
+
 test "long links from one deposit share a line" {
   notes = "1 cuts 2, 8 and 9. 2 cuts 3. 3 cuts 4. 4 cuts 5. 8 cuts 4. 9 cuts 5."
   expect layered(notes) == ["1", "2 |", "3 8 |", "4 9", "5"]
