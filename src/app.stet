@@ -1,8 +1,14 @@
 // The state of the screen, and what the user can do to it.
+import ./diagram_view { Viewport }
 import ./notebook { Notebook }
 import ./notes_file { NotesFile }
 
-pub data App { notebook: Notebook, file: NotesFile, save_failure: Text? = none }
+pub data App {
+  notebook: Notebook,
+  file: NotesFile,
+  viewport: Viewport = Viewport.new(),
+  save_failure: Text? = none,
+}
 
 pub fn App.open(path: Path) -> App {
   (file, text) = notes_file.open(path)

@@ -1,16 +1,23 @@
 // The notes that are being edited, together with what they say.
 import extra/tui { Event }
 import ./findings { Findings }
+import ./layout { Layout }
 import ./page { Page }
 import ./words { Span }
 
-// The findings are frozen because the screen's state is copied for each key.
-pub type Notebook { pub readonly page: Page, pub readonly findings: Frozen<Findings> }
-  // After any edit, the findings are just what a fresh reading of the text would give.
+// The findings and the layout are frozen because the screen's state is copied for each key.
+pub type Notebook {
+  pub readonly page: Page,
+  pub readonly findings: Frozen<Findings>,
+  pub readonly layout: Frozen<Layout>,
+}
+  // After any edit, the findings and the diagram are just what a fresh reading would give.
   claim @findings.value == Findings.of(@page.text)
+  claim @layout.value == Layout.of(@findings.value)
 
 pub fn Notebook.new(text: Str) -> Notebook {
-  Notebook { page: Page.new(text), findings: Frozen.of(Findings.of(text)) }
+  findings = Frozen.of(Findings.of(text))
+  Notebook { page: Page.new(text), layout: Frozen.of(Layout.of(findings)), findings }
 }
 
 // Returns false for an event that isn't for the notebook.
@@ -23,7 +30,11 @@ pub fn Notebook.handle(edit self, event: Event) -> ignorable Bool {
     else => is_handled = @page.handle(event)
   }
 
-  if @page.text != before { @findings = Frozen.of(Findings.of(@page.text)) }
+  if @page.text != before {
+    @findings = Frozen.of(Findings.of(@page.text))
+    @layout = Frozen.of(Layout.of(@findings))
+  }
+
   is_handled
 }
 
@@ -45,6 +56,11 @@ pub fn Notebook.resize(edit self, columns: Size, height: Size) { @page.resize(co
 
 // The deposit whose number the caret is on.
 pub fn Notebook.deposit(self) -> Size? { @findings.deposit_at(@page.caret()) }
+
+// That deposit, or else the last one that's mentioned before the caret.
+pub fn Notebook.nearest_deposit(self) -> Size? {
+  @findings.mentions.last_where(mention => mention.span.start <= @page.caret())?.deposit
+}
 
 // The sentence that the caret is in.
 pub fn Notebook.sentence(self) -> Size? { @findings.sentence_at(@page.caret()) }

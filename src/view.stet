@@ -3,6 +3,7 @@ import extra/term_ui as ui
 import extra/tui { Run, Style, StyledRange }
 import ./app { App }
 import ./details
+import ./diagram_view
 import ./notebook { Notebook }
 import ./styles
 import ./words { Span }
@@ -16,9 +17,16 @@ pub fn show(edit app: App) {
   if ui.is_pressed(:escape) { ui.focus("notes") }
   if not app.is_saved() and ui.every("save", save_interval) { app.autosave() }
 
-  ui.panel(notes_title(app), height: :fill, padding: (1, 0), () => prose(edit app.notebook))
-  details_panel(app.notebook)
-  contradiction_panel(app.notebook)
+  ui.row(height: :fill, children: () => {
+    ui.column(width: :percent(58), children: () => {
+      ui.panel(notes_title(app), height: :fill, padding: (1, 0), () => prose(edit app.notebook))
+      details_panel(app.notebook)
+      contradiction_panel(app.notebook)
+    })
+
+    diagram_view.show(app.notebook, edit app.viewport)
+  })
+
   file_warning(app)
 }
 

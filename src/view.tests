@@ -74,3 +74,44 @@ test "Ctrl-N scrolls a long chain" {
   expect not screen.after("").contains("9 over 10")
   expect screen.after("\x0e".repeat(11)).contains("9 over 10")
 }
+
+test "the diagram keeps up with the prose" {
+  var screen = Screen.new("")
+  rows = screen.after("14 lies under 9.").lines()
+  expect rows[2].contains("│ 9 │") and rows[5].contains("│ 14 │")
+  expect not screen.after("\x04").contains("│ 14 │")
+}
+
+test "the diagram follows the caret, and can be scrolled away from it" {
+  var screen = Screen.new(List.filled_by(30, n => "{n} cuts {n + 1}.\n").join(""))
+  expect screen.after("").contains("│ 30 │")
+  expect screen.after("\x1b[1;5H").contains("│ 0 │")  // Ctrl-Home
+  expect screen.after("\t\t{end}").contains("│ 30 │")
+  expect screen.app.notebook.page.caret() == 0
+}
+
+type Extent = Int where 0 <= it <= 50
+
+test "no keys make it panic, however small the screen" (
+  columns: Extent,
+  rows: Extent,
+  picks: List<u8>,
+) {
+  keys = [
+    "1 cuts 2. ",
+    "2 cuts 1. ",
+    "3=1\r",
+    "é",
+    "\t",
+    "\x7f",
+    "\x04",
+    "\x0e",
+    "\x1a",
+    left,
+    end,
+    "\x1b[A",
+  ]
+  var screen = Screen.new("", (columns, rows))
+  for pick in picks.first_items(30) { _ = screen.after(keys[pick % keys.size]) }
+  expect not screen.session.has_quit()
+}
