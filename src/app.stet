@@ -2,12 +2,17 @@
 import ./diagram_view { Viewport }
 import ./notebook { Notebook }
 import ./notes_file { NotesFile }
+import ./report
+
+pub data Notice { text: Text, is_failure: Bool = false }
 
 pub data App {
   notebook: Notebook,
   file: NotesFile,
   viewport: Viewport = Viewport.new(),
   save_failure: Text? = none,
+  // This is shown until the next key.
+  notice: Notice? = none,
 }
 
 pub fn App.open(path: Path) -> App {
@@ -21,4 +26,12 @@ pub fn App.is_saved(self) -> Bool { @file.holds(@notebook.page.text) }
 pub fn App.autosave(edit self) {
   @save_failure = none
   @file.save(@notebook.page.text) catch e { @save_failure = "{e}" }
+}
+
+pub fn App.export_report(edit self) {
+  name = @file.name()
+  @notice = Notice { text: "Exported ./{name}.html and ./{name}.svg" }
+  report.write(name, @notebook) catch e {
+    @notice = Notice { text: "Not exported: {e}", is_failure: true }
+  }
 }

@@ -12,6 +12,12 @@ const save_interval = 1s
 
 // This runs several times for each key, so only its handlers may act on the notes.
 pub fn show(edit app: App) {
+  ui.intercept_keys(_ => {
+    app.notice = none
+    false
+  })
+
+  if ui.is_pressed(:char('o'), mods: :ctrl) { app.export_report() }
   if ui.is_pressed(:char('q'), mods: :ctrl) { ui.quit() }
   if ui.is_pressed(:char('s'), mods: :ctrl) { app.autosave() }
   if ui.is_pressed(:escape) { ui.focus("notes") }
@@ -28,6 +34,9 @@ pub fn show(edit app: App) {
   })
 
   file_warning(app)
+  if app.notice is some(notice) {
+    ui.text(notice.text, style: if notice.is_failure { styles.alarm } else { Style {} })
+  }
 }
 
 fn notes_title(app: App) -> Text {

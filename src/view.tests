@@ -90,6 +90,14 @@ test "the diagram follows the caret, and can be scrolled away from it" {
   expect screen.app.notebook.page.caret() == 0
 }
 
+test "Ctrl-O exports, and says how that went until the next key" {
+  var screen = Screen.new("12 cuts 15.")
+  expect screen.after("\x0f").contains("Exported ./dig.txt.html") and io.exists("dig.txt.svg")
+  expect not screen.after(left).contains("Exported")
+  Fs.free_bytes = 0
+  expect screen.after("\x0f").contains("Not exported")
+}
+
 type Extent = Int where 0 <= it <= 50
 
 test "no keys make it panic, however small the screen" (

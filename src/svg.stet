@@ -1,0 +1,58 @@
+// Drawing the diagram as an SVG picture, from the same layout as on the screen.
+import markup
+import ./layout { Drop, Joint, Layout, Tile }
+
+const cell_width = 10
+const cell_height = 18
+const margin = 40
+const caption = "Latest at the top. Only lines show order."
+const caption_width = 260
+
+// The middle of a cell.
+fn x(column: Int) -> Int { margin + column * cell_width }
+fn y(row: Int) -> Int { margin + row * cell_height }
+
+pub fn picture(layout: Layout) -> Html {
+  width = max(x(layout.width - 1) + margin, caption_width)
+  height = y(layout.height - 1) + margin
+
+  // Each drop is given a white edge first, so that there's a gap in any joint that it crosses.
+  joints =
+    layout.joints.filter(joint => not joint.is_straight()).map(joint => joint_path(joint)).join("")
+  gaps = layout.drops.map(drop => drop_path(drop, inset: 4)).join("")
+  drops = layout.drops.map(drop => drop_path(drop, inset: 0)).join("")
+  tiles = layout.tiles.map(tile => tile_shapes(tile))
+  """
+    <svg xmlns="http://www.w3.org/2000/svg" width="{width}" height="{height}" viewBox="0 0 {width} {height}" font-family="sans-serif" font-size="14">
+    <rect width="100%" height="100%" fill="white"/>
+    <text x="10" y="20" font-size="11" fill="#666">{caption}</text>
+    <g fill="none" stroke="#333" stroke-width="1.5" stroke-linecap="square">
+    <path d="{joints}"/>
+    <path d="{gaps}" stroke="white" stroke-width="8" stroke-linecap="butt"/>
+    <path d="{drops}"/>
+    </g>
+    <g text-anchor="middle">{tiles}</g>
+    </svg>
+    """
+}
+
+fn joint_path(joint: Joint) -> Text { "M{x(joint.left)} {y(joint.row)}H{x(joint.right)}" }
+
+fn drop_path(drop: Drop, inset: Int) -> Text {
+  if drop.top == drop.bottom { return "" }
+  "M{x(drop.column)} {y(drop.top) + inset}V{y(drop.bottom) - inset}"
+}
+
+fn tile_shapes(tile: Tile) -> Html {
+  (left, top) = (x(tile.left), y(tile.top))
+  (width, height) = ((tile.width - 1) * cell_width, (tile.height - 1) * cell_height)
+  (fill, stroke) = if tile.group.is_disputed { ("#fde3e0", "#b3261e") } else { ("#f6efe0", "#333") }
+  var shapes: Html = """
+    <rect x="{left}" y="{top}" width="{width}" height="{height}" fill="{fill}" stroke="{stroke}"/>
+    """
+  for at, line in tile.group.label() {
+    shapes.add("<text x='{left + width / 2}' y='{y(tile.top + 1 + at)}' dy='5'>{line}</text>\n")
+  }
+
+  shapes
+}
