@@ -13,6 +13,7 @@ pub data App {
   save_failure: Text? = none,
   // This is shown until the next key.
   notice: Notice? = none,
+  is_help_open: Bool = false,
 }
 
 pub fn App.open(path: Path) -> App {

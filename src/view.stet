@@ -4,6 +4,7 @@ import extra/tui { Run, Style, StyledRange }
 import ./app { App }
 import ./details
 import ./diagram_view
+import ./help
 import ./notebook { Notebook }
 import ./styles
 import ./words { Span }
@@ -37,6 +38,8 @@ pub fn show(edit app: App) {
   if app.notice is some(notice) {
     ui.text(notice.text, style: if notice.is_failure { styles.alarm } else { Style {} })
   }
+
+  help.show(edit app.is_help_open)
 }
 
 fn notes_title(app: App) -> Text {

@@ -98,6 +98,14 @@ test "Ctrl-O exports, and says how that went until the next key" {
   expect screen.after("\x0f").contains("Not exported")
 }
 
+test "F1 opens the help, which takes the keys until it's closed" {
+  var screen = Screen.new("")
+  expect screen.after("\x1bOPx").contains("Undo, redo")
+  expect not screen.after("\x1b").contains("Undo, redo")
+  _ = screen.after("ash")
+  expect screen.app.notebook.page.text == "ash"
+}
+
 type Extent = Int where 0 <= it <= 50
 
 test "no keys make it panic, however small the screen" (
