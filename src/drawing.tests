@@ -10,7 +10,7 @@ fn picture(layout: Layout) -> Text {
 
 test "the sequence runs from latest to earliest" {
   notes = "1 seals 9, 2 and 7. 4 lies under 9. 2 cuts 5. 4 overlies 7. 7 is the same as 5."
-  expect picture(Layout.of(Findings.of(notes))).lines() == [
+  expect picture(Layout.of(Diagram.of(Findings.of(notes)))).lines() == [
     "   ┌───┐",
     "   │ 1 │",
     "   └─┬─┘",
@@ -73,9 +73,8 @@ fn followed(layout: Layout, cells: [List<Char>], from: Tile) -> List<Group> {
 }
 
 test "following the lines gives each link once, and no other" (seed: u64) {
-  findings = Findings.of(tangle(seed))
-  diagram = Diagram.of(findings)
-  layout = Layout.of(findings)
+  diagram = Diagram.of(Findings.of(tangle(seed)))
+  layout = Layout.of(diagram)
   cells = picture(layout).lines().map(line => line.char_list())
   expect layout.tiles.size == diagram.groups.size
   for upper, group in diagram.groups {

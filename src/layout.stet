@@ -1,7 +1,6 @@
 // The diagram as boxes and lines on a grid of cells, with the latest deposits at the top.
 import ./columns { Columns, Place }
 import ./diagram { Diagram, Group }
-import ./findings { Findings }
 import ./layers { Layers }
 
 // A group's box, whose size includes its border. Lines meet it at these columns of the grid.
@@ -35,8 +34,7 @@ pub data Layout {
   joints: List<Joint> = [],
 }
 
-pub fn Layout.of(findings: Findings) -> Layout {
-  diagram = Diagram.of(findings)
+pub fn Layout.of(diagram: Diagram) -> Layout {
   layers = Layers.of(diagram)
   columns = Columns.of(diagram, layers)
 

@@ -1,23 +1,28 @@
 // The notes that are being edited, together with what they say.
 import extra/tui { Event }
+import ./diagram { Diagram }
 import ./findings { Findings }
 import ./layout { Layout }
 import ./page { Page }
 import ./words { Span }
 
-// The findings and the layout are frozen because the screen's state is copied for each key.
+// What's worked out from the text is frozen, because the screen's state is copied for each key.
 pub type Notebook {
   pub readonly page: Page,
   pub readonly findings: Frozen<Findings>,
+  diagram: Frozen<Diagram>,
   pub readonly layout: Frozen<Layout>,
 }
   // After any edit, the findings and the diagram are just what a fresh reading would give.
   claim @findings.value == Findings.of(@page.text)
-  claim @layout.value == Layout.of(@findings.value)
+  claim @diagram.value == Diagram.of(@findings.value)
+  claim @layout.value == Layout.of(@diagram.value)
 
 pub fn Notebook.new(text: Str) -> Notebook {
   findings = Frozen.of(Findings.of(text))
-  Notebook { page: Page.new(text), layout: Frozen.of(Layout.of(findings)), findings }
+  diagram = Frozen.of(Diagram.of(findings))
+  layout = Frozen.of(Layout.of(diagram))
+  Notebook { page: Page.new(text), findings, diagram, layout }
 }
 
 // Returns false for an event that isn't for the notebook.
@@ -32,7 +37,13 @@ pub fn Notebook.handle(edit self, event: Event) -> ignorable Bool {
 
   if @page.text != before {
     @findings = Frozen.of(Findings.of(@page.text))
-    @layout = Frozen.of(Layout.of(@findings))
+
+    // The layout is the slowest part, and few keys change the diagram.
+    diagram = Diagram.of(@findings)
+    if diagram != @diagram.value {
+      @layout = Frozen.of(Layout.of(diagram))
+      @diagram = Frozen.of(diagram)
+    }
   }
 
   is_handled
