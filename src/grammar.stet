@@ -17,7 +17,7 @@ pub data Reading {
 }
 
 pub fn read(sentence: [Word]) -> Reading {
-  var reader = Reader { is_guess: sentence.any(word => vocabulary.doubts.has(word.text)) }
+  var reader = Reader { is_guess: vocabulary.is_guess(sentence) }
   while reader.at < sentence.size {
     if not (reader.read_clause(sentence) or reader.read_description(sentence)) {
       reader.pass_word(sentence)
@@ -35,6 +35,8 @@ type Reader {
   // The subjects that "and cuts 5" would have here, and those that "which cuts 5" would.
   topic: List<Text> = [],
   objects: List<Text> = [],
+  // Whether the words so far have only said what the topic is, as "14: grey ash" does.
+  is_describing: Bool = false,
   is_guess: Bool,
   is_denied: Bool = false,
 }
@@ -63,7 +65,7 @@ fn Reader.read_clause(edit self, sentence: [Word]) -> Bool {
   carries_on = match rest[0].text {
     "and" => text_at(rest, 1) is not "cut" | "fill" or text_at(rest, 2) is "by" | "into"
     "but" | ":" => true
-    "," => @objects.is_empty() or text_at(rest, 1).ends_with("s")
+    "," => @is_describing or (verb(rest[1..]) is some(next) and next.is_singular)
     else => false
   }
 
@@ -72,6 +74,10 @@ fn Reader.read_clause(edit self, sentence: [Word]) -> Bool {
 
 fn Reader.read_predicate(edit self, subjects: [Text], rest: [Word], start: Size) -> Bool {
   said = predicate(rest[start..]) else return false
+
+  // In "We dug layer 3 and 4 cuts 5", the verb shows that "3 and 4" is no list.
+  if subjects.size > 1 and said.verb.is_singular { return false }
+  @is_describing = false
   @reading.add(subjects, said)
   @at += start + said.size
   @read_to = @at
@@ -88,6 +94,7 @@ fn Reader.read_description(edit self, sentence: [Word]) -> Bool {
   if not (is_heading or vocabulary.description_verbs.has(next)) { return false }
   @reading.described = subjects.numbers
   @topic = subjects.numbers
+  @is_describing = next is ":" | "is" | "was"
   @at = subjects.size
   true
 }
@@ -96,12 +103,13 @@ fn Reader.pass_word(edit self, sentence: [Word]) {
   if apparent_phrase(sentence, @at) is some(span) { @reading.skipped.push(span) }
   word = sentence[@at].text
   @is_denied = vocabulary.is_denial(word) or (@is_denied and word is not ";" | "but")
+  if sentence[@at].is_number() { @is_describing = false }
   @at += 1
 
   if word == "," and text_at(sentence, @at) is "and" | "but" | "which" { return }
   if word == ":" and @reading.described.has(text_at(sentence, @at - 2)) { return }
   @objects.clear()
-  if vocabulary.clause_openers.has(word) or word is "that" | "which" | "where" { @topic.clear() }
+  if vocabulary.ends_clause(word) { @topic.clear() }
 }
 
 // A phrase at this position that the writer may have meant as a statement.
@@ -129,7 +137,7 @@ fn Reading.add(edit self, subjects: [Text], said: Predicate) {
 // The parts of a statement. Each is read from the front of some words, and `size` is how many of
 // them it takes up.
 data Deposits { numbers: List<Text>, size: Size }
-data Verb { sense: Sense, span: Span, size: Size }
+data Verb { sense: Sense, span: Span, is_singular: Bool, size: Size }
 data Predicate { verb: Verb, objects: List<Text>, size: Size }
 
 // The text is empty beyond either end of the words.
@@ -174,9 +182,7 @@ fn predicate(rest: [Word]) -> Predicate? {
   // In "3 cuts 4 and 5 and 6 lie under 7", there's no telling where the first list ends.
   listed = try deposits(rest[found.size..], _ => true)
   after = rest[found.size + listed.size..]
-  if objects.numbers.size > 1 and verb(after) is not none and not after[0].text.ends_with("s") {
-    return none
-  }
+  if objects.numbers.size > 1 and verb(after) is some(next) and not next.is_singular { return none }
 
   Predicate { size: found.size + objects.size, verb: found, objects: objects.numbers }
 }
@@ -186,7 +192,8 @@ fn verb(rest: [Word]) -> Verb? {
   for at, word in rest {
     if vocabulary.phrase_starting(rest[at..]) is some(phrase) {
       size = at + phrase.words.size
-      return Verb { sense: phrase.sense, span: words.span_of(rest[..size]), size }
+      is_singular = rest[..=at].any(part => part.text.ends_with("s"))
+      return Verb { sense: phrase.sense, span: words.span_of(rest[..size]), is_singular, size }
     }
 
     if not vocabulary.fillers.has(word.text) { break }
@@ -218,6 +225,7 @@ fn name_size(rest: [Word], is_first: Bool) -> Size? {
   may_describe = is_first or vocabulary.articles.has(text_at(rest, 0))
   if not may_describe and vocabulary.phrase_starting(rest) is not none { return none }
   for at, word in rest {
+    if word.is_number() and vocabulary.other_numbered_things.has(text_at(rest, at - 1)) { break }
     if word.kind is :bracketed or (word.kind is :number and at == 0) { return at + 1 }
     if vocabulary.deposit_nouns.has(word.text) and rest.get(at + 1)?.is_number() == true {
       return at + 2
@@ -244,10 +252,22 @@ fn is_description(rest: [Word]) -> Bool {
 // measurement or the subject of the next clause.
 fn can_follow_object(rest: [Word]) -> Bool {
   next = rest.first() else return true
-  if verb(rest[aside_size(rest)..]) is not none { return false }
+  if verb(rest[aside_size(rest)..]) is not none or has_verb_in_clause(rest) { return false }
   if vocabulary.range_marks.has(next.text) and rest.get(1) is some(then) {
     return then.kind is not :number | :figure and not vocabulary.dimensions.has(then.text)
   }
 
   vocabulary.followers.has(next.text)
+}
+
+// Whether these words are like "in the north overlies 6", and so say something of what came before.
+fn has_verb_in_clause(rest: [Word]) -> Bool {
+  for at, word in rest {
+    if vocabulary.ends_clause(word.text) { break }
+    if word.text is "is" | "was" or (verb(rest[at..]) is some(found) and found.is_singular) {
+      return true
+    }
+  }
+
+  false
 }

@@ -126,6 +126,19 @@ test "a clause whose subject is unclear is left out" {
   expect stated("14 has a bone that is burnt and lies on 9.") == ""
 }
 
+test "sentences that once gave a false statement" {
+  expect stated("7 is the same as 11 in colour.") == ""
+  expect stated("14 lies under 9 (not yet confirmed).") == ""
+  expect stated("14 lies under 9, but I'm not sure.") == ""
+  expect stated("Sample #3 lies under 9.") == ""
+  expect stated("We dug layer 3 and 4 cuts 5.") == ""
+  expect stated("Emptied pit 3, 14 lies under 9.") == "14<9"
+  expect stated("14 contains a hearth, cut into 15.") == ""
+  expect stated("14 is ash around a hearth (16), cut into 15.") == ""
+  expect stated("3 cuts 4 and 5 in the north overlies 6.") == "3>4"
+  expect stated("3 cuts 4 at the end where it is deep.") == "3>4"
+}
+
 test "a deposit is described by a sentence that starts with it" {
   described = each("20 is a lens of ash.", "Layer 20", "(20): ash", "The pit 20 is probably old.")
   expect read(words.sentences(described)[0]).described == ["20"]

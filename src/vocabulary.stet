@@ -64,6 +64,9 @@ pub const deposit_nouns = set_of("""
   floors surface surfaces dump dumps midden burial burials ditch wall topsoil subsoil natural
   """)
 
+// "Sample (3)" isn't a deposit, though "ash (3)" is.
+pub const other_numbered_things = set_of("sample find bag photo plan drawing section square trench")
+
 pub const articles = set_of("the a an")
 
 // A sentence that starts with a number and one of these describes a deposit.
@@ -73,6 +76,10 @@ pub const description_verbs = set_of(": is was has contains consists comprises")
 pub const clause_openers =
   set_of(`, ; : ( - – — * • " “ and but while whereas so then here because`)
 
+pub fn ends_clause(word: Str) -> Bool {
+  clause_openers.has(word) or word is "that" | "which" | "where"
+}
+
 // "That" opens a clause only after one of these, so "It may be that" doesn't.
 pub const affirmations = set_of("show shows showed confirm confirms confirmed proves found clear")
 
@@ -81,9 +88,12 @@ pub const followers = set_of(
   `, ; : . ! ? ( ) - – — & and or but which while whereas where because so`
 ).union(set_of("in at on to along across near towards throughout here there too directly"))
 
-// "20 to", "20 in" and so on are measurements if a number or one of these comes next.
+// "20 to", "20 in" and so on compare a size or a quality if a number or a dimension comes next.
 pub const range_marks = set_of("to in - – —")
-pub const dimensions = set_of(". thick deep wide long across thickness depth width length diameter")
+pub const dimensions = set_of("""
+  . thick deep wide long across thickness depth width length diameter size shape colour color
+  texture composition appearance character age date
+  """)
 
 pub const units = set_of("""
   % ° mm cm m g kg l ml ft inch inches feet metres meters litres liters percent years bp
@@ -96,11 +106,20 @@ pub const prepositions = set_of("""
   """)
 
 // One of these anywhere makes the whole sentence a guess.
-pub const doubts = set_of("""
+const doubts = set_of("""
   ? if whether unless or either perhaps maybe possibly probably poss prob presumably apparently
   likely unlikely might could would should seems seem appears appear think thought suspect suppose
   assume assuming guess doubt doubtful unsure uncertain unclear unconfirmed check wrong false
   """)
+
+// So does one of these after a denial, as in "14 lies under 9 (not yet confirmed)".
+const certainties = set_of("sure certain clear confirmed proved proven true")
+
+pub fn is_guess(sentence: [Word]) -> Bool {
+  if sentence.any(word => doubts.has(word.text)) { return true }
+  denial = sentence.find_where(word => is_denial(word.text)) else return false
+  sentence[denial..].any(word => certainties.has(word.text))
+}
 
 // One of these denies what follows it, as far as a semicolon or a "but".
 const denials = set_of("not no never neither nor none nothing nowhere cannot")
