@@ -22,6 +22,11 @@ test "the picture links the bottom of the later box to the top of the earlier on
   expect picture.contains(`<rect x="40" y="94"`) and picture.contains("y='112' dy='5'>4<")
 }
 
+test "a junction of four lines has a dot" {
+  expect exported("1 seals 2, 3 and 4.").1.count("<circle") == 1
+  expect exported("1 seals 2 and 3.").1.count("<circle") == 0
+}
+
 test "a contradiction is exported with its chain" {
   (html, picture) = exported("4 lies under 9.\n\n4 cuts 9.")
   expect html.contains("<b>4 over 9</b>: <q>4 cuts 9.</q> <small>line 3</small>")

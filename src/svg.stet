@@ -21,6 +21,7 @@ pub fn picture(layout: Layout) -> Html {
     layout.joints.filter(joint => not joint.is_straight()).map(joint => joint_path(joint)).join("")
   gaps = layout.drops.map(drop => drop_path(drop, inset: 4)).join("")
   drops = layout.drops.map(drop => drop_path(drop, inset: 0)).join("")
+  dots = layout.joints.flat_map(joint => junction_dots(joint))
   tiles = layout.tiles.map(tile => tile_shapes(tile))
   """
     <svg xmlns="http://www.w3.org/2000/svg" width="{width}" height="{height}" viewBox="0 0 {width} {height}" font-family="sans-serif" font-size="14">
@@ -31,12 +32,25 @@ pub fn picture(layout: Layout) -> Html {
     <path d="{gaps}" stroke="white" stroke-width="8" stroke-linecap="butt"/>
     <path d="{drops}"/>
     </g>
+    <g fill="#333">{dots}</g>
     <g text-anchor="middle">{tiles}</g>
     </svg>
     """
 }
 
 fn joint_path(joint: Joint) -> Text { "M{x(joint.left)} {y(joint.row)}H{x(joint.right)}" }
+
+// Without a dot, a junction of four lines could be taken for a crossing.
+fn junction_dots(joint: Joint) -> List<Html> {
+  var dots = List<Html>()
+  for column in joint.ups {
+    if joint.left < column < joint.right and joint.downs.has(column) {
+      dots.push("<circle cx='{x(column)}' cy='{y(joint.row)}' r='3.5'/>")
+    }
+  }
+
+  dots
+}
 
 fn drop_path(drop: Drop, inset: Int) -> Text {
   if drop.top == drop.bottom { return "" }
