@@ -1,7 +1,7 @@
 // Types into the built program, PROGRAM, on a terminal of its own, and checks what it draws.
-//
-// Keep this to starting, a key or two and quitting. Test whole screens with a ui.Session.
+// The notes are those of a very large site.
 import exec
+import io
 import net
 import settings
 import tasks
@@ -15,7 +15,18 @@ fn wait_for(terminal: net.Conn, edit screen: tui.Pane, text: Str) {
   }
 }
 
+fn large_site() -> Text {
+  var notes = ""
+  for deposit in 1..5000 {
+    notes.add("{deposit} is grey ash with crushed mussel shell, 5 cm thick. ")
+    notes.add("{deposit} overlies {deposit + 3} and {deposit + 1 + deposit * 7 % 11}.\n")
+  }
+
+  notes
+}
+
 fn main() {
+  io.save("dig.txt", large_site())
   program = settings.program("PROGRAM") else panic("PROGRAM isn't set")
   options = exec.Start {
     input: :terminal,
@@ -29,11 +40,19 @@ fn main() {
   terminal = Exec.stream(child, :input) else panic("it has no terminal")
   var screen = tui.Pane.new(80, 24, 0)
   wait_for(terminal, edit screen, "dig.txt")
-  terminal.add("14 lies under 9".bytes)
-  wait_for(terminal, edit screen, "14 lies under 9")
+  terminal.add("7 cuts 1.".bytes)
+  wait_for(terminal, edit screen, "Contradiction 1 of 1")
+  wait_for(terminal, edit screen, "4 over 7")
+  terminal.add("\x04See 4".bytes)
+  wait_for(terminal, edit screen, "Younger: 1 ")
+  terminal.add("\x0f".bytes)
+  wait_for(terminal, edit screen, "Exported")
   terminal.add("\x11".bytes)
 
   // Read to the end, since it can't end while the terminal's buffer is full.
   while tasks.limit_waits(10s, () => terminal.next()) is not none {}
   if not exec.wait_for_end(child) is :exited(0) { panic("it didn't end cleanly") }
+  if io.read_text("dig.txt") != large_site() + "See 4" { panic("the notes weren't saved") }
+  if not io.read_text("dig.txt.html").contains("See 4") { panic("the notes weren't exported") }
+  if not io.read_text("dig.txt.svg").contains(">4999<") { panic("the diagram wasn't exported") }
 }
