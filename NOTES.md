@@ -16,3 +16,19 @@
 5. When I delete a sentence, whatever rested on it alone goes, and the rest stays.
 6. A measurement, a denial, a guess or a question is never taken for a statement of order.
 7. What I've typed is never lost, and never overwrites what somebody else put in the file.
+
+## Other rules
+- A sentence ends at the end of its line, so a statement can't be split over two lines.
+- A deposit's number is digits, with perhaps a letter from a to f. 014, (14), [14] and #14 are all 14.
+- A number is a deposit once a statement relates it, or a sentence starts by describing it.
+- A cut is younger than what it cuts, and a fill is younger than what it fills.
+- "It" and "this" are never resolved to a deposit.
+- The contradictions that are shown share no statement, so each needs its own correction. Mending
+  one may bring another chain to light.
+- An order that needs a statement from one of those chains is listed with a question mark.
+- In the diagram, being higher up means nothing without a line. Where lines only cross, the
+  horizontal one is broken.
+- Notes are saved within about a second of a change, at Ctrl-S and on leaving. If that last save
+  fails, they're printed, and the exit code is 1. A file that isn't UTF-8 is refused.
+- If somebody else changes the file, the notes go to FILE.copy-N in the working folder from then on.
+- An export replaces the last one of the same name.
