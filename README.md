@@ -35,8 +35,9 @@ A phrase is underlined once it counts. One that doesn't is in italics, as in `Pe
 These hold for the statements that were read from the notes:
 - One deposit is found to be older than another exactly when a chain of statements puts it below,
   and none puts it above. With no chain between them, no order is found (src/order.stet).
-- Each contradiction is a closed chain of statements that can't all be true, and one is found
-  whenever there is any (src/contradictions.stet). That there's none is checked on every call.
+- Each contradiction is a closed chain of statements that can't all be true, and contradictory
+  notes never pass as consistent (src/contradictions.stet). That rests on an order of the deposits
+  which is checked against every statement on every call.
 - Dropping implied links leaves none that the others imply, and neither loses nor adds any order
   (src/links.stet).
 - After every edit, what's known and the diagram are just what a fresh reading of the text would
