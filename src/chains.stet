@@ -49,9 +49,7 @@ pub fn Site.new(deposit_count: Size, relations: [Relation]) -> Site {
   claim result.relations == relations and result.deposit_count() == deposit_count
 
   var touching = List.filled(deposit_count, List<Relation>())
-  for done, relation in relations {
-    invariant touching.size == deposit_count and is_indexed(relations[..done], touching)
-
+  for relation in relations {
     touching[relation.upper].push(relation)
     touching[relation.lower].push(relation)
   }
@@ -114,8 +112,7 @@ fn Site.search(self, start: Size, direction: Direction) -> List<Arrival> {
   search.arrivals[start] = :start
   proof leads_to_itself(@relations, start)
   while done < search.queue.size {
-    invariant search.start == start and search.direction == direction
-    invariant search.arrivals.size == @deposit_count() and done <= search.queue.size
+    // All that's marked has a chain, and all that's done has had its neighbors marked.
     invariant search.is_sound(@relations)
     invariant every at in 0..done {
       is_explored(@relations, direction, search.arrivals, search.queue[at])

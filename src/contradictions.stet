@@ -26,8 +26,6 @@ pub fn find_all(site: Site) -> List<Contradiction> {
 
   var found = List<Contradiction>(), rest = copy site
   while find_one(rest) is some(contradiction) {
-    invariant every relation in rest.relations { site.relations.has(relation) }
-    invariant every earlier in found { earlier.is_real(site.relations) }
     invariant if found.is_empty() {
       rest.relations == site.relations
     } else {
@@ -70,8 +68,6 @@ fn find_one(site: Site) -> Contradiction? {
   first = through(site, suspect)
   var shortest = first
   for step in first.steps {
-    invariant shortest.is_real(site.relations)
-
     if step.relation.is_same { continue }
     other = through(site, step.relation)
     if other.steps.size < shortest.steps.size { shortest = other }

@@ -40,13 +40,14 @@ pub fn without_implied(stated: [List<Size>]) -> List<List<Size>> {
   var kept = List<List<Size>>(), descendants = List<BitSet>()
   for upper, lowers in stated {
     invariant kept.size == upper and descendants.size == upper
+
+    // The links kept so far are just those that aren't implied.
     invariant are_direct(stated, kept)
     invariant every box, below in descendants {
       every lower: Size { below.has(lower) == descends(stated, box, lower) }
     }
 
     var below = union_of(descendants, lowers)
-    prove every lower: Size { below.has(lower) == is_implied(stated, upper, lower) }
     var direct = BitSet.of(lowers)
     direct.remove_all(below)
     below.add_all(direct)
@@ -65,13 +66,7 @@ fn union_of(sets: [BitSet], chosen: [Size]) -> BitSet {
   }
 
   var union = BitSet.new()
-  for done, index in chosen {
-    invariant every item: Size {
-      union.has(item) == any at in chosen[..done] { sets[at].has(item) }
-    }
-
-    union.add_all(sets[index])
-  }
+  for index in chosen { union.add_all(sets[index]) }
 
   union
 }

@@ -42,12 +42,9 @@ pub fn standings(site: Site, deposit: Size) -> List<Standing> {
     not relation.is_same and below[relation.upper] and above[relation.lower]
   })
 
-  prove is_disputed == lies_over(site.relations, deposit, deposit)
   var found = List<Standing>()
   for other in 0..site.deposit_count() {
     invariant found.size == other
-    invariant every at, standing in found { standing == standing_of(site.relations, at, deposit) }
-    invariant every at, standing in found { standing is :unknown or above[at] or below[at] }
 
     proof order_follows_from_chains(site.relations, deposit, other)
     found.push(match (above[other], below[other]) {

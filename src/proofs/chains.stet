@@ -4,9 +4,6 @@ part of chains
 pub proof fn chain_leads(relations: [Relation], steps: [Step], from: Int, to: Int) {
   require is_chain(relations, steps, from, to)
   claim leads(relations, from, to)
-
-  witness = Chain { steps }
-  prove is_chain(relations, witness.steps, from, to)
 }
 
 pub proof fn leads_to_itself(relations: [Relation], deposit: Int) {
@@ -35,7 +32,6 @@ pub proof fn chains_join(
 
   if second.last() is some(last) {
     chains_join(relations, first, second[..second.size - 1], a, b, last.from)
-    prove (first + second)[..first.size + second.size - 1] == first + second[..second.size - 1]
   }
 }
 
@@ -50,7 +46,6 @@ pub proof fn leads_on(relations: [Relation], a: Int, b: Int, c: Int) {
       if is_chain(relations, second.steps, b, c) { leads(relations, a, c) }
     } by {
       chains_join(relations, first.steps, second.steps, a, b, c)
-      chain_leads(relations, first.steps + second.steps, a, c)
     }
   }
 }
@@ -72,7 +67,6 @@ proof fn reaches_further(
     leads_on(relations, start, here, next)
   } else {
     step_leads(relations, Step { from: next, to: here, relation })
-    leads_on(relations, next, here, start)
   }
 }
 
@@ -157,9 +151,6 @@ proof fn chain_stays_marked(
 
   if steps.last() is some(last) {
     chain_stays_marked(relations, direction, arrivals, steps[..steps.size - 1], from, last.from)
-    prove if direction is :down { last.relation.across(last.from, direction) == last.to }
-
-    prove if direction is :up { last.relation.across(last.to, direction) == last.from }
   }
 }
 

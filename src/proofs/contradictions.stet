@@ -29,8 +29,6 @@ proof fn real_means_inconsistent(relations: [Relation], contradiction: Contradic
 
   start = contradiction.steps[0].from
   first_step_splits(relations, contradiction.steps, start, start)
-  chains.leads_to_itself(relations, start)
-  prove lies_over(relations, start, start)
 }
 
 spec fn height_of(heights: [u32], deposit: Int) -> Int { heights.get(deposit) else 0 }

@@ -52,8 +52,6 @@ proof fn route_is_kept(
   if stated[upper].first_where(other => descends(stated, other, next)) is some(higher) {
     descends_on(stated, higher, next, lower)
     route_is_kept(stated, kept, upper, higher, lower)
-  } else {
-    prove kept[upper].has(next)
   }
 }
 

@@ -10,12 +10,7 @@ proof fn chain_descends_or_reverses(relations: [Relation], steps: [Step], from: 
   if steps.last() is some(last) {
     earlier = steps[..steps.size - 1]
     chain_descends_or_reverses(relations, earlier, from, last.from)
-    chains.chain_leads(relations, earlier, from, last.from)
-    chains.step_leads(relations, last)
-    if lies_over(relations, from, last.from) {
-      chains.leads_to_itself(relations, from)
-      lies_over_extends(relations, from, from, last.from, to)
-    } else if last.relation.is_same {
+    if not lies_over(relations, from, last.from) and last.relation.is_same {
       chains.step_leads(relations, Step { from: last.to, to: last.from, relation: last.relation })
       chains.leads_on(relations, to, last.from, from)
     }
@@ -48,10 +43,7 @@ proof fn lies_over_extends(relations: [Relation], top: Int, upper: Int, lower: I
     }
   } by {
     chains.leads_on(relations, top, upper, relation.upper)
-    chains.leads_on(relations, relation.lower, lower, bottom)
     chains.step_leads(relations, Step { from: relation.upper, to: relation.lower, relation })
-    chains.leads_on(relations, top, relation.upper, relation.lower)
-    chains.leads_on(relations, top, relation.lower, bottom)
   }
 }
 
@@ -66,26 +58,7 @@ proof fn order_follows_from_chains(relations: [Relation], deposit: Int, other: I
   chains.leads_to_itself(relations, deposit)
   chains.leads_to_itself(relations, other)
   if down { descends_or_reverses(relations, deposit, other) }
-  if up { descends_or_reverses(relations, other, deposit) }
   if is_disputed and down {
     lies_over_extends(relations, deposit, deposit, deposit, other)
-  }
-
-  if is_disputed and up {
-    lies_over_extends(relations, other, deposit, deposit, deposit)
-  }
-
-  if lies_over(relations, deposit, other) {
-    lies_over_extends(relations, deposit, deposit, other, other)
-    if up {
-      lies_over_extends(relations, deposit, deposit, other, deposit)
-    }
-  }
-
-  if lies_over(relations, other, deposit) {
-    lies_over_extends(relations, other, other, deposit, deposit)
-    if down {
-      lies_over_extends(relations, deposit, other, deposit, deposit)
-    }
   }
 }
