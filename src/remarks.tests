@@ -1,6 +1,8 @@
 // Everyday remarks that look like statements of order, followed from the notes to the diagram.
 import ./diagram { Diagram }
 import ./findings { Findings }
+import ./grammar { Statement }
+import ./vocabulary { Sense }
 
 // What the writer sees, as lists with commas. A contradiction shows as a box "in dispute".
 data Seen { boxes: Text = "", links: Text = "", italics: Text = "" }
@@ -47,4 +49,87 @@ test "guesses alone draw nothing" {
 test "doubt about what a thing is leaves its place known" {
   expect seen("9 overlies 14 and contains a possible hearth. 3, a probable pit, cuts 9.")
     == Seen { boxes: "14, 3, 9", links: "3>9, 9>14" }
+}
+
+// A generated sentence, with how it should be read. The words that go into these are written out
+// here, so that a slip in the vocabulary can't change both sides.
+data Remark { text: Text, statements: List<Statement> = [], italics: List<Text> = [] }
+
+// Each has to be read as it should, whatever the ones around it say.
+fn expect_read(remarks: [Remark]) {
+  notes = remarks.map(remark => remark.text).join(" ")
+  findings = Findings.of(notes)
+  expect remarks == findings.sentences.map(sentence => Remark {
+    text: sentence.span.text_in(notes),
+    statements: sentence.reading.statements,
+    italics: sentence.reading.skipped.map(span => span.text_in(notes)),
+  })
+
+  expect findings.site.relations.size == remarks.sum(remark => remark.statements.size)
+}
+
+fn pick(choices: [Text], choice: u8) -> Text { choices[choice % choices.size] }
+
+table Link | verb: Str | phrase: Str | sense: Sense {
+  overlies | ""        | "overlies"  | :later
+  over     | "is "     | "over"      | :later
+  under    | "lies "   | "under"     | :earlier
+  sealed   | "is "     | "sealed by" | :earlier
+  equals   | ""        | "equals"    | :same
+}
+
+data Clause { subject: u8, link: Link, object: u8, form: u8 }
+
+// Some forms doubt what a thing is, which says nothing of where it lies.
+fn Clause.text(self) -> Text {
+  verb = "{@link.verb}{@link.phrase}"
+  forms: List<Text> = [
+    "{@subject} {verb} {@object}",
+    "Layer {@subject} {verb} the ash ({@object}) in the north",
+    "{@subject}, a probable pit, {verb} {@object}",
+    "{@subject} {verb} {@object} and contains a possible hearth",
+    "A tentative floor ({@subject}) {verb} provisional layer {@object}",
+    "{@subject} {verb} {@object} (confirmed, and to be drawn)",
+  ]
+  pick(forms, @form)
+}
+
+fn Clause.statement(self) -> Statement {
+  Statement { subject: "{@subject}", sense: @link.sense, object: "{@object}" }
+}
+
+fn Clause.plain(self) -> Remark { Remark { text: "{@text()}.", statements: [@statement()] } }
+
+const doubts: List<Text> = [
+  "TBC", "to be confirmed", "I believe", "we reckon", "hypothesis", "tentatively", "provisionally",
+  "possible", "probable", "tentative", "provisional", "perhaps", "I think", "not yet confirmed",
+]
+
+data Guess { doubt: u8, place: u8, is_shouted: Bool }
+
+fn Guess.about(self, clause: Clause) -> Remark {
+  doubt = pick(doubts, @doubt)
+  said = clause.text()
+  places: List<Text> = [
+    "{said} ({doubt}).",
+    "{said}, {doubt}.",
+    "{said} - {doubt}!",
+    "{doubt}: {said}.",
+    "{doubt}, {said}.",
+    "{said} ({doubt} 3 May).",
+    "{said}; the date is “{doubt}”.",
+  ]
+  text = pick(places, @place)
+  phrase = clause.link.phrase
+  if @is_shouted {
+    return Remark { text: text.upper_ascii(), italics: [phrase.upper_ascii()] }
+  }
+
+  Remark { text, italics: [phrase] }
+}
+
+test "a guess states nothing, and a plain statement beside it counts" (
+  drawn: List<(Clause, Guess?)>,
+) {
+  expect_read(drawn.map(((clause, guess)) => guess?.about(clause) else clause.plain()))
 }
