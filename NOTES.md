@@ -4,7 +4,6 @@
 - **Which sentence of a contradiction is wrong?** SPEC.md doesn't say, so the editor takes no side.
   The deposits that a contradiction ties together are *disputed*. None of them is called older or
   younger than another, and they share one box in the diagram until the notes are mended.
-- **Does a guess count?** "Perhaps 14 lies under 9" isn't taken as known, and nor is a question.
 
 ## Rules that must always hold
 1. I'm never told that one deposit is older or younger than another unless a chain of my sentences
@@ -14,13 +13,15 @@
 4. Following the diagram's lines downward gives the order in my notes, no more and no less, and no
    link is drawn that the others imply.
 5. When I delete a sentence, whatever rested on it alone goes, and the rest stays.
-6. A measurement, a denial, a guess or a question is never taken for a statement of order.
+6. A measurement, a denial, a guess or a question is never taken for a statement of order. What
+   marks one is given below and in README.md.
 7. What I've typed is never lost, and never overwrites what somebody else put in the file.
 
 ## Other rules
 - A sentence ends at the end of its line, so a statement can't be split over two lines.
 - A deposit's number is digits, with perhaps a letter from a to f. 014, (14), [14] and #14 are all 14.
 - A number is a deposit once a statement relates it, or a sentence starts by describing it.
+- A guess takes the whole sentence with it, whether its mark is in upper or lower case.
 - A cut is younger than what it cuts, and a fill is younger than what it fills.
 - "It" and "this" are never resolved to a deposit.
 - The contradictions that are shown share no statement, so each needs its own correction. Mending

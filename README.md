@@ -31,6 +31,11 @@ and its chain of sentences, and press Ctrl-D to take it back.
 A phrase is underlined once it counts. One that doesn't is in italics, as in `Perhaps 14 lies under
 9` or `It lies under 9`. src/vocabulary.stet has all the phrases.
 
+Only listed words mark a guess, and a question mark always does. Among them are perhaps, probably,
+think, believe, reckon, hypothesis, tentatively, provisionally, TBC and "to be confirmed", and
+src/vocabulary.stet has the rest. Possible, probable, tentative and provisional mark one unless a
+word comes next, so `3, a probable pit, cuts 9` counts.
+
 ## What's proved
 These hold for the statements that were read from the notes:
 - One deposit is found to be older than another exactly when a chain of statements puts it below,

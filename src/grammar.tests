@@ -78,6 +78,12 @@ test "denials, guesses and questions state nothing" {
   ) == ""
 }
 
+test "possible and its like make a guess unless a word comes next" {
+  adjective = each("possible", "Probable", "tentative", "PROVISIONAL")
+  expect stated("14 lies under 9, {adjective}{each("", ".", " 3 May", " (10)", " 5cm")}") == ""
+  expect stated("14 lies under 9, a {adjective} hearth.") == "14<9"
+}
+
 test "a denial leaves the other clauses alone" {
   expect stated("14 lies under 9, not 10.") == "14<9"
   expect stated("3 doesn't cut 4, but 5 cuts 4.") == "5>4"

@@ -36,18 +36,12 @@ pub fn phrase_starting(rest: [Word]) -> Phrase? {
   if not first_words.has((try rest.first()).text) { return none }
   var longest: Phrase? = none
   for phrase in phrases {
-    if phrase.starts(rest) and phrase.words.size > (longest?.words.size else 0) { longest = phrase }
+    if words.starts_with(rest, phrase.words) and phrase.words.size > (longest?.words.size else 0) {
+      longest = phrase
+    }
   }
 
   longest
-}
-
-fn Phrase.starts(self, rest: [Word]) -> Bool {
-  for at, text in @words {
-    if at >= rest.size or rest[at].text != text { return false }
-  }
-
-  true
 }
 
 fn set_of(listed: Str) -> Set<Text> { Set.of(listed.words().map(word => copy word)) }
@@ -110,15 +104,27 @@ const doubts = set_of("""
   ? if whether unless or either perhaps maybe possibly probably poss prob presumably apparently
   likely unlikely might could would should seems seem appears appear think thought suspect suppose
   assume assuming guess doubt doubtful unsure uncertain unclear unconfirmed check wrong false
+  tbc believe reckon hypothesis tentatively provisionally
   """)
 
-// So does one of these after a denial, as in "14 lies under 9 (not yet confirmed)".
+// So do these, unless a word comes next. "A possible hearth" doubts what it is, not where it lies.
+const doubting_adjectives = set_of("possible probable tentative provisional")
+
+// And so does one of these after a denial, as in "14 lies under 9 (not yet confirmed)".
 const certainties = set_of("sure certain clear confirmed proved proven true")
 
 pub fn is_guess(sentence: [Word]) -> Bool {
-  if sentence.any(word => doubts.has(word.text)) { return true }
+  for at in 0..sentence.size {
+    if starts_with_doubt(sentence[at..]) { return true }
+  }
+
   denial = sentence.find_where(word => is_denial(word.text)) else return false
   sentence[denial..].any(word => certainties.has(word.text))
+}
+
+fn starts_with_doubt(rest: [Word]) -> Bool {
+  if doubting_adjectives.has(rest[0].text) { return rest.get(1)?.kind != :word }
+  doubts.has(rest[0].text) or words.starts_with(rest, ["to", "be", "confirmed"])
 }
 
 // One of these denies what follows it, as far as a semicolon or a "but".

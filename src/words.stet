@@ -25,6 +25,14 @@ pub fn span_of(run: [Word]) -> Span {
   Span { start: run[0].span.start, end: run[run.size - 1].span.end }
 }
 
+pub fn starts_with(run: [Word], texts: [Text]) -> Bool {
+  for at, text in texts {
+    if at >= run.size or run[at].text != text { return false }
+  }
+
+  true
+}
+
 const abbreviations = ["approx", "c", "ca", "cf", "fig", "no", "poss", "prob"]
 const closing_marks = [")", "]", "\"", "'", "”", "’"]
 
