@@ -133,3 +133,9 @@ test "a guess states nothing, and a plain statement beside it counts" (
 ) {
   expect_read(drawn.map(((clause, guess)) => guess?.about(clause) else clause.plain()))
 }
+
+test "a length with a fraction isn't a deposit" {
+  fraction = each("half", "quarter", "third")
+  notes = "9 is over 2 and a {fraction} metres long. 2 seals 9. 9 overlies 14 and a lens of ash."
+  expect seen(notes) == Seen { boxes: "14, 2, 9", links: "2>9, 9>14" }
+}
