@@ -139,3 +139,40 @@ test "a length with a fraction isn't a deposit" {
   notes = "9 is over 2 and a {fraction} metres long. 2 seals 9. 9 overlies 14 and a lens of ash."
   expect seen(notes) == Seen { boxes: "14, 2, 9", links: "2>9, 9>14" }
 }
+
+const measures: List<Text> = [
+  "m",
+  "cm",
+  "and a half metres",
+  "and a quarter inches",
+  "and a third m",
+  "And A Half",
+  "and  a half",
+]
+
+data Length { amount: u8, measure: u8, place: u8 }
+
+// The length stands where a deposit could, and the clause counts all the same.
+fn Length.within(self, clause: Clause) -> Remark {
+  length = "{@amount} {pick(measures, @measure)}"
+  (subject, said) = (clause.subject, "{clause.link.verb}{clause.link.phrase} {clause.object}")
+  places: List<Text> = [
+    "{subject} is over {length} long and {said}.",
+    "{subject} is under {length}, but {said}.",
+    "{subject} {said} and {length} of sand.",
+    "{subject} {said}, {length} down.",
+    "At {length} down, {subject} {said}.",
+  ]
+  Remark { text: pick(places, @place), statements: [clause.statement()] }
+}
+
+test "a measurement states nothing, and a plain statement beside it counts" (
+  drawn: List<(Clause, Length?)>,
+) {
+  expect_read(drawn.map(((clause, length)) => length?.within(clause) else clause.plain()))
+}
+
+test "the caret finds no deposit in a measurement" (amount: u8, measure: u8) {
+  findings = Findings.of("{amount} is ash. It's {amount} {pick(measures, measure)} deep.")
+  expect findings.mentions.map(mention => mention.span.start) == [0]
+}
