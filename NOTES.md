@@ -4,6 +4,8 @@
 - **Which sentence of a contradiction is wrong?** SPEC.md doesn't say, so the editor takes no side.
   The deposits that a contradiction ties together are *disputed*. None of them is called older or
   younger than another, and they share one box in the diagram until the notes are mended.
+- **Is 14 a deposit in "9 overlies 14 and a third pit"?** By the rule for fractions it's a
+  measurement, even if it's written (14) or "layer 14". A comma after 14 makes it count.
 
 ## Rules that must always hold
 1. I'm never told that one deposit is older or younger than another unless a chain of my sentences

@@ -36,6 +36,9 @@ think, believe, reckon, hypothesis, tentatively, provisionally, TBC and "to be c
 src/vocabulary.stet has the rest. Possible, probable, tentative and provisional mark one unless a
 word comes next, so `3, a probable pit, cuts 9` counts.
 
+A number that's followed by "and a half", "and a quarter" or "and a third" is a measurement, as it
+is in `2 m`.
+
 ## What's proved
 These hold for the statements that were read from the notes:
 - One deposit is found to be older than another exactly when a chain of statements puts it below,

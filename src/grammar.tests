@@ -59,6 +59,13 @@ test "measurements and counts aren't deposits" {
   expect stated("14 lies under 9 and 10 cm of sand.") == "14<9"
 }
 
+test "only a whole fraction, straight after a number, makes it a measurement" {
+  expect stated("14 is over {each("2", "(2)", "layer 2")} and a half.") == ""
+  expect stated("14 lies under 9 and {each("a half-burnt log", "a quarry", "the third")}.")
+    == "14<9"
+  expect stated("Two pits are empty and a third pit (3) cuts 4.") == "3>4"
+}
+
 test "denials, guesses and questions state nothing" {
   expect stated(
     each(

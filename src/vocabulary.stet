@@ -92,6 +92,7 @@ pub const dimensions = set_of("""
 pub const units = set_of("""
   % ° mm cm m g kg l ml ft inch inches feet metres meters litres liters percent years bp
   """)
+  .union(Set.of(words.fractions))
 
 // These never describe a deposit, so "the bone from layer 3" isn't layer 3.
 pub const prepositions = set_of("""

@@ -50,11 +50,26 @@ pub fn sentences(notes: Str) -> List<List<Word>> {
       word = bracketed_at(notes, at) else word_at(notes, at)
       at = word.span.end
       sentence.push(word)
+      join_fraction(edit sentence)
     }
   }
 
   if not sentence.is_empty() { found.push(sentence) }
   found
+}
+
+// After a number, each of these is one word. So it's read as a unit is, and its "and" starts
+// neither a clause nor more of a list.
+pub const fractions: List<Text> = ["and a half", "and a quarter", "and a third"]
+
+fn join_fraction(edit sentence: List<Word>) {
+  [.., number, first, second, last] = sentence else return
+  if not number.is_number() or first.text != "and" { return }
+  text = "{first.text} {second.text} {last.text}"
+  if not fractions.has(text) { return }
+  span = span_of(sentence.last_items(3))
+  sentence.truncate(sentence.size - 3)
+  sentence.push(Word { text, kind: :word, span })
 }
 
 fn is_finished(sentence: [Word]) -> Bool {
