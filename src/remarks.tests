@@ -176,3 +176,21 @@ test "the caret finds no deposit in a measurement" (amount: u8, measure: u8) {
   findings = Findings.of("{amount} is ash. It's {amount} {pick(measures, measure)} deep.")
   expect findings.mentions.map(mention => mention.span.start) == [0]
 }
+
+// 9 keeps its box, since its sentence starts by describing it.
+test "a year isn't a deposit" {
+  expect seen("9 is earlier than 1850.") == Seen { boxes: "9", italics: "earlier than" }
+  expect seen("9 is earlier than 1850. 15 postdates 1788.")
+    == Seen { boxes: "9", italics: "earlier than, postdates" }
+}
+
+test "the deposits in a list with a year still count" {
+  expect seen("9 is later than 14 and 1850.") == Seen { boxes: "14, 9", links: "9>14" }
+}
+
+test "deposits can be numbered in thousands" {
+  notes =
+    "1004 is later than 1005. 9 overlies 1004. 8 predates (1005). 7 is earlier than layer 1005."
+  expect seen(notes)
+    == Seen { boxes: "1004, 1005, 7, 8, 9", links: "1004>1005, 1005>7, 1005>8, 9>1004" }
+}
