@@ -194,3 +194,97 @@ test "deposits can be numbered in thousands" {
   expect seen(notes)
     == Seen { boxes: "1004, 1005, 7, 8, 9", links: "1004>1005, 1005>7, 1005>8, 9>1004" }
 }
+
+const phrases_of_time: List<(Text, Text, Sense)> = [
+  ("is ", "earlier than", :earlier),
+  ("is ", "older than", :earlier),
+  ("", "predates", :earlier),
+  ("", "pre-dates", :earlier),
+  ("", "predate", :earlier),
+  ("", "pre-date", :earlier),
+  ("is clearly ", "later than", :later),
+  ("is ", "younger than", :later),
+  ("", "postdates", :later),
+  ("", "post-dates", :later),
+  ("", "postdate", :later),
+  ("", "post-date", :later),
+]
+
+// The sizes are those on both sides of each limit.
+table Magnitude | value: Int {
+  one           | 9
+  three         | 999
+  least_of_four | 1000
+  four          | 1850
+  most_of_four  | 9999
+  five          | 10000
+}
+
+type Marking = bare | zeros | lettered | round | square | hash | noun
+
+data Numeral { magnitude: Magnitude, marking: Marking }
+
+fn Numeral.text(self) -> Text {
+  value = @magnitude.value
+  match @marking {
+    :bare => "{value}"
+    :zeros => "0{value}"
+    :lettered => "{value}a"
+    :round => "({value})"
+    :square => "[{value}]"
+    :hash => "#{value}"
+    :noun => "layer {value}"
+  }
+}
+
+fn Numeral.deposit(self) -> Text {
+  if @marking is :lettered { @text() } else { "{@magnitude.value}" }
+}
+
+type Numerals = List<Numeral> where 1 <= it.size <= 3
+
+// `link` takes the place of the phrase of time. The sentence may go on to say more of its subject.
+data Comparison { subject: Numeral, time: u8, link: Link?, objects: Numerals, goes_on: Bool }
+
+fn Comparison.is_year(self, object: Numeral) -> Bool {
+  @link is none
+    and object.marking is :bare | :zeros
+    and @subject.magnitude.value < 1000 <= object.magnitude.value <= 9999
+}
+
+fn Comparison.remark(self) -> Remark {
+  (verb, phrase, sense) = if @link is some(link) {
+    (copy link.verb, copy link.phrase, link.sense)
+  } else {
+    phrases_of_time[@time % phrases_of_time.size]
+  }
+
+  subject = @subject.deposit()
+  var remark = Remark {
+    text: "{@subject.text()} {verb}{phrase} {@objects.map(object => object.text()).join(" and ")}",
+    statements: @objects
+      .filter(object => not @is_year(object))
+      .map(object => Statement { subject, sense, object: object.deposit() }),
+  }
+
+  if remark.statements.is_empty() { remark.italics.push(phrase) }
+  if @goes_on {
+    remark.text.add(", and cuts 5")
+    remark.statements.push(Statement { subject, sense: :later, object: "5" })
+  }
+
+  remark.text.add(".")
+  remark
+}
+
+test "a year states nothing, and every deposit beside it counts" (drawn: List<Comparison>) {
+  expect_read(drawn.map(comparison => comparison.remark()))
+}
+
+test "the caret finds no deposit in a year, even if one has that number" (drawn: Comparison) {
+  numerals = [drawn.subject] + drawn.objects
+  described = numerals.map(numeral => "{numeral.deposit()} is ash. ").join("")
+  findings = Findings.of(described + drawn.remark().text)
+  expect findings.mentions.count(mention => mention.span.start >= described.size)
+    == numerals.count(numeral => not drawn.is_year(numeral)) + if drawn.goes_on { 1 } else { 0 }
+}
