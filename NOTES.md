@@ -6,6 +6,9 @@
   younger than another, and they share one box in the diagram until the notes are mended.
 - **Is 14 a deposit in "9 overlies 14 and a third pit"?** By the rule for fractions it's a
   measurement, even if it's written (14) or "layer 14". A comma after 14 makes it count.
+- **Is 1850 a year in "9 and 1004 are earlier than 1850"?** Only one of them has fewer digits. It's
+  taken for a year for both, since a false link does more harm than a missed one.
+- **Is 1005 bare in "9 predates layers 1004 and 1005"?** No: a plural names the rest of its list.
 
 ## Rules that must always hold
 1. I'm never told that one deposit is older or younger than another unless a chain of my sentences
@@ -15,8 +18,8 @@
 4. Following the diagram's lines downward gives the order in my notes, no more and no less, and no
    link is drawn that the others imply.
 5. When I delete a sentence, whatever rested on it alone goes, and the rest stays.
-6. A measurement, a denial, a guess or a question is never taken for a statement of order. What
-   marks one is given below and in README.md.
+6. A measurement, a year, a denial, a guess or a question is never taken for a statement of order.
+   What marks one is given below and in README.md.
 7. What I've typed is never lost, and never overwrites what somebody else put in the file.
 
 ## Other rules
@@ -24,6 +27,7 @@
 - A deposit's number is digits, with perhaps a letter from a to f. 014, (14), [14] and #14 are all 14.
 - A number is a deposit once a statement relates it, or a sentence starts by describing it.
 - A guess takes the whole sentence with it, whether its mark is in upper or lower case.
+- Leading zeros aren't counted as a year's digits, or a deposit's. 1850a is never a year.
 - A cut is younger than what it cuts, and a fill is younger than what it fills.
 - "It" and "this" are never resolved to a deposit.
 - The contradictions that are shown share no statement, so each needs its own correction. Mending

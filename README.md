@@ -39,6 +39,11 @@ word comes next, so `3, a probable pit, cuts 9` counts.
 A number that's followed by "and a half", "and a quarter" or "and a third" is a measurement, as it
 is in `2 m`.
 
+After earlier than, later than, older than, younger than, predates or postdates, a bare number of
+four digits is a year if the deposit that it's compared with has fewer. So `9 predates 1850` draws
+no link, but `1004 predates 1005` does. Write `(1850)`, `#1850` or `layer 1850` for a deposit.
+`AD 1850` is never a deposit.
+
 ## What's proved
 These hold for the statements that were read from the notes:
 - One deposit is found to be older than another exactly when a chain of statements puts it below,

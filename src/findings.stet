@@ -40,7 +40,11 @@ pub fn Findings.of(notes: Str) -> Findings {
   site = Site.new(numbers.size, relations)
   found = contradictions.find_all(site)
   undisputed = contradictions.set_aside(site, found)
-  mentions = split.flat_map(run => mentions_in(run, deposits))
+  var mentions = List<Mention>()
+  for index, run in split {
+    mentions += mentions_in(run, sentences[index].reading.years, deposits)
+  }
+
   Findings { numbers, sentences, mentions, site, contradictions: found, undisputed }
 }
 
@@ -66,12 +70,13 @@ fn relation_of(statement: Statement, sentence: Size, deposits: Map<Text, Size>) 
   }
 }
 
-fn mentions_in(sentence: [Word], deposits: Map<Text, Size>) -> List<Mention> {
+fn mentions_in(sentence: [Word], years: [Span], deposits: Map<Text, Size>) -> List<Mention> {
   var mentions = List<Mention>()
   for at, word in sentence {
     if not word.is_number() { continue }
     if sentence.get(at + 1) is some(next) and vocabulary.units.has(next.text) { continue }
-    if deposits.get(word.text) is some(deposit) {
+    if word.kind is :number and sentence.get(at - 1)?.text == "ad" { continue }
+    if deposits.get(word.text) is some(deposit) and not years.has(word.span) {
       mentions.push(Mention { span: word.span, deposit })
     }
   }

@@ -14,6 +14,12 @@ test "the caret finds a deposit wherever it's mentioned, but not in a measuremen
   expect findings.number_at(each(3, 11, 19)) is none
 }
 
+test "AD 1850 is never a deposit, even where there's one of that number" {
+  notes = "1850 is ash. 1004 {each("predates", "overlies")} AD 1850. AD 1850 overlies 3."
+  findings = Findings.of(notes)
+  expect findings.numbers == ["1850"] and findings.mentions.size == 1
+}
+
 test "an order that needs a contradicted sentence is doubtful" {
   findings = Findings.of("1 cuts 2. 2 cuts 3. 3 cuts 2. 3 cuts 4. 2 cuts 5.")
   expect findings.verdicts(0).map(verdict => verdict.is_doubtful)

@@ -14,6 +14,8 @@ pub data Reading {
   phrases: List<Span> = [],
   // Words that look as if they relate deposits, but weren't taken to.
   skipped: List<Span> = [],
+  // The numbers that were taken for years.
+  years: List<Span> = [],
 }
 
 pub fn read(sentence: [Word]) -> Reading {
@@ -73,28 +75,30 @@ fn Reader.read_clause(edit self, sentence: [Word]) -> Bool {
 }
 
 fn Reader.read_predicate(edit self, subjects: [Text], rest: [Word], start: Size) -> Bool {
-  said = predicate(rest[start..]) else return false
+  said = predicate(subjects, rest[start..]) else return false
 
   // In "We dug layer 3 and 4 cuts 5", the verb shows that "3 and 4" is no list.
   if subjects.size > 1 and said.verb.is_singular { return false }
   @is_describing = false
   @reading.add(subjects, said)
+
+  // "9 is earlier than 1850" relates nothing, but still describes 9.
+  if @at == 0 and said.objects.is_empty() and described_in(rest) is some(described) {
+    @reading.described = described.numbers
+  }
+
   @at += start + said.size
   @read_to = @at
-  @objects = said.objects
+  @objects = if said.years.is_empty() { said.objects } else { [] }  // "Which" could be the year.
   true
 }
 
-// Reads the number in "20 is a lens of ash", "20: ash" or "Layer 20".
 fn Reader.read_description(edit self, sentence: [Word]) -> Bool {
   if @at > 0 { return false }
-  subjects = deposits(sentence, _ => true) else return false
-  next = text_at(sentence, subjects.size)
-  is_heading = next is "" | "." and vocabulary.deposit_nouns.has(sentence[0].text)
-  if not (is_heading or vocabulary.description_verbs.has(next)) { return false }
+  subjects = described_in(sentence) else return false
   @reading.described = subjects.numbers
   @topic = subjects.numbers
-  @is_describing = next is ":" | "is" | "was"
+  @is_describing = text_at(sentence, subjects.size) is ":" | "is" | "was"
   @at = subjects.size
   true
 }
@@ -126,7 +130,13 @@ fn apparent_phrase(sentence: [Word], at: Size) -> Span? {
 }
 
 fn Reading.add(edit self, subjects: [Text], said: Predicate) {
-  @phrases.push(said.verb.span)
+  if said.objects.is_empty() {
+    @skipped.push(said.verb.phrase)
+  } else {
+    @phrases.push(said.verb.span)
+  }
+
+  @years.extend(said.years)
   for subject in subjects {
     for object in said.objects {
       @statements.push(Statement { subject, sense: said.verb.sense, object })
@@ -137,12 +147,29 @@ fn Reading.add(edit self, subjects: [Text], said: Predicate) {
 // The parts of a statement. Each is read from the front of some words, and `size` is how many of
 // them it takes up.
 data Deposits { numbers: List<Text>, size: Size }
-data Verb { sense: Sense, span: Span, is_singular: Bool, size: Size }
-data Predicate { verb: Verb, objects: List<Text>, size: Size }
+data Predicate { verb: Verb, objects: List<Text> = [], years: List<Span> = [], size: Size }
+
+// `span` is all of "is clearly later than", and `phrase` is just "later than".
+data Verb {
+  sense: Sense,
+  span: Span,
+  phrase: Span,
+  is_of_time: Bool,
+  is_singular: Bool,
+  size: Size,
+}
 
 // The text is empty beyond either end of the words.
 fn text_at(rest: [Word], at: Int) -> Str {
   if 0 <= at < rest.size { rest[at].text } else { "" }
+}
+
+// Reads the number in "20 is a lens of ash", "20: ash" or "Layer 20".
+fn described_in(sentence: [Word]) -> Deposits? {
+  subjects = try deposits(sentence, _ => true)
+  next = text_at(sentence, subjects.size)
+  is_heading = next is "" | "." and vocabulary.deposit_nouns.has(sentence[0].text)
+  if is_heading or vocabulary.description_verbs.has(next) { subjects } else { none }
 }
 
 // The deposits at this position, if they open a clause. In "Sample 3 lies under 9", 3 doesn't.
@@ -175,7 +202,7 @@ fn aside_size(rest: [Word]) -> Size {
 }
 
 // Reads "lies under 9 and 10".
-fn predicate(rest: [Word]) -> Predicate? {
+fn predicate(subjects: [Text], rest: [Word]) -> Predicate? {
   found = try verb(rest)
   objects = try deposits(rest[found.size..], after => can_follow_object(after))
 
@@ -184,7 +211,36 @@ fn predicate(rest: [Word]) -> Predicate? {
   after = rest[found.size + listed.size..]
   if objects.numbers.size > 1 and verb(after) is some(next) and not next.is_singular { return none }
 
-  Predicate { size: found.size + objects.size, verb: found, objects: objects.numbers }
+  var said = Predicate { size: found.size + objects.size, verb: found }
+  if found.is_of_time and subjects.any(subject => words.digit_count(subject) < year_digits) {
+    said.sort_out_years(rest[found.size..said.size])
+  } else {
+    said.objects = objects.numbers
+  }
+
+  said
+}
+
+const year_digits = 4
+
+// Takes each number in this list for a year if it's four bare digits, and otherwise for an object.
+// In "layers 1004 and 1005", the plural names them both.
+fn Predicate.sort_out_years(edit self, listed: [Word]) {
+  var follows_plural = false
+  for at, word in listed {
+    if not word.is_number() { continue }
+    before = text_at(listed, at - 1)
+    if word.kind is :number and vocabulary.plural_deposit_nouns.has(before) {
+      follows_plural = true
+    }
+
+    is_bare = word.kind is :number and not (follows_plural or vocabulary.deposit_nouns.has(before))
+    if is_bare and word.text.size == year_digits and words.digit_count(word.text) == year_digits {
+      @years.push(word.span)
+    } else {
+      @objects.push(word.text)
+    }
+  }
 }
 
 // Reads "lies directly under".
@@ -193,7 +249,14 @@ fn verb(rest: [Word]) -> Verb? {
     if vocabulary.phrase_starting(rest[at..]) is some(phrase) {
       size = at + phrase.words.size
       is_singular = rest[..=at].any(part => part.text.ends_with("s"))
-      return Verb { sense: phrase.sense, span: words.span_of(rest[..size]), is_singular, size }
+      return Verb {
+        sense: phrase.sense,
+        span: words.span_of(rest[..size]),
+        phrase: words.span_of(rest[at..size]),
+        is_of_time: phrase.is_of_time,
+        is_singular,
+        size,
+      }
     }
 
     if not vocabulary.fillers.has(word.text) { break }

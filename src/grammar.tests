@@ -131,6 +131,25 @@ test "which is about the deposit just before it" {
   expect stated("3 cuts 4, which in turn overlies 5, which seals 6.") == "3>4 4>5 5>6"
 }
 
+test "a year is judged against the subjects of its own clause" {
+  expect stated("1004 cuts 3, which predates 1850.") == "1004>3"
+  expect stated("3 cuts 1004, which predates 1005.") == "3>1004 1004<1005"
+  expect stated("9 is later than 1788 and earlier than 1850, but overlies 1004.") == "9>1004"
+  expect stated("1004 and 9 are earlier than 1850.") == ""
+  expect stated("1850 is later than 9.") == "1850>9"
+}
+
+test "which isn't about a year, nor the deposit before one" {
+  expect stated("9 is later than 1850, which overlies 5.") == ""
+  expect stated("9 is later than 14 and 1850, which overlies 5.") == "9>14"
+}
+
+test "a plural names the rest of its list as deposits" {
+  expect stated("9 predates layers 1004, 1005 and 1006.") == "9<1004 9<1005 9<1006"
+  expect stated("9 predates 1850 and layers 1004 and 1005.") == "9<1004 9<1005"
+  expect stated("9 predates {each("lens 14", "the dumps (14)")} and 1850.") == "9<14"
+}
+
 test "a clause whose subject is unclear is left out" {
   expect stated("11 fills 12, cut into 15.") == "11>12"
   expect stated("3 cuts 4, which overlies 5 and seals 6.") == "3>4 4>5"

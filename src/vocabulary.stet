@@ -4,29 +4,35 @@ import ./words { Word }
 // What a phrase says of the deposit before it, compared with the one after it.
 pub type Sense = later | earlier | same
 
-pub data Phrase { words: List<Text>, sense: Sense }
+// A phrase of time can be followed by a year as well as by a deposit.
+pub data Phrase { words: List<Text>, sense: Sense, is_of_time: Bool }
 
-fn phrases_for(sense: Sense, listed: Str) -> List<Phrase> {
-  listed.split(',').map(phrase => Phrase { words: phrase.words().map(word => copy word), sense })
+fn phrases_for(sense: Sense, listed: Str, is_of_time: Bool = false) -> List<Phrase> {
+  listed.split(',')
+    .map(phrase => Phrase { words: phrase.words().map(word => copy word), sense, is_of_time })
 }
 
 const later_phrases = """
   over, above, on top of, lies on, lie on, lay on, rests on, rest on, sits on, sit on, overlies,
   overlie, overlay, overlays, cuts, cut, cuts into, cut into, cuts through, cut through, truncates,
   truncate, seals, seal, covers, cover, caps, cap, fills, fill, the fill of, a fill of, fills of,
-  the fills of, later than, younger than, postdates, postdate, post-dates, post-date
+  the fills of
   """
 
 const earlier_phrases = """
   under, below, beneath, underneath, underlies, underlie, underlay, overlain by, overlaid by,
-  cut by, truncated by, sealed by, covered by, capped by, filled by, filled with, earlier than,
-  older than, predates, predate, pre-dates, pre-date
+  cut by, truncated by, sealed by, covered by, capped by, filled by, filled with
   """
+
+const later_in_time = "later than, younger than, postdates, postdate, post-dates, post-date"
+const earlier_in_time = "earlier than, older than, predates, predate, pre-dates, pre-date"
 
 const same_phrases = "the same as, same as, =, equals, equal to, equivalent to"
 
 const phrases = phrases_for(:later, later_phrases)
   + phrases_for(:earlier, earlier_phrases)
+  + phrases_for(:later, later_in_time, is_of_time: true)
+  + phrases_for(:earlier, earlier_in_time, is_of_time: true)
   + phrases_for(:same, same_phrases)
 
 const first_words = Set.of(phrases.map(phrase => phrase.words[0]))
@@ -52,11 +58,16 @@ pub const fillers = set_of("""
   entirely clearly definitely certainly stratigraphically just also both all itself in turn
   """)
 
-pub const deposit_nouns = set_of("""
-  deposit deposits layer layers context contexts unit units stratum strata lens lenses feature
-  features cut cuts fill fills pit pits hearth hearths posthole postholes stakehole stakeholes floor
-  floors surface surfaces dump dumps midden burial burials ditch wall topsoil subsoil natural
+pub const plural_deposit_nouns = set_of("""
+  deposits layers contexts units strata lenses features cuts fills pits hearths postholes stakeholes
+  floors surfaces dumps burials
   """)
+
+pub const deposit_nouns = set_of("""
+  deposit layer context unit stratum lens feature cut fill pit hearth posthole stakehole floor
+  surface dump midden burial ditch wall topsoil subsoil natural
+  """)
+  .union(plural_deposit_nouns)
 
 // "Sample (3)" isn't a deposit, though "ash (3)" is.
 pub const other_numbered_things = set_of("sample find bag photo plan drawing section square trench")

@@ -135,7 +135,7 @@ fn deposit_number(text: Str) -> Text? {
   text[min(digits.skip(0, "0"), digits.size - 1)..]
 }
 
+pub fn digit_count(number: Str) -> Int { number.bytes.count(byte => byte.is_digit()) }
+
 // Orders numbers as a person would: 9, 9a, 10.
-pub fn number_key(number: Str) -> (Int, Text) {
-  (number.bytes.count(byte => byte.is_digit()), number)
-}
+pub fn number_key(number: Str) -> (Int, Text) { (digit_count(number), number) }
