@@ -288,3 +288,8 @@ test "the caret finds no deposit in a year, even if one has that number" (drawn:
   expect findings.mentions.count(mention => mention.span.start >= described.size)
     == numerals.count(numeral => not drawn.is_year(numeral)) + if drawn.goes_on { 1 } else { 0 }
 }
+
+test "a sentence can end with trench C" {
+  expect seen("14 overlies 9 in trench C. I believe we dug too far.").links == "14>9"
+  expect seen("Perhaps we should open Area C. 14 overlies 9.").links == "14>9"
+}
