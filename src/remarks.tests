@@ -293,3 +293,19 @@ test "a sentence can end with trench C" {
   expect seen("14 overlies 9 in trench C. I believe we dug too far.").links == "14>9"
   expect seen("Perhaps we should open Area C. 14 overlies 9.").links == "14>9"
 }
+
+test "any letter can end a sentence as a place's name, but circa never ends one" (
+  first: Clause,
+  second: Clause,
+  guess: Guess,
+  kind: u8,
+) {
+  place = pick(["trench", "Trench", "area", "square", "section", "test pit"], kind)
+  for letter in "ABCDEFGHIJKLMNOPQRSTUVWXYZ".chars {
+    plain = Remark { ..first.plain(), text: "{first.text()}, in {place} {letter}." }
+    expect_read([plain, guess.about(second), Remark { text: "Perhaps {place} {letter}." }, plain])
+  }
+
+  doubted = "{first.text()}, in a {place} c. 2 m wide (TBC)."
+  expect_read([Remark { text: doubted, italics: [first.link.phrase] }])
+}
