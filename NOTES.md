@@ -21,9 +21,12 @@
 6. A measurement, a year, a denial, a guess or a question is never taken for a statement of order.
    What marks one is given below and in README.md.
 7. What I've typed is never lost, and never overwrites what somebody else put in the file.
+8. A plain statement of order counts, whatever the sentences around it say.
 
 ## Other rules
 - A sentence ends at the end of its line, so a statement can't be split over two lines.
+- A full stop after approx, c, ca, cf, fig, no, poss or prob doesn't end a sentence. One after a
+  capital C that names a trench, an area, a pit, a section or a square does.
 - A deposit's number is digits, with perhaps a letter from a to f. 014, (14), [14] and #14 are all 14.
 - A number is a deposit once a statement relates it, or a sentence starts by describing it.
 - A guess takes the whole sentence with it, whether its mark is in upper or lower case.

@@ -57,7 +57,8 @@ These hold for the statements that were read from the notes:
   give, so nothing outlives a deleted sentence (src/notebook.stet).
 
 ## What's only tested
-- Reading English. It goes by rules of thumb, so check the underlining on an unusual sentence.
+- Reading English, which includes telling guesses, measurements and years from statements. It goes
+  by rules of thumb, so check the underlining on an unusual sentence.
 - Turning statements into the diagram's boxes and links, which is compared with a plain model, and
   drawing them, which is checked by following the lines of generated diagrams.
 - Putting the results on the screen, editing, exporting and saving, including on a failing disk and

@@ -34,6 +34,7 @@ pub fn starts_with(run: [Word], texts: [Text]) -> Bool {
 }
 
 const abbreviations = ["approx", "c", "ca", "cf", "fig", "no", "poss", "prob"]
+const lettered_places = ["area", "pit", "section", "square", "trench"]
 const closing_marks = [")", "]", "\"", "'", "”", "’"]
 
 // A sentence ends with its line, or at a space after a full stop, a ! or a ?. None is empty.
@@ -41,7 +42,7 @@ pub fn sentences(notes: Str) -> List<List<Word>> {
   var found = List<List<Word>>(), sentence = List<Word>(), at: Size = 0
   while notes.decode_char(at) is some((char, size)) {
     if unicode.trim(notes[at..at + size]).is_empty() or unicode.is_default_ignorable(char) {
-      if not sentence.is_empty() and (char == '\n' or is_finished(sentence)) {
+      if not sentence.is_empty() and (char == '\n' or is_finished(sentence, notes)) {
         found.push(replace(edit sentence, []))
       }
 
@@ -72,13 +73,23 @@ fn join_fraction(edit sentence: List<Word>) {
   sentence.push(Word { text, kind: :word, span })
 }
 
-fn is_finished(sentence: [Word]) -> Bool {
+fn is_finished(sentence: [Word], notes: Str) -> Bool {
   last = sentence.find_last_where(word => not closing_marks.has(word.text)) else return false
   match sentence[last].text {
     "!" | "?" => true
-    "." => last == 0 or not abbreviations.has(sentence[last - 1].text)
+    "." => not ends_with_abbreviation(sentence[..last], notes)
     else => false
   }
+}
+
+// The capital in "trench C" is its name, and doesn't stand for circa.
+fn ends_with_abbreviation(run: [Word], notes: Str) -> Bool {
+  last = run.last() else return false
+  if last.span.text_in(notes) == "C" and run.get(run.size - 2) is some(before) {
+    return not lettered_places.has(before.text)
+  }
+
+  abbreviations.has(last.text)
 }
 
 fn bracketed_at(notes: Str, start: Size) -> Word? {
