@@ -9,6 +9,8 @@
 - **Is 1850 a year in "9 and 1004 are earlier than 1850"?** Only one of them has fewer digits. It's
   taken for a year for both, since a false link does more harm than a missed one.
 - **Is 1005 bare in "9 predates layers 1004 and 1005"?** No: a plural names the rest of its list.
+- **Is "9 is 20 cm thick approx. 14 overlies 9" two sentences?** It could as well be "approx. 14",
+  so it's read as one, and "overlies" is in italics. A new line makes it count.
 
 ## Rules that must always hold
 1. I'm never told that one deposit is older or younger than another unless a chain of my sentences
