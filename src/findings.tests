@@ -1,4 +1,4 @@
-import ./model { Fact }
+import ./model { Dig, Fact }
 
 fn Findings.number_at(self, caret: Size) -> Text? { @numbers[try @deposit_at(caret)] }
 
@@ -27,17 +27,25 @@ test "an order that needs a contradicted sentence is doubtful" {
   expect findings.disputed_sentences().keys() == [2, 1]
 }
 
-test "written notes agree with the plain model" (facts: List<Fact>) {
+fn expect_model_agrees(facts: [Fact]) {
   known = model.known_from(facts)
   findings = Findings.of(model.written(facts))
   expect findings.contradictions.is_empty() != known.is_contradictory()
 
+  // Which chains to show is the editor's choice, so the model is told.
+  firm = model.known_from(model.without(facts, findings.disputed_sentences()))
+  expect not firm.is_contradictory()
+
   values = findings.numbers.map(number => model.value_of(number))
-  expect facts.all(fact => values.has(fact.subject) and values.has(fact.object))
+  expect Set.of(values) == Set.of(facts.flat_map(fact => [Int(fact.subject), fact.object]))
   for deposit, value in values {
     for other, verdict in findings.verdicts(deposit) {
-      expect (verdict.standing is :older | :disputed) == known.later.has((value, values[other]))
-      expect (verdict.standing is :younger | :disputed) == known.later.has((values[other], value))
+      expect verdict.standing.name == known.standing(values[other], value).name
+      expect verdict.is_doubtful == known.is_doubtful(firm, values[other], value)
     }
   }
 }
+
+test "written notes agree with the plain model" (facts: List<Fact>) { expect_model_agrees(facts) }
+
+test "so do notes with only a few slips" (dig: Dig) { expect_model_agrees(dig.facts()) }

@@ -42,6 +42,32 @@ fn Known.conclude(edit self, first: (Int, Int), second: (Int, Int)) {
 
 pub fn Known.is_contradictory(self) -> Bool { @later.any(pair => pair.0 == pair.1) }
 
+pub type Standing = younger | older | same | disputed | unknown
+
+// What's known of `other`, as seen from `deposit`.
+pub fn Known.standing(self, other: Int, deposit: Int) -> Standing {
+  if @is_above(other, deposit) { return :younger }
+  if @is_above(deposit, other) { return :older }
+  if @later.has((other, deposit)) { return :disputed }
+  if @same.has((other, deposit)) { :same } else { :unknown }
+}
+
+// Whether the two have an order which `firm`, from fewer facts, doesn't give them.
+pub fn Known.is_doubtful(self, firm: Known, other: Int, deposit: Int) -> Bool {
+  (@is_above(other, deposit) and not firm.later.has((other, deposit)))
+    or (@is_above(deposit, other) and not firm.later.has((deposit, other)))
+}
+
+// The facts that aren't at these indexes.
+pub fn without(facts: [Fact], indexes: Set<Size>) -> List<Fact> {
+  var rest = List<Fact>()
+  for at, fact in facts {
+    if not indexes.has(at) { rest.push(fact) }
+  }
+
+  rest
+}
+
 // The facts as notes, with a line for each.
 pub fn written(facts: [Fact]) -> Text {
   var notes = ""
@@ -79,6 +105,12 @@ pub fn made_consistent(facts: [Fact]) -> List<Fact> {
     object: max(fact.subject, fact.object),
   })
 }
+
+// Notes as they're more often written: facts that agree, and then a few that may be slips. In a
+// list that's all slips, nearly every deposit is disputed and has no order to doubt.
+pub data Dig { agreed: List<Fact>, slips: List<Fact> }
+
+pub fn Dig.facts(self) -> List<Fact> { made_consistent(@agreed) + @slips.first_items(3) }
 
 // Every pair of one of the upper numbers and one of the lower.
 pub fn pairs_of(uppers: [Text], lowers: [Text]) -> List<(Int, Int)> {
