@@ -18,23 +18,46 @@ pub spec fn is_consistent(relations: [Relation]) -> Bool {
   every deposit: Size { not lies_over(relations, deposit, deposit) }
 }
 
+pub spec fn Contradiction.rests_on(self, relation: Relation) -> Bool {
+  any step in @steps { step.relation == relation }
+}
+
+pub spec fn are_separate(contradictions: [Contradiction]) -> Bool {
+  every later, contradiction in contradictions {
+    every earlier in 0..later {
+      every step in contradiction.steps { not contradictions[earlier].rests_on(step.relation) }
+    }
+  }
+}
+
+pub spec fn is_used(relation: Relation, contradictions: [Contradiction]) -> Bool {
+  any found in contradictions { found.rests_on(relation) }
+}
+
+// The relations that none of these contradictions rests on.
+pub spec fn outside(relations: [Relation], contradictions: [Contradiction]) -> [Relation] {
+  relations.filter(relation => not is_used(relation, contradictions))
+}
+
 // One slip can close hundreds of chains, so this returns only chains that share no relation. Each
 // needs a correction of its own, and the relations that are in none of them agree with each other.
 pub fn find_all(site: Site) -> List<Contradiction> {
   claim every contradiction in result { contradiction.is_real(site.relations) }
   claim result.is_empty() == is_consistent(site.relations)
+  claim are_separate(result)
+  claim is_consistent(outside(site.relations, result))
 
   var found = List<Contradiction>(), rest = copy site
   while find_one(rest) is some(contradiction) {
-    invariant if found.is_empty() {
-      rest.relations == site.relations
-    } else {
-      not is_consistent(site.relations)
-    }
+    invariant found.is_empty() or not is_consistent(site.relations)
+    invariant rest.relations == outside(site.relations, found)
+    invariant are_separate(found)
 
     spec start = contradiction.steps[0].from
     proof chain_survives(rest.relations, site.relations, contradiction.steps, start, start)
     proof real_means_inconsistent(site.relations, contradiction)
+    proof steps_are_stated(rest.relations, contradiction.steps, start, start)
+    proof outside_one_more(site.relations, found, contradiction)
     rest = set_aside(rest, [contradiction])
     found.push(contradiction)
   }
@@ -44,10 +67,27 @@ pub fn find_all(site: Site) -> List<Contradiction> {
 
 // The site without the relations that these contradictions use.
 pub fn set_aside(site: Site, contradictions: [Contradiction]) -> Site {
-  claim every relation in result.relations { site.relations.has(relation) }
+  claim result.relations == outside(site.relations, contradictions)
+  claim result.deposit_count() == site.deposit_count()
 
-  used = Set.of(contradictions.flat_map(found => found.steps.map(step => step.relation)))
+  used = relations_in(contradictions)
+  proof filter_same(
+    site.relations,
+    relation => not used.has(relation),
+    relation => not is_used(relation, contradictions),
+  )
   Site.new(site.deposit_count(), site.relations.filter(relation => not used.has(relation)))
+}
+
+fn relations_in(contradictions: [Contradiction]) -> Set<Relation> {
+  claim every relation: Relation { result.has(relation) == is_used(relation, contradictions) }
+
+  var used = Set<Relation>()
+  for found in contradictions {
+    for step in found.steps { used.add(step.relation) }
+  }
+
+  used
 }
 
 fn find_one(site: Site) -> Contradiction? {

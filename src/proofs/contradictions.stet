@@ -10,6 +10,15 @@ proof fn chain_survives(fewer: [Relation], more: [Relation], steps: [Step], from
   }
 }
 
+proof fn steps_are_stated(relations: [Relation], steps: [Step], from: Int, to: Int) {
+  require is_chain(relations, steps, from, to)
+  claim every step in steps { chains.is_stated(relations, step) }
+
+  if steps.last() is some(last) {
+    steps_are_stated(relations, steps[..steps.size - 1], from, last.from)
+  }
+}
+
 proof fn first_step_splits(relations: [Relation], steps: [Step], from: Int, to: Int) {
   require steps.size > 0, is_chain(relations, steps, from, to)
   claim chains.is_stated(relations, steps[0]) and leads(relations, steps[0].to, to)
@@ -69,5 +78,14 @@ proof fn heights_mean_consistent(relations: [Relation], heights: [u32]) {
     }
   } by {
     chain_never_climbs(relations, heights, chain.steps, from, to)
+  }
+}
+
+proof fn outside_one_more(relations: [Relation], found: [Contradiction], next: Contradiction) {
+  claim outside(outside(relations, found), [next]) == outside(relations, found + [next])
+
+  if relations.last() is some(last) {
+    prove is_used(last, found + [next]) == (is_used(last, found) or is_used(last, [next]))
+    outside_one_more(relations[..relations.size - 1], found, next)
   }
 }
