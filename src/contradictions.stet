@@ -54,7 +54,7 @@ pub fn find_all(site: Site) -> List<Contradiction> {
     invariant are_separate(found)
 
     spec start = contradiction.steps[0].from
-    proof chain_survives(rest.relations, site.relations, contradiction.steps, start, start)
+    proof chains.chain_survives(rest.relations, site.relations, contradiction.steps, start, start)
     proof real_means_inconsistent(site.relations, contradiction)
     proof steps_are_stated(rest.relations, contradiction.steps, start, start)
     proof outside_one_more(site.relations, found, contradiction)

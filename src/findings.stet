@@ -1,9 +1,9 @@
 // All that some notes say. It's worked out from their text alone, so nothing outlives the sentence
 // that it rested on.
 import ./chains { Relation, Site, Step }
-import ./contradictions { Contradiction }
+import ./contradictions { Contradiction, are_separate, is_consistent, outside }
 import ./grammar { Reading, Statement }
-import ./order { Standing }
+import ./order { Standing, lies_over }
 import ./vocabulary
 import ./words { Span, Word }
 
@@ -19,9 +19,19 @@ pub type Findings {
   pub readonly mentions: List<Mention>,
   pub readonly site: Site,
   pub readonly contradictions: List<Contradiction>,
-  // The site without the relations in those contradictions.
   undisputed: Site,
 }
+  claim @numbers.size == @site.deposit_count()
+
+  // The contradictions that are shown are real, and share no statement.
+  claim every found in @contradictions { found.is_real(@site.relations) }
+  claim @contradictions.is_empty() == is_consistent(@site.relations)
+  claim are_separate(@contradictions)
+
+  // The statements that are in none of them agree with each other.
+  claim @undisputed.relations == outside(@site.relations, @contradictions)
+  claim @undisputed.deposit_count() == @site.deposit_count()
+  claim is_consistent(@undisputed.relations)
 
 pub fn Findings.of(notes: Str) -> Findings {
   split = words.sentences(notes)
@@ -113,8 +123,26 @@ pub fn Findings.verdicts(self, deposit: Size) -> List<Verdict> {
     verdict.standing == order.standing_of(@site.relations, other, deposit)
   }
 
+  // An order is doubtful just when no chain gives it without a statement from a contradiction.
+  spec sound = outside(@site.relations, @contradictions)
+  claim every other, verdict in result {
+    verdict.is_doubtful == match verdict.standing {
+      :younger => not lies_over(sound, other, deposit)
+      :older => not lies_over(sound, deposit, other)
+      else => false
+    }
+  }
+
   stated = order.standings(@site, deposit)
   firm = order.standings(@undisputed, deposit)
+  prove every other in 0..stated.size {
+    (lies_over(@site.relations, other, deposit) or not lies_over(sound, other, deposit))
+      and (lies_over(@site.relations, deposit, other) or not lies_over(sound, deposit, other))
+  } by {
+    order.lies_over_survives(sound, @site.relations, other, deposit)
+    order.lies_over_survives(sound, @site.relations, deposit, other)
+  }
+
   List.filled_by(stated.size, other => Verdict {
     standing: stated[other],
     is_doubtful: stated[other] is :older | :younger and stated[other] != firm[other],

@@ -50,6 +50,32 @@ pub proof fn leads_on(relations: [Relation], a: Int, b: Int, c: Int) {
   }
 }
 
+pub proof fn chain_survives(
+  fewer: [Relation],
+  more: [Relation],
+  steps: [Step],
+  from: Int,
+  to: Int,
+) {
+  require is_chain(fewer, steps, from, to), every relation in fewer { more.has(relation) }
+  claim is_chain(more, steps, from, to)
+
+  if steps.last() is some(last) {
+    chain_survives(fewer, more, steps[..steps.size - 1], from, last.from)
+  }
+}
+
+pub proof fn leads_survives(fewer: [Relation], more: [Relation], from: Int, to: Int) {
+  require every relation in fewer { more.has(relation) }
+  claim if leads(fewer, from, to) { leads(more, from, to) }
+
+  prove every chain: Chain {
+    if is_chain(fewer, chain.steps, from, to) { leads(more, from, to) }
+  } by {
+    chain_survives(fewer, more, chain.steps, from, to)
+  }
+}
+
 proof fn reaches_further(
   relations: [Relation],
   direction: Direction,

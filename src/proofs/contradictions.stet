@@ -1,15 +1,6 @@
 // Lemmas about contradictions. None of this is built into the program.
 part of contradictions
 
-proof fn chain_survives(fewer: [Relation], more: [Relation], steps: [Step], from: Int, to: Int) {
-  require is_chain(fewer, steps, from, to), every relation in fewer { more.has(relation) }
-  claim is_chain(more, steps, from, to)
-
-  if steps.last() is some(last) {
-    chain_survives(fewer, more, steps[..steps.size - 1], from, last.from)
-  }
-}
-
 proof fn steps_are_stated(relations: [Relation], steps: [Step], from: Int, to: Int) {
   require is_chain(relations, steps, from, to)
   claim every step in steps { chains.is_stated(relations, step) }

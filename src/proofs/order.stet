@@ -62,3 +62,18 @@ proof fn order_follows_from_chains(relations: [Relation], deposit: Int, other: I
     lies_over_extends(relations, deposit, deposit, deposit, other)
   }
 }
+
+// More statements never take a chain away.
+pub proof fn lies_over_survives(fewer: [Relation], more: [Relation], upper: Int, lower: Int) {
+  require every relation in fewer { more.has(relation) }
+  claim if lies_over(fewer, upper, lower) { lies_over(more, upper, lower) }
+
+  prove every relation in fewer {
+    if leads(fewer, upper, relation.upper) and leads(fewer, relation.lower, lower) {
+      leads(more, upper, relation.upper) and leads(more, relation.lower, lower)
+    }
+  } by {
+    chains.leads_survives(fewer, more, upper, relation.upper)
+    chains.leads_survives(fewer, more, relation.lower, lower)
+  }
+}
