@@ -21,7 +21,15 @@ pub type Findings {
   pub readonly contradictions: List<Contradiction>,
   undisputed: Site,
 }
-  claim @numbers.size == @site.deposit_count()
+  claim @numbers.size == @site.deposit_count() and @numbers.all_distinct(number => number)
+
+  // Each relation is a statement of the sentence that it names, and no statement is left out.
+  claim every relation in @site.relations { is_written(relation, @sentences, @numbers) }
+  claim every index, sentence in @sentences {
+    every statement in sentence.reading.statements {
+      is_recorded(statement, index, @site.relations, @numbers)
+    }
+  }
 
   // The contradictions that are shown are real, and share no statement.
   claim every found in @contradictions { found.is_real(@site.relations) }
@@ -33,21 +41,47 @@ pub type Findings {
   claim @undisputed.deposit_count() == @site.deposit_count()
   claim is_consistent(@undisputed.relations)
 
+// Whether the relation is between the statement's deposits, and the way round that it says.
+spec fn expresses(relation: Relation, statement: Statement, numbers: [Text]) -> Bool {
+  (upper, lower) = (numbers.get(relation.upper), numbers.get(relation.lower))
+  match statement.sense {
+    :later => not relation.is_same and upper == statement.subject and lower == statement.object
+    :earlier => not relation.is_same and lower == statement.subject and upper == statement.object
+    :same => relation.is_same and upper == statement.subject and lower == statement.object
+  }
+}
+
+spec fn is_written(relation: Relation, sentences: [Sentence], numbers: [Text]) -> Bool {
+  relation.sentence < sentences.size
+    and any statement in sentences[relation.sentence].reading.statements {
+      expresses(relation, statement, numbers)
+    }
+}
+
+spec fn is_recorded(
+  statement: Statement,
+  sentence: Int,
+  relations: [Relation],
+  numbers: [Text],
+) -> Bool {
+  any relation in relations {
+    relation.sentence == sentence and expresses(relation, statement, numbers)
+  }
+}
+
 pub fn Findings.of(notes: Str) -> Findings {
+  // Each sentence is read by itself, so none changes what another states.
+  claim result.sentences.size == words.sentences(notes).size
+  claim every index, run in words.sentences(notes) {
+    result.sentences[index].span == words.span_of(run)
+      and result.sentences[index].reading == grammar.read(run)
+  }
+
   split = words.sentences(notes)
   sentences = split.map(run => Sentence { span: words.span_of(run), reading: grammar.read(run) })
   numbers = deposit_numbers(sentences)
-  var deposits = Map<Text, Size>()
-  for deposit, number in numbers { deposits[number] = deposit }
-
-  var relations = List<Relation>()
-  for index, sentence in sentences {
-    for statement in sentence.reading.statements {
-      relations.push(relation_of(statement, index, deposits))
-    }
-  }
-
-  site = Site.new(numbers.size, relations)
+  deposits = indexes_of(numbers)
+  site = Site.new(numbers.size, relations_in(sentences, deposits, proof_only(numbers)))
   found = contradictions.find_all(site)
   undisputed = contradictions.set_aside(site, found)
   var mentions = List<Mention>()
@@ -59,6 +93,8 @@ pub fn Findings.of(notes: Str) -> Findings {
 }
 
 fn deposit_numbers(sentences: [Sentence]) -> List<Text> {
+  claim result.all_distinct(number => number)
+
   var numbers = Set<Text>()
   for sentence in sentences {
     numbers.extend(sentence.reading.described)
@@ -68,6 +104,60 @@ fn deposit_numbers(sentences: [Sentence]) -> List<Text> {
   }
 
   numbers.keys().sorted_by(number => words.number_key(number))
+}
+
+spec fn is_index(deposits: Map<Text, Size>, numbers: [Text]) -> Bool {
+  every number, deposit in deposits { numbers.get(deposit) == number }
+}
+
+fn indexes_of(numbers: [Text]) -> Map<Text, Size> {
+  claim is_index(result, numbers)
+
+  var deposits = Map<Text, Size>()
+  for deposit, number in numbers { deposits[number] = deposit }
+
+  deposits
+}
+
+fn relations_in(
+  sentences: [Sentence],
+  deposits: Map<Text, Size>,
+  numbers: ProofOnly<List<Text>>,
+) -> List<Relation> {
+  proved require is_index(deposits, numbers)
+  claim every relation in result { is_written(relation, sentences, numbers) }
+  claim every index, sentence in sentences {
+    every statement in sentence.reading.statements {
+      is_recorded(statement, index, result, numbers)
+    }
+  }
+
+  var relations = List<Relation>()
+  for index, sentence in sentences {
+    invariant every relation in relations { is_written(relation, sentences, numbers) }
+    invariant every earlier in 0..index {
+      every statement in sentences[earlier].reading.statements {
+        is_recorded(statement, earlier, relations, numbers)
+      }
+    }
+
+    for at, statement in sentence.reading.statements {
+      invariant every relation in relations { is_written(relation, sentences, numbers) }
+      invariant every earlier in 0..index {
+        every done in sentences[earlier].reading.statements {
+          is_recorded(done, earlier, relations, numbers)
+        }
+      }
+
+      invariant every done in sentence.reading.statements[..at] {
+        is_recorded(done, index, relations, numbers)
+      }
+
+      relations.push(relation_of(statement, index, deposits))
+    }
+  }
+
+  relations
 }
 
 fn relation_of(statement: Statement, sentence: Size, deposits: Map<Text, Size>) -> Relation {
