@@ -97,7 +97,7 @@ fn find_one(site: Site) -> Contradiction? {
     is_consistent(site.relations)
   }
 
-  heights = groups.of(site).labels
+  heights = groups.unchecked(site).labels
   suspect = site.relations.last_where(relation => not fits(relation, heights)) else {
     proof heights_mean_consistent(site.relations, heights)
     return none

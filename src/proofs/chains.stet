@@ -76,7 +76,7 @@ pub proof fn leads_survives(fewer: [Relation], more: [Relation], from: Int, to: 
   }
 }
 
-proof fn reaches_further(
+pub proof fn reaches_further(
   relations: [Relation],
   direction: Direction,
   start: Size,
