@@ -1,7 +1,11 @@
 // The diagram's boxes and links, before they're given places.
+part proofs/diagram
+
+import ./chains { Chain, Relation, Step, is_chain, leads }
 import ./findings { Findings }
-import ./groups
-import ./links
+import ./groups { are_groups }
+import ./links { descends, is_implied }
+import ./order { lies_over, standing_of }
 
 // One box. It has several deposits if they're the same, or if a contradiction ties them together.
 pub data Group { deposits: List<Size>, numbers: List<Text>, is_disputed: Bool = false }
@@ -10,25 +14,112 @@ pub data Group { deposits: List<Size>, numbers: List<Text>, is_disputed: Bool = 
 pub data Diagram { groups: List<Group>, under: List<List<Size>> }
 
 pub fn Diagram.of(findings: Findings) -> Diagram {
+  spec relations = findings.site.relations
+
+  // Each deposit has a box, and each box has the numbers of some deposits, once each.
+  claim every deposit in 0..findings.numbers.size {
+    any group in result.groups { group.deposits.has(deposit) }
+  }
+
+  claim every group in result.groups {
+    group.deposits.size > 0 and group.is_numbered(findings.numbers)
+  }
+
+  // Links lead down from one deposit's box to another's just when the notes make the first younger.
+  // Two share a box just when they're the same, or are disputed.
+  claim every upper, above in result.groups {
+    every lower, below in result.groups {
+      every first in above.deposits {
+        every second in below.deposits {
+          standing = standing_of(relations, first, second)
+          descends(result.under, upper, lower) == (standing is :younger)
+            and (upper == lower) == (standing is :same | :disputed)
+        }
+      }
+    }
+  }
+
+  // A box is marked just when the notes put its deposits over themselves.
+  claim every group in result.groups {
+    every deposit in group.deposits { group.is_disputed == lies_over(relations, deposit, deposit) }
+  }
+
+  // Each link leads to a box, isn't implied by the others, and is there once.
+  claim result.under.size == result.groups.size
+  claim every upper, lowers in result.under {
+    lowers.all_distinct(lower => lower)
+      and every lower in lowers { lower < upper and not is_implied(result.under, upper, lower) }
+  }
+
   components = groups.of(findings.site)
-  var found = List.filled(components.count, Group { deposits: [], numbers: [] })
+  labels = components.labels
+  stated = stated_links(findings.site.relations, labels, components.count)
+  boxes = boxes_of(findings, labels, components.count)
+  prove every first in 0..labels.size {
+    every second in 0..labels.size { shows_standing(relations, labels, stated, first, second) }
+  } by {
+    links_give_standing(relations, labels, stated, first, second)
+  }
+
+  prove every deposit in 0..labels.size {
+    has_dispute(relations, labels, labels[deposit]) == lies_over(relations, deposit, deposit)
+  } by {
+    dispute_is_within_group(relations, labels, deposit)
+  }
+
+  Diagram { groups: boxes, under: links.without_implied(stated) }
+}
+
+spec fn Group.is_numbered(self, numbers: [Text]) -> Bool {
+  @deposits.all_distinct(deposit => deposit)
+    and @numbers.size == @deposits.size
+    and every at, deposit in @deposits { numbers.get(deposit) == @numbers[at] }
+}
+
+// `labels` has each deposit's group, of which there are `count`.
+fn boxes_of(findings: Findings, labels: [u32], count: Size) -> List<Group> {
+  proved require labels.size == findings.numbers.size
+  claim result.size == count and are_filled(result, labels, findings.numbers, labels.size)
+  claim every label, group in result {
+    group.is_disputed == has_dispute(findings.site.relations, labels, label)
+  }
+
+  var boxes = List.filled(count, Group { deposits: [], numbers: [] })
   for deposit, number in findings.numbers {
-    edit group = found[components.labels[deposit]]
+    invariant boxes.size == count and are_filled(boxes, labels, findings.numbers, deposit)
+    invariant every group in boxes { not group.is_disputed }
+
+    edit group = boxes[labels[deposit]]
     group.deposits.push(deposit)
     group.numbers.push(number)
   }
 
-  var stated = List.filled(components.count, List<Size>())
-  for relation in findings.site.relations {
-    (upper, lower) = (components.labels[relation.upper], components.labels[relation.lower])
-    if upper != lower {
-      stated[upper].push(lower)
-    } else if not relation.is_same {
-      found[upper].is_disputed = true
+  for done, relation in findings.site.relations {
+    invariant boxes.size == count and are_filled(boxes, labels, findings.numbers, labels.size)
+    invariant every label, group in boxes {
+      group.is_disputed == has_dispute(findings.site.relations[..done], labels, label)
     }
+
+    upper = labels[relation.upper]
+    if upper == labels[relation.lower] and not relation.is_same { boxes[upper].is_disputed = true }
   }
 
-  Diagram { groups: found, under: links.without_implied(stated) }
+  boxes
+}
+
+// A link for each relation between two groups.
+fn stated_links(relations: [Relation], labels: [u32], count: Size) -> List<List<Size>> {
+  claim result.size == count and are_stated(relations, labels, result)
+
+  var stated = List.filled(count, List<Size>())
+  for done, relation in relations {
+    invariant stated.size == count and are_stated(relations[..done], labels, stated)
+
+    (upper, lower) = (labels[relation.upper], labels[relation.lower])
+    if upper != lower { stated[upper].push(lower) }
+  }
+
+  stated
 }
 
 const numbers_per_line = 4

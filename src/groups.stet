@@ -19,8 +19,18 @@ pub spec fn are_groups(relations: [Relation], labels: [u32]) -> Bool {
   }
 }
 
+pub spec fn never_climb(relations: [Relation], labels: [u32]) -> Bool {
+  every relation in relations {
+    relation.upper < labels.size
+      and relation.lower < labels.size
+      and labels[relation.upper] >= labels[relation.lower]
+      and (labels[relation.upper] == labels[relation.lower] or not relation.is_same)
+  }
+}
+
 pub fn of(site: Site) -> graph.Components {
   claim result.labels.size == site.deposit_count() and are_groups(site.relations, result.labels)
+  claim never_climb(site.relations, result.labels)
   claim every group in 0..result.count {
     any label in result.labels { label == group }
   }
@@ -52,6 +62,7 @@ fn are_right(site: Site, labels: [u32], count: Size) -> Bool {
     labels.size == site.deposit_count() and are_groups(site.relations, labels)
   }
 
+  claim if result { never_climb(site.relations, labels) }
   claim if result {
     every group in 0..count {
       any label in labels { label == group }

@@ -24,6 +24,9 @@ pub fn without_implied(stated: [List<Size>]) -> List<List<Size>> {
   }
 
   claim result.size == stated.size
+  claim every upper, lowers in result {
+    every lower in lowers { lower < upper }
+  }
 
   // No order is lost, and none is made up.
   claim every upper in 0..stated.size {
@@ -32,7 +35,8 @@ pub fn without_implied(stated: [List<Size>]) -> List<List<Size>> {
     }
   }
 
-  // No link that's kept follows from the others.
+  // No link that's kept follows from the others, or is there twice.
+  claim every lowers in result { lowers.all_distinct(lower => lower) }
   claim every upper, lowers in result {
     every lower in lowers { not is_implied(result, upper, lower) }
   }
@@ -43,6 +47,7 @@ pub fn without_implied(stated: [List<Size>]) -> List<List<Size>> {
 
     // The links kept so far are just those that aren't implied.
     invariant are_direct(stated, kept)
+    invariant every direct in kept { direct.all_distinct(lower => lower) }
     invariant every box, below in descendants {
       every lower: Size { below.has(lower) == descends(stated, box, lower) }
     }

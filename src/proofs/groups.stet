@@ -18,15 +18,6 @@ spec fn is_sound(
     }
 }
 
-spec fn never_climb(relations: [Relation], labels: [u32]) -> Bool {
-  every relation in relations {
-    relation.upper < labels.size
-      and relation.lower < labels.size
-      and labels[relation.upper] >= labels[relation.lower]
-      and (labels[relation.upper] == labels[relation.lower] or not relation.is_same)
-  }
-}
-
 proof fn chain_never_climbs(
   relations: [Relation],
   labels: [u32],

@@ -55,7 +55,7 @@ proof fn route_is_kept(
   }
 }
 
-proof fn descends_on(under: [List<Size>], upper: Size, middle: Size, lower: Size) {
+pub proof fn descends_on(under: [List<Size>], upper: Size, middle: Size, lower: Size) {
   require descends(under, upper, middle), middle == lower or descends(under, middle, lower)
   claim middle < upper and descends(under, upper, lower)
   decreases upper

@@ -77,3 +77,14 @@ pub proof fn lies_over_survives(fewer: [Relation], more: [Relation], upper: Int,
     chains.leads_survives(fewer, more, relation.lower, lower)
   }
 }
+
+// How a standing can be told from which ways the chains run.
+pub proof fn standing_follows_from_chains(relations: [Relation], other: Int, deposit: Int) {
+  spec standing = standing_of(relations, other, deposit)
+  spec down = leads(relations, other, deposit)
+  spec up = leads(relations, deposit, other)
+  claim (standing is :younger) == (down and not up)
+  claim (standing is :same | :disputed) == (down and up)
+
+  order_follows_from_chains(relations, deposit, other)
+}
