@@ -1,6 +1,6 @@
-import random
 import ./diagram { Diagram }
 import ./findings { Findings }
+import ./pictures { Seen }
 
 fn picture(layout: Layout) -> Text {
   var frame = Frame.new((layout.width, layout.height))
@@ -28,23 +28,34 @@ test "the sequence runs from latest to earliest" {
   ]
 }
 
-// Consistent notes about enough deposits to make lines cross, pass layers and join.
-fn tangle(seed: u64) -> Text {
-  var rng = random.new(seed), notes = ""
-  for _ in 0..40 {
-    upper = rng.below(20)
-    notes.add("{upper} cuts {upper + 1 + rng.below(10)}. ")
+// A box as it's found among the characters. The numbers are those of its border.
+data Outline { left: Int, top: Int, right: Int, bottom: Int, label: Text }
+
+fn outlines_in(cells: [List<Char>]) -> List<Outline> {
+  var found = List<Outline>()
+  for top, row in cells {
+    for left, cell in row {
+      if cell != '┌' { continue }
+      right = left + (row[left..].find('┐') else panic("a box has no right side"))
+      var bottom = top + 1, lines = List<Text>()
+      while cells[bottom][left] == '│' and cells[bottom][right] == '│' {
+        lines.push(cells[bottom][left + 1..right].map(char => "{char}").join("").trim())
+        bottom += 1
+      }
+
+      expect cells[bottom][left] == '└' and cells[bottom][right] == '┘'
+      found.push(Outline { left, top, right, bottom, label: lines.join(" ") })
+    }
   }
 
-  notes
+  found
 }
 
-// Follows the characters down from a tile as a reader would, to the tiles that they lead to.
-fn followed(layout: Layout, cells: [List<Char>], from: Tile) -> List<Group> {
-  var found = List<Group>(), pending = List<(Int, Int, Int)>()
-  bottom = from.top + from.height - 1
-  for column in from.left..from.left + from.width {
-    if cells[bottom][column] == '┬' { pending.push((column, bottom + 1, 0)) }
+// Follows the characters down from a box as a reader would, to the boxes that they lead to.
+fn followed(boxes: [Outline], cells: [List<Char>], from: Outline) -> List<Text> {
+  var found = List<Text>(), pending = List<(Int, Int, Int)>()
+  for column in from.left..=from.right {
+    if cells[from.bottom][column] == '┬' { pending.push((column, from.bottom + 1, 0)) }
   }
 
   // `heading` is 0 for down, -1 for left and 1 for right.
@@ -57,9 +68,8 @@ fn followed(layout: Layout, cells: [List<Char>], from: Tile) -> List<Group> {
     }
 
     expect entries.contains(cell)
-    if layout.tiles.first_where(tile => tile.top == row and 0 <= column - tile.left < tile.width)
-        is some(tile) {
-      found.push(tile.group)
+    if boxes.first_where(box => box.top == row and box.left <= column <= box.right) is some(box) {
+      found.push(box.label)
     } else if cell == "│" and heading != 0 {
       pending.push((column + heading, row, heading))
     } else {
@@ -73,14 +83,32 @@ fn followed(layout: Layout, cells: [List<Char>], from: Tile) -> List<Group> {
 }
 
 test "following the lines gives each link once, and no other" (seed: u64) {
-  diagram = Diagram.of(Findings.of(tangle(seed)))
-  layout = Layout.of(diagram)
-  cells = picture(layout).lines().map(line => line.char_list())
-  expect layout.tiles.size == diagram.groups.size
-  for upper, group in diagram.groups {
-    tile = layout.tiles.first_where(tile => tile.group == group) else panic("a box is missing")
-    drawn = followed(layout, cells, tile).map(lower => lower.deposits[0])
-    expect drawn.sorted()
-      == diagram.under[upper].map(lower => diagram.groups[lower].deposits[0]).sorted()
+  diagram = pictures.tangle(seed)
+  cells = picture(Layout.of(diagram)).lines().map(line => line.char_list())
+  boxes = outlines_in(cells)
+  pictures.expect_shows(diagram, boxes.map(box => Seen {
+    label: box.label,
+    lowers: followed(boxes, cells, box),
+  }))
+}
+
+// Outside the text, everything is blank.
+fn cell_at(cells: [List<Char>], column: Int, row: Int) -> Char {
+  cells.get(row)?.get(column) else ' '
+}
+
+test "a scrolled panel shows its part of the whole picture" (seed: u64, across: u8, down: u8) {
+  layout = Layout.of(pictures.tangle(seed))
+  whole = picture(layout).lines().map(line => line.char_list())
+
+  // A narrow diagram is centered, by starting to the left of it.
+  origin = Origin { column: across % (layout.width + 10) - 10, row: down % layout.height }
+  var frame = Frame.new((30, 12))
+  draw(layout, edit frame, origin, _ => Style {})
+  part = frame.text().lines().map(line => line.char_list())
+  for row in 0..frame.rows {
+    for column in 0..frame.columns {
+      expect cell_at(part, column, row) == cell_at(whole, origin.column + column, origin.row + row)
+    }
   }
 }

@@ -90,6 +90,15 @@ test "the diagram follows the caret, and can be scrolled away from it" {
   expect screen.app.notebook.page.caret() == 0
 }
 
+test "the arrow keys reach every part of a wide and tall diagram" {
+  wide = List.filled_by(9, n => "{100 + n} cuts 0.\n").join("")
+  var screen = Screen.new(wide + List.filled_by(9, n => "{n} cuts {n + 1}.\n").join(""))
+  expect screen.after("\t\t").contains("│ 9 │")
+  expect screen.after("\x1b[A".repeat(20) + left.repeat(20)).contains("│ 100 │")
+  expect screen.after("\x1b[C".repeat(20)).contains("│ 108 │")
+  expect screen.after("\x1b[B".repeat(20) + left.repeat(5)).contains("│ 9 │")
+}
+
 test "Ctrl-O exports, and says how that went until the next key" {
   var screen = Screen.new("12 cuts 15.")
   expect screen.after("\x0f").contains("Exported ./dig.txt.html") and io.exists("dig.txt.svg")
