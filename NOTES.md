@@ -43,4 +43,6 @@
 - Notes are saved within about a second of a change, at Ctrl-S and on leaving. If that last save
   fails, they're printed, and the exit code is 1. A file that isn't UTF-8 is refused.
 - If somebody else changes the file, the notes go to FILE.copy-N in the working folder from then on.
+  That's noticed at the next save. Ctrl-S and leaving make the copy even if nothing has been typed
+  since the last save, unless nothing was ever saved.
 - An export replaces the last one of the same name.

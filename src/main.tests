@@ -35,6 +35,14 @@ test "the notes are saved and the terminal is put back after SIGTERM" {
   expect io.read_text("dig.txt") == "ash"
 }
 
+test "whatever was in the file is kept byte for byte" (drawn: Text) {
+  run_as_written()
+  notes = "\u{feff}1 cuts 2.\r\n\t3 is ash\u{1b}\r{drawn}\n"
+  io.save("dig.txt", notes)
+  Stdin.after(1s, "ash\x11")
+  expect main() == 0 and io.read("dig.txt") == "{notes}ash".bytes
+}
+
 test "notes that can't be saved are printed" {
   run_as_written()
   Fs.free_bytes = 0

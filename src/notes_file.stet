@@ -11,6 +11,8 @@ pub type NotesFile {
   known: Snapshot,
   // The text of a save that failed, and so may or may not have reached the file.
   unconfirmed: Text? = none,
+  // Until this editor has saved, the file has none of its typing to lose.
+  has_saved: Bool = false,
 }
 
 // A missing file counts as empty, and isn't created until there's something to save.
@@ -41,7 +43,7 @@ pub fn NotesFile.holds(self, text: Str) -> Bool {
 }
 
 pub fn NotesFile.save(edit self, text: Str) {
-  if @holds(text) { return }
+  if @holds(text) and (not @has_saved or @is_untouched()) { return }
   if @unconfirmed is some(attempt) {
     current = file_changes.snapshot(@path())
     if current.bytes is some(bytes) and bytes == attempt.bytes { @known = current }
@@ -55,6 +57,13 @@ pub fn NotesFile.save(edit self, text: Str) {
 
   @known = Snapshot { bytes: copy text.bytes }
   @unconfirmed = none
+  @has_saved = true
+}
+
+// A file that can't be read may not have the notes, so it's saved again, which reports the failure.
+fn NotesFile.is_untouched(self) -> Bool {
+  current = file_changes.snapshot(@path()) catch _ { return false }
+  current.bytes == @known.bytes
 }
 
 // Returns false if the file holds somebody else's work.
