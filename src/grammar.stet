@@ -19,8 +19,16 @@ pub data Reading {
 }
 
 pub fn read(sentence: [Word]) -> Reading {
+  // Nothing in a guess is taken for a statement, and a question is always a guess.
+  claim if vocabulary.is_guess(sentence) { result.statements.is_empty() }
+  claim if sentence.any(word => word.text == "?") { result.statements.is_empty() }
+
   var reader = Reader { is_guess: vocabulary.is_guess(sentence) }
   while reader.at < sentence.size {
+    invariant if vocabulary.is_guess(sentence) {
+      reader.is_guess and reader.reading.statements.is_empty()
+    }
+
     if not (reader.read_clause(sentence) or reader.read_description(sentence)) {
       reader.pass_word(sentence)
     }

@@ -14,6 +14,7 @@ pub type NotesFile {
   // Until this editor has saved, the file has none of its typing to lose.
   has_saved: Bool = false,
 }
+  claim if @has_saved and @unconfirmed is none { @known.bytes is not none }
 
 // A missing file counts as empty, and isn't created until there's something to save.
 pub fn open(path: Path) -> (NotesFile, Text) {
@@ -43,6 +44,19 @@ pub fn NotesFile.holds(self, text: Str) -> Bool {
 }
 
 pub fn NotesFile.save(edit self, text: Str) {
+  // A save that succeeds has written these notes or found them there, unless none were ever typed.
+  claim if succeeds {
+    (last Snapshot.replace_if_unchanged(_, path, written, _) returned _
+        and path == @path()
+        and written == text.bytes)
+      or (last file_changes.snapshot(path, _) returned found
+        and path == @path()
+        and found.bytes == text.bytes)
+      or (not @has_saved and (old self).holds(text))
+  }
+
+  claim @has_saved == (old @has_saved or (succeeds and not (old self).holds(text)))
+
   if @holds(text) and (not @has_saved or @is_untouched()) { return }
   if @unconfirmed is some(attempt) {
     current = file_changes.snapshot(@path())

@@ -126,6 +126,8 @@ const doubting_adjectives = set_of("possible probable tentative provisional")
 const certainties = set_of("sure certain clear confirmed proved proven true")
 
 pub fn is_guess(sentence: [Word]) -> Bool {
+  claim if sentence.any(word => word.text == "?") { result }
+
   for at in 0..sentence.size {
     if starts_with_doubt(sentence[at..]) { return true }
   }
