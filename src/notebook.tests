@@ -40,6 +40,32 @@ test "after each deletion, what's known is what the rest implies" (
   }
 }
 
+test "a deletion takes only the caret's sentence, wherever that is in its line" (
+  first: Fact,
+  others: List<(Fact, u8)>,
+  pick: u8,
+  offset: u8,
+) {
+  gaps = [" ", "  ", "\t", "\n", "\r\n", " \n\n", "\u{a0}", " Café ash. "]
+  var notes: Text = model.written([first]).trim(), facts: List<Fact> = [first]
+  var spans: List<Span> = [Span { start: 0, end: notes.size }]
+  for (fact, gap) in others {
+    notes.add(gaps[gap % gaps.size])
+    start = notes.size
+    notes.add(model.written([fact]).trim())
+    spans.push(Span { start, end: notes.size })
+    facts.push(fact)
+  }
+
+  span = spans[pick % spans.size]
+  var notebook = Notebook.new(notes)
+  notebook.page.move_caret(span.start + offset % (span.end - span.start + 1))
+  notebook.control('d')
+  expect notebook.page.text == notes[..span.start] + notes[notes.skip(span.end, " ")..]
+  facts.remove(pick % spans.size)
+  expect notebook.pairs() == model.known_from(facts).later
+}
+
 test "Ctrl-N goes round the sentences of every contradiction" {
   var notebook = Notebook.new("1 cuts 2. 2 cuts 1. 3 is ash. 4 cuts 4. ")
   var visits = List<(Size?, Size?)>()

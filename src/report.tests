@@ -1,4 +1,5 @@
 import system { FakeDisk }
+import ./model { Dig, Fact }
 
 with Fs, Disk, FileInfo, FileControl = FakeDisk.new()
 
@@ -32,6 +33,44 @@ test "a contradiction is exported with its chain" {
   expect html.contains("<b>4 over 9</b>: <q>4 cuts 9.</q> <small>line 3</small>")
   expect html.contains("<b>9 over 4</b>: <q>4 lies under 9.</q> <small>line 1</small>")
   expect picture.contains("in dispute")
+}
+
+// Each piece of the text that stands between these two marks.
+fn between(text: Str, opener: Str, closer: Str) -> List<Text> {
+  text.split_text(opener).list()[1..].map(piece => piece.cut_text(closer).0)
+}
+
+fn sentence_of(fact: Fact) -> Text { model.written([fact]).trim() }
+
+test "the sentences that are quoted for a contradiction can't all be true" (dig: Dig) {
+  // Two facts share each line, among sentences that state nothing.
+  facts = dig.facts()
+  var notes = ""
+  for at, fact in facts {
+    notes.add(
+      "Café ash. {sentence_of(fact)} Perhaps 1 cuts 2.{if at % 2 == 0 { " " } else { "\n" }}"
+    )
+  }
+
+  sections = between(exported(notes).0, "<section", "</section>")
+  expect sections.is_empty() != model.known_from(facts).is_contradictory()
+  for section in sections {
+    quoted = between(section, "<li>", "</li>").map(item => {
+      line = model.value_of(between(item, "<small>line ", "<")[0])
+      facts[2 * (line - 1)..].first_items(2)
+          .first_where(fact => item.contains("<q>{sentence_of(fact)}</q>"))
+        else panic("{item} isn't on its line")
+    })
+
+    expect model.known_from(quoted).is_contradictory()
+  }
+}
+
+test "an export writes only its own two files" {
+  io.save("dig.txt", "as it was")
+  _ = exported("12 cuts 15.")
+  expect io.list_names(".") == ["dig.txt", "dig.txt.html", "dig.txt.svg"]
+  expect io.read_text("dig.txt") == "as it was"
 }
 
 test "empty notes can be exported" { expect exported("").1.starts_with("<svg") }
