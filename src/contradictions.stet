@@ -51,7 +51,6 @@ pub fn find_all(site: Site) -> List<Contradiction> {
   while find_one(rest) is some(contradiction) {
     invariant found.is_empty() or not is_consistent(site.relations)
     invariant rest.relations == outside(site.relations, found)
-    invariant are_separate(found)
 
     spec start = contradiction.steps[0].from
     proof chains.chain_survives(rest.relations, site.relations, contradiction.steps, start, start)
@@ -71,11 +70,6 @@ pub fn set_aside(site: Site, contradictions: [Contradiction]) -> Site {
   claim result.deposit_count() == site.deposit_count()
 
   used = relations_in(contradictions)
-  proof filter_same(
-    site.relations,
-    relation => not used.has(relation),
-    relation => not is_used(relation, contradictions),
-  )
   Site.new(site.deposit_count(), site.relations.filter(relation => not used.has(relation)))
 }
 

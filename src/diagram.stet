@@ -63,8 +63,6 @@ pub fn Diagram.of(findings: Findings) -> Diagram {
 
   prove every deposit in 0..labels.size {
     has_dispute(relations, labels, labels[deposit]) == lies_over(relations, deposit, deposit)
-  } by {
-    dispute_is_within_group(relations, labels, deposit)
   }
 
   Diagram { groups: boxes, under: links.without_implied(stated) }
@@ -112,9 +110,7 @@ fn stated_links(relations: [Relation], labels: [u32], count: Size) -> List<List<
   claim result.size == count and are_stated(relations, labels, result)
 
   var stated = List.filled(count, List<Size>())
-  for done, relation in relations {
-    invariant stated.size == count and are_stated(relations[..done], labels, stated)
-
+  for relation in relations {
     (upper, lower) = (labels[relation.upper], labels[relation.lower])
     if upper != lower { stated[upper].push(lower) }
   }

@@ -134,20 +134,8 @@ fn relations_in(
 
   var relations = List<Relation>()
   for index, sentence in sentences {
-    invariant every relation in relations { is_written(relation, sentences, numbers) }
-    invariant every earlier in 0..index {
-      every statement in sentences[earlier].reading.statements {
-        is_recorded(statement, earlier, relations, numbers)
-      }
-    }
-
     for at, statement in sentence.reading.statements {
       invariant every relation in relations { is_written(relation, sentences, numbers) }
-      invariant every earlier in 0..index {
-        every done in sentences[earlier].reading.statements {
-          is_recorded(done, earlier, relations, numbers)
-        }
-      }
 
       invariant every done in sentence.reading.statements[..at] {
         is_recorded(done, index, relations, numbers)
@@ -229,6 +217,7 @@ pub fn Findings.verdicts(self, deposit: Size) -> List<Verdict> {
     (lies_over(@site.relations, other, deposit) or not lies_over(sound, other, deposit))
       and (lies_over(@site.relations, deposit, other) or not lies_over(sound, deposit, other))
   } by {
+    // Fewer statements can't give a new order, either way round.
     order.lies_over_survives(sound, @site.relations, other, deposit)
     order.lies_over_survives(sound, @site.relations, deposit, other)
   }

@@ -25,10 +25,6 @@ pub fn read(sentence: [Word]) -> Reading {
 
   var reader = Reader { is_guess: vocabulary.is_guess(sentence) }
   while reader.at < sentence.size {
-    invariant if vocabulary.is_guess(sentence) {
-      reader.is_guess and reader.reading.statements.is_empty()
-    }
-
     if not (reader.read_clause(sentence) or reader.read_description(sentence)) {
       reader.pass_word(sentence)
     }

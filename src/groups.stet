@@ -110,8 +110,6 @@ fn roots_reach_all(site: Site, labels: [u32], roots: [Size], direction: Directio
     invariant is_sound(site.relations, direction, labels, roots, is_reached, pending)
 
     for relation in site.touching[here] {
-      invariant is_sound(site.relations, direction, labels, roots, is_reached, pending)
-
       next = relation.across(here, direction) else continue
       if labels[next] == labels[here] and not is_reached[next] {
         proof chains.reaches_further(

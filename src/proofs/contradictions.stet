@@ -76,7 +76,6 @@ proof fn outside_one_more(relations: [Relation], found: [Contradiction], next: C
   claim outside(outside(relations, found), [next]) == outside(relations, found + [next])
 
   if relations.last() is some(last) {
-    prove is_used(last, found + [next]) == (is_used(last, found) or is_used(last, [next]))
     outside_one_more(relations[..relations.size - 1], found, next)
   }
 }

@@ -58,11 +58,8 @@ proof fn chain_descends(
 
   if steps.last() is some(last) {
     chain_descends(relations, labels, stated, steps[..steps.size - 1], from, last.from)
-    if labels[last.from] != labels[to] {
-      prove descends(stated, labels[last.from], labels[to])
-      if labels[from] != labels[last.from] {
-        links.descends_on(stated, labels[from], labels[last.from], labels[to])
-      }
+    if labels[from] != labels[last.from] and labels[last.from] != labels[to] {
+      links.descends_on(stated, labels[from], labels[last.from], labels[to])
     }
   }
 }
@@ -90,6 +87,7 @@ proof fn descent_is_chain(
       descent_is_chain(relations, labels, stated, relation.lower, to)
     }
 
+    // The chain for the first link joins the one for the rest.
     chains.leads_on(relations, from, relation.lower, to)
   }
 }
@@ -130,9 +128,4 @@ proof fn links_give_standing(
   } by {
     chain_descends(relations, labels, stated, chain.steps, first, second)
   }
-}
-
-proof fn dispute_is_within_group(relations: [Relation], labels: [u32], deposit: Int) {
-  require is_grouped(relations, labels), 0 <= deposit < labels.size
-  claim has_dispute(relations, labels, labels[deposit]) == lies_over(relations, deposit, deposit)
 }

@@ -73,6 +73,7 @@ pub proof fn lies_over_survives(fewer: [Relation], more: [Relation], upper: Int,
       leads(more, upper, relation.upper) and leads(more, relation.lower, lower)
     }
   } by {
+    // The chain down to this relation survives, and so does the one on from it.
     chains.leads_survives(fewer, more, upper, relation.upper)
     chains.leads_survives(fewer, more, relation.lower, lower)
   }
