@@ -44,5 +44,5 @@
   fails, they're printed, and the exit code is 1. A file that isn't UTF-8 is refused.
 - If somebody else changes the file, the notes go to FILE.copy-N in the working folder from then on.
   That's noticed at the next save. Ctrl-S and leaving make the copy even if nothing has been typed
-  since the last save, unless nothing was ever saved.
+  since the last save, but notes that were only read are never copied.
 - An export replaces the last one of the same name.

@@ -45,25 +45,50 @@ no link, but `1004 predates 1005` does. Write `(1850)`, `#1850` or `layer 1850` 
 `AD 1850` is never a deposit.
 
 ## What's proved
-These hold for the statements that were read from the notes:
+The proofs start from the statements that were read in each sentence. They end at the lists of
+deposits, the chains, and the diagram's boxes and links, before any of those is drawn.
+- Each statement counts, the way round that it was read, and nothing else does. Each sentence is
+  read by itself, once the notes have been split into sentences (src/findings.stet).
+- A sentence that's been taken for a guess states nothing, and one with a question mark is always
+  taken for one (src/grammar.stet).
 - One deposit is found to be older than another exactly when a chain of statements puts it below,
   and none puts it above. With no chain between them, no order is found (src/order.stet).
-- Each contradiction is a closed chain of statements that can't all be true, and contradictory
-  notes never pass as consistent (src/contradictions.stet). That rests on an order of the deposits
-  which is checked against every statement on every call.
-- Dropping implied links leaves none that the others imply, and neither loses nor adds any order
-  (src/links.stet).
+- Each contradiction is a closed chain of statements that can't all be true, and each step names a
+  sentence that states it. No two share a statement, the statements that are in none agree with
+  each other, and contradictory notes never pass as consistent (src/findings.stet).
+- An order is doubtful, which is what its question mark shows, exactly when every chain for it needs
+  a statement from one of those contradictions (src/findings.stet).
+- Each deposit is in one box of the diagram. Links lead down from one deposit's box to another's
+  exactly when the first is younger, and no link is repeated or implied by the others. Deposits
+  share a box exactly when they're the same or disputed, and it's marked as in dispute exactly when
+  the notes put them over themselves (src/diagram.stet).
 - After every edit, what's known and the diagram are just what a fresh reading of the text would
   give, so nothing outlives a deleted sentence (src/notebook.stet).
+- A save that succeeds has written the notes to their file, or found them there, unless they're
+  still as they were opened (src/notes_file.stet). Apart from an export, a file is only written by a
+  call that first checks what it holds (src/main.stet). Another program's write just after that
+  check can still be lost.
+
+## What's checked on every call
+Two of those proofs rest on an answer from the graph library, which isn't proved. The checks are
+proved, so a wrong answer would cause a panic, and not a wrong result.
+- Notes pass as consistent only if an order of the deposits fits every statement
+  (src/contradictions.stet).
+- The deposits that share each box are checked against the statements (src/groups.stet).
 
 ## What's only tested
-- Reading English, which includes telling guesses, measurements and years from statements. It goes
-  by rules of thumb, so check the underlining on an unusual sentence.
-- Turning statements into the diagram's boxes and links, which is compared with a plain model, and
-  drawing them, which is checked by following the lines of generated diagrams.
-- Putting the results on the screen, editing, exporting and saving, including on a failing disk and
-  with several editors on one file.
-- That the program doesn't panic or hang.
+- Reading English, which includes splitting sentences, finding the deposits that are only described,
+  and telling guesses, denials, measurements and years from statements. It goes by rules of thumb,
+  so check the underlining on an unusual sentence.
+- Laying out, labeling and drawing the diagram. On generated diagrams, the tests find the boxes and
+  follow the lines as a reader would, both on the screen and in the exported SVG.
+- Finding the number at the caret, writing out its lists and their question marks, and quoting a
+  contradiction's sentences. The lists and the exported quotations are compared with a plain model.
+- That a contradiction's chain has no statement to spare.
+- Editing, including which text Ctrl-D deletes, and the rest of the screen and the export.
+- When the notes are saved, and that somebody else's changes are kept, including on a failing disk
+  and with several editors on one file.
+- That the program doesn't panic or hang. The proofs say nothing of a call that does.
 
 A key takes about 10 ms in notes on 1,000 deposits. With 5,000 it takes about 60 ms, or up to half a
 second if it changes the diagram or there's a very long contradiction.
