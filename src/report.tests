@@ -73,4 +73,10 @@ test "an export writes only its own two files" {
   expect io.read_text("dig.txt") == "as it was"
 }
 
+test "an export leaves a drawing of the same name alone" {
+  io.save("trench.svg", "<svg>the plan of the trench</svg>")
+  write("trench", Notebook.new("12 cuts 15.")) catch _ {}
+  expect io.read_text("trench.svg") == "<svg>the plan of the trench</svg>"
+}
+
 test "empty notes can be exported" { expect exported("").1.starts_with("<svg") }
