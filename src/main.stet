@@ -9,14 +9,12 @@ import screen_io { ScreenIo }
 import terminal
 import extra/term_ui as ui
 import ./app { App }
-import ./report
 import ./view
 
-// Apart from an export, a file is only ever written by a call that first checks what it holds.
+// A file is only ever written by a call that first checks what it holds.
 claim never uses files except [
   file_changes.snapshot,
   file_changes.Snapshot.replace_if_unchanged,
-  report.write,
 ]
 
 // Edits the field notes in FILE, beside a diagram of the order of their deposits.

@@ -79,4 +79,41 @@ test "an export leaves a drawing of the same name alone" {
   expect io.read_text("trench.svg") == "<svg>the plan of the trench</svg>"
 }
 
+type Occupant = nothing | last_export | text(Text) | drawing | page | quoting_export
+
+// What's at a name before the export. `earlier` is what the last export put there.
+fn Occupant.contents(self, earlier: Str) -> Text? {
+  match self {
+    :nothing => none
+    :last_export => earlier
+    :text(text) => text
+    :drawing => `<svg xmlns="http://www.w3.org/2000/svg" width="9" height="9"></svg>`
+    :page => "<!doctype html>\n<html lang=\"en\">\n<p>Only lines show order.</html>"
+    :quoting_export => "My report:\n{earlier}"
+  }
+}
+
+test "an export replaces the last one, and nothing else" (at_page: Occupant, at_picture: Occupant) {
+  run_as_written()
+  (page, picture) = exported("1 cuts 2.")
+  before = [("dig.txt.html", at_page.contents(page)), ("dig.txt.svg", at_picture.contents(picture))]
+  for (name, contents) in before {
+    if contents is some(text) { io.save("./{name}", text) } else { io.remove("./{name}") }
+  }
+
+  if [at_page, at_picture].all(occupant => occupant is :nothing | :last_export) {
+    (new_page, new_picture) = exported("77 cuts 2.")
+    expect new_page.contains("77 cuts 2.") and new_picture.contains(">77<")
+  } else {
+    expect exported("77 cuts 2.") fails _
+    for (name, contents) in before {
+      if contents is some(text) {
+        expect io.read_text("./{name}") == text
+      } else {
+        expect not io.exists("./{name}")
+      }
+    }
+  }
+}
+
 test "empty notes can be exported" { expect exported("").1.starts_with("<svg") }
