@@ -45,4 +45,5 @@
 - If somebody else changes the file, the notes go to FILE.copy-N in the working folder from then on.
   That's noticed at the next save. Ctrl-S and leaving make the copy even if nothing has been typed
   since the last save, but notes that were only read are never copied.
-- An export replaces the last one of the same name.
+- An export replaces the last one of the same name, which it knows by its first tag and the
+  diagram's caption. If any other file has the page's name or the picture's, nothing is exported.

@@ -65,9 +65,9 @@ deposits, the chains, and the diagram's boxes and links, before any of those is 
 - After every edit, what's known and the diagram are just what a fresh reading of the text would
   give, so nothing outlives a deleted sentence (src/notebook.stet).
 - A save that succeeds has written the notes to their file, or found them there, unless they're
-  still as they were opened (src/notes_file.stet). Apart from an export, a file is only written by a
-  call that first checks what it holds (src/main.stet). Another program's write just after that
-  check can still be lost.
+  still as they were opened (src/notes_file.stet). A file is only written by a call that first
+  checks what it holds (src/main.stet). Another program's write just after that check can still be
+  lost.
 
 ## What's checked on every call
 Two of those proofs rest on an answer from the graph library, which isn't proved. The checks are
@@ -85,7 +85,8 @@ proved, so a wrong answer would cause a panic, and not a wrong result.
 - Finding the number at the caret, writing out its lists and their question marks, and quoting a
   contradiction's sentences. The lists and the exported quotations are compared with a plain model.
 - That a contradiction's chain has no statement to spare.
-- Editing, including which text Ctrl-D deletes, and the rest of the screen and the export.
+- Editing, including which text Ctrl-D deletes, and the rest of the screen and the export, such as
+  telling an earlier export from a file that has to be left alone.
 - When the notes are saved, and that somebody else's changes are kept, including on a failing disk
   and with several editors on one file.
 - That the program doesn't panic or hang. The proofs say nothing of a call that does.

@@ -12,10 +12,7 @@ import ./app { App }
 import ./view
 
 // A file is only ever written by a call that first checks what it holds.
-claim never uses files except [
-  file_changes.snapshot,
-  file_changes.Snapshot.replace_if_unchanged,
-]
+claim never uses files except [file_changes.snapshot, file_changes.Snapshot.replace_if_unchanged]
 
 // Edits the field notes in FILE, beside a diagram of the order of their deposits.
 data Options { file: cli.File }

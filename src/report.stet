@@ -1,4 +1,5 @@
 // Exporting the notes and their diagram.
+import file_changes { Snapshot }
 import io
 import markup
 import ./chains { Step }
@@ -7,11 +8,32 @@ import ./svg
 
 const style: Html = embed "report_style.html"
 
-// Writes NAME.html and NAME.svg in the working folder, in place of any earlier export.
+type InTheWay { file: Text }
+
+InTheWay is Shown {
+  fn text(self) -> Text { "{@file} is in the way, and isn't an export" }
+}
+
+// Writes NAME.html and NAME.svg in the working folder, in place of any earlier export. If another
+// file has either name, it writes neither.
 pub fn write(name: Str, notebook: Notebook) {
+  page_path: Path = "./{name}.html"
+  picture_path: Path = "./{name}.svg"
+  (last_page, last_picture) = (last_export(page_path), last_export(picture_path))
   picture = svg.picture(notebook.layout)
-  io.save("./{name}.html", page(name, notebook, picture).text())
-  io.save("./{name}.svg", picture.xml())
+  last_page.replace_if_unchanged(page_path, page(name, notebook, picture).text())
+  last_picture.replace_if_unchanged(picture_path, picture.xml())
+}
+
+fn last_export(path: Path) -> Snapshot {
+  found = file_changes.snapshot(path)
+  if found.bytes is some(bytes) and not is_export(bytes) { fail InTheWay { file: path.display() } }
+  found
+}
+
+fn is_export(bytes: [u8]) -> Bool {
+  (bytes.starts_with("<!doctype html>") or bytes.starts_with("<svg "))
+    and bytes.contains(svg.caption)
 }
 
 fn page(name: Str, notebook: Notebook, picture: Html) -> Html {

@@ -5,7 +5,9 @@ import ./layout { Drop, Joint, Layout, Tile }
 const cell_width = 10
 const cell_height = 18
 const margin = 40
-const caption = "Latest at the top. Only lines show order."
+
+// An earlier export is known by this, so a change to it would leave those in the way.
+pub const caption = "Latest at the top. Only lines show order."
 const caption_width = 260
 
 // The middle of a cell.

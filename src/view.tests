@@ -105,6 +105,9 @@ test "Ctrl-O exports, and says how that went until the next key" {
   expect not screen.after(left).contains("Exported")
   Fs.free_bytes = 0
   expect screen.after("\x0f").contains("Not exported")
+  Fs.free_bytes = 1000
+  io.save("dig.txt.svg", "a plan")
+  expect screen.after("\x0f").contains("Not exported: ./dig.txt.svg is in the way")
 }
 
 test "F1 opens the help, which takes the keys until it's closed" {
