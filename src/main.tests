@@ -50,6 +50,15 @@ test "notes that can't be saved are printed" {
   expect main() == 1 and Stdout.out.ends_with("3 is ash\n")
 }
 
+test "notes that can't go to their file outlive the terminal" {
+  run_as_written()
+  Env.arguments = ["stick/dig.txt"]  // There's no such folder.
+  Stdin.after(1s, "3 is ash")
+  Signals.after(5s, :hup)
+  _ = main()
+  expect io.exists("dig.txt.copy-1") and io.read_text("dig.txt.copy-1") == "3 is ash"
+}
+
 test "a file that isn't text is left alone" {
   run_as_written()
   io.save("dig.txt", [0xff, 0xd8])
