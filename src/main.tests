@@ -59,6 +59,41 @@ test "notes that can't go to their file outlive the terminal" {
   expect io.exists("dig.txt.copy-1") and io.read_text("dig.txt.copy-1") == "3 is ash"
 }
 
+type Mishap = folder_gone | became_folder | forbidden | replaced_and_copy_blocked
+
+fn Mishap.strike(self) {
+  match self {
+    :folder_gone => io.remove_tree("stick")
+    :became_folder => {
+      io.remove("stick/dig.txt")
+      io.make_folders("stick/dig.txt")
+    }
+    :forbidden => Fs.denied.push("stick/dig.txt")
+    :replaced_and_copy_blocked => {
+      io.save("stick/dig.txt", "theirs")
+      io.make_folders("dig.txt.copy-1")
+    }
+  }
+}
+
+test "whatever happens to the file, leaving puts the notes in one, and says which" (
+  typed: Text,
+  mishap: Mishap,
+  has_old_copy: Bool,
+) {
+  run_as_written()
+  io.make_folders("stick")
+  io.save("stick/dig.txt", "3 is ")
+  if has_old_copy { io.save("dig.txt.copy-2", "yesterday's") }
+  var app = App.open("stick/dig.txt")
+  app.notebook.handle(:paste("ash{typed}"))
+  mishap.strike()
+  expect not save_at_exit(edit app)
+  expect io.read_text(app.file.path()) == app.notebook.page.text
+  expect Log.lines.any(line => line.contains(app.file.path().display()))
+  if has_old_copy { expect io.read_text("dig.txt.copy-2") == "yesterday's" }
+}
+
 test "a file that isn't text is left alone" {
   run_as_written()
   io.save("dig.txt", [0xff, 0xd8])
