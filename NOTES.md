@@ -41,7 +41,9 @@
 - In the diagram, being higher up means nothing without a line. Where lines only cross, the
   horizontal one is broken.
 - Notes are saved within about a second of a change, at Ctrl-S and on leaving. If that last save
-  fails, they're printed, and the exit code is 1. A file that isn't UTF-8 is refused.
+  fails, they go to a new FILE.copy-N in the working folder, or else they're printed. Either way the
+  exit code is 1.
+- A file that isn't UTF-8 is refused. So is a link in the working folder that leads out of it.
 - If somebody else changes the file, the notes go to FILE.copy-N in the working folder from then on.
   That's noticed at the next save. Ctrl-S and leaving make the copy even if nothing has been typed
   since the last save, but notes that were only read are never copied.

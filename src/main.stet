@@ -53,11 +53,10 @@ fn main() -> u8 {
   }
 }
 
-// If the notes can't be saved, this prints them and returns false.
+// Returns false if the notes can't be saved in their file.
 fn save_at_exit(edit app: App) -> Bool {
   app.file.save(app.notebook.page.text) catch e {
-    for line in app.notebook.page.text.lines() { Console.print(printf.replace_control_chars(line)) }
-    Log.line("dignotes: can't save the notes, so they've been printed: {e}")
+    rescue(edit app, e)
     return false
   }
 
@@ -66,4 +65,15 @@ fn save_at_exit(edit app: App) -> Bool {
   }
 
   true
+}
+
+// Printing is the last resort, because the terminal may have been closed.
+fn rescue(edit app: App, failure: io.Error) {
+  app.file.save_to_new_copy(app.notebook.page.text) catch _ {
+    for line in app.notebook.page.text.lines() { Console.print(printf.replace_control_chars(line)) }
+    Log.line("dignotes: can't save the notes, so they've been printed: {failure}")
+    return
+  }
+
+  Log.line("dignotes: can't save to the file, so your notes are in {app.file.path()}: {failure}")
 }

@@ -4,8 +4,8 @@ import io
 
 pub type NotesFile {
   original: Path,
-  // Above 0 once somebody else has changed the original, and the notes go to a copy in the
-  // working folder.
+  // Above 0 once the notes go to a copy in the working folder, as they do when somebody else has
+  // changed the original.
   pub readonly copy_number: Int = 0,
   // What the file held when this editor last read or wrote it.
   known: Snapshot,
@@ -64,14 +64,25 @@ pub fn NotesFile.save(edit self, text: Str) {
   }
 
   @unconfirmed = text
-  while not @replace(text) {
-    @copy_number += 1
-    @known = Snapshot { bytes: none }
-  }
+  while not @replace(text) { @move_to_next_copy() }
 
   @known = Snapshot { bytes: copy text.bytes }
   @unconfirmed = none
   @has_saved = true
+}
+
+// Gives up on the file that the notes have been going to.
+pub fn NotesFile.save_to_new_copy(edit self, text: Str) {
+  @unconfirmed = text
+  @move_to_next_copy()
+  @save(text)
+}
+
+fn NotesFile.move_to_next_copy(edit self) {
+  proved require @unconfirmed is not none
+
+  @copy_number += 1
+  @known = Snapshot { bytes: none }
 }
 
 // A file that can't be read may not have the notes, so it's saved again, which reports the failure.
