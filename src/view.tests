@@ -118,6 +118,12 @@ test "F1 opens the help, which takes the keys until it's closed" {
   expect screen.app.notebook.page.text == "ash"
 }
 
+test "Ctrl-Z undoes after Tab has gone to another panel" {
+  var screen = Screen.new("12 cuts 15.")
+  _ = screen.after("\x04\t\x1a")
+  expect screen.app.notebook.page.text == "12 cuts 15."
+}
+
 type Extent = Int where 0 <= it <= 50
 
 test "no keys make it panic, however small the screen" (
