@@ -124,6 +124,30 @@ test "Ctrl-Z undoes after Tab has gone to another panel" {
   expect screen.app.notebook.page.text == "12 cuts 15."
 }
 
+table Command | key: Str {
+  undo        | "\x1a"
+  redo        | "\x12"
+  next        | "\x0e"
+  save        | "\x13"
+  export      | "\x0f"
+}
+
+test "a command does the same whichever panel has the focus" (drawn: List<(u8, Command)>) {
+  run_as_written()
+  var outcomes = List<List<(Text, Size, Bool, Bool)>>()
+  for uses_tab in [false, true] {
+    var screen = Screen.new("1 cuts 2. 2 cuts 3. 3 cuts 1.")
+    _ = screen.after(" 4 is ash.")
+    outcomes.push(drawn.first_items(6).map(((tabs, command)) => {
+      shown = screen.after("\t".repeat(if uses_tab { tabs % 4 } else { 0 }) + command.key)
+      page = screen.app.notebook.page
+      (page.text, page.caret(), screen.app.is_saved(), shown.contains("Exported"))
+    }))
+  }
+
+  expect outcomes[0] == outcomes[1]
+}
+
 type Extent = Int where 0 <= it <= 50
 
 test "no keys make it panic, however small the screen" (
