@@ -38,6 +38,8 @@
 - The contradictions that are shown share no statement, so each needs its own correction. Mending
   one may bring another chain to light.
 - An order that needs a statement from one of those chains is listed with a question mark.
+- Ctrl-Z, Ctrl-R and Ctrl-N work from any panel, and go back to the notes. Ctrl-D works only in the
+  notes, where the caret can be seen.
 - In the diagram, being higher up means nothing without a line. Where lines only cross, the
   horizontal one is broken.
 - Notes are saved within about a second of a change, at Ctrl-S and on leaving. If that last save

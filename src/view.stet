@@ -13,9 +13,17 @@ const save_interval = 1s
 
 // This runs several times for each key, so only its handlers may act on the notes.
 pub fn show(edit app: App) {
-  ui.intercept_keys(_ => {
+  ui.intercept_keys(event => {
     app.notice = none
-    false
+
+    // These work from any panel. A Ctrl-Z that nothing takes would suspend the program.
+    if event is not :key(:char('n' | 'r' | 'z'), :ctrl) { return false }
+    if not app.is_help_open {
+      app.notebook.handle(event)
+      ui.focus("notes")
+    }
+
+    true
   })
 
   if ui.is_pressed(:char('o'), mods: :ctrl) { app.export_report() }
