@@ -76,3 +76,14 @@ test "Ctrl-N goes round the sentences of every contradiction" {
 
   expect visits == [(0, 3), (1, 1), (1, 0), (0, 3)]
 }
+
+test "Ctrl-N reaches a contradiction whose sentences are all in another" {
+  var notebook = Notebook.new("1 cuts 2 and 3. 1 lies under 2 and 3. ")
+  var shown = List<Size?>()
+  for _ in 0..5 {
+    notebook.control('n')
+    shown.push(notebook.contradiction())
+  }
+
+  expect shown == [0, 0, 1, 1, 0]
+}
