@@ -87,3 +87,23 @@ test "Ctrl-N reaches a contradiction whose sentences are all in another" {
 
   expect shown == [0, 0, 1, 1, 0]
 }
+
+test "Ctrl-N shows each contradiction with each of its sentences, in order" (
+  drawn: List<(Fact, Bool)>,
+) {
+  // Some sentences have several statements.
+  notes = drawn
+    .map(
+      ((fact, goes_on)) => model.written([fact]).replace(".\n", if goes_on { "; " } else { ".\n" })
+    )
+    .join("")
+  var notebook = Notebook.new(notes + "\n"), expected = List<(Size?, Size?)>()
+  for index, found in notebook.findings.contradictions {
+    for step in found.steps { expected.push_unique((index, step.relation.sentence)) }
+  }
+
+  for stop in expected + expected {
+    notebook.control('n')
+    expect (notebook.contradiction(), notebook.sentence()) == stop
+  }
+}
