@@ -6,12 +6,17 @@ import ./layout { Layout }
 import ./page { Page }
 import ./words { Span }
 
+// A sentence in the chain of a contradiction.
+data Stop { contradiction: Size, sentence: Size }
+
 // What's worked out from the text is frozen, because the screen's state is copied for each key.
 pub type Notebook {
   pub readonly page: Page,
   pub readonly findings: Frozen<Findings>,
   diagram: Frozen<Diagram>,
   pub readonly layout: Frozen<Layout>,
+  // Where Ctrl-N last went, which settles the contradiction for a sentence that's in several.
+  last_stop: Stop? = none,
 }
   // After any edit, the findings and the diagram are just what a fresh reading would give.
   claim @findings.value == Findings.of(@page.text)
@@ -31,7 +36,7 @@ pub fn Notebook.handle(edit self, event: Event) -> ignorable Bool {
   var is_handled = true
   match event {
     :key(:char('d'), :ctrl) => if @sentence_to_delete() is some(span) { @page.delete(span) }
-    :key(:char('n'), :ctrl) => if @next_disputed() is some(span) { @page.move_caret(span.start) }
+    :key(:char('n'), :ctrl) => if @next_stop() is some(stop) { @go_to(stop) }
     else => is_handled = @page.handle(event)
   }
 
@@ -55,12 +60,36 @@ fn Notebook.sentence_to_delete(self) -> Span? {
   Span { ..span, end: @page.text.skip(span.end, " ") }
 }
 
-// The sentence that follows the caret's in the chains of the contradictions, or else the first.
-fn Notebook.next_disputed(self) -> Span? {
-  disputed = @findings.disputed_sentences().keys()
-  if disputed.is_empty() { return none }
-  next = if @sentence() is some(index) and disputed.find(index) is some(at) { at + 1 } else { 0 }
-  @findings.sentences[disputed[next % disputed.size]].span
+// In the order of the chains.
+fn Notebook.stops(self) -> List<Stop> {
+  var stops = Set<Stop>()
+  for contradiction, found in @findings.contradictions {
+    for step in found.steps {
+      stops.add(Stop { contradiction, sentence: step.relation.sentence })
+    }
+  }
+
+  stops.keys()
+}
+
+// Which of the stops the caret is at.
+fn Notebook.place_among(self, stops: [Stop]) -> Size? {
+  sentence = try @sentence()
+  stops.find_where(stop => stop.sentence == sentence and stop == @last_stop)
+    else stops.find_where(stop => stop.sentence == sentence)
+}
+
+// The stop after the caret's, or else the first.
+fn Notebook.next_stop(self) -> Stop? {
+  stops = @stops()
+  if stops.is_empty() { return none }
+  next = if @place_among(stops) is some(at) { at + 1 } else { 0 }
+  stops[next % stops.size]
+}
+
+fn Notebook.go_to(edit self, stop: Stop) {
+  @page.move_caret(@findings.sentences[stop.sentence].span.start)
+  @last_stop = stop
 }
 
 pub fn Notebook.resize(edit self, columns: Size, height: Size) { @page.resize(columns, height) }
@@ -79,8 +108,6 @@ pub fn Notebook.sentence(self) -> Size? { @findings.sentence_at(@page.caret()) }
 // The contradiction that the caret's sentence is part of, or else the first.
 pub fn Notebook.contradiction(self) -> Size? {
   if @findings.contradictions.is_empty() { return none }
-  sentence = @sentence()
-  @findings.contradictions.find_where(
-    found => found.steps.any(step => step.relation.sentence == sentence)
-  ) else 0
+  stops = @stops()
+  stops[@place_among(stops) else 0].contradiction
 }
