@@ -309,3 +309,8 @@ test "any letter can end a sentence as a place's name, but circa never ends one"
   doubted = "{first.text()}, in a {place} c. 2 m wide (TBC)."
   expect_read([Remark { text: doubted, italics: [first.link.phrase] }])
 }
+
+test "a sentence ends with its line, whichever break a word processor wrote" {
+  gap = each("\n", "\r\n", "\u{b}", "\u{c}", "\u{85}", "\u{2028}", "\u{2029}")
+  expect seen("Perhaps rain{gap}14 lies under 9{gap}12 cuts 15").links == "12>15, 9>14"
+}
