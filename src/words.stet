@@ -1,5 +1,6 @@
 // Splitting notes into sentences, and those into words, numbers and marks.
 import unicode
+import extra/tui
 
 // A range of the notes' bytes.
 pub data Span { start: Size, end: Size }
@@ -41,8 +42,10 @@ const closing_marks = [")", "]", "\"", "'", "”", "’"]
 pub fn sentences(notes: Str) -> List<List<Word>> {
   var found = List<List<Word>>(), sentence = List<Word>(), at: Size = 0
   while notes.decode_char(at) is some((char, size)) {
-    if unicode.trim(notes[at..at + size]).is_empty() or unicode.is_default_ignorable(char) {
-      if not sentence.is_empty() and (char == '\n' or is_finished(sentence, notes)) {
+    text = notes[at..at + size]
+    if unicode.trim(text).is_empty() or unicode.is_default_ignorable(char) {
+      is_line_break = tui.without_line_break(text).is_empty()
+      if not sentence.is_empty() and (is_line_break or is_finished(sentence, notes)) {
         found.push(replace(edit sentence, []))
       }
 
