@@ -314,3 +314,14 @@ test "a sentence ends with its line, whichever break a word processor wrote" {
   gap = each("\n", "\r\n", "\u{b}", "\u{c}", "\u{85}", "\u{2028}", "\u{2029}")
   expect seen("Perhaps rain{gap}14 lies under 9{gap}12 cuts 15").links == "12>15, 9>14"
 }
+
+test "an abbreviation doesn't part a guess from its mark" {
+  guess = each(
+    "9 overlies 14, i.e. it is later, I think.",
+    "If Dr. Jones is right, 9 overlies 14.",
+    "9 overlies 14 (see p. 4), probably.",
+    "9 overlies 14... maybe.",
+  )
+  expect seen("14 overlies 9. {guess}")
+    == Seen { boxes: "14, 9", links: "14>9", italics: "overlies" }
+}
