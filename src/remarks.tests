@@ -325,3 +325,39 @@ test "an abbreviation doesn't part a guess from its mark" {
   expect seen("14 overlies 9. {guess}")
     == Seen { boxes: "14, 9", links: "14>9", italics: "overlies" }
 }
+
+// Each has a full stop that doesn't end its sentence.
+const abbreviated: List<Text> = [
+  "e.g. Tuesday's trench",
+  "I.E. HERE",
+  "eg. 3 m down",
+  "as Dr. Jones says",
+  "per Prof. Li",
+  "on Mrs. Gray's side",
+  "see p. 4",
+  "see pp. 4-6",
+  "see figs. 2 and 3",
+  "bag nos. 2 and 3",
+  "incl. 3 bones",
+  "esp. Tuesday",
+  "shell etc. in it",
+  "as Li et al. say",
+  "at the N. end",
+  "S.E. of the baulk",
+  "well... by eye",
+  "before A.D. 1200",
+  "in 500 B.C. terms",
+  "c. AD 1200",
+  "running approx. North-South",
+  "see fig. A",
+  "bag no. B14",
+]
+
+test "a guess stays whole around any abbreviation" (first: Clause, second: Clause, doubt: u8) {
+  mark = pick(doubts, doubt)
+  for aside in abbreviated {
+    for text in ["{second.text()} ({aside}), {mark}.", "{mark}, {aside}: {second.text()}."] {
+      expect_read([first.plain(), Remark { text, italics: [second.link.phrase] }, first.plain()])
+    }
+  }
+}
