@@ -34,7 +34,15 @@ pub fn starts_with(run: [Word], texts: [Text]) -> Bool {
   true
 }
 
-const abbreviations = ["approx", "c", "ca", "cf", "fig", "no", "poss", "prob"]
+// A full stop after one of these doesn't end a sentence.
+const abbreviations = [
+  "approx", "c", "ca", "cf", "dr", "e.g", "eg", "esp", "fig", "i.e", "ie", "incl", "mr", "mrs",
+  "no", "nos", "poss", "prob", "prof",
+]
+
+// Nor does one after these, or after a capital letter, if a word in lower case comes next.
+const trailing_abbreviations = ["a.d", "al", "b.c", "etc", "."]
+
 const lettered_places = ["area", "pit", "section", "square", "trench"]
 const closing_marks = [")", "]", "\"", "'", "”", "’"]
 
@@ -45,7 +53,7 @@ pub fn sentences(notes: Str) -> List<List<Word>> {
     text = notes[at..at + size]
     if unicode.trim(text).is_empty() or unicode.is_default_ignorable(char) {
       is_line_break = tui.without_line_break(text).is_empty()
-      if not sentence.is_empty() and (is_line_break or is_finished(sentence, notes)) {
+      if not sentence.is_empty() and (is_line_break or is_finished(sentence, notes, at)) {
         found.push(replace(edit sentence, []))
       }
 
@@ -76,23 +84,41 @@ fn join_fraction(edit sentence: List<Word>) {
   sentence.push(Word { text, kind: :word, span })
 }
 
-fn is_finished(sentence: [Word], notes: Str) -> Bool {
+// Whether the sentence ends at the space that's at `at`.
+fn is_finished(sentence: [Word], notes: Str, at: Size) -> Bool {
   last = sentence.find_last_where(word => not closing_marks.has(word.text)) else return false
   match sentence[last].text {
     "!" | "?" => true
-    "." => not ends_with_abbreviation(sentence[..last], notes)
+    "." => not ends_with_abbreviation(sentence[..last], notes, notes[at..].trim_start())
     else => false
   }
 }
 
-// The capital in "trench C" is its name, and doesn't stand for circa.
-fn ends_with_abbreviation(run: [Word], notes: Str) -> Bool {
-  last = run.last() else return false
-  if last.span.text_in(notes) == "C" and run.get(run.size - 2) is some(before) {
-    return not lettered_places.has(before.text)
+// `next` is the text after the full stop. The capital in "trench C" is its name, and stands for
+// nothing.
+fn ends_with_abbreviation(run: [Word], notes: Str, next: Str) -> Bool {
+  (last, before) = last_term(run)
+  written = run.last()?.span.text_in(notes) else return false
+  is_capital = written.bytes is ['A'..='Z']
+  if is_capital and lettered_places.has(before?.text else "") { return false }
+  if abbreviations.has(last) { return true }
+  match next.get(0) {
+    some('a'..='z') => is_capital or trailing_abbreviations.has(last)
+    some('0'..='9') => written is "figs" | "p" | "pp" or (last == "a.d" and before?.kind != :number)
+    else => false
+  }
+}
+
+// The last word, or letters such as "e.g", and the word before that.
+fn last_term(run: [Word]) -> (Text, Word?) {
+  if run is [.., first, dot, last]
+      and first.kind is :word
+      and dot.text == "."
+      and last.span.end - first.span.start == 3 {
+    return ("{first.text}.{last.text}", run.get(run.size - 4))
   }
 
-  abbreviations.has(last.text)
+  (run.last()?.text else "", run.get(run.size - 2))
 }
 
 fn bracketed_at(notes: Str, start: Size) -> Word? {
