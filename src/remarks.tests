@@ -361,3 +361,9 @@ test "a guess stays whole around any abbreviation" (first: Clause, second: Claus
     }
   }
 }
+
+test "a sentence can end with a temperature, a bag's letter or a no" {
+  expect seen("It was fired at 600 °C. 14 overlies 9.").links == "14>9"
+  expect seen("14 overlies 9 in trenches B and C. Perhaps we dug too far.").links == "14>9"
+  expect seen("The answer was no. Layer 14 overlies 9.").links == "14>9"
+}
