@@ -367,3 +367,23 @@ test "a sentence can end with a temperature, a bag's letter or a no" {
   expect seen("14 overlies 9 in trenches B and C. Perhaps we dug too far.").links == "14>9"
   expect seen("The answer was no. Layer 14 overlies 9.").links == "14>9"
 }
+
+test "a plain statement counts after any ordinary end of a sentence" (clause: Clause) {
+  worded = Remark { ..clause.plain(), text: "Layer {Clause { ..clause, form: 0 }.text()}." }
+  for letter in "ABCDEFGHIJKLMNOPQRSTUVWXYZ".chars {
+    for ending in ["bag", "phase", "trenches A and", "areas A, B,", "600 °", "500 B."] {
+      gap = if ending.ends_with("°") or ending.ends_with(".") { "" } else { " " }
+      expect_read([Remark { text: "Perhaps {ending}{gap}{letter}." }, clause.plain()])
+    }
+
+    expect_read([Remark { text: "Perhaps we dig {letter}." }, worded])
+  }
+
+  for ending in ["600°c.", "1200 A.D.", "shell etc.", "not..."] {
+    expect_read([Remark { text: "Perhaps {ending}" }, clause.plain()])
+  }
+
+  for text in ["Perhaps no.", "Perhaps a fig.", "«Perhaps so.»", "_Perhaps so._", "*Perhaps so.*"] {
+    expect_read([Remark { text }, worded])
+  }
+}
