@@ -30,6 +30,7 @@
 - A full stop after an abbreviation such as approx, c, Dr, e.g or no doesn't end a sentence, and
   src/words.stet lists them. Nor does one after etc, an ellipsis or a capital letter, if a word in
   lower case comes next. One after a capital that names a place, as in "trench C", always does.
+  So does one after °C, and one after C, fig or no if a word with a capital comes next.
 - A deposit's number is digits, with perhaps a letter from a to f. 014, (14), [14] and #14 are all 14.
 - A number is a deposit once a statement relates it, or a sentence starts by describing it.
 - A guess takes the whole sentence with it, whether its mark is in upper or lower case.

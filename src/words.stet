@@ -43,8 +43,8 @@ const abbreviations = [
 // Nor does one after these, or after a capital letter, if a word in lower case comes next.
 const trailing_abbreviations = ["a.d", "al", "b.c", "etc", "."]
 
-const lettered_places = ["area", "pit", "section", "square", "trench"]
-const closing_marks = [")", "]", "\"", "'", "”", "’"]
+const lettered_places = ["area", "bag", "phase", "pit", "section", "square", "trench"]
+const closing_marks = [")", "]", "\"", "'", "”", "’", "»", "*", "_"]
 
 // A sentence ends with its line, or at a space after a full stop, a ! or a ?. None is empty.
 pub fn sentences(notes: Str) -> List<List<Word>> {
@@ -94,19 +94,31 @@ fn is_finished(sentence: [Word], notes: Str, at: Size) -> Bool {
   }
 }
 
-// `next` is the text after the full stop. The capital in "trench C" is its name, and stands for
-// nothing.
+// `next` is the text after the full stop.
 fn ends_with_abbreviation(run: [Word], notes: Str, next: Str) -> Bool {
   (last, before) = last_term(run)
   written = run.last()?.span.text_in(notes) else return false
   is_capital = written.bytes is ['A'..='Z']
-  if is_capital and lettered_places.has(before?.text else "") { return false }
+  if before?.text == "°" or (is_capital and ends_with_name(run)) { return false }
+
+  // As abbreviations, these would have a number after them.
+  if (written == "C" or last is "fig" | "no") and next.bytes is ['A'..='Z', 'a'..='z', ..] {
+    return false
+  }
+
   if abbreviations.has(last) { return true }
   match next.get(0) {
     some('a'..='z') => is_capital or trailing_abbreviations.has(last)
     some('0'..='9') => written is "figs" | "p" | "pp" or (last == "a.d" and before?.kind != :number)
     else => false
   }
+}
+
+// Whether the last letter is a name, as in "trench C" or "B and C".
+fn ends_with_name(run: [Word]) -> Bool {
+  [.., before, _] = run else return false
+  lettered_places.has(before.text)
+    or (before.text is "," | "and" and run.get(run.size - 3)?.text.bytes is some(['a'..='z']))
 }
 
 // The last word, or letters such as "e.g", and the word before that.
