@@ -349,6 +349,7 @@ const abbreviated: List<Text> = [
   "in 500 B.C. terms",
   "c. AD 1200",
   "running approx. North-South",
+  "dipping 30° c. 2 m in",
   "see fig. A",
   "bag no. B14",
 ]

@@ -97,9 +97,10 @@ fn is_finished(sentence: [Word], notes: Str, at: Size) -> Bool {
 // `next` is the text after the full stop.
 fn ends_with_abbreviation(run: [Word], notes: Str, next: Str) -> Bool {
   (last, before) = last_term(run)
-  written = run.last()?.span.text_in(notes) else return false
+  span = run.last()?.span else return false
+  written = span.text_in(notes)
   is_capital = written.bytes is ['A'..='Z']
-  if before?.text == "°" or (is_capital and ends_with_name(run)) { return false }
+  if notes[..span.start].ends_with("°") or (is_capital and ends_with_name(run)) { return false }
 
   // As abbreviations, these would have a number after them.
   if (written == "C" or last is "fig" | "no") and next.bytes is ['A'..='Z', 'a'..='z', ..] {
