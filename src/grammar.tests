@@ -206,3 +206,9 @@ test "whatever the words, a statement names only numbers that are there" (choice
     }
   }
 }
+
+test "a cut or a fill that's only named is no verb" {
+  expect stated("3 lies under 4 and the fill of 5.") == "3<4"
+  expect stated("Pit 3: fills 4 and 5.") == ""
+  expect stated("12 is cut (15).") == ""
+}
