@@ -1,0 +1,55 @@
+// Drawn sentences in which a number stands beside a phrase of order, but isn't related by it.
+import ./grammar { Statement }
+import ./vocabulary { Sense }
+import ./words
+
+table Verb | singular: Str    | plural: Str       | sense: Sense {
+  cuts     | "cuts"           | "cut"             | :later
+  seals    | "seals"          | "seal"            | :later
+  under    | "lies under"     | "lie under"       | :earlier
+  cut_by   | "is cut by"      | "are cut by"      | :earlier
+  same     | "is the same as" | "are the same as" | :same
+}
+
+data Claim { subject: u8, verb: Verb, object: u8 }
+
+fn Claim.text(self) -> Text { "{@subject} {@verb.singular} {@object}" }
+
+fn Claim.about(self, object: u8) -> Statement {
+  Statement { subject: "{@subject}", sense: @verb.sense, object: "{object}" }
+}
+
+fn Claim.statement(self) -> Statement { @about(@object) }
+
+fn expect_states(sentence: Str, statements: [Statement]) {
+  read = words.sentences(sentence).flat_map(run => grammar.read(run).statements)
+  expect (sentence, read) == (sentence, statements)
+}
+
+test "the nouns cut and fill state nothing, and the verbs still do" (plain: Claim, other: u8) {
+  subject = plain.subject
+  for joiner in [" and", ",", ", and"] {
+    for noun in ["the fill of", "a fill of", "the fills of", "fills of"] {
+      expect_states("{plain.text()}{joiner} {noun} {other}.", [plain.statement()])
+    }
+  }
+
+  for hollow in ["pit", "cut", "ditch", "posthole"] {
+    for noun in ["fill", "fills"] {
+      expect_states("{hollow} {subject}: {noun} {other}.", [])
+      expect_states("{subject} is a {hollow}, {noun} ({other}).", [])
+    }
+  }
+
+  expect_states("Pit {subject} fill {other}.", [])
+  for noun in ["cut", "fill"] { expect_states("{subject} is {noun} {other}.", []) }
+
+  fills = Statement { subject: "{subject}", sense: :later, object: "{other}" }
+  for verb in [": the fill of", " is silt, the fill of", ": fills", ": silt, fills", " cut"] {
+    expect_states("{subject}{verb} {other}.", [fills])
+  }
+
+  for verb in ["is the fill of", "fills"] {
+    expect_states("{plain.text()} and {verb} {other}.", [plain.statement(), fills])
+  }
+}
