@@ -36,6 +36,7 @@
 - A guess takes the whole sentence with it, whether its mark is in upper or lower case.
 - Leading zeros aren't counted as a year's digits, or a deposit's. 1850a is never a year.
 - A cut is younger than what it cuts, and a fill is younger than what it fills.
+- The nouns "cut" and "fill" state nothing, as in "Pit 3: fills 4 and 5".
 - "It" and "this" are never resolved to a deposit.
 - The contradictions that are shown share no statement, so each needs its own correction. Mending
   one may bring another chain to light.

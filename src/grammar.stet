@@ -75,7 +75,22 @@ fn Reader.read_clause(edit self, sentence: [Word]) -> Bool {
     else => false
   }
 
-  carries_on and not @topic.is_empty() and @read_predicate(@topic, rest, 1)
+  carries_on
+    and not @topic.is_empty()
+    and not @names_fill(sentence)
+    and @read_predicate(@topic, rest, 1)
+}
+
+// Whether the words after this one name another deposit, as in "3 cuts 4 and the fill of 5" or
+// "Pit 3: fills 4 and 5".
+fn Reader.names_fill(self, sentence: [Word]) -> Bool {
+  phrase = vocabulary.phrase_starting(sentence[@at + 1..]) else return false
+  match phrase.words {
+    [.., "fill" | "fills", "of"] => not @is_describing
+    ["fills"] =>
+      sentence[@at].kind is :mark and sentence[..@at].any(word => vocabulary.hollows.has(word.text))
+    else => false
+  }
 }
 
 fn Reader.read_predicate(edit self, subjects: [Text], rest: [Word], start: Size) -> Bool {
@@ -83,6 +98,9 @@ fn Reader.read_predicate(edit self, subjects: [Text], rest: [Word], start: Size)
 
   // In "We dug layer 3 and 4 cuts 5", the verb shows that "3 and 4" is no list.
   if subjects.size > 1 and said.verb.is_singular { return false }
+
+  // Likewise, "fill" is no verb in "Pit 3 fill 4".
+  if subjects.size == 1 and rest[start + said.verb.size - 1].text == "fill" { return false }
   @is_describing = false
   @reading.add(subjects, said)
 
@@ -251,6 +269,8 @@ fn Predicate.sort_out_years(edit self, listed: [Word]) {
 fn verb(rest: [Word]) -> Verb? {
   for at, word in rest {
     if vocabulary.phrase_starting(rest[at..]) is some(phrase) {
+      // "12 is cut 15" only gives 12 another name.
+      if phrase.words is ["cut"] and text_at(rest, at - 1) is "is" | "was" { break }
       size = at + phrase.words.size
       is_singular = rest[..=at].any(part => part.text.ends_with("s"))
       return Verb {

@@ -69,6 +69,9 @@ pub const deposit_nouns = set_of("""
   """)
   .union(plural_deposit_nouns)
 
+// These have fills, and don't fill anything themselves.
+pub const hollows = set_of("cut pit ditch posthole stakehole")
+
 // "Sample (3)" isn't a deposit, though "ash (3)" is.
 pub const other_numbered_things = set_of("sample find bag photo plan drawing section square trench")
 
