@@ -212,3 +212,7 @@ test "a cut or a fill that's only named is no verb" {
   expect stated("Pit 3: fills 4 and 5.") == ""
   expect stated("12 is cut (15).") == ""
 }
+
+test "respectively relates no deposit to the wrong one" {
+  expect stated("3 and 4 cut 5 and 6 respectively.") == ""
+}
