@@ -53,3 +53,20 @@ test "the nouns cut and fill state nothing, and the verbs still do" (plain: Clai
     expect_states("{plain.text()} and {verb} {other}.", [plain.statement(), fills])
   }
 }
+
+test "lists are crossed unless they're to be paired" (first: Claim, subject: u8, object: u8) {
+  second = Claim { ..first, subject, object }
+  lists = "{first.subject} and {subject} {first.verb.plural} {first.object} and {object}"
+  expect_states("{lists}.", [
+    first.statement(),
+    first.about(object),
+    second.about(first.object),
+    second.statement(),
+  ])
+  for mark in [" respectively", ", respectively", " (RESPECTIVELY)", " in the north respectively"] {
+    expect_states("{lists}{mark}.", [])
+    expect_states("{first.text()}; {lists}{mark}.", [first.statement()])
+  }
+
+  expect_states("Respectively, {lists}.", [])
+}
