@@ -37,6 +37,7 @@
 - Leading zeros aren't counted as a year's digits, or a deposit's. 1850a is never a year.
 - A cut is younger than what it cuts, and a fill is younger than what it fills.
 - The nouns "cut" and "fill" state nothing, as in "Pit 3: fills 4 and 5".
+- In a sentence with "respectively", a list of subjects states nothing, and its phrase is in italics.
 - "It" and "this" are never resolved to a deposit.
 - The contradictions that are shown share no statement, so each needs its own correction. Mending
   one may bring another chain to light.

@@ -23,7 +23,11 @@ pub fn read(sentence: [Word]) -> Reading {
   claim if vocabulary.is_guess(sentence) { result.statements.is_empty() }
   claim if sentence.any(word => word.text == "?") { result.statements.is_empty() }
 
-  var reader = Reader { is_guess: vocabulary.is_guess(sentence) }
+  var reader = Reader {
+    is_guess: vocabulary.is_guess(sentence),
+    is_paired: sentence.any(word => word.text == "respectively"),
+  }
+
   while reader.at < sentence.size {
     if not (reader.read_clause(sentence) or reader.read_description(sentence)) {
       reader.pass_word(sentence)
@@ -44,6 +48,8 @@ type Reader {
   // Whether the words so far have only said what the topic is, as "14: grey ash" does.
   is_describing: Bool = false,
   is_guess: Bool,
+  // With "respectively", a list of subjects doesn't share its objects.
+  is_paired: Bool,
   is_denied: Bool = false,
 }
 
@@ -94,6 +100,7 @@ fn Reader.names_fill(self, sentence: [Word]) -> Bool {
 }
 
 fn Reader.read_predicate(edit self, subjects: [Text], rest: [Word], start: Size) -> Bool {
+  if @is_paired and subjects.size > 1 { return false }
   said = predicate(subjects, rest[start..]) else return false
 
   // In "We dug layer 3 and 4 cuts 5", the verb shows that "3 and 4" is no list.
