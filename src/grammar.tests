@@ -216,3 +216,10 @@ test "a cut or a fill that's only named is no verb" {
 test "respectively relates no deposit to the wrong one" {
   expect stated("3 and 4 cut 5 and 6 respectively.") == ""
 }
+
+test "what the next clause is about isn't related to the last one's subject" {
+  expect stated("3 cuts 4 and 5, a pit, is empty.") == "3>4"
+  expect stated("3 cuts 4 and 5 in the north abuts 6.") == "3>4"
+  expect stated("3 cuts 4, 5 and 6 do not.") == ""
+  expect stated("3 cuts 4, and under 5 there are stones.") == "3>4"
+}
