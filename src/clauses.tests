@@ -70,3 +70,36 @@ test "lists are crossed unless they're to be paired" (first: Claim, subject: u8,
 
   expect_states("Respectively, {lists}.", [])
 }
+
+test "a number that starts a new clause isn't an object" (plain: Claim, other: u8, last: u8) {
+  for aside in ["", " (ash)", ", a pit,", " here", " in the north"] {
+    for said in ["is empty", "has bone", "contains bone", "abuts the wall", "does not", "doesn't"] {
+      expect_states("{plain.text()} and {other}{aside} {said}.", [plain.statement()])
+    }
+  }
+
+  // There's no telling whether the first list ends before `other` or after it.
+  for said in ["are empty", "were dug", "have bone", "contain bone", "do not"] {
+    expect_states("{plain.text()}, {other} and {last} {said}.", [])
+  }
+
+  for place in ["", " (ash)", ", a pit", " in the part we have dug", " here and has bone"] {
+    expect_states("{plain.text()} and {other}{place}.", [plain.statement(), plain.about(other)])
+  }
+}
+
+test "a place that starts a new clause isn't the last subject's" (plain: Claim, other: u8) {
+  under = Statement { subject: "{plain.subject}", sense: :earlier, object: "{other}" }
+  for joiner in [" and", ", and", ", but"] {
+    for place in ["under", "directly below"] {
+      opening = "{plain.text()}{joiner} {place} {other}"
+      for clause in [" there are stones", ", the sand is wet", ", we found bone", " here I dug"] {
+        expect_states("{opening}{clause}.", [plain.statement()])
+      }
+
+      for ending in ["", " there", ", a sand", ", and is wet", ", is wet", "; the sand is wet"] {
+        expect_states("{opening}{ending}.", [plain.statement(), under])
+      }
+    }
+  }
+}
