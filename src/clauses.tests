@@ -23,7 +23,7 @@ fn Claim.statement(self) -> Statement { @about(@object) }
 
 fn expect_states(sentence: Str, statements: [Statement]) {
   read = words.sentences(sentence).flat_map(run => grammar.read(run).statements)
-  expect (sentence, read) == (sentence, statements)
+  expect "{sentence} {read}" == "{sentence} {statements}"
 }
 
 test "the nouns cut and fill state nothing, and the verbs still do" (plain: Claim, other: u8) {

@@ -84,6 +84,7 @@ fn Reader.read_clause(edit self, sentence: [Word]) -> Bool {
   carries_on
     and not @topic.is_empty()
     and not @names_fill(sentence)
+    and not (rest[0].text is "and" | "but" and places_next_clause(rest[1..]))
     and @read_predicate(@topic, rest, 1)
 }
 
@@ -195,7 +196,7 @@ fn text_at(rest: [Word], at: Int) -> Str {
 
 // Reads the number in "20 is a lens of ash", "20: ash" or "Layer 20".
 fn described_in(sentence: [Word]) -> Deposits? {
-  subjects = try deposits(sentence, _ => true)
+  subjects = try deposits(sentence, (_, _) => true)
   next = text_at(sentence, subjects.size)
   is_heading = next is "" | "." and vocabulary.deposit_nouns.has(sentence[0].text)
   if is_heading or vocabulary.description_verbs.has(next) { subjects } else { none }
@@ -206,7 +207,7 @@ fn subjects_at(unread: [Word], at: Size) -> Deposits? {
   before = text_at(unread, at - 1)
   is_affirmed = before == "that" and vocabulary.affirmations.has(text_at(unread, at - 2))
   if not (at == 0 or vocabulary.clause_openers.has(before) or is_affirmed) { return none }
-  subjects = try deposits(unread[at..], _ => true)
+  subjects = try deposits(unread[at..], (_, _) => true)
 
   // Nor does the tail of another list, as in "The fills of 3 and 4 lie under 9".
   if unread[..at].find_last_where(word => word.text is not "," | "and" | "-" | "–") is some(last)
@@ -233,12 +234,14 @@ fn aside_size(rest: [Word]) -> Size {
 // Reads "lies under 9 and 10".
 fn predicate(subjects: [Text], rest: [Word]) -> Predicate? {
   found = try verb(rest)
-  objects = try deposits(rest[found.size..], after => can_follow_object(after))
+  objects = try deposits(rest[found.size..], (after, is_first) => {
+    can_follow_object(after) and (is_first or not is_predicate(after[aside_size(after)..]))
+  })
 
   // In "3 cuts 4 and 5 and 6 lie under 7", there's no telling where the first list ends.
-  listed = try deposits(rest[found.size..], _ => true)
+  listed = try deposits(rest[found.size..], (_, _) => true)
   after = rest[found.size + listed.size..]
-  if objects.numbers.size > 1 and verb(after) is some(next) and not next.is_singular { return none }
+  if objects.numbers.size > 1 and starts_with_plural_verb(after) { return none }
 
   var said = Predicate { size: found.size + objects.size, verb: found }
   if found.is_of_time and subjects.any(subject => words.digit_count(subject) < year_digits) {
@@ -297,10 +300,11 @@ fn verb(rest: [Word]) -> Verb? {
 }
 
 // Reads "3", "3 and 4" or "3, 4, and 5", for as long as the words after each number pass the test.
-fn deposits(rest: [Word], can_follow: fn([Word]) -> Bool) -> Deposits? {
+// That's also told whether the number is the first.
+fn deposits(rest: [Word], can_follow: fn([Word], Bool) -> Bool) -> Deposits? {
   var found = Deposits { numbers: [], size: 0 }, start: Size = 0
   while name_size(rest[start..], is_first: start == 0) is some(size)
-      and can_follow(rest[start + size..]) {
+      and can_follow(rest[start + size..], start == 0) {
     found.size = start + size
     found.numbers.push(rest[found.size - 1].text)
     start = match (text_at(rest, found.size), text_at(rest, found.size + 1)) {
@@ -356,12 +360,48 @@ fn can_follow_object(rest: [Word]) -> Bool {
 
 // Whether these words are like "in the north overlies 6", and so say something of what came before.
 fn has_verb_in_clause(rest: [Word]) -> Bool {
-  for at, word in rest {
-    if vocabulary.ends_clause(word.text) { break }
+  for at, word in first_clause(rest) {
     if word.text is "is" | "was" or (verb(rest[at..]) is some(found) and found.is_singular) {
       return true
     }
   }
 
   false
+}
+
+// The words before the first that ends a clause. "Here" can open one, but doesn't in "5 here is
+// ash".
+fn first_clause(rest: [Word]) -> [Word] {
+  for at, word in rest {
+    if vocabulary.ends_clause(word.text) and not (at == 0 and word.text == "here") {
+      return rest[..at]
+    }
+  }
+
+  rest
+}
+
+// Whether these words are like "here contains bone". In "in the part we have dug", the verb has a
+// subject of its own.
+fn is_predicate(rest: [Word]) -> Bool {
+  found = first_clause(rest).first_where(word => is_writer(word) or vocabulary.verbs.has(word.text))
+  found is some(word) and not is_writer(word)
+}
+
+fn is_writer(word: Word) -> Bool { word.text is "i" | "we" }
+
+fn starts_with_plural_verb(rest: [Word]) -> Bool {
+  if verb(rest) is some(found) { return not found.is_singular }
+  vocabulary.plural_verbs.has(text_at(rest, 0))
+}
+
+// Whether these words are like "under 5 there are stones" or "under 5, the sand is wet".
+fn places_next_clause(rest: [Word]) -> Bool {
+  start = if text_at(rest, 0) is "directly" | "immediately" | "just" { 1 } else { 0 }
+  if not vocabulary.places.has(text_at(rest, start)) { return false }
+  listed = deposits(rest[start + 1..], (_, _) => true) else return false
+  after = rest[start + 1 + listed.size..]
+  clause = first_clause(if text_at(after, 0) == "," { after[1..] } else { after })
+  clause.any(word => is_writer(word))
+    or (clause.size > 0 and clause[1..].any(word => vocabulary.verbs.has(word.text)))
 }

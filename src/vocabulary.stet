@@ -52,6 +52,9 @@ pub fn phrase_starting(rest: [Word]) -> Phrase? {
 
 fn set_of(listed: Str) -> Set<Text> { Set.of(listed.words().map(word => copy word)) }
 
+// These can say where the next clause happens, as in "under 5 there are stones".
+pub const places = set_of("over above under below beneath underneath")
+
 // These can come between a deposit and its phrase, as in "14 lies directly under 9".
 pub const fillers = set_of("""
   is are was were lies lie lay sits sit rests rest directly immediately partly partially completely
@@ -79,6 +82,13 @@ pub const articles = set_of("the a an")
 
 // A sentence that starts with a number and one of these describes a deposit.
 pub const description_verbs = set_of(": is was has contains consists comprises")
+
+// Besides the phrases of order, these show that a clause has a verb of its own.
+pub const plural_verbs = set_of("are were have contain consist comprise abut do don't don’t")
+
+pub const verbs = set_of("abuts had contained consisted abutted does did doesn't doesn’t")
+  .union(description_verbs)
+  .union(plural_verbs)
 
 // A statement can only start a sentence or follow one of these.
 pub const clause_openers =
