@@ -223,3 +223,14 @@ test "what the next clause is about isn't related to the last one's subject" {
   expect stated("3 cuts 4, 5 and 6 do not.") == ""
   expect stated("3 cuts 4, and under 5 there are stones.") == "3>4"
 }
+
+test "what's excepted, denied or still to be shown isn't stated" {
+  expect stated(
+    each(
+      "All but 3 lie under 9.",
+      "14 lies under 9 at no point.",
+      "We failed to confirm that 14 lies under 9.",
+      "It is far from clear that 14 lies under 9.",
+    )
+  ) == ""
+}
