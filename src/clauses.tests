@@ -103,3 +103,42 @@ test "a place that starts a new clause isn't the last subject's" (plain: Claim, 
     }
   }
 }
+
+test "the words around a statement can withhold it" (plain: Claim) {
+  for opening in [
+    "All but",
+    "Everything but",
+    "Every layer but",
+    "All the layers but",
+    "Each layer except layer",
+    "Any ash unlike layer",
+    "We failed to confirm that",
+    "We have yet to show that",
+    "Confirm that",
+    "Tomorrow may show that",
+    "This will confirm that",
+    "It is far from clear that",
+    "It is hardly clear that",
+  ] {
+    expect_states("{opening} {plain.text()}.", [])
+  }
+
+  for ending in ["at no point", "in no section", "along no edge"] {
+    expect_states("{plain.text()} {ending}.", [])
+  }
+
+  for opening in [
+    "All the finds were bagged but",
+    "All was wet, but",
+    "Both sections show that",
+    "Found that",
+    "We can confirm that",
+    "It is clear that",
+  ] {
+    expect_states("{opening} {plain.text()}.", [plain.statement()])
+  }
+
+  for ending in [", no finds", " and no finds came up", " in no. 2 trench"] {
+    expect_states("{plain.text()}{ending}.", [plain.statement()])
+  }
+}
