@@ -33,6 +33,9 @@
   So does one after °C, and one after C, fig or no if a word with a capital comes next.
 - A deposit's number is digits, with perhaps a letter from a to f. 014, (14), [14] and #14 are all 14.
 - A number is a deposit once a statement relates it, or a sentence starts by describing it.
+- A denial such as not, no or never silences the rest of its sentence, as far as a semicolon or a
+  "but". So "14 has no finds and lies under 9" is in italics. Of those that come after a statement,
+  only "not certain", "at no point" and their like take it back.
 - A guess takes the whole sentence with it, whether its mark is in upper or lower case.
 - Leading zeros aren't counted as a year's digits, or a deposit's. 1850a is never a year.
 - A cut is younger than what it cuts, and a fill is younger than what it fills.

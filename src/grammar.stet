@@ -204,20 +204,43 @@ fn described_in(sentence: [Word]) -> Deposits? {
 
 // The deposits at this position, if they open a clause. In "Sample 3 lies under 9", 3 doesn't.
 fn subjects_at(unread: [Word], at: Size) -> Deposits? {
-  before = text_at(unread, at - 1)
-  is_affirmed = before == "that" and vocabulary.affirmations.has(text_at(unread, at - 2))
-  if not (at == 0 or vocabulary.clause_openers.has(before) or is_affirmed) { return none }
+  if not opens_clause(unread[..at]) { return none }
   subjects = try deposits(unread[at..], (_, _) => true)
 
   // Nor does the tail of another list, as in "The fills of 3 and 4 lie under 9".
   if unread[..at].find_last_where(word => word.text is not "," | "and" | "-" | "–") is some(last)
       and last < at - 1
       and unread[last].is_number()
-      and (before != "," or subjects.numbers.size > 1) {
+      and (text_at(unread, at - 1) != "," or subjects.numbers.size > 1) {
     return none
   }
 
   subjects
+}
+
+// Whether a statement can start after these words.
+fn opens_clause(before: [Word]) -> Bool {
+  last = before.last() else return true
+  rest = before[..before.size - 1]
+  match last.text {
+    "that" => affirms(rest)
+    "but" => not ends_with_all(rest)
+    else => vocabulary.clause_openers.has(last.text)
+  }
+}
+
+// "The section shows" does, but not "we hope to show", nor the order "Confirm".
+fn affirms(run: [Word]) -> Bool {
+  (before, last) = (text_at(run, run.size - 2), text_at(run, run.size - 1))
+  vocabulary.affirmations.has(last)
+    and not vocabulary.hedges.has(before)
+    and not (run.size == 1 and last is "show" | "confirm")
+}
+
+// After "everything" or "all the layers", "but" makes an exception.
+fn ends_with_all(run: [Word]) -> Bool {
+  run.last_where(word => word.text != "the" and not vocabulary.deposit_nouns.has(word.text))?.text
+    is some("all" | "every" | "everything" | "each" | "any" | "anything")
 }
 
 // Counts the words of ", a lens of ash," or "(10 cm of ash)", if one comes first.
@@ -351,11 +374,19 @@ fn is_description(rest: [Word]) -> Bool {
 fn can_follow_object(rest: [Word]) -> Bool {
   next = rest.first() else return true
   if verb(rest[aside_size(rest)..]) is not none or has_verb_in_clause(rest) { return false }
+  if denies_place(rest) { return false }
   if vocabulary.range_marks.has(next.text) and rest.get(1) is some(then) {
     return then.kind is not :number | :figure and not vocabulary.dimensions.has(then.text)
   }
 
   vocabulary.followers.has(next.text)
+}
+
+// "At no point" does, but not "in no. 2 trench".
+fn denies_place(rest: [Word]) -> Bool {
+  vocabulary.prepositions.has(text_at(rest, 0))
+    and text_at(rest, 1) == "no"
+    and text_at(rest, 2) != "."
 }
 
 // Whether these words are like "in the north overlies 6", and so say something of what came before.

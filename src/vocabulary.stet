@@ -101,6 +101,9 @@ pub fn ends_clause(word: Str) -> Bool {
 // "That" opens a clause only after one of these, so "It may be that" doesn't.
 pub const affirmations = set_of("show shows showed confirm confirms confirmed proves found clear")
 
+// One of these takes back an affirmation that comes next, as in "far from clear that".
+pub const hedges = set_of("to from hardly barely may will must please")
+
 // After a number, any other word might be what it counts or measures, as in "9 covers 2 hearths".
 pub const followers = set_of(
   `, ; : . ! ? ( ) - – — & and or but which while whereas where because so`
@@ -121,7 +124,7 @@ pub const units = set_of("""
 // These never describe a deposit, so "the bone from layer 3" isn't layer 3.
 pub const prepositions = set_of("""
   of from in into inside within outside on onto at by to with without for near beside between among
-  around against along across behind through towards like than as that which where
+  around against along across behind through towards like unlike except than as that which where
   """)
 
 // One of these anywhere makes the whole sentence a guess.
