@@ -234,3 +234,16 @@ test "what's excepted, denied or still to be shown isn't stated" {
     )
   ) == ""
 }
+
+test "heights, widths and sample numbers aren't deposits" {
+  expect stated(
+    each(
+      "14 is over 4 in high.",
+      "14 is over 2 across.",
+      "14 is over 20 (cm) thick.",
+      "14 is over 2 and 3/4 m thick.",
+      "Samples (3) and (4) lie under 9.",
+      "The finds from 3, 4 lie under 9.",
+    )
+  ) == ""
+}
