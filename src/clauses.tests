@@ -142,3 +142,29 @@ test "the words around a statement can withhold it" (plain: Claim) {
     expect_states("{plain.text()}{ending}.", [plain.statement()])
   }
 }
+
+test "a size or a quality is compared in any dimension without stating an order" (plain: Claim) {
+  for measure in [
+    "in high", "in tall", "in height", "in weight", "in volume", "in its colour", "in their size",
+    "in, and grey", "across", "across, and grey", "(cm)", "(m) thick", "(BP)", "and 3/4 m",
+  ] {
+    expect_states("{plain.text()} {measure}.", [])
+  }
+
+  for place in ["in its centre", "in area B", "across the trench", "(ash)", "and 3.5 m of sand"] {
+    expect_states("{plain.text()} {place}.", [plain.statement()])
+  }
+}
+
+test "several samples are no more deposits than one is" (plain: Claim, other: u8) {
+  said = "{plain.verb.plural} {plain.object}"
+  for thing in ["Sample", "Find", "Bag", "Photo", "Plan", "Drawing", "Section", "Square"] {
+    expect_states("{thing}s ({other}) and ({plain.subject}) {said}.", [])
+    expect_states("{thing} {other}, {plain.text()}.", [plain.statement()])
+
+    // "Cut" could be one deposit's verb, in the past.
+    if plain.verb is not :cuts {
+      expect_states("{thing}s {other}, {plain.subject} {said}.", [])
+    }
+  }
+}
