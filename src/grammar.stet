@@ -211,7 +211,9 @@ fn subjects_at(unread: [Word], at: Size) -> Deposits? {
   if unread[..at].find_last_where(word => word.text is not "," | "and" | "-" | "–") is some(last)
       and last < at - 1
       and unread[last].is_number()
-      and (text_at(unread, at - 1) != "," or subjects.numbers.size > 1) {
+      and (text_at(unread, at - 1) != ","
+        or subjects.numbers.size > 1
+        or vocabulary.plural_verbs.has(text_at(unread, at + subjects.size))) {
     return none
   }
 
@@ -374,12 +376,23 @@ fn is_description(rest: [Word]) -> Bool {
 fn can_follow_object(rest: [Word]) -> Bool {
   next = rest.first() else return true
   if verb(rest[aside_size(rest)..]) is not none or has_verb_in_clause(rest) { return false }
-  if denies_place(rest) { return false }
-  if vocabulary.range_marks.has(next.text) and rest.get(1) is some(then) {
-    return then.kind is not :number | :figure and not vocabulary.dimensions.has(then.text)
+  vocabulary.followers.has(next.text) and not denies_place(rest) and not is_measure(rest)
+}
+
+// Whether these words make the number before them a size, or compare a quality.
+fn is_measure(rest: [Word]) -> Bool {
+  (next, then) = (text_at(rest, 0), text_at(rest, 1))
+  if vocabulary.range_marks.has(next) {
+    return rest.get(1)?.kind is some(:number | :figure)
+      or vocabulary.dimensions.has(if then is "its" | "their" { text_at(rest, 2) } else { then })
   }
 
-  vocabulary.followers.has(next.text)
+  match next {
+    "across" => rest.get(1)?.kind is none | some(:mark)
+    "(" => vocabulary.units.has(then)
+    "and" => then is "1/2" | "1/3" | "2/3" | "1/4" | "3/4"
+    else => false
+  }
 }
 
 // "At no point" does, but not "in no. 2 trench".

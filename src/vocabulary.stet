@@ -76,15 +76,23 @@ pub const deposit_nouns = set_of("""
 pub const hollows = set_of("cut pit ditch posthole stakehole")
 
 // "Sample (3)" isn't a deposit, though "ash (3)" is.
-pub const other_numbered_things = set_of("sample find bag photo plan drawing section square trench")
+pub const other_numbered_things = set_of("""
+  sample find bag photo plan drawing section square trench samples finds bags photos plans drawings
+  sections squares trenches
+  """)
 
 pub const articles = set_of("the a an")
 
 // A sentence that starts with a number and one of these describes a deposit.
 pub const description_verbs = set_of(": is was has contains consists comprises")
 
+// These need more than one deposit for a subject.
+pub const plural_verbs = set_of("""
+  are were have contain consist comprise abut do don't don’t lie overlie underlie seal truncate
+  predate postdate
+  """)
+
 // Besides the phrases of order, these show that a clause has a verb of its own.
-pub const plural_verbs = set_of("are were have contain consist comprise abut do don't don’t")
 
 pub const verbs = set_of("abuts had contained consisted abutted does did doesn't doesn’t")
   .union(description_verbs)
@@ -112,8 +120,8 @@ pub const followers = set_of(
 // "20 to", "20 in" and so on compare a size or a quality if a number or a dimension comes next.
 pub const range_marks = set_of("to in - – —")
 pub const dimensions = set_of("""
-  . thick deep wide long across thickness depth width length diameter size shape colour color
-  texture composition appearance character age date
+  . , thick deep wide long high tall across thickness depth width length height diameter size
+  weight volume shape colour color texture composition appearance character age date
   """)
 
 pub const units = set_of("""
