@@ -247,3 +247,8 @@ test "heights, widths and sample numbers aren't deposits" {
     )
   ) == ""
 }
+
+test "a phrase in an aside is in italics, since it doesn't count" {
+  expect skipped("14 (under 9) cuts 15.") == "under"
+  expect skipped("2, the fill of 3, lies under 9.") == "the fill of"
+}
