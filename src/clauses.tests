@@ -168,3 +168,25 @@ test "several samples are no more deposits than one is" (plain: Claim, other: u8
     }
   }
 }
+
+test "every phrase between two deposits is either underlined or in italics" (
+  plain: Claim,
+  picks: List<u8>,
+) {
+  pool = ["under 7", "seals (8)", "over layer 9", "ash", "and", "which", "is", "not"]
+  aside = picks.first_items(8).map(pick => pool[pick % pool.size]).join(" ")
+  said = "{plain.verb.singular} {plain.object}"
+  for text in [
+    "{plain.subject} ({aside}) {said}",
+    "{plain.subject}, a pit {aside}, {said}",
+    "{plain.text()} ({aside})",
+    "{plain.subject} {aside} {said}",
+  ] {
+    sentence = words.sentences(text)[0]
+    reading = grammar.read(sentence)
+    for word in sentence.filter(word => word.text is "under" | "seals" | "over") {
+      marked = reading.phrases + reading.skipped
+      expect marked.count(span => span.start <= word.span.start < span.end) == 1
+    }
+  }
+}
