@@ -57,14 +57,14 @@ type Reader {
 fn Reader.read_clause(edit self, sentence: [Word]) -> Bool {
   if @is_guess or @is_denied { return false }
   rest = sentence[@at..]
-  if subjects_at(sentence[@read_to..], @at - @read_to) is some(subjects)
-      and @read_predicate(
-        subjects.numbers,
-        rest,
-        subjects.size + aside_size(rest[subjects.size..]),
-      ) {
-    @topic = subjects.numbers
-    return true
+  if subjects_at(sentence[@read_to..], @at - @read_to) is some(subjects) {
+    aside_start = @at + subjects.size
+    aside = aside_size(sentence[aside_start..])
+    if @read_predicate(subjects.numbers, rest, subjects.size + aside) {
+      @topic = subjects.numbers
+      for at in aside_start..aside_start + aside { @note_skipped(sentence, at) }
+      return true
+    }
   }
 
   if rest[0].text == "which" and @objects.size == 1 and @read_predicate(@objects, rest, 1) {
@@ -133,8 +133,12 @@ fn Reader.read_description(edit self, sentence: [Word]) -> Bool {
   true
 }
 
+fn Reader.note_skipped(edit self, sentence: [Word], at: Size) {
+  if apparent_phrase(sentence, at) is some(span) { @reading.skipped.push(span) }
+}
+
 fn Reader.pass_word(edit self, sentence: [Word]) {
-  if apparent_phrase(sentence, @at) is some(span) { @reading.skipped.push(span) }
+  @note_skipped(sentence, @at)
   word = sentence[@at].text
   @is_denied = vocabulary.is_denial(word) or (@is_denied and word is not ";" | "but")
   if sentence[@at].is_number() { @is_describing = false }
