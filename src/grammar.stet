@@ -94,9 +94,16 @@ fn Reader.names_fill(self, sentence: [Word]) -> Bool {
   phrase = vocabulary.phrase_starting(sentence[@at + 1..]) else return false
   match phrase.words {
     [.., "fill" | "fills", "of"] => not @is_describing
-    ["fills"] =>
-      sentence[@at].kind is :mark and sentence[..@at].any(word => vocabulary.hollows.has(word.text))
+    ["fills"] => sentence[@at].kind is :mark and names_hollow(sentence[..=@at])
     else => false
+  }
+}
+
+// "A pit with steep sides" does, but "pit silt" doesn't.
+fn names_hollow(run: [Word]) -> Bool {
+  any at in 1..run.size {
+    vocabulary.hollows.has(run[at - 1].text)
+      and (run[at].kind is not :word or vocabulary.prepositions.has(run[at].text))
   }
 }
 
@@ -432,11 +439,17 @@ fn first_clause(rest: [Word]) -> [Word] {
 // Whether these words are like "here contains bone". In "in the part we have dug", the verb has a
 // subject of its own.
 fn is_predicate(rest: [Word]) -> Bool {
-  found = first_clause(rest).first_where(word => is_writer(word) or vocabulary.verbs.has(word.text))
-  found is some(word) and not is_writer(word)
+  clause = first_clause(rest)
+  end = clause.find_where(word => vocabulary.verbs.has(word.text)) else return false
+  not has_person(clause[..=end])
 }
 
-fn is_writer(word: Word) -> Bool { word.text is "i" | "we" }
+// One that comes last is no subject, as in "trench I".
+fn has_person(run: [Word]) -> Bool {
+  any at in 1..run.size {
+    vocabulary.persons.has(run[at - 1].text) and run[at].kind is :word
+  }
+}
 
 fn starts_with_plural_verb(rest: [Word]) -> Bool {
   if verb(rest) is some(found) { return not found.is_singular }
@@ -450,6 +463,6 @@ fn places_next_clause(rest: [Word]) -> Bool {
   listed = deposits(rest[start + 1..], (_, _) => true) else return false
   after = rest[start + 1 + listed.size..]
   clause = first_clause(if text_at(after, 0) == "," { after[1..] } else { after })
-  clause.any(word => is_writer(word))
+  has_person(clause)
     or (clause.size > 0 and clause[1..].any(word => vocabulary.verbs.has(word.text)))
 }

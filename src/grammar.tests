@@ -252,3 +252,10 @@ test "a phrase in an aside is in italics, since it doesn't count" {
   expect skipped("14 (under 9) cuts 15.") == "under"
   expect skipped("2, the fill of 3, lies under 9.") == "the fill of"
 }
+
+test "plain statements that only look like a new clause or a pit's fills" {
+  expect stated("1 seals 2 and 3 in the part {each("they have", "Jo had")} dug.") == "1>2 1>3"
+  expect stated("14 lies under 9 and over 15 in trench I.") == "14<9 14>15"
+  expect stated("2 is a ditch silt, fills 3.") == "2>3"
+  expect stated("3 is a pit with steep sides, fills 4 and 5.") == ""
+}

@@ -81,6 +81,8 @@ pub const other_numbered_things = set_of("""
   sections squares trenches
   """)
 
+pub const persons = set_of("i we he she they")
+
 pub const articles = set_of("the a an")
 
 // A sentence that starts with a number and one of these describes a deposit.
@@ -94,7 +96,7 @@ pub const plural_verbs = set_of("""
 
 // Besides the phrases of order, these show that a clause has a verb of its own.
 
-pub const verbs = set_of("abuts had contained consisted abutted does did doesn't doesn’t")
+pub const verbs = set_of("abuts contained consisted abutted does did doesn't doesn’t")
   .union(description_verbs)
   .union(plural_verbs)
 
