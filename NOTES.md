@@ -10,7 +10,16 @@
   taken for a year for both, since a false link does more harm than a missed one.
 - **Is 1005 bare in "9 predates layers 1004 and 1005"?** No: a plural names the rest of its list.
 - **Is "9 is 20 cm thick approx. 14 overlies 9" two sentences?** It could as well be "approx. 14",
-  so it's read as one, and "overlies" is in italics. A new line makes it count.
+  so it's read as one, and "overlies" is in italics. So is "Is it ash? No. 14 overlies 9". A new
+  line makes it count.
+- **Does a guess reach past a full stop?** No, by rule 8. So "14 lies under 9. (TBC)" counts, and so
+  does "If J. Smith is right, 14 lies under 9", since J could be a name that ends a sentence.
+- **Should thinks, believed, assumed, may and the like mark a guess?** They aren't listed, so "14
+  lies under 9, Jo thinks" counts, as "14 lies under 9 (disproved)" does.
+- **Is 1850 a year in "9 was sealed by 1850"?** Not by the rule, which is only for phrases of time,
+  so it's a deposit. It is in "9 predates the survey (1850)" too, for its brackets.
+- **Is "3 cuts 4,5" a list?** Without a space, 4,5 is taken for a figure like 1,200. It states
+  nothing, and isn't in italics.
 
 ## Rules that must always hold
 1. I'm never told that one deposit is older or younger than another unless a chain of my sentences

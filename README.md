@@ -79,7 +79,8 @@ proved, so a wrong answer would cause a panic, and not a wrong result.
 ## What's only tested
 - Reading English, which includes splitting sentences, finding the deposits that are only described,
   and telling guesses, denials, measurements and years from statements. It goes by rules of thumb,
-  so check the underlining on an unusual sentence.
+  so check the underlining on an unusual sentence. A list can be cut short though its phrase is
+  underlined, and the details show just what a sentence was taken to say.
 - Laying out, labeling and drawing the diagram. On generated diagrams, the tests find the boxes and
   follow the lines as a reader would, both on the screen and in the exported SVG.
 - Finding the number at the caret, writing out its lists and their question marks, and quoting a
@@ -91,5 +92,6 @@ proved, so a wrong answer would cause a panic, and not a wrong result.
   and with several editors on one file.
 - That the program doesn't panic or hang. The proofs say nothing of a call that does.
 
-A key takes about 10 ms in notes on 1,000 deposits. With 5,000 it takes about 60 ms, or up to half a
-second if it changes the diagram or there's a very long contradiction.
+A key takes about 10 ms in notes on 1,000 deposits. With 5,000 it takes about 60 ms, or up to a
+second if it changes the diagram or there's a very long contradiction. Thousands of separate
+contradictions take longer still.
