@@ -1,26 +1,5 @@
 # Notes
 
-## Open questions
-- **Which sentence of a contradiction is wrong?** SPEC.md doesn't say, so the editor takes no side.
-  The deposits that a contradiction ties together are *disputed*. None of them is called older or
-  younger than another, and they share one box in the diagram until the notes are mended.
-- **Is 14 a deposit in "9 overlies 14 and a third pit"?** By the rule for fractions it's a
-  measurement, even if it's written (14) or "layer 14". A comma after 14 makes it count.
-- **Is 1850 a year in "9 and 1004 are earlier than 1850"?** Only one of them has fewer digits. It's
-  taken for a year for both, since a false link does more harm than a missed one.
-- **Is 1005 bare in "9 predates layers 1004 and 1005"?** No: a plural names the rest of its list.
-- **Is "9 is 20 cm thick approx. 14 overlies 9" two sentences?** It could as well be "approx. 14",
-  so it's read as one, and "overlies" is in italics. So is "Is it ash? No. 14 overlies 9". A new
-  line makes it count.
-- **Does a guess reach past a full stop?** No, by rule 8. So "14 lies under 9. (TBC)" counts, and so
-  does "If J. Smith is right, 14 lies under 9", since J could be a name that ends a sentence.
-- **Should thinks, believed, assumed, may and the like mark a guess?** They aren't listed, so "14
-  lies under 9, Jo thinks" counts, as "14 lies under 9 (disproved)" does.
-- **Is 1850 a year in "9 was sealed by 1850"?** Not by the rule, which is only for phrases of time,
-  so it's a deposit. It is in "9 predates the survey (1850)" too, for its brackets.
-- **Is "3 cuts 4,5" a list?** Without a space, 4,5 is taken for a figure like 1,200. It states
-  nothing, and isn't in italics.
-
 ## Rules that must always hold
 1. I'm never told that one deposit is older or younger than another unless a chain of my sentences
    leads from one to the other.
@@ -31,8 +10,10 @@
 5. When I delete a sentence, whatever rested on it alone goes, and the rest stays.
 6. A measurement, a year, a denial, a guess or a question is never taken for a statement of order.
    What marks one is given below and in README.md.
-7. What I've typed is never lost, and never overwrites what somebody else put in the file.
-8. A plain statement of order counts, whatever the sentences around it say.
+7. What I've typed is never lost, and never overwrites what somebody else put in the file. The one
+   limit is that another program's write just after a save's check can be lost.
+8. A plain statement of order counts, whatever the sentences around it say. The one limit is that a
+   sentence that ends in an abbreviation runs on into the next.
 
 ## Other rules
 - A sentence ends at the end of its line, so a statement can't be split over two lines.
@@ -40,17 +21,29 @@
   src/words.stet lists them. Nor does one after etc, an ellipsis or a capital letter, if a word in
   lower case comes next. One after a capital that names a place, as in "trench C", always does.
   So does one after °C, and one after C, fig or no if a word with a capital comes next.
+- So "9 is 20 cm thick approx. 14 overlies 9" is one sentence, and "overlies" is in italics, as it
+  is in "Is it ash? No. 14 overlies 9". A new line makes it count.
 - A deposit's number is digits, with perhaps a letter from a to f. 014, (14), [14] and #14 are all 14.
 - A number is a deposit once a statement relates it, or a sentence starts by describing it.
 - A denial such as not, no or never silences the rest of its sentence, as far as a semicolon or a
   "but". So "14 has no finds and lies under 9" is in italics. Of those that come after a statement,
   only "not certain", "at no point" and their like take it back.
-- A guess takes the whole sentence with it, whether its mark is in upper or lower case.
+- A guess takes the whole sentence with it, whether its mark is in upper or lower case. It doesn't
+  reach past a full stop, even the one in "If J. Smith is right, 14 lies under 9".
+- Thinks, believed, assumed, may, disproved and other words that aren't listed mark no guess.
 - Leading zeros aren't counted as a year's digits, or a deposit's. 1850a is never a year.
+- A year for one subject is a year for all, as in "9 and 1004 are earlier than 1850".
+- A plural names the rest of its list, so 1005 is a deposit in "9 predates layers 1004 and 1005".
+  So is 1850 in "9 predates the survey (1850)", for its brackets.
+- In "9 overlies 14 and a third pit", 14 is a measurement, even if it's written (14) or "layer 14".
+  A comma after 14 makes it count.
+- "14 lies under 9 in high ground" is in italics, since it could be inches.
 - A cut is younger than what it cuts, and a fill is younger than what it fills.
 - The nouns "cut" and "fill" state nothing, as in "Pit 3: fills 4 and 5".
 - In a sentence with "respectively", a list of subjects states nothing, and its phrase is in italics.
 - "It" and "this" are never resolved to a deposit.
+- The editor takes no side in a contradiction. The deposits that it ties together are *disputed*.
+  None is called older or younger than another, and they share one box until the notes are mended.
 - The contradictions that are shown share no statement, so each needs its own correction. Mending
   one may bring another chain to light.
 - An order that needs a statement from one of those chains is listed with a question mark.

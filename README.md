@@ -34,7 +34,8 @@ A phrase is underlined once it counts. One that doesn't is in italics, as in `Pe
 Only listed words mark a guess, and a question mark always does. Among them are perhaps, probably,
 think, believe, reckon, hypothesis, tentatively, provisionally, TBC and "to be confirmed", and
 src/vocabulary.stet has the rest. Possible, probable, tentative and provisional mark one unless a
-word comes next, so `3, a probable pit, cuts 9` counts.
+word comes next, so `3, a probable pit, cuts 9` counts. The mark must be in the same sentence, so
+`14 lies under 9. (TBC)` counts too.
 
 A number that's followed by "and a half", "and a quarter" or "and a third" is a measurement, as it
 is in `2 m`.
@@ -42,7 +43,8 @@ is in `2 m`.
 After earlier than, later than, older than, younger than, predates or postdates, a bare number of
 four digits is a year if the deposit that it's compared with has fewer. So `9 predates 1850` draws
 no link, but `1004 predates 1005` does. Write `(1850)`, `#1850` or `layer 1850` for a deposit.
-`AD 1850` is never a deposit.
+After any other phrase it's a deposit, so `9 was sealed by 1850` makes one unless you write
+`AD 1850`, which is never a deposit.
 
 ## What's proved
 The proofs start from the statements that were read in each sentence. They end at the lists of
