@@ -259,3 +259,7 @@ test "plain statements that only look like a new clause or a pit's fills" {
   expect stated("2 is a ditch silt, fills 3.") == "2>3"
   expect stated("3 is a pit with steep sides, fills 4 and 5.") == ""
 }
+
+test "a thickness doesn't stop a deposit from being a fill" {
+  expect stated("2 is 20 cm thick and the fill of 3.") == "2>3"
+}
