@@ -190,3 +190,40 @@ test "every phrase between two deposits is either underlined or in italics" (
     }
   }
 }
+
+test "a measurement in a description doesn't change what the rest says" (plain: Claim, size: u8) {
+  (subject, object) = (plain.subject, plain.object)
+  endings: List<(Text, List<Statement>)> = [
+    (" and the fill of {object}", [Statement { ..plain.statement(), sense: :later }]),
+    (", under {object}", [Statement { ..plain.statement(), sense: :earlier }]),
+    (", and {plain.verb.singular} {object}", [plain.statement()]),
+    (" beside 7 and the fill of {object}", []),
+    (" and not the fill of {object}", []),
+    (" and the hearth is red and {plain.verb.singular} {object}", []),
+  ]
+  measurements: List<Text> = [
+    "{size} cm thick",
+    "{size}cm thick",
+    "about {size} centimetres deep",
+    "over {size} m long",
+    "{size} to 300 mm thick",
+    "{size} - 300 mm thick",
+    "between {size} and 300 mm in depth",
+    "{size} x 2.5 m",
+    "{size} and a half metres wide",
+    "{size} and 3/4 m wide",
+    "{size} in thick",
+    "{size}\" thick",
+    "{size} (cm) thick",
+    "{size} cm thick and 2 m wide",
+  ]
+  for (ending, statements) in endings {
+    expect_states("{subject} is dark silt{ending}.", statements)
+    for measured in measurements {
+      expect_states("{subject} is {measured}{ending}.", statements)
+      expect_states("{subject}: silt {measured}{ending}.", statements)
+      expect_states("{subject} is silt, {measured}{ending}.", statements)
+      expect_states("{subject} is silt ({measured}){ending}.", statements)
+    }
+  }
+}
