@@ -25,6 +25,8 @@
   is in "Is it ash? No. 14 overlies 9". A new line makes it count.
 - A deposit's number is digits, with perhaps a letter from a to f. 014, (14), [14] and #14 are all 14.
 - A number is a deposit once a statement relates it, or a sentence starts by describing it.
+- A sentence that starts by describing a deposit is read as if its measurements weren't there, up to
+  its first statement. So "2 is silt, 20 cm thick, and the fill of 3" counts.
 - A denial such as not, no or never silences the rest of its sentence, as far as a semicolon or a
   "but". So "14 has no finds and lies under 9" is in italics. Of those that come after a statement,
   only "not certain", "at no point" and their like take it back.

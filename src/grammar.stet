@@ -1,7 +1,8 @@
 // Reading what a sentence states about deposits. A false statement does more harm than a missed
 // one, so this reads only the forms that it's sure of.
+import ./measurements
 import ./vocabulary { Sense }
-import ./words { Span, Word }
+import ./words { Span, Word, text_at }
 
 // `subject` and `object` are deposits' numbers.
 pub data Statement { subject: Text, sense: Sense, object: Text }
@@ -29,9 +30,8 @@ pub fn read(sentence: [Word]) -> Reading {
   }
 
   while reader.at < sentence.size {
-    if not (reader.read_clause(sentence) or reader.read_description(sentence)) {
-      reader.pass_word(sentence)
-    }
+    if reader.read_clause(sentence) or reader.read_description(sentence) { continue }
+    if not reader.pass_measurement(sentence) { reader.pass_word(sentence) }
   }
 
   reader.reading
@@ -140,6 +140,15 @@ fn Reader.read_description(edit self, sentence: [Word]) -> Bool {
   true
 }
 
+// A description is read as if its measurements weren't there.
+fn Reader.pass_measurement(edit self, sentence: [Word]) -> Bool {
+  if @topic.is_empty() or @read_to > 0 { return false }
+  @at = measurements.end_of(sentence, @at)
+    else measurements.end_of_part(sentence, @at)
+    else return false
+  true
+}
+
 fn Reader.note_skipped(edit self, sentence: [Word], at: Size) {
   if apparent_phrase(sentence, at) is some(span) { @reading.skipped.push(span) }
 }
@@ -198,11 +207,6 @@ data Verb {
   is_of_time: Bool,
   is_singular: Bool,
   size: Size,
-}
-
-// The text is empty beyond either end of the words.
-fn text_at(rest: [Word], at: Int) -> Str {
-  if 0 <= at < rest.size { rest[at].text } else { "" }
 }
 
 // Reads the number in "20 is a lens of ash", "20: ash" or "Layer 20".

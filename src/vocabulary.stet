@@ -119,17 +119,37 @@ pub const followers = set_of(
   `, ; : . ! ? ( ) - – — & and or but which while whereas where because so`
 ).union(set_of("in at on to along across near towards throughout here there too directly"))
 
+pub const sizes =
+  set_of("thick deep wide long high tall across thickness depth width length height diameter")
+
 // "20 to", "20 in" and so on compare a size or a quality if a number or a dimension comes next.
 pub const range_marks = set_of("to in - – —")
+
 pub const dimensions = set_of("""
-  . , thick deep wide long high tall across thickness depth width length height diameter size
-  weight volume shape colour color texture composition appearance character age date
+  . , size weight volume shape colour color texture composition appearance character age date
   """)
+  .union(sizes)
 
 pub const units = set_of("""
   % ° mm cm m g kg l ml ft inch inches feet metres meters litres liters percent years bp
   """)
   .union(Set.of(words.fractions))
+
+// Some of the others have a second meaning, as in "14 (foot of the slope)".
+pub const all_units = set_of("""
+  millimetre millimetres millimeter millimeters centimetre centimetres centimeter centimeters cms
+  metre meter km foot yard yards \u{2033} ′ m2 m3 cm2 cm3 litre liter gram grams kilo kilos kilograms lb
+  lbs oz degree degrees minutes hours days weeks months
+  """)
+  .union(units)
+
+pub const written_fractions = set_of("1/2 1/3 2/3 1/4 3/4 ½ ⅓ ⅔ ¼ ¾")
+
+// These join amounts that share a unit, as in "2 by 3 m".
+pub const amount_joints = set_of("to - – — x × by ±")
+
+pub const approximations =
+  set_of("about around roughly approximately approx c ca . ~ nearly only up to over under")
 
 // These never describe a deposit, so "the bone from layer 3" isn't layer 3.
 pub const prepositions = set_of("""

@@ -19,6 +19,13 @@ pub data Word { text: Text, kind: Kind, span: Span }
 
 pub fn Word.is_number(self) -> Bool { @kind is :number | :bracketed }
 
+pub fn Word.is_numeric(self) -> Bool { @is_number() or @kind is :figure }
+
+// The text is empty beyond either end of the words.
+pub fn text_at(rest: [Word], at: Int) -> Str {
+  if 0 <= at < rest.size { rest[at].text } else { "" }
+}
+
 // From the first of these words to the last.
 pub fn span_of(run: [Word]) -> Span {
   require run.size > 0

@@ -1,0 +1,87 @@
+// Finding the measurements in a sentence. Each function is given the position of a word, and
+// returns the position just after what starts there.
+import ./vocabulary
+import ./words { Word, text_at }
+
+// Reads "20 cm", "between 20 and 30 cm" or "2 x 3 m".
+pub fn end_of(sentence: [Word], start: Size) -> Size? {
+  is_between = text_at(sentence, start) == "between"
+  var at = if is_between { start + 1 } else { start }
+  while sentence.get(at) is some(amount) and amount.is_numeric() {
+    at += 1
+    if amount.kind is :figure and ends_with_unit(amount.text) { return at }
+    fraction = if text_at(sentence, at) == "and" { at + 1 } else { at }
+    if vocabulary.written_fractions.has(text_at(sentence, fraction)) { at = fraction + 1 }
+    if end_of_unit(sentence, at) is some(end) { return end }
+    joint = text_at(sentence, at)
+    if not (vocabulary.amount_joints.has(joint) or (is_between and joint == "and")) { break }
+    at += 1
+  }
+
+  none
+}
+
+// As "20cm" does.
+fn ends_with_unit(figure: Str) -> Bool {
+  last_digit = figure.bytes.find_last_where(byte => byte.is_digit()) else return false
+  vocabulary.all_units.has(figure[last_digit + 1..])
+}
+
+fn end_of_unit(sentence: [Word], at: Size) -> Size? {
+  (next, then) = (text_at(sentence, at), text_at(sentence, at + 1))
+  match next {
+    "(" if vocabulary.all_units.has(then) and text_at(sentence, at + 2) == ")" => at + 3
+    "square" | "sq" | "cubic" if vocabulary.all_units.has(then) => at + 2
+    _ if words.fractions.has(next) and vocabulary.all_units.has(then) => at + 2
+    "in" if is_inches(sentence, at) => at + 1
+    "\"" | "”" | "'" | "’" if not opens_quotation(sentence[..at]) => at + 1
+    _ if vocabulary.all_units.has(next) => at + 1
+    _ if vocabulary.sizes.has(next) and is_break(sentence, at + 1) => at + 1
+    else => none
+  }
+}
+
+// The "in" of "4 in high" and "a 4 in thick lens" is, but that of "15 in high ground" needn't be.
+fn is_inches(sentence: [Word], at: Size) -> Bool {
+  next = text_at(sentence, at + 1)
+  if not vocabulary.sizes.has(next) { return next is "" | "." | "," | ")" | "of" | "down" }
+  is_break(sentence, at + 2)
+    or vocabulary.followers.has(text_at(sentence, at + 2))
+    or vocabulary.articles.has(text_at(sentence, at - 2))
+}
+
+fn is_break(sentence: [Word], at: Size) -> Bool {
+  sentence.get(at)?.kind is none | some(:mark) or vocabulary.ends_clause(text_at(sentence, at))
+}
+
+fn opens_quotation(run: [Word]) -> Bool {
+  any at, word in run {
+    word.text is "\"" | "“" | "'" | "‘" and (at == 0 or not run[at - 1].is_numeric())
+  }
+}
+
+// Reads ", 20 cm thick", "and 2 m wide" or "(20 cm thick)", if that part says nothing else.
+pub fn end_of_part(sentence: [Word], start: Size) -> Size? {
+  opener = text_at(sentence, start)
+  if opener is not "," | "and" | "(" { return none }
+  var end = try end_of_dimension(sentence, start + 1)
+  while text_at(sentence, end) is "," | "and" | "by" | "x" | "×"
+      and end_of_dimension(sentence, end + 1) is some(next) {
+    end = next
+  }
+
+  match (opener, text_at(sentence, end)) {
+    ("(", ")") => end + 1
+    ("," | "and", "," | "and" | "but") => end
+    else => none
+  }
+}
+
+// Reads "about 20 cm thick" or "2 m in length".
+fn end_of_dimension(sentence: [Word], start: Size) -> Size? {
+  var at = start
+  while vocabulary.approximations.has(text_at(sentence, at)) { at += 1 }
+  end = try end_of(sentence, at)
+  name = if text_at(sentence, end) == "in" { end + 1 } else { end }
+  if vocabulary.sizes.has(text_at(sentence, name)) { name + 1 } else { end }
+}
