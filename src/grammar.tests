@@ -263,3 +263,8 @@ test "plain statements that only look like a new clause or a pit's fills" {
 test "a thickness doesn't stop a deposit from being a fill" {
   expect stated("2 is 20 cm thick and the fill of 3.") == "2>3"
 }
+
+test "a remark in brackets doesn't end a list" {
+  expect stated("9 overlies 14 (ash) and 15 (sand).") == "9>14 9>15"
+  expect stated("9 (shell) and 10 (ash) overlie 14.") == "9>14 10>14"
+}
