@@ -227,3 +227,88 @@ test "a measurement in a description doesn't change what the rest says" (plain: 
     }
   }
 }
+
+table Remark | text: Str {
+  missing    | ""
+  word       | " (ash)"
+  listing    | " (ash, shell and bone)"
+  measured   | " (5 cm of silt)"
+  numbered   | " (like layers 300 and 301)"
+  dated      | " (dug in 1998)"
+  nested     | " (ash (grey) and 302 (wet))"
+  doubled    | " (ash) (wet)"
+  worded     | " (it is wet; we left it)"
+}
+
+data Item { number: u8, remark: Remark }
+type Items = List<Item> where 1 <= it.size <= 4
+
+fn Item.text(self) -> Text { "{@number}{@remark.text}" }
+
+fn listed(items: Items) -> Text {
+  texts = items.map(item => item.text())
+  last = texts.size - 1
+  if last == 0 { texts[0] } else { "{texts[..last].join(", ")} and {texts[last]}" }
+}
+
+data Crossing { subjects: Items, verb: Verb, objects: Items }
+
+fn Crossing.text(self) -> Text {
+  verb = if @subjects.size == 1 { @verb.singular } else { @verb.plural }
+  "{listed(@subjects)} {verb} {listed(@objects)}"
+}
+
+fn Crossing.statements(self) -> List<Statement> {
+  @subjects.flat_map(subject => @objects.map(object => {
+    Claim { subject: subject.number, verb: @verb, object: object.number }.statement()
+  }))
+}
+
+test "lists state the same whatever remarks they have" (lists: Crossing) {
+  for opening in ["", "In trench 2 (north), ", "In 1998 (wet), ", "We dug 7 (turf), and "] {
+    expect_states("{opening}{lists.text()}.", lists.statements())
+  }
+}
+
+test "a list with remarks stops before a measurement, a year or a new subject" (
+  lists: Crossing,
+  next: Item,
+  plain: Claim,
+) {
+  for amount in ["20 cm of sand", "20 (cm) of sand", "20 to 30 cm of sand", "2 hearths"] {
+    expect_states("{lists.text()} and {amount}.", lists.statements())
+  }
+
+  later = Crossing { ..lists, subjects: [next], verb: :seals }
+  expect_states("{next.text()} is later than {listed(lists.objects)} and 1850.", later.statements())
+
+  second = Claim { ..plain, subject: next.number }
+  for joiner in [" and", ",", ", and"] {
+    opening = "{lists.text()}{joiner} {next.text()}"
+    said = "{plain.verb.singular} {plain.object}"
+    expect_states("{opening} {said}.", lists.statements() + [second.statement()])
+    for unread in [" in the north {said}", " is empty", ", a pit, has bone"] {
+      expect_states("{opening}{unread}.", lists.statements())
+    }
+  }
+}
+
+test "past a remark, no other remark or aside hides what a number is" (plain: Claim, other: u8) {
+  for ending in [
+    " (roughly) cm of sand",
+    " (sand) slopes down",
+    " in the north (wet) lies under 7",
+    ", which is sand, lies under 7",
+    " and 7 in the north lie under 8",
+    " (sand) and 7 (silt) both contain bone",
+  ] {
+    expect_states("{plain.text()} (ash) and {other}{ending}.", [plain.statement()])
+  }
+}
+
+test "remarks don't make subjects of the tail of another list" (first: Item, rest: Items) {
+  for opening in ["The fills of", "Samples", "All but"] {
+    joiner = if rest.size == 1 { " and" } else { "," }
+    expect_states("{opening} {first.text()}{joiner} {listed(rest)} lie under 9.", [])
+  }
+}
