@@ -14,6 +14,7 @@
    limit is that another program's write just after a save's check can be lost.
 8. A plain statement of order counts, whatever the sentences around it say. The one limit is that a
    sentence that ends in an abbreviation runs on into the next.
+9. Reading further along a list never relates a measurement, a year, or the next clause's subject.
 
 ## Other rules
 - A sentence ends at the end of its line, so a statement can't be split over two lines.
@@ -42,6 +43,10 @@
 - "14 lies under 9 in high ground" is in italics, since it could be inches.
 - A cut is younger than what it cuts, and a fill is younger than what it fills.
 - The nouns "cut" and "fill" state nothing, as in "Pit 3: fills 4 and 5".
+- A remark inside a list is read like any other, so a statement in it counts. A denial in it leaves
+  the list's own statement alone. A lone number in brackets, such as (16), is no remark.
+- Where objects run on into the next clause's subjects, as in "3 cuts 4 and 5 and 6 lie under 7",
+  neither counts unless a remark parts them. If several could, the numbers between are left out.
 - In a sentence with "respectively", a list of subjects states nothing, and its phrase is in italics.
 - "It" and "this" are never resolved to a deposit.
 - The editor takes no side in a contradiction. The deposits that it ties together are *disputed*.

@@ -26,6 +26,7 @@ and its chain of sentences, and press Ctrl-D to take it back.
 | `14 lies under 9`, or underlies, is cut by, is sealed by, predates | 14 is older |
 | `7 is the same as 11`, or `7 = 11` | they're one deposit |
 | `Pit 3 cuts 4 and 5, and is sealed by the turf (1)` | several things at once |
+| `9 (shell) and 10 overlie 14 (like 16) and 15` | 9 and 10 are younger than 14 and 15 |
 | `20 is a lens of ash` | there's a deposit 20 |
 
 A phrase is underlined once it counts. One that doesn't is in italics, as in `Perhaps 14 lies under

@@ -275,7 +275,7 @@ test "a list with remarks stops before a measurement, a year or a new subject" (
   next: Item,
   plain: Claim,
 ) {
-  for amount in ["20 cm of sand", "20 (cm) of sand", "20 to 30 cm of sand", "2 hearths"] {
+  for amount in ["20 cm of sand", "20 (cm) of sand", "20 to 30 cm of sand", "2 pits were dug"] {
     expect_states("{lists.text()} and {amount}.", lists.statements())
   }
 
@@ -297,6 +297,11 @@ test "past a remark, no other remark or aside hides what a number is" (plain: Cl
   for ending in [
     " (roughly) cm of sand",
     " (sand) slopes down",
+    " in the north slopes down",
+    " in the north lay under 7",
+    " in the north cut 7",
+    " in the north and 7 in the south lie under 8",
+    " and 7, a pit, are empty",
     " in the north (wet) lies under 7",
     ", which is sand, lies under 7",
     " and 7 in the north lie under 8",

@@ -29,11 +29,7 @@ pub fn read(sentence: [Word]) -> Reading {
     is_paired: sentence.any(word => word.text == "respectively"),
   }
 
-  while reader.at < sentence.size {
-    if reader.read_clause(sentence) or reader.read_description(sentence) { continue }
-    if not reader.pass_measurement(sentence) { reader.pass_word(sentence) }
-  }
-
+  reader.read_rest(sentence)
   reader.reading
 }
 
@@ -53,6 +49,27 @@ type Reader {
   is_denied: Bool = false,
 }
 
+fn Reader.read_rest(edit self, sentence: [Word]) {
+  while @at < sentence.size {
+    if @read_clause(sentence) or @read_description(sentence) { continue }
+    if not @pass_measurement(sentence) { @pass_word(sentence) }
+  }
+}
+
+// A remark inside a list can hold a statement or a denial, as one after the list can.
+fn Reader.read_remarks(edit self, list: [Word]) {
+  var inner = Reader { is_guess: @is_guess, is_paired: @is_paired }
+  swap(edit @reading, edit inner.reading)
+  while list[inner.at..].find_where(word => word.text == "(") is some(distance) {
+    inner.at += distance
+    inner.read_to = inner.at
+    inner.read_rest(list[..inner.at + words.remark_size(list[inner.at..])])
+  }
+
+  @is_denied = @is_denied or inner.is_denied
+  @reading = inner.reading
+}
+
 // Reads a statement if one starts here.
 fn Reader.read_clause(edit self, sentence: [Word]) -> Bool {
   if @is_guess or @is_denied { return false }
@@ -62,6 +79,7 @@ fn Reader.read_clause(edit self, sentence: [Word]) -> Bool {
     aside = aside_size(sentence[aside_start..])
     if @read_predicate(subjects.numbers, rest, subjects.size + aside) {
       @topic = subjects.numbers
+      @read_remarks(rest[..subjects.size])
       for at in aside_start..aside_start + aside { @note_skipped(sentence, at) }
       return true
     }
@@ -118,6 +136,7 @@ fn Reader.read_predicate(edit self, subjects: [Text], rest: [Word], start: Size)
   if subjects.size == 1 and rest[start + said.verb.size - 1].text == "fill" { return false }
   @is_describing = false
   @reading.add(subjects, said)
+  @read_remarks(rest[start..start + said.size])
 
   // "9 is earlier than 1850" relates nothing, but still describes 9.
   if @at == 0 and said.objects.is_empty() and described_in(rest) is some(described) {
@@ -196,7 +215,15 @@ fn Reading.add(edit self, subjects: [Text], said: Predicate) {
 
 // The parts of a statement. Each is read from the front of some words, and `size` is how many of
 // them it takes up.
-data Deposits { numbers: List<Text>, size: Size }
+data Deposits {
+  numbers: List<Text> = [],
+  // The position just after each number.
+  ends: List<Size> = [],
+  // Whether there's a remark between two of them.
+  has_remark: Bool = false,
+  size: Size = 0,
+}
+
 data Predicate { verb: Verb, objects: List<Text> = [], years: List<Span> = [], size: Size }
 
 // `span` is all of "is clearly later than", and `phrase` is just "later than".
@@ -214,25 +241,58 @@ fn described_in(sentence: [Word]) -> Deposits? {
   subjects = try deposits(sentence, (_, _) => true)
   next = text_at(sentence, subjects.size)
   is_heading = next is "" | "." and vocabulary.deposit_nouns.has(sentence[0].text)
-  if is_heading or vocabulary.description_verbs.has(next) { subjects } else { none }
+  if is_heading or next == ":" { return subjects }
+
+  // In "9 (shell) and 10 is ash", 10 starts a clause of its own.
+  if vocabulary.description_verbs.has(next) and not subjects.has_remark { subjects } else { none }
 }
 
 // The deposits at this position, if they open a clause. In "Sample 3 lies under 9", 3 doesn't.
 fn subjects_at(unread: [Word], at: Size) -> Deposits? {
   if not opens_clause(unread[..at]) { return none }
   subjects = try deposits(unread[at..], (_, _) => true)
+  after = after_remarks(unread[at + subjects.size..])
+  if is_tail(unread[..at], subjects, after) { none } else { subjects }
+}
 
-  // Nor does the tail of another list, as in "The fills of 3 and 4 lie under 9".
-  if unread[..at].find_last_where(word => word.text is not "," | "and" | "-" | "–") is some(last)
-      and last < at - 1
-      and unread[last].is_number()
-      and (text_at(unread, at - 1) != ","
-        or subjects.numbers.size > 1
-        or vocabulary.plural_verbs.has(text_at(unread, at + subjects.size))) {
-    return none
+// Whether these deposits only finish another list, as in "The fills of 3 and 4 lie under 9".
+fn is_tail(before: [Word], listed: Deposits, after: [Word]) -> Bool {
+  last = before.find_last_where(word => word.text is not "," | "and" | "-" | "–") else return false
+  (head, joiners) = (before[..=last], before[last + 1..])
+  joiner = joiners.last()?.text else return false
+  is_several = listed.numbers.size > 1
+  needs_several = vocabulary.plural_verbs.has(text_at(after, 0))
+  if head[last].is_number() { return joiner != "," or is_several or needs_several }
+
+  // A remark can end a clause as well as an item, so after one it takes more to show a list.
+  bare = words.before_remarks(head)
+  if bare.last()?.is_number() != true { return false }
+  if needs_several and not is_several { return true }
+  if joiners.size > 1 or sets_scene(bare) { return false }
+  match joiner {
+    "and" => starts_with_plural_verb(after) and ends_with_item(bare)
+    "," => is_several and (listed.has_remark or ends_with_item(bare))
+    else => false
   }
+}
 
-  subjects
+// "The fills of 3" and "Samples 3" read like the start of a list, but "We dug 3" is a whole clause.
+fn ends_with_item(run: [Word]) -> Bool {
+  before = run[..run.size - 1].last_where(word => not vocabulary.deposit_nouns.has(word.text))
+    else return true
+  vocabulary.ends_clause(before.text)
+    or vocabulary.prepositions.has(before.text)
+    or vocabulary.other_numbered_things.has(before.text)
+}
+
+// Whether the number that ends these words says where or when, as in "trench 2" or "In 1998".
+fn sets_scene(run: [Word]) -> Bool {
+  opener = run.find_last_where(word => vocabulary.ends_clause(word.text))
+  first = text_at(run, if opener is some(at) { at + 1 } else { 0 })
+  noun = text_at(run, run.size - 2)
+  vocabulary.prepositions.has(first)
+    or vocabulary.places.has(first)
+    or (vocabulary.other_numbered_things.has(noun) and not noun.ends_with("s"))
 }
 
 // Whether a statement can start after these words.
@@ -262,6 +322,8 @@ fn ends_with_all(run: [Word]) -> Bool {
 
 // Counts the words of ", a lens of ash," or "(10 cm of ash)", if one comes first.
 fn aside_size(rest: [Word]) -> Size {
+  remark = words.remark_size(rest)
+  if remark > 0 { return remark }
   closer = match (text_at(rest, 0), text_at(rest, 1)) {
     ("(", _) => ")"
     (",", next) if vocabulary.articles.has(next) => ","
@@ -271,21 +333,16 @@ fn aside_size(rest: [Word]) -> Size {
   if rest[1..].find_where(word => word.text == closer) is some(size) { size + 2 } else { 0 }
 }
 
+fn after_remarks(rest: [Word]) -> [Word] { rest[words.remark_size(rest)..] }
+
 // Reads "lies under 9 and 10".
 fn predicate(subjects: [Text], rest: [Word]) -> Predicate? {
   found = try verb(rest)
-  objects = try deposits(rest[found.size..], (after, is_first) => {
-    can_follow_object(after) and (is_first or not is_predicate(after[aside_size(after)..]))
-  })
-
-  // In "3 cuts 4 and 5 and 6 lie under 7", there's no telling where the first list ends.
-  listed = try deposits(rest[found.size..], (_, _) => true)
-  after = rest[found.size + listed.size..]
-  if objects.numbers.size > 1 and starts_with_plural_verb(after) { return none }
-
+  list = rest[found.size..]
+  objects = try objects_in(list)
   var said = Predicate { size: found.size + objects.size, verb: found }
   if found.is_of_time and subjects.any(subject => words.digit_count(subject) < year_digits) {
-    said.sort_out_years(rest[found.size..said.size])
+    said.sort_out_years(list, objects.ends)
   } else {
     said.objects = objects.numbers
   }
@@ -293,15 +350,59 @@ fn predicate(subjects: [Text], rest: [Word]) -> Predicate? {
   said
 }
 
+fn objects_in(list: [Word]) -> Deposits? {
+  objects = try deposits(list, can_join_objects)
+  if objects.numbers.size == 1 { return objects }
+  listed = try deposits(list, (_, _) => true)
+  after = after_remarks(list[listed.size..])
+  lacking = if listed.has_remark { lacking_subjects(after) } else { 0 }
+  if lacking == 0 and not starts_with_plural_verb(after) { return objects }
+
+  // In "3 cuts 4 and 5 and 6 lie under 7", there's no telling where the first list ends, unless a
+  // remark parts the two. If several could, the numbers between those go in neither list.
+  remarks = objects.ends.first_items(listed.numbers.size - max(lacking, 1))
+    .filter(end => text_at(list, end) == "(")
+  clear = remarks.filter(end => words.starts_with(after_remarks(list[end..]), [",", "and"]))
+  breaks = if clear.is_empty() { remarks } else { clear }
+  certain = try deposits(list[..try breaks.first()], (_, _) => true)
+  Deposits { ..certain, size: try breaks.last() }
+}
+
+// How many subjects a plural verb in these words needs from before them. "In the north lie under 3"
+// needs two, and "in the north and 6 lie under 3" needs one.
+fn lacking_subjects(rest: [Word]) -> Size {
+  var part = rest
+  for lacking in reverse 1..=2 {
+    part = part[aside_size(part)..]
+    clause = first_clause(part)
+    if is_plural_predicate(clause) { return lacking }
+    part = part[clause.size..]
+    start = part.find_where(word => word.text is not "," | "and") else break
+    part = part[start + (name_size(part[start..], is_first: false) else break)..]
+  }
+
+  0
+}
+
+// Whether a number that's followed by these words can have this place in a list of objects.
+fn can_join_objects(after: [Word], place: Place) -> Bool {
+  can_follow_object(after) and match place {
+    :first => true
+    :later if text_at(after, 0) == "(" => not has_verb_past_asides(after)
+    :later => not is_predicate(after[aside_size(after)..])
+    :past_remark => can_follow_object(after_remarks(after)) and not has_verb_past_asides(after)
+  }
+}
+
 const year_digits = 4
 
 // Takes each number in this list for a year if it's four bare digits, and otherwise for an object.
 // In "layers 1004 and 1005", the plural names them both.
-fn Predicate.sort_out_years(edit self, listed: [Word]) {
+fn Predicate.sort_out_years(edit self, list: [Word], ends: [Size]) {
   var follows_plural = false
-  for at, word in listed {
-    if not word.is_number() { continue }
-    before = text_at(listed, at - 1)
+  for end in ends {
+    word = list[end - 1]
+    before = text_at(list, end - 2)
     if word.kind is :number and vocabulary.plural_deposit_nouns.has(before) {
       follows_plural = true
     }
@@ -339,17 +440,25 @@ fn verb(rest: [Word]) -> Verb? {
   none
 }
 
-// Reads "3", "3 and 4" or "3, 4, and 5", for as long as the words after each number pass the test.
-// That's also told whether the number is the first.
-fn deposits(rest: [Word], can_follow: fn([Word], Bool) -> Bool) -> Deposits? {
-  var found = Deposits { numbers: [], size: 0 }, start: Size = 0
-  while name_size(rest[start..], is_first: start == 0) is some(size)
-      and can_follow(rest[start + size..], start == 0) {
+type Place = first | later | past_remark
+
+// Reads "3", "3 (ash) and 4" or "3, 4, and 5", for as long as the words after each number pass the
+// test. That's also told the number's place.
+fn deposits(rest: [Word], can_follow: fn([Word], Place) -> Bool) -> Deposits? {
+  var found = Deposits {}, start: Size = 0, place = Place.first
+  while name_size(rest[start..], is_first: place is :first) is some(size)
+      and can_follow(rest[start + size..], place) {
+    found.has_remark = place is :past_remark
     found.size = start + size
+    found.ends.push(found.size)
     found.numbers.push(rest[found.size - 1].text)
-    start = match (text_at(rest, found.size), text_at(rest, found.size + 1)) {
-      (",", "and") if found.numbers.size > 1 => found.size + 2
-      ("," | "and" | "&", _) => found.size + 1
+    remark = words.remark_size(rest[found.size..])
+    if remark > 0 and is_measure(rest[found.size..]) { break }
+    place = if found.has_remark or remark > 0 { :past_remark } else { :later }
+    joiner = found.size + remark
+    start = match (text_at(rest, joiner), text_at(rest, joiner + 1)) {
+      (",", "and") if found.numbers.size > 1 => joiner + 2
+      ("," | "and" | "&", _) => joiner + 1
       else => break
     }
   }
@@ -428,6 +537,37 @@ fn has_verb_in_clause(rest: [Word]) -> Bool {
   false
 }
 
+// Whether these words are like "in the north (wet) is ash" or ", which is ash, overlies 6".
+fn has_verb_past_asides(rest: [Word]) -> Bool {
+  var part = rest
+  while not (has_verb_in_clause(part) or is_predicate(part) or has_likely_verb(part)) {
+    after = part[first_clause(part).size..]
+    size = max(aside_size(after), relative_size(after))
+    part = after[size..]
+
+    // A verb that comes after a new subject is that subject's.
+    if size == 0 or name_size(part, is_first: true) is not none { return false }
+  }
+
+  true
+}
+
+// Counts the words of ", which is ash,", if they come first.
+fn relative_size(rest: [Word]) -> Size {
+  if not words.starts_with(rest, [",", "which"]) { return 0 }
+  if rest[1..].find_where(word => word.text == ",") is some(size) { size + 2 } else { 0 }
+}
+
+// "In the north slopes down" has one, but "on the slopes" doesn't.
+fn has_likely_verb(rest: [Word]) -> Bool {
+  clause = first_clause(rest)
+  any at in 1..clause.size {
+    vocabulary.likely_verbs.has(clause[at - 1].text)
+      and not vocabulary.articles.has(text_at(clause, at - 2))
+      and not vocabulary.prepositions.has(text_at(clause, at - 2))
+  }
+}
+
 // The words before the first that ends a clause. "Here" can open one, but doesn't in "5 here is
 // ash".
 fn first_clause(rest: [Word]) -> [Word] {
@@ -446,6 +586,14 @@ fn is_predicate(rest: [Word]) -> Bool {
   clause = first_clause(rest)
   end = clause.find_where(word => vocabulary.verbs.has(word.text)) else return false
   not has_person(clause[..=end])
+}
+
+// "Here are empty" is, but in "sherds were found" the verb is about what was counted.
+fn is_plural_predicate(clause: [Word]) -> Bool {
+  at = clause.find_where(word => vocabulary.plural_verbs.has(word.text)) else return false
+  first = clause[0].text
+  is_predicate(clause)
+    and (at == 0 or vocabulary.followers.has(first) or vocabulary.fillers.has(first))
 }
 
 // One that comes last is no subject, as in "trench I".

@@ -268,3 +268,24 @@ test "a remark in brackets doesn't end a list" {
   expect stated("9 overlies 14 (ash) and 15 (sand).") == "9>14 9>15"
   expect stated("9 (shell) and 10 (ash) overlie 14.") == "9>14 10>14"
 }
+
+test "a remark inside a list is read like one after it" {
+  expect stated("9 overlies 14 (3 cuts 4) and 15.") == "9>14 9>15 3>4"
+  expect stated("9 (3 cuts 4) and 10 overlie 14.") == "9>14 10>14 3>4"
+  expect stated("9 (no finds) and 10 overlie 14 (not 13) and 15, and 3 cuts 4.")
+    == "9>14 9>15 10>14 10>15"
+  expect skipped("9 (under 3) and 10 overlie 14 (cut by 4) and 15.") == "cut by, under"
+}
+
+test "a remark can part objects from the next clause's subjects" {
+  expect stated("9 overlies 14 (ash) and 15 (sand) and 16 lie under 3.") == "9>14 15<3 16<3"
+  expect stated("9 cuts 4 (ash) and 5 (sand), and 6 and 7 lie under 3.") == "9>4 9>5 6<3 7<3"
+  expect stated("9 cuts 4 (ash), 5 (sand), 6 (silt) and 7 lie under 3.") == "9>4 6<3 7<3"
+  expect stated("9 cuts 4 and 5 and 6 (ash) lie under 3.") == ""
+  expect stated("We dug 9 (turf) and 4 {each("", "(ash) ")}and 5 lie under 3.") == "4<3 5<3"
+}
+
+test "a list doesn't go on past a unit in brackets, or into a remark that isn't closed" {
+  expect stated("20 (cm), 9 overlies 14 and 5 (cm) and 15.") == "9>14"
+  expect stated("9 overlies 14 (like 3 (ash) and 15") == "9>14"
+}

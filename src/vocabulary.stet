@@ -100,6 +100,12 @@ pub const verbs = set_of("abuts contained consisted abutted does did doesn't doe
   .union(description_verbs)
   .union(plural_verbs)
 
+// So do these, though some can be nouns too.
+pub const likely_verbs = set_of("""
+  = cut lies lay sits rests overlay underlay slopes dips thins thickens runs extends continues
+  produced
+  """)
+
 // A statement can only start a sentence or follow one of these.
 pub const clause_openers =
   set_of(`, ; : ( - – — * • " “ and but while whereas so then here because`)

@@ -41,6 +41,32 @@ pub fn starts_with(run: [Word], texts: [Text]) -> Bool {
   true
 }
 
+// Counts the words of any remarks in round brackets that come first, such as "(ash) (wet)".
+pub fn remark_size(rest: [Word]) -> Size {
+  var size: Size = 0, depth = 0
+  for at, word in rest {
+    if word.text == "(" { depth += 1 }
+    if depth == 0 { break }
+    if word.text == ")" { depth -= 1 }
+    if depth == 0 { size = at + 1 }
+  }
+
+  size
+}
+
+// These words, less any such remarks at their end.
+pub fn before_remarks(run: [Word]) -> [Word] {
+  var size = run.size, depth = 0
+  for at, word in reverse run {
+    if word.text == ")" { depth += 1 }
+    if depth == 0 { break }
+    if word.text == "(" { depth -= 1 }
+    if depth == 0 { size = at }
+  }
+
+  run[..size]
+}
+
 // A full stop after one of these doesn't end a sentence.
 const abbreviations = [
   "approx", "c", "ca", "cf", "dr", "e.g", "eg", "esp", "fig", "i.e", "ie", "incl", "mr", "mrs",
