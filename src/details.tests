@@ -64,3 +64,9 @@ test "a number's lists and their question marks agree with the plain model" (dig
     expect shown("{notes}See {deposit}") == expected
   }
 }
+
+test "a number that's left out of a list is listed as not counted" {
+  expect shown("9 overlies 14 in the north and 15 in the south.")
+    .join(" ")
+    .contains("9 is younger than 14. Not counted: “15”.")
+}
