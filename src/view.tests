@@ -173,3 +173,60 @@ test "no keys make it panic, however small the screen" (
   for pick in picks.first_items(30) { _ = screen.after(keys[pick % keys.size]) }
   expect not screen.session.has_quit()
 }
+
+// What's in italics in these notes, with the caret at their end.
+fn italics(notes: Str) -> List<Text> {
+  notebook = Notebook.new(notes)
+  tui.styled_runs(notes, prose_styles(notebook), 0)
+    .filter(run => run.style.italic)
+    .map(run => run.text)
+}
+
+table Naming | before: Str        | after: Str {
+  bare       | ""                 | ""
+  noun       | "layer "           | ""
+  bracketed  | "the burnt area (" | ")"
+}
+
+table Sequel | text: Str {
+  missing    | ""
+  remark     | " (ash)"
+  shape      | " (L shaped)"
+  aside      | ", a pit"
+  place      | " in the north"
+  trench     | " in trench 2"
+  trenches   | " in trenches 2 and 3"
+  ground     | " in high ground"
+  quality    | " in colour"
+  date       | " on 3 May 1998"
+  depth      | " at 20 to 30 cm"
+  adverb     | " mostly"
+  modal      | " may too"
+}
+
+table Joiner | text: Str {
+  word       | " and "
+  comma      | ", "
+  both       | ", and "
+  unknown    | " as well as "
+}
+
+test "each listed deposit is either in a statement or in italics, and no other number is" (
+  listed: List<(Joiner, Naming, Sequel)>,
+  in_thousands: Bool,
+  is_known: Bool,
+) {
+  first = if in_thousands { 1001 } else { 11 }
+  var sentence = "9 overlies {first - 1}", others = "", numbers = List<Text>()
+  for at, (joiner, naming, sequel) in listed.first_items(5) {
+    numbers.push("{first + at}")
+    sentence.add("{joiner.text}{naming.before}{first + at}{naming.after}{sequel.text}")
+    if is_known { others.add(" {first + at} is ash.") }
+  }
+
+  notes = "{sentence}; 9 cuts {first - 1}.{others} See 9"
+  statements = Notebook.new(notes).findings.sentences[0].reading.statements
+  marked = italics(notes).filter(text => text != "overlies")
+  expect marked.map(text => copy text.trim_prefix("(").trim_suffix(")"))
+    == numbers.filter(number => not statements.any(statement => statement.object == number))
+}
