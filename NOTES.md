@@ -15,6 +15,8 @@
 8. A plain statement of order counts, whatever the sentences around it say. The one limit is that a
    sentence that ends in an abbreviation runs on into the next.
 9. Reading further along a list never relates a measurement, a year, or the next clause's subject.
+10. When a phrase is underlined, every deposit that I listed with it is either in one of that
+    sentence's statements, or shown as not counted.
 
 ## Other rules
 - A sentence ends at the end of its line, so a statement can't be split over two lines.
@@ -47,6 +49,11 @@
   the list's own statement alone. A lone number in brackets, such as (16), is no remark.
 - Where objects run on into the next clause's subjects, as in "3 cuts 4 and 5 and 6 lie under 7",
   neither counts unless a remark parts them. If several could, the numbers between are left out.
+- A number that's left out is in italics if it could be a deposit: 15 in "15 in high ground" or "15
+  may be ash", a range such as 15-17, or 15/16 in a list. "Trench 2" names one number, and "trenches"
+  names a list as far as the number after its "and".
+- "In 1998", "from 1850" and their like are left plain as years, unless their sentence has a deposit
+  of four digits or more. "Dug in 1998" and "since 1998" always are. This never changes a link.
 - In a sentence with "respectively", a list of subjects states nothing, and its phrase is in italics.
 - "It" and "this" are never resolved to a deposit.
 - The editor takes no side in a contradiction. The deposits that it ties together are *disputed*.

@@ -32,6 +32,12 @@ and its chain of sentences, and press Ctrl-D to take it back.
 A phrase is underlined once it counts. One that doesn't is in italics, as in `Perhaps 14 lies under
 9` or `It lies under 9`. src/vocabulary.stet has all the phrases.
 
+In a sentence with a statement that counts, a number in italics is one that's in none of its
+statements, as 15 is in `9 overlies 14 in the north and 15 in the south`. The sentence's details list
+it as not counted, so if it's a deposit, give it a statement of its own. Measurements, years, dates,
+the numbers of samples, trenches and the like, and the deposit that the sentence starts by describing
+stay plain. A count, as in `3 sherds`, can't be told from a deposit, so it's in italics.
+
 Only listed words mark a guess, and a question mark always does. Among them are perhaps, probably,
 think, believe, reckon, hypothesis, tentatively, provisionally, TBC and "to be confirmed", and
 src/vocabulary.stet has the rest. Possible, probable, tentative and provisional mark one unless a
@@ -82,8 +88,9 @@ proved, so a wrong answer would cause a panic, and not a wrong result.
 ## What's only tested
 - Reading English, which includes splitting sentences, finding the deposits that are only described,
   and telling guesses, denials, measurements and years from statements. It goes by rules of thumb,
-  so check the underlining on an unusual sentence. A list can be cut short though its phrase is
-  underlined, and the details show just what a sentence was taken to say.
+  so check the underlining on an unusual sentence. The details show just what a sentence was taken
+  to say.
+- That a deposit that's left out of a list is in italics, and that other kinds of number aren't.
 - Laying out, labeling and drawing the diagram. On generated diagrams, the tests find the boxes and
   follow the lines as a reader would, both on the screen and in the exported SVG.
 - Finding the number at the caret, writing out its lists and their question marks, and quoting a

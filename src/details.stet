@@ -73,8 +73,9 @@ fn of_reading(reading: Reading, notes: Str) -> List<List<Run>> {
     paragraphs.push([Run { text: said.join(" ") }])
   }
 
-  if not reading.skipped.is_empty() {
-    quoted = reading.skipped.map(span => "“{span.text_in(notes)}”").join(", ")
+  uncounted = (reading.skipped + reading.left_out).sorted_by(span => span.start)
+  if not uncounted.is_empty() {
+    quoted = uncounted.map(span => "“{span.text_in(notes)}”").join(", ")
     paragraphs.push([
       Run { text: "Not counted: {quoted}. ", style: styles.skipped },
       Run { text: "If you're sure, say it plainly, as in “14 lies under 9.”" },

@@ -10,7 +10,7 @@ import ./words { Span, Word }
 pub data Sentence { span: Span, reading: Reading }
 
 // A place where the notes give a deposit's number.
-pub data Mention { span: Span, deposit: Size }
+pub data Mention { span: Span, deposit: Size, is_left_out: Bool }
 
 pub type Findings {
   // The deposits' numbers, in order. Elsewhere a deposit is known by its index here.
@@ -86,7 +86,7 @@ pub fn Findings.of(notes: Str) -> Findings {
   undisputed = contradictions.set_aside(site, found)
   var mentions = List<Mention>()
   for index, run in split {
-    mentions += mentions_in(run, sentences[index].reading.years, deposits)
+    mentions += mentions_in(run, sentences[index].reading, deposits)
   }
 
   Findings { numbers, sentences, mentions, site, contradictions: found, undisputed }
@@ -158,14 +158,15 @@ fn relation_of(statement: Statement, sentence: Size, deposits: Map<Text, Size>) 
   }
 }
 
-fn mentions_in(sentence: [Word], years: [Span], deposits: Map<Text, Size>) -> List<Mention> {
+fn mentions_in(sentence: [Word], reading: Reading, deposits: Map<Text, Size>) -> List<Mention> {
   var mentions = List<Mention>()
   for at, word in sentence {
     if not word.is_number() { continue }
     if sentence.get(at + 1) is some(next) and vocabulary.units.has(next.text) { continue }
     if word.kind is :number and sentence.get(at - 1)?.text == "ad" { continue }
-    if deposits.get(word.text) is some(deposit) and not years.has(word.span) {
-      mentions.push(Mention { span: word.span, deposit })
+    if deposits.get(word.text) is some(deposit) and not reading.years.has(word.span) {
+      is_left_out = reading.left_out.has(word.span)
+      mentions.push(Mention { span: word.span, deposit, is_left_out })
     }
   }
 

@@ -1,8 +1,9 @@
 // Reading what a sentence states about deposits. A false statement does more harm than a missed
 // one, so this reads only the forms that it's sure of.
 import ./measurements
+import ./numerals
 import ./vocabulary { Sense }
-import ./words { Span, Word, text_at }
+import ./words { Span, Word, text_at, year_digits }
 
 // `subject` and `object` are deposits' numbers.
 pub data Statement { subject: Text, sense: Sense, object: Text }
@@ -17,6 +18,8 @@ pub data Reading {
   skipped: List<Span> = [],
   // The numbers that were taken for years.
   years: List<Span> = [],
+  // If there's a statement, the numbers that could be deposits but are in none.
+  left_out: List<Span> = [],
 }
 
 pub fn read(sentence: [Word]) -> Reading {
@@ -30,7 +33,23 @@ pub fn read(sentence: [Word]) -> Reading {
   }
 
   reader.read_rest(sentence)
+  reader.reading.left_out = left_out_of(reader.reading, sentence)
   reader.reading
+}
+
+// This goes by the statements alone, so it finds a number however the reader came to pass it over.
+fn left_out_of(reading: Reading, sentence: [Word]) -> List<Span> {
+  if reading.statements.is_empty() { return [] }
+  var counted = Set.of(reading.described)
+  for statement in reading.statements {
+    counted.add(statement.subject)
+    counted.add(statement.object)
+  }
+
+  in_thousands = counted.any(number => words.digit_count(number) >= year_digits)
+  numerals.possible_deposits(sentence, in_thousands)
+    .filter(word => not (counted.has(word.text) or reading.years.has(word.span)))
+    .map(word => word.span)
 }
 
 type Reader {
@@ -292,7 +311,7 @@ fn sets_scene(run: [Word]) -> Bool {
   noun = text_at(run, run.size - 2)
   vocabulary.prepositions.has(first)
     or vocabulary.places.has(first)
-    or (vocabulary.other_numbered_things.has(noun) and not noun.ends_with("s"))
+    or (vocabulary.labels.has(noun) and not noun.ends_with("s"))
 }
 
 // Whether a statement can start after these words.
@@ -393,8 +412,6 @@ fn can_join_objects(after: [Word], place: Place) -> Bool {
     :past_remark => can_follow_object(after_remarks(after)) and not has_verb_past_asides(after)
   }
 }
-
-const year_digits = 4
 
 // Takes each number in this list for a year if it's four bare digits, and otherwise for an object.
 // In "layers 1004 and 1005", the plural names them both.

@@ -38,6 +38,11 @@ pub fn show(edit is_open: Bool) {
         Run { text: "in italics", style: styles.skipped },
         Run { text: ", and doesn't count." },
       ])
+      ui.styled_text([
+        Run { text: "A number " },
+        Run { text: "in italics", style: styles.skipped },
+        Run { text: " is in none of its sentence's statements." },
+      ])
       ui.label("")
       for (topic, text) in topics {
         ui.styled_text([Run { text: topic.pad_end(10), style: heading }, Run { text }])

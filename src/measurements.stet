@@ -7,6 +7,9 @@ import ./words { Word, text_at }
 pub fn end_of(sentence: [Word], start: Size) -> Size? {
   is_between = text_at(sentence, start) == "between"
   var at = if is_between { start + 1 } else { start }
+
+  // Elsewhere, the first number in "15 and 20 cm" could be a deposit's.
+  is_list = text_at(sentence, at - 1) is "between" | "at" or text_at(sentence, at - 2) == "depths"
   while sentence.get(at) is some(amount) and amount.is_numeric() {
     at += 1
     if amount.kind is :figure and ends_with_unit(amount.text) { return at }
@@ -14,7 +17,7 @@ pub fn end_of(sentence: [Word], start: Size) -> Size? {
     if vocabulary.written_fractions.has(text_at(sentence, fraction)) { at = fraction + 1 }
     if end_of_unit(sentence, at) is some(end) { return end }
     joint = text_at(sentence, at)
-    if not (vocabulary.amount_joints.has(joint) or (is_between and joint == "and")) { break }
+    if not (vocabulary.amount_joints.has(joint) or (is_list and joint is "," | "and")) { break }
     at += 1
   }
 

@@ -17,7 +17,8 @@ fn seen(notes: Str) -> Seen {
     for lower in lowers { links.push("{labels[upper]}>{labels[lower]}") }
   }
 
-  skipped = findings.sentences.flat_map(sentence => sentence.reading.skipped)
+  skipped =
+    findings.sentences.flat_map(sentence => sentence.reading.skipped + sentence.reading.left_out)
   Seen {
     boxes: labels.sorted().join(", "),
     links: links.sorted().join(", "),
@@ -387,4 +388,27 @@ test "a plain statement counts after any ordinary end of a sentence" (clause: Cl
   for text in ["Perhaps no.", "Perhaps a fig.", "«Perhaps so.»", "_Perhaps so._", "*Perhaps so.*"] {
     expect_read([Remark { text }, worded])
   }
+}
+
+test "a list with remarks can be contradicted" {
+  findings = Findings.of("9 overlies 14 (ash) and 15 (sand). 15 seals 9.")
+  [found] = findings.contradictions else panic("there isn't just one")
+  expect found.steps.map(step => findings.summary(step)).sorted() == ["15 over 9", "9 over 15"]
+  expect findings.disputed_sentences() == Set.of([0, 1])
+}
+
+test "a number in a remark joins no list, and one that starts a clause belongs to it" {
+  expect seen("9 (shell) and 10 (ash) overlie 14 (5 cm of silt) and 15 (like 16).")
+    == Seen { boxes: "10, 14, 15, 9", links: "10>14, 10>15, 9>14, 9>15", italics: "16" }
+  expect seen("9 overlies 14 (ash) and 15 (sand) lies under 3.")
+    == Seen { boxes: "14, 15, 3, 9", links: "3>15, 9>14" }
+}
+
+test "only a number that could be a deposit is in italics for being left out" {
+  expect seen("9 overlies 14 in trench 2, and is 20 cm thick. 9 is later than 15 and 1850.")
+    == Seen { boxes: "14, 15, 9", links: "9>14, 9>15" }
+  expect seen("2 is 20 cm thick and the fill of 3. 4 lies under 5 and the fill of 6.")
+    == Seen { boxes: "2, 3, 4, 5", links: "2>3, 5>4", italics: "the fill of, 6" }
+  expect seen("2 is ash with 3 sherds, and 9 overlies 14 where 9 meets 2.").italics == "3"
+  expect seen("2 is ash with 3 sherds. We dug 4.").italics == ""
 }

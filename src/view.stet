@@ -130,17 +130,20 @@ fn prose_styles(notebook: Notebook) -> List<StyledRange> {
     }
 
     for span in sentence.reading.skipped { ranges.push(styled(span, styles.skipped)) }
+    for span in sentence.reading.left_out { ranges.push(styled(span, styles.skipped)) }
   }
 
   verdicts = notebook.deposit().map(deposit => findings.verdicts(deposit))
   for mention in findings.mentions {
     style = if verdicts is some(seen) {
       styles.of_standing(seen[mention.deposit].standing)
+    } else if mention.is_left_out {
+      styles.skipped
     } else {
       styles.deposit
     }
 
-    ranges.push(styled(mention.span, style))
+    ranges.push(styled(mention.span, Style { ..style, italic: mention.is_left_out }))
   }
 
   ranges

@@ -230,3 +230,20 @@ test "each listed deposit is either in a statement or in italics, and no other n
   expect marked.map(text => copy text.trim_prefix("(").trim_suffix(")"))
     == numbers.filter(number => not statements.any(statement => statement.object == number))
 }
+
+test "a deposit is in italics just where it's left out, and the caret still finds it there" {
+  notes = "9 overlies 14 in the north and 15 in the south. 15 cuts 16."
+  var screen = Screen.new(notes)
+  for (steps, shown) in [(10, "Older: 16"), (2, "Not counted: “15”."), (15, "Older: 16")] {
+    expect screen.after(left.repeat(steps)).contains(shown)
+    runs = tui.styled_runs(notes, prose_styles(screen.app.notebook), 0)
+    marked = runs.map(run => if run.style.italic { "_{run.text}_" } else { run.text })
+    expect marked.join("") == "9 overlies 14 in the north and _15_ in the south. 15 cuts 16."
+  }
+}
+
+test "the help explains a number in italics, and still fits the screen" {
+  var screen = Screen.new("")
+  shown = screen.after("\x1bOP")
+  expect shown.contains("A number in italics") and shown.contains("Quit. The notes")
+}

@@ -81,6 +81,34 @@ pub const other_numbered_things = set_of("""
   sections squares trenches
   """)
 
+// A bare number after one of these is no deposit either.
+pub const labels = set_of("""
+  area areas site sites phase phases spit spits quadrant quadrants grid transect transects sondage
+  sondages core cores bucket buckets box boxes photograph photographs sheet sheets page pages p pp
+  fig figs figure figures table tables sf tp ph day week season monday tuesday wednesday thursday
+  friday saturday sunday
+  """)
+  .union(other_numbered_things)
+
+// "The top of 1005" is about a deposit, though "a pipe of 1850" is about a year.
+pub const deposit_parts = set_of("""
+  part parts top base bottom edge edges side sides end middle rest half some most much all that those
+  """)
+  .union(deposit_nouns)
+
+pub const months = set_of("""
+  january february march april may june july august september october november december jan feb mar
+  apr jun jul aug sep sept oct nov dec
+  """)
+
+// A year can come straight after one of these.
+pub const dating_words =
+  set_of("since until till during circa dated year spring summer autumn winter")
+
+// Or after one of these and "in", "of" or "to".
+pub const dated_events =
+  set_of("dug excavated surveyed backfilled dates dating").union(dating_words)
+
 pub const persons = set_of("i we he she they")
 
 pub const articles = set_of("the a an")
@@ -145,7 +173,7 @@ pub const units = set_of("""
 pub const all_units = set_of("""
   millimetre millimetres millimeter millimeters centimetre centimetres centimeter centimeters cms
   metre meter km foot yard yards \u{2033} ′ m2 m3 cm2 cm3 litre liter gram grams kilo kilos kilograms lb
-  lbs oz degree degrees minutes hours days weeks months
+  lbs oz degree degrees minutes hours days weeks months am pm
   """)
   .union(units)
 

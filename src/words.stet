@@ -15,11 +15,18 @@ pub fn Span.text_in(self, notes: Str) -> Str { notes[@start..@end] }
 pub type Kind = word | number | bracketed | figure | mark
 
 // `text` is in lower case, and a number's has no brackets or leading zeros.
-pub data Word { text: Text, kind: Kind, span: Span }
+pub data Word { text: Text, kind: Kind, span: Span, is_capitalized: Bool = false }
 
 pub fn Word.is_number(self) -> Bool { @kind is :number | :bracketed }
 
 pub fn Word.is_numeric(self) -> Bool { @is_number() or @kind is :figure }
+
+// How many numbers make up a figure such as 15-17, or 0 if it holds anything else.
+pub fn Word.numbers_joined_by(self, mark: Str) -> Size {
+  if @kind is not :figure { return 0 }
+  parts = @text.split_text(mark).list()
+  if parts.all(part => deposit_number(part) is not none) { parts.size } else { 0 }
+}
 
 // The text is empty beyond either end of the words.
 pub fn text_at(rest: [Word], at: Int) -> Str {
@@ -201,7 +208,8 @@ fn word_at(notes: Str, start: Size) -> Word {
   span = Span { start, end }
   text = span.text_in(notes).lower_ascii()
   if deposit_number(text) is some(number) { return Word { text: number, kind: :number, span } }
-  Word { kind: if text[0].is_digit() { :figure } else { :word }, text, span }
+  is_capitalized = span.text_in(notes).bytes is ['A'..='Z', 'a'..='z', ..]
+  Word { kind: if text[0].is_digit() { :figure } else { :word }, text, span, is_capitalized }
 }
 
 // Whether this mark holds one word together, as in doesn't, post-dates, 3.5 and 10–20.
@@ -220,6 +228,8 @@ fn deposit_number(text: Str) -> Text? {
   if digits.is_empty() or suffix is not "" | "a" | "b" | "c" | "d" | "e" | "f" { return none }
   text[min(digits.skip(0, "0"), digits.size - 1)..]
 }
+
+pub const year_digits = 4
 
 pub fn digit_count(number: Str) -> Int { number.bytes.count(byte => byte.is_digit()) }
 

@@ -1,0 +1,170 @@
+// Telling the numbers that could be deposits from measurements, years, dates and the numbers of
+// other things. These decide a warning and not a link, so a number that could be either is kept.
+import ./measurements
+import ./vocabulary
+import ./words { Word, text_at }
+
+// `in_thousands` is whether the sentence relates a deposit whose number is as long as a year's.
+pub fn possible_deposits(sentence: [Word], in_thousands: Bool) -> List<Word> {
+  var found = List<Word>(), at: Size = 0, has_thousands = in_thousands
+  while sentence.get(at) is some(word) {
+    end = measurements.end_of(sentence, at)
+      else end_of_label(sentence, at)
+      else end_of_date(sentence, at)
+      else end_of_years(sentence, at, has_thousands)
+    if end is none and could_be_deposit(sentence, at) {
+      found.push(word)
+      has_thousands = has_thousands or looks_like_year(word)
+    }
+
+    at = end else (at + 1)
+  }
+
+  found
+}
+
+// "15-17" could be several, and so could "15/16" in a list.
+fn could_be_deposit(sentence: [Word], at: Size) -> Bool {
+  word = sentence[at]
+  if word.kind is not :figure { return word.is_number() }
+  before = text_at(sentence, at - 1)
+  is_listed = before is "," | "and" | "&" or vocabulary.deposit_nouns.has(before)
+  is_range(word) or (is_listed and word.numbers_joined_by("/") == 2)
+}
+
+fn is_range(word: Word) -> Bool {
+  word.numbers_joined_by("-") == 2 or word.numbers_joined_by("–") == 2
+}
+
+fn is_numeric_at(sentence: [Word], at: Int) -> Bool { sentence.get(at)?.is_numeric() == true }
+
+// Reads "trench 2", "bag no. 3", "no. 2 trench" or "samples 3, 4 and 5".
+fn end_of_label(sentence: [Word], start: Size) -> Size? {
+  label = sentence[start].text
+  if label == "no" and text_at(sentence, start + 1) == "." and is_numeric_at(sentence, start + 2) {
+    return if vocabulary.labels.has(text_at(sentence, start + 3)) { start + 4 } else { none }
+  }
+
+  is_test_pit = label is "pit" | "pits" and text_at(sentence, start - 1) is "test" | "trial"
+  if not (is_test_pit or vocabulary.labels.has(label)) { return none }
+  var at = start + 1
+  while text_at(sentence, at) is "." | "no" | "nos" | "number" | "numbers" { at += 1 }
+  if not is_numeric_at(sentence, at) { return none }
+
+  // A statement would take "the burnt area (15)" for a deposit.
+  if sentence[at].kind is :bracketed and not vocabulary.other_numbered_things.has(label) {
+    return none
+  }
+
+  is_plural = label.ends_with("s") or text_at(sentence, start + 1) is "nos" | "numbers"
+  if is_plural and sentence[at].is_number() { end_of_list(sentence, at) } else { at + 1 }
+}
+
+// A list ends with the number after its "and", so 15 isn't a trench in "trenches 2 and 3 and 15".
+fn end_of_list(sentence: [Word], first: Size) -> Size {
+  var end = first + 1
+  loop {
+    var joiner = end + words.remark_size(sentence[end..])
+    if end > first + 1 and words.starts_with(sentence[joiner..], [",", "and"]) { joiner += 1 }
+    if not is_numeric_at(sentence, joiner + 1) { return end }
+    match text_at(sentence, joiner) {
+      "," => end = joiner + 2
+      "and" | "&" | "to" | "-" | "–" => return joiner + 2
+      else => return end
+    }
+  }
+}
+
+// Reads "3 May", "on 3 and 4 May", "May 3, 1998" or "May 1998".
+fn end_of_date(sentence: [Word], start: Size) -> Size? {
+  if not sentence[start].is_numeric() { return none }
+  if is_month(sentence, start - 1) {
+    has_year = text_at(sentence, start + 1) == "," and is_year_at(sentence, start + 2)
+    return if has_year and not is_year_at(sentence, start) { start + 3 } else { start + 1 }
+  }
+
+  is_list = text_at(sentence, start - 1) is "on" | "between" or text_at(sentence, start + 1) == "to"
+  end = if is_list { end_of_list(sentence, start) } else { start + 1 }
+  month = if text_at(sentence, end) == "of" { end + 1 } else { end }
+  if is_month(sentence, month) { end } else { none }
+}
+
+// "May" is a verb in "15 may be ash".
+fn is_month(sentence: [Word], at: Int) -> Bool {
+  if text_at(sentence, at) != "may" { return vocabulary.months.has(text_at(sentence, at)) }
+  sentence[at].is_capitalized
+    or text_at(sentence, at - 2) == "on"
+    or sentence.get(at + 1)?.kind != :word
+    or vocabulary.ends_clause(text_at(sentence, at + 1))
+}
+
+// Reads the numbers in "500 BC", "in 1998" or "between 1850 and 1900".
+fn end_of_years(sentence: [Word], start: Size, has_thousands: Bool) -> Size? {
+  if not sentence[start].is_numeric() or sentence[start].kind is :bracketed { return none }
+  joiner = text_at(sentence, start + 1)
+  is_span = is_numeric_at(sentence, start + 2)
+    and (joiner is "to" | "-" | "–"
+      or (joiner == "and" and text_at(sentence, start - 1) == "between"))
+  end = if is_span { start + 3 } else { start + 1 }
+  if has_era(sentence, start, end) { return end }
+  if not looks_like_year(sentence[start]) { return none }
+  if not (is_dated(sentence, start) or (not has_thousands and may_be_dated(sentence, start))) {
+    return none
+  }
+
+  is_pair = not has_thousands and joiner == "and" and is_year_at(sentence, start + 2)
+  if is_pair { start + 3 } else { end }
+}
+
+fn has_era(sentence: [Word], start: Size, end: Size) -> Bool {
+  text_at(sentence, start - 1) == "ad"
+    or words.starts_with(sentence[..start].last_items(4), ["a", ".", "d", "."])
+    or text_at(sentence, end) is "ad" | "bc" | "ce" | "bce" | "cal"
+    or words.starts_with(sentence[end..], ["a", ".", "d"])
+    or words.starts_with(sentence[end..], ["b", ".", "c"])
+}
+
+// 1850 does, and so does 1850-60.
+fn looks_like_year(word: Word) -> Bool {
+  word.text.skip(0, digits) == words.year_digits
+    and (is_range(word) or (word.kind is :number and word.text.size == words.year_digits))
+}
+
+const digits = ascii_set("0123456789")
+
+fn is_year_at(sentence: [Word], at: Size) -> Bool {
+  sentence.get(at) is some(word) and looks_like_year(word)
+}
+
+// Whether the words around this number are only used of a year, as in "since 1998" or "dug in
+// 1998".
+fn is_dated(sentence: [Word], at: Size) -> Bool {
+  before = text_at(sentence, at - 1)
+  vocabulary.dating_words.has(before)
+    or (before is "in" | "of" | "to" and vocabulary.dated_events.has(text_at(sentence, at - 2)))
+    or (before == "." and text_at(sentence, at - 2) is "c" | "ca")
+    or text_at(sentence, at + 1) is "season" | "survey" | "excavation" | "excavations"
+}
+
+// These words could be used of a deposit too, as in "a coin from 1850".
+fn may_be_dated(sentence: [Word], at: Size) -> Bool {
+  before = text_at(sentence, at - 1)
+  is_cited = at > 1 and sentence[at - 1].is_capitalized and not vocabulary.deposit_nouns.has(before)
+  is_cited or vocabulary.dated_events.has(before) or match before {
+    "in" | "from" | "before" | "after" | "between" | "about" | "around" | "a" | "an" | "the" => true
+    "of" => not vocabulary.deposit_parts.has(text_at(sentence, at - 2))
+    "," | "and" | "&" => not vocabulary.verbs.has(text_at(sentence, at + 1))
+      and end_of_last_time_phrase(sentence[..at]) is not none
+    else => end_of_last_time_phrase(sentence[..at]) == at
+  }
+}
+
+// Where the last phrase of order ends, if it's one of time.
+fn end_of_last_time_phrase(run: [Word]) -> Size? {
+  for at in reverse 0..run.size {
+    phrase = vocabulary.phrase_starting(run[at..]) else continue
+    return if phrase.is_of_time { at + phrase.words.size } else { none }
+  }
+
+  none
+}
