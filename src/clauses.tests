@@ -217,6 +217,10 @@ test "a measurement in a description doesn't change what the rest says" (plain: 
     "{size} (cm) thick",
     "{size} cm thick and 2 m wide",
   ]
+  for measured in measurements {
+    expect_states("{subject} is a pit {measured}, fills {object}.", [])
+  }
+
   for (ending, statements) in endings {
     expect_states("{subject} is dark silt{ending}.", statements)
     for measured in measurements {
@@ -296,6 +300,8 @@ test "a list with remarks stops before a measurement, a year or a new subject" (
 test "past a remark, no other remark or aside hides what a number is" (plain: Claim, other: u8) {
   for ending in [
     " (roughly) cm of sand",
+    " (centimetres)",
+    " in of sand",
     " (sand) slopes down",
     " in the north slopes down",
     " in the north lay under 7",

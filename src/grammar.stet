@@ -136,11 +136,13 @@ fn Reader.names_fill(self, sentence: [Word]) -> Bool {
   }
 }
 
-// "A pit with steep sides" does, but "pit silt" doesn't.
+// "A pit with steep sides" and "a pit about 2 m wide" do, but "pit silt" doesn't.
 fn names_hollow(run: [Word]) -> Bool {
   any at in 1..run.size {
     vocabulary.hollows.has(run[at - 1].text)
-      and (run[at].kind is not :word or vocabulary.prepositions.has(run[at].text))
+      and (run[at].kind is not :word
+        or vocabulary.prepositions.has(run[at].text)
+        or vocabulary.approximations.has(run[at].text))
   }
 }
 
@@ -285,7 +287,7 @@ fn is_tail(before: [Word], listed: Deposits, after: [Word]) -> Bool {
 
   // A remark can end a clause as well as an item, so after one it takes more to show a list.
   bare = words.before_remarks(head)
-  if bare.last()?.is_number() != true { return false }
+  if bare.last()?.is_number() != true or gives_unit(head[bare.size..]) { return false }
   if needs_several and not is_several { return true }
   if joiners.size > 1 or sets_scene(bare) { return false }
   match joiner {
@@ -352,6 +354,11 @@ fn aside_size(rest: [Word]) -> Size {
   if rest[1..].find_where(word => word.text == closer) is some(size) { size + 2 } else { 0 }
 }
 
+// As "(cm)" and "(cm down)" do.
+fn gives_unit(remark: [Word]) -> Bool {
+  is_measure(remark) or measurements.starts_with_unit(remark)
+}
+
 fn after_remarks(rest: [Word]) -> [Word] { rest[words.remark_size(rest)..] }
 
 // Reads "lies under 9 and 10".
@@ -409,7 +416,9 @@ fn can_join_objects(after: [Word], place: Place) -> Bool {
     :first => true
     :later if text_at(after, 0) == "(" => not has_verb_past_asides(after)
     :later => not is_predicate(after[aside_size(after)..])
-    :past_remark => can_follow_object(after_remarks(after)) and not has_verb_past_asides(after)
+    :past_remark => can_follow_object(after_remarks(after))
+      and not measurements.starts_with_unit(after)
+      and not has_verb_past_asides(after)
   }
 }
 
@@ -470,7 +479,7 @@ fn deposits(rest: [Word], can_follow: fn([Word], Place) -> Bool) -> Deposits? {
     found.ends.push(found.size)
     found.numbers.push(rest[found.size - 1].text)
     remark = words.remark_size(rest[found.size..])
-    if remark > 0 and is_measure(rest[found.size..]) { break }
+    if remark > 0 and gives_unit(rest[found.size..]) { break }
     place = if found.has_remark or remark > 0 { :past_remark } else { :later }
     joiner = found.size + remark
     start = match (text_at(rest, joiner), text_at(rest, joiner + 1)) {

@@ -287,5 +287,6 @@ test "a remark can part objects from the next clause's subjects" {
 
 test "a list doesn't go on past a unit in brackets, or into a remark that isn't closed" {
   expect stated("20 (cm), 9 overlies 14 and 5 (cm) and 15.") == "9>14"
+  expect stated("20 (centimetres), 9 and 10 overlie 14.") == "9>14 10>14"
   expect stated("9 overlies 14 (like 3 (ash) and 15") == "9>14"
 }

@@ -30,6 +30,8 @@ fn ends_with_unit(figure: Str) -> Bool {
   vocabulary.all_units.has(figure[last_digit + 1..])
 }
 
+pub fn starts_with_unit(rest: [Word]) -> Bool { end_of_unit(rest, 0) is not none }
+
 fn end_of_unit(sentence: [Word], at: Size) -> Size? {
   (next, then) = (text_at(sentence, at), text_at(sentence, at + 1))
   match next {
