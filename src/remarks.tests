@@ -412,3 +412,8 @@ test "only a number that could be a deposit is in italics for being left out" {
   expect seen("2 is ash with 3 sherds, and 9 overlies 14 where 9 meets 2.").italics == "3"
   expect seen("2 is ash with 3 sherds. We dug 4.").italics == ""
 }
+
+test "digits that are joined by a comma state nothing, but don't pass in silence" {
+  expect seen("3 cuts 4,5. 6 cuts 7, 8,9. 6 is over 1,200 mm long.")
+    == Seen { boxes: "6, 7", links: "6>7", italics: "cuts, 8,9" }
+}
