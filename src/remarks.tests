@@ -417,3 +417,30 @@ test "digits that are joined by a comma state nothing, but don't pass in silence
   expect seen("3 cuts 4,5. 6 cuts 7, 8,9. 6 is over 1,200 mm long.")
     == Seen { boxes: "6, 7", links: "6>7", italics: "cuts, 8,9" }
 }
+
+test "a list with no spaces is in italics wherever it stands, unless it's a measurement" (
+  link: Link,
+  first: u16,
+  rest: Numerals,
+  measure: u8,
+) {
+  joined = "{first}," + rest.map(numeral => "{numeral.magnitude.value}").join(",")
+  said = "3 {link.verb}{link.phrase}"
+  for ending in ["", "a", " (ash)", " in the north", " and 6", " sherds"] {
+    for noun in ["", "layers "] {
+      expect seen("{said} {noun}{joined}{ending}.")
+        == Seen { boxes: seen("{said} sand.").boxes, italics: link.phrase }
+    }
+  }
+
+  for text in ["{said} 4, {joined}.", "{said} 4 (like {joined}).", "{joined} and {said} 4."] {
+    expect seen(text) == Seen { ..seen("{said} 4."), italics: joined }
+  }
+
+  for amount in ["{joined} {pick(measures, measure)}", "{joined}mm", "{joined} to 9,000 grams"] {
+    expect seen("{said} {amount}.").italics == ""
+    expect seen("{said} 4 and {amount} of sand.") == seen("{said} 4.")
+  }
+
+  expect seen("{said} 4 in trenches {joined}.") == seen("{said} 4.")
+}
