@@ -38,6 +38,9 @@ it as not counted, so if it's a deposit, give it a statement of its own. Measure
 the numbers of samples, trenches and the like, and the deposit that the sentence starts by describing
 stay plain. A count, as in `3 sherds`, can't be told from a deposit, so it's in italics.
 
+A list needs a space after each comma, since `4,5` could be a figure like `1,200`. So `3 cuts 4,5`
+states nothing, and its phrase is in italics. In `3 cuts 2, 4,5` it's `4,5` that's in italics.
+
 Only listed words mark a guess, and a question mark always does. Among them are perhaps, probably,
 think, believe, reckon, hypothesis, tentatively, provisionally, TBC and "to be confirmed", and
 src/vocabulary.stet has the rest. Possible, probable, tentative and provisional mark one unless a

@@ -209,6 +209,7 @@ fn Reader.pass_word(edit self, sentence: [Word]) {
 // A phrase at this position that the writer may have meant as a statement.
 fn apparent_phrase(sentence: [Word], at: Size) -> Span? {
   end = at + (try vocabulary.phrase_starting(sentence[at..])).words.size
+  if has_unspaced_list(sentence, end) { return words.span_of(sentence[at..end]) }
   after = sentence[end + (try name_size(sentence[end..], is_first: true))..]
   is_apparent = if sentence[..at].any(word => word.is_number() or word.text is "it" | "this") {
     not vocabulary.units.has(text_at(after, 0))
@@ -217,6 +218,18 @@ fn apparent_phrase(sentence: [Word], at: Size) -> Span? {
   }
 
   if is_apparent { words.span_of(sentence[at..end]) } else { none }
+}
+
+// Whether "4,5" or "layers 4,5" is at this position, and isn't a measurement.
+fn has_unspaced_list(sentence: [Word], start: Size) -> Bool {
+  first = text_at(sentence, start)
+  at = if first is "(" | "[" | "#" or vocabulary.deposit_nouns.has(first) {
+    start + 1
+  } else {
+    start
+  }
+
+  sentence.get(at)?.is_unspaced_list() == true and measurements.end_of(sentence, at) is none
 }
 
 fn Reading.add(edit self, subjects: [Text], said: Predicate) {

@@ -38,6 +38,7 @@ fn end_of_unit(sentence: [Word], at: Size) -> Size? {
     "(" if vocabulary.all_units.has(then) and text_at(sentence, at + 2) == ")" => at + 3
     "square" | "sq" | "cubic" if vocabulary.all_units.has(then) => at + 2
     _ if words.fractions.has(next) and vocabulary.all_units.has(then) => at + 2
+    "and" if then == "a" and words.fractions.has("and a {text_at(sentence, at + 2)}") => at + 3
     "in" if is_inches(sentence, at) => at + 1
     "\"" | "”" | "'" | "’" if not opens_quotation(sentence[..at]) => at + 1
     _ if vocabulary.all_units.has(next) => at + 1

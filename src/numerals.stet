@@ -23,13 +23,13 @@ pub fn possible_deposits(sentence: [Word], in_thousands: Bool) -> List<Word> {
   found
 }
 
-// "15-17" could be several, and so could "15/16" in a list.
+// "4,5" and "15-17" could be several, and so could "15/16" in a list.
 fn could_be_deposit(sentence: [Word], at: Size) -> Bool {
   word = sentence[at]
   if word.kind is not :figure { return word.is_number() }
   before = text_at(sentence, at - 1)
   is_listed = before is "," | "and" | "&" or vocabulary.deposit_nouns.has(before)
-  is_range(word) or (is_listed and word.numbers_joined_by("/") == 2)
+  word.is_unspaced_list() or is_range(word) or (is_listed and word.numbers_joined_by("/") == 2)
 }
 
 fn is_range(word: Word) -> Bool {

@@ -416,6 +416,7 @@ test "only a number that could be a deposit is in italics for being left out" {
 test "digits that are joined by a comma state nothing, but don't pass in silence" {
   expect seen("3 cuts 4,5. 6 cuts 7, 8,9. 6 is over 1,200 mm long.")
     == Seen { boxes: "6, 7", links: "6>7", italics: "cuts, 8,9" }
+  expect seen("6 is over 1,200 and a half mm long.").italics == ""
 }
 
 test "a list with no spaces is in italics wherever it stands, unless it's a measurement" (

@@ -28,6 +28,9 @@ pub fn Word.numbers_joined_by(self, mark: Str) -> Size {
   if parts.all(part => deposit_number(part) is not none) { parts.size } else { 0 }
 }
 
+// "4,5" could be a list, or a figure like 1,200.
+pub fn Word.is_unspaced_list(self) -> Bool { @numbers_joined_by(",") > 1 }
+
 // The text is empty beyond either end of the words.
 pub fn text_at(rest: [Word], at: Int) -> Str {
   if 0 <= at < rest.size { rest[at].text } else { "" }
