@@ -69,6 +69,8 @@ type Reader {
 }
 
 fn Reader.read_rest(edit self, sentence: [Word]) {
+  claim if old @is_guess { @reading.statements == old @reading.statements }
+
   while @at < sentence.size {
     if @read_clause(sentence) or @read_description(sentence) { continue }
     if not @pass_measurement(sentence) { @pass_word(sentence) }
@@ -91,6 +93,8 @@ fn Reader.read_remarks(edit self, list: [Word]) {
 
 // Reads a statement if one starts here.
 fn Reader.read_clause(edit self, sentence: [Word]) -> Bool {
+  claim if old @is_guess { self == old self }
+
   if @is_guess or @is_denied { return false }
   rest = sentence[@at..]
   if subjects_at(sentence[@read_to..], @at - @read_to) is some(subjects) {
