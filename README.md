@@ -63,6 +63,9 @@ deposits, the chains, and the diagram's boxes and links, before any of those is 
   read by itself, once the notes have been split into sentences (src/findings.stet).
 - A sentence that's been taken for a guess states nothing, and one with a question mark is always
   taken for one (src/grammar.stet).
+- In a sentence that states something, each number that was picked out as a possible deposit is in a
+  statement, is the one described, was taken for a year, or is recorded as left out
+  (src/grammar.stet). Picking them out is only tested.
 - One deposit is found to be older than another exactly when a chain of statements puts it below,
   and none puts it above. With no chain between them, no order is found (src/order.stet).
 - Each contradiction is a closed chain of statements that can't all be true, and each step names a
@@ -93,7 +96,8 @@ proved, so a wrong answer would cause a panic, and not a wrong result.
   and telling guesses, denials, measurements and years from statements. It goes by rules of thumb,
   so check the underlining on an unusual sentence. The details show just what a sentence was taken
   to say.
-- That a deposit that's left out of a list is in italics, and that other kinds of number aren't.
+- Telling the numbers that could be deposits from measurements, years, dates and labels, and showing
+  the ones that were left out in italics and in the details.
 - Laying out, labeling and drawing the diagram. On generated diagrams, the tests find the boxes and
   follow the lines as a reader would, both on the screen and in the exported SVG.
 - Finding the number at the caret, writing out its lists and their question marks, and quoting a

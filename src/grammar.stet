@@ -22,10 +22,27 @@ pub data Reading {
   left_out: List<Span> = [],
 }
 
+spec fn relates(statements: [Statement], number: Text) -> Bool {
+  any statement in statements { statement.subject == number or statement.object == number }
+}
+
+spec fn accounts_for(reading: Reading, word: Word) -> Bool {
+  relates(reading.statements, word.text)
+    or reading.described.has(word.text)
+    or reading.years.has(word.span)
+}
+
 pub fn read(sentence: [Word]) -> Reading {
   // Nothing in a guess is taken for a statement, and a question is always a guess.
   claim if vocabulary.is_guess(sentence) { result.statements.is_empty() }
   claim if sentence.any(word => word.text == "?") { result.statements.is_empty() }
+
+  // Once anything counts, no number that could be a deposit is passed over in silence.
+  claim if not result.statements.is_empty() {
+    every word in numerals.possible_deposits(sentence, in_thousands(result.statements)) {
+      result.left_out.has(word.span) or accounts_for(result, word)
+    }
+  }
 
   var reader = Reader {
     is_guess: vocabulary.is_guess(sentence),
@@ -39,17 +56,32 @@ pub fn read(sentence: [Word]) -> Reading {
 
 // This goes by the statements alone, so it finds a number however the reader came to pass it over.
 fn left_out_of(reading: Reading, sentence: [Word]) -> List<Span> {
+  claim if not reading.statements.is_empty() {
+    every word in numerals.possible_deposits(sentence, in_thousands(reading.statements)) {
+      result.has(word.span) or accounts_for(reading, word)
+    }
+  }
+
   if reading.statements.is_empty() { return [] }
   var counted = Set.of(reading.described)
   for statement in reading.statements {
+    invariant every number in counted {
+      reading.described.has(number) or relates(reading.statements, number)
+    }
+
     counted.add(statement.subject)
     counted.add(statement.object)
   }
 
-  in_thousands = counted.any(number => words.digit_count(number) >= year_digits)
-  numerals.possible_deposits(sentence, in_thousands)
+  numerals.possible_deposits(sentence, in_thousands(reading.statements))
     .filter(word => not (counted.has(word.text) or reading.years.has(word.span)))
     .map(word => word.span)
+}
+
+fn in_thousands(statements: [Statement]) -> Bool {
+  statements.any(statement => {
+    max(words.digit_count(statement.subject), words.digit_count(statement.object)) >= year_digits
+  })
 }
 
 type Reader {
