@@ -1,5 +1,12 @@
 # Notes
 
+## Open questions
+- **Is 1005 a year in "9 overlies 14, and there's bone in 1005"?** The rule for years only covers
+  phrases of time, but no year is to be in italics. So four digits after in, from, of and their like
+  stay plain, unless the sentence relates a deposit of four digits or more. No link depends on this.
+- **Is (16) a remark in "9 overlies 14 (16) and 15"?** It's also a way to write deposit 16, so it
+  isn't taken for one. That sentence states nothing, and its phrase is in italics.
+
 ## Rules that must always hold
 1. I'm never told that one deposit is older or younger than another unless a chain of my sentences
    leads from one to the other.
@@ -46,14 +53,12 @@
 - A cut is younger than what it cuts, and a fill is younger than what it fills.
 - The nouns "cut" and "fill" state nothing, as in "Pit 3: fills 4 and 5".
 - A remark inside a list is read like any other, so a statement in it counts. A denial in it leaves
-  the list's own statement alone. A lone number in brackets, such as (16), is no remark.
+  the list's own statement alone.
 - Where objects run on into the next clause's subjects, as in "3 cuts 4 and 5 and 6 lie under 7",
   neither counts unless a remark parts them. If several could, the numbers between are left out.
 - A number that's left out is in italics if it could be a deposit: 15 in "15 in high ground" or "15
-  may be ash", a range such as 15-17, or 15/16 in a list. "Trench 2" names one number, and "trenches"
-  names a list as far as the number after its "and".
-- "In 1998", "from 1850" and their like are left plain as years, unless their sentence has a deposit
-  of four digits or more. "Dug in 1998" and "since 1998" always are. This never changes a link.
+  may be ash", a range such as 15-17, or 15/16 in a list. "Trench 2" names one number, and
+  "trenches" names a list as far as the number after its "and".
 - In a sentence with "respectively", a list of subjects states nothing, and its phrase is in italics.
 - "It" and "this" are never resolved to a deposit.
 - The editor takes no side in a contradiction. The deposits that it ties together are *disputed*.

@@ -33,10 +33,10 @@ A phrase is underlined once it counts. One that doesn't is in italics, as in `Pe
 9` or `It lies under 9`. src/vocabulary.stet has all the phrases.
 
 In a sentence with a statement that counts, a number in italics is one that's in none of its
-statements, as 15 is in `9 overlies 14 in the north and 15 in the south`. The sentence's details list
-it as not counted, so if it's a deposit, give it a statement of its own. Measurements, years, dates,
-the numbers of samples, trenches and the like, and the deposit that the sentence starts by describing
-stay plain. A count, as in `3 sherds`, can't be told from a deposit, so it's in italics.
+statements, as 15 is in `9 overlies 14 in the north and 15 in the south`. The sentence's details
+list it as not counted, so if it's a deposit, give it a statement of its own. Measurements, years,
+dates, the numbers of samples, trenches and the like, and the deposit that the sentence starts by
+describing stay plain. A count, as in `3 sherds`, can't be told from a deposit, so it's in italics.
 
 A list needs a space after each comma, since `4,5` could be a figure like `1,200`. So `3 cuts 4,5`
 states nothing, and its phrase is in italics. In `3 cuts 2, 4,5` it's `4,5` that's in italics.
@@ -95,7 +95,8 @@ proved, so a wrong answer would cause a panic, and not a wrong result.
 - Reading English, which includes splitting sentences, finding the deposits that are only described,
   and telling guesses, denials, measurements and years from statements. It goes by rules of thumb,
   so check the underlining on an unusual sentence. The details show just what a sentence was taken
-  to say.
+  to say. After a place, only the verbs in src/vocabulary.stet show that a new clause has begun, so
+  `9 overlies 14 and 15 in the north peters out` puts 9 over 15.
 - Telling the numbers that could be deposits from measurements, years, dates and labels, and showing
   the ones that were left out in italics and in the details.
 - Laying out, labeling and drawing the diagram. On generated diagrams, the tests find the boxes and

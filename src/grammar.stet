@@ -395,7 +395,7 @@ fn aside_size(rest: [Word]) -> Size {
   remark = words.remark_size(rest)
   if remark > 0 { return remark }
   closer = match (text_at(rest, 0), text_at(rest, 1)) {
-    ("(", _) => ")"
+    ("(", _) => ")"  // Its brackets don't balance.
     (",", next) if vocabulary.articles.has(next) => ","
     else => return 0
   }

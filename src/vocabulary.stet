@@ -92,7 +92,8 @@ pub const labels = set_of("""
 
 // "The top of 1005" is about a deposit, though "a pipe of 1850" is about a year.
 pub const deposit_parts = set_of("""
-  part parts top base bottom edge edges side sides end middle rest half some most much all that those
+  part parts top base bottom edge edges side sides end middle rest half some most much all that
+  those
   """)
   .union(deposit_nouns)
 
