@@ -1,12 +1,5 @@
 # Notes
 
-## Open questions
-- **Is 1005 a year in "9 overlies 14, and there's bone in 1005"?** The rule for years only covers
-  phrases of time, but no year is to be in italics. So four digits after in, from, of and their like
-  stay plain, unless the sentence relates a deposit of four digits or more. No link depends on this.
-- **Is (16) a remark in "9 overlies 14 (16) and 15"?** It's also a way to write deposit 16, so it
-  isn't taken for one. That sentence states nothing, and its phrase is in italics.
-
 ## Rules that must always hold
 1. I'm never told that one deposit is older or younger than another unless a chain of my sentences
    leads from one to the other.
@@ -24,6 +17,10 @@
 9. Reading further along a list never relates a measurement, a year, or the next clause's subject.
 10. When a phrase is underlined, every deposit that I listed with it is either in one of that
     sentence's statements, or shown as not counted.
+11. An entry states exactly what it would with its deposit's number written into each sentence that
+    borrows it. No line changes what another line states.
+12. When I change or delete a heading, nothing that rested on it remains.
+13. Ctrl-G visits everything in italics, and nothing else.
 
 ## Other rules
 - A sentence ends at the end of its line, so a statement can't be split over two lines.
@@ -44,6 +41,8 @@
   reach past a full stop, even the one in "If J. Smith is right, 14 lies under 9".
 - Thinks, believed, assumed, may, disproved and other words that aren't listed mark no guess.
 - Leading zeros aren't counted as a year's digits, or a deposit's. 1850a is never a year.
+- Four digits after in, from, of and their like stay plain, as in "9 overlies 14, and there's bone in
+  1005", unless the sentence relates a deposit of four digits or more.
 - A year for one subject is a year for all, as in "9 and 1004 are earlier than 1850".
 - A plural names the rest of its list, so 1005 is a deposit in "9 predates layers 1004 and 1005".
   So is 1850 in "9 predates the survey (1850)", for its brackets.
@@ -54,20 +53,21 @@
 - The nouns "cut" and "fill" state nothing, as in "Pit 3: fills 4 and 5".
 - A remark inside a list is read like any other, so a statement in it counts. A denial in it leaves
   the list's own statement alone.
+- (16) is a deposit and not a remark, so "9 overlies 14 (16) and 15" states nothing.
 - Where objects run on into the next clause's subjects, as in "3 cuts 4 and 5 and 6 lie under 7",
   neither counts unless a remark parts them. If several could, the numbers between are left out.
 - A number that's left out is in italics if it could be a deposit: 15 in "15 in high ground" or "15
   may be ash", a range such as 15-17, or 15/16 in a list. "Trench 2" names one number, and
   "trenches" names a list as far as the number after its "and".
 - In a sentence with "respectively", a list of subjects states nothing, and its phrase is in italics.
-- "It" and "this" are never resolved to a deposit.
+- Only an opening "It" or "It's" in an entry is resolved to a deposit. "This" never is.
 - The editor takes no side in a contradiction. The deposits that it ties together are *disputed*.
   None is called older or younger than another, and they share one box until the notes are mended.
 - The contradictions that are shown share no statement, so each needs its own correction. Mending
   one may bring another chain to light.
 - An order that needs a statement from one of those chains is listed with a question mark.
-- Ctrl-Z, Ctrl-R and Ctrl-N work from any panel, and go back to the notes. Ctrl-D works only in the
-  notes, where the caret can be seen.
+- Ctrl-Z, Ctrl-R, Ctrl-N and Ctrl-G work from any panel, and go back to the notes. Ctrl-D works only
+  in the notes, where the caret can be seen.
 - In the diagram, being higher up means nothing without a line. Where lines only cross, the
   horizontal one is broken.
 - Notes are saved within about a second of a change, at Ctrl-S and on leaving. If that last save
