@@ -70,3 +70,8 @@ test "a number that's left out of a list is listed as not counted" {
     .join(" ")
     .contains("9 is younger than 14. Not counted: “15”.")
 }
+
+test "a phrase that holds another is listed once" {
+  phrase = each("the same as", "the fill of", "the fills of")
+  expect shown("Perhaps 14 is {phrase} 20.")[1].starts_with("Not counted: “{phrase}”. ")
+}

@@ -226,7 +226,14 @@ fn Reader.pass_measurement(edit self, sentence: [Word]) -> Bool {
 }
 
 fn Reader.note_skipped(edit self, sentence: [Word], at: Size) {
-  if apparent_phrase(sentence, at) is some(span) { @reading.skipped.push(span) }
+  span = apparent_phrase(sentence, at) else return
+
+  // Phrases can overlap, as "the same as" and "same as" do.
+  if edit @reading.skipped.last() is some(last) and last.start <= span.start < last.end {
+    last.end = max(last.end, span.end)
+  } else {
+    @reading.skipped.push(span)
+  }
 }
 
 fn Reader.pass_word(edit self, sentence: [Word]) {
