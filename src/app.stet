@@ -29,6 +29,12 @@ pub fn App.autosave(edit self) {
   @file.save(@notebook.page.text) catch e { @save_failure = "{e}" }
 }
 
+pub fn App.go_to_italics(edit self) {
+  if not @notebook.go_to_italics() {
+    @notice = Notice { text: "Nothing is in italics, so there's nothing to go to" }
+  }
+}
+
 pub fn App.export_report(edit self) {
   name = @file.name()
   @notice = Notice { text: "Exported ./{name}.html and ./{name}.svg" }

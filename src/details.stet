@@ -73,7 +73,7 @@ fn of_reading(reading: Reading, notes: Str) -> List<List<Run>> {
     paragraphs.push([Run { text: said.join(" ") }])
   }
 
-  uncounted = (reading.skipped + reading.left_out).sorted_by(span => span.start)
+  uncounted = reading.italics()
   if not uncounted.is_empty() {
     quoted = uncounted.map(span => "“{span.text_in(notes)}”").join(", ")
     paragraphs.push([

@@ -181,6 +181,32 @@ pub fn Findings.sentence_at(self, caret: Size) -> Size? {
   @sentences.find_where(sentence => sentence.span.touches(caret))
 }
 
+spec fn starts_italics(sentences: [Sentence], offset: Int) -> Bool {
+  any sentence in sentences {
+    any span in sentence.reading.italics() { span.start == offset }
+  }
+}
+
+// Where the next phrase or number in italics starts, or else the first.
+pub fn Findings.next_italics(self, caret: Size) -> Size? {
+  claim if result is some(next) { starts_italics(@sentences, next) }
+
+  // None is passed over on the way there, even when that wraps round.
+  claim every sentence in @sentences {
+    every span in sentence.reading.italics() {
+      result is some(next)
+        and if span.start > caret {
+          caret < next <= span.start
+        } else {
+          next > caret or next <= span.start
+        }
+    }
+  }
+
+  starts = @sentences.flat_map(sentence => sentence.reading.italics()).map(span => span.start)
+  starts.filter(start => start > caret).min() else starts.min()
+}
+
 // The sentences in any contradiction, each once, in the order of the chains.
 pub fn Findings.disputed_sentences(self) -> Set<Size> {
   Set.of(@contradictions.flat_map(found => found.steps.map(step => step.relation.sentence)))

@@ -22,6 +22,11 @@ pub data Reading {
   left_out: List<Span> = [],
 }
 
+// All that wasn't counted, in the order that it's written.
+pub fn Reading.italics(self) -> List<Span> { (@skipped + @left_out).sorted_by(span => span.start) }
+
+pub fn Reading.has_italics(self) -> Bool { not (@skipped.is_empty() and @left_out.is_empty()) }
+
 spec fn relates(statements: [Statement], number: Text) -> Bool {
   any statement in statements { statement.subject == number or statement.object == number }
 }

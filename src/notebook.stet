@@ -92,6 +92,20 @@ fn Notebook.go_to(edit self, stop: Stop) {
   @last_stop = stop
 }
 
+// Returns false if nothing is in italics.
+pub fn Notebook.go_to_italics(edit self) -> Bool {
+  caret = @page.caret()
+  start = @findings.next_italics(caret) else return false
+  @page.move_caret(start)
+
+  // The caret stops short of a start that's inside a grapheme, and mustn't stick there.
+  if @page.caret() == caret and @findings.next_italics(start) is some(next) {
+    @page.move_caret(next)
+  }
+
+  true
+}
+
 pub fn Notebook.resize(edit self, columns: Size, height: Size) { @page.resize(columns, height) }
 
 // The deposit whose number the caret is on.

@@ -17,9 +17,9 @@ pub fn show(edit app: App) {
     app.notice = none
 
     // These work from any panel. A Ctrl-Z that nothing takes would suspend the program.
-    if event is not :key(:char('n' | 'r' | 'z'), :ctrl) { return false }
+    if event is not :key(:char('g' | 'n' | 'r' | 'z'), :ctrl) { return false }
     if not app.is_help_open {
-      app.notebook.handle(event)
+      if event is :key(:char('g'), _) { app.go_to_italics() } else { app.notebook.handle(event) }
       ui.focus("notes")
     }
 
@@ -34,7 +34,7 @@ pub fn show(edit app: App) {
 
   ui.row(height: :fill, children: () => {
     ui.column(width: :percent(58), children: () => {
-      ui.panel(notes_title(app), height: :fill, padding: (1, 0), () => prose(edit app.notebook))
+      notes_panel(edit app)
       details_panel(app.notebook)
       contradiction_panel(app.notebook)
     })
@@ -50,9 +50,24 @@ pub fn show(edit app: App) {
   help.show(edit app.is_help_open)
 }
 
-fn notes_title(app: App) -> Text {
+// A frame's corners, and the line and the spaces around its title.
+const title_margin = 6
+
+fn notes_panel(edit app: App) {
+  ui.with_size((columns, _) => {
+    title = notes_title(app, columns - title_margin)
+    ui.panel(title, height: :fill, padding: (1, 0), () => prose(edit app.notebook))
+  })
+}
+
+// A long name is cut short to leave room for the count.
+fn notes_title(app: App, columns: Int) -> Text {
   name = app.file.name()
-  if app.is_saved() { name } else { "{name} *" }
+  mark = if app.is_saved() { "" } else { " *" }
+  unread = app.notebook.findings.sentences.count(sentence => sentence.reading.has_italics())
+  if unread == 0 { return "{name}{mark}" }
+  status = "{mark} · {unread.with_noun("sentence", "sentences")} with italics"
+  tui.truncate(name, max(columns - tui.display_width(status), 1)) + status
 }
 
 fn file_warning(app: App) {
@@ -129,8 +144,7 @@ fn prose_styles(notebook: Notebook) -> List<StyledRange> {
       ranges.push(styled(span, Style { ..plain, underline: true }))
     }
 
-    for span in sentence.reading.skipped { ranges.push(styled(span, styles.skipped)) }
-    for span in sentence.reading.left_out { ranges.push(styled(span, styles.skipped)) }
+    for span in sentence.reading.italics() { ranges.push(styled(span, styles.skipped)) }
   }
 
   verdicts = notebook.deposit().map(deposit => findings.verdicts(deposit))

@@ -128,6 +128,7 @@ table Command | key: Str {
   undo        | "\x1a"
   redo        | "\x12"
   next        | "\x0e"
+  unread      | "\x07"
   save        | "\x13"
   export      | "\x0f"
 }
@@ -137,7 +138,7 @@ test "a command does the same whichever panel has the focus" (drawn: List<(u8, C
   var outcomes = List<List<(Text, Size, Bool, Bool)>>()
   for uses_tab in [false, true] {
     var screen = Screen.new("1 cuts 2. 2 cuts 3. 3 cuts 1.")
-    _ = screen.after(" 4 is ash.")
+    _ = screen.after(" 4 is ash under 1.")
     outcomes.push(drawn.first_items(6).map(((tabs, command)) => {
       shown = screen.after("\t".repeat(if uses_tab { tabs % 4 } else { 0 }) + command.key)
       page = screen.app.notebook.page
@@ -164,6 +165,8 @@ test "no keys make it panic, however small the screen" (
     "\x7f",
     "\x04",
     "\x0e",
+    "Perhaps 1 cuts 3. ",
+    "\x07",
     "\x1a",
     left,
     end,
@@ -246,4 +249,63 @@ test "the help explains a number in italics, and still fits the screen" {
   var screen = Screen.new("")
   shown = screen.after("\x1bOP")
   expect shown.contains("A number in italics") and shown.contains("Quit. The notes")
+}
+
+// Presses Ctrl-G, and returns the notes from the caret on.
+fn Screen.go_on(edit self) -> Text {
+  _ = @after("\x07")
+  @app.notebook.page.text[@app.notebook.page.caret()..]
+}
+
+test "Ctrl-G goes round what's unread, and the frame counts its sentences" {
+  var screen = Screen.new(
+    "9 overlies 14 in the north and 15 in the south.\n3 cuts 4.\nPerhaps 5 cuts 6 and seals 7."
+  )
+  expect screen.after("\x1b[1;5H").lines()[0].contains("dig.txt · 2 sentences with italics")
+  for next in ["15 in", "cuts 6", "seals 7", "15 in"] { expect screen.go_on().starts_with(next) }
+  expect screen.after("\x04").lines()[0].contains("dig.txt * · 1 sentence with italics")
+  expect not screen.after("\x07\x04\x1b[A").contains("italics")
+  caret = screen.app.notebook.page.caret()
+  expect screen.after("\x07").contains("there's nothing to go to")
+  expect screen.app.notebook.page.caret() == caret
+  expect not screen.after(left).contains("nothing to go to")
+}
+
+test "Ctrl-G comes back to the notes from another panel" {
+  var screen = Screen.new("14 lies mostly under 9.")
+  _ = screen.after("\t".repeat(each(0..3)) + "\x07")
+  expect screen.after("x").contains("mostly xunder")
+}
+
+test "Ctrl-G visits what's drawn in italics, in order, and nothing else" (picks: List<u8>) {
+  run_as_written()
+  pool = [
+    "3 cuts 4. ",
+    "9 (under 3) and 10 overlie 14 (cut by 4) and 15. ",
+    "Perhaps 5 is the same as 6. ",
+    "3 cuts 2, 4,5. ",
+    "Café over 4. ",
+    "\n",
+  ]
+  notes = picks.first_items(5).map(pick => pool[pick % pool.size]).join("")
+  var screen = Screen.new(notes), rests = List<Text>(), at = 0
+  for run in tui.styled_runs(notes, prose_styles(screen.app.notebook), 0) {
+    if run.style.italic { rests.push(notes[at..]) }
+    at += run.text.size
+  }
+
+  for rest in rests + rests.first_items(1) { expect screen.go_on() == rest }
+  expect screen.after("\x07").contains("nothing to go to") == rests.is_empty()
+}
+
+test "Ctrl-G doesn't stick at italics that start inside a grapheme" {
+  var screen = Screen.new("3 cuts 4 near \u{600}15. Perhaps 5 cuts 6.")
+  for next in ["\u{600}15", "cuts 6", "\u{600}15"] { expect screen.go_on().starts_with(next) }
+}
+
+test "a long name doesn't hide the frame's count" {
+  path: Path = "oyster-point-midden-trench-a-day-book.txt"
+  io.save(path, "Perhaps 5 cuts 6.")
+  var screen = Screen { app: App.open(path), session: ui.Session.new((80, 24)) }
+  expect screen.after(" ").lines()[0].contains("… * · 1 sentence with italics")
 }
