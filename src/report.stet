@@ -45,6 +45,7 @@ fn page(name: Str, notebook: Notebook, picture: Html) -> Html {
     )
   }
 
+  unread = not_counted(notebook)
   """
     <!doctype html>
     <html lang="en">
@@ -54,7 +55,7 @@ fn page(name: Str, notebook: Notebook, picture: Html) -> Html {
     {style}
     <h1>{name}</h1>
     <main>
-    <article><div class="notes">{notebook.page.text}</div>{contradictions}</article>
+    <article><div class="notes">{notebook.page.text}</div>{contradictions}{unread}</article>
     <figure>{picture}</figure>
     </main>
     </html>
@@ -67,4 +68,19 @@ fn chain_item(notebook: Notebook, step: Step) -> Html {
   line = notes[..span.start].count("\n") + 1
   summary = notebook.findings.summary(step)
   "<li><b>{summary}</b>: <q>{span.text_in(notes)}</q> <small>line {line}</small></li>"
+}
+
+// The sentences that have italics, if any do.
+fn not_counted(notebook: Notebook) -> Html {
+  notes = notebook.page.text
+  var items = List<Html>(), line = 1, counted_to: Size = 0
+  for sentence in notebook.findings.sentences {
+    if not sentence.reading.has_italics() { continue }
+    line += notes[counted_to..sentence.span.start].count("\n")
+    counted_to = sentence.span.start
+    items.push("<li><q>{sentence.span.text_in(notes)}</q> <small>line {line}</small></li>")
+  }
+
+  if items.is_empty() { return "" }
+  "<aside><h2>Not counted</h2><ul>{items}</ul></aside>"
 }

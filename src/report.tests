@@ -117,3 +117,20 @@ test "an export replaces the last one, and nothing else" (at_page: Occupant, at_
 }
 
 test "empty notes can be exported" { expect exported("").1.starts_with("<svg") }
+
+// Each item under "Not counted".
+fn unread_in(notes: Str) -> List<Text> {
+  between(between(exported(notes).0, "<h2>Not counted</h2>", "</ul>").join(""), "<li>", "</li>")
+}
+
+test "the sentences with italics are listed in order, with their lines" {
+  notes =
+    "9 overlies 14 in the north and 15 in the south.\n3 cuts 4.\nPerhaps 5 cuts 6 and seals 7."
+  expect unread_in(notes) == [
+    "<q>9 overlies 14 in the north and 15 in the south.</q> <small>line 1</small>",
+    "<q>Perhaps 5 cuts 6 and seals 7.</q> <small>line 3</small>",
+  ]
+  expect unread_in("\r\n\r\n<b> seals 4. 3 cuts 4. 5 cuts 6?")
+    == ["<q>&lt;b&gt; seals 4.</q> <small>line 3</small>", "<q>5 cuts 6?</q> <small>line 3</small>"]
+  expect not exported("3 cuts 4.").0.contains("Not counted")
+}

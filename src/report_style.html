@@ -6,6 +6,8 @@
   .notes { white-space: pre-wrap; overflow-wrap: anywhere; }
   .contradiction { border-left: 4px solid #b3261e; padding-left: 1em; }
   h2 { color: #b3261e; font-size: 1em; }
+  aside { border-left: 4px solid #8e3a8e; padding-left: 1em; overflow-wrap: anywhere; }
+  aside h2 { color: #8e3a8e; }
   small { color: #666; }
   @media print { svg { max-width: 100%; max-height: 95vh; height: auto; } }
 </style>
