@@ -1,5 +1,7 @@
 // Reading what a sentence states about deposits. A false statement does more harm than a missed
 // one, so this reads only the forms that it's sure of.
+part uncounted
+
 import ./measurements
 import ./numerals
 import ./vocabulary { Sense }
@@ -218,6 +220,7 @@ fn Reader.read_description(edit self, sentence: [Word]) -> Bool {
   @topic = subjects.numbers
   @is_describing = text_at(sentence, subjects.size) is ":" | "is" | "was"
   @at = subjects.size
+  if may_follow_verb(sentence, subjects) { @note_skipped(sentence, subjects.ends[0] - 2) }
   true
 }
 
@@ -252,32 +255,6 @@ fn Reader.pass_word(edit self, sentence: [Word]) {
   if word == ":" and @reading.described.has(text_at(sentence, @at - 2)) { return }
   @objects.clear()
   if vocabulary.ends_clause(word) { @topic.clear() }
-}
-
-// A phrase at this position that the writer may have meant as a statement.
-fn apparent_phrase(sentence: [Word], at: Size) -> Span? {
-  end = at + (try vocabulary.phrase_starting(sentence[at..])).words.size
-  if has_unspaced_list(sentence, end) { return words.span_of(sentence[at..end]) }
-  after = sentence[end + (try name_size(sentence[end..], is_first: true))..]
-  is_apparent = if sentence[..at].any(word => word.is_number() or word.text is "it" | "this") {
-    not vocabulary.units.has(text_at(after, 0))
-  } else {
-    can_follow_object(after) and not vocabulary.deposit_nouns.has(sentence[end - 1].text)
-  }
-
-  if is_apparent { words.span_of(sentence[at..end]) } else { none }
-}
-
-// Whether "4,5" or "layers 4,5" is at this position, and isn't a measurement.
-fn has_unspaced_list(sentence: [Word], start: Size) -> Bool {
-  first = text_at(sentence, start)
-  at = if first is "(" | "[" | "#" or vocabulary.deposit_nouns.has(first) {
-    start + 1
-  } else {
-    start
-  }
-
-  sentence.get(at)?.is_unspaced_list() == true and measurements.end_of(sentence, at) is none
 }
 
 fn Reading.add(edit self, subjects: [Text], said: Predicate) {
@@ -327,6 +304,12 @@ fn described_in(sentence: [Word]) -> Deposits? {
 
   // In "9 (shell) and 10 is ash", 10 starts a clause of its own.
   if vocabulary.description_verbs.has(next) and not subjects.has_remark { subjects } else { none }
+}
+
+// Whether the noun in this opening name could be a verb, as in "Pit cuts 5" or "Fills 2 and 3".
+fn may_follow_verb(sentence: [Word], named: Deposits) -> Bool {
+  text_at(sentence, named.ends[0] - 2) is "cuts" | "fills"
+    and (named.numbers.size == 1 or text_at(sentence, named.size) is "" | ".")
 }
 
 // The deposits at this position, if they open a clause. In "Sample 3 lies under 9", 3 doesn't.

@@ -290,3 +290,50 @@ test "a list doesn't go on past a unit in brackets, or into a remark that isn't 
   expect stated("20 (centimetres), 9 and 10 overlie 14.") == "9>14 10>14"
   expect stated("9 overlies 14 (like 3 (ash) and 15") == "9>14"
 }
+
+test "an uncounted phrase is in italics if a possible deposit ends its clause" {
+  for (sentence, phrase) in [
+    ("14 is ash under 9", "under"),
+    ("The pit cuts 5.", "cuts"),
+    ("Pit cuts 5.", "cuts"),
+    ("The pit cuts 5 and 6.", "cuts"),
+    ("The ditch cut 5.", "cut"),
+    ("Dark silt fills (4).", "fills"),
+    ("Doesn't cut 5.", "cut"),
+    ("Seems to fill 4.", "fill"),
+    ("“Overlies 15”", "Overlies"),
+    ("3 cuts 15-17.", "cuts"),
+    ("3 cuts layers 15/16 here.", "cuts"),
+    ("13 overlies the sand 14.", "overlies"),
+    ("13 overlies part of 14.", "overlies"),
+    ("Above: 14", "Above"),
+    ("Cut by: the ditch", "Cut by"),
+    ("13 lies under: 14 and 15.", "under"),
+  ] {
+    expect (sentence, stated(sentence), skipped(sentence)) == (sentence, "", phrase)
+  }
+}
+
+test "nouns, and phrases before other numbers, stay plain" {
+  expect skipped(
+    each(
+      "We emptied fill 3.",
+      "We emptied the upper fill (3).",
+      "We emptied fills 3 and 4.",
+      "Jo drew cuts 3 and 4.",
+      "Bone came from fills 3 and 4.",
+      "We drew the steep cut 12.",
+      "Cuts 5 and 6 are pits.",
+      "Fills 2 and 3: dark silt.",
+      "Fill 3 is silt.",
+      "Fill 3, a silt, is wet.",
+      "Cut 5.",
+      "14 is over 10-20 cm.",
+      "14 is over 1/2.",
+      "14 covers most of trench 2.",
+      "14 predates the survey of 1850.",
+      "14 predates AD 1850.",
+      "See below: 14 cuts 9.",
+    )
+  ) == ""
+}

@@ -8,10 +8,7 @@ import ./words { Word, text_at }
 pub fn possible_deposits(sentence: [Word], in_thousands: Bool) -> List<Word> {
   var found = List<Word>(), at: Size = 0, has_thousands = in_thousands
   while sentence.get(at) is some(word) {
-    end = measurements.end_of(sentence, at)
-      else end_of_label(sentence, at)
-      else end_of_date(sentence, at)
-      else end_of_years(sentence, at, has_thousands)
+    end = end_of_other(sentence, at, has_thousands)
     if end is none and could_be_deposit(sentence, at) {
       found.push(word)
       has_thousands = has_thousands or looks_like_year(word)
@@ -23,13 +20,25 @@ pub fn possible_deposits(sentence: [Word], in_thousands: Bool) -> List<Word> {
   found
 }
 
+// Where the measurement, label, date or year ends, if one starts at this position.
+pub fn end_of_other(sentence: [Word], at: Size, has_thousands: Bool) -> Size? {
+  measurements.end_of(sentence, at)
+    else end_of_label(sentence, at)
+    else end_of_date(sentence, at)
+    else end_of_years(sentence, at, has_thousands)
+}
+
 // "4,5" and "15-17" could be several, and so could "15/16" in a list.
 fn could_be_deposit(sentence: [Word], at: Size) -> Bool {
   word = sentence[at]
   if word.kind is not :figure { return word.is_number() }
   before = text_at(sentence, at - 1)
   is_listed = before is "," | "and" | "&" or vocabulary.deposit_nouns.has(before)
-  word.is_unspaced_list() or is_range(word) or (is_listed and word.numbers_joined_by("/") == 2)
+  could_be_listed(word) and (is_listed or not word.text.contains("/"))
+}
+
+pub fn could_be_listed(word: Word) -> Bool {
+  word.is_number() or word.is_unspaced_list() or is_range(word) or word.numbers_joined_by("/") == 2
 }
 
 fn is_range(word: Word) -> Bool {

@@ -112,6 +112,9 @@ pub const dated_events =
 
 pub const persons = set_of("i we he she they")
 
+// What a person does to a deposit, besides the verbs that end in -ed or -ing.
+pub const recording_verbs = set_of("dig dug draw drew drawn see saw found took left")
+
 pub const articles = set_of("the a an")
 
 // A sentence that starts with a number and one of these describes a deposit.
@@ -227,4 +230,20 @@ const denials = set_of("not no never neither nor none nothing nowhere cannot")
 
 pub fn is_denial(word: Str) -> Bool {
   denials.has(word) or word.ends_with("n't") or word.ends_with("n’t")
+}
+
+pub const auxiliaries = set_of("do does did can may might must could would should seems appears")
+
+const hedging_adverbs = set_of("""
+  not never perhaps maybe possibly probably presumably apparently likely tentatively provisionally
+  """)
+
+// Whether this word can come between a subject and its verb, as in "14 may not directly cut 9".
+pub fn leads_to_verb(word: Str) -> Bool {
+  fillers.has(word)
+    or auxiliaries.has(word)
+    or hedging_adverbs.has(word)
+    or word is "to" | "be" | "cannot"
+    or word.ends_with("n't")
+    or word.ends_with("n’t")
 }

@@ -1,0 +1,90 @@
+// Finding the phrases that state nothing, but that the writer may have meant as statements. These
+// decide a warning and not a link, so a phrase that could be either is kept.
+part of grammar
+
+// Such a phrase, if one starts at this position.
+fn apparent_phrase(sentence: [Word], at: Size) -> Span? {
+  end = at + (try vocabulary.phrase_starting(sentence[at..])).words.size
+  is_apparent = if text_at(sentence, end) == ":" {
+    opens_clause(before_fillers(sentence[..at])) or leads_to_deposit(sentence, end + 1)
+  } else {
+    has_unspaced_list(sentence, end)
+      or is_between_deposits(sentence, at, end)
+      or (leads_to_deposit(sentence, end) and not is_noun(sentence, end - 1))
+  }
+
+  if is_apparent { words.span_of(sentence[at..end]) } else { none }
+}
+
+fn before_fillers(run: [Word]) -> [Word] {
+  last = run.find_last_where(word => not vocabulary.fillers.has(word.text)) else return run[..0]
+  run[..=last]
+}
+
+// Whether "4,5" or "layers 4,5" is at this position, and isn't a measurement.
+fn has_unspaced_list(sentence: [Word], start: Size) -> Bool {
+  first = text_at(sentence, start)
+  at = if first is "(" | "[" | "#" or vocabulary.deposit_nouns.has(first) {
+    start + 1
+  } else {
+    start
+  }
+
+  sentence.get(at)?.is_unspaced_list() == true and measurements.end_of(sentence, at) is none
+}
+
+fn is_between_deposits(sentence: [Word], start: Size, end: Size) -> Bool {
+  size = name_size(sentence[end..], is_first: true) else return false
+  sentence[..start].any(word => word.is_number() or word.text is "it" | "this")
+    and not vocabulary.units.has(text_at(sentence, end + size))
+}
+
+// Whether "9", "the sand 9", "part of 9" or "15-17" is at this position, and ends its clause.
+fn leads_to_deposit(sentence: [Word], start: Size) -> Bool {
+  if name_size(sentence[start..], is_first: true) is some(size)
+      and can_follow_object(sentence[start + size..]) {
+    return true
+  }
+
+  for at in start..sentence.size {
+    word = sentence[at]
+    if numerals.end_of_other(sentence, at, has_thousands: false) is not none { break }
+    if numerals.could_be_listed(word) and not vocabulary.written_fractions.has(word.text) {
+      after = sentence[at + 1..]
+      return can_follow_object(after) or is_at_break(after)
+    }
+
+    is_name = vocabulary.deposit_nouns.has(word.text) and text_at(sentence, at + 1) != "of"
+    if not (is_name or word.text == "of" or is_description(sentence[at..])) { break }
+  }
+
+  false
+}
+
+// Whether a clause ends just before these words.
+fn is_at_break(rest: [Word]) -> Bool {
+  next = rest.first() else return true
+  (next.kind is :mark or first_clause(rest).is_empty()) and not is_measure(rest)
+}
+
+// Whether this word is like "fill" in "We emptied fill 3", and not like "cuts" in "The pit cuts 3".
+fn is_noun(sentence: [Word], at: Size) -> Bool {
+  (before, word) = (text_at(sentence, at - 1), sentence[at].text)
+  if not vocabulary.deposit_nouns.has(word) { return false }
+  if vocabulary.articles.has(before) or text_at(sentence, at + 1) == "of" { return true }
+  if sentence.get(at + 1)?.is_numeric() != true { return false }
+  is_plural = word.ends_with("s")
+  if deposits(sentence[at..], (_, _) => true) is some(named) {
+    if is_plural and named.numbers.size == 1 { return false }
+    after = sentence[at + named.size..]
+    if opens_clause(sentence[..at]) and is_predicate(after[aside_size(after)..]) { return true }
+  }
+
+  if at == 0 or vocabulary.leads_to_verb(before) { return false }
+  word == "fill"
+    or vocabulary.prepositions.has(before)
+    or before.ends_with("ed")
+    or before.ends_with("ing")
+    or vocabulary.recording_verbs.has(before)
+    or not (is_plural or vocabulary.deposit_nouns.has(before) or before.ends_with("s"))
+}
