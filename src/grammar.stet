@@ -142,7 +142,7 @@ fn Reader.read_clause(edit self, sentence: [Word]) -> Bool {
     if @read_predicate(subjects.numbers, rest, subjects.size + aside) {
       @topic = subjects.numbers
       @read_remarks(rest[..subjects.size])
-      for at in aside_start..aside_start + aside { @note_skipped(sentence, at) }
+      @read_aside(subjects.numbers, sentence, aside_start, aside_start + aside)
       return true
     }
   }
@@ -155,7 +155,7 @@ fn Reader.read_clause(edit self, sentence: [Word]) -> Bool {
   // In "11 fills 12, cut into 15" it's 12 that cuts, so there a comma needs a verb such as "cuts".
   // In "14 lies under layer 9 and cut 10", "cut" may be no verb at all.
   carries_on = match rest[0].text {
-    "and" => text_at(rest, 1) is not "cut" | "fill" or text_at(rest, 2) is "by" | "into"
+    "and" => text_at(rest, 1) is not "cut" | "fill" or text_at(rest, 2) is "by" | "into" | "of"
     "but" | ":" => true
     "," => @is_describing or (verb(rest[1..]) is some(next) and next.is_singular)
     else => false
@@ -168,15 +168,33 @@ fn Reader.read_clause(edit self, sentence: [Word]) -> Bool {
     and @read_predicate(@topic, rest, 1)
 }
 
+// Reads what stands between some subjects and their verb, as in "12, the fill of 11, lies under 8".
+fn Reader.read_aside(edit self, subjects: [Text], sentence: [Word], start: Size, end: Size) {
+  var unread = start
+  aside = sentence[start..end]
+  if gives_fill(aside, subjects.size) and predicate(subjects, aside[1..]) is some(said) {
+    @reading.add(subjects, said)
+    @read_remarks(aside[1..=said.size])
+    unread += 1 + said.size
+  }
+
+  for at in unread..end { @note_skipped(sentence, at) }
+}
+
+// In "12 and 13, the fill of 11, lie under 8", the aside may be about 13 alone.
+fn gives_fill(aside: [Word], subject_count: Size) -> Bool {
+  text_at(aside, 0) == ","
+    and vocabulary.phrase_starting(aside[1..]) is some(phrase)
+    and phrase.is_fill_of()
+    and phrase.words.has("fills") == (subject_count > 1)
+}
+
 // Whether the words after this one name another deposit, as in "3 cuts 4 and the fill of 5" or
 // "Pit 3: fills 4 and 5".
 fn Reader.names_fill(self, sentence: [Word]) -> Bool {
   phrase = vocabulary.phrase_starting(sentence[@at + 1..]) else return false
-  match phrase.words {
-    [.., "fill" | "fills", "of"] => not @is_describing
-    ["fills"] => sentence[@at].kind is :mark and names_hollow(sentence[..=@at])
-    else => false
-  }
+  if phrase.is_fill_of() { return not @is_describing }
+  phrase.words is ["fills"] and sentence[@at].kind is :mark and names_hollow(sentence[..=@at])
 }
 
 // "A pit with steep sides" and "a pit about 2 m wide" do, but "pit silt" doesn't.
@@ -392,6 +410,7 @@ fn aside_size(rest: [Word]) -> Size {
   closer = match (text_at(rest, 0), text_at(rest, 1)) {
     ("(", _) => ")"  // Its brackets don't balance.
     (",", next) if vocabulary.articles.has(next) => ","
+    (",", _) if vocabulary.phrase_starting(rest[1..])?.words is some([.., "fill", "of"]) => ","
     else => return 0
   }
 

@@ -250,7 +250,9 @@ test "heights, widths and sample numbers aren't deposits" {
 
 test "a phrase in an aside is in italics, since it doesn't count" {
   expect skipped("14 (under 9) cuts 15.") == "under"
-  expect skipped("2, the fill of 3, lies under 9.") == "the fill of"
+  expect skipped("2 (the fill of 3) lies under 9.") == "the fill of"
+  expect skipped("2, a lens over 3, lies under 9.") == "over"
+  expect skipped("1 and 2, the fill of 3, lie under 9.") == "the fill of"
 }
 
 test "plain statements that only look like a new clause or a pit's fills" {
@@ -336,4 +338,27 @@ test "nouns, and phrases before other numbers, stay plain" {
       "See below: 14 cuts 9.",
     )
   ) == ""
+}
+
+test "a fill needs no article, and can be primary, upper or the like" {
+  fill =
+    "{each("", "the ")}{each("", "primary ", "secondary ", "upper ", "lower ", "basal ")}fill of"
+  for link in [" is", ":", " is silt,", " is silt and"] {
+    expect stated("3{link} {fill} pit [4].") == "3>4" and skipped("3{link} {fill} 4.") == ""
+  }
+
+  expect stated("3 lies under 5 and {fill} 4.") == "3<5"
+  expect skipped("3 lies under 5 and {fill} 4.") == fill
+  expect stated("3 lies under {fill} 4.") == "" and stated("{fill} 4 lies under 5.") == ""
+  expect stated("3 is a possible {fill} 4.") == ""
+  expect stated("12, {fill} 11, lies under 8.") == "12<8 12>11"
+  expect skipped("12, {fill} 11, lies under 8.") == ""
+}
+
+test "a fill that's given in an aside follows the rules for lists and guesses" {
+  expect stated("12 and 13, the fills of 10 (a pit) and 11, lie under 8.")
+    == "12<8 13<8 12>10 12>11 13>10 13>11"
+  expect stated("12, the fill of 2 pits, lies under 8.") == "12<8"
+  expect stated("12, the fill of 11, probably lies under 8.") == ""
+  expect stated("The bone from 12, the fill of 11, lies under 8.") == ""
 }

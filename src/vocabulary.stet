@@ -7,6 +7,9 @@ pub type Sense = later | earlier | same
 // A phrase of time can be followed by a year as well as by a deposit.
 pub data Phrase { words: List<Text>, sense: Sense, is_of_time: Bool }
 
+// As "the fill of" and "upper fill of" are.
+pub fn Phrase.is_fill_of(self) -> Bool { @words is [.., "fill" | "fills", "of"] }
+
 fn phrases_for(sense: Sense, listed: Str, is_of_time: Bool = false) -> List<Phrase> {
   listed.split(',')
     .map(phrase => Phrase { words: phrase.words().map(word => copy word), sense, is_of_time })
@@ -16,7 +19,10 @@ const later_phrases = """
   over, above, on top of, lies on, lie on, lay on, rests on, rest on, sits on, sit on, overlies,
   overlie, overlay, overlays, cuts, cut, cuts into, cut into, cuts through, cut through, truncates,
   truncate, seals, seal, covers, cover, caps, cap, fills, fill, the fill of, a fill of, fills of,
-  the fills of
+  the fills of, fill of, primary fill of, the primary fill of, a primary fill of, secondary fill of,
+  the secondary fill of, a secondary fill of, upper fill of, the upper fill of, an upper fill of,
+  lower fill of, the lower fill of, a lower fill of, basal fill of, the basal fill of,
+  a basal fill of
   """
 
 const earlier_phrases = """
@@ -35,13 +41,12 @@ const phrases = phrases_for(:later, later_phrases)
   + phrases_for(:earlier, earlier_in_time, is_of_time: true)
   + phrases_for(:same, same_phrases)
 
-const first_words = Set.of(phrases.map(phrase => phrase.words[0]))
+const by_first_word = phrases.group_by(phrase => phrase.words[0])
 
 // The longest phrase that these words start with.
 pub fn phrase_starting(rest: [Word]) -> Phrase? {
-  if not first_words.has((try rest.first()).text) { return none }
   var longest: Phrase? = none
-  for phrase in phrases {
+  for phrase in try by_first_word.get((try rest.first()).text) {
     if words.starts_with(rest, phrase.words) and phrase.words.size > (longest?.words.size else 0) {
       longest = phrase
     }
