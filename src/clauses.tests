@@ -323,3 +323,25 @@ test "remarks don't make subjects of the tail of another list" (first: Item, res
     expect_states("{opening} {first.text()}{joiner} {listed(rest)} lie under 9.", [])
   }
 }
+
+test "a list can be followed by with" (lists: Crossing) {
+  for ending in ["a diffuse boundary", "ash, shell and bone", "a sharp edge, and the sand is wet"] {
+    expect_states("{lists.text()} with {ending}.", lists.statements())
+  }
+}
+
+test "with relates no measurement, quality or new subject" (plain: Claim, first: Remark, next: u8) {
+  expect_states("{plain.text()} cm with ease.", [])
+  expect_states("{plain.text()} with respect to colour.", [])
+  expect_states("{plain.subject} predates 1850 with certainty.", [])
+  opening = "{plain.text()}{first.text} and {next}"
+  for contents in ["ash", "ash and bone", "ash (grey), shell and bone"] {
+    for said in [
+      "lies under 7", "is wet", "contains a tooth", "slopes down", "and 7 here are wet",
+    ] {
+      expect_states("{opening} with {contents} {said}.", [plain.statement()])
+    }
+
+    expect_states("{opening} with {contents} and is wet.", [plain.statement(), plain.about(next)])
+  }
+}

@@ -475,6 +475,7 @@ fn lacking_subjects(rest: [Word]) -> Size {
 
 // Whether a number that's followed by these words can have this place in a list of objects.
 fn can_join_objects(after: [Word], place: Place) -> Bool {
+  if place is not :first and has_verb_past_with(after, place) { return false }
   can_follow_object(after) and match place {
     :first => true
     :later if text_at(after, 0) == "(" => not has_verb_past_asides(after)
@@ -483,6 +484,25 @@ fn can_join_objects(after: [Word], place: Place) -> Bool {
       and not measurements.starts_with_unit(after)
       and not has_verb_past_asides(after)
   }
+}
+
+// Whether these words are like "with ash and bone lies under 7". In "with a sharp edge and is wet",
+// the verb belongs to the first subject.
+fn has_verb_past_with(after: [Word], place: Place) -> Bool {
+  var part = if place is :past_remark { after_remarks(after) } else { after }
+  if text_at(part, 0) != "with" { return false }
+  while not has_verb_past_asides(part) and lacking_subjects(part) == 0 {
+    part = after_remarks(part[first_clause(part).size..])
+    if text_at(part, 0) is not "," | "and" { return false }
+    part = part[1..]
+    starts_clause = verb(part) is not none
+      or vocabulary.verbs.has(text_at(part, 0))
+      or vocabulary.likely_verbs.has(text_at(part, 0))
+      or name_size(part, is_first: true) is not none
+    if starts_clause or text_at(part, 0) is "and" | "it" { return false }
+  }
+
+  true
 }
 
 // Takes each number in this list for a year if it's four bare digits, and otherwise for an object.
@@ -589,6 +609,10 @@ fn is_description(rest: [Word]) -> Bool {
 fn can_follow_object(rest: [Word]) -> Bool {
   next = rest.first() else return true
   if verb(rest[aside_size(rest)..]) is not none or has_verb_in_clause(rest) { return false }
+  if next.text == "with" {
+    return text_at(rest, 1) is not "respect" | "regard" | "regards"
+  }
+
   vocabulary.followers.has(next.text) and not denies_place(rest) and not is_measure(rest)
 }
 
