@@ -1,6 +1,6 @@
 // Reading what a sentence states about deposits. A false statement does more harm than a missed
 // one, so this reads only the forms that it's sure of.
-part uncounted
+part uncounted, wordings
 
 import ./measurements
 import ./numerals
@@ -139,7 +139,8 @@ fn Reader.read_clause(edit self, sentence: [Word]) -> Bool {
   if subjects_at(sentence[@read_to..], @at - @read_to) is some(subjects) {
     aside_start = @at + subjects.size
     aside = aside_size(sentence[aside_start..])
-    if @read_predicate(subjects.numbers, rest, subjects.size + aside) {
+    if @read_predicate(subjects.numbers, rest, subjects.size + aside)
+        or @read_sameness(subjects.numbers, sentence, aside_start + aside) {
       @topic = subjects.numbers
       @read_remarks(rest[..subjects.size])
       @read_aside(subjects.numbers, sentence, aside_start, aside_start + aside)
@@ -147,6 +148,7 @@ fn Reader.read_clause(edit self, sentence: [Word]) -> Bool {
     }
   }
 
+  if @read_inversion(sentence) { return true }
   if rest[0].text == "which" and @objects.size == 1 and @read_predicate(@objects, rest, 1) {
     @topic.clear()  // What comes next could be about either deposit.
     return true
@@ -165,6 +167,7 @@ fn Reader.read_clause(edit self, sentence: [Word]) -> Bool {
     and not @topic.is_empty()
     and not @names_fill(sentence)
     and not (rest[0].text is "and" | "but" and places_next_clause(rest[1..]))
+    and inversion(rest[1..]) is none
     and @read_predicate(@topic, rest, 1)
 }
 
@@ -216,7 +219,6 @@ fn Reader.read_predicate(edit self, subjects: [Text], rest: [Word], start: Size)
 
   // Likewise, "fill" is no verb in "Pit 3 fill 4".
   if subjects.size == 1 and rest[start + said.verb.size - 1].text == "fill" { return false }
-  @is_describing = false
   @reading.add(subjects, said)
   @read_remarks(rest[start..start + said.size])
 
@@ -225,10 +227,17 @@ fn Reader.read_predicate(edit self, subjects: [Text], rest: [Word], start: Size)
     @reading.described = described.numbers
   }
 
-  @at += start + said.size
-  @read_to = @at
-  @objects = if said.years.is_empty() { said.objects } else { [] }  // "Which" could be the year.
+  // "Which" could be the year.
+  @end_statement(@at + start + said.size, if said.years.is_empty() { said.objects } else { [] })
   true
+}
+
+// A "which" that came next would be about `last_named`.
+fn Reader.end_statement(edit self, end: Size, last_named: [Text]) {
+  @at = end
+  @read_to = end
+  @objects = last_named
+  @is_describing = false
 }
 
 fn Reader.read_description(edit self, sentence: [Word]) -> Bool {
@@ -723,11 +732,16 @@ fn starts_with_plural_verb(rest: [Word]) -> Bool {
 
 // Whether these words are like "under 5 there are stones" or "under 5, the sand is wet".
 fn places_next_clause(rest: [Word]) -> Bool {
-  start = if text_at(rest, 0) is "directly" | "immediately" | "just" { 1 } else { 0 }
-  if not vocabulary.places.has(text_at(rest, start)) { return false }
-  listed = deposits(rest[start + 1..], (_, _) => true) else return false
-  after = rest[start + 1 + listed.size..]
+  start = place_size(rest) else return false
+  listed = deposits(rest[start..], (_, _) => true) else return false
+  after = rest[start + listed.size..]
   clause = first_clause(if text_at(after, 0) == "," { after[1..] } else { after })
   has_person(clause)
     or (clause.size > 0 and clause[1..].any(word => vocabulary.verbs.has(word.text)))
+}
+
+// Reads "under" or "directly above", and counts the words.
+fn place_size(rest: [Word]) -> Size? {
+  start = if text_at(rest, 0) is "directly" | "immediately" | "just" { 1 } else { 0 }
+  if vocabulary.places.has(text_at(rest, start)) { start + 1 } else { none }
 }

@@ -362,3 +362,59 @@ test "a fill that's given in an aside follows the rules for lists and guesses" {
   expect stated("12, the fill of 11, probably lies under 8.") == ""
   expect stated("The bone from 12, the fill of 11, lies under 8.") == ""
 }
+
+test "deposits can be the same, if the clause ends there" {
+  ending = each("", ".", " floor.", " floor, a clay", " deposit (clay)", "; it rained")
+  expect stated("8 and 9 are the same{ending}") == "8=9"
+  expect stated("Layers 7, 8 (ash) and 9 were clearly the same{ending}") == "7=8 7=9"
+  for unsure in [
+    "Perhaps 8 and 9 are",
+    "8 and 9 are not",
+    "8 and 9 may be",
+    "Samples 8 and 9 are",
+  ] {
+    expect stated("{unsure} the same{ending}") == ""
+    expect skipped("{unsure} the same{ending}") == "the same"
+  }
+
+  expect stated("8 and 9 are the same floor and lie under 7.") == "8=9 8<7 9<7"
+}
+
+test "deposits that are only alike aren't the same" {
+  quality = each("colour", "in colour", "floor level", "age", "kind of floor", "- 20 cm thick")
+  expect stated("8 and 9 are the same {quality}.") == ""
+  expect skipped("8 and 9 are the same {quality}.") == ""
+  expect stated("The finds from 7, 8 and 9 are the same.") == ""
+}
+
+test "the place can come before the subject" {
+  verb = each("is", "are", "lies", "lie")
+  expect stated("{each("Under", "Below", "Directly beneath")} 8 {verb} 10, a dump.") == "10<8"
+  expect stated("{each("Over", "Above")} 8 (ash) and 9 {verb} layers 10 and 11.")
+    == "10>8 10>9 11>8 11>9"
+}
+
+test "a place before its subject joins other clauses" {
+  expect stated("3 cuts 4, and under 8 and 9 is 10, which overlies 13.") == "3>4 10<8 10<9 10>13"
+  expect stated("Under 8, a floor, is 10 and 11 cuts 12.") == "10<8 11>12"
+}
+
+test "a place before its subject states nothing of a guess, a count or a measurement" {
+  for unsure in [
+    "Perhaps under 8 is 10.",
+    "Not under 8 is 10.",
+    "Here under 8 is probably 10.",
+    "Here under 8 is not 10.",
+    "Here under 8 was 10.",
+    "The count under 8 is 10.",
+    "So under 8 and 9 are 10 and 11, respectively.",
+  ] {
+    expect (unsure, stated(unsure), skipped(unsure)) == (unsure, "", "under")
+  }
+
+  for other in ["8 is 10 cm of sand", "8 are 3 pits", "8 is sample 10", "20 cm is 10"] {
+    expect stated("Under {other}.") == "" and skipped("Under {other}.") == ""
+  }
+
+  expect stated("Under 20 (cm) is 10.") == ""
+}

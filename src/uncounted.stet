@@ -4,20 +4,33 @@ part of grammar
 
 // Such a phrase, if one starts at this position.
 fn apparent_phrase(sentence: [Word], at: Size) -> Span? {
+  if is_apparent_sameness(sentence, at) { return words.span_of(sentence[at..at + 2]) }
   end = at + (try vocabulary.phrase_starting(sentence[at..])).words.size
   is_apparent = if text_at(sentence, end) == ":" {
-    opens_clause(before_fillers(sentence[..at])) or leads_to_deposit(sentence, end + 1)
+    opens_clause(before_verb(sentence[..at])) or leads_to_deposit(sentence, end + 1)
   } else {
     has_unspaced_list(sentence, end)
       or is_between_deposits(sentence, at, end)
+      or is_inverted(sentence, end)
       or (leads_to_deposit(sentence, end) and not is_noun(sentence, end - 1))
   }
 
   if is_apparent { words.span_of(sentence[at..end]) } else { none }
 }
 
-fn before_fillers(run: [Word]) -> [Word] {
-  last = run.find_last_where(word => not vocabulary.fillers.has(word.text)) else return run[..0]
+// As in "8 and 9 may be the same floor".
+fn is_apparent_sameness(sentence: [Word], at: Size) -> Bool {
+  after = sentence[at + (sameness_size(sentence[at..]) else return false)..]
+  subjects = words.before_remarks(before_verb(sentence[..at]))
+  (is_at_break(after) or can_follow_object(after))
+    and subjects.last() is some(last)
+    and (last.is_number() or last.text == ",")
+    and subjects.count(word => word.is_number()) > 1
+}
+
+// These words, less any such as "is not directly" at their end.
+fn before_verb(run: [Word]) -> [Word] {
+  last = run.find_last_where(word => not vocabulary.leads_to_verb(word.text)) else return run[..0]
   run[..=last]
 }
 
@@ -37,6 +50,21 @@ fn is_between_deposits(sentence: [Word], start: Size, end: Size) -> Bool {
   size = name_size(sentence[end..], is_first: true) else return false
   sentence[..start].any(word => word.is_number() or word.text is "it" | "this")
     and not vocabulary.units.has(text_at(sentence, end + size))
+}
+
+// Whether the phrase that ends here is like the one in "Under 8 is probably 10".
+fn is_inverted(sentence: [Word], end: Size) -> Bool {
+  if vocabulary.deposit_nouns.has(sentence[end - 1].text) { return false }
+  listed = deposits(sentence[end..], (_, _) => true) else return false
+  start = end + listed.size + aside_size(sentence[end + listed.size..])
+  size = sentence[start..].find_where(word => {
+    not vocabulary.leads_to_verb(word.text) and word.text != "there"
+  })
+
+  size is some(skipped)
+    and skipped > 0
+    and leads_to_deposit(sentence, start + skipped)
+    and sentence[start].text is not "in" | "to"
 }
 
 // Whether "9", "the sand 9", "part of 9" or "15-17" is at this position, and ends its clause.
