@@ -146,6 +146,12 @@ fn Reader.read_clause(edit self, sentence: [Word]) -> Bool {
       @read_aside(subjects.numbers, sentence, aside_start, aside_start + aside)
       return true
     }
+
+    if starts_description(sentence[aside_start + aside..], subjects.numbers.size)
+        and @read_participle(subjects.numbers, sentence, aside_start) {
+      @read_remarks(rest[..subjects.size])
+      return true
+    }
   }
 
   if @read_inversion(sentence) { return true }
@@ -173,15 +179,35 @@ fn Reader.read_clause(edit self, sentence: [Word]) -> Bool {
 
 // Reads what stands between some subjects and their verb, as in "12, the fill of 11, lies under 8".
 fn Reader.read_aside(edit self, subjects: [Text], sentence: [Word], start: Size, end: Size) {
+  found = if gives_fill(sentence[start..end], subjects.size) {
+    predicate(subjects, sentence[start + 1..end]).map(said => (start + 1, said))
+  } else if text_at(sentence, start) == "," and subjects.size == 1 {
+    participle(subjects, sentence[..end], start)
+  } else {
+    none
+  }
+
   var unread = start
-  aside = sentence[start..end]
-  if gives_fill(aside, subjects.size) and predicate(subjects, aside[1..]) is some(said) {
-    @reading.add(subjects, said)
-    @read_remarks(aside[1..=said.size])
-    unread += 1 + said.size
+  if found is some((at, said)) {
+    @add_at(subjects, said, sentence, start, at)
+    unread = at + said.size
   }
 
   for at in unread..end { @note_skipped(sentence, at) }
+}
+
+// Counts a predicate that's at `at`, and passes over the words from `start` to there.
+fn Reader.add_at(
+  edit self,
+  subjects: [Text],
+  said: Predicate,
+  sentence: [Word],
+  start: Size,
+  at: Size,
+) {
+  for passed in start..at { @note_skipped(sentence, passed) }
+  @reading.add(subjects, said)
+  @read_remarks(sentence[at..at + said.size])
 }
 
 // In "12 and 13, the fill of 11, lie under 8", the aside may be about 13 alone.
@@ -227,8 +253,7 @@ fn Reader.read_predicate(edit self, subjects: [Text], rest: [Word], start: Size)
     @reading.described = described.numbers
   }
 
-  // "Which" could be the year.
-  @end_statement(@at + start + said.size, if said.years.is_empty() { said.objects } else { [] })
+  @end_statement(@at + start + said.size, said.last_named())
   true
 }
 
@@ -311,6 +336,11 @@ data Deposits {
 }
 
 data Predicate { verb: Verb, objects: List<Text> = [], years: List<Span> = [], size: Size }
+
+// After a year, "which" could be about that.
+fn Predicate.last_named(self) -> List<Text> {
+  if @years.is_empty() { @objects } else { [] }
+}
 
 // `span` is all of "is clearly later than", and `phrase` is just "later than".
 data Verb {
@@ -435,7 +465,11 @@ fn after_remarks(rest: [Word]) -> [Word] { rest[words.remark_size(rest)..] }
 
 // Reads "lies under 9 and 10".
 fn predicate(subjects: [Text], rest: [Word]) -> Predicate? {
-  found = try verb(rest)
+  predicate_with(try verb(rest), subjects, rest)
+}
+
+// The same, for a verb that's been found at the front of these words.
+fn predicate_with(found: Verb, subjects: [Text], rest: [Word]) -> Predicate? {
   list = rest[found.size..]
   objects = try objects_in(list)
   var said = Predicate { size: found.size + objects.size, verb: found }

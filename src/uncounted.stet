@@ -5,7 +5,7 @@ part of grammar
 // Such a phrase, if one starts at this position.
 fn apparent_phrase(sentence: [Word], at: Size) -> Span? {
   if is_apparent_sameness(sentence, at) { return words.span_of(sentence[at..at + 2]) }
-  end = at + (try vocabulary.phrase_starting(sentence[at..])).words.size
+  end = at + (try phrase_size(sentence[at..]))
   is_apparent = if text_at(sentence, end) == ":" {
     opens_clause(before_verb(sentence[..at])) or leads_to_deposit(sentence, end + 1)
   } else {
@@ -16,6 +16,12 @@ fn apparent_phrase(sentence: [Word], at: Size) -> Span? {
   }
 
   if is_apparent { words.span_of(sentence[at..end]) } else { none }
+}
+
+// Counts the words of the phrase or the participle that comes first.
+fn phrase_size(rest: [Word]) -> Size? {
+  if vocabulary.participle_sense(text_at(rest, 0)) is not none { return 1 }
+  vocabulary.phrase_starting(rest)?.words.size
 }
 
 // As in "8 and 9 may be the same floor".

@@ -55,6 +55,13 @@ pub fn phrase_starting(rest: [Word]) -> Phrase? {
   longest
 }
 
+// These only count in a description, as in "11 is a posthole cutting 10".
+pub table participle_sense(word: Str) -> Sense? {
+  "cutting" or "overlying" or "sealing" or "filling" => :later
+  "underlying" => :earlier
+  else         => none
+}
+
 fn set_of(listed: Str) -> Set<Text> { Set.of(listed.words().map(word => copy word)) }
 
 // These can say where the next clause happens, as in "under 5 there are stones".

@@ -59,5 +59,80 @@ fn Reader.read_inversion(edit self, sentence: [Word]) -> Bool {
   @read_remarks(rest[verb_at + 1..=verb_at + subjects.size])
   @end_statement(@at + verb_at + 1 + subjects.size, subjects.numbers)
   @topic.clear()  // What comes next could be about either deposit.
+  if subjects.numbers.size == 1
+      and text_at(sentence, @at) == ","
+      and vocabulary.articles.has(text_at(sentence, @at + 1)) {
+    _ = @read_participle(subjects.numbers, sentence, @at)
+  }
+
   true
+}
+
+// Whether these words go on to say what so many subjects are.
+fn starts_description(rest: [Word], subject_count: Size) -> Bool {
+  match text_at(rest, 0) {
+    ":" => true
+    "is" | "was" => subject_count == 1
+    "are" | "were" => subject_count > 1
+    else => false
+  }
+}
+
+// Reads the rest of "11 is a posthole cutting 10". The subjects end at `start`.
+fn Reader.read_participle(edit self, subjects: [Text], sentence: [Word], start: Size) -> Bool {
+  if @is_denied or (@is_paired and subjects.size > 1) { return false }
+  (at, said) = participle(subjects, sentence, start) else return false
+  @add_at(subjects, said, sentence, start, at)
+  @end_statement(at + said.size, said.last_named())
+  @topic = subjects
+  true
+}
+
+// Finds "cutting 10" and its position, in a description that runs on from `start`.
+fn participle(subjects: [Text], sentence: [Word], start: Size) -> (Size, Predicate)? {
+  has_thousands = subjects.any(subject => words.digit_count(subject) >= year_digits)
+  verb_at = start + aside_size(sentence[start..])
+  var at = start, is_denied = false
+  while sentence.get(at) is some(word) {
+    if vocabulary.participle_sense(word.text) is some(sense) {
+      if is_denied or leads_to_adjective(sentence[..at]) { return none }
+      span = word.span
+      found = Verb { sense, span, phrase: span, is_of_time: false, is_singular: false, size: 1 }
+      return (at, try predicate_with(found, subjects, sentence[at..]))
+    }
+
+    is_denied = vocabulary.is_denial(word.text) or (is_denied and word.text != "but")
+    other_end = numerals.end_of_other(sentence, at, has_thousands)
+    if other_end is none and at != verb_at and changes_subject(sentence, at) { return none }
+    at = other_end else (at + 1)
+  }
+
+  none
+}
+
+// As the words before "underlying" do in "11 is a hole in the underlying layer 10".
+fn leads_to_adjective(run: [Word]) -> Bool {
+  last = run.last_where(word => not word.text.ends_with("ly"))?.text else return false
+  vocabulary.articles.has(last)
+    or vocabulary.prepositions.has(last)
+    or vocabulary.places.has(last)
+    or last is "its" | "their"
+}
+
+// Whether a description could be about something else from this word on, as it is in "6 is sand
+// with a slab", "6 is sand and has a slab" and "6 is sealed by a slab".
+fn changes_subject(sentence: [Word], at: Size) -> Bool {
+  (before, word) = (text_at(sentence, at - 1), sentence[at].text)
+  match word {
+    "with" | "containing" | ";" | "which" | "that" | "where" | "while" | "whereas" | "because" =>
+      true
+    "is" | "was" | "are" | "were" => before is not "," | "and" | "but" | ":"
+    _ if numerals.could_be_listed(sentence[at]) => true
+    _ if vocabulary.phrase_starting(sentence[at..])?.words is some([_, "by"]) => true
+    _ if vocabulary.articles.has(before) or vocabulary.prepositions.has(before) => false
+    else => vocabulary.verbs.has(word)
+      or word is "lies" | "lay" | "sits" | "rests"
+      or has_person(sentence[at..].first_items(2))
+      or verb(sentence[at..])?.is_singular == true
+  }
 }
