@@ -1,6 +1,6 @@
 // Reading what a sentence states about deposits. A false statement does more harm than a missed
 // one, so this reads only the forms that it's sure of.
-part uncounted, wordings
+part subjects, uncounted, wordings
 
 import ./measurements
 import ./numerals

@@ -240,13 +240,14 @@ fn starts_with_doubt(rest: [Word]) -> Bool {
 // One of these denies what follows it, as far as a semicolon or a "but".
 const denials = set_of("not no never neither nor none nothing nowhere cannot")
 
-pub fn is_denial(word: Str) -> Bool {
-  denials.has(word) or word.ends_with("n't") or word.ends_with("n’t")
-}
+pub fn is_denial(word: Str) -> Bool { denials.has(word) or is_denied_verb(word) }
 
-pub const auxiliaries = set_of("do does did can may might must could would should seems appears")
+fn is_denied_verb(word: Str) -> Bool { word.ends_with("n't") or word.ends_with("n’t") }
 
-const hedging_adverbs = set_of("""
+const auxiliaries =
+  set_of("do does did can cannot may might must will could would should seems appears")
+
+pub const hedging_adverbs = set_of("""
   not never perhaps maybe possibly probably presumably apparently likely tentatively provisionally
   """)
 
@@ -255,7 +256,23 @@ pub fn leads_to_verb(word: Str) -> Bool {
   fillers.has(word)
     or auxiliaries.has(word)
     or hedging_adverbs.has(word)
-    or word is "to" | "be" | "cannot"
-    or word.ends_with("n't")
-    or word.ends_with("n’t")
+    or word is "to" | "be"
+    or is_denied_verb(word)
+}
+
+// These too show that the number before them is a subject, and not a count.
+const deposit_verbs = set_of("""
+  adjoins becomes belongs butts dates dipped disappears ends extended fades forms gave goes grades
+  had held holds includes joins lacks looked looks meets merges needs occupies peters ran remains
+  represents resembles rises seemed shows sloped slumps spreads stops surrounds survives tapers
+  touches yielded yields
+  """)
+
+// Any verb that's known, apart from most of the phrases of order.
+pub fn is_verb(word: Str) -> Bool {
+  verbs.has(word)
+    or likely_verbs.has(word)
+    or deposit_verbs.has(word)
+    or auxiliaries.has(word)
+    or is_denied_verb(word)
 }

@@ -1,0 +1,174 @@
+// Finding the deposits that a sentence is about, whether or not it states anything of them.
+part of grammar
+
+// The deposit that the sentence starts with, if that alone is the subject of its first clause.
+pub fn opening_subject(sentence: [Word]) -> Text? {
+  named = try deposits(sentence, (_, _) => true)
+  name = sentence[..named.size]
+  is_name = named.numbers.size == 1
+    and not may_follow_verb(sentence, named)
+    and not has_any_verb(name)
+    and not vocabulary.is_guess(name)
+    and every at in 0..name.size {
+      numerals.end_of_other(sentence, at, has_thousands: true) is none
+    }
+
+  is_subject = described_in(sentence) is not none or goes_on_to_verb(sentence[named.size..])
+  if is_name and is_subject { named.numbers[0] } else { none }
+}
+
+// The deposits that are the subject of any clause, even in a guess or a denial. Missing one could
+// give a sentence to the wrong deposit, so a number that could be either is kept.
+pub fn subjects_in(sentence: [Word]) -> List<Text> {
+  var found = described_in(sentence)?.numbers else [], at: Size = 0
+  while sentence.get(at) is some(word) {
+    if inversion(sentence[at..]) is some(inverted) {
+      found.extend(inverted.subjects.numbers)
+      at += inverted.verb_at + 1 + inverted.subjects.size
+    } else if numerals.end_of_other(sentence, at, has_thousands: true) is some(end) {
+      at = end
+    } else if word.is_number() and deposits(sentence[at..], (_, _) => true) is some(listed) {
+      found.extend(listed.numbers.last_items(subject_count(sentence, at, listed)))
+      at += listed.size
+    } else {
+      at += 1
+    }
+  }
+
+  found
+}
+
+// How many of the deposits that are listed from this number on are subjects, counted from the last.
+fn subject_count(sentence: [Word], at: Size, listed: Deposits) -> Size {
+  (before, after) = (sentence[..name_start(sentence, at)], sentence[at + listed.size..])
+  if has_relative_verb(after) { return 1 }
+
+  // The last of some objects can start a clause, as in "3 cuts 4 and 5 is ash".
+  follows_phrase = any size in 1..=min(before.size, 2) {
+    phrase_size(before.last_items(size)) == size
+  }
+
+  last = text_at(before, before.size - 1)
+  if follows_phrase or (vocabulary.prepositions.has(last) and not vocabulary.ends_clause(last)) {
+    starts_clause = listed.numbers.size > 1
+      and goes_on_to_verb(after)
+      and (follows_phrase or not starts_with_plural_verb(after))
+    return if starts_clause { 1 } else { 0 }
+  }
+
+  is_subject = goes_on_to_verb(after)
+    or (text_at(after, 0) == ":" and opens_clause(before))
+    or ((comes_first(sentence[..at]) or ends_with_inverted_verb(before))
+      and not is_count(sentence, at + listed.size - 1))
+  if is_subject { listed.numbers.size } else { 0 }
+}
+
+// Where "the grey ash layer 14" starts, given the position of its number.
+fn name_start(sentence: [Word], number_at: Size) -> Size {
+  var start = if text_at(sentence, number_at - 1) is "cut" | "fill" {
+    number_at - 1
+  } else {
+    number_at
+  }
+
+  while start > 0 and is_description(sentence[start - 1..]) { start -= 1 }
+
+  // The words before a bare number are no part of its name, as in "In section I think 14 is ash".
+  is_bare = sentence[number_at].kind is :number
+    and not vocabulary.deposit_nouns.has(text_at(sentence, number_at - 1))
+  if is_bare or has_any_verb(sentence[start..number_at]) { number_at } else { start }
+}
+
+// Whether a number after these words heads its sentence, as in "(14) Sand" or "Pit 14, shallow".
+fn comes_first(before: [Word]) -> Bool {
+  before.all(word => {
+    vocabulary.articles.has(word.text)
+      or vocabulary.deposit_nouns.has(word.text)
+      or vocabulary.hedging_adverbs.has(word.text)
+  })
+}
+
+// As "Beside it is", "There is" and the "Is" of a question do, but not "The depth is".
+fn ends_with_inverted_verb(run: [Word]) -> Bool {
+  lead = before_verb(run)
+  if not run[lead.size..].any(word => vocabulary.is_verb(word.text)) { return false }
+  if text_at(lead, lead.size - 1) is "" | "there" | "here" | "so" { return true }
+  opener = lead.find_last_where(word => vocabulary.ends_clause(word.text))
+  for at in (if opener is some(found) { found + 1 } else { 0 })..lead.size {
+    word = lead[at].text
+    if vocabulary.prepositions.has(word) or phrase_size(lead[at..]) is not none { return true }
+    if not vocabulary.leads_to_verb(word) { break }
+  }
+
+  false
+}
+
+// Whether this number is like the ones in "3 burnt sherds", "2 or 3 pits" and "1 sherd".
+fn is_count(sentence: [Word], at: Size) -> Bool {
+  if sentence[at].kind is not :number or vocabulary.deposit_nouns.has(text_at(sentence, at - 1)) {
+    return false
+  }
+
+  joint = text_at(sentence, at + 1)
+  if joint == "or" or vocabulary.amount_joints.has(joint) {
+    return sentence.get(at + 2)?.is_numeric() == true
+  }
+
+  after = sentence[at + 1..]
+  for place, word in after {
+    is_counted = word.kind is :word
+      and not vocabulary.followers.has(word.text)
+      and not vocabulary.prepositions.has(word.text)
+      and not vocabulary.articles.has(word.text)
+    if not is_counted { break }
+    if word.text.ends_with("s") or sentence[at].text == "1" {
+      // It's a verb in "14 wedges out".
+      return text_at(after, place + 1) is not "out" | "off" | "away" | "into" | "the" | "a"
+    }
+  }
+
+  false
+}
+
+// Whether these words make a subject of the number before them, as "probably cuts 9" and "in the
+// north is wet" do.
+fn goes_on_to_verb(after: [Word]) -> Bool {
+  rest = after[max(aside_size(after), relative_size(after))..]
+  if starts_with_verb(rest) { return true }
+  clause = first_clause(rest)
+  first = text_at(clause, 0)
+  (vocabulary.followers.has(first) or vocabulary.prepositions.has(first) or first.ends_with("ly"))
+    and (has_verb_past_asides(rest) or (has_any_verb(clause) and not has_person(clause)))
+}
+
+// "Fills" is no verb in "2 fills were seen", and nor is "below" in "below: 12".
+fn starts_with_verb(rest: [Word]) -> Bool {
+  for at, word in rest {
+    if vocabulary.is_verb(word.text) and text_at(rest, at - 1) != "in" { return true }
+    if vocabulary.phrase_starting(rest[at..]) is some(phrase) {
+      next = rest.get(at + phrase.words.size) else return false
+      return next.kind is not :mark and not vocabulary.plural_verbs.has(next.text)
+    }
+
+    if not vocabulary.leads_to_verb(word.text) { break }
+  }
+
+  false
+}
+
+// Whether these words have a verb, or a person to be the subject of one.
+fn has_any_verb(run: [Word]) -> Bool {
+  has_person(run) or any at, word in run {
+    vocabulary.is_verb(word.text)
+      and word.text != "cut"
+      and not vocabulary.articles.has(text_at(run, at - 1))
+      and not vocabulary.prepositions.has(text_at(run, at - 1))
+  }
+}
+
+// As ", which overlies 15" does, but not ", which we dug".
+fn has_relative_verb(after: [Word]) -> Bool {
+  rest = after_remarks(after)
+  at = if text_at(rest, 0) == "," { 1 } else { 0 }
+  text_at(rest, at) == "which" and starts_with_verb(rest[at + 1..])
+}
