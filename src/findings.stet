@@ -2,12 +2,11 @@
 // that it rested on.
 import ./chains { Relation, Site, Step }
 import ./contradictions { Contradiction, are_separate, is_consistent, outside }
+import ./entries { Sentence }
 import ./grammar { Reading, Statement }
 import ./order { Standing, lies_over }
 import ./vocabulary
 import ./words { Span, Word }
-
-pub data Sentence { span: Span, reading: Reading }
 
 // A place where the notes give a deposit's number.
 pub data Mention { span: Span, deposit: Size, is_left_out: Bool }
@@ -70,23 +69,22 @@ spec fn is_recorded(
 }
 
 pub fn Findings.of(notes: Str) -> Findings {
-  // Each sentence is read by itself, so none changes what another states.
-  claim result.sentences.size == words.sentences(notes).size
-  claim every index, run in words.sentences(notes) {
-    result.sentences[index].span == words.span_of(run)
-      and result.sentences[index].reading == grammar.read(run)
-  }
+  // Each line is read by itself, so none changes what another states.
+  claim result.sentences == words.lines(notes).flat_map(line => entries.read_line(line))
 
-  split = words.sentences(notes)
-  sentences = split.map(run => Sentence { span: words.span_of(run), reading: grammar.read(run) })
+  lines = words.lines(notes)
+  sentences = lines.flat_map(line => entries.read_line(line))
   numbers = deposit_numbers(sentences)
   deposits = indexes_of(numbers)
   site = Site.new(numbers.size, relations_in(sentences, deposits, proof_only(numbers)))
   found = contradictions.find_all(site)
   undisputed = contradictions.set_aside(site, found)
-  var mentions = List<Mention>()
-  for index, run in split {
-    mentions += mentions_in(run, sentences[index].reading, deposits)
+  var mentions = List<Mention>(), index: Size = 0
+  for line in lines {
+    for run in line.sentences {
+      mentions += mentions_in(run, sentences[index].reading, deposits)
+      index += 1
+    }
   }
 
   Findings { numbers, sentences, mentions, site, contradictions: found, undisputed }

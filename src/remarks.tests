@@ -5,9 +5,9 @@ import ./grammar { Statement }
 import ./vocabulary { Sense }
 
 // What the writer sees, as lists with commas. A contradiction shows as a box "in dispute".
-data Seen { boxes: Text = "", links: Text = "", italics: Text = "" }
+pub data Seen { boxes: Text = "", links: Text = "", italics: Text = "" }
 
-fn seen(notes: Str) -> Seen {
+pub fn seen(notes: Str) -> Seen {
   findings = Findings.of(notes)
   diagram = Diagram.of(findings)
   expect findings.contradictions.is_empty() != diagram.groups.any(group => group.is_disputed)

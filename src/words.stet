@@ -17,6 +17,11 @@ pub type Kind = word | number | bracketed | figure | mark
 // `text` is in lower case, and a number's has no brackets or leading zeros.
 pub data Word { text: Text, kind: Kind, span: Span, is_capitalized: Bool = false }
 
+// A word that the writer left out at this offset. It takes up none of the notes.
+pub fn implied(text: Str, kind: Kind, offset: Size) -> Word {
+  Word { text, kind, span: Span { start: offset, end: offset } }
+}
+
 pub fn Word.is_number(self) -> Bool { @kind is :number | :bracketed }
 
 pub fn Word.is_numeric(self) -> Bool { @is_number() or @kind is :figure }
@@ -95,8 +100,7 @@ pub fn sentences(notes: Str) -> List<List<Word>> {
   while notes.decode_char(at) is some((char, size)) {
     text = notes[at..at + size]
     if unicode.trim(text).is_empty() or unicode.is_default_ignorable(char) {
-      is_line_break = tui.without_line_break(text).is_empty()
-      if not sentence.is_empty() and (is_line_break or is_finished(sentence, notes, at)) {
+      if not sentence.is_empty() and (is_line_break(text) or is_finished(sentence, notes, at)) {
         found.push(replace(edit sentence, []))
       }
 
@@ -111,6 +115,35 @@ pub fn sentences(notes: Str) -> List<List<Word>> {
 
   if not sentence.is_empty() { found.push(sentence) }
   found
+}
+
+fn is_line_break(text: Str) -> Bool { tui.without_line_break(text).is_empty() }
+
+// It has a label if it starts with (13) or [13], and then a capital letter.
+pub data Line { sentences: List<List<Word>>, has_label: Bool }
+
+// The sentences of each line that has any.
+pub fn lines(notes: Str) -> List<Line> {
+  var found = List<Line>(), end: Size = 0
+  for sentence in take sentences(notes) {
+    span = span_of(sentence)
+    if found.is_empty() or notes[end..span.start].chars.any(char => is_line_break("{char}")) {
+      found.push(Line { sentences: [], has_label: starts_with_label(sentence, notes) })
+    }
+
+    found[found.size - 1].sentences.push(sentence)
+    end = span.end
+  }
+
+  found
+}
+
+fn starts_with_label(sentence: [Word], notes: Str) -> Bool {
+  sentence is [number, next, ..]
+    and number.kind is :bracketed
+    and notes[number.span.start] != '#'
+    and notes.decode_char(next.span.start) is some((letter, _))
+    and unicode.is_upper(letter)
 }
 
 // After a number, each of these is one word. So it's read as a unit is, and its "and" starts
