@@ -3,21 +3,76 @@
 import ./grammar { Reading }
 import ./words { Line, Span, Word }
 
-pub data Sentence { span: Span, reading: Reading }
+// `entry` is the deposit that it borrows for a subject.
+pub data Sentence { span: Span, reading: Reading, entry: Text? = none }
+
+// `was_subject` is whether the deposit was a subject of the sentence just before.
+type Entry { deposit: Text, was_subject: Bool }
 
 pub fn read_line(line: Line) -> List<Sentence> {
-  var found = List<Sentence>()
+  // Finding subjects is slow, and there's no need to past the last sentence that could borrow one.
+  last_open = line.sentences.find_last_where(sentence => lacks_subject(sentence)) else 0
+  var found = List<Sentence>(), entry: Entry? = none
   for index, sentence in line.sentences {
-    reading = if index == 0 and line.has_label {
-      grammar.read(with_colon(sentence))
+    borrowed: Text? = if entry is some(open) and open.lends_to(sentence) {
+      open.deposit
     } else {
-      grammar.read(sentence)
+      none
     }
 
-    found.push(Sentence { span: words.span_of(sentence), reading })
+    full = written_out(line, index, borrowed)
+    reading = grammar.read(full)
+    if index == 0 and last_open > 0 { entry = Entry.headed_by(full) }
+    entry = if index < last_open and entry is some(open) { open.after(full, reading) } else { none }
+    found.push(Sentence { span: words.span_of(sentence), reading, entry: borrowed })
   }
 
   found
+}
+
+fn Entry.headed_by(heading: [Word]) -> Entry? {
+  Entry { deposit: try grammar.opening_subject(heading), was_subject: true }
+}
+
+// What's left of the entry after this sentence of it.
+fn Entry.after(self, sentence: [Word], reading: Reading) -> Entry? {
+  subjects = grammar.subjects_in(sentence) + reading.statements.map(statement => statement.subject)
+  if subjects.any(subject => subject != @deposit) { return none }
+  Entry { ..self, was_subject: not subjects.is_empty() }
+}
+
+fn Entry.lends_to(self, sentence: [Word]) -> Bool {
+  lacks_subject(sentence) and (@was_subject or not starts_with_it(sentence))
+}
+
+fn lacks_subject(sentence: [Word]) -> Bool {
+  starts_with_it(sentence) or grammar.opening_gap(sentence) is not none
+}
+
+fn starts_with_it(sentence: [Word]) -> Bool { words.text_at(sentence, 0) is "it" | "it's" | "it’s" }
+
+// A sentence of the line, with the words that the writer left out.
+fn written_out(line: Line, index: Size, borrowed: Text?) -> List<Word> {
+  sentence = line.sentences[index]
+  if borrowed is some(deposit) { return with_subject(deposit, sentence) }
+
+  // Later in a line, "Cut 5" is no heading, and says as little as "Cut: 5" does.
+  lacks_colon = if index == 0 { line.has_label } else { grammar.goes_either_way(sentence) }
+  if lacks_colon { with_colon(sentence) } else { sentence }
+}
+
+// Puts the deposit's number in place of an opening "It", or else in front.
+fn with_subject(deposit: Str, sentence: [Word]) -> List<Word> {
+  (rest, lacks_verb) = if starts_with_it(sentence) {
+    (sentence[1..], sentence[0].text != "it")
+  } else {
+    (sentence, grammar.opening_gap(sentence) is some(:subject_and_verb))
+  }
+
+  offset = rest.first()?.span.start else sentence[0].span.end
+  var full: List<Word> = [words.implied(deposit, :number, offset)]
+  if lacks_verb { full.push(words.implied("is", :word, offset)) }
+  full + rest
 }
 
 // Puts a colon after the first word.

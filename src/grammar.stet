@@ -272,7 +272,11 @@ fn Reader.read_description(edit self, sentence: [Word]) -> Bool {
   @topic = subjects.numbers
   @is_describing = text_at(sentence, subjects.size) is ":" | "is" | "was"
   @at = subjects.size
-  if may_follow_verb(sentence, subjects) { @note_skipped(sentence, subjects.ends[0] - 2) }
+  noun_at = subjects.ends[0] - 2
+  if text_at(sentence, noun_at) == "cuts" or may_follow_verb(sentence, subjects) {
+    @note_skipped(sentence, noun_at)
+  }
+
   true
 }
 
@@ -357,7 +361,14 @@ fn described_in(sentence: [Word]) -> Deposits? {
   subjects = try deposits(sentence, (_, _) => true)
   next = text_at(sentence, subjects.size)
   is_heading = next is "" | "." and vocabulary.deposit_nouns.has(sentence[0].text)
-  if is_heading or next == ":" { return subjects }
+  if is_heading or next == ":" {
+    // "Cuts 5 and 6" is a phrase with no subject.
+    return if subjects.ends[0] == 2 and may_follow_verb(sentence, subjects) {
+      none
+    } else {
+      subjects
+    }
+  }
 
   // In "9 (shell) and 10 is ash", 10 starts a clause of its own.
   if vocabulary.description_verbs.has(next) and not subjects.has_remark { subjects } else { none }

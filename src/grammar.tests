@@ -484,7 +484,7 @@ test "a sentence can start with one deposit as its subject" {
       "Context 13: ash",
       "13 cuts 14.",
       "Layer 13.",
-      "Cut 13.",
+      "Cut 13: a pit.",
       "The grey ash (13) lies under 9.",
       "13, the fill of 11, is wet.",
       "13 may be a hearth.",
@@ -511,6 +511,7 @@ test "a count, a date, a label, a list or an object is no such subject" {
       "The bone from 13 is burnt.",
       "Perhaps layer 13 is ash.",
       "Cuts 13.",
+      "Cut 13.",
       "Hearth cuts 13.",
       "Wall abuts (13).",
       "Under 8 is 13.",

@@ -31,7 +31,7 @@ pub fn end_of_other(sentence: [Word], at: Size, has_thousands: Bool) -> Size? {
 // "4,5" and "15-17" could be several, and so could "15/16" in a list.
 fn could_be_deposit(sentence: [Word], at: Size) -> Bool {
   word = sentence[at]
-  if word.kind is not :figure { return word.is_number() }
+  if word.kind is not :figure { return word.is_number() and not word.is_implied() }
   before = text_at(sentence, at - 1)
   is_listed = before is "," | "and" | "&" or vocabulary.deposit_nouns.has(before)
   could_be_listed(word) and (is_listed or not word.text.contains("/"))

@@ -7,6 +7,7 @@ pub fn opening_subject(sentence: [Word]) -> Text? {
   name = sentence[..named.size]
   is_name = named.numbers.size == 1
     and not may_follow_verb(sentence, named)
+    and not goes_either_way(sentence)
     and not has_any_verb(name)
     and not vocabulary.is_guess(name)
     and every at in 0..name.size {
@@ -17,10 +18,97 @@ pub fn opening_subject(sentence: [Word]) -> Text? {
   if is_name and is_subject { named.numbers[0] } else { none }
 }
 
+// What's missing from the front of a sentence: "13" from "Cuts 5", or "13 is" from "Sealed by 8".
+pub type Gap = subject | subject_and_verb
+
+// This is none unless the sentence starts with a phrase that has no subject.
+pub fn opening_gap(sentence: [Word]) -> Gap? {
+  var at: Size = 0
+  while vocabulary.phrase_starting(sentence[at..]) is none {
+    if not vocabulary.leads_to_verb(text_at(sentence, at)) { return none }
+    at += 1
+  }
+
+  phrase = try vocabulary.phrase_starting(sentence[at..])
+  (lead, after) = (sentence[..at], sentence[at + phrase.words.size..])
+
+  // "Both lie under 8" has a subject, and "In cut 4" has a noun.
+  if text_at(lead, 0) is "both" | "all" | "are" | "were" | "to" or text_at(lead, at - 1) == "in" {
+    return none
+  }
+
+  if text_at(after, 0) == ":" { return none }
+  if lead.any(word => vocabulary.is_verb(word.text)) { return :subject }
+  if goes_either_way(sentence) or described_in(sentence) is not none { return none }
+  match phrase.words {
+    ["cut" | "fill" | "cap" | "cover" | "seal"] if is_opening_noun(sentence[at..]) => none
+    ["cuts" | "fills"] if deposits(after, (_, _) => true)?.numbers.size == 1 => :subject
+    ["cut" | "cuts" | "fills"] if has_own_verb(phrase, after) => none
+    _ if not phrase.needs_verb() => :subject
+    _ if has_own_verb(phrase, after) or introduces_clause(sentence[at..], after) => none
+    _ if lead.all(word => vocabulary.fillers.has(word.text)) => :subject_and_verb
+    else => :subject
+  }
+}
+
+// "Fills 2 and 3" could say what a deposit fills, or what its fills are.
+pub fn goes_either_way(sentence: [Word]) -> Bool {
+  if text_at(sentence, 0) is not "cut" | "fill" | "fills" { return false }
+  listed = deposits(sentence[1..], (_, _) => true) else return false
+  var rest = after_remarks(sentence[1 + listed.size..])
+  while rest.first() is some(word) and (word.kind is not :word or word.text == "and") {
+    rest = after_remarks(rest[1..])
+  }
+
+  rest.is_empty()
+}
+
+// As the first word is in "Cut marks on a bone", "Cut 5, a posthole" and "Fill 3 in the north".
+fn is_opening_noun(rest: [Word]) -> Bool {
+  objects = objects_in(rest[1..]) else return true
+  after = after_remarks(rest[1 + objects.size..])
+  rest[0].text == "fill"
+    or (rest[1].is_number() and text_at(after, 0) is "," | ":" | "-" | "–" | "—")
+}
+
+// Whether the words after an opening phrase go on to a verb, as in "The fill of 4 is dark" and
+// "Under the slab we found bone".
+fn has_own_verb(phrase: vocabulary.Phrase, after: [Word]) -> Bool {
+  listed = deposits(after, (_, _) => true) else Deposits {}
+  rest = after[listed.size..]
+  if objects_in(after) is none {
+    return (listed.size > 0 and goes_on_to_verb(rest))
+      or has_verb_in_clause(rest)
+      or has_any_verb(first_clause(rest))
+  }
+
+  // In "Cuts 4 and 5 is ash", the verb is 5's alone.
+  is_next_clause = has_verb_in_clause(rest[aside_size(rest)..])
+    and after[..listed.size].any(word => word.text == "and")
+    and not (phrase.is_fill_of() or phrase.is_place())
+  goes_on_to_verb(rest) and not is_next_clause
+}
+
+// Whether an opening phrase is about what comes after it, as in "Under 8, the sand is wet" and
+// "Over 200 sherds".
+fn introduces_clause(rest: [Word], after: [Word]) -> Bool {
+  if places_next_clause(rest) { return true }
+  is_over = rest[0].text == "over" and not after.is_empty()
+  if is_over and is_count(rest, 1) and measurements.end_of(rest, 1) is none { return true }
+
+  next = after_remarks(after[first_clause(after).size..])
+  if text_at(next, 0) != "," or starts_with_verb(next[1..]) { return false }
+  clause = first_clause(next[1..])
+  has_person(clause.first_items(2))
+    or has_verb_in_clause(clause)
+    or (has_any_verb(clause) and not has_person(clause))
+}
+
 // The deposits that are the subject of any clause, even in a guess or a denial. Missing one could
 // give a sentence to the wrong deposit, so a number that could be either is kept.
 pub fn subjects_in(sentence: [Word]) -> List<Text> {
   var found = described_in(sentence)?.numbers else [], at: Size = 0
+  if opening_subject(sentence) is some(deposit) { found.push(deposit) }
   while sentence.get(at) is some(word) {
     if inversion(sentence[at..]) is some(inverted) {
       found.extend(inverted.subjects.numbers)
@@ -49,14 +137,16 @@ fn subject_count(sentence: [Word], at: Size, listed: Deposits) -> Size {
   }
 
   last = text_at(before, before.size - 1)
-  if follows_phrase or (vocabulary.prepositions.has(last) and not vocabulary.ends_clause(last)) {
+  may_open_clause = vocabulary.ends_clause(last) or last == "as"
+  if follows_phrase or (vocabulary.prepositions.has(last) and not may_open_clause) {
     starts_clause = listed.numbers.size > 1
       and goes_on_to_verb(after)
       and (follows_phrase or not starts_with_plural_verb(after))
     return if starts_clause { 1 } else { 0 }
   }
 
-  is_subject = goes_on_to_verb(after)
+  is_subject = sentence[at].is_implied()
+    or goes_on_to_verb(after)
     or (text_at(after, 0) == ":" and opens_clause(before))
     or ((comes_first(sentence[..at]) or ends_with_inverted_verb(before))
       and not is_count(sentence, at + listed.size - 1))

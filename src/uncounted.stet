@@ -7,7 +7,7 @@ fn apparent_phrase(sentence: [Word], at: Size) -> Span? {
   if is_apparent_sameness(sentence, at) { return words.span_of(sentence[at..at + 2]) }
   end = at + (try phrase_size(sentence[at..]))
   is_apparent = if text_at(sentence, end) == ":" {
-    opens_clause(before_verb(sentence[..at])) or leads_to_deposit(sentence, end + 1)
+    not ends_caption(sentence[..end]) or leads_to_deposit(sentence, end + 1)
   } else {
     has_unspaced_list(sentence, end)
       or is_between_deposits(sentence, at, end)
@@ -16,6 +16,15 @@ fn apparent_phrase(sentence: [Word], at: Size) -> Span? {
   }
 
   if is_apparent { words.span_of(sentence[at..end]) } else { none }
+}
+
+// Whether these words are like "See below" or "Pit fill", whose last needs no deposit after it.
+fn ends_caption(run: [Word]) -> Bool {
+  [.., before, last] = run else return false
+  (vocabulary.places.has(last.text) or vocabulary.deposit_nouns.has(last.text))
+    and before.kind is :word
+    and before.text != "it"
+    and not (vocabulary.ends_clause(before.text) or vocabulary.leads_to_verb(before.text))
 }
 
 // Counts the words of the phrase or the participle that comes first.

@@ -10,6 +10,13 @@ pub data Phrase { words: List<Text>, sense: Sense, is_of_time: Bool }
 // As "the fill of" and "upper fill of" are.
 pub fn Phrase.is_fill_of(self) -> Bool { @words is [.., "fill" | "fills", "of"] }
 
+pub fn Phrase.is_place(self) -> Bool { places.has(@words[0]) or @words[0] == "on" }
+
+// "Under" and "sealed by" need a verb such as "is" before them, and "rests on" doesn't.
+pub fn Phrase.needs_verb(self) -> Bool {
+  @is_place() or @words is ["cut", _] | [.., "by" | "with" | "than" | "as" | "of" | "to"]
+}
+
 fn phrases_for(sense: Sense, listed: Str, is_of_time: Bool = false) -> List<Phrase> {
   listed.split(',')
     .map(phrase => Phrase { words: phrase.words().map(word => copy word), sense, is_of_time })
@@ -270,7 +277,7 @@ const deposit_verbs = set_of("""
 
 // Any verb that's known, apart from most of the phrases of order.
 pub fn is_verb(word: Str) -> Bool {
-  verbs.has(word)
+  (verbs.has(word) and word != ":")
     or likely_verbs.has(word)
     or deposit_verbs.has(word)
     or auxiliaries.has(word)

@@ -22,6 +22,8 @@ pub fn implied(text: Str, kind: Kind, offset: Size) -> Word {
   Word { text, kind, span: Span { start: offset, end: offset } }
 }
 
+pub fn Word.is_implied(self) -> Bool { @span.start == @span.end }
+
 pub fn Word.is_number(self) -> Bool { @kind is :number | :bracketed }
 
 pub fn Word.is_numeric(self) -> Bool { @is_number() or @kind is :figure }
