@@ -1,3 +1,4 @@
+import ./findings { Findings }
 import ./remarks { Seen, seen }
 
 test "a line that starts with a number in brackets and a capital is read as if it had a colon" {
@@ -110,4 +111,130 @@ test "a phrase with no subject is no heading" {
   expect seen("Cuts 5 and 6. Sealed by 8.") == Seen { italics: "Cuts, Sealed by" }
   opening = each("Cuts 5.", "Cuts 5: see the plan.", "Cut 5.", "Fills 5.", "Hearth cuts 5.")
   expect links("{opening} It seals 7. Sealed by 8.") == ""
+}
+
+// A plain model of an entry, from the owner's words. In these tables, $ is the entry's deposit.
+table Heading | short: Str                  | full: Str                   | opens: Bool {
+  described   | "$ is a hearth."            | "$ is a hearth."            | true
+  colon       | "Context $: ash."           | "Context $: ash."           | true
+  related     | "$ cuts 30."                | "$ cuts 30."                | true
+  round       | "($) Ash, under 31."        | "$: Ash, under 31."         | true
+  square      | "[$] Probably a pit."       | "$: Probably a pit."        | true
+  guessed     | "$ probably cuts 30."       | "$ probably cuts 30."       | true
+  denied      | "$ doesn't cut 30."         | "$ doesn't cut 30."         | true
+  shared      | "$ and 30 lie under 31."    | "$ and 30 lie under 31."    | false
+  followed    | "$ cuts 30, and 31 is ash." | "$ cuts 30, and 31 is ash." | false
+  late        | "We think $ is ash."        | "We think $ is ash."        | false
+  sample      | "Sample $ is ash."          | "Sample $ is ash."          | false
+  phrase      | "Cuts $."                   | "Cuts $."                   | false
+}
+
+// What a sentence has for a subject.
+type Subject = missing | pronoun | own | other | no_deposit
+
+table Sequel | subject: Subject | short: Str                    | full: Str {
+  list       | :missing         | "Cuts 5 (ash) and 6."         | "$ cuts 5 (ash) and 6."
+  passive    | :missing         | "Sealed by 8, and seals 7."   | "$ is sealed by 8, and seals 7."
+  same       | :missing         | "Is the same as 9."           | "$ is the same as 9."
+  fill       | :missing         | "Upper fill of pit [4]."      | "$ is upper fill of pit [4]."
+  measured   | :missing         | "Over 20 cm thick, under 3."  | "$ is over 20 cm thick, under 3."
+  dated      | :missing         | "Later than 2 and 1850."      | "$ is later than 2 and 1850."
+  left_out   | :missing         | "Seals 14 here and 15 there." | "$ seals 14 here and 15 there."
+  asked      | :missing         | "Same as 16?"                 | "$ is same as 16?"
+  denied     | :missing         | "Not under 17."               | "$ is not under 17."
+  guessed    | :missing         | "Probably cuts 18."           | "$ probably cuts 18."
+  it_cuts    | :pronoun         | "It cuts 19."                 | "$ cuts 19."
+  it_is      | :pronoun         | "It is burnt red."            | "$ is burnt red."
+  shortened  | :pronoun         | "It’s a pit cutting 10."      | "$ is a pit cutting 10."
+  it_may     | :pronoun         | "It may cut 11."              | "$ may cut 11."
+  named      | :own             | "$ seals 12."                 | ""
+  doubted    | :own             | "Perhaps $ is a pit."         | ""
+  another    | :other           | "21 is sand."                 | ""
+  hedged     | :other           | "Perhaps 21 cuts 22."         | ""
+  negated    | :other           | "21 does not cut 22."         | ""
+  inverted   | :other           | "Under 23 is 24."             | ""
+  joined     | :other           | "$ and 25 are the same."      | ""
+  labeled    | :other           | "(26) Sand."                  | ""
+  find       | :no_deposit      | "We found a bone in 27."      | ""
+  count      | :no_deposit      | "3 sherds were found."        | ""
+  empty      | :no_deposit      | "No finds."                   | ""
+  either_way | :no_deposit      | "Fills 28 and 29."            | ""
+  late_it    | :no_deposit      | "We know it cuts 29."         | ""
+}
+
+data Draft { in_thousands: Bool, heading: Heading, sequels: List<Sequel> }
+
+// What a sentence states and has in italics, and the deposit that it borrows.
+data Outcome { statements: List<grammar.Statement>, italics: List<Text>, entry: Text? }
+
+fn outcomes(notes: Str) -> List<Outcome> {
+  Findings.of(notes).sentences.map(sentence => Outcome {
+    statements: sentence.reading.statements,
+    italics: sentence.reading.italics().map(span => span.text_in(notes).lower_ascii()),
+    entry: sentence.entry,
+  })
+}
+
+fn Draft.deposit(self) -> Text {
+  if @in_thousands { "1013" } else { "13" }
+}
+
+fn Draft.numbered(self, sentence: Str) -> Text { sentence.replace("$", @deposit()) }
+
+fn Draft.text(self) -> Text {
+  @numbered("{@heading.short} {@sequels.map(sequel => copy sequel.short).join(" ")}")
+}
+
+// Each sentence is written out by hand, and read as if it were the whole of the notes.
+fn Draft.expected(self) -> List<Outcome> {
+  var found = outcomes(@numbered(@heading.full)), is_open = @heading.opens, is_it = true
+  for sequel in @sequels {
+    borrows = is_open and (sequel.subject is :missing or (sequel.subject is :pronoun and is_it))
+    alone = outcomes(@numbered(if borrows { sequel.full } else { sequel.short }))[0]
+    found.push(Outcome { ..alone, entry: if borrows { @deposit() } else { none } })
+    is_it = borrows or sequel.subject is :own
+    is_open = is_open and sequel.subject is not :other
+  }
+
+  found
+}
+
+test "an entry states what it would with its number written in, whatever lines are around it" (
+  drafts: List<Draft>,
+  gap: u8,
+) {
+  gaps = ["\n", "\r\n", " \n\n  ", "\u{2028}"]
+  notes = drafts.map(draft => draft.text()).join(gaps[gap % gaps.size])
+  expect outcomes(notes) == drafts.flat_map(draft => draft.expected())
+}
+
+test "so does every pair of sentences after every heading" {
+  for heading in Heading.all {
+    for first in Sequel.all {
+      for second in Sequel.all {
+        draft = Draft { in_thousands: false, heading, sequels: [first, second, :it_cuts, :list] }
+        expect (draft.text(), outcomes(draft.text())) == (draft.text(), draft.expected())
+      }
+    }
+  }
+}
+
+test "whatever the words, what's marked is in its sentence, and no two marks overlap" (
+  choices: List<u8>,
+) {
+  pool = """
+    13|14|(15)|13 is ash.|. It|. It's|.|,|:|and|which|is|are|not|cuts|Cut|fills|under|the same|as|
+    the fill of|lies on|top of|a pit|cutting|with|(|)|cm|4,5|sealed by|; 3 cuts 4
+    """.split('|')
+    .list()
+  notes = "(13) Ash. " + choices.map(choice => pool[choice % pool.size]).join(" ")
+  for sentence in Findings.of(notes).sentences {
+    var end = sentence.span.start
+    for span in (sentence.reading.italics() + sentence.reading.phrases).sorted_by(
+      span => span.start
+    ) {
+      expect end <= span.start < span.end <= sentence.span.end
+      end = span.end
+    }
+  }
 }
