@@ -6,6 +6,11 @@ import ./words { Line, Span, Word }
 // `entry` is the deposit that it borrows for a subject.
 pub data Sentence { span: Span, reading: Reading, entry: Text? = none }
 
+// What follows a quotation of the sentence, to say whose subject it borrows.
+pub fn Sentence.attribution(self) -> Text {
+  if @entry is some(deposit) { " (entry {deposit})" } else { "" }
+}
+
 // `was_subject` is whether the deposit was a subject of the sentence just before.
 type Entry { deposit: Text, was_subject: Bool }
 

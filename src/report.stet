@@ -63,11 +63,12 @@ fn page(name: Str, notebook: Notebook, picture: Html) -> Html {
 }
 
 fn chain_item(notebook: Notebook, step: Step) -> Html {
-  span = notebook.findings.sentences[step.relation.sentence].span
+  sentence = notebook.findings.sentences[step.relation.sentence]
   notes = notebook.page.text
-  line = notes[..span.start].count("\n") + 1
+  line = notes[..sentence.span.start].count("\n") + 1
   summary = notebook.findings.summary(step)
-  "<li><b>{summary}</b>: <q>{span.text_in(notes)}</q> <small>line {line}</small></li>"
+  quoted = sentence.span.text_in(notes)
+  "<li><b>{summary}</b>: <q>{quoted}</q>{sentence.attribution()} <small>line {line}</small></li>"
 }
 
 // The sentences that have italics, if any do.

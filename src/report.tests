@@ -134,3 +134,10 @@ test "the sentences with italics are listed in order, with their lines" {
     == ["<q>&lt;b&gt; seals 4.</q> <small>line 3</small>", "<q>5 cuts 6?</q> <small>line 3</small>"]
   expect not exported("3 cuts 4.").0.contains("Not counted")
 }
+
+test "a quoted sentence that borrows its subject is followed by its entry" {
+  html = exported("(13) Hearth. Overlies 14.\n(14) Sand. It seals 13.").0
+  expect html.count("can't all be true") == 1
+  expect html.contains("<b>13 over 14</b>: <q>Overlies 14.</q> (entry 13) <small>line 1</small>")
+  expect html.contains("<b>14 over 13</b>: <q>It seals 13.</q> (entry 14) <small>line 2</small>")
+}

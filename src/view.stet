@@ -117,9 +117,10 @@ fn contradiction_panel(notebook: Notebook) {
       current = notebook.sentence()
       ui.scroll_list("chain {index}", steps.size, item: at => ui.row(gap: 1, children: () => {
         sentence = steps[at].relation.sentence
+        quoted = findings.sentences[sentence]
         ui.label(findings.summary(steps[at]).pad_end(11), style: styles.alarm)
         ui.text(
-          findings.sentences[sentence].span.text_in(notebook.page.text),
+          quoted.span.text_in(notebook.page.text) + quoted.attribution(),
           style: Style { reverse: sentence == current },
           width: :fill,
         )

@@ -309,3 +309,33 @@ test "a long name doesn't hide the frame's count" {
   var screen = Screen { app: App.open(path), session: ui.Session.new((80, 24)) }
   expect screen.after(" ").lines()[0].contains("… * · 1 sentence with italics")
 }
+
+const two_entries = "(13) Hearth. Overlies 14.\n(14) Sand. It seals 13."
+
+// The keys that put the caret at this offset.
+fn go_to(offset: Size) -> Text { "\x1b[1;5H" + "\x1b[C".repeat(offset) }
+
+fn Screen.relations(self) -> List<Text> {
+  findings = @app.notebook.findings
+  findings.site.relations.map(
+    said => "{findings.numbers[said.upper]}>{findings.numbers[said.lower]}"
+  )
+}
+
+test "a contradiction names the entries that it quotes, and goes when a heading is changed" {
+  var screen = Screen.new(two_entries)
+  shown = screen.after("")
+  expect shown.contains("Contradiction 1 of 1")
+  expect shown.contains("Overlies 14. (entry 13)") and shown.contains("It seals 13. (entry 14)")
+  expect not screen.after(go_to(3) + "\x7f2").contains("Contradiction")
+  expect screen.relations() == ["12>14", "14>13"]
+}
+
+test "deleting a heading withdraws what rested on it, and undo brings it back" {
+  var screen = Screen.new(two_entries)
+  expect not screen.after(go_to(7) + "\x04").contains("Contradiction")
+  notes = screen.app.notebook.page.text
+  expect notes.lines()[0] == "Overlies 14." and italics(notes) == ["Overlies"]
+  expect screen.relations() == ["14>13"]
+  expect screen.after("\x1a").contains("Contradiction 1 of 1")
+}
