@@ -25,7 +25,8 @@ pub fn read_line(line: Line) -> List<Sentence> {
       none
     }
 
-    full = written_out(line, index, borrowed)
+    written = written_out(line, index, borrowed)
+    full = if written is some(longer) { longer[..] } else { sentence[..] }
     reading = grammar.read(full)
     if index == 0 and last_open > 0 { entry = Entry.headed_by(full) }
     entry = if index < last_open and entry is some(open) { open.after(full, reading) } else { none }
@@ -56,14 +57,14 @@ fn lacks_subject(sentence: [Word]) -> Bool {
 
 fn starts_with_it(sentence: [Word]) -> Bool { words.text_at(sentence, 0) is "it" | "it's" | "it’s" }
 
-// A sentence of the line, with the words that the writer left out.
-fn written_out(line: Line, index: Size, borrowed: Text?) -> List<Word> {
+// A sentence of the line, with the words that the writer left out, if there are any.
+fn written_out(line: Line, index: Size, borrowed: Text?) -> List<Word>? {
   sentence = line.sentences[index]
   if borrowed is some(deposit) { return with_subject(deposit, sentence) }
 
   // Later in a line, "Cut 5" is no heading, and says as little as "Cut: 5" does.
   lacks_colon = if index == 0 { line.has_label } else { grammar.goes_either_way(sentence) }
-  if lacks_colon { with_colon(sentence) } else { sentence }
+  if lacks_colon { with_colon(sentence) } else { none }
 }
 
 // Puts the deposit's number in place of an opening "It", or else in front.

@@ -662,12 +662,13 @@ fn is_description(rest: [Word]) -> Bool {
 // measurement or the subject of the next clause.
 fn can_follow_object(rest: [Word]) -> Bool {
   next = rest.first() else return true
+  if not (vocabulary.followers.has(next.text) or next.text == "with") { return false }
   if verb(rest[aside_size(rest)..]) is not none or has_verb_in_clause(rest) { return false }
   if next.text == "with" {
     return text_at(rest, 1) is not "respect" | "regard" | "regards"
   }
 
-  vocabulary.followers.has(next.text) and not denies_place(rest) and not is_measure(rest)
+  not denies_place(rest) and not is_measure(rest)
 }
 
 // Whether these words make the number before them a size, or compare a quality.
