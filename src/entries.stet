@@ -14,11 +14,54 @@ pub fn Sentence.attribution(self) -> Text {
 // `was_subject` is whether the deposit was a subject of the sentence just before.
 type Entry { deposit: Text, was_subject: Bool }
 
+// Whether this is what the sentence says by itself, once any subject that it borrows is written in.
+spec fn is_reading_of(found: Sentence, sentence: [Word]) -> Bool {
+  found.span == words.span_of(sentence)
+    and if found.entry is some(deposit) {
+      found.reading == grammar.read(with_subject(deposit, sentence))
+    } else {
+      found.reading == grammar.read(sentence) or found.reading == grammar.read(with_colon(sentence))
+    }
+}
+
+spec fn heads(line: Line, deposit: Text) -> Bool {
+  line.sentences.size > 0
+    and if line.has_label {
+      grammar.opening_subject(with_colon(line.sentences[0])) == deposit
+    } else {
+      grammar.opening_subject(line.sentences[0]) == deposit
+    }
+}
+
+spec fn is_only_about(found: Sentence, deposit: Text) -> Bool {
+  every statement in found.reading.statements { statement.subject == deposit }
+}
+
 pub fn read_line(line: Line) -> List<Sentence> {
+  claim result.size == line.sentences.size
+  claim every index, sentence in result { is_reading_of(sentence, line.sentences[index]) }
+
+  // Only the heading's deposit is ever borrowed, and never past a statement about another.
+  claim every index, sentence in result {
+    if sentence.entry is some(deposit) {
+      index > 0
+        and heads(line, deposit)
+        and every before in 0..index { is_only_about(result[before], deposit) }
+    }
+  }
+
   // Finding subjects is slow, and there's no need to past the last sentence that could borrow one.
   last_open = line.sentences.find_last_where(sentence => lacks_subject(sentence)) else 0
   var found = List<Sentence>(), entry: Entry? = none
   for index, sentence in line.sentences {
+    invariant found.size == index
+    invariant every at, done in found { is_reading_of(done, line.sentences[at]) }
+    invariant if entry is some(open) {
+      index > 0
+        and heads(line, open.deposit)
+        and every before in 0..index { is_only_about(found[before], open.deposit) }
+    }
+
     borrowed: Text? = if entry is some(open) and open.lends_to(sentence) {
       open.deposit
     } else {
