@@ -5,13 +5,21 @@ import ./styles
 
 const heading = Style { bold: true }
 
-const topics: List<(Text, Text)> = [
+const wordings: List<(Text, Text)> = [
   ("Younger", "9 lies over 14, or overlies, cuts, seals, covers, fills"),
   ("Older", "14 lies under 9, or underlies, is cut by, is sealed by"),
   ("The same", "7 is the same as 11, or 7 = 11"),
   ("Several", "3 cuts 4 and 5, and is sealed by 1"),
   ("No order", "20 is a lens of ash"),
-  ("", ""),
+  ("An entry", "(13) Hearth. Cuts 14. It is sealed by 8."),
+]
+
+const entry_rules = "An entry is one line, about the deposit that starts it, until another is a "
+  + "subject. “It” is that deposit even if you meant a find in it, and “(1) Clean the section” "
+  + "makes a deposit."
+
+const keys: List<(Text, Text)> = [
+  ("^G", "Go to the next phrase or number in italics"),
   ("^N", "Go to the next sentence of a contradiction"),
   ("^D", "Delete the sentence at the caret"),
   ("^Z ^R", "Undo, redo"),
@@ -44,12 +52,19 @@ pub fn show(edit is_open: Bool) {
         Run { text: " is in none of its sentence's statements." },
       ])
       ui.label("")
-      for (topic, text) in topics {
-        ui.styled_text([Run { text: topic.pad_end(10), style: heading }, Run { text }])
-      }
+      list(wordings)
+      ui.text(entry_rules)
+      ui.label("")
+      list(keys)
     })
 
     if ui.is_pressed(:escape) or ui.is_pressed(:function(1)) { is_open = false }
     if ui.is_pressed(:char('q'), mods: :ctrl) { ui.quit() }
   })
+}
+
+fn list(topics: [(Text, Text)]) {
+  for (topic, text) in topics {
+    ui.styled_text([Run { text: topic.pad_end(10), style: heading }, Run { text }])
+  }
 }

@@ -339,3 +339,9 @@ test "deleting a heading withdraws what rested on it, and undo brings it back" {
   expect screen.relations() == ["14>13"]
   expect screen.after("\x1a").contains("Contradiction 1 of 1")
 }
+
+test "the help explains entries, their limits and Ctrl-G" {
+  var screen = Screen.new("")
+  expect screen.after("\x1bOP")
+    .contains(each("An entry is one line", "even if you meant a", "“(1) Clean the section”", "^G "))
+}

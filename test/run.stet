@@ -18,8 +18,10 @@ fn wait_for(terminal: net.Conn, edit screen: tui.Pane, text: Str) {
 fn large_site() -> Text {
   var notes = ""
   for deposit in 1..5000 {
+    openings: List<Text> = ["{deposit} overlies", "Overlies", "It overlies"]
     notes.add("{deposit} is grey ash with crushed mussel shell, 5 cm thick. ")
-    notes.add("{deposit} overlies {deposit + 3} and {deposit + 1 + deposit * 7 % 11}.\n")
+    notes.add("{openings[deposit % 3]} {deposit + 3} and {deposit + 1 + deposit * 7 % 11}. ")
+    notes.add("Same as {deposit + 2}?\n")
   }
 
   notes
@@ -45,6 +47,9 @@ fn main() {
   wait_for(terminal, edit screen, "4 over 7")
   terminal.add("\x04See 4".bytes)
   wait_for(terminal, edit screen, "Younger: 1 ")
+  wait_for(terminal, edit screen, "sentences with italics")
+  terminal.add("\x07".bytes)
+  wait_for(terminal, edit screen, "Not counted: “Same as”.")
   terminal.add("\x0f".bytes)
   wait_for(terminal, edit screen, "Exported")
   terminal.add("\x11".bytes)
@@ -54,5 +59,6 @@ fn main() {
   if not exec.wait_for_end(child) is :exited(0) { panic("it didn't end cleanly") }
   if io.read_text("dig.txt") != large_site() + "See 4" { panic("the notes weren't saved") }
   if not io.read_text("dig.txt.html").contains("See 4") { panic("the notes weren't exported") }
+  if not io.read_text("dig.txt.html").contains("line 4999<") { panic("a guess wasn't listed") }
   if not io.read_text("dig.txt.svg").contains(">4999<") { panic("the diagram wasn't exported") }
 }
