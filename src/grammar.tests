@@ -543,6 +543,8 @@ test about {
   "The finds from 14 and 15 are bagged." => ""
   "We emptied fill 3 in May."            => ""
   "3 burnt sherds were found."           => ""
+  "To the north layer 14 is thick."      => "14"
+  "2 fish vertebrae were found."         => ""
   "2 or 3 beads."                        => ""
   "There are 3 stones."                  => ""
   "The depth is 20."                     => ""

@@ -131,6 +131,11 @@ fn subject_count(sentence: [Word], at: Size, listed: Deposits) -> Size {
   (before, after) = (sentence[..name_start(sentence, at)], sentence[at + listed.size..])
   if has_relative_verb(after) { return 1 }
 
+  // In "To the north layer 14 is thick", a place runs on into a subject.
+  if at - before.size > 1 and sets_scene(before) and goes_on_to_verb(after) {
+    return listed.numbers.size
+  }
+
   // The last of some objects can start a clause, as in "3 cuts 4 and 5 is ash".
   follows_phrase = any size in 1..=min(before.size, 2) {
     phrase_size(before.last_items(size)) == size
@@ -211,6 +216,7 @@ fn is_count(sentence: [Word], at: Size) -> Bool {
       and not vocabulary.prepositions.has(word.text)
       and not vocabulary.articles.has(word.text)
     if not is_counted { break }
+    if place > 0 and vocabulary.plural_verbs.has(word.text) { return true }
     if word.text.ends_with("s") or sentence[at].text == "1" {
       // It's a verb in "14 wedges out".
       return text_at(after, place + 1) is not "out" | "off" | "away" | "into" | "the" | "a"
