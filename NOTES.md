@@ -1,5 +1,17 @@
 # Notes
 
+## Open questions
+- **Should "6 is sealed by a slab overlying 7" put 6 over 7?** Neither "with" nor a numbered deposit
+  comes between, but it's the slab that overlies. By rule 1 that states nothing, and nor does the
+  word after "contains", "containing" or a new clause, or in "the underlying layer 7".
+- **Does "Cut 5." head an entry, as "Layer 5." does?** It could be left from a deleted heading, so by
+  rule 12 it doesn't. At the start of a line it still makes a box. "Cut 5: a pit" is a heading.
+- **Does ", which overlies 15" end an entry?** Its subject is another deposit, so it does.
+- **Should "12, the fill of 11, is dark silt" count?** The fill is only read where the clause around
+  it is a statement too, so there it's in italics.
+- **Is "Fills 2 and 3, both silty" too unclear to count?** More than a list follows, so the entry's
+  deposit fills them. So it does in the heading "[4] Fills 2 and 3", which is "4: fills 2 and 3".
+
 ## Rules that must always hold
 1. I'm never told that one deposit is older or younger than another unless a chain of my sentences
    leads from one to the other.
@@ -61,6 +73,15 @@
   "trenches" names a list as far as the number after its "and".
 - In a sentence with "respectively", a list of subjects states nothing, and its phrase is in italics.
 - Only an opening "It" or "It's" in an entry is resolved to a deposit. "This" never is.
+- The sentence that ends an entry can still borrow from it, as "Cuts 14, and 15 is ash" does.
+- "Not under 17" and "Probably cuts 14" have the entry's deposit for a subject, so an "It" can follow.
+- "Both lie under 8", "Under 8, the sand is wet" and "Cut 5, a posthole" have subjects of their own,
+  and borrow none. Nor does an opening "Cutting" or "Overlying".
+- A sentence that opens with another number ends an entry, as "(14) Sand" and "12 oyster" do, unless
+  that's a measurement, a date or plainly a count, as in "3 sherds".
+- An uncounted phrase is in italics before a range, "the sand 14" or "part of 14" too. So is "the
+  same" in "8 and 9 may be the same". "See below:" stays plain unless a deposit alone follows.
+- The frame cuts a long file name short, to leave room for its count.
 - The editor takes no side in a contradiction. The deposits that it ties together are *disputed*.
   None is called older or younger than another, and they share one box until the notes are mended.
 - The contradictions that are shown share no statement, so each needs its own correction. Mending

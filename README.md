@@ -12,11 +12,12 @@ and its chain of sentences, and press Ctrl-D to take it back.
 
 | Key | What it does |
 |-|-|
+| Ctrl-G | Goes to the next phrase or number in italics, from any panel, wrapping round |
 | Ctrl-N | Goes to the next sentence of a contradiction |
 | Ctrl-D | Deletes the sentence at the caret |
 | Ctrl-Z, Ctrl-R | Undoes, redoes |
 | Tab, Esc | Goes to the next panel to scroll it, and back to the notes |
-| Ctrl-O | Exports FILE.html (notes, contradictions and diagram) and FILE.svg to the working folder |
+| Ctrl-O | Exports FILE.html (notes, contradictions, what's unread and diagram) and FILE.svg to the working folder |
 | F1, Ctrl-Q | Shows help, quits |
 
 ## What it reads
@@ -27,16 +28,26 @@ and its chain of sentences, and press Ctrl-D to take it back.
 | `7 is the same as 11`, or `7 = 11` | they're one deposit |
 | `Pit 3 cuts 4 and 5, and is sealed by the turf (1)` | several things at once |
 | `9 (shell) and 10 overlie 14 (like 16) and 15` | 9 and 10 are younger than 14 and 15 |
+| `11 is a posthole cutting 10`, or overlying, sealing, filling, underlying | 11 is younger, or with underlying, older |
+| `3 is fill of 4`, or the primary, secondary, upper, lower or basal fill of | 3 is younger |
+| `12, the fill of 11, lies under 8` | 12 is younger than 11, and older than 8 |
+| `10 overlies 13 with a diffuse boundary` | 10 is younger |
+| `8 and 9 are the same`, or the same floor, but not the same colour | they're one deposit |
+| `Under 8 is 10`, or below, beneath, with is, are, lies or lie | 10 is older, or after over or above, younger |
 | `20 is a lens of ash` | there's a deposit 20 |
 
 A phrase is underlined once it counts. One that doesn't is in italics, as in `Perhaps 14 lies under
-9` or `It lies under 9`. src/vocabulary.stet has all the phrases.
+9` or `14 is ash under 9`. src/vocabulary.stet has all the phrases.
 
 In a sentence with a statement that counts, a number in italics is one that's in none of its
 statements, as 15 is in `9 overlies 14 in the north and 15 in the south`. The sentence's details
 list it as not counted, so if it's a deposit, give it a statement of its own. Measurements, years,
 dates, the numbers of samples, trenches and the like, and the deposit that the sentence starts by
 describing stay plain. A count, as in `3 sherds`, can't be told from a deposit, so it's in italics.
+
+Cutting, overlying and their like don't count if "with", another deposit or another verb comes between
+the subject and that word, as in `6 is sand with a slab overlying 7`. Other things can't be told from
+the subject, so `6 is sand beside a slab overlying 7` puts 6 over 7.
 
 A list needs a space after each comma, since `4,5` could be a figure like `1,200`. So `3 cuts 4,5`
 states nothing, and its phrase is in italics. In `3 cuts 2, 4,5` it's `4,5` that's in italics.
@@ -56,11 +67,43 @@ no link, but `1004 predates 1005` does. Write `(1850)`, `#1850` or `layer 1850` 
 After any other phrase it's a deposit, so `9 was sealed by 1850` makes one unless you write
 `AD 1850`, which is never a deposit.
 
+## Entries
+    (13) Hearth. Cuts 14 and 15. It is sealed by 8.
+
+A line is a deposit's entry if its first sentence, the heading, starts with that one deposit as its
+subject: `13 is a hearth`, `Context 13: ash` or `13 cuts 14`. A line that starts with (13) or [13] and
+then a capital letter is read as if it began `13:`. The entry ends with its line, or with a sentence
+that has another deposit as a subject, even in a guess. Within it:
+- A sentence that starts with a phrase and no subject is about the entry's deposit, as `Cuts 5 and 6`
+  and `Sealed by 8` are. Outside an entry it states nothing, and is in italics.
+- An opening "It" is that deposit, if the sentence before is the heading or has it as a subject.
+- `Above: 14` and `Fills 2 and 3` could be meant either way round. So a phrase before a colon is in
+  italics, and so is an opening Cut, Fill or Fills with only a list after it.
+
+Each sentence is read as if you'd written the number in, so a guess or a denial affects only its own.
+Where a contradiction quotes such a sentence, "(entry 13)" follows it. The limits are:
+- An entry is one line, so Enter ends it.
+- "It" is taken for the deposit even if you meant a find in it, as in `13 has a bone. It lies on 14`.
+- `(1) Clean the section` makes a deposit 1.
+- A heading needs a colon, a phrase or one of the verbs in src/vocabulary.stet, unless it's only a
+  name such as `Layer 13`.
+
+## What's unread
+Before backfilling, press Ctrl-G to go through everything in italics. If there's none, it says so.
+The notes' frame shows how many sentences have italics, and the exported page lists them with their
+line numbers under "Not counted". A wording that has no known phrase, such as `14 abuts 9`, gets no
+italics.
+
 ## What's proved
 The proofs start from the statements that were read in each sentence. They end at the lists of
 deposits, the chains, and the diagram's boxes and links, before any of those is drawn.
-- Each statement counts, the way round that it was read, and nothing else does. Each sentence is
-  read by itself, once the notes have been split into sentences (src/findings.stet).
+- Each statement counts, the way round that it was read, and nothing else does. Each line is read by
+  itself, once the notes have been split into lines and sentences (src/findings.stet).
+- A sentence that borrows a subject states just what it does alone once the number has been put in.
+  It only borrows the deposit that was found to head its line, and never after a sentence with a
+  statement about another. Any other sentence is read by itself (src/entries.stet).
+- The place that's found for Ctrl-G is the start of the next phrase or number that was recorded as
+  not counted, or else of the first. There's none only if nothing was (src/findings.stet).
 - A sentence that's been taken for a guess states nothing, and one with a question mark is always
   taken for one (src/grammar.stet).
 - In a sentence that states something, each number that was picked out as a possible deposit is in a
@@ -99,6 +142,10 @@ proved, so a wrong answer would cause a panic, and not a wrong result.
   `9 overlies 14 and 15 in the north peters out` puts 9 over 15.
 - Telling the numbers that could be deposits from measurements, years, dates and labels, and showing
   the ones that were left out in italics and in the details.
+- Finding an entry's heading, which sentences borrow from it and where it ends, and putting the
+  number in. Drawn entries are compared with a plain model that has each sentence written out.
+- Finding the phrases that didn't count, and that Ctrl-G's caret, the frame's count and the exported
+  list go by what's drawn in italics.
 - Laying out, labeling and drawing the diagram. On generated diagrams, the tests find the boxes and
   follow the lines as a reader would, both on the screen and in the exported SVG.
 - Finding the number at the caret, writing out its lists and their question marks, and quoting a
@@ -112,4 +159,5 @@ proved, so a wrong answer would cause a panic, and not a wrong result.
 
 A key takes about 10 ms in notes on 1,000 deposits. With 5,000 it takes about 60 ms, or up to a
 second if it changes the diagram or there's a very long contradiction. Thousands of separate
-contradictions take longer still.
+contradictions take longer still. Entries take about twice as long to read as sentences that name
+their subjects.
