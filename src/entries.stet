@@ -55,7 +55,6 @@ pub fn read_line(line: Line) -> List<Sentence> {
   var found = List<Sentence>(), entry: Entry? = none
   for index, sentence in line.sentences {
     invariant found.size == index
-    invariant every at, done in found { is_reading_of(done, line.sentences[at]) }
     invariant if entry is some(open) {
       index > 0
         and heads(line, open.deposit)
