@@ -4,8 +4,8 @@
 - **Should "6 is sealed by a slab overlying 7" put 6 over 7?** Neither "with" nor a numbered deposit
   comes between, but it's the slab that overlies. By rule 1 that states nothing, and nor does the
   word after "contains", "containing" or a new clause, or in "the underlying layer 7".
-- **Does "Cut 5." head an entry, as "Layer 5." does?** It could be left from a deleted heading, so by
-  rule 12 it doesn't. At the start of a line it still makes a box. "Cut 5: a pit" is a heading.
+- **Does "Cut 5." head an entry, as "Layer 5." does?** It could be left from a deleted heading, so
+  by rule 12 it doesn't. At the start of a line it still makes a box. "Cut 5: a pit" is a heading.
 - **Does ", which overlies 15" end an entry?** Its subject is another deposit, so it does.
 - **Should "12, the fill of 11, is dark silt" count?** The fill is only read where the clause around
   it is a statement too, so there it's in italics.
@@ -42,7 +42,8 @@
   So does one after °C, and one after C, fig or no if a word with a capital comes next.
 - So "9 is 20 cm thick approx. 14 overlies 9" is one sentence, and "overlies" is in italics, as it
   is in "Is it ash? No. 14 overlies 9". A new line makes it count.
-- A deposit's number is digits, with perhaps a letter from a to f. 014, (14), [14] and #14 are all 14.
+- A deposit's number is digits, with perhaps a letter from a to f. 014, (14), [14] and #14 are all
+  14.
 - A number is a deposit once a statement relates it, or a sentence starts by describing it.
 - A sentence that starts by describing a deposit is read as if its measurements weren't there, up to
   its first statement. So "2 is silt, 20 cm thick, and the fill of 3" counts.
@@ -53,8 +54,8 @@
   reach past a full stop, even the one in "If J. Smith is right, 14 lies under 9".
 - Thinks, believed, assumed, may, disproved and other words that aren't listed mark no guess.
 - Leading zeros aren't counted as a year's digits, or a deposit's. 1850a is never a year.
-- Four digits after in, from, of and their like stay plain, as in "9 overlies 14, and there's bone in
-  1005", unless the sentence relates a deposit of four digits or more.
+- Four digits after in, from, of and their like stay plain, as in "9 overlies 14, and there's bone
+  in 1005", unless the sentence relates a deposit of four digits or more.
 - A year for one subject is a year for all, as in "9 and 1004 are earlier than 1850".
 - A plural names the rest of its list, so 1005 is a deposit in "9 predates layers 1004 and 1005".
   So is 1850 in "9 predates the survey (1850)", for its brackets.
@@ -71,10 +72,12 @@
 - A number that's left out is in italics if it could be a deposit: 15 in "15 in high ground" or "15
   may be ash", a range such as 15-17, or 15/16 in a list. "Trench 2" names one number, and
   "trenches" names a list as far as the number after its "and".
-- In a sentence with "respectively", a list of subjects states nothing, and its phrase is in italics.
+- In a sentence with "respectively", a list of subjects states nothing, and its phrase is in
+  italics.
 - Only an opening "It" or "It's" in an entry is resolved to a deposit. "This" never is.
 - The sentence that ends an entry can still borrow from it, as "Cuts 14, and 15 is ash" does.
-- "Not under 17" and "Probably cuts 14" have the entry's deposit for a subject, so an "It" can follow.
+- "Not under 17" and "Probably cuts 14" have the entry's deposit for a subject, so an "It" can
+  follow.
 - "Both lie under 8", "Under 8, the sand is wet" and "Cut 5, a posthole" have subjects of their own,
   and borrow none. Nor does an opening "Cutting" or "Overlying".
 - A sentence that opens with another number ends an entry, as "(14) Sand" and "12 oyster" do, unless

@@ -45,9 +45,9 @@ list it as not counted, so if it's a deposit, give it a statement of its own. Me
 dates, the numbers of samples, trenches and the like, and the deposit that the sentence starts by
 describing stay plain. A count, as in `3 sherds`, can't be told from a deposit, so it's in italics.
 
-Cutting, overlying and their like don't count if "with", another deposit or another verb comes between
-the subject and that word, as in `6 is sand with a slab overlying 7`. Other things can't be told from
-the subject, so `6 is sand beside a slab overlying 7` puts 6 over 7.
+Cutting, overlying and their like don't count if "with", another deposit or another verb comes
+between the subject and that word, as in `6 is sand with a slab overlying 7`. Other things can't be
+told from the subject, so `6 is sand beside a slab overlying 7` puts 6 over 7.
 
 A list needs a space after each comma, since `4,5` could be a figure like `1,200`. So `3 cuts 4,5`
 states nothing, and its phrase is in italics. In `3 cuts 2, 4,5` it's `4,5` that's in italics.
@@ -71,19 +71,20 @@ After any other phrase it's a deposit, so `9 was sealed by 1850` makes one unles
     (13) Hearth. Cuts 14 and 15. It is sealed by 8.
 
 A line is a deposit's entry if its first sentence, the heading, starts with that one deposit as its
-subject: `13 is a hearth`, `Context 13: ash` or `13 cuts 14`. A line that starts with (13) or [13] and
-then a capital letter is read as if it began `13:`. The entry ends with its line, or with a sentence
-that has another deposit as a subject, even in a guess. Within it:
-- A sentence that starts with a phrase and no subject is about the entry's deposit, as `Cuts 5 and 6`
-  and `Sealed by 8` are. Outside an entry it states nothing, and is in italics.
+subject: `13 is a hearth`, `Context 13: ash` or `13 cuts 14`. A line that starts with (13) or [13]
+and then a capital letter is read as if it began `13:`. The entry ends with its line, or with a
+sentence that has another deposit as a subject, even in a guess. Within it:
+- A sentence that starts with a phrase and no subject is about the entry's deposit, as `Cuts 5 and
+  6` and `Sealed by 8` are. Outside an entry it states nothing, and is in italics.
 - An opening "It" is that deposit, if the sentence before is the heading or has it as a subject.
 - `Above: 14` and `Fills 2 and 3` could be meant either way round. So a phrase before a colon is in
   italics, and so is an opening Cut, Fill or Fills with only a list after it.
 
-Each sentence is read as if you'd written the number in, so a guess or a denial affects only its own.
-Where a contradiction quotes such a sentence, "(entry 13)" follows it. The limits are:
+Each sentence is read as if you'd written the number in, so a guess or a denial affects only its
+own. Where a contradiction quotes such a sentence, "(entry 13)" follows it. The limits are:
 - An entry is one line, so Enter ends it.
-- "It" is taken for the deposit even if you meant a find in it, as in `13 has a bone. It lies on 14`.
+- "It" is taken for the deposit even if you meant a find in it, as in `13 has a bone. It lies on
+  14`.
 - `(1) Clean the section` makes a deposit 1.
 - A heading needs a colon, a phrase or one of the verbs in src/vocabulary.stet, unless it's only a
   name such as `Layer 13`.
@@ -159,5 +160,4 @@ proved, so a wrong answer would cause a panic, and not a wrong result.
 
 A key takes about 10 ms in notes on 1,000 deposits. With 5,000 it takes about 60 ms, or up to a
 second if it changes the diagram or there's a very long contradiction. Thousands of separate
-contradictions take longer still. Entries take about twice as long to read as sentences that name
-their subjects.
+contradictions take longer still. Notes that are all entries take up to half as long again.
