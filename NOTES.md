@@ -1,16 +1,7 @@
 # Notes
 
 ## Open questions
-- **Should "6 is sealed by a slab overlying 7" put 6 over 7?** Neither "with" nor a numbered deposit
-  comes between, but it's the slab that overlies. By rule 1 that states nothing, and nor does the
-  word after "contains", "containing" or a new clause, or in "the underlying layer 7".
-- **Does "Cut 5." head an entry, as "Layer 5." does?** It could be left from a deleted heading, so
-  by rule 12 it doesn't. At the start of a line it still makes a box. "Cut 5: a pit" is a heading.
-- **Does ", which overlies 15" end an entry?** Its subject is another deposit, so it does.
-- **Should "12, the fill of 11, is dark silt" count?** The fill is only read where the clause around
-  it is a statement too, so there it's in italics.
-- **Is "Fills 2 and 3, both silty" too unclear to count?** More than a list follows, so the entry's
-  deposit fills them. So it does in the heading "[4] Fills 2 and 3", which is "4: fills 2 and 3".
+None.
 
 ## Rules that must always hold
 1. I'm never told that one deposit is older or younger than another unless a chain of my sentences
@@ -82,6 +73,13 @@
   and borrow none. Nor does an opening "Cutting" or "Overlying".
 - A sentence that opens with another number ends an entry, as "(14) Sand" and "12 oyster" do, unless
   that's a measurement, a date or plainly a count, as in "3 sherds".
+- "Cut 5." heads no entry, though at the start of a line it makes a box. "Cut 5: a pit" is a
+  heading.
+- ", which overlies 15" ends an entry, since its subject is another deposit.
+- "6 is sealed by a slab overlying 7" doesn't put 6 over 7. Nor does such a word count after
+  "contains", "containing" or a new clause, or in "the underlying layer 7".
+- A fill between commas is only read where the clause around it is a statement too, so it's in
+  italics in "12, the fill of 11, is dark silt".
 - An uncounted phrase is in italics before a range, "the sand 14" or "part of 14" too. So is "the
   same" in "8 and 9 may be the same". "See below:" stays plain unless a deposit alone follows.
 - The frame cuts a long file name short, to leave room for its count.

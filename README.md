@@ -86,6 +86,8 @@ own. Where a contradiction quotes such a sentence, "(entry 13)" follows it. The 
 - "It" is taken for the deposit even if you meant a find in it, as in `13 has a bone. It lies on
   14`.
 - `(1) Clean the section` makes a deposit 1.
+- `Fills 2 and 3, both silty` and `[4] Fills 2 and 3` make the entry's deposit the fill, even if you
+  meant that 2 and 3 fill it.
 - A heading needs a colon, a phrase or one of the verbs in src/vocabulary.stet, unless it's only a
   name such as `Layer 13`.
 
