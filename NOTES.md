@@ -1,15 +1,17 @@
 # Notes
 
 ## Open questions
-None.
+- **With 1 over 2 over 3, should hiding 2 leave a line from 1 to 3?** The ticket takes away the
+  lines to 2, and says that the rest closes up. Without a new line, 1 and 3 would seem to have no
+  order, against rule 4. So they're linked, unless other lines already lead from one to the other.
 
 ## Rules that must always hold
 1. I'm never told that one deposit is older or younger than another unless a chain of my sentences
    leads from one to the other.
 2. With the caret on a number, I see every deposit that my sentences put before or after it.
 3. If my sentences contradict each other I'm told so, and the sentences that I'm shown really do.
-4. Following the diagram's lines downward gives the order in my notes, no more and no less, and no
-   link is drawn that the others imply.
+4. Following the diagram's lines downward gives the order in my notes of the deposits that it shows,
+   no more and no less, and no link is drawn that the others imply.
 5. When I delete a sentence, whatever rested on it alone goes, and the rest stays.
 6. A measurement, a year, a denial, a guess or a question is never taken for a statement of order.
    What marks one is given below and in README.md.
@@ -24,6 +26,8 @@ None.
     borrows it. No line changes what another line states.
 12. When I change or delete a heading, nothing that rested on it remains.
 13. Ctrl-G visits everything in italics, and nothing else.
+14. Hiding never changes my notes, the details at the caret or the contradictions that I'm shown.
+15. Once nothing is hidden, the diagram is just what it would be if I'd never hidden anything.
 
 ## Other rules
 - A sentence ends at the end of its line, so a statement can't be split over two lines.
@@ -88,8 +92,12 @@ None.
 - The contradictions that are shown share no statement, so each needs its own correction. Mending
   one may bring another chain to light.
 - An order that needs a statement from one of those chains is listed with a question mark.
-- Ctrl-Z, Ctrl-R, Ctrl-N and Ctrl-G work from any panel, and go back to the notes. Ctrl-D works only
-  in the notes, where the caret can be seen.
+- Ctrl-Z, Ctrl-R, Ctrl-N and Ctrl-G work from any panel, and go back to the notes. Ctrl-D and Ctrl-T
+  work only in the notes, where the caret can be seen.
+- It's the number that's hidden, so 11 stays in the diagram when 7 is hidden, even if they're the
+  same. A box stays marked as in dispute when the others in the dispute are hidden.
+- The diagram scrolls to the last deposit at or before the caret that isn't hidden. Showing a
+  deposit again brings its box into view, and doesn't go back to an earlier scroll position.
 - In the diagram, being higher up means nothing without a line. Where lines only cross, the
   horizontal one is broken.
 - Notes are saved within about a second of a change, at Ctrl-S and on leaving. If that last save
