@@ -13,7 +13,8 @@ pub data Group { deposits: List<Size>, numbers: List<Text>, is_disputed: Bool = 
 // `under` has the groups that each one is linked down to, which all have lower indexes.
 pub data Diagram { groups: List<Group>, under: List<List<Size>> }
 
-pub fn Diagram.of(findings: Findings) -> Diagram {
+// Leaves out the deposits whose numbers are `hidden`, and keeps the order of the rest.
+pub fn Diagram.of(findings: Findings, hidden: [Text] = []) -> Diagram {
   spec relations = findings.site.relations
 
   // Each deposit has a box, and each box has the numbers of some deposits, once each.
@@ -54,7 +55,8 @@ pub fn Diagram.of(findings: Findings) -> Diagram {
   components = groups.of(findings.site)
   labels = components.labels
   stated = stated_links(findings.site.relations, labels, components.count)
-  boxes = boxes_of(findings, labels, components.count)
+  boxes = boxes_of(findings, labels, components.count, Set.of(hidden))
+  shown = occupied(boxes)
   prove every first in 0..labels.size {
     every second in 0..labels.size { shows_standing(relations, labels, stated, first, second) }
   } by {
@@ -65,7 +67,10 @@ pub fn Diagram.of(findings: Findings) -> Diagram {
     has_dispute(relations, labels, labels[deposit]) == lies_over(relations, deposit, deposit)
   }
 
-  Diagram { groups: boxes, under: links.without_implied(stated) }
+  Diagram {
+    groups: shown.map(label => boxes[label]),
+    under: links.without_implied(links.among(stated, shown)),
+  }
 }
 
 spec fn Group.is_numbered(self, numbers: [Text]) -> Bool {
@@ -75,7 +80,7 @@ spec fn Group.is_numbered(self, numbers: [Text]) -> Bool {
 }
 
 // `labels` has each deposit's group, of which there are `count`.
-fn boxes_of(findings: Findings, labels: [u32], count: Size) -> List<Group> {
+fn boxes_of(findings: Findings, labels: [u32], count: Size, hidden: Set<Text>) -> List<Group> {
   proved require labels.size == findings.numbers.size
   claim result.size == count and are_filled(result, labels, findings.numbers, labels.size)
   claim every label, group in result {
@@ -87,6 +92,7 @@ fn boxes_of(findings: Findings, labels: [u32], count: Size) -> List<Group> {
     invariant boxes.size == count and are_filled(boxes, labels, findings.numbers, deposit)
     invariant every group in boxes { not group.is_disputed }
 
+    if hidden.has(number) { continue }
     edit group = boxes[labels[deposit]]
     group.deposits.push(deposit)
     group.numbers.push(number)
@@ -103,6 +109,16 @@ fn boxes_of(findings: Findings, labels: [u32], count: Size) -> List<Group> {
   }
 
   boxes
+}
+
+// The indexes of the boxes that have any deposits.
+fn occupied(boxes: [Group]) -> List<Size> {
+  var found = List<Size>()
+  for label, group in boxes {
+    if not group.deposits.is_empty() { found.push(label) }
+  }
+
+  found
 }
 
 // A link for each relation between two groups.

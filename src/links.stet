@@ -18,6 +18,24 @@ pub spec fn is_implied(under: [List<Size>], upper: Int, lower: Int) -> Bool {
   0 <= upper < under.size and any next in under[upper] { descends(under, next, lower) }
 }
 
+// The links among just the boxes that are `kept`, which are known by their places in that list. A
+// link to any other box carries on to the kept ones below it, so that no order is lost.
+pub fn among(stated: [List<Size>], kept: [Size]) -> List<List<Size>> {
+  // A box that's kept stands for itself, and any other has the nearest kept ones below it.
+  var stand_ins = List<BitSet>(), linked = List<List<Size>>()
+  for box, lowers in stated {
+    nearest = union_of(stand_ins, lowers)
+    if kept.get(linked.size) == box {
+      stand_ins.push(BitSet.of([linked.size]))
+      linked.push(nearest.list())
+    } else {
+      stand_ins.push(nearest)
+    }
+  }
+
+  linked
+}
+
 pub fn without_implied(stated: [List<Size>]) -> List<List<Size>> {
   require every upper, lowers in stated {
     every lower in lowers { lower < upper }

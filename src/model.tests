@@ -88,12 +88,16 @@ fn Known.is_above(self, upper: Int, lower: Int) -> Bool {
   @later.has((upper, lower)) and not @later.has((lower, upper))
 }
 
-// The pairs that a diagram should link: one is above the other, and nothing comes between.
-pub fn Known.neighbors(self) -> Set<(Int, Int)> {
+// The pairs that a diagram should link: both are shown, one is above the other, and nothing that's
+// shown comes between.
+pub fn Known.neighbors(self, hidden: [Int] = []) -> Set<(Int, Int)> {
   Set.of(@later.keys().filter(((upper, lower)) => {
-    is_between =
-      List.filled_by(deposit_count, middle => @is_above(upper, middle) and @is_above(middle, lower))
-    @is_above(upper, lower) and not is_between.has(true)
+    is_between = List.filled_by(deposit_count, middle => {
+      not hidden.has(middle) and @is_above(upper, middle) and @is_above(middle, lower)
+    })
+
+    is_shown = not hidden.has(upper) and not hidden.has(lower)
+    is_shown and @is_above(upper, lower) and not is_between.has(true)
   }))
 }
 
