@@ -35,6 +35,12 @@ pub fn App.go_to_italics(edit self) {
   }
 }
 
+pub fn App.toggle_hidden(edit self) {
+  if not @notebook.toggle_hidden() {
+    @notice = Notice { text: "Put the caret on a deposit's number to hide it or show it" }
+  }
+}
+
 pub fn App.export_report(edit self) {
   name = @file.name()
   @notice = Notice { text: "Exported ./{name}.html and ./{name}.svg" }

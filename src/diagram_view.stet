@@ -21,10 +21,18 @@ pub fn show(notebook: Notebook, edit viewport: Viewport) {
       width: :fill,
       height: :fill,
       children: _ => ui.with_size((columns, rows) => {
-        picture(notebook, edit viewport, columns, max(rows - 1, 0))
+        hidden = notebook.hidden_numbers()
+        footer_rows = if hidden.is_empty() { 1 } else { 2 }
+        picture(notebook, edit viewport, columns, max(rows - footer_rows, 0))
+        if not hidden.is_empty() { ui.label(hidden_line(hidden, columns), align: :center) }
       }),
     )
   })
+}
+
+fn hidden_line(hidden: [Text], columns: Size) -> Text {
+  named = "Hidden: {hidden.join(", ")}"
+  if tui.display_width(named) <= columns { named } else { "{hidden.size} hidden" }
 }
 
 fn picture(notebook: Notebook, edit viewport: Viewport, columns: Size, rows: Size) {

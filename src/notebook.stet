@@ -13,6 +13,8 @@ data Stop { contradiction: Size, sentence: Size }
 pub type Notebook {
   pub readonly page: Page,
   pub readonly findings: Frozen<Findings>,
+  // The numbers that Ctrl-T has hidden, even those that have since dropped out of the notes.
+  hidden: Set<Text> = Set(),
   diagram: Frozen<Diagram>,
   pub readonly layout: Frozen<Layout>,
   // Where Ctrl-N last went, which settles the contradiction for a sentence that's in several.
@@ -20,7 +22,7 @@ pub type Notebook {
 }
   // After any edit, the findings and the diagram are just what a fresh reading would give.
   claim @findings.value == Findings.of(@page.text)
-  claim @diagram.value == Diagram.of(@findings.value)
+  claim @diagram.value == Diagram.of(@findings.value, in_notes(@hidden, @findings.value))
   claim @layout.value == Layout.of(@diagram.value)
 
 pub fn Notebook.new(text: Str) -> Notebook {
@@ -42,16 +44,34 @@ pub fn Notebook.handle(edit self, event: Event) -> ignorable Bool {
 
   if @page.text != before {
     @findings = Frozen.of(Findings.of(@page.text))
-
-    // The layout is the slowest part, and few keys change the diagram.
-    diagram = Diagram.of(@findings)
-    if diagram != @diagram.value {
-      @layout = Frozen.of(Layout.of(diagram))
-      @diagram = Frozen.of(diagram)
-    }
+    redraw(edit @diagram, edit @layout, Diagram.of(@findings, in_notes(@hidden, @findings)))
   }
 
   is_handled
+}
+
+// The layout is the slowest part, and few keys change the diagram.
+fn redraw(edit diagram: Frozen<Diagram>, edit layout: Frozen<Layout>, take latest: Diagram) {
+  if latest != diagram.value {
+    layout = Frozen.of(Layout.of(latest))
+    diagram = Frozen.of(latest)
+  }
+}
+
+// Hides the deposit at the caret, or shows it again. Returns false if the caret isn't on one.
+pub fn Notebook.toggle_hidden(edit self) -> Bool {
+  deposit = @deposit() else return false
+  number = @findings.numbers[deposit]
+  if @hidden.has(number) { @hidden.swap_remove(number) } else { @hidden.add(number) }
+  redraw(edit @diagram, edit @layout, Diagram.of(@findings, in_notes(@hidden, @findings)))
+  true
+}
+
+// The deposits in the notes that are hidden, in order of number.
+pub fn Notebook.hidden_numbers(self) -> List<Text> { in_notes(@hidden, @findings) }
+
+fn in_notes(numbers: Set<Text>, findings: Findings) -> List<Text> {
+  findings.numbers.filter(number => numbers.has(number))
 }
 
 // The sentence at the caret, with the spaces after it.
@@ -111,9 +131,11 @@ pub fn Notebook.resize(edit self, columns: Size, height: Size) { @page.resize(co
 // The deposit whose number the caret is on.
 pub fn Notebook.deposit(self) -> Size? { @findings.deposit_at(@page.caret()) }
 
-// That deposit, or else the last one that's mentioned before the caret.
+// The last deposit that's mentioned at or before the caret, and isn't hidden.
 pub fn Notebook.nearest_deposit(self) -> Size? {
-  @findings.mentions.last_where(mention => mention.span.start <= @page.caret())?.deposit
+  @findings.mentions.last_where(mention => {
+    mention.span.start <= @page.caret() and not @hidden.has(@findings.numbers[mention.deposit])
+  })?.deposit
 }
 
 // The sentence that the caret is in.

@@ -1,4 +1,5 @@
-import ./model { Fact }
+import ./details
+import ./model { Dig, Fact }
 
 fn Notebook.control(edit self, letter: Char) { @handle(:key(:char(letter), :ctrl)) }
 
@@ -106,4 +107,58 @@ test "Ctrl-N shows each contradiction with each of its sentences, in order" (
     notebook.control('n')
     expect (notebook.contradiction(), notebook.sentence()) == stop
   }
+}
+
+type Action = toggle | move(u8) | write(Fact) | delete | undo | redo | next_stop
+
+fn Notebook.act(edit self, action: Action) {
+  match action {
+    :toggle => _ = @toggle_hidden()
+    :move(mention) => if not @findings.mentions.is_empty() {
+      @page.move_caret(@findings.mentions[mention % @findings.mentions.size].span.start)
+    }
+    :write(fact) => @handle(:paste(model.written([fact])))
+    :delete => @control('d')
+    :undo => @control('z')
+    :redo => @control('r')
+    :next_stop => @control('n')
+  }
+}
+
+test "hiding changes only the diagram, lasts through edits and leaves no trace" (
+  dig: Dig,
+  actions: List<Action>,
+) {
+  // The twin gets every key but Ctrl-T.
+  var notebook = Notebook.new(model.written(dig.facts())), twin = copy notebook
+  var hidden = Set<Text>()
+  for action in [Action.move(0), Action.toggle] + actions {
+    notebook.act(action)
+    if action is not :toggle {
+      twin.act(action)
+    } else if twin.deposit() is some(deposit) {
+      number = twin.findings.numbers[deposit]
+      if not hidden.add(number) { hidden.swap_remove(number) }
+    }
+
+    expect notebook.page.text == twin.page.text and notebook.page.caret() == twin.page.caret()
+    expect details.at_caret(notebook) == details.at_caret(twin)
+    expect notebook.findings.contradictions == twin.findings.contradictions
+    expect notebook.contradiction() == twin.contradiction()
+
+    present = Set.of(twin.findings.numbers)
+    boxed = notebook.layout.tiles.flat_map(tile => tile.group.numbers)
+    expect Set.of(boxed) == present.difference(hidden)
+    expect notebook.hidden_numbers()
+      == present.intersection(hidden).keys().sorted_by(number => model.value_of(number))
+  }
+
+  for mention in twin.findings.mentions {
+    notebook.page.move_caret(mention.span.start)
+    if notebook.hidden_numbers().has(twin.findings.numbers[mention.deposit]) {
+      notebook.act(:toggle)
+    }
+  }
+
+  expect notebook.layout.value == twin.layout.value
 }

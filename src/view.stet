@@ -56,7 +56,7 @@ const title_margin = 6
 fn notes_panel(edit app: App) {
   ui.with_size((columns, _) => {
     title = notes_title(app, columns - title_margin)
-    ui.panel(title, height: :fill, padding: (1, 0), () => prose(edit app.notebook))
+    ui.panel(title, height: :fill, padding: (1, 0), () => prose(edit app))
   })
 }
 
@@ -81,13 +81,18 @@ fn file_warning(app: App) {
   }
 }
 
-fn prose(edit notebook: Notebook) {
+fn prose(edit app: App) {
   ui.control("notes", width: :fill, height: :fill, children: has_focus => {
-    ui.on_event(event => notebook.handle(event))
+    ui.on_event(event => {
+      if event is not :key(:char('t'), :ctrl) { return app.notebook.handle(event) }
+      app.toggle_hidden()
+      true
+    })
+
     ui.with_size((columns, rows) => {
-      notebook.resize(columns, rows)
+      app.notebook.resize(columns, rows)
       ui.canvas((edit frame) => {
-        notebook.page.draw(edit frame, prose_styles(notebook))
+        app.notebook.page.draw(edit frame, prose_styles(app.notebook))
         if not has_focus { frame.cursor = none }
       })
     })

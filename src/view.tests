@@ -167,6 +167,7 @@ test "no keys make it panic, however small the screen" (
     "\x0e",
     "Perhaps 1 cuts 3. ",
     "\x07",
+    "\x14",
     "\x1a",
     left,
     end,
@@ -344,4 +345,133 @@ test "the help explains entries, their limits and Ctrl-G" {
   var screen = Screen.new("")
   expect screen.after("\x1bOP")
     .contains(each("An entry is one line", "even if you meant a", "“(1) Clean the section”", "^G "))
+}
+
+const ctrl_t = "\x14"
+const three_lines = "1 seals 2 and 5.\n2 overlies 3.\n3 and 5 overlie 20."
+
+// The keys that put the caret where this text first comes in the notes.
+fn Screen.keys_to(self, text: Str) -> Text {
+  go_to(@app.notebook.page.text.find_bytes(text) else panic("{text} isn't in the notes"))
+}
+
+fn Screen.toggle(edit self, text: Str) -> Text { @after(@keys_to(text) + ctrl_t) }
+
+// The rows of the diagram's panel that aren't blank, without its frame, footer or left margin.
+fn drawn(shown: Str) -> List<Text> {
+  rows = shown.lines().filter_map(row => {
+    cells = row.char_list()
+    if cells.size < 80 or cells[79] != '│' { return none }
+    inside = cells[47..79].map(cell => "{cell}").join("")
+    if inside.is_blank() or inside.contains("Only lines") { none } else { inside }
+  })
+
+  margin = rows.filter(row => not row.contains("idden")).map(row => row.skip(0, " ")).min() else 0
+  rows.map(row => copy if row.contains("idden") { row.trim() } else { row[margin..].trim_end() })
+}
+
+test "Ctrl-T hides a deposit from the diagram alone, and shows it again" {
+  var screen = Screen.new(three_lines)
+  at_first = screen.after(go_to(0))
+  expect drawn(screen.toggle("1")) == [
+    "┌───┐",
+    "│ 2 │",
+    "└─┬─┘",
+    "┌─┴─┐ ┌───┐",
+    "│ 3 │ │ 5 │",
+    "└─┬─┘ └─┬─┘",
+    "  ╰──┬──╯",
+    "  ┌──┴─┐",
+    "  │ 20 │",
+    "  └────┘",
+    "Hidden: 1",
+  ]
+  expect screen.after(screen.keys_to("2")).contains("Younger: 1 ")
+  expect screen.app.is_saved() and io.read_text("dig.txt") == three_lines
+  expect screen.toggle("1") == at_first and not at_first.contains("idden")
+}
+
+test "a deposit stays hidden when it drops out of the notes and comes back" {
+  var screen = Screen.new(three_lines)
+  without_it = drawn(screen.toggle("1"))
+  expect not screen.after("\x04").contains("idden")
+  expect drawn(screen.after("\x1a")) == without_it and screen.app.notebook.page.text == three_lines
+  expect drawn(screen.after("\x1b[1;5F\r1 seals 6.")) == [
+    "┌───┐ ┌───┐",
+    "│ 2 │ │ 6 │",
+    "└─┬─┘ └───┘",
+    "┌─┴─┐ ┌───┐",
+    "│ 3 │ │ 5 │",
+    "└─┬─┘ └─┬─┘",
+    "  ╰──┬──╯",
+    "  ┌──┴─┐",
+    "  │ 20 │",
+    "  └────┘",
+    "Hidden: 1",
+  ]
+}
+
+test "with the caret on no deposit, Ctrl-T changes nothing and says where to put it" {
+  var screen = Screen.new(three_lines)
+  at_first = screen.after(screen.keys_to("als"))
+  shown = screen.after(ctrl_t)
+  expect shown.contains("Put the caret on a deposit's number") and drawn(shown) == drawn(at_first)
+  expect screen.after(screen.keys_to("als")) == at_first
+}
+
+test "hiding one of two deposits that are the same leaves the other in their box" {
+  var screen = Screen.new("2 overlies 7. 7 is the same as 11.")
+  expect drawn(screen.toggle("11"))
+    == ["┌───┐", "│ 2 │", "└─┬─┘", "┌─┴─┐", "│ 7 │", "└───┘", "Hidden: 11"]
+  expect screen.after(screen.keys_to("7")).contains("Same as: 11")
+}
+
+test "a contradiction is still shown, whichever deposit is hidden" {
+  var screen = Screen.new("1 seals 2. 2 cuts 3. 3 cuts 2.")
+  shown = screen.toggle("1")
+  expect drawn(shown)
+    == ["┌────────────┐", "│ in dispute │", "│    2 3     │", "└────────────┘", "Hidden: 1"]
+  for later in [shown, screen.toggle("2"), screen.toggle("3")] {
+    expect later.contains("2 over 3    2 cuts 3.") and later.contains("3 over 2    3 cuts 2.")
+  }
+}
+
+test "any mention of a hidden deposit shows it again, however it's written" {
+  var screen = Screen.new("14a seals 2. See (014A).")
+  expect screen.toggle("14a").contains("Hidden: 14a")
+  shown = screen.toggle("014A")
+  expect shown.contains("│ 14a │") and not shown.contains("idden")
+}
+
+test "Ctrl-T does nothing from another panel, or in the help" {
+  var screen = Screen.new("1 seals 2")
+  before = screen.after(each("\t", "\t\t", "\x1bOP"))
+  expect screen.after(ctrl_t) == before and screen.app.notebook.hidden_numbers().is_empty()
+}
+
+test "Ctrl-Z undoes the last edit, and not the hiding" {
+  var screen = Screen.new("1 seals 2.")
+  _ = screen.after(" See 1{ctrl_t}")
+  expect screen.after("\x1a".repeat(5)).contains("Hidden: 1")
+  expect screen.app.notebook.page.text == "1 seals 2."
+}
+
+test "the panel names what's hidden in order of number, or counts it if that doesn't fit" {
+  // The panel has 32 columns inside its frame.
+  for (last, line) in [
+    ("10000", "Hidden: 9, 10, 200, 3000, 10000"),
+    ("100000", "Hidden: 9, 10, 200, 3000, 100000"),
+    ("1000000", "5 hidden"),
+  ] {
+    var screen = Screen.new("({last}) seals 200, 9, 3000 and 10.")
+    for number in [last, "200", "9,", "3000", "10."] { _ = screen.toggle(number) }
+    expect drawn(screen.after("")) == [line]
+  }
+}
+
+test "the diagram follows the last deposit that isn't hidden, and scrolls to its last row" {
+  var screen = Screen.new(List.filled_by(30, n => "{n} cuts {n + 1}. Under 99.\n").join("") + "99")
+  _ = screen.after(ctrl_t)
+  expect screen.after("\x1b[1;5H").contains("│ 0 │")
+  expect drawn(screen.after("\x1b[1;5F")).last_items(3) == ["│ 30 │", "└────┘", "Hidden: 99"]
 }
