@@ -20,7 +20,7 @@ pub fn write(name: Str, notebook: Notebook) {
   page_path: Path = "./{name}.html"
   picture_path: Path = "./{name}.svg"
   (last_page, last_picture) = (last_export(page_path), last_export(picture_path))
-  picture = svg.picture(notebook.layout)
+  picture = svg.picture(notebook.layout, notebook.hidden_numbers())
   last_page.replace_if_unchanged(page_path, page(name, notebook, picture).text())
   last_picture.replace_if_unchanged(picture_path, picture.xml())
 }

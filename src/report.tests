@@ -141,3 +141,18 @@ test "a quoted sentence that borrows its subject is followed by its entry" {
   expect html.contains("<b>13 over 14</b>: <q>Overlies 14.</q> (entry 13) <small>line 1</small>")
   expect html.contains("<b>14 over 13</b>: <q>It seals 13.</q> (entry 14) <small>line 2</small>")
 }
+
+test "hiding changes nothing in the page but its picture" {
+  notes = "1 seals 2. 2 cuts 3. Perhaps 1 cuts 4. 3 cuts 2"
+  (page, picture) = exported(notes)
+  var notebook = Notebook.new(notes)
+  expect notebook.toggle_hidden()
+  write("dig.txt", notebook)
+  smaller = io.read_text("dig.txt.svg")
+  expect smaller.contains(">Hidden: 2<") and not page.contains("Hidden")
+  expect io.read_text("dig.txt.html") == page.replace(picture, smaller)
+
+  expect notebook.toggle_hidden()
+  write("dig.txt", notebook)
+  expect (io.read_text("dig.txt.html"), io.read_text("dig.txt.svg")) == (page, picture)
+}

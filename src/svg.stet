@@ -1,5 +1,6 @@
 // Drawing the diagram as an SVG picture, from the same layout as on the screen.
 import markup
+import unicode/wrapping
 import ./layout { Drop, Joint, Layout, Tile }
 
 const cell_width = 10
@@ -10,13 +11,23 @@ const margin = 40
 pub const caption = "Latest at the top. Only lines show order."
 const caption_width = 260
 
+// A letter or a digit of the small print is no wider than this.
+const letter_width = 7
+const small_margin = 10
+
 // The middle of a cell.
 fn x(column: Int) -> Int { margin + column * cell_width }
 fn y(row: Int) -> Int { margin + row * cell_height }
 
-pub fn picture(layout: Layout) -> Html {
-  width = max(x(layout.width - 1) + margin, caption_width)
-  height = y(layout.height - 1) + margin
+// `hidden` has the numbers of the deposits that were left out, which are named under the diagram.
+pub fn picture(layout: Layout, hidden: [Text]) -> Html {
+  var width = max(x(layout.width - 1) + margin, caption_width)
+  named = hidden_lines(hidden, width - 2 * small_margin)
+  for line in named {
+    width = max(width, line.size * letter_width + 2 * small_margin)
+  }
+
+  height = y(layout.height + named.size - 1) + margin
 
   // Each drop is given a white edge first, so that there's a gap in any joint that it crosses.
   joints =
@@ -35,9 +46,28 @@ pub fn picture(layout: Layout) -> Html {
     <path d="{drops}"/>
     </g>
     <g fill="#333">{dots}</g>
-    <g text-anchor="middle">{tiles}</g>
+    <g text-anchor="middle">{tiles}</g>{small_print(named, layout.height)}
     </svg>
     """
+}
+
+// Only a number that's too long for any line runs past `width`.
+fn hidden_lines(hidden: [Text], width: Int) -> List<Text> {
+  if hidden.is_empty() { return [] }
+  named = "Hidden: {hidden.join(", ")}"
+  wrapping.at_spaces(named, F64(width), word => F64(word.size * letter_width))
+}
+
+// The lines are one text, so that they can be searched or copied as one.
+fn small_print(lines: [Text], first_row: Int) -> Html {
+  if lines.is_empty() { return "" }
+  var spans = List<Html>()
+  for at, line in lines {
+    space = if at == 0 { "" } else { " " }
+    spans.push("{space}<tspan x='{small_margin}' y='{y(first_row + at)}'>{line}</tspan>")
+  }
+
+  "\n<text font-size='11'>{spans}</text>"
 }
 
 fn joint_path(joint: Joint) -> Text { "M{x(joint.left)} {y(joint.row)}H{x(joint.right)}" }

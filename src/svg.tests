@@ -51,9 +51,10 @@ fn Sheet.read(source: Str) -> Sheet {
         right = left + number(attribute(tag, "width"))
         sheet.boxes.push(Area { left, top, right, bottom: top + number(attribute(tag, "height")) })
       }
-      "text" => sheet.texts.push(
-        (Area.at(number(attribute(tag, "x")), number(attribute(tag, "y"))), content else "")
-      )
+      // A text that has no place of its own is made of spans that do.
+      "text" | "tspan" => if attribute(tag, "x") is some(across) {
+        sheet.texts.push((Area.at(number(across), number(attribute(tag, "y"))), content else ""))
+      }
       "circle" =>
         sheet.dots.extend([Area.at(number(attribute(tag, "cx")), number(attribute(tag, "cy")))])
       "path" => for line in lines_in(attribute(tag, "d") else "") {
@@ -167,7 +168,7 @@ fn Sheet.followed(self) -> List<Seen> {
 }
 
 fn expect_readable(diagram: Diagram) {
-  sheet = Sheet.read(picture(Layout.of(diagram)).xml())
+  sheet = Sheet.read(picture(Layout.of(diagram), []).xml())
   sheet.expect_nothing_hidden()
   sheet.expect_clear_meetings()
   pictures.expect_shows(diagram, sheet.followed())
@@ -179,4 +180,22 @@ test "following the SVG's lines gives each link once, and no other" (seed: u64) 
 
 test "so it does for a small dig" (dig: Dig) {
   expect_readable(Diagram.of(Findings.of(model.written(dig.facts()))))
+}
+
+test "every hidden deposit is named on the sheet, clear of the diagram" (seed: u64, count: u8) {
+  var hidden = List.filled_by(count, at => "{at * at}")
+  hidden.push(each("14a", "9".repeat(50)))
+  diagram = pictures.tangle(seed)
+  sheet = Sheet.read(picture(Layout.of(diagram), hidden).xml())
+  pictures.expect_shows(diagram, sheet.followed())
+
+  lines = sheet.texts.filter(text => sheet.boxes.all(box => box.bottom < text.0.top))
+  expect lines.map(line => line.1).join(" ") == "Hidden: {hidden.join(", ")}"
+  var taken = copy sheet.boxes
+  for (start, line) in lines {
+    // In the widest common sans-serif face, a digit is 0.64 of the font's size.
+    area = Area { ..start, top: start.top - 11, right: start.left + line.size * 7 }
+    expect sheet.edge.encloses(area) and not taken.any(other => other.touches(area))
+    taken.push(area)
+  }
 }

@@ -475,3 +475,37 @@ test "the diagram follows the last deposit that isn't hidden, and scrolls to its
   expect screen.after("\x1b[1;5H").contains("│ 0 │")
   expect drawn(screen.after("\x1b[1;5F")).last_items(3) == ["│ 30 │", "└────┘", "Hidden: 99"]
 }
+
+// The numbers in the boxes of the exported picture, which the page has too.
+fn exported_boxes() -> List<Text> {
+  picture = io.read_text("dig.txt.svg")
+  expect io.read_text("dig.txt.html").contains(picture)
+  picture.split_text("dy='5'>").list()[1..].map(piece => copy piece.cut('<').0).sorted()
+}
+
+test "the exports leave out and name what's hidden, and hiding isn't saved" {
+  var screen = Screen.new(three_lines)
+  _ = screen.toggle("20")
+  expect drawn(screen.toggle("1"))
+    == ["┌───┐ ┌───┐", "│ 2 │ │ 5 │", "└─┬─┘ └───┘", "┌─┴─┐", "│ 3 │", "└───┘", "Hidden: 1, 20"]
+  for _ in 0..2 {
+    expect screen.after("\x0f").contains("Exported") and exported_boxes() == ["2", "3", "5"]
+    picture = io.read_text("dig.txt.svg")
+    expect picture.contains(">Hidden: 1, 20<") and picture.contains(`<path d="M60 76V94"/>`)
+    expect io.read_text("dig.txt.html").contains(three_lines)
+  }
+
+  _ = screen.after("\x13\x11")
+  screen = Screen { app: App.open("dig.txt"), session: ui.Session.new((80, 24)) }
+  expect not screen.after("\x0f").contains("idden")
+  expect exported_boxes() == ["1", "2", "20", "3", "5"]
+}
+
+test "every deposit can be hidden, and an export still works" {
+  var screen = Screen.new("1 seals 2.")
+  _ = screen.toggle("1")
+  expect drawn(screen.toggle("2")) == ["Hidden: 1, 2"]
+  expect screen.after("\x0f").contains("Exported") and exported_boxes().is_empty()
+  expect io.read_text("dig.txt.svg").contains(">Hidden: 1, 2<")
+  expect drawn(screen.after(ctrl_t)) == ["┌───┐", "│ 2 │", "└───┘", "Hidden: 1"]
+}
