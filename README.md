@@ -15,6 +15,7 @@ and its chain of sentences, and press Ctrl-D to take it back.
 | Ctrl-G | Goes to the next phrase or number in italics, from any panel, wrapping round |
 | Ctrl-N | Goes to the next sentence of a contradiction |
 | Ctrl-D | Deletes the sentence at the caret |
+| Ctrl-T | Hides the deposit at the caret from the diagram, or shows it again |
 | Ctrl-Z, Ctrl-R | Undoes, redoes |
 | Tab, Esc | Goes to the next panel to scroll it, and back to the notes |
 | Ctrl-O | Exports FILE.html (notes, contradictions, what's unread and diagram) and FILE.svg to the working folder |
@@ -96,6 +97,18 @@ Before backfilling, press Ctrl-G to go through everything in italics. If there's
 The notes' frame shows how many sentences have italics, and the exported page lists them with their
 line numbers under "Not counted". A wording that has no known phrase, such as `14 abuts 9`, gets no
 italics.
+
+## Hiding a deposit
+If topsoil or the natural crowds the diagram, put the caret on its number in the notes and press
+Ctrl-T. Its box goes, or just its number if it shares one. Ctrl-T on any mention of it shows it
+again. The rest keep their order, so with 1 over 2 over 3, hiding 2 leaves a line from 1 to 3.
+
+The diagram's panel says "Hidden: 1, 20", or "12 hidden" if they don't fit. Both exported diagrams
+leave out the same deposits, and name them all. Your notes, the details and the contradictions don't
+change.
+
+A deposit stays hidden until you show it or quit, even if it drops out of the notes and comes back,
+but it's only named while it's in them. Hiding isn't saved, and Ctrl-Z doesn't undo it.
 
 ## What's proved
 The proofs start from the statements that were read in each sentence. They end at the lists of

@@ -22,6 +22,7 @@ const keys: List<(Text, Text)> = [
   ("^G", "Go to the next phrase or number in italics"),
   ("^N", "Go to the next sentence of a contradiction"),
   ("^D", "Delete the sentence at the caret"),
+  ("^T", "Hide or show the caret's deposit in the diagram"),
   ("^Z ^R", "Undo, redo"),
   ("^K ^Y", "Cut the rest of the line, put it back"),
   ("Tab", "Go to the next panel to scroll it. Esc comes back"),
@@ -51,7 +52,6 @@ pub fn show(edit is_open: Bool) {
         Run { text: "in italics", style: styles.skipped },
         Run { text: " is in none of its sentence's statements." },
       ])
-      ui.label("")
       list(wordings)
       ui.text(entry_rules)
       ui.label("")

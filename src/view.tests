@@ -509,3 +509,11 @@ test "every deposit can be hidden, and an export still works" {
   expect io.read_text("dig.txt.svg").contains(">Hidden: 1, 2<")
   expect drawn(screen.after(ctrl_t)) == ["┌───┐", "│ 2 │", "└───┘", "Hidden: 1"]
 }
+
+test "the help has Ctrl-T, and all of it fits in 24 rows" {
+  var screen = Screen.new("")
+  shown = screen.after("\x1bOP")
+  expect shown.contains("^T        Hide or show the caret's deposit in the diagram")
+  expect shown.contains("A phrase is underlined") and shown.contains("saved as you type")
+  expect not shown.contains("…")
+}

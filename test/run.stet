@@ -47,6 +47,8 @@ fn main() {
   wait_for(terminal, edit screen, "4 over 7")
   terminal.add("\x04See 4".bytes)
   wait_for(terminal, edit screen, "Younger: 1 ")
+  terminal.add("\x14".bytes)
+  wait_for(terminal, edit screen, "Hidden: 4 ")
   wait_for(terminal, edit screen, "sentences with italics")
   terminal.add("\x07".bytes)
   wait_for(terminal, edit screen, "Not counted: “Same as”.")
@@ -61,4 +63,6 @@ fn main() {
   if not io.read_text("dig.txt.html").contains("See 4") { panic("the notes weren't exported") }
   if not io.read_text("dig.txt.html").contains("line 4999<") { panic("a guess wasn't listed") }
   if not io.read_text("dig.txt.svg").contains(">4999<") { panic("the diagram wasn't exported") }
+  if io.read_text("dig.txt.svg").contains(">4<") { panic("a hidden deposit has a box") }
+  if not io.read_text("dig.txt.svg").contains(">Hidden: 4<") { panic("it wasn't named as hidden") }
 }
