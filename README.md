@@ -132,12 +132,18 @@ deposits, the chains, and the diagram's boxes and links, before any of those is 
   each other, and contradictory notes never pass as consistent (src/findings.stet).
 - An order is doubtful, which is what its question mark shows, exactly when every chain for it needs
   a statement from one of those contradictions (src/findings.stet).
-- Each deposit is in one box of the diagram. Links lead down from one deposit's box to another's
-  exactly when the first is younger, and no link is repeated or implied by the others. Deposits
-  share a box exactly when they're the same or disputed, and it's marked as in dispute exactly when
-  the notes put them over themselves (src/diagram.stet).
+- A hidden deposit is in no box of the diagram, and every other is in one. Whatever is hidden, links
+  lead down from one deposit's box to another's exactly when the first is younger, and no link is
+  repeated or implied by the others. Those that are shown share a box exactly when they're the same
+  or disputed, and it's marked as in dispute exactly when the notes put them over themselves
+  (src/diagram.stet).
 - After every edit, what's known and the diagram are just what a fresh reading of the text would
-  give, so nothing outlives a deleted sentence (src/notebook.stet).
+  give with the same deposits hidden, so nothing outlives a deleted sentence. Once none in the notes
+  is hidden, the diagram is as if none ever had been (src/notebook.stet).
+- Hiding or showing changes only whether the deposit that was found at the caret is hidden, and so
+  the diagram. The notes, the caret and all that's known from them, which includes the
+  contradictions, stay as they were. No edit or undo changes which numbers are hidden
+  (src/notebook.stet).
 - A save that succeeds has written the notes to their file, or found them there, unless they're
   still as they were opened (src/notes_file.stet). A file is only written by a call that first
   checks what it holds (src/main.stet). Another program's write just after that check can still be
@@ -166,6 +172,8 @@ proved, so a wrong answer would cause a panic, and not a wrong result.
   follow the lines as a reader would, both on the screen and in the exported SVG.
 - Finding the number at the caret, writing out its lists and their question marks, and quoting a
   contradiction's sentences. The lists and the exported quotations are compared with a plain model.
+- That Ctrl-T works only in the notes, that the details are written out the same whatever is hidden,
+  and naming what's hidden in the panel and the exports.
 - That a contradiction's chain has no statement to spare.
 - Editing, including which text Ctrl-D deletes, and the rest of the screen and the export, such as
   telling an earlier export from a file that has to be left alone.
@@ -175,4 +183,6 @@ proved, so a wrong answer would cause a panic, and not a wrong result.
 
 A key takes about 10 ms in notes on 1,000 deposits. With 5,000 it takes about 60 ms, or up to a
 second if it changes the diagram or there's a very long contradiction. Thousands of separate
-contradictions take longer still. Notes that are all entries take up to half as long again.
+contradictions take longer still. Notes that are all entries take up to half as long again. Hiding a
+deposit with 500 directly over it and 500 under takes about 40 ms. With 2,500 of each it takes two
+seconds and 330 MB, and each key then takes 150 ms.

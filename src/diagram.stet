@@ -17,9 +17,10 @@ pub data Diagram { groups: List<Group>, under: List<List<Size>> }
 pub fn Diagram.of(findings: Findings, hidden: [Text] = []) -> Diagram {
   spec relations = findings.site.relations
 
-  // Each deposit has a box, and each box has the numbers of some deposits, once each.
-  claim every deposit in 0..findings.numbers.size {
-    any group in result.groups { group.deposits.has(deposit) }
+  // Each deposit has a box just when it isn't hidden, and each box has the numbers of some
+  // deposits, once each.
+  claim every deposit, number in findings.numbers {
+    hidden.has(number) != any group in result.groups { group.deposits.has(deposit) }
   }
 
   claim every group in result.groups {
@@ -67,10 +68,25 @@ pub fn Diagram.of(findings: Findings, hidden: [Text] = []) -> Diagram {
     has_dispute(relations, labels, labels[deposit]) == lies_over(relations, deposit, deposit)
   }
 
-  Diagram {
-    groups: shown.map(label => boxes[label]),
-    under: links.without_implied(links.among(stated, shown)),
+  under = links.without_implied(links.among(stated, shown))
+  prove every upper in 0..shown.size {
+    every lower in 0..shown.size {
+      descends(under, upper, lower) == descends(stated, shown[upper], shown[lower])
+        and (upper == lower) == (shown[upper] == shown[lower])
+    }
   }
+
+  filled = shown.map(label => boxes[label])
+  prove every at, group in filled {
+    every deposit in group.deposits { deposit < labels.size and labels[deposit] == shown[at] }
+  }
+
+  prove every deposit, number in findings.numbers {
+    hidden.has(number)
+      or (shown.find(labels[deposit]) is some(at) and filled[at].deposits.has(deposit))
+  }
+
+  Diagram { groups: filled, under }
 }
 
 spec fn Group.is_numbered(self, numbers: [Text]) -> Bool {
@@ -81,15 +97,15 @@ spec fn Group.is_numbered(self, numbers: [Text]) -> Bool {
 
 // `labels` has each deposit's group, of which there are `count`.
 fn boxes_of(findings: Findings, labels: [u32], count: Size, hidden: Set<Text>) -> List<Group> {
-  proved require labels.size == findings.numbers.size
-  claim result.size == count and are_filled(result, labels, findings.numbers, labels.size)
+  proved require labels.size == findings.numbers.size and every label in labels { label < count }
+  claim result.size == count and are_filled(result, labels, findings.numbers, hidden, labels.size)
   claim every label, group in result {
     group.is_disputed == has_dispute(findings.site.relations, labels, label)
   }
 
   var boxes = List.filled(count, Group { deposits: [], numbers: [] })
   for deposit, number in findings.numbers {
-    invariant boxes.size == count and are_filled(boxes, labels, findings.numbers, deposit)
+    invariant boxes.size == count and are_filled(boxes, labels, findings.numbers, hidden, deposit)
     invariant every group in boxes { not group.is_disputed }
 
     if hidden.has(number) { continue }
@@ -99,7 +115,8 @@ fn boxes_of(findings: Findings, labels: [u32], count: Size, hidden: Set<Text>) -
   }
 
   for done, relation in findings.site.relations {
-    invariant boxes.size == count and are_filled(boxes, labels, findings.numbers, labels.size)
+    invariant boxes.size == count
+      and are_filled(boxes, labels, findings.numbers, hidden, labels.size)
     invariant every label, group in boxes {
       group.is_disputed == has_dispute(findings.site.relations[..done], labels, label)
     }
@@ -113,8 +130,14 @@ fn boxes_of(findings: Findings, labels: [u32], count: Size, hidden: Set<Text>) -
 
 // The indexes of the boxes that have any deposits.
 fn occupied(boxes: [Group]) -> List<Size> {
+  claim links.are_boxes(result, boxes.size)
+  claim every label, group in boxes { result.has(label) == (group.deposits.size > 0) }
+
   var found = List<Size>()
   for label, group in boxes {
+    invariant links.are_boxes(found, label)
+    invariant every done in 0..label { found.has(done) == (boxes[done].deposits.size > 0) }
+
     if not group.deposits.is_empty() { found.push(label) }
   }
 

@@ -18,12 +18,41 @@ pub spec fn is_implied(under: [List<Size>], upper: Int, lower: Int) -> Bool {
   0 <= upper < under.size and any next in under[upper] { descends(under, next, lower) }
 }
 
+pub spec fn run_down(under: [List<Size>]) -> Bool {
+  every upper, lowers in under {
+    every lower in lowers { lower < upper }
+  }
+}
+
+// Whether these are some of `count` boxes, from the bottom up.
+pub spec fn are_boxes(kept: [Size], count: Int) -> Bool {
+  every at, box in kept {
+    box < count and every earlier in 0..at { kept[earlier] < box }
+  }
+}
+
 // The links among just the boxes that are `kept`, which are known by their places in that list. A
 // link to any other box carries on to the kept ones below it, so that no order is lost.
 pub fn among(stated: [List<Size>], kept: [Size]) -> List<List<Size>> {
+  proved require run_down(stated) and are_boxes(kept, stated.size)
+  claim result.size == kept.size and run_down(result)
+
+  // No order is lost, and none is made up.
+  claim every upper in 0..kept.size {
+    every lower in 0..kept.size {
+      descends(result, upper, lower) == descends(stated, kept[upper], kept[lower])
+    }
+  }
+
   // A box that's kept stands for itself, and any other has the nearest kept ones below it.
   var stand_ins = List<BitSet>(), linked = List<List<Size>>()
   for box, lowers in stated {
+    invariant stand_ins.size == box and are_linked(stated, kept, linked)
+    invariant every at, other in kept { (at < linked.size) == (other < box) }
+    invariant every done, places in stand_ins {
+      every at: Size { places.has(at) == stands_for(stated, kept, at, done) }
+    }
+
     nearest = union_of(stand_ins, lowers)
     if kept.get(linked.size) == box {
       stand_ins.push(BitSet.of([linked.size]))
@@ -31,6 +60,14 @@ pub fn among(stated: [List<Size>], kept: [Size]) -> List<List<Size>> {
     } else {
       stand_ins.push(nearest)
     }
+  }
+
+  prove every upper in 0..kept.size {
+    every lower in 0..kept.size {
+      descends(linked, upper, lower) == descends(stated, kept[upper], kept[lower])
+    }
+  } by {
+    order_is_kept_among(stated, kept, linked, upper, lower)
   }
 
   linked

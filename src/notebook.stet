@@ -25,6 +25,11 @@ pub type Notebook {
   claim @diagram.value == Diagram.of(@findings.value, in_notes(@hidden, @findings.value))
   claim @layout.value == Layout.of(@diagram.value)
 
+  // Once nothing in the notes is hidden, the diagram is as if nothing ever had been.
+  claim if every number in @findings.numbers { not @hidden.has(number) } {
+    @diagram.value == Diagram.of(@findings.value)
+  }
+
 pub fn Notebook.new(text: Str) -> Notebook {
   findings = Frozen.of(Findings.of(text))
   diagram = Frozen.of(Diagram.of(findings))
@@ -34,6 +39,9 @@ pub fn Notebook.new(text: Str) -> Notebook {
 
 // Returns false for an event that isn't for the notebook.
 pub fn Notebook.handle(edit self, event: Event) -> ignorable Bool {
+  // No edit or undo changes what's hidden.
+  claim identical(@hidden, old @hidden)
+
   before = @page.text
   var is_handled = true
   match event {
@@ -60,6 +68,17 @@ fn redraw(edit diagram: Frozen<Diagram>, edit layout: Frozen<Layout>, take lates
 
 // Hides the deposit at the caret, or shows it again. Returns false if the caret isn't on one.
 pub fn Notebook.toggle_hidden(edit self) -> Bool {
+  // The notes, the caret and all that's known from them stay as they were.
+  claim identical(@page, old @page) and identical(@findings, old @findings)
+  claim @last_stop == old @last_stop
+
+  // Only the number at the caret is hidden or shown.
+  claim result == ((old self).deposit() is not none)
+  claim every number: Text {
+    is_at_caret = (old self).deposit() is some(deposit) and @findings.numbers.get(deposit) == number
+    @hidden.has(number) == ((old @hidden).has(number) != is_at_caret)
+  }
+
   deposit = @deposit() else return false
   number = @findings.numbers[deposit]
   if @hidden.has(number) { @hidden.swap_remove(number) } else { @hidden.add(number) }
@@ -71,6 +90,10 @@ pub fn Notebook.toggle_hidden(edit self) -> Bool {
 pub fn Notebook.hidden_numbers(self) -> List<Text> { in_notes(@hidden, @findings) }
 
 fn in_notes(numbers: Set<Text>, findings: Findings) -> List<Text> {
+  claim every number: Text {
+    result.has(number) == (numbers.has(number) and findings.numbers.has(number))
+  }
+
   findings.numbers.filter(number => numbers.has(number))
 }
 

@@ -4,10 +4,19 @@ part of diagram
 
 spec fn group_of(labels: [u32], deposit: Int) -> Int { labels.get(deposit) else -1 }
 
-// Whether the boxes have just the first `count` deposits, each in its own group's.
-spec fn are_filled(boxes: [Group], labels: [u32], numbers: [Text], count: Int) -> Bool {
+// Whether the boxes have just the first `count` deposits, each in its own group's, apart from those
+// that are hidden.
+spec fn are_filled(
+  boxes: [Group],
+  labels: [u32],
+  numbers: [Text],
+  hidden: Set<Text>,
+  count: Int,
+) -> Bool {
   (every deposit in 0..count {
-    0 <= group_of(labels, deposit) < boxes.size and boxes[labels[deposit]].deposits.has(deposit)
+    0 <= group_of(labels, deposit) < boxes.size
+      and deposit < numbers.size
+      and boxes[labels[deposit]].deposits.has(deposit) != hidden.has(numbers[deposit])
   })
     and every label, group in boxes {
       group.is_numbered(numbers) and every deposit in group.deposits {

@@ -65,3 +65,103 @@ pub proof fn descends_on(under: [List<Size>], upper: Size, middle: Size, lower: 
     descends_on(under, next, middle, lower)
   }
 }
+
+// Whether the kept box at this place is `box`, or is reached from it through no other kept one.
+spec fn stands_for(stated: [List<Size>], kept: [Size], at: Int, box: Int) -> Bool {
+  decreases box
+  claim if result { 0 <= at < kept.size and kept[at] <= box }
+  claim if result { kept[at] == box or descends(stated, box, kept[at]) }
+
+  0 <= box < stated.size
+    and 0 <= at < kept.size
+    and if any other in kept { other == box } {
+      kept[at] == box
+    } else {
+      any next in stated[box] { next < box and stands_for(stated, kept, at, next) }
+    }
+}
+
+// Whether each link of the first few kept boxes has been turned into links to its stand-ins.
+spec fn are_linked(stated: [List<Size>], kept: [Size], linked: [List<Size>]) -> Bool {
+  linked.size <= kept.size and run_down(linked) and every upper, lowers in linked {
+    kept[upper] < stated.size and every lower: Size {
+      lowers.has(lower) == any next in stated[kept[upper]] { stands_for(stated, kept, lower, next) }
+    }
+  }
+}
+
+spec fn is_narrowed(stated: [List<Size>], kept: [Size], linked: [List<Size>]) -> Bool {
+  run_down(stated)
+    and are_boxes(kept, stated.size)
+    and linked.size == kept.size
+    and are_linked(stated, kept, linked)
+}
+
+proof fn no_order_is_made_up(
+  stated: [List<Size>],
+  kept: [Size],
+  linked: [List<Size>],
+  upper: Size,
+  lower: Size,
+) {
+  require is_narrowed(stated, kept, linked), lower < kept.size, descends(linked, upper, lower)
+  claim descends(stated, kept[upper], kept[lower])
+  decreases upper
+
+  if linked[upper].first_where(at => at == lower or descends(linked, at, lower)) is some(at) {
+    prove descends(stated, kept[upper], kept[at])
+    if at != lower {
+      no_order_is_made_up(stated, kept, linked, at, lower)
+      descends_on(stated, kept[upper], kept[at], kept[lower])
+    }
+  }
+}
+
+// If a route leads from `box` to a kept one, so does a route from one of its stand-ins.
+proof fn stand_in_descends(
+  stated: [List<Size>],
+  kept: [Size],
+  linked: [List<Size>],
+  box: Size,
+  lower: Size,
+) {
+  require is_narrowed(stated, kept, linked), lower < kept.size
+  require box == kept[lower] or descends(stated, box, kept[lower])
+  claim any at: Size {
+    stands_for(stated, kept, at, box) and (at == lower or descends(linked, at, lower))
+  }
+
+  decreases box
+
+  if box == kept[lower] {
+    prove stands_for(stated, kept, lower, box)
+  } else if stated[box].first_where(
+    next => next == kept[lower] or descends(stated, next, kept[lower])
+  ) is some(next) {
+    stand_in_descends(stated, kept, linked, next, lower)
+    if kept.find(box) is some(place) {
+      prove stands_for(stated, kept, place, box) and descends(linked, place, lower)
+    } else {
+      prove every at: Size {
+        if stands_for(stated, kept, at, next) { stands_for(stated, kept, at, box) }
+      }
+    }
+  }
+}
+
+proof fn order_is_kept_among(
+  stated: [List<Size>],
+  kept: [Size],
+  linked: [List<Size>],
+  upper: Size,
+  lower: Size,
+) {
+  require is_narrowed(stated, kept, linked), upper < kept.size, lower < kept.size
+  claim descends(linked, upper, lower) == descends(stated, kept[upper], kept[lower])
+
+  if descends(linked, upper, lower) { no_order_is_made_up(stated, kept, linked, upper, lower) }
+  if descends(stated, kept[upper], kept[lower]) {
+    descends_on(stated, kept[upper], kept[lower], kept[lower])
+    stand_in_descends(stated, kept, linked, kept[upper], lower)
+  }
+}
