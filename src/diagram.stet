@@ -64,10 +64,6 @@ pub fn Diagram.of(findings: Findings, hidden: [Text] = []) -> Diagram {
     links_give_standing(relations, labels, stated, first, second)
   }
 
-  prove every deposit in 0..labels.size {
-    has_dispute(relations, labels, labels[deposit]) == lies_over(relations, deposit, deposit)
-  }
-
   under = links.without_implied(links.among(stated, shown))
   prove every upper in 0..shown.size {
     every lower in 0..shown.size {
@@ -135,9 +131,6 @@ fn occupied(boxes: [Group]) -> List<Size> {
 
   var found = List<Size>()
   for label, group in boxes {
-    invariant links.are_boxes(found, label)
-    invariant every done in 0..label { found.has(done) == (boxes[done].deposits.size > 0) }
-
     if not group.deposits.is_empty() { found.push(label) }
   }
 

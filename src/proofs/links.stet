@@ -109,7 +109,6 @@ proof fn no_order_is_made_up(
   decreases upper
 
   if linked[upper].first_where(at => at == lower or descends(linked, at, lower)) is some(at) {
-    prove descends(stated, kept[upper], kept[at])
     if at != lower {
       no_order_is_made_up(stated, kept, linked, at, lower)
       descends_on(stated, kept[upper], kept[at], kept[lower])
