@@ -115,9 +115,9 @@ The proofs start from the statements that were read in each sentence. They end a
 deposits, the chains, and the diagram's boxes and links, before any of those is drawn.
 - Each statement counts, the way round that it was read, and nothing else does. Each line is read by
   itself, once the notes have been split into lines and sentences (src/findings.stet).
-- A sentence that borrows a subject states just what it does alone once the number has been put in.
-  It only borrows the deposit that was found to head its line, and never after a sentence with a
-  statement about another. Any other sentence is read by itself (src/entries.stet).
+- In an entry, a sentence such as `Cuts 14` is read like any other once the deposit's number has
+  been put in. It only borrows the deposit that was found to head its line, and never after a
+  statement that has another for its subject. Other sentences are read alone (src/entries.stet).
 - The place that's found for Ctrl-G is the start of the next phrase or number that was recorded as
   not counted, or else of the first. There's none only if nothing was (src/findings.stet).
 - A sentence that's been taken for a guess states nothing, and one with a question mark is always
@@ -130,24 +130,26 @@ deposits, the chains, and the diagram's boxes and links, before any of those is 
 - Each contradiction is a closed chain of statements that can't all be true, and each step names a
   sentence that states it. No two share a statement, the statements that are in none agree with
   each other, and contradictory notes never pass as consistent (src/findings.stet).
-- An order is doubtful, which is what its question mark shows, exactly when every chain for it needs
-  a statement from one of those contradictions (src/findings.stet).
+- An order is doubtful, shown by a question mark in the details, exactly when every chain for it
+  needs a statement from one of those contradictions (src/findings.stet). Saying something in two
+  sentences makes two statements, so a repeat can take the mark away while the contradiction stands.
 - A hidden deposit is in no box of the diagram, and every other is in one. Whatever is hidden, links
   lead down from one deposit's box to another's exactly when the first is younger, and no link is
-  repeated or implied by the others. Those that are shown share a box exactly when they're the same
-  or disputed, and it's marked as in dispute exactly when the notes put them over themselves
-  (src/diagram.stet).
+  repeated or implied by the others (src/diagram.stet).
+- Two deposits in the diagram share a box exactly when they're the same, or the notes put each over
+  the other. A box is marked as in dispute exactly when a chain of statements puts a deposit in it
+  over itself (src/diagram.stet).
 - After every edit, what's known and the diagram are just what a fresh reading of the text would
   give with the same deposits hidden, so nothing outlives a deleted sentence. Once none in the notes
   is hidden, the diagram is as if none ever had been (src/notebook.stet).
-- Hiding or showing changes only whether the deposit that was found at the caret is hidden, and so
-  the diagram. The notes, the caret and all that's known from them, which includes the
-  contradictions, stay as they were. No edit or undo changes which numbers are hidden
+- Only the deposit that was found at the caret is hidden or shown. The notes, the caret, the order
+  and the contradictions stay as they were. No edit or undo changes which numbers are hidden
   (src/notebook.stet).
-- A save that succeeds has written the notes to their file, or found them there, unless they're
-  still as they were opened (src/notes_file.stet). A file is only written by a call that first
-  checks what it holds (src/main.stet). Another program's write just after that check can still be
-  lost.
+- Once the notes are seen to have changed, a save that succeeds has written them, or found them
+  already written, in their file or in a copy named FILE.copy-N (src/notes_file.stet). Seeing the
+  change and choosing between the file and a copy are only tested.
+- A file is only written after a check of what it holds (src/main.stet). That the check keeps
+  somebody else's changes is only tested, and their write just after it can still be lost.
 
 ## What's checked on every call
 Two of those proofs rest on an answer from the graph library, which isn't proved. The checks are
