@@ -1,9 +1,7 @@
 # Notes
 
 ## Open questions
-- **With 1 over 2 over 3, should hiding 2 leave a line from 1 to 3?** The ticket takes away the
-  lines to 2, and says that the rest closes up. Without a new line, 1 and 3 would seem to have no
-  order, against rule 4. So they're linked, unless other lines already lead from one to the other.
+None.
 
 ## Rules that must always hold
 1. I'm never told that one deposit is older or younger than another unless a chain of my sentences
