@@ -445,3 +445,10 @@ test "a list with no spaces is in italics wherever it stands, unless it's a meas
 
   expect seen("{said} 4 in trenches {joined}.") == seen("{said} 4.")
 }
+
+test "both, and lies on top of, count" {
+  notes = "9 overlies both 14 and 15.\n8 lies on top of 9."
+  expect seen(notes) == Seen { boxes: "14, 15, 8, 9", links: "8>9, 9>14, 9>15" }
+  findings = Findings.of("{notes}\n14 overlies 9.")
+  expect findings.contradictions.size == 1 and findings.disputed_sentences() == Set.of([0, 2])
+}
