@@ -452,3 +452,46 @@ test "both, and lies on top of, count" {
   findings = Findings.of("{notes}\n14 overlies 9.")
   expect findings.contradictions.size == 1 and findings.disputed_sentences() == Set.of([0, 2])
 }
+
+test "each verb of lying goes with each place" {
+  (place, links) = each(
+    ("on", "8>9"),
+    ("on top of", "8>9"),
+    ("directly on top of", "8>9"),
+    ("over", "8>9"),
+    ("above", "8>9"),
+    ("under", "9>8"),
+    ("below", "9>8"),
+    ("beneath", "9>8"),
+    ("underneath", "9>8"),
+  )
+  for verb in ["lies", "lie", "lay", "sits", "sit", "rests", "rest"] {
+    for opening in ["8", "8 is ash and", "(8) Ash.", "(8) Ash. It"] {
+      notes = "{opening} {verb} {place} 9."
+      expect (notes, seen(notes)) == (notes, Seen { boxes: "8, 9", links })
+    }
+  }
+}
+
+test "a pair after a phrase states the same with both as without it" {
+  opening = each(
+    "9 overlies",
+    "9 and 10 are cut by",
+    "9 is the same as",
+    "9 is later than",
+    "9 is a pit cutting",
+    "3 cuts 9, which seals",
+    "9 cuts 4, and under",
+    "Perhaps 9 seals",
+    "(9) Ash. Cuts",
+    "(9) Ash. Under",
+    "(9) Ash. The fill of",
+  )
+  for pair in ["14 and 15", "layers (14) and (15)", "14 (ash) and 15", "1850 and 14", "2 and 3 m"] {
+    for ending in ["", " in the north", ", and cuts 5", ", the sand is wet", " is 16", " is wet"] {
+      notes = "{opening} both {pair}{ending}."
+      (found, without) = (seen(notes), seen("{opening} {pair}{ending}."))
+      expect (notes, found.boxes, found.links) == (notes, without.boxes, without.links)
+    }
+  }
+}
