@@ -25,6 +25,8 @@ and its chain of sentences, and press Ctrl-D to take it back.
 | Write | To say |
 |-|-|
 | `12 cuts 15`, or lies over, overlies, seals, fills, is later than | 12 is younger |
+| `14 lies on top of 9`, or sits, rests | 14 is younger |
+| `9 overlies both 14 and 15` | 9 is younger than 14 and 15 |
 | `14 lies under 9`, or underlies, is cut by, is sealed by, predates | 14 is older |
 | `7 is the same as 11`, or `7 = 11` | they're one deposit |
 | `Pit 3 cuts 4 and 5, and is sealed by the turf (1)` | several things at once |

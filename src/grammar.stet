@@ -494,9 +494,9 @@ fn predicate_with(found: Verb, subjects: [Text], rest: [Word]) -> Predicate? {
 }
 
 fn objects_in(list: [Word]) -> Deposits? {
-  objects = try deposits(list, can_join_objects)
+  objects = try deposits(list, can_join_objects, both_size(list))
   if objects.numbers.size == 1 { return objects }
-  listed = try deposits(list, (_, _) => true)
+  listed = try listed_after_phrase(list)
   after = after_remarks(list[listed.size..])
   lacking = if listed.has_remark { lacking_subjects(after) } else { 0 }
   if lacking == 0 and not starts_with_plural_verb(after) { return objects }
@@ -507,8 +507,17 @@ fn objects_in(list: [Word]) -> Deposits? {
     .filter(end => text_at(list, end) == "(")
   clear = remarks.filter(end => words.starts_with(after_remarks(list[end..]), [",", "and"]))
   breaks = if clear.is_empty() { remarks } else { clear }
-  certain = try deposits(list[..try breaks.first()], (_, _) => true)
+  certain = try listed_after_phrase(list[..try breaks.first()])
   Deposits { ..certain, size: try breaks.last() }
+}
+
+// Reads "14 and 15" or "both 14 and 15", whatever comes after them.
+fn listed_after_phrase(list: [Word]) -> Deposits? {
+  deposits(list, (_, _) => true, both_size(list))
+}
+
+fn both_size(list: [Word]) -> Size {
+  if text_at(list, 0) == "both" { 1 } else { 0 }
 }
 
 // How many subjects a plural verb in these words needs from before them. "In the north lie under 3"
@@ -607,8 +616,8 @@ type Place = first | later | past_remark
 
 // Reads "3", "3 (ash) and 4" or "3, 4, and 5", for as long as the words after each number pass the
 // test. That's also told the number's place.
-fn deposits(rest: [Word], can_follow: fn([Word], Place) -> Bool) -> Deposits? {
-  var found = Deposits {}, start: Size = 0, place = Place.first
+fn deposits(rest: [Word], can_follow: fn([Word], Place) -> Bool, from: Size = 0) -> Deposits? {
+  var found = Deposits {}, start = from, place = Place.first
   while name_size(rest[start..], is_first: place is :first) is some(size)
       and can_follow(rest[start + size..], place) {
     found.has_remark = place is :past_remark
@@ -779,7 +788,7 @@ fn starts_with_plural_verb(rest: [Word]) -> Bool {
 // Whether these words are like "under 5 there are stones" or "under 5, the sand is wet".
 fn places_next_clause(rest: [Word]) -> Bool {
   start = place_size(rest) else return false
-  listed = deposits(rest[start..], (_, _) => true) else return false
+  listed = listed_after_phrase(rest[start..]) else return false
   after = rest[start + listed.size..]
   clause = first_clause(if text_at(after, 0) == "," { after[1..] } else { after })
   has_person(clause)

@@ -483,7 +483,7 @@ test "a pair after a phrase states the same with both as without it" {
     "3 cuts 9, which seals",
     "9 cuts 4, and under",
     "Perhaps 9 seals",
-    "(9) Ash. Cuts",
+    "(9) Ash. Seals",
     "(9) Ash. Under",
     "(9) Ash. The fill of",
   )
@@ -495,3 +495,5 @@ test "a pair after a phrase states the same with both as without it" {
     }
   }
 }
+
+expect seen("(9) Ash. {each("Cuts", "Fills")} both 14 and 15.").links == "9>14, 9>15"

@@ -74,7 +74,7 @@ fn is_opening_noun(rest: [Word]) -> Bool {
 // Whether the words after an opening phrase go on to a verb, as in "The fill of 4 is dark" and
 // "Under the slab we found bone".
 fn has_own_verb(phrase: vocabulary.Phrase, after: [Word]) -> Bool {
-  listed = deposits(after, (_, _) => true) else Deposits {}
+  listed = listed_after_phrase(after) else Deposits {}
   rest = after[listed.size..]
   if objects_in(after) is none {
     return (listed.size > 0 and goes_on_to_verb(rest))

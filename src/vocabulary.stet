@@ -29,7 +29,8 @@ const later_phrases = """
   the fills of, fill of, primary fill of, the primary fill of, a primary fill of, secondary fill of,
   the secondary fill of, a secondary fill of, upper fill of, the upper fill of, an upper fill of,
   lower fill of, the lower fill of, a lower fill of, basal fill of, the basal fill of,
-  a basal fill of
+  a basal fill of, lies on top of, lie on top of, lay on top of, rests on top of, rest on top of,
+  sits on top of, sit on top of
   """
 
 const earlier_phrases = """
