@@ -1,6 +1,7 @@
 // A Session runs the view with no terminal.
 import io
 import system { FakeDisk, FakeLog }
+import ./silence
 
 with Fs, Disk, FileInfo, FileControl = FakeDisk.new(), Log = FakeLog.new()
 
@@ -516,4 +517,19 @@ test "the help has Ctrl-T, and all of it fits in 24 rows" {
   expect shown.contains("^T        Hide or show the caret's deposit in the diagram")
   expect shown.contains("A phrase is underlined") and shown.contains("saved as you type")
   expect not shown.contains("…")
+}
+
+test "the frame, Ctrl-G and the export all have the statements that can't be read" {
+  var screen = Screen.new(silence.unread_notes)
+  expect screen.after("\x0f").lines()[0].contains("8 sentences with italics")
+  for next in [
+    "cut by", "overlies the", "cuts down", "overlies all", "lies directly", "sealed", "seals it",
+    "Under it", "cut by",
+  ] {
+    expect screen.go_on().starts_with(next)
+  }
+
+  listed = io.read_text("dig.txt.html").cut_text("Not counted").1 else panic("there's no list")
+  expect listed.split_text("<small>line ").list()[1..].map(item => copy item.cut('<').0)
+    == ["1", "2", "3", "4", "5", "6", "7", "7"]
 }
