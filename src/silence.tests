@@ -1,4 +1,5 @@
 // A sentence that relates two deposits by a known phrase never passes in silence.
+import ./findings { Findings }
 import ./remarks { Seen, seen }
 
 pub const unread_notes = """
@@ -20,4 +21,96 @@ test "a statement that can't be read is in italics" {
     boxes: "13, 5, 9",
     italics: "cut by, overlies, cuts, overlies, lies directly on, sealed, seals, Under",
   }
+}
+
+// These are written out here, so that a slip in the vocabulary can't change both sides. Other words
+// can go where there's a _.
+const wordings = """
+  overlies; overlay; overlaid; underlies; underlaid; is underlain_ by; is overlain_ by; seals;
+  sealed; was sealed_ by; covers; covered; caps; capped; truncates; truncated; cuts; cut;
+  cuts_ into; is cut_ into; was cut_ by; is a pit cut_ through; fills; filled; is filled_ with;
+  is the fill_ of; formed the main fill_ of; lies_ on; lay_ on; rests_ on; rested_ on; sits_ on;
+  sat_ on; was lying_ on; was covering; is on top_ of; lies_ under; was found_ beneath; is_ above;
+  is later_ than; was older_ than; predates; predated; post-dated; is the same_ as; equals;
+  equalled; is equivalent_ to; is ash_ overlying; is a pit_ cutting
+  """
+
+const insertions: List<Text> = ["", " squarely", ", in the north,", " (like 7)", " 20 cm down"]
+const subjects: List<Text> = ["9", "Most of 9", "The ash (layer 9)", "We saw how 9", "9, though,"]
+
+const objects: List<Text> = [
+  "14",
+  "all of 14",
+  "the sand (layer 14)",
+  "postholes (14, 15 and 16)",
+  "what we called 14",
+  "14 mostly",
+  "only the very top of both 14 and 15",
+]
+
+fn expect_noticed(notes: Str) {
+  sentences = Findings.of(notes).sentences
+  reading = sentences[sentences.size - 1].reading
+  expect (notes, reading.has_italics() or not reading.statements.is_empty()) == (notes, true)
+}
+
+test "two deposits and a phrase give a statement or italics, whatever comes between" (
+  insertion: u8,
+  subject: u8,
+  object: u8,
+) {
+  (first, second) = (subjects[subject % subjects.size], objects[object % objects.size])
+  for wording in wordings.split(';') {
+    phrase = wording.trim().replace("_", insertions[insertion % insertions.size])
+    expect_noticed("{first} {phrase} {second}.")
+    expect_noticed("(13) Hearth. {first} {phrase} it.")
+    expect_noticed("(13) Hearth. It {phrase} {second}.")
+    expect_noticed("(13) Hearth. 8 is sand. This {phrase} {second}.")
+  }
+}
+
+test "a phrase stays plain with one deposit, before a measurement or a year, or as a name" {
+  notes = each(
+    "9 sealed the sand.",
+    "9 sealed the sand in trench 2 on 3 May 1998, and 9 is 20 cm thick.",
+    "(13) Hearth. 13 was sealed by turf. It lay directly on sand.",
+    "(13) Hearth.\n8 seals it.",
+    "9 and 14 covered about 2 square metres.",
+    "9 is under 20cm thick, like 14.",
+    "9 predated 1850, like 14.",
+    "9 and 14 are earlier than AD 1850.",
+    "9 and 14 postdate c. 1850.",
+    "Cut 5 resembles 6.",
+    "Ditch cut [5] runs beside 6.",
+    "Fill 3 sampled with 4.",
+    "The fill of 4 is darker than 6.",
+    "We sieved the fill of 4 beside 6.",
+    "5 is a pit fill beside 6.",
+    "5 is a steep cut, like 6.",
+    "5 and 6 are fills.",
+    "Pit 4 has two fills, 5 and 6.",
+    "[4] Cut of a pit beside 5. Its fill is like 6. Cut 7 is deeper.",
+    "8 and 9 were dug on the same day.",
+    "9 lies in the north; 14 is on the east side.",
+    "3 cuts 4, and was sealed long ago.",
+  )
+  expect (notes, seen(notes).italics) == (notes, "")
+}
+
+fn italics(notes: Str) -> Text { seen(notes).italics }
+
+test italics {
+  "Perhaps 9 overlies 14 and sealed 15."        => "overlies, sealed"
+  "9 sealed 14, and perhaps overlies 15."       => "sealed, overlies"
+  "Perhaps 9 lies under 14 on the east side."   => "under"
+  "9 lies, over 2 m down, on 14."               => "lies, on"
+  "9 lies, like 10, on 14."                     => "lies, on"
+  "1004 predated 1005."                         => "predated"
+  "(1004) Ash. Predated 1005."                  => "Predated"
+  "9 is sealed by 20 cm of sand (14)."          => "sealed by"
+  "Turf sealed 15-17."                          => "sealed"
+  "8 and 9 are exactly the same."               => "the same"
+  "8 is the same layer as 9."                   => "the same layer as"
+  "(13) Hearth. Cuts 14 and 15 is ash."         => "Cuts"
+  "(5) Silt. Main fill of the north half of 4." => "fill of"
 }
