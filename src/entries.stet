@@ -1,5 +1,5 @@
 // Reading a line, which can be one deposit's entry, as "(13) Hearth. Cuts 14." is. The words that
-// the writer left out are put in, and then each sentence is read by itself.
+// the writer left out are put in, and then each sentence is read with just its heading in mind.
 import ./grammar { Reading }
 import ./words { Line, Span, Word }
 
@@ -15,12 +15,13 @@ pub fn Sentence.attribution(self) -> Text {
 type Entry { deposit: Text, was_subject: Bool }
 
 // Whether this is what the sentence says by itself, once any subject that it borrows is written in.
-spec fn is_reading_of(found: Sentence, sentence: [Word]) -> Bool {
+spec fn is_reading_of(found: Sentence, sentence: [Word], heading: Text?) -> Bool {
   found.span == words.span_of(sentence)
     and if found.entry is some(deposit) {
-      found.reading == grammar.read(with_subject(deposit, sentence))
+      found.reading == grammar.read(with_subject(deposit, sentence), heading)
     } else {
-      found.reading == grammar.read(sentence) or found.reading == grammar.read(with_colon(sentence))
+      found.reading == grammar.read(sentence, heading)
+        or found.reading == grammar.read(with_colon(sentence), heading)
     }
 }
 
@@ -39,7 +40,9 @@ spec fn is_only_about(found: Sentence, deposit: Text) -> Bool {
 
 pub fn read_line(line: Line) -> List<Sentence> {
   claim result.size == line.sentences.size
-  claim every index, sentence in result { is_reading_of(sentence, line.sentences[index]) }
+  claim every index, sentence in result {
+    is_reading_of(sentence, line.sentences[index], heading_of(line))
+  }
 
   // Only the heading's deposit is ever borrowed, and never past a statement about another.
   claim every index, sentence in result {
@@ -52,6 +55,7 @@ pub fn read_line(line: Line) -> List<Sentence> {
 
   // Finding subjects is slow, and there's no need to past the last sentence that could borrow one.
   last_open = line.sentences.find_last_where(sentence => lacks_subject(sentence)) else 0
+  heading = heading_of(line)
   var found = List<Sentence>(), entry: Entry? = none
   for index, sentence in line.sentences {
     invariant found.size == index
@@ -69,8 +73,8 @@ pub fn read_line(line: Line) -> List<Sentence> {
 
     written = written_out(line, index, borrowed)
     full = if written is some(longer) { longer[..] } else { sentence[..] }
-    reading = grammar.read(full)
-    if index == 0 and last_open > 0 { entry = Entry.headed_by(full) }
+    reading = grammar.read(full, heading)
+    if index == 0 and heading is some(deposit) { entry = Entry { deposit, was_subject: true } }
     entry = if index < last_open and entry is some(open) { open.after(full, reading) } else { none }
     found.push(Sentence { span: words.span_of(sentence), reading, entry: borrowed })
   }
@@ -78,8 +82,16 @@ pub fn read_line(line: Line) -> List<Sentence> {
   found
 }
 
-fn Entry.headed_by(heading: [Word]) -> Entry? {
-  Entry { deposit: try grammar.opening_subject(heading), was_subject: true }
+// This is none unless there's a later sentence for it to bear on.
+fn heading_of(line: Line) -> Text? {
+  claim if result is some(deposit) { heads(line, deposit) }
+
+  [first, _, ..] = line.sentences else return none
+  if line.has_label {
+    grammar.opening_subject(with_colon(first))
+  } else {
+    grammar.opening_subject(first)
+  }
 }
 
 // What's left of the entry after this sentence of it.

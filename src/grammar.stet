@@ -1,6 +1,6 @@
 // Reading what a sentence states about deposits. A false statement does more harm than a missed
 // one, so this reads only the forms that it's sure of.
-part subjects, uncounted, wordings
+part strays, subjects, uncounted, wordings
 
 import ./measurements
 import ./numerals
@@ -39,7 +39,8 @@ spec fn accounts_for(reading: Reading, word: Word) -> Bool {
     or reading.years.has(word.span)
 }
 
-pub fn read(sentence: [Word]) -> Reading {
+// `heading` is the deposit whose entry the sentence's line is.
+pub fn read(sentence: [Word], heading: Text? = none) -> Reading {
   // Nothing in a guess is taken for a statement, and a question is always a guess.
   claim if vocabulary.is_guess(sentence) { result.statements.is_empty() }
   claim if sentence.any(word => word.text == "?") { result.statements.is_empty() }
@@ -57,6 +58,10 @@ pub fn read(sentence: [Word]) -> Reading {
   }
 
   reader.read_rest(sentence)
+  if reader.reading.statements.is_empty() {
+    reader.reading.skipped = with_strays(reader.reading.skipped, sentence, heading)
+  }
+
   reader.reading.left_out = left_out_of(reader.reading, sentence)
   reader.reading
 }
@@ -290,13 +295,15 @@ fn Reader.pass_measurement(edit self, sentence: [Word]) -> Bool {
 }
 
 fn Reader.note_skipped(edit self, sentence: [Word], at: Size) {
-  span = apparent_phrase(sentence, at) else return
+  if apparent_phrase(sentence, at) is some(span) { add_merging(edit @reading.skipped, span) }
+}
 
-  // Phrases can overlap, as "the same as" and "same as" do.
-  if edit @reading.skipped.last() is some(last) and last.start <= span.start < last.end {
+// Phrases can overlap, as "the same as" and "same as" do.
+fn add_merging(edit spans: List<Span>, span: Span) {
+  if edit spans.last() is some(last) and last.start <= span.start < last.end {
     last.end = max(last.end, span.end)
   } else {
-    @reading.skipped.push(span)
+    spans.push(span)
   }
 }
 

@@ -381,10 +381,12 @@ test "deposits can be the same, if the clause ends there" {
 }
 
 test "deposits that are only alike aren't the same" {
-  quality = each("colour", "in colour", "floor level", "age", "kind of floor", "- 20 cm thick")
+  quality = each("colour", "floor level", "age", "kind of floor", "- 20 cm thick")
   expect stated("8 and 9 are the same {quality}.") == ""
   expect skipped("8 and 9 are the same {quality}.") == ""
   expect stated("The finds from 7, 8 and 9 are the same.") == ""
+  expect stated("8 and 9 are the same in colour.") == ""
+  expect skipped("8 and 9 are the same in colour.") == "the same"
 }
 
 test "the place can come before the subject" {
@@ -412,11 +414,12 @@ test "a place before its subject states nothing of a guess, a count or a measure
     expect (unsure, stated(unsure), skipped(unsure)) == (unsure, "", "under")
   }
 
-  for other in ["8 is 10 cm of sand", "8 are 3 pits", "8 is sample 10", "20 cm is 10"] {
+  for other in ["8 is 10 cm of sand", "8 is sample 10", "20 cm is 10"] {
     expect stated("Under {other}.") == "" and skipped("Under {other}.") == ""
   }
 
   expect stated("Under 20 (cm) is 10.") == ""
+  expect stated("Under 8 are 3 pits.") == "" and skipped("Under 8 are 3 pits.") == "Under"
 }
 
 test "a description can end with a participle" {
@@ -449,7 +452,6 @@ test "a description can end with a participle" {
     "6 is sand, and there is a slab",
     "6 is sand; a slab",
     "6: we found a slab",
-    "6 is sealed by a slab",
     "6 is a hole in the immediately",
     "6 is not a posthole",
     "6 is probably a posthole",
@@ -460,6 +462,9 @@ test "a description can end with a participle" {
     sentence = "{opening} {word} layer 7."
     expect (sentence, stated(sentence), skipped(sentence)) == (sentence, "", word)
   }
+
+  sealed = "6 is sealed by a slab {word} layer 7."
+  expect stated(sealed) == "" and skipped(sealed) == "sealed by, {word}"
 }
 
 test "a participle joins lists and other clauses" {

@@ -171,8 +171,9 @@ fn may_be_dated(sentence: [Word], at: Size) -> Bool {
 // Where the last phrase of order ends, if it's one of time.
 fn end_of_last_time_phrase(run: [Word]) -> Size? {
   for at in reverse 0..run.size {
-    phrase = vocabulary.phrase_starting(run[at..]) else continue
-    return if phrase.is_of_time { at + phrase.words.size } else { none }
+    form = vocabulary.form_starting(run[at..]) else continue
+    if form.is_of_time { return at + form.words.size }
+    if vocabulary.phrase_starting(run[at..]) is not none { break }
   }
 
   none

@@ -45,6 +45,8 @@ const objects: List<Text> = [
   "postholes (14, 15 and 16)",
   "what we called 14",
   "14 mostly",
+  "14's top",
+  "(14/15)",
   "only the very top of both 14 and 15",
 ]
 
@@ -108,6 +110,7 @@ test italics {
   "1004 predated 1005."                         => "predated"
   "(1004) Ash. Predated 1005."                  => "Predated"
   "9 is sealed by 20 cm of sand (14)."          => "sealed by"
+  "9 is the fill 20 cm down of 14."             => "fill, of"
   "Turf sealed 15-17."                          => "sealed"
   "8 and 9 are exactly the same."               => "the same"
   "8 is the same layer as 9."                   => "the same layer as"

@@ -17,6 +17,9 @@ pub fn Phrase.needs_verb(self) -> Bool {
   @is_place() or @words is ["cut", _] | [.., "by" | "with" | "than" | "as" | "of" | "to"]
 }
 
+// Other words can come before its last, as in "lies directly on".
+pub fn Phrase.can_split(self) -> Bool { @words is [_, .., last] and prepositions.has(last) }
+
 fn phrases_for(sense: Sense, listed: Str, is_of_time: Bool = false) -> List<Phrase> {
   listed.split(',')
     .map(phrase => Phrase { words: phrase.words().map(word => copy word), sense, is_of_time })
@@ -53,14 +56,44 @@ const by_first_word = phrases.group_by(phrase => phrase.words[0])
 
 // The longest phrase that these words start with.
 pub fn phrase_starting(rest: [Word]) -> Phrase? {
+  longest_of(try by_first_word.get((try rest.first()).text), rest)
+}
+
+fn longest_of(choices: [Phrase], rest: [Word]) -> Phrase? {
   var longest: Phrase? = none
-  for phrase in try by_first_word.get((try rest.first()).text) {
+  for phrase in choices {
     if words.starts_with(rest, phrase.words) and phrase.words.size > (longest?.words.size else 0) {
       longest = phrase
     }
   }
 
   longest
+}
+
+// The other forms that the phrases take, which are known so that they can be put in italics.
+const later_forms = """
+  overlaid, sealed, covered, capped, filled, truncated, rested on, sat on, lain on, overlying,
+  cutting, sealing, filling, covering, capping, truncating, lying on, resting on, sitting on, on top,
+  on the top, on the very top
+  """
+
+const forms = phrases
+  + phrases_for(:later, later_forms)
+  + phrases_for(:earlier, "overlain, underlaid, underlain, underlain by, underlying")
+  + phrases_for(:later, "postdated, post-dated", is_of_time: true)
+  + phrases_for(:earlier, "predated, pre-dated", is_of_time: true)
+  + phrases_for(:same, "equalled, equaled, the same, the very same")
+
+const forms_by_first_word = forms.group_by(form => form.words[0])
+
+// The phrases, in any form, that start with this word.
+pub fn forms_of(word: Str) -> [Phrase] {
+  if forms_by_first_word.get(word) is some(found) { found[..] } else { [] }
+}
+
+// The longest phrase, in any form, that these words start with.
+pub fn form_starting(rest: [Word]) -> Phrase? {
+  longest_of(forms_of((try rest.first()).text), rest)
 }
 
 // These only count in a description, as in "11 is a posthole cutting 10".
@@ -136,6 +169,7 @@ pub const persons = set_of("i we he she they")
 pub const recording_verbs = set_of("dig dug draw drew drawn see saw found took left")
 
 pub const articles = set_of("the a an")
+pub const determiners = set_of("its their").union(articles)
 
 // A sentence that starts with a number and one of these describes a deposit.
 pub const description_verbs = set_of(": is was has contains consists comprises")
@@ -187,6 +221,9 @@ pub const dimensions = set_of("""
   . , size weight volume shape colour color texture composition appearance character age date
   """)
   .union(sizes)
+
+// Two deposits can share one of these, and still be two.
+pub const qualities = set_of("consistency compaction kind sort type level").union(dimensions)
 
 pub const units = set_of("""
   % ° mm cm m g kg l ml ft inch inches feet metres meters litres liters percent years bp

@@ -113,10 +113,9 @@ fn participle(subjects: [Text], sentence: [Word], start: Size) -> (Size, Predica
 // As the words before "underlying" do in "11 is a hole in the underlying layer 10".
 fn leads_to_adjective(run: [Word]) -> Bool {
   last = run.last_where(word => not word.text.ends_with("ly"))?.text else return false
-  vocabulary.articles.has(last)
+  vocabulary.determiners.has(last)
     or vocabulary.prepositions.has(last)
     or vocabulary.places.has(last)
-    or last is "its" | "their"
 }
 
 // Whether a description could be about something else from this word on, as it is in "6 is sand
