@@ -497,3 +497,15 @@ test "a pair after a phrase states the same with both as without it" {
 }
 
 expect seen("(9) Ash. {each("Cuts", "Fills")} both 14 and 15.").links == "9>14, 9>15"
+
+test "a test pit or a spit is no deposit" {
+  notes = """
+    Test pit 3 cuts 9. 9 overlies 3.
+    Trial pits 4 and 5 cut 9.
+    Spit (6) lies under 9.
+    Test pit 7: topsoil. Overlies 9.
+    Pit 8 cuts 9.
+    """
+  expect seen(notes)
+    == Seen { boxes: "3, 8, 9", links: "8>9, 9>3", italics: "cuts, cut, under, Overlies" }
+}
