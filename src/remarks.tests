@@ -509,3 +509,35 @@ test "a test pit or a spit is no deposit" {
   expect seen(notes)
     == Seen { boxes: "3, 8, 9", links: "8>9, 9>3", italics: "cuts, cut, under, Overlies" }
 }
+
+fn expect_read_as_trench(notes: Str) {
+  expected = seen(notes.replace("$s", "trenches").replace("$", "trench"))
+  for place in ["test pit", "Trial Pit", "test-pit", "spit"] {
+    written = notes.replace("$", place)
+    expect (written, seen(written)) == (written, expected)
+  }
+}
+
+test "a test pit or a spit is read as a trench is, wherever it stands" {
+  name = each("$ 3", "the deep $ (3)", "$ #3", "$ no. 3", "$s 3 and 4", "$s (3), (4)", "$ C")
+  for notes in [
+    "{name} cuts 9.",
+    "{name} lie under 9.",
+    "{name}: topsoil. Overlies 9.",
+    "9 overlies {name}.",
+    "9 overlies 14 and {name}.",
+    "9 overlies 14 in {name}. 5 is perhaps ash.",
+    "In {name}, 9 overlies 14.",
+    "Under {name} is 9.",
+    "9 sealed {name}.",
+    "9 is silt in {name}, fills 14.",
+    "(9) Ash. {name} is deep. Overlies 14.",
+  ] {
+    expect_read_as_trench(notes)
+  }
+}
+
+test "and whatever the words around it" (choices: List<u8>) {
+  pool = "$ $s 1 2 (3) , . : ( ) and in the is are cuts under it which".words().list()
+  expect_read_as_trench(choices.map(choice => pool[choice % pool.size]).join(" "))
+}
