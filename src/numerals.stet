@@ -54,8 +54,7 @@ fn end_of_label(sentence: [Word], start: Size) -> Size? {
     return if vocabulary.labels.has(text_at(sentence, start + 3)) { start + 4 } else { none }
   }
 
-  is_test_pit = label is "pit" | "pits" and text_at(sentence, start - 1) is "test" | "trial"
-  if not (is_test_pit or vocabulary.labels.has(label)) { return none }
+  if not vocabulary.labels.has(label) { return none }
   var at = start + 1
   while text_at(sentence, at) is "." | "no" | "nos" | "number" | "numbers" { at += 1 }
   if not is_numeric_at(sentence, at) { return none }

@@ -131,12 +131,12 @@ pub const hollows = set_of("cut pit ditch posthole stakehole")
 // "Sample (3)" isn't a deposit, though "ash (3)" is.
 pub const other_numbered_things = set_of("""
   sample find bag photo plan drawing section square trench samples finds bags photos plans drawings
-  sections squares trenches
+  sections squares trenches spit spits test-pit test-pits trial-pit trial-pits
   """)
 
 // A bare number after one of these is no deposit either.
 pub const labels = set_of("""
-  area areas site sites phase phases spit spits quadrant quadrants grid transect transects sondage
+  area areas site sites phase phases quadrant quadrants grid transect transects sondage
   sondages core cores bucket buckets box boxes photograph photographs sheet sheets page pages p pp
   fig figs figure figures table tables sf tp ph day week season monday tuesday wednesday thursday
   friday saturday sunday

@@ -93,7 +93,10 @@ const abbreviations = [
 // Nor does one after these, or after a capital letter, if a word in lower case comes next.
 const trailing_abbreviations = ["a.d", "al", "b.c", "etc", "."]
 
-const lettered_places = ["area", "bag", "phase", "pit", "section", "square", "trench"]
+const lettered_places = [
+  "area", "bag", "phase", "pit", "section", "spit", "square", "test-pit", "trench", "trial-pit",
+]
+
 const closing_marks = [")", "]", "\"", "'", "”", "’", "»", "*", "_"]
 
 // A sentence ends with its line, or at a space after a full stop, a ! or a ?. None is empty.
@@ -112,6 +115,7 @@ pub fn sentences(notes: Str) -> List<List<Word>> {
       at = word.span.end
       sentence.push(word)
       join_fraction(edit sentence)
+      join_test_pit(edit sentence)
     }
   }
 
@@ -160,6 +164,15 @@ fn join_fraction(edit sentence: List<Word>) {
   span = span_of(sentence.last_items(3))
   sentence.truncate(sentence.size - 3)
   sentence.push(Word { text, kind: :word, span })
+}
+
+// "Test pit" is one word, as "test-pit" is, so that nothing takes it for a kind of pit.
+fn join_test_pit(edit sentence: List<Word>) {
+  [.., first, last] = sentence else return
+  if last.text is not "pit" | "pits" or first.text is not "test" | "trial" { return }
+  joined = Word { ..first, text: "{first.text}-{last.text}", span: span_of(sentence.last_items(2)) }
+  sentence.truncate(sentence.size - 2)
+  sentence.push(joined)
 }
 
 // Whether the sentence ends at the space that's at `at`.
