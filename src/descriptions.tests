@@ -20,3 +20,70 @@ test "a participle after a preposition or another verb states nothing" {
   expect seen("13 is similar to the sand overlying 14")
     == Seen { boxes: "13", italics: "overlying" }
 }
+
+// These are written out here, so that a slip in the vocabulary can't change both sides.
+const prepositions = """
+  about above across after against along alongside amid among around as at atop before behind below
+  beneath beside between beyond by down during from in including inside into like near off on onto
+  opposite outside over past round since than through throughout to towards under underneath unlike
+  until up upon with within without
+  """
+
+const sizes = """
+  20 cm thick; up to 20 cm thick; over 2 m wide; under 20cm deep; around 2 m across; 2 m in length;
+  between 20 and 30 cm thick; from 10 cm to 20 cm thick; 2 by 3 m in size; 1 m long by 2 m wide;
+  less than 20 cm thick; at least 20 cm thick; 20 cm thick at most; about 20 cm thick on average
+  """
+
+test "any preposition but of stops a participle, unless it's in a measurement" {
+  (word, links) = each(
+    ("cutting", "6>7"),
+    ("overlying", "6>7"),
+    ("sealing", "6>7"),
+    ("filling", "6>7"),
+    ("underlying", "7>6"),
+  )
+  var stopped: List<Text> = [
+    "sand under 20 cm of clay",
+    "sand next to 2 m slabs",
+    "sand 20 cm from a slab",
+    "sand 20 cm thick in a hollow",
+    "sand truncating soft clay",
+    "sand covering stones",
+    "sand disturbing the soft clay",
+  ]
+  var counted: List<Text> = [
+    "a layer of ash",
+    "up to 20 cm of sand",
+    "a round dump",
+    "broken up shell",
+    "a clay lining",
+    "a clay capping",
+    "a thin covering of ash",
+  ]
+  for preposition in prepositions.words() { stopped.push("sand {preposition} the soft clay") }
+  for size in sizes.split(';') {
+    counted.extend(["sand {size.trim()}", "sand, {size.trim()},"])
+  }
+
+  for opening in ["6 is", "Layer 6:", "(6) Grey", "(6) Wet. It is"] {
+    for description in stopped + counted {
+      notes = "{opening} {description} {word} layer 7."
+      expected = if stopped.has(description) {
+        Seen { boxes: "6", italics: word }
+      } else {
+        Seen { boxes: "6, 7", links }
+      }
+
+      expect (notes, seen(notes)) == (notes, expected)
+    }
+  }
+}
+
+test "the rest of a sentence counts when its participle is stopped" {
+  expect seen("11 is a pit in the north, cutting 10, and is sealed by 8.")
+    == Seen { boxes: "11, 8", links: "8>11", italics: "cutting, 10" }
+  expect seen("11 is a pit in the north cutting 10, which seals 13.").links == "10>13"
+  expect seen("11, a pit in the north cutting 10, lies under 8.").links == "8>11"
+  expect seen("Under 8 is 10, a dump beside a slab overlying 13.").links == "8>10"
+}
