@@ -17,6 +17,7 @@ test "a participle after a preposition or another verb states nothing" {
     italics: "underlying, overlying, underlying, cutting, overlying",
   }
 
+  expect seen("6 is a pit destroying underlying layers 7 and 8.").links == ""
   expect seen("13 is similar to the sand overlying 14")
     == Seen { boxes: "13", italics: "overlying" }
 }
@@ -29,10 +30,15 @@ const prepositions = """
   until up upon with within without
   """
 
+// These are phrases too, so they're in italics unless a measurement comes next.
+const places = ["above", "below", "beneath", "over", "under", "underneath"]
+
 const sizes = """
-  20 cm thick; up to 20 cm thick; over 2 m wide; under 20cm deep; around 2 m across; 2 m in length;
-  between 20 and 30 cm thick; from 10 cm to 20 cm thick; 2 by 3 m in size; 1 m long by 2 m wide;
-  less than 20 cm thick; at least 20 cm thick; 20 cm thick at most; about 20 cm thick on average
+  20 cm thick; up to 20 cm thick; over 2 m wide; under 20cm deep; around 2 m across and 1 m deep;
+  2 m in length; between 20 and 30 cm thick; from 10 cm to 20 cm thick; 2 by 3 m in size;
+  1 m long by 2 m wide; less than 20 cm thick; at least 20 cm thick; 20 cm thick at most;
+  about 20 cm thick on average; as much as 20 cm thick; 20 cm in maximum depth;
+  about half a metre wide
   """
 
 test "any preposition but of stops a participle, unless it's in a measurement" {
@@ -57,8 +63,9 @@ test "any preposition but of stops a participle, unless it's in a measurement" {
     "up to 20 cm of sand",
     "a round dump",
     "broken up shell",
+    "sand forming a bank",
     "a clay lining",
-    "a clay capping",
+    "a clay capping,",
     "a thin covering of ash",
   ]
   for preposition in prepositions.words() { stopped.push("sand {preposition} the soft clay") }
@@ -70,7 +77,15 @@ test "any preposition but of stops a participle, unless it's in a measurement" {
     for description in stopped + counted {
       notes = "{opening} {description} {word} layer 7."
       expected = if stopped.has(description) {
-        Seen { boxes: "6", italics: word }
+        place = description.words().first_where(part => places.has(part))
+        Seen {
+          boxes: "6",
+          italics: if place is some(phrase) and description.ends_with("soft clay") {
+            "{phrase}, {word}"
+          } else {
+            word
+          },
+        }
       } else {
         Seen { boxes: "6, 7", links }
       }

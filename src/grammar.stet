@@ -252,14 +252,16 @@ fn Reader.read_predicate(edit self, subjects: [Text], rest: [Word], start: Size)
   if subjects.size == 1 and rest[start + said.verb.size - 1].text == "fill" { return false }
   @reading.add(subjects, said)
   @read_remarks(rest[start..start + said.size])
-
-  // "9 is earlier than 1850" relates nothing, but still describes 9.
-  if @at == 0 and said.objects.is_empty() and described_in(rest) is some(described) {
-    @reading.described = described.numbers
-  }
-
+  if not said.counts() { @note_described(rest) }
   @end_statement(@at + start + said.size, said.last_named())
   true
+}
+
+// "9 is earlier than 1850" relates nothing, but still describes 9.
+fn Reader.note_described(edit self, sentence: [Word]) {
+  if @at == 0 and described_in(sentence) is some(described) {
+    @reading.described = described.numbers
+  }
 }
 
 // A "which" that came next would be about `last_named`.
@@ -321,13 +323,13 @@ fn Reader.pass_word(edit self, sentence: [Word]) {
 }
 
 fn Reading.add(edit self, subjects: [Text], said: Predicate) {
-  if said.objects.is_empty() {
+  @years.extend(said.years)
+  if not said.counts() {
     @skipped.push(said.verb.phrase)
-  } else {
-    @phrases.push(said.verb.span)
+    return
   }
 
-  @years.extend(said.years)
+  @phrases.push(said.verb.span)
   for subject in subjects {
     for object in said.objects {
       @statements.push(Statement { subject, sense: said.verb.sense, object })
@@ -346,7 +348,16 @@ data Deposits {
   size: Size = 0,
 }
 
-data Predicate { verb: Verb, objects: List<Text> = [], years: List<Span> = [], size: Size }
+// One that's withheld states nothing, but the rest of its sentence is read as if it did.
+data Predicate {
+  verb: Verb,
+  objects: List<Text> = [],
+  years: List<Span> = [],
+  is_withheld: Bool = false,
+  size: Size,
+}
+
+fn Predicate.counts(self) -> Bool { not (@is_withheld or @objects.is_empty()) }
 
 // After a year, "which" could be about that.
 fn Predicate.last_named(self) -> List<Text> {

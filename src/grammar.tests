@@ -435,7 +435,7 @@ test "a description can end with a participle" {
     "11 is",
     "11: a dump of oyster, mussel and cockle, directly",
     "In the north, layer 11 (wet) was a pit",
-    "11 is a posthole over 20 cm deep in trench 2, dug in 1998,",
+    "11 is a posthole over 20 cm deep, of trench 2, dug 1998,",
     "11 is round and is a posthole",
     "11 is not a pit but a posthole",
   ] {
@@ -446,6 +446,7 @@ test "a description can end with a participle" {
   for opening in [
     "6 is sand with a slab",
     "6 is sand beside 5",
+    "6 is a posthole over 20 cm deep in trench 2, dug in 1998,",
     "6 (like 5) is sand",
     "6 is sand and contains a slab",
     "6 contains a slab",

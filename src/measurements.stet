@@ -83,6 +83,53 @@ pub fn end_of_part(sentence: [Word], start: Size) -> Size? {
   }
 }
 
+// Reads a measurement with the prepositions that belong to it, as in "at least 2 m in length".
+pub fn end_of_worded(sentence: [Word], start: Size) -> Size? {
+  first = text_at(sentence, start)
+  hedge_end = end_of_hedge(sentence, start)
+  var at = hedge_end else (if first is "from" | "than" | "by" { start + 1 } else { start })
+  while vocabulary.approximations.has(text_at(sentence, at)) { at += 1 }
+  end = end_of_size(sentence, try (end_of(sentence, at) else end_of_spelled(sentence, at)))
+  if end_of_hedge(sentence, end) is some(after) { return after }
+  if at == start or hedge_end is not none or first is "about" | "around" { return end }
+
+  // In "under 20 cm of clay" and "next to 2 m slabs", the preposition goes with what's measured.
+  next = text_at(sentence, end)
+  stands_alone = is_break(sentence, end)
+    or vocabulary.amount_joints.has(next)
+    or next.ends_with("ing")
+    or next.ends_with("ly")
+  if stands_alone { end } else { none }
+}
+
+fn end_of_hedge(sentence: [Word], start: Size) -> Size? {
+  match (text_at(sentence, start), text_at(sentence, start + 1)) {
+    ("up", "to") | ("at", "least" | "most") | ("more" | "less", "than") => start + 2
+    ("on", "average") => start + 2
+    ("as", "much" | "little") if text_at(sentence, start + 2) == "as" => start + 3
+    else => none
+  }
+}
+
+// Reads "two metres" or "half a metre".
+pub fn end_of_spelled(sentence: [Word], start: Size) -> Size? {
+  var at = start
+  while vocabulary.spelled_amounts.has(text_at(sentence, at)) { at += 1 }
+  if at > start and vocabulary.all_units.has(text_at(sentence, at)) { at + 1 } else { none }
+}
+
+// Passes over "thick", "in size" or "in maximum depth", if one is at this position.
+fn end_of_size(sentence: [Word], start: Size) -> Size {
+  last = if text_at(sentence, start) == "in" { start + 2 } else { start }
+  for at in start..=last {
+    word = text_at(sentence, at)
+    if vocabulary.sizes.has(word) or word is "size" | "extent" | "volume" { return at + 1 }
+    if vocabulary.articles.has(word) { break }
+  }
+
+  start
+}
+
 // Reads "about 20 cm thick" or "2 m in length".
 fn end_of_dimension(sentence: [Word], start: Size) -> Size? {
   var at = start

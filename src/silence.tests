@@ -79,6 +79,7 @@ test "a phrase stays plain with one deposit, before a measurement or a year, or 
     "(13) Hearth.\n8 seals it.",
     "9 and 14 covered about 2 square metres.",
     "9 is under 20cm thick, like 14.",
+    "9 is over half a metre wide, like 14.",
     "9 predated 1850, like 14.",
     "9 and 14 are earlier than AD 1850.",
     "9 and 14 postdate c. 1850.",

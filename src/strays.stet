@@ -106,8 +106,13 @@ fn is_before_amount(sentence: [Word], end: Size, possible: [Word]) -> Bool {
   var at = end + (lead else return false)
   if words.starts_with(sentence[at..], ["a", ".", "d", "."]) { at += 4 }
   amount = sentence.get(at) else return false
-  if not amount.is_numeric() or possible.any(word => word.span == amount.span) { return false }
-  after = measurements.end_of(sentence, at) else (at + 1)
+  if possible.any(word => word.span == amount.span) { return false }
+  after = if amount.is_numeric() {
+    measurements.end_of(sentence, at) else (at + 1)
+  } else {
+    measurements.end_of_spelled(sentence, at) else return false
+  }
+
   not (text_at(sentence, after) == "of" and leads_to_deposit(sentence, after + 1))
 }
 

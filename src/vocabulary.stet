@@ -125,6 +125,11 @@ pub const deposit_nouns = set_of("""
   """)
   .union(plural_deposit_nouns)
 
+pub const nouns_in_ing = set_of("""
+  lining packing bedding paving flooring footing cobbling metalling surfacing levelling leveling
+  silting burning staining dumping backfilling walling building ring
+  """)
+
 // These have fills, and don't fill anything themselves.
 pub const hollows = set_of("cut pit ditch posthole stakehole")
 
@@ -240,6 +245,9 @@ pub const all_units = set_of("""
 
 pub const written_fractions = set_of("1/2 1/3 2/3 1/4 3/4 ½ ⅓ ⅔ ¼ ¾")
 
+pub const spelled_amounts =
+  set_of("a an half few several one two three four five six seven eight nine ten twenty thirty")
+
 // These join amounts that share a unit, as in "2 by 3 m".
 pub const amount_joints = set_of("to - – — x × by ±")
 
@@ -251,6 +259,22 @@ pub const prepositions = set_of("""
   of from in into inside within outside on onto at by to with without for near beside between among
   around against along across behind through towards like unlike except than as that which where
   """)
+
+// A deposit's name can have one of these, as "the opposite wall 3" does.
+const other_prepositions = set_of("""
+  about after alongside amid amidst amongst atop before besides beyond despite during following
+  including opposite since throughout till toward until upon via
+  """)
+  .union(places)
+
+// "Round" is one in "round the stone", but not in "a round pit".
+pub fn starts_with_preposition(rest: [Word]) -> Bool {
+  word = words.text_at(rest, 0)
+  prepositions.has(word)
+    or other_prepositions.has(word)
+    or (word is "round" | "up" | "down" | "off" | "past"
+      and determiners.has(words.text_at(rest, 1)))
+}
 
 // One of these anywhere makes the whole sentence a guess.
 const doubts = set_of("""

@@ -83,6 +83,7 @@ fn Reader.read_participle(edit self, subjects: [Text], sentence: [Word], start: 
   if @is_denied or (@is_paired and subjects.size > 1) { return false }
   (at, said) = participle(subjects, sentence, start) else return false
   @add_at(subjects, said, sentence, start, at)
+  if not said.counts() { @note_described(sentence) }
   @end_statement(at + said.size, said.last_named())
   @topic = subjects
   true
@@ -98,7 +99,8 @@ fn participle(subjects: [Text], sentence: [Word], start: Size) -> (Size, Predica
       if is_denied or leads_to_adjective(sentence[..at]) { return none }
       span = word.span
       found = Verb { sense, span, phrase: span, is_of_time: false, is_singular: false, size: 1 }
-      return (at, try predicate_with(found, subjects, sentence[at..]))
+      said = try predicate_with(found, subjects, sentence[at..])
+      return (at, Predicate { ..said, is_withheld: brings_in_another(sentence, start, at) })
     }
 
     is_denied = vocabulary.is_denial(word.text) or (is_denied and word.text != "but")
@@ -108,6 +110,41 @@ fn participle(subjects: [Text], sentence: [Word], start: Size) -> (Size, Predica
   }
 
   none
+}
+
+// Whether the words from `start` to a participle bring in something else that it could be about, as
+// "beside a slab" and "truncating the soft" do.
+fn brings_in_another(sentence: [Word], start: Size, participle_at: Size) -> Bool {
+  var at = start
+  while at < participle_at {
+    end = measurements.end_of_worded(sentence, at)
+    rest = sentence[at..]
+    if end is none
+        and rest[0].text != "of"
+        and (vocabulary.starts_with_preposition(rest) or takes_object(rest)) {
+      return true
+    }
+
+    at = end else (at + 1)
+  }
+
+  false
+}
+
+// As the first word does in "covering stones", but not in "a covering of ash" or "a clay lining".
+fn takes_object(rest: [Word]) -> Bool {
+  [word, next, then, ..] = rest else return false
+  if not word.text.ends_with("ing") or word.text is "being" | "forming" { return false }
+  if vocabulary.determiners.has(next.text) { return true }
+  if next.text is "underlying" | "overlying" and not then.is_number() {
+    // A capping or a covering can overlie a layer, but is unlikely to underlie one.
+    is_cover = word.text is "capping" | "covering" and next.text == "overlying"
+    return not (is_cover or vocabulary.nouns_in_ing.has(word.text))
+  }
+
+  word.text is "truncating" | "covering" | "capping" | "abutting" | "disturbing"
+    and is_description(rest[1..])
+    and not (next.text.ends_with("ly") or vocabulary.deposit_nouns.has(next.text))
 }
 
 // As the words before "underlying" do in "11 is a hole in the underlying layer 10".
