@@ -102,3 +102,18 @@ test "the rest of a sentence counts when its participle is stopped" {
   expect seen("11, a pit in the north cutting 10, lies under 8.").links == "8>11"
   expect seen("Under 8 is 10, a dump beside a slab overlying 13.").links == "8>10"
 }
+
+test "a pit doesn't go over its own fills" {
+  notes = """
+    [4] Pit with steep sides and fills (5) and (6).
+    Pit 14 contains a stone lining and fills 15 and 16.
+    55 is silt with charcoal and fills 54.
+    (65) Pit fill. Fills 64 in the north.
+    84 is a pit with steep sides and cuts 85 and 86.
+    """
+  expect seen(notes) == Seen {
+    boxes: "14, 4, 54, 55, 64, 65, 84, 85, 86",
+    links: "55>54, 65>64, 84>85, 84>86",
+    italics: "fills, fills",
+  }
+}
