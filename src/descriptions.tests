@@ -135,10 +135,12 @@ test "however a deposit is called a pit or the like, it fills nothing, but can s
     "4 is a steep, sloping {hollow} dug into sand. It is wet",
     "4 is a 2 m wide {hollow} with a flat base",
     "4 is part of a {hollow} running north",
-    "4 is deep and is a {hollow}",
+    "4 is deep and is a {hollow}. It is wet",
     "Context 4: oval {hollow} 2 m wide",
     "[4] Shallow {hollow} containing bone",
     "[4] Cut of a {hollow}",
+    "[4] Oval in plan, a {hollow} north of the wall. It is wet",
+    "[4] Near circular (1 m) {hollow}. It is wet",
     "{hollow} 4 has a stone lining",
     "The oval {hollow} (4) is deep",
   ] {
@@ -172,6 +174,8 @@ test "a deposit still fills if the pit or the cut is something else" {
     "(4) Clay lining the pit",
     "(4) Silt with cut bone",
     "(4) Silt cut by the ditch",
+    "(4) Cut and burnt bone. It is wet",
+    "(4) Pit and ditch fill. It is wet",
     "4 is silt in a pit",
     "4 is the fill of a pit",
     "4 is cut in two",

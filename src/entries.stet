@@ -15,7 +15,7 @@ pub fn Sentence.attribution(self) -> Text {
 type Entry { deposit: Text, was_subject: Bool }
 
 // Whether this is what the sentence says by itself, once any subject that it borrows is written in.
-spec fn is_reading_of(found: Sentence, sentence: [Word], heading: Text?) -> Bool {
+spec fn is_reading_of(found: Sentence, sentence: [Word], heading: grammar.Heading?) -> Bool {
   found.span == words.span_of(sentence)
     and if found.entry is some(deposit) {
       found.reading == grammar.read(with_subject(deposit, sentence), heading)
@@ -74,7 +74,10 @@ pub fn read_line(line: Line) -> List<Sentence> {
     written = written_out(line, index, borrowed)
     full = if written is some(longer) { longer[..] } else { sentence[..] }
     reading = grammar.read(full, heading)
-    if index == 0 and heading is some(deposit) { entry = Entry { deposit, was_subject: true } }
+    if index == 0 and heading is some(known) {
+      entry = Entry { deposit: known.deposit, was_subject: true }
+    }
+
     entry = if index < last_open and entry is some(open) { open.after(full, reading) } else { none }
     found.push(Sentence { span: words.span_of(sentence), reading, entry: borrowed })
   }
@@ -83,15 +86,13 @@ pub fn read_line(line: Line) -> List<Sentence> {
 }
 
 // This is none unless there's a later sentence for it to bear on.
-fn heading_of(line: Line) -> Text? {
-  claim if result is some(deposit) { heads(line, deposit) }
+fn heading_of(line: Line) -> grammar.Heading? {
+  claim if result is some(heading) { heads(line, heading.deposit) }
 
   [first, _, ..] = line.sentences else return none
-  if line.has_label {
-    grammar.opening_subject(with_colon(first))
-  } else {
-    grammar.opening_subject(first)
-  }
+  full = if line.has_label { with_colon(first) } else { first }
+  deposit = try grammar.opening_subject(full)
+  grammar.Heading { is_hollow: grammar.hollows_in(full).has(deposit), deposit }
 }
 
 // What's left of the entry after this sentence of it.

@@ -1,6 +1,6 @@
 // Reading what a sentence states about deposits. A false statement does more harm than a missed
 // one, so this reads only the forms that it's sure of.
-part strays, subjects, uncounted, wordings
+part hollows, strays, subjects, uncounted, wordings
 
 import ./measurements
 import ./numerals
@@ -39,8 +39,10 @@ spec fn accounts_for(reading: Reading, word: Word) -> Bool {
     or reading.years.has(word.span)
 }
 
-// `heading` is the deposit whose entry the sentence's line is.
-pub fn read(sentence: [Word], heading: Text? = none) -> Reading {
+// The deposit that heads a sentence's line, and whether it's called a pit or the like there.
+pub data Heading { deposit: Text, is_hollow: Bool }
+
+pub fn read(sentence: [Word], heading: Heading? = none) -> Reading {
   // Nothing in a guess is taken for a statement, and a question is always a guess.
   claim if vocabulary.is_guess(sentence) { result.statements.is_empty() }
   claim if sentence.any(word => word.text == "?") { result.statements.is_empty() }
@@ -55,11 +57,17 @@ pub fn read(sentence: [Word], heading: Text? = none) -> Reading {
   var reader = Reader {
     is_guess: vocabulary.is_guess(sentence),
     is_paired: sentence.any(word => word.text == "respectively"),
+    hollows: if sentence.any(word => word.text is "fill" | "fills") {
+      hollows_in(sentence)
+    } else {
+      Set()
+    },
   }
 
+  if heading is some(known) and known.is_hollow { reader.hollows.add(known.deposit) }
   reader.read_rest(sentence)
   if reader.reading.statements.is_empty() {
-    reader.reading.skipped = with_strays(reader.reading.skipped, sentence, heading)
+    reader.reading.skipped = with_strays(reader.reading.skipped, sentence, heading?.deposit)
   }
 
   reader.reading.left_out = left_out_of(reader.reading, sentence)
@@ -109,6 +117,8 @@ type Reader {
   is_guess: Bool,
   // With "respectively", a list of subjects doesn't share its objects.
   is_paired: Bool,
+  // The deposits that are never the subject of "fills".
+  hollows: Set<Text>,
   is_denied: Bool = false,
 }
 
@@ -123,7 +133,8 @@ fn Reader.read_rest(edit self, sentence: [Word]) {
 
 // A remark inside a list can hold a statement or a denial, as one after the list can.
 fn Reader.read_remarks(edit self, list: [Word]) {
-  var inner = Reader { is_guess: @is_guess, is_paired: @is_paired }
+  if not list.any(word => word.text == "(") { return }
+  var inner = Reader { is_guess: @is_guess, is_paired: @is_paired, hollows: copy @hollows }
   swap(edit @reading, edit inner.reading)
   while list[inner.at..].find_where(word => word.text == "(") is some(distance) {
     inner.at += distance
@@ -243,13 +254,15 @@ fn names_hollow(run: [Word]) -> Bool {
 
 fn Reader.read_predicate(edit self, subjects: [Text], rest: [Word], start: Size) -> Bool {
   if @is_paired and subjects.size > 1 { return false }
-  said = predicate(subjects, rest[start..]) else return false
+  var said = predicate(subjects, rest[start..]) else return false
 
   // In "We dug layer 3 and 4 cuts 5", the verb shows that "3 and 4" is no list.
   if subjects.size > 1 and said.verb.is_singular { return false }
 
   // Likewise, "fill" is no verb in "Pit 3 fill 4".
-  if subjects.size == 1 and rest[start + said.verb.size - 1].text == "fill" { return false }
+  last = rest[start + said.verb.size - 1].text
+  if subjects.size == 1 and last == "fill" { return false }
+  said.is_withheld = last is "fill" | "fills" and subjects.any(subject => @hollows.has(subject))
   @reading.add(subjects, said)
   @read_remarks(rest[start..start + said.size])
   if not said.counts() { @note_described(rest) }

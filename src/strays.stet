@@ -183,6 +183,7 @@ fn is_unnumbered_noun(sentence: [Word], at: Size) -> Bool {
     word.starts_with("cut") and next is "in" | "from" | "across" | "along" | "to" | "at"
   is_at_break(sentence[at + 1..])
     or next.ends_with("ed")
+    or (next.ends_with("ing") and not next.ends_with("thing") and next != "underlying")
     or (vocabulary.prepositions.has(next) and not is_direction)
 }
 

@@ -133,6 +133,14 @@ pub const nouns_in_ing = set_of("""
 // These have fills, and don't fill anything themselves.
 pub const hollows = set_of("cut pit ditch posthole stakehole")
 
+const other_hollows = set_of("""
+  cuts pits ditches postholes stakeholes post-hole post-holes stake-hole stake-holes hole test-pit
+  trial-pit
+  """)
+
+// One of those, in any number or spelling.
+pub fn is_hollow(word: Str) -> Bool { hollows.has(word) or other_hollows.has(word) }
+
 // "Sample (3)" isn't a deposit, though "ash (3)" is.
 pub const other_numbered_things = set_of("""
   sample find bag photo plan drawing section square trench samples finds bags photos plans drawings
@@ -154,6 +162,15 @@ pub const deposit_parts = set_of("""
   those
   """)
   .union(deposit_nouns)
+
+const compass_points = set_of("""
+  north south east west northeast northwest southeast southwest n s e w ne nw se sw
+  """)
+
+// As "north", "NE", "south-west" and "eastern" do.
+pub fn names_compass_point(word: Str) -> Bool {
+  compass_points.has(word.cut('-').0.trim_suffix("most").trim_suffix("ern"))
+}
 
 pub const months = set_of("""
   january february march april may june july august september october november december jan feb mar
