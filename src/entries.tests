@@ -238,3 +238,17 @@ test "whatever the words, what's marked is in its sentence, and no two marks ove
     }
   }
 }
+
+test "an opening Fills or Cuts states nothing if its list goes on to a verb" {
+  notes = """
+    [24] Fills 25 and 26 are dark.
+    (33) Floor. Cuts 35 and 36 go through it.
+    (73) Hearth. Cuts 74, and 75 is ash.
+    """
+  expect seen(notes) == Seen { boxes: "24, 33, 73, 74", links: "73>74", italics: "Fills, Cuts, 75" }
+}
+
+test "an entry doesn't lend its deposit to what the digger did" {
+  expect seen("(43) Hearth. Cut 44 with a spade.\n(45) Hearth. Under 46, found a coin.")
+    == Seen { boxes: "43, 45", italics: "Cut, Under" }
+}
