@@ -252,3 +252,46 @@ test "an entry doesn't lend its deposit to what the digger did" {
   expect seen("(43) Hearth. Cut 44 with a spade.\n(45) Hearth. Under 46, found a coin.")
     == Seen { boxes: "43, 45", italics: "Cut, Under" }
 }
+
+// A sentence can open after any of these.
+const starts = ["(13) Floor.", "13 is a floor. It is red.", "[13]", "Context 13:"]
+
+test "an opening Fills or Cuts relates all of its list or none, whatever word comes next" {
+  (start, phrase) = (each(starts), each("Fills", "Cuts"))
+  for list in ["5 and 6", "(5) and (6)", "5 (ash) and 6 (silt)", "layers 5 and 6"] {
+    for ending in ["go through it", "removed today", "look dark and overlie 7"] {
+      found = seen("{start} {phrase} {list} {ending}. Sealed by 8.")
+      expect "{list} {ending}: {found.links}" == "{list} {ending}: 8>13"
+      expect found.italics.starts_with(phrase)
+    }
+
+    for ending in [" in the north", ", and 7 is ash", " and 20 cm of sand", " and is wet"] {
+      notes = "{start} {phrase} {list}{ending}."
+      expect "{notes} {links(notes)}" == "{notes} 13>5, 13>6"
+    }
+  }
+
+  expect links("{start} {phrase} 5 and 6 overlies 7.") == "6>7"
+  expect links("{start} {phrase} 5 and 6 deeply and is sealed by 8.") == "8>13"
+  expect links("13 is a floor. It {phrase} 5 and 6 overlies 7.") == "13>5, 6>7"
+}
+
+test "what the digger cut or found is in italics, and the entry goes on" {
+  start = each(starts)
+  for name in ["14", "(14)", "layer 14", "14 (ash) and 15", "both 14 and 15", "14 in the north"] {
+    for (phrase, ending) in [
+      ("Cut", " with a spade"),
+      ("Cut", " in half"),
+      ("Under", ", found a coin"),
+      ("Above", ", found nothing"),
+      ("On top of", ", found a bead"),
+    ] {
+      notes = "{start} {phrase} {name}{ending}. Sealed by 8."
+      expect (notes, seen(notes))
+        == (notes, Seen { boxes: "13, 8", links: "8>13", italics: phrase })
+    }
+  }
+
+  expect links("{start} {each("Cut into", "Cut through", "Cuts")} 14 with a sharp edge.") == "13>14"
+  expect links("{start} {each("Cut by", "Sealed by", "Lies under")} 14, found in 1998.") == "14>13"
+}
