@@ -124,15 +124,17 @@ fn written_out(line: Line, index: Size, borrowed: Text?) -> List<Word>? {
 
 // Puts the deposit's number in place of an opening "It", or else in front.
 fn with_subject(deposit: Str, sentence: [Word]) -> List<Word> {
-  (rest, lacks_verb) = if starts_with_it(sentence) {
-    (sentence[1..], sentence[0].text != "it")
-  } else {
-    (sentence, grammar.opening_gap(sentence) is some(:subject_and_verb))
+  rest = if starts_with_it(sentence) { sentence[1..] } else { sentence }
+  gap: grammar.Gap? = match sentence[0].text {
+    "it" => :subject
+    "it's" | "it’s" => :subject_and_verb
+    else => grammar.opening_gap(sentence)
   }
 
   offset = rest.first()?.span.start else sentence[0].span.end
   var full: List<Word> = [words.implied(deposit, :number, offset)]
-  if lacks_verb { full.push(words.implied("is", :word, offset)) }
+  if gap == :subject_and_verb { full.push(words.implied("is", :word, offset)) }
+  if gap == :label { full.push(words.implied(":", :mark, offset)) }
   full + rest
 }
 

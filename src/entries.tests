@@ -265,14 +265,15 @@ test "an opening Fills or Cuts relates all of its list or none, whatever word co
       expect found.italics.starts_with(phrase)
     }
 
-    for ending in [" in the north", ", and 7 is ash", " and 20 cm of sand", " and is wet"] {
+    for ending in [" in the north", ", and 7 wedges out", " and 20 cm of sand", " and is wet"] {
       notes = "{start} {phrase} {list}{ending}."
       expect "{notes} {links(notes)}" == "{notes} 13>5, 13>6"
     }
   }
 
+  expect seen("(13) Floor. {phrase} 5 and 6, and 7 is ash.").italics == phrase
   expect links("{start} {phrase} 5 and 6 overlies 7.") == "6>7"
-  expect links("{start} {phrase} 5 and 6 deeply and is sealed by 8.") == "8>13"
+  expect links("{start} {phrase} 5 and 6 deeply and is sealed by 8.") == ""
   expect links("13 is a floor. It {phrase} 5 and 6 overlies 7.") == "13>5, 6>7"
 }
 

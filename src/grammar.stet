@@ -262,7 +262,10 @@ fn Reader.read_predicate(edit self, subjects: [Text], rest: [Word], start: Size)
   // Likewise, "fill" is no verb in "Pit 3 fill 4".
   last = rest[start + said.verb.size - 1].text
   if subjects.size == 1 and last == "fill" { return false }
-  said.is_withheld = last is "fill" | "fills" and subjects.any(subject => @hollows.has(subject))
+  has_own_subject =
+    rest[0].text == ":" and (tells_of_digging(rest[1..]) or may_name_list(rest[1..]))
+  said.is_withheld =
+    has_own_subject or (last is "fill" | "fills" and subjects.any(subject => @hollows.has(subject)))
   @reading.add(subjects, said)
   @read_remarks(rest[start..start + said.size])
   if not said.counts() { @note_described(rest) }
