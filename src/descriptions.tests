@@ -205,3 +205,20 @@ test "a deposit still fills if the pit or the cut is something else" {
     expect (notes, seen(notes).links) == (notes, links)
   }
 }
+
+test "a likeness doesn't make two deposits one" {
+  notes = """
+    9 is the same as 4 in both colour and texture. 9 overlies 4.
+    19 is the same as 14 in consistency.
+    In colour, 28 and 29 are the same.
+    Depth in cm: layer 33 = 20, layer 34 = 20.
+    pH: 6 = 7.
+    47 is the same as 41 in trench B.
+    59 is the same as 54 in the north.
+    """
+  expect seen(notes) == Seen {
+    boxes: "19, 4, 41 = 47, 54 = 59, 9",
+    links: "9>4",
+    italics: "the same as, the same as, the same, =, =, =",
+  }
+}
