@@ -265,8 +265,8 @@ test "sameness in anything but a place is in italics, and an order still counts"
       "the south-west corner",
       "the NE",
       "trench B",
-      "trenches 2 and 3",
-      "test pit 3",
+      "trenches A and B",
+      "test pit D",
       "area C",
       "square B2",
       "the eastern section",
@@ -312,5 +312,6 @@ test boxes {
   "9 is the same as 4, in which we found bone."     => "4 = 9"
   "9 is grey in colour and is the same as 4."       => "4 = 9"
   "9 is sand, 4 in thick, the same as 4."           => "4 = 9"
+  "(9) Sand rich in shell, same as 4."              => "4 = 9"
   "In the morning we dug more, 9 = 4."              => "4 = 9"
 }

@@ -1,6 +1,6 @@
 // Reading what a sentence states about deposits. A false statement does more harm than a missed
 // one, so this reads only the forms that it's sure of.
-part hollows, strays, subjects, uncounted, wordings
+part hollows, likeness, strays, subjects, uncounted, wordings
 
 import ./measurements
 import ./numerals
@@ -57,6 +57,7 @@ pub fn read(sentence: [Word], heading: Heading? = none) -> Reading {
   var reader = Reader {
     is_guess: vocabulary.is_guess(sentence),
     is_paired: sentence.any(word => word.text == "respectively"),
+    measured_from: measured_from(sentence),
     hollows: if sentence.any(word => word.text is "fill" | "fills") {
       hollows_in(sentence)
     } else {
@@ -119,6 +120,8 @@ type Reader {
   is_paired: Bool,
   // The deposits that are never the subject of "fills".
   hollows: Set<Text>,
+  // From this offset on, as after "Depth in cm:", an equals sign gives a measurement.
+  measured_from: Size?,
   is_denied: Bool = false,
 }
 
@@ -134,7 +137,13 @@ fn Reader.read_rest(edit self, sentence: [Word]) {
 // A remark inside a list can hold a statement or a denial, as one after the list can.
 fn Reader.read_remarks(edit self, list: [Word]) {
   if not list.any(word => word.text == "(") { return }
-  var inner = Reader { is_guess: @is_guess, is_paired: @is_paired, hollows: copy @hollows }
+  var inner = Reader {
+    is_guess: @is_guess,
+    is_paired: @is_paired,
+    hollows: copy @hollows,
+    measured_from: @measured_from,
+  }
+
   swap(edit @reading, edit inner.reading)
   while list[inner.at..].find_where(word => word.text == "(") is some(distance) {
     inner.at += distance
@@ -155,7 +164,7 @@ fn Reader.read_clause(edit self, sentence: [Word]) -> Bool {
   if subjects_at(sentence[@read_to..], @at - @read_to) is some(subjects) {
     aside_start = @at + subjects.size
     aside = aside_size(sentence[aside_start..])
-    if @read_predicate(subjects.numbers, rest, subjects.size + aside)
+    if @read_predicate(subjects.numbers, sentence, subjects.size + aside)
         or @read_sameness(subjects.numbers, sentence, aside_start + aside) {
       @topic = subjects.numbers
       @read_remarks(rest[..subjects.size])
@@ -171,7 +180,7 @@ fn Reader.read_clause(edit self, sentence: [Word]) -> Bool {
   }
 
   if @read_inversion(sentence) { return true }
-  if rest[0].text == "which" and @objects.size == 1 and @read_predicate(@objects, rest, 1) {
+  if rest[0].text == "which" and @objects.size == 1 and @read_predicate(@objects, sentence, 1) {
     @topic.clear()  // What comes next could be about either deposit.
     return true
   }
@@ -190,7 +199,7 @@ fn Reader.read_clause(edit self, sentence: [Word]) -> Bool {
     and not @names_fill(sentence)
     and not (rest[0].text is "and" | "but" and places_next_clause(rest[1..]))
     and inversion(rest[1..]) is none
-    and @read_predicate(@topic, rest, 1)
+    and @read_predicate(@topic, sentence, 1)
 }
 
 // Reads what stands between some subjects and their verb, as in "12, the fill of 11, lies under 8".
@@ -252,8 +261,10 @@ fn names_hollow(run: [Word]) -> Bool {
   }
 }
 
-fn Reader.read_predicate(edit self, subjects: [Text], rest: [Word], start: Size) -> Bool {
+// The predicate comes `start` words from here.
+fn Reader.read_predicate(edit self, subjects: [Text], sentence: [Word], start: Size) -> Bool {
   if @is_paired and subjects.size > 1 { return false }
+  rest = sentence[@at..]
   var said = predicate(subjects, rest[start..]) else return false
 
   // In "We dug layer 3 and 4 cuts 5", the verb shows that "3 and 4" is no list.
@@ -264,8 +275,9 @@ fn Reader.read_predicate(edit self, subjects: [Text], rest: [Word], start: Size)
   if subjects.size == 1 and last == "fill" { return false }
   has_own_subject =
     rest[0].text == ":" and (tells_of_digging(rest[1..]) or may_name_list(rest[1..]))
-  said.is_withheld =
-    has_own_subject or (last is "fill" | "fills" and subjects.any(subject => @hollows.has(subject)))
+  said.is_withheld = has_own_subject
+    or (last is "fill" | "fills" and subjects.any(subject => @hollows.has(subject)))
+    or (said.verb.sense is :same and @is_likeness(sentence, @at + start + said.size))
   @reading.add(subjects, said)
   @read_remarks(rest[start..start + said.size])
   if not said.counts() { @note_described(rest) }

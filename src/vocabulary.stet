@@ -163,8 +163,17 @@ pub const deposit_parts = set_of("""
   """)
   .union(deposit_nouns)
 
+// Places that are like a trench.
+pub const site_places = set_of("""
+  trench trenches test-pit test-pits trial-pit trial-pits tp spit spits sondage sondages square
+  squares quadrant quadrants areas section sections baulk baulks transect transects grid site sites
+  sector sectors zone zones slot slots extension room rooms unit units core cores pit ditch corner
+  corners end ends side sides edge edges half centre center middle tr quad quads
+  """)
+
 const compass_points = set_of("""
-  north south east west northeast northwest southeast southwest n s e w ne nw se sw
+  north south east west northeast northwest southeast southwest n s e w ne nw se sw nne nnw sse ssw
+  ene ese wnw wsw
   """)
 
 // As "north", "NE", "south-west" and "eastern" do.
@@ -236,6 +245,12 @@ pub const followers = set_of(
 pub const sizes =
   set_of("thick deep wide long high tall across thickness depth width length height diameter")
 
+// A label with one of these is followed by measurements.
+pub const measures = set_of("""
+  size sizes dimensions thickness thicknesses depth depths width widths length lengths height
+  heights diameter diameters weight weights volume volumes ph
+  """)
+
 // "20 to", "20 in" and so on compare a size or a quality if a number or a dimension comes next.
 pub const range_marks = set_of("to in - – —")
 
@@ -245,7 +260,11 @@ pub const dimensions = set_of("""
   .union(sizes)
 
 // Two deposits can share one of these, and still be two.
-pub const qualities = set_of("consistency compaction kind sort type level").union(dimensions)
+pub const qualities = set_of("""
+  shape colour color texture composition content appearance character age date consistency
+  compaction kind sort type level
+  """)
+  .union(measures)
 
 pub const units = set_of("""
   % ° mm cm m g kg l ml ft inch inches feet metres meters litres liters percent years bp

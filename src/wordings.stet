@@ -11,9 +11,13 @@ fn Reader.read_sameness(edit self, subjects: [Text], sentence: [Word], start: Si
     return false
   }
 
-  @reading.phrases.push(words.span_of(rest[..at + 2]))
-  for object in subjects[1..] {
-    @reading.statements.push(Statement { subject: subjects[0], sense: :same, object })
+  if @is_likeness(sentence, start + size) {
+    @reading.skipped.push(words.span_of(rest[at..at + 2]))
+  } else {
+    @reading.phrases.push(words.span_of(rest[..at + 2]))
+    for object in subjects[1..] {
+      @reading.statements.push(Statement { subject: subjects[0], sense: :same, object })
+    }
   }
 
   @end_statement(start + size, [])
