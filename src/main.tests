@@ -104,3 +104,11 @@ test "it says so if there's no terminal" {
   Terminal.attached = false
   expect main() == 1 and Log.lines.any(line => line.contains("can't use the terminal"))
 }
+
+test "Enter ends a line as the file's first line ends" {
+  run_as_written()
+  ending = each("\r\n", "\n")
+  io.save("dig.txt", "1 seals 2.{ending}")
+  Stdin.after(1s, "2 cuts 3.\r\x11")
+  expect main() == 0 and io.read("dig.txt") == "1 seals 2.{ending}2 cuts 3.{ending}".bytes
+}
