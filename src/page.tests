@@ -60,3 +60,38 @@ test "the caret is always in view" (text: Text, actions: List<Action>) {
       and 0 <= row < page.height
   }
 }
+
+const line_keys: List<Event> = [
+  :key(:enter, :plain),
+  :key(:enter, :shift),
+  :key(:enter, :alt),
+  :key(:char('j'), :ctrl),
+]
+
+test "each key that ends a line does so as the first ends, wherever the caret is" (
+  caret: u8,
+  rest: Text,
+) {
+  cases: List<(Text, Text)> = [
+    ("ash\r\n{rest}", "\r\n"),
+    ("\r\nash\n{rest}", "\r\n"),
+    ("ash\nsand\r\n{rest}", "\n"),
+    ("a stray \r in ash\n{rest}", "\n"),
+    ("ash\rsand", "\r"),
+    ("ash", "\n"),
+    ("", "\n"),
+  ]
+  for (text, ending) in cases {
+    for key in line_keys {
+      var page = small_page(text)
+      page.move_caret(caret % (text.size + 1))
+      at = page.caret()
+      page.press(:char('x'))
+      page.handle(key)
+      expect page.text == "{text[..at]}x{ending}{text[at..]}"
+      expect page.caret() == at + 1 + ending.size
+      page.press(:char('z'), :ctrl)
+      expect page.text == "{text[..at]}x{text[at..]}"
+    }
+  }
+}
