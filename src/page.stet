@@ -35,10 +35,12 @@ pub fn Page.move_caret(edit self, offset: Size) {
   @scroll_to_caret()
 }
 
+pub fn Page.delete(edit self, span: Span) { @replace(span, "") }
+
 // This is one step for undo.
-pub fn Page.delete(edit self, span: Span) {
+fn Page.replace(edit self, span: Span, text: Str) {
   @editor.end_undo_step()
-  _ = @editor.replace(span.start, span.end, "")
+  _ = @editor.replace(span.start, span.end, text)
   @editor.end_undo_step()
   @catch_up()
 }
@@ -54,11 +56,21 @@ pub fn Page.handle(edit self, event: Event) -> ignorable Bool {
     :key(:end, :ctrl) => @move_caret(@text.size)
     :key(:char('z'), :ctrl) => if @editor.undo() { @catch_up() }
     :key(:char('r'), :ctrl) => if @editor.redo() { @catch_up() }
-    :key(:enter, :plain) => if @editor.handle_event(:key(:enter, :shift)) { @catch_up() }
+    :key(:enter, :plain | :shift | :alt) | :key(:char('j'), :ctrl) =>
+      @replace(Span { start: @caret(), end: @caret() }, line_ending(@text))
     else => if @editor.handle_event(event) { @catch_up() } else { return false }
   }
 
   true
+}
+
+// That of the first line. Where there's any LF, a bare CR is taken for a stray.
+fn line_ending(text: Str) -> Text {
+  match text.cut('\n') {
+    (first, some(_)) if first.ends_with("\r") => "\r\n"
+    (whole, none) if whole.has('\r') => "\r"
+    else => "\n"
+  }
 }
 
 // Call this whenever the editor has changed.
