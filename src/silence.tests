@@ -112,6 +112,8 @@ test italics {
   "(1004) Ash. Predated 1005."                  => "Predated"
   "9 is sealed by 20 cm of sand (14)."          => "sealed by"
   "9 is the fill 20 cm down of 14."             => "fill, of"
+  "(13) Hearth. Cut 14 (ash) and 15 is wet."    => "Cut"
+  "The layer that 12 cuts is 15."               => "cuts"
   "Turf sealed 15-17."                          => "sealed"
   "8 and 9 are exactly the same."               => "the same"
   "8 is the same layer as 9."                   => "the same layer as"

@@ -4,6 +4,7 @@ part of grammar
 
 // The phrases that the reader skipped, together with any others.
 fn with_strays(skipped: [Span], sentence: [Word], heading: Text?) -> List<Span> {
+  if not sentence.any(word => word.is_numeric()) { return skipped }
   var starts = List<Size>()
   for at in 0..sentence.size {
     if may_start_phrase(sentence, at) and not only_names(sentence, at, heading is not none) {
@@ -143,7 +144,15 @@ fn only_names(sentence: [Word], at: Size, is_in_entry: Bool) -> Bool {
 
   named = deposits(sentence[at..], (_, _) => true) else panic("a noun and a number are a name")
   (word, after) = (sentence[at].text, sentence[at + named.size..])
-  if word.ends_with("s") and (named.numbers.size == 1 or has_verb_in_clause(after)) { return false }
+
+  // It's a verb in "cuts 5 deeply", and in "Cuts 5 and 6 is ash".
+  is_verb = if named.numbers.size == 1 {
+    word.ends_with("s")
+  } else {
+    has_verb_in_clause(after_remarks(after))
+  }
+
+  if is_verb { return false }
   is_noun(sentence, at)
     or goes_on_to_verb(after)
     or text_at(after, 0) == ":"
@@ -172,7 +181,10 @@ fn is_unnumbered_noun(sentence: [Word], at: Size) -> Bool {
   (before, word, next) = (text_at(sentence, at - 1), sentence[at].text, text_at(sentence, at + 1))
   resumed = text_at(sentence, end_of_insertion(sentence, at + 1))
   if resumed != next and resumed is "of" | "into" | "through" | "by" { return false }
-  if vocabulary.determiners.has(before) or next == "of" or vocabulary.is_verb(next) { return true }
+  if vocabulary.determiners.has(before) or next == "of" or vocabulary.plural_verbs.has(next) {
+    return true
+  }
+
   if before is "is" | "was" | "are" | "were" { return word != "cut" }
   if before_verb(sentence[..at]).last() is some(last)
       and (last.is_numeric() or last.text is "it" | "this" | "which" | "that" | ")" | "," | "and") {
@@ -182,6 +194,7 @@ fn is_unnumbered_noun(sentence: [Word], at: Size) -> Bool {
   is_direction =
     word.starts_with("cut") and next is "in" | "from" | "across" | "along" | "to" | "at"
   is_at_break(sentence[at + 1..])
+    or vocabulary.is_verb(next)
     or next.ends_with("ed")
     or (next.ends_with("ing") and not next.ends_with("thing") and next != "underlying")
     or (vocabulary.prepositions.has(next) and not is_direction)
