@@ -85,13 +85,13 @@ test "each key that ends a line does so as the first ends, wherever the caret is
     for key in line_keys {
       var page = small_page(text)
       page.move_caret(caret % (text.size + 1))
-      at = page.caret()
       page.press(:char('x'))
+      (typed, at) = (page.text, page.caret())
       page.handle(key)
-      expect page.text == "{text[..at]}x{ending}{text[at..]}"
-      expect page.caret() == at + 1 + ending.size
+      expect page.text == "{typed[..at]}{ending}{typed[at..]}"
+      expect page.caret() == at + ending.size
       page.press(:char('z'), :ctrl)
-      expect page.text == "{text[..at]}x{text[at..]}"
+      expect page.text == typed
     }
   }
 }

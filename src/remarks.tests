@@ -511,8 +511,9 @@ test "a test pit or a spit is no deposit" {
 }
 
 fn expect_read_as_trench(notes: Str) {
-  expected = seen(notes.replace("$s", "trenches").replace("$", "trench"))
   for place in ["test pit", "Trial Pit", "test-pit", "spit"] {
+    trench = if place == place.lower_ascii() { "trench" } else { "Trench" }
+    expected = seen(notes.replace("$s", "{trench}es").replace("$", trench))
     written = notes.replace("$", place)
     expect (written, seen(written)) == (written, expected)
   }
