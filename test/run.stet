@@ -21,7 +21,7 @@ fn large_site() -> Text {
     openings: List<Text> = ["{deposit} overlies", "Overlies", "It overlies"]
     notes.add("{deposit} is grey ash with crushed mussel shell, 5 cm thick. ")
     notes.add("{openings[deposit % 3]} {deposit + 3} and {deposit + 1 + deposit * 7 % 11}. ")
-    notes.add("Same as {deposit + 2}?\n")
+    notes.add("Same as {deposit + 2}? It sealed all of {deposit + 4}.\r\n")
   }
 
   notes
@@ -45,11 +45,11 @@ fn main() {
   terminal.add("7 cuts 1.".bytes)
   wait_for(terminal, edit screen, "Contradiction 1 of 1")
   wait_for(terminal, edit screen, "4 over 7")
-  terminal.add("\x04See 4".bytes)
+  terminal.add("\x04\rSee 4".bytes)
   wait_for(terminal, edit screen, "Younger: 1 ")
   terminal.add("\x14".bytes)
   wait_for(terminal, edit screen, "Hidden: 4 ")
-  wait_for(terminal, edit screen, "sentences with italics")
+  wait_for(terminal, edit screen, "9,998 sentences with italics")
   terminal.add("\x07".bytes)
   wait_for(terminal, edit screen, "Not counted: “Same as”.")
   terminal.add("\x0f".bytes)
@@ -59,7 +59,7 @@ fn main() {
   // Read to the end, since it can't end while the terminal's buffer is full.
   while tasks.limit_waits(10s, () => terminal.next()) is not none {}
   if not exec.wait_for_end(child) is :exited(0) { panic("it didn't end cleanly") }
-  if io.read_text("dig.txt") != large_site() + "See 4" { panic("the notes weren't saved") }
+  if io.read_text("dig.txt") != large_site() + "\r\nSee 4" { panic("the notes weren't saved") }
   if not io.read_text("dig.txt.html").contains("See 4") { panic("the notes weren't exported") }
   if not io.read_text("dig.txt.html").contains("line 4999<") { panic("a guess wasn't listed") }
   if not io.read_text("dig.txt.svg").contains(">4999<") { panic("the diagram wasn't exported") }
