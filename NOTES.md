@@ -1,7 +1,13 @@
 # Notes
 
 ## Open questions
-None.
+- **Does an entry's deposit still count towards italics once the entry has ended?** "8 seals it"
+  ends 13's entry, yet the ticket wants "Under it is 14" in italics after it. So for italics, and
+  for being a pit, the heading counts to the end of its line.
+- **Is "9 is sealed by 20 cm of sand (14)" a phrase before a measurement?** It relates two deposits,
+  so by rule 16 it's in italics. With no deposit after the "of", it stays plain.
+- **Should pasted lines end as the first line does too?** The ticket names only Enter, so they still
+  end in LF.
 
 ## Rules that must always hold
 1. I'm never told that one deposit is older or younger than another unless a chain of my sentences
@@ -26,6 +32,11 @@ None.
 13. Ctrl-G visits everything in italics, and nothing else.
 14. Hiding never changes my notes, the details at the caret or the contradictions that I'm shown.
 15. Once nothing is hidden, the diagram is just what it would be if I'd never hidden anything.
+16. A sentence that relates two deposits by a known phrase either states something or is visited by
+    Ctrl-G.
+17. Describing a deposit, naming its fills, comparing its looks or numbering a test pit, as the
+    rules in README.md tell them, never adds a link or joins two boxes.
+18. Those rules take away no true statement without putting its phrase in italics.
 
 ## Other rules
 - A sentence ends at the end of its line, so a statement can't be split over two lines.
@@ -84,6 +95,18 @@ None.
   italics in "12, the fill of 11, is dark silt".
 - An uncounted phrase is in italics before a range, "the sand 14" or "part of 14" too. So is "the
   same" in "8 and 9 may be the same". "See below:" stays plain unless a deposit alone follows.
+- A number that's given twice is one possible deposit, and "15-17" is two. Where a number comes
+  inside a phrase, as in "12 cuts 20 cm into 15", its first and last words are in italics.
+- "8 and 9 are the same colour" stays plain, but "the same in colour" and "8 is the same colour as
+  9" are in italics. So is "was covering", but not "a layer covering 14".
+- "Cut layer 14 with a spade" borrows no deposit either. Its entry goes on, but an "It" that comes
+  next isn't resolved.
+- A measurement is no part of a list, so "Cuts 14 and 20 cm of sand" counts in an entry.
+- A hole, a test pit or part of a ditch is never the subject of "fills" either. A pit can still be
+  "the fill of" something, or be "filling" it.
+- An "in" phrase in brackets of its own stops sameness too. One that ends a description doesn't, so
+  "(9) Sand rich in shell, same as 4" counts. A label's size or unit reaches to its sentence's end.
+- In notes with no LF whose lines end in a bare CR, Enter adds a CR.
 - The frame cuts a long file name short, to leave room for its count.
 - The editor takes no side in a contradiction. The deposits that it ties together are *disputed*.
   None is called older or younger than another, and they share one box until the notes are mended.

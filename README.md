@@ -10,6 +10,9 @@ The notes are a plain text file, which is saved as you type. Put the caret on a 
 everything that's older or younger. In the example, type `14 overlies 11.` to see a contradiction
 and its chain of sentences, and press Ctrl-D to take it back.
 
+Enter ends a line as the notes' first line ends, such as with CRLF, or with LF if there's no ending
+yet. Pasted lines always end in LF.
+
 | Key | What it does |
 |-|-|
 | Ctrl-G | Goes to the next phrase or number in italics, from any panel, wrapping round |
@@ -42,15 +45,39 @@ and its chain of sentences, and press Ctrl-D to take it back.
 A phrase is underlined once it counts. One that doesn't is in italics, as in `Perhaps 14 lies under
 9` or `14 is ash under 9`. src/vocabulary.stet has all the phrases.
 
+In a sentence that states nothing, a known phrase is in italics if the sentence has two possible
+deposits, counting the one that heads its line. That holds in the past tense, as in `9 sealed 14`,
+and whatever words come between, as in `9 overlies all of 14` and `9 lies directly on 14`. It leaves
+out a phrase before a measurement or a year, and a "cut" or "fill" that only names a deposit, as in
+`Cut 5 is beside 6`. That noun is told from the verb by the words beside it, so it can be missed. A
+count looks like a deposit, so `9 covered 3 sherds` is in italics too.
+
 In a sentence with a statement that counts, a number in italics is one that's in none of its
 statements, as 15 is in `9 overlies 14 in the north and 15 in the south`. The sentence's details
 list it as not counted, so if it's a deposit, give it a statement of its own. Measurements, years,
 dates, the numbers of samples, trenches and the like, and the deposit that the sentence starts by
 describing stay plain. A count, as in `3 sherds`, can't be told from a deposit, so it's in italics.
 
-Cutting, overlying and their like don't count if "with", another deposit or another verb comes
-between the subject and that word, as in `6 is sand with a slab overlying 7`. Other things can't be
-told from the subject, so `6 is sand beside a slab overlying 7` puts 6 over 7.
+Cutting, overlying and their like don't count if another deposit, another verb or any preposition
+but "of" comes between the subject and that word, as in `6 is sand beside a slab overlying 7`. Than,
+before and after are among those. One in a measurement, as in `up to 20 cm thick`, makes no
+difference. So the true `11 is a pit in the north cutting 10` is in italics. After "of", other
+things can't be told from the subject, so `6 is a lump of soft underlying sand (7)` puts 7 over 6.
+
+A deposit that its sentence or heading calls a pit, cut, ditch, posthole or stakehole is never the
+subject of "fills", as in `Pit 4 has steep sides and fills 5 and 6`. A pit fill, or silt in a pit,
+isn't a pit. Other words, such as gully, and what other sentences call it make no difference.
+
+Sameness doesn't count with an "in" phrase just before or after its statement, as in `In colour, 8
+and 9 are the same`, or even `In 1998, 8 = 9`. It does if that names a compass point, a trench or a
+like place, and src/vocabulary.stet lists those. Nor does it count after a colon whose label has a
+size, a unit or pH, as in `Depth in cm: layer 3 = 20`. Other likenesses can't be told, so `Colour: 8
+= 9` joins two boxes, and so does the second statement in `In colour, 8 = 9 and 10 = 11`.
+
+A phrase that one of those three rules stops is in italics, and the rest of its sentence counts.
+
+The number of a trench, test pit, trial pit, spit or sample is no deposit's, even in brackets. So
+`Test pit 3 cuts 9` and `The sand spit (3) lies under 9` state nothing, but `Pit 3 cuts 9` counts.
 
 A list needs a space after each comma, since `4,5` could be a figure like `1,200`. So `3 cuts 4,5`
 states nothing, and its phrase is in italics. In `3 cuts 2, 4,5` it's `4,5` that's in italics.
@@ -82,6 +109,13 @@ sentence that has another deposit as a subject, even in a guess. Within it:
 - An opening "It" is that deposit, if the sentence before is the heading or has it as a subject.
 - `Above: 14` and `Fills 2 and 3` could be meant either way round. So a phrase before a colon is in
   italics, and so is an opening Cut, Fill or Fills with only a list after it.
+- An opening Fills or Cuts states nothing if a word straight after its list keeps the last number
+  from counting, as in `Cuts 5 and 6 go through it`. The comma in `Cuts 5, and 6 is ash` lets 5
+  count.
+- `Cut 14 with a spade` and `Under 14, found a coin` tell what you did, and borrow no deposit. Write
+  `Cuts 14` or `Cut into 14` if the deposit did the cutting.
+
+The last two hold straight after a label too, as in `[4] Fills 5 and 6 are dark`.
 
 Each sentence is read as if you'd written the number in, so a guess or a denial affects only its
 own. Where a contradiction quotes such a sentence, "(entry 13)" follows it. The limits are:
@@ -90,7 +124,7 @@ own. Where a contradiction quotes such a sentence, "(entry 13)" follows it. The 
   14`.
 - `(1) Clean the section` makes a deposit 1.
 - `Fills 2 and 3, both silty` and `[4] Fills 2 and 3` make the entry's deposit the fill, even if you
-  meant that 2 and 3 fill it.
+  meant that 2 and 3 fill it, unless the heading calls it a pit or the like.
 - A heading needs a colon, a phrase or one of the verbs in src/vocabulary.stet, unless it's only a
   name such as `Layer 13`.
 
@@ -119,7 +153,8 @@ deposits, the chains, and the diagram's boxes and links, before any of those is 
   itself, once the notes have been split into lines and sentences (src/findings.stet).
 - In an entry, a sentence such as `Cuts 14` is read like any other once the deposit's number has
   been put in. It only borrows the deposit that was found to head its line, and never after a
-  statement that has another for its subject. Other sentences are read alone (src/entries.stet).
+  statement that has another for its subject. Other sentences are read with only what was found in
+  the heading (src/entries.stet).
 - The place that's found for Ctrl-G is the start of the next phrase or number that was recorded as
   not counted, or else of the first. There's none only if nothing was (src/findings.stet).
 - A sentence that's been taken for a guess states nothing, and one with a question mark is always
@@ -162,10 +197,11 @@ proved, so a wrong answer would cause a panic, and not a wrong result.
 
 ## What's only tested
 - Reading English, which includes splitting sentences, finding the deposits that are only described,
-  and telling guesses, denials, measurements and years from statements. It goes by rules of thumb,
-  so check the underlining on an unusual sentence. The details show just what a sentence was taken
-  to say. After a place, only the verbs in src/vocabulary.stet show that a new clause has begun, so
-  `9 overlies 14 and 15 in the north peters out` puts 9 over 15.
+  and telling guesses, denials, measurements, years, descriptions, likenesses and test pits from
+  statements. It goes by rules of thumb, so check the underlining on an unusual sentence. The
+  details show just what a sentence was taken to say. After a place, only the verbs in
+  src/vocabulary.stet show that a new clause has begun, so `9 overlies 14 and 15 in the north peters
+  out` puts 9 over 15. REVIEWS.md has other sentences that are misread.
 - Telling the numbers that could be deposits from measurements, years, dates and labels, and showing
   the ones that were left out in italics and in the details.
 - Finding an entry's heading, which sentences borrow from it and where it ends, and putting the

@@ -1,4 +1,6 @@
 # Reviews
+Bugs 1, 2, 7, 9 and 10 are fixed, and the others stand. The owner has settled every question below
+as the program now stands.
 
 ## 2027-01-08, at fde4e33
 I read about 300 hard sentences through a scratch caller, and ran each one quoted below through the
