@@ -73,8 +73,8 @@ fn longest_of(choices: [Phrase], rest: [Word]) -> Phrase? {
 // The other forms that the phrases take, which are known so that they can be put in italics.
 const later_forms = """
   overlaid, sealed, covered, capped, filled, truncated, rested on, sat on, lain on, overlying,
-  cutting, sealing, filling, covering, capping, truncating, lying on, resting on, sitting on, on top,
-  on the top, on the very top
+  cutting, sealing, filling, covering, capping, truncating, lying on, resting on, sitting on,
+  on top, on the top, on the very top
   """
 
 const forms = phrases
