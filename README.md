@@ -10,9 +10,6 @@ The notes are a plain text file, which is saved as you type. Put the caret on a 
 everything that's older or younger. In the example, type `14 overlies 11.` to see a contradiction
 and its chain of sentences, and press Ctrl-D to take it back.
 
-Enter ends a line as the notes' first line ends, such as with CRLF, or with LF if there's no ending
-yet. Pasted lines always end in LF.
-
 | Key | What it does |
 |-|-|
 | Ctrl-G | Goes to the next phrase or number in italics, from any panel, wrapping round |
