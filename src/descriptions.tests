@@ -118,6 +118,28 @@ test "a pit doesn't go over its own fills" {
   }
 }
 
+test "a pit's fills are only named, but its packing fills it and it can be filled" {
+  notes = """
+    Ditch 4: fills 5 and 6.
+    14 is a post-hole, fills 15 and 16.
+    (23) Posthole packing. It fills 24.
+    Pit 34 is filled by 33 and cuts 35.
+    """
+  expect seen(notes) == Seen {
+    boxes: "14, 23, 24, 33, 34, 35, 4",
+    links: "23>24, 33>34, 34>35",
+    italics: "fills, fills",
+  }
+}
+
+test "after a comma, fills is a noun once any pit is mentioned, and a post-hole only withholds it" {
+  expect seen("4 is silt in a pit, fills 5.") == Seen { boxes: "4", italics: "fills" }
+  expect seen("4 is silt in a post-hole, fills 5.").links == "4>5"
+  expect seen("4 is a pit, fills 5, and cuts 6.") == Seen { boxes: "4", italics: "fills, cuts" }
+  expect seen("4 is a post-hole, fills 5, and cuts 6.")
+    == Seen { boxes: "4, 6", links: "4>6", italics: "fills, 5" }
+}
+
 // Each way to go on to "fills" from a sentence that starts to describe a deposit.
 const ways_on = [
   " and fills 5 and 6.",
@@ -221,6 +243,16 @@ test "a likeness doesn't make two deposits one" {
     links: "9>4",
     italics: "the same as, the same as, the same, =, =, =",
   }
+}
+
+test "a place or a day leaves two deposits the same, and a plan or a weight doesn't" {
+  notes = """
+    8 is the same as 9 in Area B.
+    18 is the same as 19 in plan.
+    28 = 29 in weight.
+    Day 3: 38 = 39.
+    """
+  expect seen(notes) == Seen { boxes: "18, 38 = 39, 8 = 9", italics: "the same as, =" }
 }
 
 const ways_to_be_same = [

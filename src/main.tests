@@ -112,3 +112,17 @@ test "Enter ends a line as the file's first line ends" {
   Stdin.after(1s, "2 cuts 3.\r\x11")
   expect main() == 0 and io.read("dig.txt") == "1 seals 2.{ending}2 cuts 3.{ending}".bytes
 }
+
+test "pasted lines end in LF, however the file's first line ends" {
+  run_as_written()
+  io.save("dig.txt", "1 seals 2.\r\n")
+  Stdin.after(1s, "\x1b[200~2 cuts 3.\r\n3 cuts 4.\x1b[201~\r\x11")
+  expect main() == 0 and io.read("dig.txt") == "1 seals 2.\r\n2 cuts 3.\n3 cuts 4.\r\n".bytes
+}
+
+test "a line that's moved by Ctrl-K and Ctrl-Y leaves its ending behind" {
+  run_as_written()
+  io.save("dig.txt", "1 seals 2.\n2 cuts 3.\n")
+  Stdin.after(1s, "\x1b[1;5H\x0b\x1b[1;5F\x19\x11")
+  expect main() == 0 and io.read("dig.txt") == "\n2 cuts 3.\n1 seals 2.".bytes
+}

@@ -196,6 +196,22 @@ test "deposits can be numbered in thousands" {
     == Seen { boxes: "1004, 1005, 7, 8, 9", links: "1004>1005, 1005>7, 1005>8, 9>1004" }
 }
 
+test "what could be a year is in italics only beside a deposit that's numbered in thousands" {
+  lines = [
+    "1004 overlies 14, and there's bone in 1005.",
+    "9 overlies 15, and there's bone in 1005.",
+    "(13) Ash. Predated 1005.",
+    "(1006) Ash. Predated 1005.",
+  ]
+  expect seen(lines.join("\n")) == Seen {
+    boxes: "1004, 1006, 13, 14, 15, 9",
+    links: "1004>14, 9>15",
+    italics: "1005, Predated",
+  }
+
+  expect lines.map(line => seen(line).italics) == ["1005", "", "", "Predated"]
+}
+
 const phrases_of_time: List<(Text, Text, Sense)> = [
   ("is ", "earlier than", :earlier),
   ("is ", "older than", :earlier),

@@ -135,6 +135,19 @@ test "the sentences with italics are listed in order, with their lines" {
   expect not exported("3 cuts 4.").0.contains("Not counted")
 }
 
+test "a likeness is listed as not counted, and sameness in a place isn't" {
+  notes = """
+    8 is the same as 9 in Area B.
+    18 is the same as 19 in plan.
+    28 = 29 in weight.
+    Day 3: 38 = 39.
+    """
+  expect unread_in(notes) == [
+    "<q>18 is the same as 19 in plan.</q> <small>line 2</small>",
+    "<q>28 = 29 in weight.</q> <small>line 3</small>",
+  ]
+}
+
 test "a quoted sentence that borrows its subject is followed by its entry" {
   html = exported("(13) Hearth. Overlies 14.\n(14) Sand. It seals 13.").0
   expect html.count("can't all be true") == 1

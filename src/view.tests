@@ -342,6 +342,25 @@ test "deleting a heading withdraws what rested on it, and undo brings it back" {
   expect screen.after("\x1a").contains("Contradiction 1 of 1")
 }
 
+test "the frame counts an entry's unread list, and a phrase before a measured deposit" {
+  notes = """
+    (13) Hearth. Sealed by 8. It's under 9. Cuts 5 and 6 go through it.
+    23 is sealed by 20 cm of sand.
+    33 is sealed by 20 cm of sand (34).
+    """
+  var screen = Screen.new(notes)
+  expect screen.after("").lines()[0].contains("· 2 sentences with italics")
+  expect screen.relations() == ["8>13", "9>13"]
+  expect screen.go_on().starts_with("Cuts 5 and 6")
+  expect screen.go_on() == "sealed by 20 cm of sand (34)."
+}
+
+test "Ctrl-K withdraws what the rest of the line states, and Ctrl-Y brings it back" {
+  var screen = Screen.new("1 seals 2.\n2 cuts 3.\n")
+  expect not screen.after(go_to(0) + "\x0b").contains("│ 1 │") and screen.relations() == ["2>3"]
+  expect screen.after("\x1b[1;5F\x19").contains("│ 1 │") and screen.relations() == ["2>3", "1>2"]
+}
+
 test "the help explains entries, their limits and Ctrl-G" {
   var screen = Screen.new("")
   expect screen.after("\x1bOP")
