@@ -1,6 +1,12 @@
 // Reading what a sentence states about deposits. A false statement does more harm than a missed
 // one, so this reads only the forms that it's sure of.
-part hollows, likeness, strays, subjects, uncounted, wordings
+part grammar/hollows
+part grammar/likeness
+part grammar/reader
+part grammar/strays
+part grammar/subjects
+part grammar/uncounted
+part grammar/wordings
 
 import ./measurements
 import ./numerals
@@ -103,266 +109,6 @@ fn in_thousands(statements: [Statement]) -> Bool {
   statements.any(statement => {
     max(words.digit_count(statement.subject), words.digit_count(statement.object)) >= year_digits
   })
-}
-
-type Reader {
-  reading: Reading = Reading {},
-  at: Size = 0,
-  // Where the last statement ended.
-  read_to: Size = 0,
-  // The subjects that "and cuts 5" would have here, and those that "which cuts 5" would.
-  topic: List<Text> = [],
-  objects: List<Text> = [],
-  // Whether the words so far have only said what the topic is, as "14: grey ash" does.
-  is_describing: Bool = false,
-  is_guess: Bool,
-  // With "respectively", a list of subjects doesn't share its objects.
-  is_paired: Bool,
-  // The deposits that are never the subject of "fills".
-  hollows: Set<Text>,
-  // From this offset on, as after "Depth in cm:", an equals sign gives a measurement.
-  measured_from: Size?,
-  is_denied: Bool = false,
-}
-
-fn Reader.read_rest(edit self, sentence: [Word]) {
-  claim if old @is_guess { @reading.statements == old @reading.statements }
-
-  while @at < sentence.size {
-    if @read_clause(sentence) or @read_description(sentence) { continue }
-    if not @pass_measurement(sentence) { @pass_word(sentence) }
-  }
-}
-
-// A remark inside a list can hold a statement or a denial, as one after the list can.
-fn Reader.read_remarks(edit self, list: [Word]) {
-  if not list.any(word => word.text == "(") { return }
-  var inner = Reader {
-    is_guess: @is_guess,
-    is_paired: @is_paired,
-    hollows: copy @hollows,
-    measured_from: @measured_from,
-  }
-
-  swap(edit @reading, edit inner.reading)
-  while list[inner.at..].find_where(word => word.text == "(") is some(distance) {
-    inner.at += distance
-    inner.read_to = inner.at
-    inner.read_rest(list[..inner.at + words.remark_size(list[inner.at..])])
-  }
-
-  @is_denied = @is_denied or inner.is_denied
-  @reading = inner.reading
-}
-
-// Reads a statement if one starts here.
-fn Reader.read_clause(edit self, sentence: [Word]) -> Bool {
-  claim if old @is_guess { self == old self }
-
-  if @is_guess or @is_denied { return false }
-  rest = sentence[@at..]
-  if subjects_at(sentence[@read_to..], @at - @read_to) is some(subjects) {
-    aside_start = @at + subjects.size
-    aside = aside_size(sentence[aside_start..])
-    if @read_predicate(subjects.numbers, sentence, subjects.size + aside)
-        or @read_sameness(subjects.numbers, sentence, aside_start + aside) {
-      @topic = subjects.numbers
-      @read_remarks(rest[..subjects.size])
-      @read_aside(subjects.numbers, sentence, aside_start, aside_start + aside)
-      return true
-    }
-
-    if starts_description(sentence[aside_start + aside..], subjects.numbers.size)
-        and @read_participle(subjects.numbers, sentence, aside_start) {
-      @read_remarks(rest[..subjects.size])
-      return true
-    }
-  }
-
-  if @read_inversion(sentence) { return true }
-  if rest[0].text == "which" and @objects.size == 1 and @read_predicate(@objects, sentence, 1) {
-    @topic.clear()  // What comes next could be about either deposit.
-    return true
-  }
-
-  // In "11 fills 12, cut into 15" it's 12 that cuts, so there a comma needs a verb such as "cuts".
-  // In "14 lies under layer 9 and cut 10", "cut" may be no verb at all.
-  carries_on = match rest[0].text {
-    "and" => text_at(rest, 1) is not "cut" | "fill" or text_at(rest, 2) is "by" | "into" | "of"
-    "but" | ":" => true
-    "," => @is_describing or (verb(rest[1..]) is some(next) and next.is_singular)
-    else => false
-  }
-
-  carries_on
-    and not @topic.is_empty()
-    and not @names_fill(sentence)
-    and not (rest[0].text is "and" | "but" and places_next_clause(rest[1..]))
-    and inversion(rest[1..]) is none
-    and @read_predicate(@topic, sentence, 1)
-}
-
-// Reads what stands between some subjects and their verb, as in "12, the fill of 11, lies under 8".
-fn Reader.read_aside(edit self, subjects: [Text], sentence: [Word], start: Size, end: Size) {
-  found = if gives_fill(sentence[start..end], subjects.size) {
-    predicate(subjects, sentence[start + 1..end]).map(said => (start + 1, said))
-  } else if text_at(sentence, start) == "," and subjects.size == 1 {
-    participle(subjects, sentence[..end], start)
-  } else {
-    none
-  }
-
-  var unread = start
-  if found is some((at, said)) {
-    @add_at(subjects, said, sentence, start, at)
-    unread = at + said.size
-  }
-
-  for at in unread..end { @note_skipped(sentence, at) }
-}
-
-// Counts a predicate that's at `at`, and passes over the words from `start` to there.
-fn Reader.add_at(
-  edit self,
-  subjects: [Text],
-  said: Predicate,
-  sentence: [Word],
-  start: Size,
-  at: Size,
-) {
-  for passed in start..at { @note_skipped(sentence, passed) }
-  @reading.add(subjects, said)
-  @read_remarks(sentence[at..at + said.size])
-}
-
-// In "12 and 13, the fill of 11, lie under 8", the aside may be about 13 alone.
-fn gives_fill(aside: [Word], subject_count: Size) -> Bool {
-  text_at(aside, 0) == ","
-    and vocabulary.phrase_starting(aside[1..]) is some(phrase)
-    and phrase.is_fill_of()
-    and phrase.words.has("fills") == (subject_count > 1)
-}
-
-// Whether the words after this one name another deposit, as in "3 cuts 4 and the fill of 5" or
-// "Pit 3: fills 4 and 5".
-fn Reader.names_fill(self, sentence: [Word]) -> Bool {
-  phrase = vocabulary.phrase_starting(sentence[@at + 1..]) else return false
-  if phrase.is_fill_of() { return not @is_describing }
-  phrase.words is ["fills"] and sentence[@at].kind is :mark and names_hollow(sentence[..=@at])
-}
-
-// "A pit with steep sides" and "a pit about 2 m wide" do, but "pit silt" doesn't.
-fn names_hollow(run: [Word]) -> Bool {
-  any at in 1..run.size {
-    vocabulary.hollows.has(run[at - 1].text)
-      and (run[at].kind is not :word
-        or vocabulary.prepositions.has(run[at].text)
-        or vocabulary.approximations.has(run[at].text))
-  }
-}
-
-// The predicate comes `start` words from here.
-fn Reader.read_predicate(edit self, subjects: [Text], sentence: [Word], start: Size) -> Bool {
-  if @is_paired and subjects.size > 1 { return false }
-  rest = sentence[@at..]
-  var said = predicate(subjects, rest[start..]) else return false
-
-  // In "We dug layer 3 and 4 cuts 5", the verb shows that "3 and 4" is no list.
-  if subjects.size > 1 and said.verb.is_singular { return false }
-
-  // Likewise, "fill" is no verb in "Pit 3 fill 4".
-  last = rest[start + said.verb.size - 1].text
-  if subjects.size == 1 and last == "fill" { return false }
-  has_own_subject =
-    rest[0].text == ":" and (tells_of_digging(rest[1..]) or may_name_list(rest[1..]))
-  said.is_withheld = has_own_subject
-    or (last is "fill" | "fills" and subjects.any(subject => @hollows.has(subject)))
-    or (said.verb.sense is :same and @is_likeness(sentence, @at + start + said.size))
-  @reading.add(subjects, said)
-  @read_remarks(rest[start..start + said.size])
-  if not said.counts() { @note_described(rest) }
-  @end_statement(@at + start + said.size, said.last_named())
-  true
-}
-
-// "9 is earlier than 1850" relates nothing, but still describes 9.
-fn Reader.note_described(edit self, sentence: [Word]) {
-  if @at == 0 and described_in(sentence) is some(described) {
-    @reading.described = described.numbers
-  }
-}
-
-// A "which" that came next would be about `last_named`.
-fn Reader.end_statement(edit self, end: Size, last_named: [Text]) {
-  @at = end
-  @read_to = end
-  @objects = last_named
-  @is_describing = false
-}
-
-fn Reader.read_description(edit self, sentence: [Word]) -> Bool {
-  if @at > 0 { return false }
-  subjects = described_in(sentence) else return false
-  @reading.described = subjects.numbers
-  @topic = subjects.numbers
-  @is_describing = text_at(sentence, subjects.size) is ":" | "is" | "was"
-  @at = subjects.size
-  noun_at = subjects.ends[0] - 2
-  if text_at(sentence, noun_at) == "cuts" or may_follow_verb(sentence, subjects) {
-    @note_skipped(sentence, noun_at)
-  }
-
-  true
-}
-
-// A description is read as if its measurements weren't there.
-fn Reader.pass_measurement(edit self, sentence: [Word]) -> Bool {
-  if @topic.is_empty() or @read_to > 0 { return false }
-  @at = measurements.end_of(sentence, @at)
-    else measurements.end_of_part(sentence, @at)
-    else return false
-  true
-}
-
-fn Reader.note_skipped(edit self, sentence: [Word], at: Size) {
-  if apparent_phrase(sentence, at) is some(span) { add_merging(edit @reading.skipped, span) }
-}
-
-// Phrases can overlap, as "the same as" and "same as" do.
-fn add_merging(edit spans: List<Span>, span: Span) {
-  if edit spans.last() is some(last) and last.start <= span.start < last.end {
-    last.end = max(last.end, span.end)
-  } else {
-    spans.push(span)
-  }
-}
-
-fn Reader.pass_word(edit self, sentence: [Word]) {
-  @note_skipped(sentence, @at)
-  word = sentence[@at].text
-  @is_denied = vocabulary.is_denial(word) or (@is_denied and word is not ";" | "but")
-  if sentence[@at].is_number() { @is_describing = false }
-  @at += 1
-
-  if word == "," and text_at(sentence, @at) is "and" | "but" | "which" { return }
-  if word == ":" and @reading.described.has(text_at(sentence, @at - 2)) { return }
-  @objects.clear()
-  if vocabulary.ends_clause(word) { @topic.clear() }
-}
-
-fn Reading.add(edit self, subjects: [Text], said: Predicate) {
-  @years.extend(said.years)
-  if not said.counts() {
-    @skipped.push(said.verb.phrase)
-    return
-  }
-
-  @phrases.push(said.verb.span)
-  for subject in subjects {
-    for object in said.objects {
-      @statements.push(Statement { subject, sense: said.verb.sense, object })
-    }
-  }
 }
 
 // The parts of a statement. Each is read from the front of some words, and `size` is how many of
