@@ -1,7 +1,9 @@
 // Reading what a sentence states about deposits. A false statement does more harm than a missed
 // one, so this reads only the forms that it's sure of.
+part grammar/clauses
 part grammar/hollows
 part grammar/likeness
+part grammar/predicates
 part grammar/reader
 part grammar/strays
 part grammar/subjects
@@ -122,167 +124,15 @@ data Deposits {
   size: Size = 0,
 }
 
-// One that's withheld states nothing, but the rest of its sentence is read as if it did.
-data Predicate {
-  verb: Verb,
-  objects: List<Text> = [],
-  years: List<Span> = [],
-  is_withheld: Bool = false,
-  size: Size,
-}
-
-fn Predicate.counts(self) -> Bool { not (@is_withheld or @objects.is_empty()) }
-
-// After a year, "which" could be about that.
-fn Predicate.last_named(self) -> List<Text> {
-  if @years.is_empty() { @objects } else { [] }
-}
-
-// `span` is all of "is clearly later than", and `phrase` is just "later than".
-data Verb {
-  sense: Sense,
-  span: Span,
-  phrase: Span,
-  is_of_time: Bool,
-  is_singular: Bool,
-  size: Size,
-}
-
-// Reads the number in "20 is a lens of ash", "20: ash" or "Layer 20".
-fn described_in(sentence: [Word]) -> Deposits? {
-  subjects = try deposits(sentence, (_, _) => true)
-  next = text_at(sentence, subjects.size)
-  is_heading = next is "" | "." and vocabulary.deposit_nouns.has(sentence[0].text)
-  if is_heading or next == ":" {
-    // "Cuts 5 and 6" is a phrase with no subject.
-    return if subjects.ends[0] == 2 and may_follow_verb(sentence, subjects) {
-      none
-    } else {
-      subjects
-    }
-  }
-
-  // In "9 (shell) and 10 is ash", 10 starts a clause of its own.
-  if vocabulary.description_verbs.has(next) and not subjects.has_remark { subjects } else { none }
-}
-
 // Whether the noun in this opening name could be a verb, as in "Pit cuts 5" or "Fills 2 and 3".
 fn may_follow_verb(sentence: [Word], named: Deposits) -> Bool {
   text_at(sentence, named.ends[0] - 2) is "cuts" | "fills"
     and (named.numbers.size == 1 or text_at(sentence, named.size) is "" | ".")
 }
 
-// The deposits at this position, if they open a clause. In "Sample 3 lies under 9", 3 doesn't.
-fn subjects_at(unread: [Word], at: Size) -> Deposits? {
-  if not opens_clause(unread[..at]) { return none }
-  subjects = try deposits(unread[at..], (_, _) => true)
-  after = after_remarks(unread[at + subjects.size..])
-  if is_tail(unread[..at], subjects, after) { none } else { subjects }
-}
-
-// Whether these deposits only finish another list, as in "The fills of 3 and 4 lie under 9".
-fn is_tail(before: [Word], listed: Deposits, after: [Word]) -> Bool {
-  last = before.find_last_where(word => word.text is not "," | "and" | "-" | "–") else return false
-  (head, joiners) = (before[..=last], before[last + 1..])
-  joiner = joiners.last()?.text else return false
-  is_several = listed.numbers.size > 1
-  needs_several = vocabulary.plural_verbs.has(text_at(after, 0))
-  if head[last].is_number() { return joiner != "," or is_several or needs_several }
-
-  // A remark can end a clause as well as an item, so after one it takes more to show a list.
-  bare = words.before_remarks(head)
-  if bare.last()?.is_number() != true or gives_unit(head[bare.size..]) { return false }
-  if needs_several and not is_several { return true }
-  if joiners.size > 1 or sets_scene(bare) { return false }
-  match joiner {
-    "and" => starts_with_plural_verb(after) and ends_with_item(bare)
-    "," => is_several and (listed.has_remark or ends_with_item(bare))
-    else => false
-  }
-}
-
-// "The fills of 3" and "Samples 3" read like the start of a list, but "We dug 3" is a whole clause.
-fn ends_with_item(run: [Word]) -> Bool {
-  before = run[..run.size - 1].last_where(word => not vocabulary.deposit_nouns.has(word.text))
-    else return true
-  vocabulary.ends_clause(before.text)
-    or vocabulary.prepositions.has(before.text)
-    or vocabulary.other_numbered_things.has(before.text)
-}
-
-// Whether the number that ends these words says where or when, as in "trench 2" or "In 1998".
-fn sets_scene(run: [Word]) -> Bool {
-  opener = run.find_last_where(word => vocabulary.ends_clause(word.text))
-  first = text_at(run, if opener is some(at) { at + 1 } else { 0 })
-  noun = text_at(run, run.size - 2)
-  vocabulary.prepositions.has(first)
-    or vocabulary.places.has(first)
-    or (vocabulary.labels.has(noun) and not noun.ends_with("s"))
-}
-
-// Whether a statement can start after these words.
-fn opens_clause(before: [Word]) -> Bool {
-  last = before.last() else return true
-  rest = before[..before.size - 1]
-  match last.text {
-    "that" => affirms(rest)
-    "but" => not ends_with_all(rest)
-    else => vocabulary.clause_openers.has(last.text)
-  }
-}
-
-// "The section shows" does, but not "we hope to show", nor the order "Confirm".
-fn affirms(run: [Word]) -> Bool {
-  (before, last) = (text_at(run, run.size - 2), text_at(run, run.size - 1))
-  vocabulary.affirmations.has(last)
-    and not vocabulary.hedges.has(before)
-    and not (run.size == 1 and last is "show" | "confirm")
-}
-
-// After "everything" or "all the layers", "but" makes an exception.
-fn ends_with_all(run: [Word]) -> Bool {
-  run.last_where(word => word.text != "the" and not vocabulary.deposit_nouns.has(word.text))?.text
-    is some("all" | "every" | "everything" | "each" | "any" | "anything")
-}
-
-// Counts the words of ", a lens of ash," or "(10 cm of ash)", if one comes first.
-fn aside_size(rest: [Word]) -> Size {
-  remark = words.remark_size(rest)
-  if remark > 0 { return remark }
-  closer = match (text_at(rest, 0), text_at(rest, 1)) {
-    ("(", _) => ")"  // Its brackets don't balance.
-    (",", next) if vocabulary.articles.has(next) => ","
-    (",", _) if vocabulary.phrase_starting(rest[1..])?.words is some([.., "fill", "of"]) => ","
-    else => return 0
-  }
-
-  if rest[1..].find_where(word => word.text == closer) is some(size) { size + 2 } else { 0 }
-}
-
 // As "(cm)" and "(cm down)" do.
 fn gives_unit(remark: [Word]) -> Bool {
   is_measure(remark) or measurements.starts_with_unit(remark)
-}
-
-fn after_remarks(rest: [Word]) -> [Word] { rest[words.remark_size(rest)..] }
-
-// Reads "lies under 9 and 10".
-fn predicate(subjects: [Text], rest: [Word]) -> Predicate? {
-  predicate_with(try verb(rest), subjects, rest)
-}
-
-// The same, for a verb that's been found at the front of these words.
-fn predicate_with(found: Verb, subjects: [Text], rest: [Word]) -> Predicate? {
-  list = rest[found.size..]
-  objects = try objects_in(list)
-  var said = Predicate { size: found.size + objects.size, verb: found }
-  if found.is_of_time and subjects.any(subject => words.digit_count(subject) < year_digits) {
-    said.sort_out_years(list, objects.ends)
-  } else {
-    said.objects = objects.numbers
-  }
-
-  said
 }
 
 fn objects_in(list: [Word]) -> Deposits? {
@@ -358,50 +208,6 @@ fn has_verb_past_with(after: [Word], place: Place) -> Bool {
   }
 
   true
-}
-
-// Takes each number in this list for a year if it's four bare digits, and otherwise for an object.
-// In "layers 1004 and 1005", the plural names them both.
-fn Predicate.sort_out_years(edit self, list: [Word], ends: [Size]) {
-  var follows_plural = false
-  for end in ends {
-    word = list[end - 1]
-    before = text_at(list, end - 2)
-    if word.kind is :number and vocabulary.plural_deposit_nouns.has(before) {
-      follows_plural = true
-    }
-
-    is_bare = word.kind is :number and not (follows_plural or vocabulary.deposit_nouns.has(before))
-    if is_bare and word.text.size == year_digits and words.digit_count(word.text) == year_digits {
-      @years.push(word.span)
-    } else {
-      @objects.push(word.text)
-    }
-  }
-}
-
-// Reads "lies directly under".
-fn verb(rest: [Word]) -> Verb? {
-  for at, word in rest {
-    if vocabulary.phrase_starting(rest[at..]) is some(phrase) {
-      // "12 is cut 15" only gives 12 another name.
-      if phrase.words is ["cut"] and text_at(rest, at - 1) is "is" | "was" { break }
-      size = at + phrase.words.size
-      is_singular = rest[..=at].any(part => part.text.ends_with("s"))
-      return Verb {
-        sense: phrase.sense,
-        span: words.span_of(rest[..size]),
-        phrase: words.span_of(rest[at..size]),
-        is_of_time: phrase.is_of_time,
-        is_singular,
-        size,
-      }
-    }
-
-    if not vocabulary.fillers.has(word.text) { break }
-  }
-
-  none
 }
 
 type Place = first | later | past_remark
@@ -521,12 +327,6 @@ fn has_verb_past_asides(rest: [Word]) -> Bool {
   true
 }
 
-// Counts the words of ", which is ash,", if they come first.
-fn relative_size(rest: [Word]) -> Size {
-  if not words.starts_with(rest, [",", "which"]) { return 0 }
-  if rest[1..].find_where(word => word.text == ",") is some(size) { size + 2 } else { 0 }
-}
-
 // "In the north slopes down" has one, but "on the slopes" doesn't.
 fn has_likely_verb(rest: [Word]) -> Bool {
   clause = first_clause(rest)
@@ -535,18 +335,6 @@ fn has_likely_verb(rest: [Word]) -> Bool {
       and not vocabulary.articles.has(text_at(clause, at - 2))
       and not vocabulary.prepositions.has(text_at(clause, at - 2))
   }
-}
-
-// The words before the first that ends a clause. "Here" can open one, but doesn't in "5 here is
-// ash".
-fn first_clause(rest: [Word]) -> [Word] {
-  for at, word in rest {
-    if vocabulary.ends_clause(word.text) and not (at == 0 and word.text == "here") {
-      return rest[..at]
-    }
-  }
-
-  rest
 }
 
 // Whether these words are like "here contains bone". In "in the part we have dug", the verb has a
@@ -575,20 +363,4 @@ fn has_person(run: [Word]) -> Bool {
 fn starts_with_plural_verb(rest: [Word]) -> Bool {
   if verb(rest) is some(found) { return not found.is_singular }
   vocabulary.plural_verbs.has(text_at(rest, 0))
-}
-
-// Whether these words are like "under 5 there are stones" or "under 5, the sand is wet".
-fn places_next_clause(rest: [Word]) -> Bool {
-  start = place_size(rest) else return false
-  listed = listed_after_phrase(rest[start..]) else return false
-  after = rest[start + listed.size..]
-  clause = first_clause(if text_at(after, 0) == "," { after[1..] } else { after })
-  has_person(clause)
-    or (clause.size > 0 and clause[1..].any(word => vocabulary.verbs.has(word.text)))
-}
-
-// Reads "under" or "directly above", and counts the words.
-fn place_size(rest: [Word]) -> Size? {
-  start = if text_at(rest, 0) is "directly" | "immediately" | "just" { 1 } else { 0 }
-  if vocabulary.places.has(text_at(rest, start)) { start + 1 } else { none }
 }

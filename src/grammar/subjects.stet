@@ -1,6 +1,62 @@
 // Finding the deposits that a sentence is about, whether or not it states anything of them.
 part of grammar
 
+// The deposits at this position, if they open a clause. In "Sample 3 lies under 9", 3 doesn't.
+fn subjects_at(unread: [Word], at: Size) -> Deposits? {
+  if not opens_clause(unread[..at]) { return none }
+  subjects = try deposits(unread[at..], (_, _) => true)
+  after = after_remarks(unread[at + subjects.size..])
+  if is_tail(unread[..at], subjects, after) { none } else { subjects }
+}
+
+// Whether these deposits only finish another list, as in "The fills of 3 and 4 lie under 9".
+fn is_tail(before: [Word], listed: Deposits, after: [Word]) -> Bool {
+  last = before.find_last_where(word => word.text is not "," | "and" | "-" | "–") else return false
+  (head, joiners) = (before[..=last], before[last + 1..])
+  joiner = joiners.last()?.text else return false
+  is_several = listed.numbers.size > 1
+  needs_several = vocabulary.plural_verbs.has(text_at(after, 0))
+  if head[last].is_number() { return joiner != "," or is_several or needs_several }
+
+  // A remark can end a clause as well as an item, so after one it takes more to show a list.
+  bare = words.before_remarks(head)
+  if bare.last()?.is_number() != true or gives_unit(head[bare.size..]) { return false }
+  if needs_several and not is_several { return true }
+  if joiners.size > 1 or sets_scene(bare) { return false }
+  match joiner {
+    "and" => starts_with_plural_verb(after) and ends_with_item(bare)
+    "," => is_several and (listed.has_remark or ends_with_item(bare))
+    else => false
+  }
+}
+
+// "The fills of 3" and "Samples 3" read like the start of a list, but "We dug 3" is a whole clause.
+fn ends_with_item(run: [Word]) -> Bool {
+  before = run[..run.size - 1].last_where(word => not vocabulary.deposit_nouns.has(word.text))
+    else return true
+  vocabulary.ends_clause(before.text)
+    or vocabulary.prepositions.has(before.text)
+    or vocabulary.other_numbered_things.has(before.text)
+}
+
+// Reads the number in "20 is a lens of ash", "20: ash" or "Layer 20".
+fn described_in(sentence: [Word]) -> Deposits? {
+  subjects = try deposits(sentence, (_, _) => true)
+  next = text_at(sentence, subjects.size)
+  is_heading = next is "" | "." and vocabulary.deposit_nouns.has(sentence[0].text)
+  if is_heading or next == ":" {
+    // "Cuts 5 and 6" is a phrase with no subject.
+    return if subjects.ends[0] == 2 and may_follow_verb(sentence, subjects) {
+      none
+    } else {
+      subjects
+    }
+  }
+
+  // In "9 (shell) and 10 is ash", 10 starts a clause of its own.
+  if vocabulary.description_verbs.has(next) and not subjects.has_remark { subjects } else { none }
+}
+
 // The deposit that the sentence starts with, if that alone is the subject of its first clause.
 pub fn opening_subject(sentence: [Word]) -> Text? {
   named = try deposits(sentence, (_, _) => true)

@@ -27,12 +27,6 @@ fn ends_caption(run: [Word]) -> Bool {
     and not (vocabulary.ends_clause(before.text) or vocabulary.leads_to_verb(before.text))
 }
 
-// Counts the words of the phrase or the participle that comes first.
-fn phrase_size(rest: [Word]) -> Size? {
-  if vocabulary.participle_sense(text_at(rest, 0)) is not none { return 1 }
-  vocabulary.phrase_starting(rest)?.words.size
-}
-
 // As in "8 and 9 may be the same floor".
 fn is_apparent_sameness(sentence: [Word], at: Size) -> Bool {
   after = sentence[at + (sameness_size(sentence[at..]) else return false)..]
@@ -102,12 +96,6 @@ fn leads_to_deposit(sentence: [Word], start: Size) -> Bool {
   }
 
   false
-}
-
-// Whether a clause ends just before these words.
-fn is_at_break(rest: [Word]) -> Bool {
-  next = rest.first() else return true
-  (next.kind is :mark or first_clause(rest).is_empty()) and not is_measure(rest)
 }
 
 // Whether this word is like "fill" in "We emptied fill 3", and not like "cuts" in "The pit cuts 3".
