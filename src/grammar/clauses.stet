@@ -47,7 +47,7 @@ fn is_at_break(rest: [Word]) -> Bool {
 // Whether these words are like "under 5 there are stones" or "under 5, the sand is wet".
 fn places_next_clause(rest: [Word]) -> Bool {
   start = place_size(rest) else return false
-  listed = listed_after_phrase(rest[start..]) else return false
+  listed = whole_list_after_phrase(rest[start..]) else return false
   after = rest[start + listed.size..]
   clause = first_clause(if text_at(after, 0) == "," { after[1..] } else { after })
   has_person(clause)

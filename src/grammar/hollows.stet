@@ -9,7 +9,7 @@ pub fn hollows_in(sentence: [Word]) -> Set<Text> {
   while sentence.get(at) is some(word) {
     if numerals.end_of_other(sentence, at, has_thousands: true) is some(end) {
       at = end
-    } else if word.is_number() and deposits(sentence[at..], (_, _) => true) is some(listed) {
+    } else if word.is_number() and whole_list(sentence[at..]) is some(listed) {
       found.extend(hollows_listed(sentence, at, listed))
       count = subject_count(sentence, at, listed)
       stage = if count > 0 { :before_verb } else { :past }

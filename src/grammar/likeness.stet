@@ -17,7 +17,7 @@ fn Reader.is_likeness(self, sentence: [Word], end: Size) -> Bool {
 fn is_followed_by_respect(rest: [Word]) -> Bool {
   if starts_with_respect(rest) { return true }
   joiner = rest.find_where(word => word.text is not "," | "and" | "&") else return false
-  listed = deposits(rest, (_, _) => true, joiner) else return false
+  listed = whole_list(rest, joiner) else return false
   past_list = after_remarks(rest[listed.size..])
   starts_with_respect(past_list)
     and not goes_on_to_verb(past_list)

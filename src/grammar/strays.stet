@@ -142,7 +142,7 @@ fn only_names(sentence: [Word], at: Size, is_in_entry: Bool) -> Bool {
     sentence.get(at + 1)?.is_number() == true and measurements.end_of(sentence, at + 1) is none
   if not is_numbered { return is_unnumbered_noun(sentence, at) }
 
-  named = deposits(sentence[at..], (_, _) => true) else panic("a noun and a number are a name")
+  named = whole_list(sentence[at..]) else panic("a noun and a number are a name")
   (word, after) = (sentence[at].text, sentence[at + named.size..])
 
   // It's a verb in "cuts 5 deeply", and in "Cuts 5 and 6 is ash".

@@ -4,7 +4,7 @@ part of grammar
 // The deposits at this position, if they open a clause. In "Sample 3 lies under 9", 3 doesn't.
 fn subjects_at(unread: [Word], at: Size) -> Deposits? {
   if not opens_clause(unread[..at]) { return none }
-  subjects = try deposits(unread[at..], (_, _) => true)
+  subjects = try whole_list(unread[at..])
   after = after_remarks(unread[at + subjects.size..])
   if is_tail(unread[..at], subjects, after) { none } else { subjects }
 }
@@ -41,7 +41,7 @@ fn ends_with_item(run: [Word]) -> Bool {
 
 // Reads the number in "20 is a lens of ash", "20: ash" or "Layer 20".
 fn described_in(sentence: [Word]) -> Deposits? {
-  subjects = try deposits(sentence, (_, _) => true)
+  subjects = try whole_list(sentence)
   next = text_at(sentence, subjects.size)
   is_heading = next is "" | "." and vocabulary.deposit_nouns.has(sentence[0].text)
   if is_heading or next == ":" {
@@ -59,7 +59,7 @@ fn described_in(sentence: [Word]) -> Deposits? {
 
 // The deposit that the sentence starts with, if that alone is the subject of its first clause.
 pub fn opening_subject(sentence: [Word]) -> Text? {
-  named = try deposits(sentence, (_, _) => true)
+  named = try whole_list(sentence)
   name = sentence[..named.size]
   is_name = named.numbers.size == 1
     and not may_follow_verb(sentence, named)
@@ -102,7 +102,7 @@ pub fn opening_gap(sentence: [Word]) -> Gap? {
 
   match phrase.words {
     ["cut" | "fill" | "cap" | "cover" | "seal"] if is_opening_noun(sentence[at..]) => none
-    ["cuts" | "fills"] if deposits(after, (_, _) => true)?.numbers.size == 1 => :subject
+    ["cuts" | "fills"] if whole_list(after)?.numbers.size == 1 => :subject
     ["cut" | "cuts" | "fills"] if has_own_verb(phrase, after) => none
     _ if may_name_list(sentence) => :label
     _ if not phrase.needs_verb() => :subject
@@ -115,7 +115,7 @@ pub fn opening_gap(sentence: [Word]) -> Gap? {
 // "Fills 2 and 3" could say what a deposit fills, or what its fills are.
 pub fn goes_either_way(sentence: [Word]) -> Bool {
   if text_at(sentence, 0) is not "cut" | "fill" | "fills" { return false }
-  listed = deposits(sentence[1..], (_, _) => true) else return false
+  listed = whole_list(sentence[1..]) else return false
   var rest = after_remarks(sentence[1 + listed.size..])
   while rest.first() is some(word) and (word.kind is not :word or word.text == "and") {
     rest = after_remarks(rest[1..])
@@ -131,7 +131,7 @@ fn tells_of_digging(rest: [Word]) -> Bool {
   if opening[0].text == "cut" { return opening.size == 1 }
   is_place = opening.any(word => vocabulary.places.has(word.text) or word.text == "top")
   if not is_place or opening.any(word => vocabulary.is_verb(word.text)) { return false }
-  listed = listed_after_phrase(rest[opening.size..]) else Deposits {}
+  listed = whole_list_after_phrase(rest[opening.size..]) else Deposits {}
   after = after_remarks(rest[opening.size + listed.size..])
   words.starts_with(after_remarks(after[first_clause(after).size..]), [",", "found"])
 }
@@ -141,7 +141,8 @@ fn tells_of_digging(rest: [Word]) -> Bool {
 fn may_name_list(rest: [Word]) -> Bool {
   if text_at(rest, 0) is not "cuts" | "fills" { return false }
   list = rest[1..]
-  (some(listed), some(objects)) = (listed_after_phrase(list), objects_in(list)) else return false
+  (some(listed), some(objects)) =
+    (whole_list_after_phrase(list), objects_in(list)) else return false
   if objects.numbers.size == listed.numbers.size { return false }
 
   // The list is over before a measurement, or before the comma in "5 and 6, and 7 is ash".
@@ -162,7 +163,7 @@ fn is_opening_noun(rest: [Word]) -> Bool {
 // Whether the words after an opening phrase go on to a verb, as in "The fill of 4 is dark" and
 // "Under the slab we found bone".
 fn has_own_verb(phrase: vocabulary.Phrase, after: [Word]) -> Bool {
-  listed = listed_after_phrase(after) else Deposits {}
+  listed = whole_list_after_phrase(after) else Deposits {}
   rest = after[listed.size..]
   if objects_in(after) is none {
     return (listed.size > 0 and goes_on_to_verb(rest))
@@ -203,7 +204,7 @@ pub fn subjects_in(sentence: [Word]) -> List<Text> {
       at += inverted.verb_at + 1 + inverted.subjects.size
     } else if numerals.end_of_other(sentence, at, has_thousands: true) is some(end) {
       at = end
-    } else if word.is_number() and deposits(sentence[at..], (_, _) => true) is some(listed) {
+    } else if word.is_number() and whole_list(sentence[at..]) is some(listed) {
       found.extend(listed.numbers.last_items(subject_count(sentence, at, listed)))
       at += listed.size
     } else {

@@ -64,7 +64,7 @@ fn is_between_deposits(sentence: [Word], start: Size, end: Size) -> Bool {
 // Whether the phrase that ends here is like the one in "Under 8 is probably 10".
 fn is_inverted(sentence: [Word], end: Size) -> Bool {
   if vocabulary.deposit_nouns.has(sentence[end - 1].text) { return false }
-  listed = deposits(sentence[end..], (_, _) => true) else return false
+  listed = whole_list(sentence[end..]) else return false
   start = end + listed.size + aside_size(sentence[end + listed.size..])
   size = sentence[start..].find_where(word => {
     not vocabulary.leads_to_verb(word.text) and word.text != "there"
@@ -105,7 +105,7 @@ fn is_noun(sentence: [Word], at: Size) -> Bool {
   if vocabulary.articles.has(before) or text_at(sentence, at + 1) == "of" { return true }
   if sentence.get(at + 1)?.is_numeric() != true { return false }
   is_plural = word.ends_with("s")
-  if deposits(sentence[at..], (_, _) => true) is some(named) {
+  if whole_list(sentence[at..]) is some(named) {
     if is_plural and named.numbers.size == 1 { return false }
     after = sentence[at + named.size..]
     if opens_clause(sentence[..at]) and is_predicate(after[aside_size(after)..]) { return true }

@@ -36,7 +36,7 @@ data Inversion { said: Predicate, verb_at: Size, subjects: Deposits }
 fn inversion(rest: [Word]) -> Inversion? {
   start = try place_size(rest)
   if rest[start - 1].text == "underneath" { return none }
-  objects = try listed_after_phrase(rest[start..])
+  objects = try whole_list_after_phrase(rest[start..])
   size = start + objects.size
   verb_at = size + aside_size(rest[size..])
   if gives_unit(rest[size..]) or text_at(rest, verb_at) is not "is" | "are" | "lies" | "lie" {
