@@ -9,6 +9,7 @@ part grammar/reader
 part grammar/strays
 part grammar/subjects
 part grammar/uncounted
+part grammar/verbs
 part grammar/wordings
 
 import ./measurements
@@ -118,87 +119,4 @@ fn in_thousands(statements: [Statement]) -> Bool {
 fn may_follow_verb(sentence: [Word], named: Deposits) -> Bool {
   text_at(sentence, named.ends[0] - 2) is "cuts" | "fills"
     and (named.numbers.size == 1 or text_at(sentence, named.size) is "" | ".")
-}
-
-// Whether these words are like "with ash and bone lies under 7". In "with a sharp edge and is wet",
-// the verb belongs to the first subject.
-fn has_verb_past_with(after: [Word], place: Place) -> Bool {
-  var part = if place is :past_remark { after_remarks(after) } else { after }
-  if text_at(part, 0) != "with" { return false }
-  while not has_verb_past_asides(part) and lacking_subjects(part) == 0 {
-    part = after_remarks(part[first_clause(part).size..])
-    if text_at(part, 0) is not "," | "and" { return false }
-    part = part[1..]
-    starts_clause = verb(part) is not none
-      or vocabulary.verbs.has(text_at(part, 0))
-      or vocabulary.likely_verbs.has(text_at(part, 0))
-      or name_size(part, is_first: true) is not none
-    if starts_clause or text_at(part, 0) is "and" | "it" { return false }
-  }
-
-  true
-}
-
-// Whether these words are like "in the north overlies 6", and so say something of what came before.
-fn has_verb_in_clause(rest: [Word]) -> Bool {
-  for at, word in first_clause(rest) {
-    if word.text is "is" | "was" or (verb(rest[at..]) is some(found) and found.is_singular) {
-      return true
-    }
-  }
-
-  false
-}
-
-// Whether these words are like "in the north (wet) is ash" or ", which is ash, overlies 6".
-fn has_verb_past_asides(rest: [Word]) -> Bool {
-  var part = rest
-  while not (has_verb_in_clause(part) or is_predicate(part) or has_likely_verb(part)) {
-    after = part[first_clause(part).size..]
-    size = max(aside_size(after), relative_size(after))
-    part = after[size..]
-
-    // A verb that comes after a new subject is that subject's.
-    if size == 0 or name_size(part, is_first: true) is not none { return false }
-  }
-
-  true
-}
-
-// "In the north slopes down" has one, but "on the slopes" doesn't.
-fn has_likely_verb(rest: [Word]) -> Bool {
-  clause = first_clause(rest)
-  any at in 1..clause.size {
-    vocabulary.likely_verbs.has(clause[at - 1].text)
-      and not vocabulary.articles.has(text_at(clause, at - 2))
-      and not vocabulary.prepositions.has(text_at(clause, at - 2))
-  }
-}
-
-// Whether these words are like "here contains bone". In "in the part we have dug", the verb has a
-// subject of its own.
-fn is_predicate(rest: [Word]) -> Bool {
-  clause = first_clause(rest)
-  end = clause.find_where(word => vocabulary.verbs.has(word.text)) else return false
-  not has_person(clause[..=end])
-}
-
-// "Here are empty" is, but in "sherds were found" the verb is about what was counted.
-fn is_plural_predicate(clause: [Word]) -> Bool {
-  at = clause.find_where(word => vocabulary.plural_verbs.has(word.text)) else return false
-  first = clause[0].text
-  is_predicate(clause)
-    and (at == 0 or vocabulary.followers.has(first) or vocabulary.fillers.has(first))
-}
-
-// One that comes last is no subject, as in "trench I".
-fn has_person(run: [Word]) -> Bool {
-  any at in 1..run.size {
-    vocabulary.persons.has(run[at - 1].text) and run[at].kind is :word
-  }
-}
-
-fn starts_with_plural_verb(rest: [Word]) -> Bool {
-  if verb(rest) is some(found) { return not found.is_singular }
-  vocabulary.plural_verbs.has(text_at(rest, 0))
 }

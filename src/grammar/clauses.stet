@@ -50,7 +50,7 @@ fn places_next_clause(rest: [Word]) -> Bool {
   listed = whole_list_after_phrase(rest[start..]) else return false
   after = rest[start + listed.size..]
   clause = first_clause(if text_at(after, 0) == "," { after[1..] } else { after })
-  has_person(clause)
+  contains_person(clause)
     or (clause.size > 0 and clause[1..].any(word => vocabulary.verbs.has(word.text)))
 }
 

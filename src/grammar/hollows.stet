@@ -68,7 +68,7 @@ fn follows_hollow(sentence: [Word], at: Size) -> Bool {
     or vocabulary.articles.has(sentence[start].text)
     or vocabulary.prepositions.has(text_at(sentence, start - 1))
     or (start > 0 and phrase_size(sentence[start - 1..start]) is not none)
-    or starts_with_verb(sentence[at + 1..])
+    or starts_with_possible_verb(sentence[at + 1..])
 }
 
 // Whether "a steep, oval pit" or "part of a ditch" is at this position.
@@ -129,5 +129,5 @@ fn is_passive_cut(sentence: [Word], at: Size) -> Bool {
     or (before.ends_with("ly") and before != "gully")
     or vocabulary.leads_to_verb(before)
     or first_clause(after).any(word => word.text == "by")
-    or (text_at(after, 0) == "and" and before == ":" and not starts_with_verb(after[1..]))
+    or (text_at(after, 0) == "and" and before == ":" and not starts_with_possible_verb(after[1..]))
 }

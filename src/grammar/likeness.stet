@@ -20,7 +20,7 @@ fn is_followed_by_respect(rest: [Word]) -> Bool {
   listed = whole_list(rest, joiner) else return false
   past_list = after_remarks(rest[listed.size..])
   starts_with_respect(past_list)
-    and not goes_on_to_verb(past_list)
+    and not makes_subject(past_list)
     and not measurements.starts_with_unit(past_list)
 }
 
@@ -45,7 +45,7 @@ fn ends_with_respect(run: [Word], has_new_subject: Bool) -> Bool {
     if word.text == "in" {
       is_inches = at > 0 and measurements.end_of(run, at - 1) is not none
       return (opens_clause(run[..at]) or not must_open)
-        and not (is_inches or has_any_verb(run[at..]))
+        and not (is_inches or contains_verb_or_person(run[at..]))
         and is_respect(run[at..])
     }
 

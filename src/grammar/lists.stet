@@ -102,7 +102,7 @@ fn lacking_subjects(rest: [Word]) -> Size {
   for lacking in reverse 1..=2 {
     part = part[aside_size(part)..]
     clause = first_clause(part)
-    if is_plural_predicate(clause) { return lacking }
+    if clause_has_plural_verb(clause) { return lacking }
     part = part[clause.size..]
     start = part.find_where(word => word.text is not "," | "and") else break
     part = part[start + (name_size(part[start..], is_first: false) else break)..]
@@ -113,14 +113,14 @@ fn lacking_subjects(rest: [Word]) -> Size {
 
 // Whether a number that's followed by these words can have this place in a list of objects.
 fn can_join_objects(after: [Word], place: Place) -> Bool {
-  if place is not :first and has_verb_past_with(after, place) { return false }
+  if place is not :first and reaches_verb_past_with(after, place) { return false }
   can_follow_object(after) and match place {
     :first => true
-    :later if text_at(after, 0) == "(" => not has_verb_past_asides(after)
-    :later => not is_predicate(after[aside_size(after)..])
+    :later if text_at(after, 0) == "(" => not reaches_verb_past_asides(after)
+    :later => not clause_has_sure_verb(after[aside_size(after)..])
     :past_remark => can_follow_object(after_remarks(after))
       and not measurements.starts_with_unit(after)
-      and not has_verb_past_asides(after)
+      and not reaches_verb_past_asides(after)
   }
 }
 
@@ -129,7 +129,7 @@ fn can_join_objects(after: [Word], place: Place) -> Bool {
 fn can_follow_object(rest: [Word]) -> Bool {
   next = rest.first() else return true
   if not (vocabulary.followers.has(next.text) or next.text == "with") { return false }
-  if verb(rest[aside_size(rest)..]) is not none or has_verb_in_clause(rest) { return false }
+  if verb(rest[aside_size(rest)..]) is not none or clause_has_singular_verb(rest) { return false }
   if next.text == "with" {
     return text_at(rest, 1) is not "respect" | "regard" | "regards"
   }

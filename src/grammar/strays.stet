@@ -149,12 +149,12 @@ fn only_names(sentence: [Word], at: Size, is_in_entry: Bool) -> Bool {
   is_verb = if named.numbers.size == 1 {
     word.ends_with("s")
   } else {
-    has_verb_in_clause(after_remarks(after))
+    clause_has_singular_verb(after_remarks(after))
   }
 
   if is_verb { return false }
   is_noun(sentence, at)
-    or goes_on_to_verb(after)
+    or makes_subject(after)
     or text_at(after, 0) == ":"
     or (at == 0 and (word == "fill" or not is_in_entry))
 }
@@ -171,7 +171,7 @@ fn is_fill_named(sentence: [Word], at: Size, phrase: vocabulary.Phrase) -> Bool 
   before = text_at(sentence, start - 1)
   if vocabulary.prepositions.has(before) and before is not "as" | "of" { return true }
   not sentence[..at].any(word => word.is_number() or word.text is "it" | "this")
-    and (has_own_verb(phrase, sentence[at + phrase.words.size..])
+    and (opens_own_clause(phrase, sentence[at + phrase.words.size..])
       or (before.ends_with("ed") and before != "formed")
       or vocabulary.recording_verbs.has(before))
 }

@@ -64,13 +64,13 @@ pub fn opening_subject(sentence: [Word]) -> Text? {
   is_name = named.numbers.size == 1
     and not may_follow_verb(sentence, named)
     and not goes_either_way(sentence)
-    and not has_any_verb(name)
+    and not contains_verb_or_person(name)
     and not vocabulary.is_guess(name)
     and every at in 0..name.size {
       numerals.end_of_other(sentence, at, has_thousands: true) is none
     }
 
-  is_subject = described_in(sentence) is not none or goes_on_to_verb(sentence[named.size..])
+  is_subject = described_in(sentence) is not none or makes_subject(sentence[named.size..])
   if is_name and is_subject { named.numbers[0] } else { none }
 }
 
@@ -103,10 +103,10 @@ pub fn opening_gap(sentence: [Word]) -> Gap? {
   match phrase.words {
     ["cut" | "fill" | "cap" | "cover" | "seal"] if is_opening_noun(sentence[at..]) => none
     ["cuts" | "fills"] if whole_list(after)?.numbers.size == 1 => :subject
-    ["cut" | "cuts" | "fills"] if has_own_verb(phrase, after) => none
+    ["cut" | "cuts" | "fills"] if opens_own_clause(phrase, after) => none
     _ if may_name_list(sentence) => :label
     _ if not phrase.needs_verb() => :subject
-    _ if has_own_verb(phrase, after) or introduces_clause(sentence[at..], after) => none
+    _ if opens_own_clause(phrase, after) or introduces_clause(sentence[at..], after) => none
     _ if lead.all(word => vocabulary.fillers.has(word.text)) => :subject_and_verb
     else => :subject
   }
@@ -162,20 +162,20 @@ fn is_opening_noun(rest: [Word]) -> Bool {
 
 // Whether the words after an opening phrase go on to a verb, as in "The fill of 4 is dark" and
 // "Under the slab we found bone".
-fn has_own_verb(phrase: vocabulary.Phrase, after: [Word]) -> Bool {
+fn opens_own_clause(phrase: vocabulary.Phrase, after: [Word]) -> Bool {
   listed = whole_list_after_phrase(after) else Deposits {}
   rest = after[listed.size..]
   if objects_in(after) is none {
-    return (listed.size > 0 and goes_on_to_verb(rest))
-      or has_verb_in_clause(rest)
-      or has_any_verb(first_clause(rest))
+    return (listed.size > 0 and makes_subject(rest))
+      or clause_has_singular_verb(rest)
+      or contains_verb_or_person(first_clause(rest))
   }
 
   // In "Cuts 4 and 5 is ash", the verb is 5's alone.
-  is_next_clause = has_verb_in_clause(rest[aside_size(rest)..])
+  is_next_clause = clause_has_singular_verb(rest[aside_size(rest)..])
     and after[..listed.size].any(word => word.text == "and")
     and not (phrase.is_fill_of() or phrase.is_place())
-  goes_on_to_verb(rest) and not is_next_clause
+  makes_subject(rest) and not is_next_clause
 }
 
 // Whether an opening phrase is about what comes after it, as in "Under 8, the sand is wet" and
@@ -186,11 +186,11 @@ fn introduces_clause(rest: [Word], after: [Word]) -> Bool {
   if is_over and is_count(rest, 1) and measurements.end_of(rest, 1) is none { return true }
 
   next = after_remarks(after[first_clause(after).size..])
-  if text_at(next, 0) != "," or starts_with_verb(next[1..]) { return false }
+  if text_at(next, 0) != "," or starts_with_possible_verb(next[1..]) { return false }
   clause = first_clause(next[1..])
-  has_person(clause.first_items(2))
-    or has_verb_in_clause(clause)
-    or (has_any_verb(clause) and not has_person(clause))
+  contains_person(clause.first_items(2))
+    or clause_has_singular_verb(clause)
+    or (contains_verb_or_person(clause) and not contains_person(clause))
 }
 
 // The deposits that are the subject of any clause, even in a guess or a denial. Missing one could
@@ -218,10 +218,10 @@ pub fn subjects_in(sentence: [Word]) -> List<Text> {
 // How many of the deposits that are listed from this number on are subjects, counted from the last.
 fn subject_count(sentence: [Word], at: Size, listed: Deposits) -> Size {
   (before, after) = (sentence[..name_start(sentence, at)], sentence[at + listed.size..])
-  if has_relative_verb(after) { return 1 }
+  if starts_with_which_and_verb(after) { return 1 }
 
   // In "To the north layer 14 is thick", a place runs on into a subject.
-  if at - before.size > 1 and sets_scene(before) and goes_on_to_verb(after) {
+  if at - before.size > 1 and sets_scene(before) and makes_subject(after) {
     return listed.numbers.size
   }
 
@@ -234,7 +234,7 @@ fn subject_count(sentence: [Word], at: Size, listed: Deposits) -> Size {
   may_open_clause = vocabulary.ends_clause(last) or last == "as"
   if follows_phrase or (vocabulary.prepositions.has(last) and not may_open_clause) {
     starts_clause = listed.numbers.size > 1
-      and goes_on_to_verb(after)
+      and makes_subject(after)
       and (follows_phrase or not starts_with_plural_verb(after))
     return if starts_clause { 1 } else { 0 }
   }
@@ -242,7 +242,7 @@ fn subject_count(sentence: [Word], at: Size, listed: Deposits) -> Size {
   is_first =
     comes_first(sentence[..at]) and (sentence[0].text != "cut" or is_opening_noun(sentence))
   is_subject = sentence[at].is_implied()
-    or goes_on_to_verb(after)
+    or makes_subject(after)
     or (text_at(after, 0) == ":" and opens_clause(before))
     or ((is_first or ends_with_inverted_verb(before))
       and not is_count(sentence, at + listed.size - 1))
@@ -262,7 +262,7 @@ fn name_start(sentence: [Word], number_at: Size) -> Size {
   // The words before a bare number are no part of its name, as in "In section I think 14 is ash".
   is_bare = sentence[number_at].kind is :number
     and not vocabulary.deposit_nouns.has(text_at(sentence, number_at - 1))
-  if is_bare or has_any_verb(sentence[start..number_at]) { number_at } else { start }
+  if is_bare or contains_verb_or_person(sentence[start..number_at]) { number_at } else { start }
 }
 
 // Whether a number after these words heads its sentence, as in "(14) Sand" or "Pit 14, shallow".
@@ -315,47 +315,4 @@ fn is_count(sentence: [Word], at: Size) -> Bool {
   }
 
   false
-}
-
-// Whether these words make a subject of the number before them, as "probably cuts 9" and "in the
-// north is wet" do.
-fn goes_on_to_verb(after: [Word]) -> Bool {
-  rest = after[max(aside_size(after), relative_size(after))..]
-  if starts_with_verb(rest) { return true }
-  clause = first_clause(rest)
-  first = text_at(clause, 0)
-  (vocabulary.followers.has(first) or vocabulary.prepositions.has(first) or first.ends_with("ly"))
-    and (has_verb_past_asides(rest) or (has_any_verb(clause) and not has_person(clause)))
-}
-
-// "Fills" is no verb in "2 fills were seen", and nor is "below" in "below: 12".
-fn starts_with_verb(rest: [Word]) -> Bool {
-  for at, word in rest {
-    if vocabulary.is_verb(word.text) and text_at(rest, at - 1) != "in" { return true }
-    if vocabulary.phrase_starting(rest[at..]) is some(phrase) {
-      next = rest.get(at + phrase.words.size) else return false
-      return next.kind is not :mark and not vocabulary.plural_verbs.has(next.text)
-    }
-
-    if not vocabulary.leads_to_verb(word.text) { break }
-  }
-
-  false
-}
-
-// Whether these words have a verb, or a person to be the subject of one.
-fn has_any_verb(run: [Word]) -> Bool {
-  has_person(run) or any at, word in run {
-    vocabulary.is_verb(word.text)
-      and word.text != "cut"
-      and not vocabulary.articles.has(text_at(run, at - 1))
-      and not vocabulary.prepositions.has(text_at(run, at - 1))
-  }
-}
-
-// As ", which overlies 15" does, but not ", which we dug".
-fn has_relative_verb(after: [Word]) -> Bool {
-  rest = after_remarks(after)
-  at = if text_at(rest, 0) == "," { 1 } else { 0 }
-  text_at(rest, at) == "which" and starts_with_verb(rest[at + 1..])
 }

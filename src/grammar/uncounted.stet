@@ -37,12 +37,6 @@ fn is_apparent_sameness(sentence: [Word], at: Size) -> Bool {
     and subjects.count(word => word.is_number()) > 1
 }
 
-// These words, less any such as "is not directly" at their end.
-fn before_verb(run: [Word]) -> [Word] {
-  last = run.find_last_where(word => not vocabulary.leads_to_verb(word.text)) else return run[..0]
-  run[..=last]
-}
-
 // Whether "4,5" or "layers 4,5" is at this position, and isn't a measurement.
 fn has_unspaced_list(sentence: [Word], start: Size) -> Bool {
   first = text_at(sentence, start)
@@ -108,7 +102,9 @@ fn is_noun(sentence: [Word], at: Size) -> Bool {
   if whole_list(sentence[at..]) is some(named) {
     if is_plural and named.numbers.size == 1 { return false }
     after = sentence[at + named.size..]
-    if opens_clause(sentence[..at]) and is_predicate(after[aside_size(after)..]) { return true }
+    if opens_clause(sentence[..at]) and clause_has_sure_verb(after[aside_size(after)..]) {
+      return true
+    }
   }
 
   if at == 0 or vocabulary.leads_to_verb(before) { return false }

@@ -172,7 +172,7 @@ fn changes_subject(sentence: [Word], at: Size) -> Bool {
     _ if vocabulary.articles.has(before) or vocabulary.prepositions.has(before) => false
     else => vocabulary.verbs.has(word)
       or word is "lies" | "lay" | "sits" | "rests"
-      or has_person(sentence[at..].first_items(2))
+      or contains_person(sentence[at..].first_items(2))
       or verb(sentence[at..])?.is_singular == true
   }
 }
