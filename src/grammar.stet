@@ -64,18 +64,7 @@ pub fn read(sentence: [Word], heading: Heading? = none) -> Reading {
     }
   }
 
-  var reader = Reader {
-    is_guess: vocabulary.is_guess(sentence),
-    is_paired: sentence.any(word => word.text == "respectively"),
-    measured_from: measured_from(sentence),
-    hollows: if sentence.any(word => word.text is "fill" | "fills") {
-      hollows_in(sentence)
-    } else {
-      Set()
-    },
-  }
-
-  if heading is some(known) and known.is_hollow { reader.hollows.add(known.deposit) }
+  var reader = Reader { cues: Cues.of(sentence, heading) }
   reader.read_rest(sentence)
   if reader.reading.statements.is_empty() {
     reader.reading.skipped = with_strays(reader.reading.skipped, sentence, heading?.deposit)

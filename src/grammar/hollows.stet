@@ -1,6 +1,14 @@
 // Finding the deposits that a sentence calls a pit or the like, which never fill anything.
 part of grammar
 
+// Those that the sentence or its heading calls so. They only matter if it has "fill" or "fills".
+fn barred_from_filling(sentence: [Word], heading: Heading?) -> Set<Text> {
+  if not sentence.any(word => word.text is "fill" | "fills") { return Set() }
+  var found = hollows_in(sentence)
+  if heading is some(known) and known.is_hollow { found.add(known.deposit) }
+  found
+}
+
 pub fn hollows_in(sentence: [Word]) -> Set<Text> {
   var found = Set<Text>()
   if not sentence.any(word => vocabulary.is_hollow(word.text)) { return found }

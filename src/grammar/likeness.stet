@@ -9,7 +9,7 @@ fn Reader.is_likeness(self, sentence: [Word], end: Size) -> Bool {
   statement = sentence[start..end + words.remark_size(sentence[end..])]
   ends_with_respect(sentence[@read_to..start], has_new_subject: start == @at)
     or is_followed_by_respect(after_remarks(sentence[end..]))
-    or (@measured_from is some(offset) and offset <= sentence[start].span.start)
+    or (@cues.measured_from is some(offset) and offset <= sentence[start].span.start)
     or any at, word in statement { word.text == "(" and starts_with_respect(statement[at..]) }
 }
 

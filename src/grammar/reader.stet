@@ -1,7 +1,30 @@
 // Going through a sentence from left to right, and recording each statement as it's met.
 part of grammar
 
+// What a sentence and its heading show as a whole, which bears on every statement in it.
+type Cues {
+  is_guess: Bool,
+  // With "respectively", a list of subjects doesn't share its objects.
+  is_paired: Bool,
+  // The deposits that are never the subject of "fills".
+  hollows: Set<Text>,
+  // From this offset on, as after "Depth in cm:", an equals sign gives a measurement.
+  measured_from: Size?,
+}
+
+fn Cues.of(sentence: [Word], heading: Heading?) -> Cues {
+  claim result.is_guess == vocabulary.is_guess(sentence)
+
+  Cues {
+    is_guess: vocabulary.is_guess(sentence),
+    is_paired: sentence.any(word => word.text == "respectively"),
+    hollows: barred_from_filling(sentence, heading),
+    measured_from: measured_from(sentence),
+  }
+}
+
 type Reader {
+  cues: Cues,
   reading: Reading = Reading {},
   at: Size = 0,
   // Where the last statement ended.
@@ -11,18 +34,11 @@ type Reader {
   objects: List<Text> = [],
   // Whether the words so far have only said what the topic is, as "14: grey ash" does.
   is_describing: Bool = false,
-  is_guess: Bool,
-  // With "respectively", a list of subjects doesn't share its objects.
-  is_paired: Bool,
-  // The deposits that are never the subject of "fills".
-  hollows: Set<Text>,
-  // From this offset on, as after "Depth in cm:", an equals sign gives a measurement.
-  measured_from: Size?,
   is_denied: Bool = false,
 }
 
 fn Reader.read_rest(edit self, sentence: [Word]) {
-  claim if old @is_guess { @reading.statements == old @reading.statements }
+  claim if old @cues.is_guess { @reading.statements == old @reading.statements }
 
   while @at < sentence.size {
     if @read_clause(sentence) or @read_description(sentence) { continue }
@@ -33,13 +49,7 @@ fn Reader.read_rest(edit self, sentence: [Word]) {
 // A remark inside a list can hold a statement or a denial, as one after the list can.
 fn Reader.read_remarks(edit self, list: [Word]) {
   if not list.any(word => word.text == "(") { return }
-  var inner = Reader {
-    is_guess: @is_guess,
-    is_paired: @is_paired,
-    hollows: copy @hollows,
-    measured_from: @measured_from,
-  }
-
+  var inner = Reader { cues: @cues }
   swap(edit @reading, edit inner.reading)
   while list[inner.at..].find_where(word => word.text == "(") is some(distance) {
     inner.at += distance
@@ -53,9 +63,9 @@ fn Reader.read_remarks(edit self, list: [Word]) {
 
 // Reads a statement if one starts here.
 fn Reader.read_clause(edit self, sentence: [Word]) -> Bool {
-  claim if old @is_guess { self == old self }
+  claim if old @cues.is_guess { self == old self }
 
-  if @is_guess or @is_denied { return false }
+  if @cues.is_guess or @is_denied { return false }
   rest = sentence[@at..]
   if subjects_at(sentence[@read_to..], @at - @read_to) is some(subjects) {
     aside_start = @at + subjects.size
@@ -159,7 +169,7 @@ fn names_hollow(run: [Word]) -> Bool {
 
 // The predicate comes `start` words from here.
 fn Reader.read_predicate(edit self, subjects: [Text], sentence: [Word], start: Size) -> Bool {
-  if @is_paired and subjects.size > 1 { return false }
+  if @cues.is_paired and subjects.size > 1 { return false }
   rest = sentence[@at..]
   var said = predicate(subjects, rest[start..]) else return false
 
@@ -172,7 +182,7 @@ fn Reader.read_predicate(edit self, subjects: [Text], sentence: [Word], start: S
   has_own_subject =
     rest[0].text == ":" and (tells_of_digging(rest[1..]) or may_name_list(rest[1..]))
   said.is_withheld = has_own_subject
-    or (last is "fill" | "fills" and subjects.any(subject => @hollows.has(subject)))
+    or (last is "fill" | "fills" and subjects.any(subject => @cues.hollows.has(subject)))
     or (said.verb.sense is :same and @is_likeness(sentence, @at + start + said.size))
   @reading.add(subjects, said)
   @read_remarks(rest[start..start + said.size])

@@ -3,7 +3,7 @@ part of grammar
 
 // Reads the end of "8 and 9 are the same floor", from the verb at `start`.
 fn Reader.read_sameness(edit self, subjects: [Text], sentence: [Word], start: Size) -> Bool {
-  if subjects.size < 2 or @is_paired { return false }
+  if subjects.size < 2 or @cues.is_paired { return false }
   rest = sentence[start..]
   at = rest.find_where(word => not vocabulary.fillers.has(word.text)) else return false
   size = at + (sameness_size(rest[at..]) else return false)
@@ -53,7 +53,7 @@ fn inversion(rest: [Word]) -> Inversion? {
 fn Reader.read_inversion(edit self, sentence: [Word]) -> Bool {
   rest = sentence[@at..]
   Inversion { said, verb_at, subjects } = inversion(rest) else return false
-  if not opens_clause(sentence[..@at]) or (@is_paired and subjects.numbers.size > 1) {
+  if not opens_clause(sentence[..@at]) or (@cues.is_paired and subjects.numbers.size > 1) {
     return false
   }
 
@@ -84,7 +84,7 @@ fn starts_description(rest: [Word], subject_count: Size) -> Bool {
 
 // Reads the rest of "11 is a posthole cutting 10". The subjects end at `start`.
 fn Reader.read_participle(edit self, subjects: [Text], sentence: [Word], start: Size) -> Bool {
-  if @is_denied or (@is_paired and subjects.size > 1) { return false }
+  if @is_denied or (@cues.is_paired and subjects.size > 1) { return false }
   (at, said) = participle(subjects, sentence, start) else return false
   @add_at(subjects, said, sentence, start, at)
   if not said.counts() { @note_described(sentence) }
