@@ -134,11 +134,12 @@ fn with_subject(deposit: Str, sentence: [Word]) -> List<Word> {
   offset = rest.first()?.span.start else sentence[0].span.end
   var full: List<Word> = [words.implied(deposit, :number, offset)]
   if gap == :subject_and_verb { full.push(words.implied("is", :word, offset)) }
-  if gap == :label { full.push(words.implied(":", :mark, offset)) }
+  if gap == :subject_and_colon { full.push(words.implied(":", :mark, offset)) }
   full + rest
 }
 
-// Puts a colon after the first word.
+// Puts a colon after the first word. What follows a colon can be withheld, as in "(13) Cut 14 with
+// a spade", by a rule in grammar/withholding.stet.
 fn with_colon(sentence: [Word]) -> List<Word> {
   [sentence[0], words.implied(":", :mark, sentence[0].span.end)] + sentence[1..]
 }

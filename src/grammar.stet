@@ -10,6 +10,7 @@ part grammar/strays
 part grammar/subjects
 part grammar/uncounted
 part grammar/verbs
+part grammar/withholding
 part grammar/wordings
 
 import ./measurements

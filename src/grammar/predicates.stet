@@ -1,17 +1,16 @@
 // Reading a phrase of order and its objects, as in "lies directly under 9 and 10".
 part of grammar
 
-// `size` is how many words it takes up. One that's withheld states nothing, but the rest of its
-// sentence is read as if it did.
+// `size` is how many words it takes up. One with an objection is withheld.
 data Predicate {
   verb: Verb,
   objects: List<Text> = [],
   years: List<Span> = [],
-  is_withheld: Bool = false,
+  objection: Objection? = none,
   size: Size,
 }
 
-fn Predicate.counts(self) -> Bool { not (@is_withheld or @objects.is_empty()) }
+fn Predicate.counts(self) -> Bool { @objection is none and not @objects.is_empty() }
 
 // After a year, "which" could be about that.
 fn Predicate.last_named(self) -> List<Text> {
@@ -23,8 +22,8 @@ data Verb {
   sense: Sense,
   span: Span,
   phrase: Span,
-  is_of_time: Bool,
-  is_singular: Bool,
+  is_of_time: Bool = false,
+  is_singular: Bool = false,
   size: Size,
 }
 

@@ -177,13 +177,9 @@ fn Reader.read_predicate(edit self, subjects: [Text], sentence: [Word], start: S
   if subjects.size > 1 and said.verb.is_singular { return false }
 
   // Likewise, "fill" is no verb in "Pit 3 fill 4".
-  last = rest[start + said.verb.size - 1].text
-  if subjects.size == 1 and last == "fill" { return false }
-  has_own_subject =
-    rest[0].text == ":" and (tells_of_digging(rest[1..]) or may_name_list(rest[1..]))
-  said.is_withheld = has_own_subject
-    or (last is "fill" | "fills" and subjects.any(subject => @cues.hollows.has(subject)))
-    or (said.verb.sense is :same and @is_likeness(sentence, @at + start + said.size))
+  if subjects.size == 1 and rest[start + said.verb.size - 1].text == "fill" { return false }
+
+  said.objection = @objection_to(subjects, said, sentence, @at + start)
   @reading.add(subjects, said)
   @read_remarks(rest[start..start + said.size])
   if not said.counts() { @note_described(rest) }
@@ -256,6 +252,7 @@ fn Reader.pass_word(edit self, sentence: [Word]) {
   if vocabulary.ends_clause(word) { @topic.clear() }
 }
 
+// Every statement is recorded here, or else its phrase is put in italics.
 fn Reading.add(edit self, subjects: [Text], said: Predicate) {
   @years.extend(said.years)
   if not said.counts() {

@@ -75,8 +75,9 @@ pub fn opening_subject(sentence: [Word]) -> Text? {
 }
 
 // What's missing from the front of a sentence: "13" from "Cuts 5", "13 is" from "Sealed by 8", or
-// "13:" from "Cuts 5 and 6 go through it", where a subject would make a verb of a possible noun.
-pub type Gap = subject | subject_and_verb | label
+// "13:" from "Cuts 5 and 6 go through it". There a subject alone would make a verb of a possible
+// noun, and the colon lets `has_other_subject_after_colon` withhold the statement.
+pub type Gap = subject | subject_and_verb | subject_and_colon
 
 // This is none unless the sentence starts with a phrase that has no subject.
 pub fn opening_gap(sentence: [Word]) -> Gap? {
@@ -104,7 +105,7 @@ pub fn opening_gap(sentence: [Word]) -> Gap? {
     ["cut" | "fill" | "cap" | "cover" | "seal"] if is_opening_noun(sentence[at..]) => none
     ["cuts" | "fills"] if whole_list(after)?.numbers.size == 1 => :subject
     ["cut" | "cuts" | "fills"] if opens_own_clause(phrase, after) => none
-    _ if may_name_list(sentence) => :label
+    _ if may_name_list(sentence) => :subject_and_colon
     _ if not phrase.needs_verb() => :subject
     _ if opens_own_clause(phrase, after) or introduces_clause(sentence[at..], after) => none
     _ if lead.all(word => vocabulary.fillers.has(word.text)) => :subject_and_verb
@@ -122,34 +123,6 @@ pub fn goes_either_way(sentence: [Word]) -> Bool {
   }
 
   rest.is_empty()
-}
-
-// Whether these words are like "Cut 14 with a spade" or "Under 14, found a coin", whose missing
-// subject is the writer.
-fn tells_of_digging(rest: [Word]) -> Bool {
-  opening = rest[..(verb(rest) else return false).size]
-  if opening[0].text == "cut" { return opening.size == 1 }
-  is_place = opening.any(word => vocabulary.places.has(word.text) or word.text == "top")
-  if not is_place or opening.any(word => vocabulary.is_verb(word.text)) { return false }
-  listed = whole_list_after_phrase(rest[opening.size..]) else Deposits {}
-  after = after_remarks(rest[opening.size + listed.size..])
-  words.starts_with(after_remarks(after[first_clause(after).size..]), [",", "found"])
-}
-
-// Whether these words are like "Fills 5 and 6 are dark", where a word straight after the list keeps
-// its last number from counting.
-fn may_name_list(rest: [Word]) -> Bool {
-  if text_at(rest, 0) is not "cuts" | "fills" { return false }
-  list = rest[1..]
-  (some(listed), some(objects)) =
-    (whole_list_after_phrase(list), objects_in(list)) else return false
-  if objects.numbers.size == listed.numbers.size { return false }
-
-  // The list is over before a measurement, or before the comma in "5 and 6, and 7 is ash".
-  is_over = measurements.end_of(list, listed.ends[objects.numbers.size] - 1) is not none
-    or (list[..objects.size].any(word => word.text == "and")
-      and text_at(after_remarks(list[objects.size..]), 0) == ",")
-  not is_over and after_remarks(list[listed.size..]).first()?.kind == :word
 }
 
 // As the first word is in "Cut marks on a bone", "Cut 5, a posthole" and "Fill 3 in the north".

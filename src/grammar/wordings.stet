@@ -11,15 +11,13 @@ fn Reader.read_sameness(edit self, subjects: [Text], sentence: [Word], start: Si
     return false
   }
 
-  if @is_likeness(sentence, start + size) {
-    @reading.skipped.push(words.span_of(rest[at..at + 2]))
-  } else {
-    @reading.phrases.push(words.span_of(rest[..at + 2]))
-    for object in subjects[1..] {
-      @reading.statements.push(Statement { subject: subjects[0], sense: :same, object })
-    }
-  }
-
+  // It says that the first deposit is the same as each of the others.
+  (first, others) = (subjects[..1], subjects[1..])
+  (span, phrase) = (words.span_of(rest[..at + 2]), words.span_of(rest[at..at + 2]))
+  found = Verb { sense: :same, span, phrase, size: at + 2 }
+  var said = Predicate { verb: found, objects: others, size }
+  said.objection = @objection_to(first, said, sentence, start)
+  @reading.add(first, said)
   @end_statement(start + size, [])
   true
 }
@@ -102,9 +100,9 @@ fn participle(subjects: [Text], sentence: [Word], start: Size) -> (Size, Predica
     if vocabulary.participle_sense(word.text) is some(sense) {
       if is_denied or leads_to_adjective(sentence[..at]) { return none }
       span = word.span
-      found = Verb { sense, span, phrase: span, is_of_time: false, is_singular: false, size: 1 }
+      found = Verb { sense, span, phrase: span, size: 1 }
       said = try predicate_with(found, subjects, sentence[at..])
-      return (at, Predicate { ..said, is_withheld: brings_in_another(sentence, start, at) })
+      return (at, Predicate { ..said, objection: objection_to_participle(sentence, start, at) })
     }
 
     is_denied = vocabulary.is_denial(word.text) or (is_denied and word.text != "but")
@@ -114,41 +112,6 @@ fn participle(subjects: [Text], sentence: [Word], start: Size) -> (Size, Predica
   }
 
   none
-}
-
-// Whether the words from `start` to a participle bring in something else that it could be about, as
-// "beside a slab" and "truncating the soft" do.
-fn brings_in_another(sentence: [Word], start: Size, participle_at: Size) -> Bool {
-  var at = start
-  while at < participle_at {
-    end = measurements.end_of_worded(sentence, at)
-    rest = sentence[at..]
-    if end is none
-        and rest[0].text != "of"
-        and (vocabulary.starts_with_preposition(rest) or takes_object(rest)) {
-      return true
-    }
-
-    at = end else (at + 1)
-  }
-
-  false
-}
-
-// As the first word does in "covering stones", but not in "a covering of ash" or "a clay lining".
-fn takes_object(rest: [Word]) -> Bool {
-  [word, next, then, ..] = rest else return false
-  if not word.text.ends_with("ing") or word.text is "being" | "forming" { return false }
-  if vocabulary.determiners.has(next.text) { return true }
-  if next.text is "underlying" | "overlying" and not then.is_number() {
-    // A capping or a covering can overlie a layer, but is unlikely to underlie one.
-    is_cover = word.text is "capping" | "covering" and next.text == "overlying"
-    return not (is_cover or vocabulary.nouns_in_ing.has(word.text))
-  }
-
-  word.text is "truncating" | "covering" | "capping" | "abutting" | "disturbing"
-    and is_description(rest[1..])
-    and not (next.text.ends_with("ly") or vocabulary.deposit_nouns.has(next.text))
 }
 
 // As the words before "underlying" do in "11 is a hole in the underlying layer 10".
