@@ -130,16 +130,15 @@ pub const nouns_in_ing = set_of("""
   silting burning staining dumping backfilling walling building ring
   """)
 
-// These have fills, and don't fill anything themselves.
-pub const hollows = set_of("cut pit ditch posthole stakehole")
+// Any mention of one of these makes a noun of a later ", fills" or ": fills".
+pub const sure_hollows = set_of("cut pit ditch posthole stakehole")
 
-const other_hollows = set_of("""
+// A deposit that's itself called one of these is never the subject of "fills".
+pub const possible_hollows = set_of("""
   cuts pits ditches postholes stakeholes post-hole post-holes stake-hole stake-holes hole test-pit
   trial-pit
   """)
-
-// One of those, in any number or spelling.
-pub fn is_hollow(word: Str) -> Bool { hollows.has(word) or other_hollows.has(word) }
+  .union(sure_hollows)
 
 // "Sample (3)" isn't a deposit, though "ash (3)" is.
 pub const other_numbered_things = set_of("""

@@ -1,7 +1,27 @@
-// Finding the deposits that a sentence calls a pit or the like, which never fill anything.
+// A *hollow* is a pit or the like, which has fills and never fills anything. Two rules keep one
+// from going over its fills, and they give different answers:
+// - `lists_fills` takes "fills" for a noun straight after a comma or a colon, once any hollow has
+//   been mentioned, as in "4 is silt in a pit, fills 5". No later verb carries on about 4.
+// - `barred_from_filling` finds the deposits that are themselves called hollows. Where "fills" is
+//   read as the verb of one, just that statement is withheld.
 part of grammar
 
-// Those that the sentence or its heading calls so. They only matter if it has "fill" or "fills".
+// Whether the "fills" at this position is like the one in "Pit 3: fills 4 and 5".
+fn lists_fills(sentence: [Word], at: Size) -> Bool {
+  sentence[at - 1].kind is :mark and mentions_hollow(sentence[..at])
+}
+
+// "A pit with steep sides" and "a pit about 2 m wide" do, but "pit silt" doesn't.
+fn mentions_hollow(run: [Word]) -> Bool {
+  any at in 1..run.size {
+    vocabulary.sure_hollows.has(run[at - 1].text)
+      and (run[at].kind is not :word
+        or vocabulary.prepositions.has(run[at].text)
+        or vocabulary.approximations.has(run[at].text))
+  }
+}
+
+// The hollows of a sentence and of its heading. They only matter if it has "fill" or "fills".
 fn barred_from_filling(sentence: [Word], heading: Heading?) -> Set<Text> {
   if not sentence.any(word => word.text is "fill" | "fills") { return Set() }
   var found = hollows_in(sentence)
@@ -9,9 +29,10 @@ fn barred_from_filling(sentence: [Word], heading: Heading?) -> Set<Text> {
   found
 }
 
+// The deposits that a sentence calls hollows.
 pub fn hollows_in(sentence: [Word]) -> Set<Text> {
   var found = Set<Text>()
-  if not sentence.any(word => vocabulary.is_hollow(word.text)) { return found }
+  if not sentence.any(word => vocabulary.possible_hollows.has(word.text)) { return found }
 
   var subjects = List<Text>(), stage = Stage.past, at: Size = 0
   while sentence.get(at) is some(word) {
@@ -70,7 +91,7 @@ fn hollows_listed(sentence: [Word], start: Size, listed: Deposits) -> List<Text>
 // Whether the number at this position comes after such a noun. In "3 cut 4" it follows a verb.
 fn follows_hollow(sentence: [Word], at: Size) -> Bool {
   noun = text_at(sentence, at - 1)
-  if noun is not "cut" | "cuts" { return vocabulary.is_hollow(noun) }
+  if noun is not "cut" | "cuts" { return vocabulary.possible_hollows.has(noun) }
   start = name_start(sentence, at)
   at == 1
     or vocabulary.articles.has(sentence[start].text)
@@ -107,10 +128,13 @@ fn describes_hollow(sentence: [Word], start: Size, is_several: Bool) -> Bool {
 // "Pit" is the thing itself in "a pit dug into sand", but not in "a pit fill" or "pit 3".
 fn is_hollow_itself(sentence: [Word], at: Size) -> Bool {
   after = sentence[at + 1..]
-  if not vocabulary.is_hollow(sentence[at].text) or is_passive_cut(sentence, at) { return false }
+  if not vocabulary.possible_hollows.has(sentence[at].text) or is_passive_cut(sentence, at) {
+    return false
+  }
+
   next = after.first() else return true
   match next.text {
-    "and" | "or" | "/" => not vocabulary.is_hollow(text_at(after, 1))
+    "and" | "or" | "/" => not vocabulary.possible_hollows.has(text_at(after, 1))
     "filling" | "capping" | "bed" => false
     "dug" | "cut" | "seen" | "found" | "full" | "next" | "close" | "adjacent" | "whose" => true
     _ if next.is_numeric() => measurements.end_of(sentence, at + 1) is not none

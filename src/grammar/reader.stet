@@ -154,17 +154,7 @@ fn gives_fill(aside: [Word], subject_count: Size) -> Bool {
 fn Reader.names_fill(self, sentence: [Word]) -> Bool {
   phrase = vocabulary.phrase_starting(sentence[@at + 1..]) else return false
   if phrase.is_fill_of() { return not @is_describing }
-  phrase.words is ["fills"] and sentence[@at].kind is :mark and names_hollow(sentence[..=@at])
-}
-
-// "A pit with steep sides" and "a pit about 2 m wide" do, but "pit silt" doesn't.
-fn names_hollow(run: [Word]) -> Bool {
-  any at in 1..run.size {
-    vocabulary.hollows.has(run[at - 1].text)
-      and (run[at].kind is not :word
-        or vocabulary.prepositions.has(run[at].text)
-        or vocabulary.approximations.has(run[at].text))
-  }
+  phrase.words is ["fills"] and lists_fills(sentence, @at + 1)
 }
 
 // The predicate comes `start` words from here.
