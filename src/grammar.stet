@@ -4,6 +4,7 @@ part grammar/clauses
 part grammar/hollows
 part grammar/likeness
 part grammar/lists
+part grammar/nouns
 part grammar/predicates
 part grammar/reader
 part grammar/strays
@@ -103,10 +104,4 @@ fn in_thousands(statements: [Statement]) -> Bool {
   statements.any(statement => {
     max(words.digit_count(statement.subject), words.digit_count(statement.object)) >= year_digits
   })
-}
-
-// Whether the noun in this opening name could be a verb, as in "Pit cuts 5" or "Fills 2 and 3".
-fn may_follow_verb(sentence: [Word], named: Deposits) -> Bool {
-  text_at(sentence, named.ends[0] - 2) is "cuts" | "fills"
-    and (named.numbers.size == 1 or text_at(sentence, named.size) is "" | ".")
 }

@@ -102,7 +102,7 @@ fn Reader.read_clause(edit self, sentence: [Word]) -> Bool {
 
   carries_on
     and not @topic.is_empty()
-    and not @names_fill(sentence)
+    and not @is_noun_after_joiner(sentence)
     and not (rest[0].text is "and" | "but" and places_next_clause(rest[1..]))
     and inversion(rest[1..]) is none
     and @read_predicate(@topic, sentence, 1)
@@ -147,14 +147,6 @@ fn gives_fill(aside: [Word], subject_count: Size) -> Bool {
     and vocabulary.phrase_starting(aside[1..]) is some(phrase)
     and phrase.is_fill_of()
     and phrase.words.has("fills") == (subject_count > 1)
-}
-
-// Whether the words after this one name another deposit, as in "3 cuts 4 and the fill of 5" or
-// "Pit 3: fills 4 and 5".
-fn Reader.names_fill(self, sentence: [Word]) -> Bool {
-  phrase = vocabulary.phrase_starting(sentence[@at + 1..]) else return false
-  if phrase.is_fill_of() { return not @is_describing }
-  phrase.words is ["fills"] and lists_fills(sentence, @at + 1)
 }
 
 // The predicate comes `start` words from here.

@@ -7,7 +7,8 @@ fn with_strays(skipped: [Span], sentence: [Word], heading: Text?) -> List<Span> 
   if not sentence.any(word => word.is_numeric()) { return skipped }
   var starts = List<Size>()
   for at in 0..sentence.size {
-    if may_start_phrase(sentence, at) and not only_names(sentence, at, heading is not none) {
+    if may_start_phrase(sentence, at)
+        and not is_noun_on_second_look(sentence, at, heading is not none) {
       starts.push(at)
     }
   }
@@ -131,85 +132,4 @@ fn is_same_quality(sentence: [Word], start: Size, end: Size) -> Bool {
   }
 
   text_at(sentence, end) != "in" and is_measure(sentence[end..])
-}
-
-// Whether this is a "cut" or a "fill" that only names a deposit.
-fn only_names(sentence: [Word], at: Size, is_in_entry: Bool) -> Bool {
-  phrase = vocabulary.phrase_starting(sentence[at..]) else return false
-  if phrase.is_fill_of() { return is_fill_named(sentence, at, phrase) }
-  if phrase.words is not ["cut" | "cuts" | "fill" | "fills"] { return false }
-  is_numbered =
-    sentence.get(at + 1)?.is_number() == true and measurements.end_of(sentence, at + 1) is none
-  if not is_numbered { return is_unnumbered_noun(sentence, at) }
-
-  named = whole_list(sentence[at..]) else panic("a noun and a number are a name")
-  (word, after) = (sentence[at].text, sentence[at + named.size..])
-
-  // It's a verb in "cuts 5 deeply", and in "Cuts 5 and 6 is ash".
-  is_verb = if named.numbers.size == 1 {
-    word.ends_with("s")
-  } else {
-    clause_has_singular_verb(after_remarks(after))
-  }
-
-  if is_verb { return false }
-  is_noun(sentence, at)
-    or makes_subject(after)
-    or text_at(after, 0) == ":"
-    or (at == 0 and (word == "fill" or not is_in_entry))
-}
-
-// As in "The fill of 4 is dark" and "We sieved the upper fill of 4".
-fn is_fill_named(sentence: [Word], at: Size, phrase: vocabulary.Phrase) -> Bool {
-  var start = at
-  while start > 0
-      and not vocabulary.articles.has(sentence[start].text)
-      and sentence[start - 1].kind is :word {
-    start -= 1
-  }
-
-  before = text_at(sentence, start - 1)
-  if vocabulary.prepositions.has(before) and before is not "as" | "of" { return true }
-  not sentence[..at].any(word => word.is_number() or word.text is "it" | "this")
-    and (opens_own_clause(phrase, sentence[at + phrase.words.size..])
-      or (before.ends_with("ed") and before != "formed")
-      or vocabulary.recording_verbs.has(before))
-}
-
-// As in "its fill" and "5 is a pit fill beside 6". The verb has a subject or an object.
-fn is_unnumbered_noun(sentence: [Word], at: Size) -> Bool {
-  (before, word, next) = (text_at(sentence, at - 1), sentence[at].text, text_at(sentence, at + 1))
-  resumed = text_at(sentence, end_of_insertion(sentence, at + 1))
-  if resumed != next and resumed is "of" | "into" | "through" | "by" { return false }
-  if vocabulary.determiners.has(before) or next == "of" or vocabulary.plural_verbs.has(next) {
-    return true
-  }
-
-  if before is "is" | "was" | "are" | "were" { return word != "cut" }
-  if before_verb(sentence[..at]).last() is some(last)
-      and (last.is_numeric() or last.text is "it" | "this" | "which" | "that" | ")" | "," | "and") {
-    return false
-  }
-
-  is_direction =
-    word.starts_with("cut") and next is "in" | "from" | "across" | "along" | "to" | "at"
-  is_at_break(sentence[at + 1..])
-    or vocabulary.is_verb(next)
-    or next.ends_with("ed")
-    or (next.ends_with("ing") and not next.ends_with("thing") and next != "underlying")
-    or (vocabulary.prepositions.has(next) and not is_direction)
-}
-
-// Passes over "(wet)", ", in the north,", "20 cm down" or "deeply", if one is at this position.
-fn end_of_insertion(sentence: [Word], start: Size) -> Size {
-  rest = sentence[start..]
-  if measurements.end_of(sentence, start) is some(end) {
-    return if vocabulary.prepositions.has(text_at(sentence, end)) { end } else { end + 1 }
-  }
-
-  if text_at(rest, 0) == "," and rest[1..].find_where(word => word.text == ",") is some(size) {
-    return start + size + 2
-  }
-
-  if text_at(rest, 0).ends_with("ly") { start + 1 } else { start + words.remark_size(rest) }
 }

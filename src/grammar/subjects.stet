@@ -102,7 +102,7 @@ pub fn opening_gap(sentence: [Word]) -> Gap? {
   }
 
   match phrase.words {
-    ["cut" | "fill" | "cap" | "cover" | "seal"] if is_opening_noun(sentence[at..]) => none
+    ["cut" | "fill" | "cap" | "cover" | "seal"] if is_noun_at_opening(sentence[at..]) => none
     ["cuts" | "fills"] if whole_list(after)?.numbers.size == 1 => :subject
     ["cut" | "cuts" | "fills"] if opens_own_clause(phrase, after) => none
     _ if may_name_list(sentence) => :subject_and_colon
@@ -111,26 +111,6 @@ pub fn opening_gap(sentence: [Word]) -> Gap? {
     _ if lead.all(word => vocabulary.fillers.has(word.text)) => :subject_and_verb
     else => :subject
   }
-}
-
-// "Fills 2 and 3" could say what a deposit fills, or what its fills are.
-pub fn goes_either_way(sentence: [Word]) -> Bool {
-  if text_at(sentence, 0) is not "cut" | "fill" | "fills" { return false }
-  listed = whole_list(sentence[1..]) else return false
-  var rest = after_remarks(sentence[1 + listed.size..])
-  while rest.first() is some(word) and (word.kind is not :word or word.text == "and") {
-    rest = after_remarks(rest[1..])
-  }
-
-  rest.is_empty()
-}
-
-// As the first word is in "Cut marks on a bone", "Cut 5, a posthole" and "Fill 3 in the north".
-fn is_opening_noun(rest: [Word]) -> Bool {
-  objects = objects_in(rest[1..]) else return true
-  after = after_remarks(rest[1 + objects.size..])
-  rest[0].text == "fill"
-    or (rest[1].is_number() and text_at(after, 0) is "," | ":" | "-" | "–" | "—")
 }
 
 // Whether the words after an opening phrase go on to a verb, as in "The fill of 4 is dark" and
@@ -213,7 +193,7 @@ fn subject_count(sentence: [Word], at: Size, listed: Deposits) -> Size {
   }
 
   is_first =
-    comes_first(sentence[..at]) and (sentence[0].text != "cut" or is_opening_noun(sentence))
+    comes_first(sentence[..at]) and (sentence[0].text != "cut" or is_noun_at_opening(sentence))
   is_subject = sentence[at].is_implied()
     or makes_subject(after)
     or (text_at(after, 0) == ":" and opens_clause(before))

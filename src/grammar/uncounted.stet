@@ -12,7 +12,7 @@ fn apparent_phrase(sentence: [Word], at: Size) -> Span? {
     has_unspaced_list(sentence, end)
       or is_between_deposits(sentence, at, end)
       or is_inverted(sentence, end)
-      or (leads_to_deposit(sentence, end) and not is_noun(sentence, end - 1))
+      or (leads_to_deposit(sentence, end) and not is_noun_in_passing(sentence, end - 1))
   }
 
   if is_apparent { words.span_of(sentence[at..end]) } else { none }
@@ -90,28 +90,4 @@ fn leads_to_deposit(sentence: [Word], start: Size) -> Bool {
   }
 
   false
-}
-
-// Whether this word is like "fill" in "We emptied fill 3", and not like "cuts" in "The pit cuts 3".
-fn is_noun(sentence: [Word], at: Size) -> Bool {
-  (before, word) = (text_at(sentence, at - 1), sentence[at].text)
-  if not vocabulary.deposit_nouns.has(word) { return false }
-  if vocabulary.articles.has(before) or text_at(sentence, at + 1) == "of" { return true }
-  if sentence.get(at + 1)?.is_numeric() != true { return false }
-  is_plural = word.ends_with("s")
-  if whole_list(sentence[at..]) is some(named) {
-    if is_plural and named.numbers.size == 1 { return false }
-    after = sentence[at + named.size..]
-    if opens_clause(sentence[..at]) and clause_has_sure_verb(after[aside_size(after)..]) {
-      return true
-    }
-  }
-
-  if at == 0 or vocabulary.leads_to_verb(before) { return false }
-  word == "fill"
-    or vocabulary.prepositions.has(before)
-    or before.ends_with("ed")
-    or before.ends_with("ing")
-    or vocabulary.recording_verbs.has(before)
-    or not (is_plural or vocabulary.deposit_nouns.has(before) or before.ends_with("s"))
 }
