@@ -2,14 +2,13 @@
 // one, so this reads only the forms that it's sure of.
 part grammar/clauses
 part grammar/hollows
+part grammar/italics
 part grammar/likeness
 part grammar/lists
 part grammar/nouns
 part grammar/predicates
 part grammar/reader
-part grammar/strays
 part grammar/subjects
-part grammar/uncounted
 part grammar/verbs
 part grammar/withholding
 part grammar/wordings
@@ -69,39 +68,9 @@ pub fn read(sentence: [Word], heading: Heading? = none) -> Reading {
   var reader = Reader { cues: Cues.of(sentence, heading) }
   reader.read_rest(sentence)
   if reader.reading.statements.is_empty() {
-    reader.reading.skipped = with_strays(reader.reading.skipped, sentence, heading?.deposit)
+    reader.reading.skipped = with_second_look(reader.reading.skipped, sentence, heading?.deposit)
   }
 
   reader.reading.left_out = left_out_of(reader.reading, sentence)
   reader.reading
-}
-
-// This goes by the statements alone, so it finds a number however the reader came to pass it over.
-fn left_out_of(reading: Reading, sentence: [Word]) -> List<Span> {
-  claim if not reading.statements.is_empty() {
-    every word in numerals.possible_deposits(sentence, in_thousands(reading.statements)) {
-      result.has(word.span) or accounts_for(reading, word)
-    }
-  }
-
-  if reading.statements.is_empty() { return [] }
-  var counted = Set.of(reading.described)
-  for statement in reading.statements {
-    invariant every number in counted {
-      reading.described.has(number) or relates(reading.statements, number)
-    }
-
-    counted.add(statement.subject)
-    counted.add(statement.object)
-  }
-
-  numerals.possible_deposits(sentence, in_thousands(reading.statements))
-    .filter(word => not (counted.has(word.text) or reading.years.has(word.span)))
-    .map(word => word.span)
-}
-
-fn in_thousands(statements: [Statement]) -> Bool {
-  statements.any(statement => {
-    max(words.digit_count(statement.subject), words.digit_count(statement.object)) >= year_digits
-  })
 }

@@ -209,16 +209,7 @@ fn Reader.pass_measurement(edit self, sentence: [Word]) -> Bool {
 }
 
 fn Reader.note_skipped(edit self, sentence: [Word], at: Size) {
-  if apparent_phrase(sentence, at) is some(span) { add_merging(edit @reading.skipped, span) }
-}
-
-// Phrases can overlap, as "the same as" and "same as" do.
-fn add_merging(edit spans: List<Span>, span: Span) {
-  if edit spans.last() is some(last) and last.start <= span.start < last.end {
-    last.end = max(last.end, span.end)
-  } else {
-    spans.push(span)
-  }
+  if phrase_in_passing(sentence, at) is some(span) { add_merging(edit @reading.skipped, span) }
 }
 
 fn Reader.pass_word(edit self, sentence: [Word]) {
