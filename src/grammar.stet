@@ -14,7 +14,7 @@ part grammar/withholding
 part grammar/wordings
 
 import ./measurements
-import ./numerals
+import ./numerals { Numbering }
 import ./vocabulary { Sense }
 import ./words { Span, Word, text_at, year_digits }
 
@@ -60,7 +60,7 @@ pub fn read(sentence: [Word], heading: Heading? = none) -> Reading {
 
   // Once anything counts, no number that could be a deposit is passed over in silence.
   claim if not result.statements.is_empty() {
-    every word in numerals.possible_deposits(sentence, in_thousands(result.statements)) {
+    every word in numerals.possible_deposits(sentence, numbering_in(result.statements)) {
       result.left_out.has(word.span) or accounts_for(result, word)
     }
   }

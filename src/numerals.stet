@@ -4,14 +4,34 @@ import ./measurements
 import ./vocabulary
 import ./words { Word, text_at }
 
-// `in_thousands` is whether the sentence relates a deposit whose number is as long as a year's.
-pub fn possible_deposits(sentence: [Word], in_thousands: Bool) -> List<Word> {
-  var found = List<Word>(), at: Size = 0, has_thousands = in_thousands
+// Whether the deposits at hand have numbers as long as a year's. If they do, "in 1005" could be
+// about a deposit, and only words such as "dug in" show a year. If they don't, it's about a year.
+pub type Numbering = short | in_thousands
+
+pub fn Numbering.of(deposits: [Text]) -> Numbering {
+  var numbering = Numbering.short
+  for deposit in deposits { numbering.allow_for(deposit) }
+
+  numbering
+}
+
+// One long number is enough.
+pub fn Numbering.allow_for(edit self, deposit: Str) {
+  if self is :short and is_in_thousands(deposit) { self = :in_thousands }
+}
+
+pub fn is_in_thousands(deposit: Str) -> Bool { words.digit_count(deposit) >= words.year_digits }
+
+// `known` is the numbering of the deposits that the sentence is already known to be about.
+pub fn possible_deposits(sentence: [Word], known: Numbering) -> List<Word> {
+  var found = List<Word>(), at: Size = 0, numbering = known
   while sentence.get(at) is some(word) {
-    end = end_of_other(sentence, at, has_thousands)
+    end = end_of_other(sentence, at, numbering)
     if end is none and could_be_deposit(sentence, at) {
       found.push(word)
-      has_thousands = has_thousands or looks_like_year(word)
+
+      // Once one number like a year is kept, so are those after it.
+      if looks_like_year(word) { numbering = :in_thousands }
     }
 
     at = end else (at + 1)
@@ -21,11 +41,23 @@ pub fn possible_deposits(sentence: [Word], in_thousands: Bool) -> List<Word> {
 }
 
 // Where the measurement, label, date or year ends, if one starts at this position.
-pub fn end_of_other(sentence: [Word], at: Size, has_thousands: Bool) -> Size? {
+pub fn end_of_other(sentence: [Word], at: Size, numbering: Numbering) -> Size? {
   measurements.end_of(sentence, at)
     else end_of_label(sentence, at)
     else end_of_date(sentence, at)
-    else end_of_years(sentence, at, has_thousands)
+    else end_of_years(sentence, at, numbering)
+}
+
+// The same, but only for what's never a deposit, whatever the numbering. This is for finding
+// subjects and hollows, where missing a deposit could draw a false link.
+pub fn end_of_sure_other(sentence: [Word], at: Size) -> Size? {
+  end_of_other(sentence, at, :in_thousands)
+}
+
+// The same, even for a year that could be a deposit. This is for a number that's only loosely tied
+// to a phrase, so that "14 predates the survey of 1850" stays out of italics.
+pub fn end_of_possible_other(sentence: [Word], at: Size) -> Size? {
+  end_of_other(sentence, at, :short)
 }
 
 // "4,5" and "15-17" could be several, and so could "15/16" in a list.
@@ -107,7 +139,7 @@ fn is_month(sentence: [Word], at: Int) -> Bool {
 }
 
 // Reads the numbers in "500 BC", "in 1998" or "between 1850 and 1900".
-fn end_of_years(sentence: [Word], start: Size, has_thousands: Bool) -> Size? {
+fn end_of_years(sentence: [Word], start: Size, numbering: Numbering) -> Size? {
   if not sentence[start].is_numeric() or sentence[start].kind is :bracketed { return none }
   joiner = text_at(sentence, start + 1)
   is_span = is_numeric_at(sentence, start + 2)
@@ -116,11 +148,11 @@ fn end_of_years(sentence: [Word], start: Size, has_thousands: Bool) -> Size? {
   end = if is_span { start + 3 } else { start + 1 }
   if has_era(sentence, start, end) { return end }
   if not looks_like_year(sentence[start]) { return none }
-  if not (is_dated(sentence, start) or (not has_thousands and may_be_dated(sentence, start))) {
+  if not (is_dated(sentence, start) or (numbering is :short and may_be_dated(sentence, start))) {
     return none
   }
 
-  is_pair = not has_thousands and joiner == "and" and is_year_at(sentence, start + 2)
+  is_pair = numbering is :short and joiner == "and" and is_year_at(sentence, start + 2)
   if is_pair { start + 3 } else { end }
 }
 

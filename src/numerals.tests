@@ -1,5 +1,5 @@
-fn kept(sentence: Str, in_thousands: Bool = false) -> Text {
-  possible_deposits(words.sentences(sentence)[0], in_thousands).map(word => word.text).join(" ")
+fn kept(sentence: Str, numbering: Numbering = :short) -> Text {
+  possible_deposits(words.sentences(sentence)[0], numbering).map(word => word.text).join(" ")
 }
 
 const other_numbers = """
@@ -14,15 +14,15 @@ const other_numbers = """
   """
 
 test "measurements, years, dates and labels aren't deposits, but a number beside one is" {
-  in_thousands = each(false, true)
+  numbering = each(Numbering.all)
   for other in other_numbers.split(';').map(part => part.trim()) {
-    expect (other, kept("14, {other} and 15", in_thousands)) == (other, "14 15")
+    expect (other, kept("14, {other} and 15", numbering)) == (other, "14 15")
   }
 }
 
 test "a year that could be a deposit is kept where deposits are numbered in thousands" {
   said = each("seen in 1850", "a pipe of 1850", "dug 1850", "(Li 1850)", "it predates 1850")
-  expect kept(said) == "" and kept(said, in_thousands: true) == "1850"
+  expect kept(said) == "" and kept(said, :in_thousands) == "1850"
 }
 
 test kept {

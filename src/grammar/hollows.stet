@@ -36,7 +36,7 @@ pub fn hollows_in(sentence: [Word]) -> Set<Text> {
 
   var subjects = List<Text>(), stage = Stage.past, at: Size = 0
   while sentence.get(at) is some(word) {
-    if numerals.end_of_other(sentence, at, has_thousands: true) is some(end) {
+    if numerals.end_of_sure_other(sentence, at) is some(end) {
       at = end
     } else if word.is_number() and whole_list(sentence[at..]) is some(listed) {
       found.extend(hollows_listed(sentence, at, listed))

@@ -85,7 +85,7 @@ fn leads_to_deposit(sentence: [Word], start: Size) -> Bool {
 
   for at in start..sentence.size {
     word = sentence[at]
-    if numerals.end_of_other(sentence, at, has_thousands: false) is not none { break }
+    if numerals.end_of_possible_other(sentence, at) is not none { break }
     if numerals.could_be_listed(word) and not vocabulary.written_fractions.has(word.text) {
       after = sentence[at + 1..]
       return can_follow_object(after) or is_at_break(after)
@@ -119,8 +119,9 @@ fn with_second_look(skipped: [Span], sentence: [Word], heading: Text?) -> List<S
   }
 
   if starts.is_empty() { return skipped }
-  has_thousands = heading is some(deposit) and words.digit_count(deposit) >= year_digits
-  possible = numerals.possible_deposits(sentence, has_thousands)
+  var numbering = Numbering.short
+  if heading is some(deposit) { numbering.allow_for(deposit) }
+  possible = numerals.possible_deposits(sentence, numbering)
     + sentence.filter_map(word => deposit_in_figure(word))
   if not has_two_deposits(possible, heading) { return skipped }
 
@@ -242,7 +243,7 @@ fn is_same_quality(sentence: [Word], start: Size, end: Size) -> Bool {
 // This goes by the statements alone, so it finds a number however the reader came to pass it over.
 fn left_out_of(reading: Reading, sentence: [Word]) -> List<Span> {
   claim if not reading.statements.is_empty() {
-    every word in numerals.possible_deposits(sentence, in_thousands(reading.statements)) {
+    every word in numerals.possible_deposits(sentence, numbering_in(reading.statements)) {
       result.has(word.span) or accounts_for(reading, word)
     }
   }
@@ -258,13 +259,17 @@ fn left_out_of(reading: Reading, sentence: [Word]) -> List<Span> {
     counted.add(statement.object)
   }
 
-  numerals.possible_deposits(sentence, in_thousands(reading.statements))
+  numerals.possible_deposits(sentence, numbering_in(reading.statements))
     .filter(word => not (counted.has(word.text) or reading.years.has(word.span)))
     .map(word => word.span)
 }
 
-fn in_thousands(statements: [Statement]) -> Bool {
-  statements.any(statement => {
-    max(words.digit_count(statement.subject), words.digit_count(statement.object)) >= year_digits
-  })
+fn numbering_in(statements: [Statement]) -> Numbering {
+  var numbering = Numbering.short
+  for statement in statements {
+    numbering.allow_for(statement.subject)
+    numbering.allow_for(statement.object)
+  }
+
+  numbering
 }

@@ -37,7 +37,7 @@ fn predicate_with(found: Verb, subjects: [Text], rest: [Word]) -> Predicate? {
   list = rest[found.size..]
   objects = try objects_in(list)
   var said = Predicate { size: found.size + objects.size, verb: found }
-  if found.is_of_time and subjects.any(subject => words.digit_count(subject) < year_digits) {
+  if found.is_of_time and subjects.any(subject => not numerals.is_in_thousands(subject)) {
     said.sort_out_years(list, objects.ends)
   } else {
     said.objects = objects.numbers

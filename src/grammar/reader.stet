@@ -49,7 +49,7 @@ fn Reader.read_rest(edit self, sentence: [Word]) {
 // A remark inside a list can hold a statement or a denial, as one after the list can.
 fn Reader.read_remarks(edit self, list: [Word]) {
   if not list.any(word => word.text == "(") { return }
-  var inner = Reader { cues: @cues }
+  var inner = Reader { cues: copy @cues }
   swap(edit @reading, edit inner.reading)
   while list[inner.at..].find_where(word => word.text == "(") is some(distance) {
     inner.at += distance

@@ -66,9 +66,7 @@ pub fn opening_subject(sentence: [Word]) -> Text? {
     and not goes_either_way(sentence)
     and not contains_verb_or_person(name)
     and not vocabulary.is_guess(name)
-    and every at in 0..name.size {
-      numerals.end_of_other(sentence, at, has_thousands: true) is none
-    }
+    and every at in 0..name.size { numerals.end_of_sure_other(sentence, at) is none }
 
   is_subject = described_in(sentence) is not none or makes_subject(sentence[named.size..])
   if is_name and is_subject { named.numbers[0] } else { none }
@@ -155,7 +153,7 @@ pub fn subjects_in(sentence: [Word]) -> List<Text> {
     if inversion(sentence[at..]) is some(inverted) {
       found.extend(inverted.subjects.numbers)
       at += inverted.verb_at + 1 + inverted.subjects.size
-    } else if numerals.end_of_other(sentence, at, has_thousands: true) is some(end) {
+    } else if numerals.end_of_sure_other(sentence, at) is some(end) {
       at = end
     } else if word.is_number() and whole_list(sentence[at..]) is some(listed) {
       found.extend(listed.numbers.last_items(subject_count(sentence, at, listed)))

@@ -93,7 +93,7 @@ fn Reader.read_participle(edit self, subjects: [Text], sentence: [Word], start: 
 
 // Finds "cutting 10" and its position, in a description that runs on from `start`.
 fn participle(subjects: [Text], sentence: [Word], start: Size) -> (Size, Predicate)? {
-  has_thousands = subjects.any(subject => words.digit_count(subject) >= year_digits)
+  numbering = Numbering.of(subjects)
   verb_at = start + aside_size(sentence[start..])
   var at = start, is_denied = false
   while sentence.get(at) is some(word) {
@@ -106,7 +106,7 @@ fn participle(subjects: [Text], sentence: [Word], start: Size) -> (Size, Predica
     }
 
     is_denied = vocabulary.is_denial(word.text) or (is_denied and word.text != "but")
-    other_end = numerals.end_of_other(sentence, at, has_thousands)
+    other_end = numerals.end_of_other(sentence, at, numbering)
     if other_end is none and at != verb_at and changes_subject(sentence, at) { return none }
     at = other_end else (at + 1)
   }
