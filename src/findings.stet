@@ -160,7 +160,7 @@ fn mentions_in(sentence: [Word], reading: Reading, deposits: Map<Text, Size>) ->
   var mentions = List<Mention>()
   for at, word in sentence {
     if not word.is_number() { continue }
-    if sentence.get(at + 1) is some(next) and vocabulary.units.has(next.text) { continue }
+    if sentence.get(at + 1) is some(next) and vocabulary.sure_units.has(next.text) { continue }
     if word.kind is :number and sentence.get(at - 1)?.text == "ad" { continue }
     if deposits.get(word.text) is some(deposit) and not reading.years.has(word.span) {
       is_left_out = reading.left_out.has(word.span)

@@ -27,7 +27,7 @@ pub fn end_of(sentence: [Word], start: Size) -> Size? {
 // As "20cm" does.
 fn ends_with_unit(figure: Str) -> Bool {
   last_digit = figure.bytes.find_last_where(byte => byte.is_digit()) else return false
-  vocabulary.all_units.has(figure[last_digit + 1..])
+  vocabulary.possible_units.has(figure[last_digit + 1..])
 }
 
 pub fn starts_with_unit(rest: [Word]) -> Bool { end_of_unit(rest, 0) is not none }
@@ -35,14 +35,14 @@ pub fn starts_with_unit(rest: [Word]) -> Bool { end_of_unit(rest, 0) is not none
 fn end_of_unit(sentence: [Word], at: Size) -> Size? {
   (next, then) = (text_at(sentence, at), text_at(sentence, at + 1))
   match next {
-    "(" if vocabulary.all_units.has(then) and text_at(sentence, at + 2) == ")" => at + 3
-    "square" | "sq" | "cubic" if vocabulary.all_units.has(then) => at + 2
-    _ if words.fractions.has(next) and vocabulary.all_units.has(then) => at + 2
+    "(" if vocabulary.possible_units.has(then) and text_at(sentence, at + 2) == ")" => at + 3
+    "square" | "sq" | "cubic" if vocabulary.possible_units.has(then) => at + 2
+    _ if words.fractions.has(next) and vocabulary.possible_units.has(then) => at + 2
     "and" if then == "a" and words.fractions.has("and a {text_at(sentence, at + 2)}") => at + 3
     "in" if is_inches(sentence, at) => at + 1
     "\"" | "”" | "'" | "’" if not opens_quotation(sentence[..at]) => at + 1
-    _ if vocabulary.all_units.has(next) => at + 1
-    _ if vocabulary.sizes.has(next) and is_break(sentence, at + 1) => at + 1
+    _ if vocabulary.possible_units.has(next) => at + 1
+    _ if vocabulary.sizes_after_amount.has(next) and is_break(sentence, at + 1) => at + 1
     else => none
   }
 }
@@ -50,7 +50,10 @@ fn end_of_unit(sentence: [Word], at: Size) -> Size? {
 // The "in" of "4 in high" and "a 4 in thick lens" is, but that of "15 in high ground" needn't be.
 fn is_inches(sentence: [Word], at: Size) -> Bool {
   next = text_at(sentence, at + 1)
-  if not vocabulary.sizes.has(next) { return next is "" | "." | "," | ")" | "of" | "down" }
+  if not vocabulary.sizes_after_amount.has(next) {
+    return next is "" | "." | "," | ")" | "of" | "down"
+  }
+
   is_break(sentence, at + 2)
     or vocabulary.followers.has(text_at(sentence, at + 2))
     or vocabulary.articles.has(text_at(sentence, at - 2))
@@ -115,7 +118,7 @@ fn end_of_hedge(sentence: [Word], start: Size) -> Size? {
 pub fn end_of_spelled(sentence: [Word], start: Size) -> Size? {
   var at = start
   while vocabulary.spelled_amounts.has(text_at(sentence, at)) { at += 1 }
-  if at > start and vocabulary.all_units.has(text_at(sentence, at)) { at + 1 } else { none }
+  if at > start and vocabulary.possible_units.has(text_at(sentence, at)) { at + 1 } else { none }
 }
 
 // Passes over "thick", "in size" or "in maximum depth", if one is at this position.
@@ -123,7 +126,10 @@ fn end_of_size(sentence: [Word], start: Size) -> Size {
   last = if text_at(sentence, start) == "in" { start + 2 } else { start }
   for at in start..=last {
     word = text_at(sentence, at)
-    if vocabulary.sizes.has(word) or word is "size" | "extent" | "volume" { return at + 1 }
+    if vocabulary.sizes_after_amount.has(word) or word is "size" | "extent" | "volume" {
+      return at + 1
+    }
+
     if vocabulary.articles.has(word) { break }
   }
 
@@ -136,5 +142,5 @@ fn end_of_dimension(sentence: [Word], start: Size) -> Size? {
   while vocabulary.approximations.has(text_at(sentence, at)) { at += 1 }
   end = try end_of(sentence, at)
   name = if text_at(sentence, end) == "in" { end + 1 } else { end }
-  if vocabulary.sizes.has(text_at(sentence, name)) { name + 1 } else { end }
+  if vocabulary.sizes_after_amount.has(text_at(sentence, name)) { name + 1 } else { end }
 }

@@ -193,7 +193,7 @@ fn may_be_dated(sentence: [Word], at: Size) -> Bool {
   is_cited or vocabulary.dated_events.has(before) or match before {
     "in" | "from" | "before" | "after" | "between" | "about" | "around" | "a" | "an" | "the" => true
     "of" => not vocabulary.deposit_parts.has(text_at(sentence, at - 2))
-    "," | "and" | "&" => not vocabulary.verbs.has(text_at(sentence, at + 1))
+    "," | "and" | "&" => not vocabulary.sure_verbs.has(text_at(sentence, at + 1))
       and end_of_last_time_phrase(sentence[..at]) is not none
     else => end_of_last_time_phrase(sentence[..at]) == at
   }

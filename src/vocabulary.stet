@@ -1,4 +1,9 @@
 // The English that the editor knows.
+//
+// Units, verbs, prepositions and hollows each have a `sure_` list, whose words are trusted with
+// little or no look at those around them. Each also has a `possible_` list, which has those and
+// more, for the rules that look closer or that can afford a mistake. Add a word to just one list:
+// the sure one, unless it has another meaning in field notes.
 import ./words { Word }
 
 // What a phrase says of the deposit before it, compared with the one after it.
@@ -18,7 +23,7 @@ pub fn Phrase.needs_verb(self) -> Bool {
 }
 
 // Other words can come before its last, as in "lies directly on".
-pub fn Phrase.can_split(self) -> Bool { @words is [_, .., last] and prepositions.has(last) }
+pub fn Phrase.can_split(self) -> Bool { @words is [_, .., last] and sure_prepositions.has(last) }
 
 fn phrases_for(sense: Sense, listed: Str, is_of_time: Bool = false) -> List<Phrase> {
   listed.split(',')
@@ -146,7 +151,7 @@ pub const other_numbered_things = set_of("""
   sections squares trenches spit spits test-pit test-pits trial-pit trial-pits
   """)
 
-// A bare number after one of these is no deposit either.
+// A bare number after one of these is no deposit, as in "area 3", but "the burnt area (3)" is one.
 pub const labels = set_of("""
   area areas site sites phase phases quadrant quadrants grid transect transects sondage
   sondages core cores bucket buckets box boxes photograph photographs sheet sheets page pages p pp
@@ -162,7 +167,7 @@ pub const deposit_parts = set_of("""
   """)
   .union(deposit_nouns)
 
-// Places that are like a trench.
+// Places that are like a trench, so that "8 = 9 in the baulk" says where they're the same.
 pub const site_places = set_of("""
   trench trenches test-pit test-pits trial-pit trial-pits tp spit spits sondage sondages square
   squares quadrant quadrants areas section sections baulk baulks transect transects grid site sites
@@ -189,7 +194,7 @@ pub const months = set_of("""
 pub const dating_words =
   set_of("since until till during circa dated year spring summer autumn winter")
 
-// Or after one of these and "in", "of" or "to".
+// A year can come after one of these and "in", "of" or "to", as in "dug in 1998".
 pub const dated_events =
   set_of("dug excavated surveyed backfilled dates dating").union(dating_words)
 
@@ -210,17 +215,39 @@ pub const plural_verbs = set_of("""
   predate postdate
   """)
 
-// Besides the phrases of order, these show that a clause has a verb of its own.
-
-pub const verbs = set_of("abuts contained consisted abutted does did doesn't doesn’t")
+// One of these makes a subject of the number before it, which then joins no list of objects, as in
+// "9 overlies 14 and 15 in the north contains bone".
+pub const sure_verbs = set_of("abuts contained consisted abutted does did doesn't doesn’t")
   .union(description_verbs)
   .union(plural_verbs)
 
-// So do these, though some can be nouns too.
+// These come between the sure verbs and the possible ones, and some can be nouns. One keeps a
+// number out of a list only where a remark or a "with" has put that in doubt, as in "9 overlies 14
+// (ash) and 15 in the north slopes down".
 pub const likely_verbs = set_of("""
   = cut lies lay sits rests overlay underlay slopes dips thins thickens runs extends continues
   produced
   """)
+
+const auxiliaries =
+  set_of("do does did can cannot may might must will could would should seems appears")
+
+// These show what a sentence is about, so that "13 yielded bone" can head an entry or end one.
+// Being here doesn't make a verb end a list of objects.
+const possible_verbs = set_of("""
+  adjoins becomes belongs butts dates dipped disappears ends extended fades forms gave goes grades
+  had held holds includes joins lacks looked looks meets merges needs occupies peters ran remains
+  represents resembles rises seemed shows sloped slumps spreads stops surrounds survives tapers
+  touches yielded yields
+  """)
+  .union(sure_verbs)
+  .union(likely_verbs)
+  .union(auxiliaries)
+
+// Any verb that's known, apart from most of the phrases of order. A colon only stands in for one.
+pub fn is_possible_verb(word: Str) -> Bool {
+  (possible_verbs.has(word) and word != ":") or is_denied_verb(word)
+}
 
 // A statement can only start a sentence or follow one of these.
 pub const clause_openers =
@@ -241,42 +268,51 @@ pub const followers = set_of(
   `, ; : . ! ? ( ) - – — & and or but which while whereas where because so`
 ).union(set_of("in at on to along across near towards throughout here there too directly"))
 
-pub const sizes =
+// These finish a measurement, as in "20 cm thick" and "2 m in length". They can make one of a
+// number that has no unit, as in "2 across".
+pub const sizes_after_amount =
   set_of("thick deep wide long high tall across thickness depth width length height diameter")
 
-// A label with one of these is followed by measurements.
-pub const measures = set_of("""
+// The names of things that are measured. One anywhere in the label before a colon shows that
+// measurements follow, as in "Depth of each: 3 = 20".
+pub const measurement_labels = set_of("""
   size sizes dimensions thickness thicknesses depth depths width widths length lengths height
   heights diameter diameters weight weights volume volumes ph
   """)
 
-// "20 to", "20 in" and so on compare a size or a quality if a number or a dimension comes next.
+// The qualities that aren't measured. A new one goes here, and so is in both of the next two lists.
+const unmeasured_qualities =
+  set_of("shape colour color texture composition appearance character age date")
+
+// After a number and "in", one of these keeps the number from being the object of any phrase, as in
+// "9 is over 14 in weight".
+pub const qualities_after_in =
+  set_of("size weight volume").union(unmeasured_qualities).union(sizes_after_amount)
+
+// Two deposits can share one of these and still be two, as in "8 and 9 are the same kind". This
+// list bears only on sameness, so "9 overlies 14 in level 2" counts.
+pub const shared_qualities = set_of("content consistency compaction kind sort type level")
+  .union(unmeasured_qualities)
+  .union(measurement_labels)
+
+// "20 to", "20 in" and so on start a range or a comparison, if a number or a quality comes next.
 pub const range_marks = set_of("to in - – —")
 
-pub const dimensions = set_of("""
-  . , size weight volume shape colour color texture composition appearance character age date
-  """)
-  .union(sizes)
-
-// Two deposits can share one of these, and still be two.
-pub const qualities = set_of("""
-  shape colour color texture composition content appearance character age date consistency
-  compaction kind sort type level
-  """)
-  .union(measures)
-
-pub const units = set_of("""
+// One of these shows by itself that the number before it is no deposit. The caret goes by this
+// list, and so does an object with brackets after it, as in "9 is over 2 (cm down)".
+pub const sure_units = set_of("""
   % ° mm cm m g kg l ml ft inch inches feet metres meters litres liters percent years bp
   """)
   .union(Set.of(words.fractions))
 
-// Some of the others have a second meaning, as in "14 (foot of the slope)".
-pub const all_units = set_of("""
+// These count only where a whole measurement or its label is being read, since some have a second
+// meaning, as in "14 (foot of the slope)".
+pub const possible_units = set_of("""
   millimetre millimetres millimeter millimeters centimetre centimetres centimeter centimeters cms
-  metre meter km foot yard yards \u{2033} ′ m2 m3 cm2 cm3 litre liter gram grams kilo kilos kilograms lb
-  lbs oz degree degrees minutes hours days weeks months am pm
+  metre meter km foot yard yards \u{2033} ′ m2 m3 cm2 cm3 litre liter gram grams kilo kilos
+  kilograms lb lbs oz degree degrees minutes hours days weeks months am pm
   """)
-  .union(units)
+  .union(sure_units)
 
 pub const written_fractions = set_of("1/2 1/3 2/3 1/4 3/4 ½ ⅓ ⅔ ¼ ¾")
 
@@ -289,24 +325,25 @@ pub const amount_joints = set_of("to - – — x × by ±")
 pub const approximations =
   set_of("about around roughly approximately approx c ca . ~ nearly only up to over under")
 
-// These never describe a deposit, so "the bone from layer 3" isn't layer 3.
-pub const prepositions = set_of("""
+// These end a deposit's name, so "the bone from layer 3" isn't layer 3.
+pub const sure_prepositions = set_of("""
   of from in into inside within outside on onto at by to with without for near beside between among
   around against along across behind through towards like unlike except than as that which where
   """)
 
-// A deposit's name can have one of these, as "the opposite wall 3" does.
-const other_prepositions = set_of("""
+// These only show that a description has moved on to something else, as in "6 is sand opposite a
+// slab overlying 7". A deposit's name can have one, as "the opposite wall 3" does.
+const possible_prepositions = set_of("""
   about after alongside amid amidst amongst atop before besides beyond despite during following
   including opposite since throughout till toward until upon via
   """)
   .union(places)
+  .union(sure_prepositions)
 
 // "Round" is one in "round the stone", but not in "a round pit".
-pub fn starts_with_preposition(rest: [Word]) -> Bool {
+pub fn starts_with_possible_preposition(rest: [Word]) -> Bool {
   word = words.text_at(rest, 0)
-  prepositions.has(word)
-    or other_prepositions.has(word)
+  possible_prepositions.has(word)
     or (word is "round" | "up" | "down" | "off" | "past"
       and determiners.has(words.text_at(rest, 1)))
 }
@@ -319,10 +356,11 @@ const doubts = set_of("""
   tbc believe reckon hypothesis tentatively provisionally
   """)
 
-// So do these, unless a word comes next. "A possible hearth" doubts what it is, not where it lies.
+// One of these makes a guess unless a word comes next. "A possible hearth" doubts what it is, not
+// where it lies.
 const doubting_adjectives = set_of("possible probable tentative provisional")
 
-// And so does one of these after a denial, as in "14 lies under 9 (not yet confirmed)".
+// One of these makes a guess after a denial, as in "14 lies under 9 (not yet confirmed)".
 const certainties = set_of("sure certain clear confirmed proved proven true")
 
 pub fn is_guess(sentence: [Word]) -> Bool {
@@ -348,9 +386,6 @@ pub fn is_denial(word: Str) -> Bool { denials.has(word) or is_denied_verb(word) 
 
 fn is_denied_verb(word: Str) -> Bool { word.ends_with("n't") or word.ends_with("n’t") }
 
-const auxiliaries =
-  set_of("do does did can cannot may might must will could would should seems appears")
-
 pub const hedging_adverbs = set_of("""
   not never perhaps maybe possibly probably presumably apparently likely tentatively provisionally
   """)
@@ -361,22 +396,5 @@ pub fn leads_to_verb(word: Str) -> Bool {
     or auxiliaries.has(word)
     or hedging_adverbs.has(word)
     or word is "to" | "be"
-    or is_denied_verb(word)
-}
-
-// These too show that the number before them is a subject, and not a count.
-const deposit_verbs = set_of("""
-  adjoins becomes belongs butts dates dipped disappears ends extended fades forms gave goes grades
-  had held holds includes joins lacks looked looks meets merges needs occupies peters ran remains
-  represents resembles rises seemed shows sloped slumps spreads stops surrounds survives tapers
-  touches yielded yields
-  """)
-
-// Any verb that's known, apart from most of the phrases of order.
-pub fn is_verb(word: Str) -> Bool {
-  (verbs.has(word) and word != ":")
-    or likely_verbs.has(word)
-    or deposit_verbs.has(word)
-    or auxiliaries.has(word)
     or is_denied_verb(word)
 }

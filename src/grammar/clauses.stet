@@ -51,7 +51,7 @@ fn places_next_clause(rest: [Word]) -> Bool {
   after = rest[start + listed.size..]
   clause = first_clause(if text_at(after, 0) == "," { after[1..] } else { after })
   contains_person(clause)
-    or (clause.size > 0 and clause[1..].any(word => vocabulary.verbs.has(word.text)))
+    or (clause.size > 0 and clause[1..].any(word => vocabulary.sure_verbs.has(word.text)))
 }
 
 // Whether the number that ends these words says where or when, as in "trench 2" or "In 1998".
@@ -59,7 +59,7 @@ fn sets_scene(run: [Word]) -> Bool {
   opener = run.find_last_where(word => vocabulary.ends_clause(word.text))
   first = text_at(run, if opener is some(at) { at + 1 } else { 0 })
   noun = text_at(run, run.size - 2)
-  vocabulary.prepositions.has(first)
+  vocabulary.sure_prepositions.has(first)
     or vocabulary.places.has(first)
     or (vocabulary.labels.has(noun) and not noun.ends_with("s"))
 }

@@ -16,7 +16,7 @@ fn mentions_hollow(run: [Word]) -> Bool {
   any at in 1..run.size {
     vocabulary.sure_hollows.has(run[at - 1].text)
       and (run[at].kind is not :word
-        or vocabulary.prepositions.has(run[at].text)
+        or vocabulary.sure_prepositions.has(run[at].text)
         or vocabulary.approximations.has(run[at].text))
   }
 }
@@ -55,7 +55,7 @@ pub fn hollows_in(sentence: [Word]) -> Set<Text> {
       if says_what {
         stage = :describing
         if describes_hollow(sentence, at + 1, subjects.size > 1) { found.extend(subjects) }
-      } else if vocabulary.verbs.has(word.text) or phrase_size(sentence[at..]) is not none {
+      } else if vocabulary.sure_verbs.has(word.text) or phrase_size(sentence[at..]) is not none {
         stage = :past
       }
 
@@ -95,7 +95,7 @@ fn follows_hollow(sentence: [Word], at: Size) -> Bool {
   start = name_start(sentence, at)
   at == 1
     or vocabulary.articles.has(sentence[start].text)
-    or vocabulary.prepositions.has(text_at(sentence, start - 1))
+    or vocabulary.sure_prepositions.has(text_at(sentence, start - 1))
     or (start > 0 and phrase_size(sentence[start - 1..start]) is not none)
     or starts_with_possible_verb(sentence[at + 1..])
 }
@@ -113,7 +113,8 @@ fn describes_hollow(sentence: [Word], start: Size, is_several: Bool) -> Bool {
       "near" => text_at(rest, 1) is "circular" | "vertical" | "square" | "rectangular"
       "," | "and" | "(" | "/" | "-" | "–" | "?" => true
       "containing" => false
-      _ if vocabulary.starts_with_preposition(rest) or phrase_size(rest) is not none => false
+      _ if vocabulary.starts_with_possible_preposition(rest) or phrase_size(rest) is not none =>
+        false
       text => text.ends_with("ing") or vocabulary.fillers.has(text) or is_description(rest)
     }
 
@@ -140,7 +141,7 @@ fn is_hollow_itself(sentence: [Word], at: Size) -> Bool {
     _ if next.is_numeric() => measurements.end_of(sentence, at + 1) is not none
     text if text.ends_with("ing") => not vocabulary.nouns_in_ing.has(text)
     text => is_at_break(after)
-      or vocabulary.starts_with_preposition(after)
+      or vocabulary.starts_with_possible_preposition(after)
       or vocabulary.approximations.has(text)
       or vocabulary.names_compass_point(text)
       or text.ends_with("ed")

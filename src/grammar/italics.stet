@@ -58,7 +58,7 @@ fn has_unspaced_list(sentence: [Word], start: Size) -> Bool {
 fn is_between_deposits(sentence: [Word], start: Size, end: Size) -> Bool {
   size = name_size(sentence[end..], is_first: true) else return false
   sentence[..start].any(word => word.is_number() or word.text is "it" | "this")
-    and not vocabulary.units.has(text_at(sentence, end + size))
+    and not vocabulary.sure_units.has(text_at(sentence, end + size))
 }
 
 // Whether the phrase that ends here is like the one in "Under 8 is probably 10".
@@ -228,13 +228,13 @@ fn is_before_amount(sentence: [Word], end: Size, possible: [Word]) -> Bool {
 fn is_same_quality(sentence: [Word], start: Size, end: Size) -> Bool {
   before = text_at(sentence, start - 1)
   if before is "has" | "have" | "had"
-      or (vocabulary.prepositions.has(before) and before is not "of" | "as") {
+      or (vocabulary.sure_prepositions.has(before) and before is not "of" | "as") {
     return true
   }
 
   for at in end..sentence.size {
     if not is_description(sentence[at..]) { break }
-    if vocabulary.qualities.has(sentence[at].text) { return true }
+    if vocabulary.shared_qualities.has(sentence[at].text) { return true }
   }
 
   text_at(sentence, end) != "in" and is_measure(sentence[end..])

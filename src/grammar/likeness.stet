@@ -63,11 +63,11 @@ fn is_respect(rest: [Word]) -> Bool {
   if text_at(rest, 0) != "in" or text_at(rest, 1) == "which" { return false }
   for at in 1..rest.size {
     word = rest[at].text
-    if vocabulary.qualities.has(word) { break }
+    if vocabulary.shared_qualities.has(word) { break }
     if names_place(rest, at) { return false }
     if at > 1
         and word != "of"
-        and (vocabulary.ends_clause(word) or vocabulary.prepositions.has(word)) {
+        and (vocabulary.ends_clause(word) or vocabulary.sure_prepositions.has(word)) {
       break
     }
   }
@@ -78,7 +78,7 @@ fn is_respect(rest: [Word]) -> Bool {
 // A word such as B2 does. "Area" does in "in area C" and "in this area", but not in "in area".
 fn names_place(phrase: [Word], at: Size) -> Bool {
   word = phrase[at]
-  if vocabulary.qualities.has(text_at(phrase, at + 1)) { return false }
+  if vocabulary.shared_qualities.has(text_at(phrase, at + 1)) { return false }
   if word.text is "area" | "part" {
     return text_at(phrase, at - 1) is not "in" | "surface" or not is_at_break(phrase[at + 1..])
   }
@@ -103,7 +103,7 @@ fn measured_from(sentence: [Word]) -> Size? {
 // The "deep" of "deep sondage" doesn't, and nor does the M of "trench M".
 fn names_measure(sentence: [Word], at: Size) -> Bool {
   word = sentence[at].text
-  if vocabulary.measures.has(word) { return true }
+  if vocabulary.measurement_labels.has(word) { return true }
   if sentence[at].kind is :figure {
     return measurements.end_of(sentence, at) == at + 1 and not is_time(word)
   }
@@ -111,10 +111,10 @@ fn names_measure(sentence: [Word], at: Size) -> Bool {
   is_letter_name = word is "g" | "l" | "m"
     and sentence.get(at - 1)?.kind == :word
     and text_at(sentence, at - 1) != "in"
-  (vocabulary.sizes.has(word) or vocabulary.all_units.has(word))
+  (vocabulary.sizes_after_amount.has(word) or vocabulary.possible_units.has(word))
     and not is_time(word)
     and not is_letter_name
-    and (vocabulary.units.has(word)
+    and (vocabulary.sure_units.has(word)
       or text_at(sentence, at - 1) == "in"
       or sentence.get(at - 1)?.is_numeric() == true
       or sentence.get(at + 1)?.kind != :word)

@@ -70,7 +70,7 @@ fn is_description(rest: [Word]) -> Bool {
   word = rest[0]
   word.kind is :word
     and not word.text.ends_with("ing")
-    and not vocabulary.prepositions.has(word.text)
+    and not vocabulary.sure_prepositions.has(word.text)
     and not vocabulary.clause_openers.has(word.text)
     and not vocabulary.fillers.has(word.text)
     and not vocabulary.is_denial(word.text)
@@ -141,13 +141,15 @@ fn can_follow_object(rest: [Word]) -> Bool {
 fn is_measure(rest: [Word]) -> Bool {
   (next, then) = (text_at(rest, 0), text_at(rest, 1))
   if vocabulary.range_marks.has(next) {
+    quality = if then is "its" | "their" { text_at(rest, 2) } else { then }
     return rest.get(1)?.kind is some(:number | :figure)
-      or vocabulary.dimensions.has(if then is "its" | "their" { text_at(rest, 2) } else { then })
+      or vocabulary.qualities_after_in.has(quality)
+      or quality is "." | ","  // "4 in." is inches.
   }
 
   match next {
     "across" => rest.get(1)?.kind is none | some(:mark)
-    "(" => vocabulary.units.has(then)
+    "(" => vocabulary.sure_units.has(then)
     "and" => then is "1/2" | "1/3" | "2/3" | "1/4" | "3/4"
     else => false
   }
@@ -160,7 +162,7 @@ fn gives_unit(remark: [Word]) -> Bool {
 
 // "At no point" does, but not "in no. 2 trench".
 fn denies_place(rest: [Word]) -> Bool {
-  vocabulary.prepositions.has(text_at(rest, 0))
+  vocabulary.sure_prepositions.has(text_at(rest, 0))
     and text_at(rest, 1) == "no"
     and text_at(rest, 2) != "."
 }

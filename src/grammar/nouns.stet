@@ -40,7 +40,7 @@ fn is_noun_in_passing(sentence: [Word], at: Size) -> Bool {
 
   if at == 0 or vocabulary.leads_to_verb(before) { return false }
   word == "fill"
-    or vocabulary.prepositions.has(before)
+    or vocabulary.sure_prepositions.has(before)
     or before.ends_with("ed")
     or before.ends_with("ing")
     or vocabulary.recording_verbs.has(before)
@@ -90,7 +90,7 @@ fn names_fill_of(sentence: [Word], at: Size, phrase: vocabulary.Phrase) -> Bool 
   }
 
   before = text_at(sentence, start - 1)
-  if vocabulary.prepositions.has(before) and before is not "as" | "of" { return true }
+  if vocabulary.sure_prepositions.has(before) and before is not "as" | "of" { return true }
   not sentence[..at].any(word => word.is_number() or word.text is "it" | "this")
     and (opens_own_clause(phrase, sentence[at + phrase.words.size..])
       or (before.ends_with("ed") and before != "formed")
@@ -115,17 +115,17 @@ fn names_unnumbered_deposit(sentence: [Word], at: Size) -> Bool {
   is_direction =
     word.starts_with("cut") and next is "in" | "from" | "across" | "along" | "to" | "at"
   is_at_break(sentence[at + 1..])
-    or vocabulary.is_verb(next)
+    or vocabulary.is_possible_verb(next)
     or next.ends_with("ed")
     or (next.ends_with("ing") and not next.ends_with("thing") and next != "underlying")
-    or (vocabulary.prepositions.has(next) and not is_direction)
+    or (vocabulary.sure_prepositions.has(next) and not is_direction)
 }
 
 // Passes over "(wet)", ", in the north,", "20 cm down" or "deeply", if one is at this position.
 fn end_of_insertion(sentence: [Word], start: Size) -> Size {
   rest = sentence[start..]
   if measurements.end_of(sentence, start) is some(end) {
-    return if vocabulary.prepositions.has(text_at(sentence, end)) { end } else { end + 1 }
+    return if vocabulary.sure_prepositions.has(text_at(sentence, end)) { end } else { end + 1 }
   }
 
   if text_at(rest, 0) == "," and rest[1..].find_where(word => word.text == ",") is some(size) {

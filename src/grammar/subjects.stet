@@ -35,7 +35,7 @@ fn ends_with_item(run: [Word]) -> Bool {
   before = run[..run.size - 1].last_where(word => not vocabulary.deposit_nouns.has(word.text))
     else return true
   vocabulary.ends_clause(before.text)
-    or vocabulary.prepositions.has(before.text)
+    or vocabulary.sure_prepositions.has(before.text)
     or vocabulary.other_numbered_things.has(before.text)
 }
 
@@ -94,7 +94,7 @@ pub fn opening_gap(sentence: [Word]) -> Gap? {
   }
 
   if text_at(after, 0) == ":" { return none }
-  if lead.any(word => vocabulary.is_verb(word.text)) { return :subject }
+  if lead.any(word => vocabulary.is_possible_verb(word.text)) { return :subject }
   if goes_either_way(sentence) or tells_of_digging(sentence) or described_in(sentence) is not none {
     return none
   }
@@ -183,7 +183,7 @@ fn subject_count(sentence: [Word], at: Size, listed: Deposits) -> Size {
 
   last = text_at(before, before.size - 1)
   may_open_clause = vocabulary.ends_clause(last) or last == "as"
-  if follows_phrase or (vocabulary.prepositions.has(last) and not may_open_clause) {
+  if follows_phrase or (vocabulary.sure_prepositions.has(last) and not may_open_clause) {
     starts_clause = listed.numbers.size > 1
       and makes_subject(after)
       and (follows_phrase or not starts_with_plural_verb(after))
@@ -228,12 +228,12 @@ fn comes_first(before: [Word]) -> Bool {
 // As "Beside it is", "There is" and the "Is" of a question do, but not "The depth is".
 fn ends_with_inverted_verb(run: [Word]) -> Bool {
   lead = before_verb(run)
-  if not run[lead.size..].any(word => vocabulary.is_verb(word.text)) { return false }
+  if not run[lead.size..].any(word => vocabulary.is_possible_verb(word.text)) { return false }
   if text_at(lead, lead.size - 1) is "" | "there" | "here" | "so" { return true }
   opener = lead.find_last_where(word => vocabulary.ends_clause(word.text))
   for at in (if opener is some(found) { found + 1 } else { 0 })..lead.size {
     word = lead[at].text
-    if vocabulary.prepositions.has(word) or phrase_size(lead[at..]) is not none { return true }
+    if vocabulary.sure_prepositions.has(word) or phrase_size(lead[at..]) is not none { return true }
     if not vocabulary.leads_to_verb(word) { break }
   }
 
@@ -255,7 +255,7 @@ fn is_count(sentence: [Word], at: Size) -> Bool {
   for place, word in after {
     is_counted = word.kind is :word
       and not vocabulary.followers.has(word.text)
-      and not vocabulary.prepositions.has(word.text)
+      and not vocabulary.sure_prepositions.has(word.text)
       and not vocabulary.articles.has(word.text)
     if not is_counted { break }
     if place > 0 and vocabulary.plural_verbs.has(word.text) { return true }

@@ -14,7 +14,9 @@ fn makes_subject(after: [Word]) -> Bool {
   if starts_with_possible_verb(rest) { return true }
   clause = first_clause(rest)
   first = text_at(clause, 0)
-  (vocabulary.followers.has(first) or vocabulary.prepositions.has(first) or first.ends_with("ly"))
+  (vocabulary.followers.has(first)
+      or vocabulary.sure_prepositions.has(first)
+      or first.ends_with("ly"))
     and (reaches_verb_past_asides(rest)
       or (contains_verb_or_person(clause) and not contains_person(clause)))
 }
@@ -22,7 +24,7 @@ fn makes_subject(after: [Word]) -> Bool {
 // A phrase of order counts too, but not "fills" in "2 fills were seen", or "below" in "below: 12".
 fn starts_with_possible_verb(rest: [Word]) -> Bool {
   for at, word in rest {
-    if vocabulary.is_verb(word.text) and text_at(rest, at - 1) != "in" { return true }
+    if vocabulary.is_possible_verb(word.text) and text_at(rest, at - 1) != "in" { return true }
     if vocabulary.phrase_starting(rest[at..]) is some(phrase) {
       next = rest.get(at + phrase.words.size) else return false
       return next.kind is not :mark and not vocabulary.plural_verbs.has(next.text)
@@ -71,7 +73,7 @@ fn clause_has_plural_verb(rest: [Word]) -> Bool {
 // subject of its own.
 fn clause_has_sure_verb(rest: [Word]) -> Bool {
   clause = first_clause(rest)
-  end = clause.find_where(word => vocabulary.verbs.has(word.text)) else return false
+  end = clause.find_where(word => vocabulary.sure_verbs.has(word.text)) else return false
   not contains_person(clause[..=end])
 }
 
@@ -81,7 +83,7 @@ fn clause_has_likely_verb(rest: [Word]) -> Bool {
   any at in 1..clause.size {
     vocabulary.likely_verbs.has(clause[at - 1].text)
       and not vocabulary.articles.has(text_at(clause, at - 2))
-      and not vocabulary.prepositions.has(text_at(clause, at - 2))
+      and not vocabulary.sure_prepositions.has(text_at(clause, at - 2))
   }
 }
 
@@ -112,7 +114,7 @@ fn reaches_verb_past_with(after: [Word], place: Place) -> Bool {
     if text_at(part, 0) is not "," | "and" { return false }
     part = part[1..]
     starts_clause = verb(part) is not none
-      or vocabulary.verbs.has(text_at(part, 0))
+      or vocabulary.sure_verbs.has(text_at(part, 0))
       or vocabulary.likely_verbs.has(text_at(part, 0))
       or name_size(part, is_first: true) is not none
     if starts_clause or text_at(part, 0) is "and" | "it" { return false }
@@ -124,10 +126,10 @@ fn reaches_verb_past_with(after: [Word], place: Place) -> Bool {
 // Whether these words have a possible verb, or a person to be the subject of one.
 fn contains_verb_or_person(run: [Word]) -> Bool {
   contains_person(run) or any at, word in run {
-    vocabulary.is_verb(word.text)
+    vocabulary.is_possible_verb(word.text)
       and word.text != "cut"
       and not vocabulary.articles.has(text_at(run, at - 1))
-      and not vocabulary.prepositions.has(text_at(run, at - 1))
+      and not vocabulary.sure_prepositions.has(text_at(run, at - 1))
   }
 }
 

@@ -35,7 +35,7 @@ fn tells_of_digging(rest: [Word]) -> Bool {
   opening = rest[..(verb(rest) else return false).size]
   if opening[0].text == "cut" { return opening.size == 1 }
   is_place = opening.any(word => vocabulary.places.has(word.text) or word.text == "top")
-  if not is_place or opening.any(word => vocabulary.is_verb(word.text)) { return false }
+  if not is_place or opening.any(word => vocabulary.is_possible_verb(word.text)) { return false }
   listed = whole_list_after_phrase(rest[opening.size..]) else Deposits {}
   after = after_remarks(rest[opening.size + listed.size..])
   words.starts_with(after_remarks(after[first_clause(after).size..]), [",", "found"])
@@ -77,7 +77,7 @@ fn brings_in_another(sentence: [Word], start: Size, participle_at: Size) -> Bool
     rest = sentence[at..]
     if end is none
         and rest[0].text != "of"
-        and (vocabulary.starts_with_preposition(rest) or takes_object(rest)) {
+        and (vocabulary.starts_with_possible_preposition(rest) or takes_object(rest)) {
       return true
     }
 

@@ -118,7 +118,7 @@ fn participle(subjects: [Text], sentence: [Word], start: Size) -> (Size, Predica
 fn leads_to_adjective(run: [Word]) -> Bool {
   last = run.last_where(word => not word.text.ends_with("ly"))?.text else return false
   vocabulary.determiners.has(last)
-    or vocabulary.prepositions.has(last)
+    or vocabulary.sure_prepositions.has(last)
     or vocabulary.places.has(last)
 }
 
@@ -132,8 +132,8 @@ fn changes_subject(sentence: [Word], at: Size) -> Bool {
     "is" | "was" | "are" | "were" => before is not "," | "and" | "but" | ":"
     _ if numerals.could_be_listed(sentence[at]) => true
     _ if vocabulary.phrase_starting(sentence[at..])?.words is some([_, "by"]) => true
-    _ if vocabulary.articles.has(before) or vocabulary.prepositions.has(before) => false
-    else => vocabulary.verbs.has(word)
+    _ if vocabulary.articles.has(before) or vocabulary.sure_prepositions.has(before) => false
+    else => vocabulary.sure_verbs.has(word)
       or word is "lies" | "lay" | "sits" | "rests"
       or contains_person(sentence[at..].first_items(2))
       or verb(sentence[at..])?.is_singular == true
