@@ -10,6 +10,13 @@ part of grammar
 // Whether the words after this one name another deposit, as in "3 cuts 4 and the fill of 5" or
 // "Pit 3: fills 4 and 5".
 fn Reader.is_noun_after_joiner(self, sentence: [Word]) -> Bool {
+  // In "14 lies under layer 9 and cut 10", "cut" may be no verb at all.
+  if sentence[@at].text == "and"
+      and text_at(sentence, @at + 1) is "cut" | "fill"
+      and text_at(sentence, @at + 2) is not "by" | "into" | "of" {
+    return true
+  }
+
   phrase = vocabulary.phrase_starting(sentence[@at + 1..]) else return false
   if phrase.is_fill_of() { return not @is_describing }
   phrase.words is ["fills"] and lists_fills(sentence, @at + 1)

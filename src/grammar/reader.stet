@@ -91,21 +91,22 @@ fn Reader.read_clause(edit self, sentence: [Word]) -> Bool {
     return true
   }
 
-  // In "11 fills 12, cut into 15" it's 12 that cuts, so there a comma needs a verb such as "cuts".
-  // In "14 lies under layer 9 and cut 10", "cut" may be no verb at all.
-  carries_on = match rest[0].text {
-    "and" => text_at(rest, 1) is not "cut" | "fill" or text_at(rest, 2) is "by" | "into" | "of"
-    "but" | ":" => true
-    "," => @is_describing or (verb(rest[1..]) is some(next) and next.is_singular)
+  @may_carry_on(sentence) and @read_predicate(@topic, sentence, 1)
+}
+
+// Whether the word here could join on more about the topic, as it does in "3 cuts 4 and seals 5".
+fn Reader.may_carry_on(self, sentence: [Word]) -> Bool {
+  if @topic.is_empty() { return false }
+  after = sentence[@at + 1..]
+  is_joiner = match sentence[@at].text {
+    "and" | "but" => not places_next_clause(after)
+    ":" => true
+    // In "11 fills 12, cut into 15" it's 12 that cuts, so a comma needs a verb such as "cuts".
+    "," => @is_describing or (verb(after) is some(next) and next.is_singular)
     else => false
   }
 
-  carries_on
-    and not @topic.is_empty()
-    and not @is_noun_after_joiner(sentence)
-    and not (rest[0].text is "and" | "but" and places_next_clause(rest[1..]))
-    and inversion(rest[1..]) is none
-    and @read_predicate(@topic, sentence, 1)
+  is_joiner and not @is_noun_after_joiner(sentence) and inversion(after) is none
 }
 
 // Reads what stands between some subjects and their verb, as in "12, the fill of 11, lies under 8".
