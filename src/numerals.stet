@@ -20,7 +20,10 @@ pub fn Numbering.allow_for(edit self, deposit: Str) {
   if self is :short and is_in_thousands(deposit) { self = :in_thousands }
 }
 
-pub fn is_in_thousands(deposit: Str) -> Bool { words.digit_count(deposit) >= words.year_digits }
+pub fn is_in_thousands(deposit: Str) -> Bool {
+  // Most numbers are too short to need their digits counted.
+  deposit.size >= words.year_digits and words.digit_count(deposit) >= words.year_digits
+}
 
 // `known` is the numbering of the deposits that the sentence is already known to be about.
 pub fn possible_deposits(sentence: [Word], known: Numbering) -> List<Word> {
@@ -81,6 +84,7 @@ fn is_numeric_at(sentence: [Word], at: Int) -> Bool { sentence.get(at)?.is_numer
 
 // Reads "trench 2", "bag no. 3", "no. 2 trench" or "samples 3, 4 and 5".
 fn end_of_label(sentence: [Word], start: Size) -> Size? {
+  if sentence[start].kind is not :word { return none }
   label = sentence[start].text
   if label == "no" and text_at(sentence, start + 1) == "." and is_numeric_at(sentence, start + 2) {
     return if vocabulary.labels.has(text_at(sentence, start + 3)) { start + 4 } else { none }
