@@ -1,4 +1,5 @@
 // Drawn sentences in which a number stands beside a phrase of order, but isn't related by it.
+import ./choices { pick }
 import ./grammar { Statement }
 import ./vocabulary { Sense }
 import ./words
@@ -171,10 +172,10 @@ test "several samples are no more deposits than one is" (plain: Claim, other: u8
 
 test "every phrase between two deposits is either underlined or in italics" (
   plain: Claim,
-  picks: List<u8>,
+  choices: List<u8>,
 ) {
   pool = ["under 7", "seals (8)", "over layer 9", "ash", "and", "which", "is", "not"]
-  aside = picks.first_items(8).map(pick => pool[pick % pool.size]).join(" ")
+  aside = choices.first_items(8).map(choice => pick(pool, choice)).join(" ")
   said = "{plain.verb.singular} {plain.object}"
   for text in [
     "{plain.subject} ({aside}) {said}",

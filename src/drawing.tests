@@ -1,6 +1,6 @@
 import ./diagram { Diagram }
 import ./findings { Findings }
-import ./pictures { Seen }
+import ./pictures { FoundBox }
 
 fn picture(layout: Layout) -> Text {
   var frame = Frame.new((layout.width, layout.height))
@@ -86,7 +86,7 @@ test "following the lines gives each link once, and no other" (seed: u64) {
   diagram = pictures.tangle(seed)
   cells = picture(Layout.of(diagram)).lines().map(line => line.char_list())
   boxes = outlines_in(cells)
-  pictures.expect_shows(diagram, boxes.map(box => Seen {
+  pictures.expect_shows(diagram, boxes.map(box => FoundBox {
     label: box.label,
     lowers: followed(boxes, cells, box),
   }))

@@ -1,3 +1,4 @@
+import ./choices { pick }
 import ./findings { Findings }
 import ./remarks { Seen, seen }
 
@@ -204,7 +205,7 @@ test "an entry states what it would with its number written in, whatever lines a
   gap: u8,
 ) {
   gaps = ["\n", "\r\n", " \n\n  ", "\u{2028}"]
-  notes = drafts.map(draft => draft.text()).join(gaps[gap % gaps.size])
+  notes = drafts.map(draft => draft.text()).join(pick(gaps, gap))
   expect outcomes(notes) == drafts.flat_map(draft => draft.expected())
 }
 
@@ -227,7 +228,7 @@ test "whatever the words, what's marked is in its sentence, and no two marks ove
     the fill of|lies on|top of|a pit|cutting|with|(|)|cm|4,5|sealed by|; 3 cuts 4
     """.split('|')
     .list()
-  notes = "(13) Ash. " + choices.map(choice => pool[choice % pool.size]).join(" ")
+  notes = "(13) Ash. " + choices.map(choice => pick(pool, choice)).join(" ")
   for sentence in Findings.of(notes).sentences {
     var end = sentence.span.start
     for span in (sentence.reading.italics() + sentence.reading.phrases).sorted_by(

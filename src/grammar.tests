@@ -1,3 +1,5 @@
+import ./choices { pick }
+
 // What a sentence states, with > for "later than".
 fn stated(sentence: Str) -> Text {
   read(words.sentences(sentence)[0]).statements
@@ -197,7 +199,7 @@ test skipped {
 // Random text hardly ever has a statement in it, so this makes sentences from words that matter.
 test "whatever the words, a statement names only numbers that are there" (choices: List<u8>) {
   pool = "1 2 (3) , and which cuts lies under the layer is ( ) : but that shows - cm".words().list()
-  text = choices.map(choice => pool[choice % pool.size]).join(" ")
+  text = choices.map(choice => pick(pool, choice)).join(" ")
   for sentence in words.sentences(text) {
     for statement in read(sentence).statements {
       expect [statement.subject, statement.object].all(number => {

@@ -1,3 +1,4 @@
+import ./choices { pick }
 import ./details
 import ./model { Dig, Fact }
 
@@ -28,11 +29,11 @@ test "deleting a sentence withdraws what rested on it alone, and undo brings it 
 
 test "after each deletion, what's known is what the rest implies" (
   facts: List<Fact>,
-  picks: List<u8>,
+  choices: List<u8>,
 ) {
   var notebook = Notebook.new(model.written(facts)), rest = copy facts
-  for pick in picks.first_items(facts.size) {
-    index = pick % rest.size
+  for choice in choices.first_items(facts.size) {
+    index = choice % rest.size
     notebook.page.move_caret(model.written(rest[..index]).size)
     notebook.control('d')
     notebook.handle(:key(:delete, :plain))  // This removes the empty line.
@@ -44,26 +45,26 @@ test "after each deletion, what's known is what the rest implies" (
 test "a deletion takes only the caret's sentence, wherever that is in its line" (
   first: Fact,
   others: List<(Fact, u8)>,
-  pick: u8,
+  choice: u8,
   offset: u8,
 ) {
   gaps = [" ", "  ", "\t", "\n", "\r\n", " \n\n", "\u{a0}", " Café ash. "]
   var notes: Text = model.written([first]).trim(), facts: List<Fact> = [first]
   var spans: List<Span> = [Span { start: 0, end: notes.size }]
   for (fact, gap) in others {
-    notes.add(gaps[gap % gaps.size])
+    notes.add(pick(gaps, gap))
     start = notes.size
     notes.add(model.written([fact]).trim())
     spans.push(Span { start, end: notes.size })
     facts.push(fact)
   }
 
-  span = spans[pick % spans.size]
+  span = pick(spans, choice)
   var notebook = Notebook.new(notes)
   notebook.page.move_caret(span.start + offset % (span.end - span.start + 1))
   notebook.control('d')
   expect notebook.page.text == notes[..span.start] + notes[notes.skip(span.end, " ")..]
-  facts.remove(pick % spans.size)
+  facts.remove(choice % spans.size)
   expect notebook.pairs() == model.known_from(facts).later
 }
 
@@ -115,7 +116,7 @@ fn Notebook.act(edit self, action: Action) {
   match action {
     :toggle => _ = @toggle_hidden()
     :move(mention) => if not @findings.mentions.is_empty() {
-      @page.move_caret(@findings.mentions[mention % @findings.mentions.size].span.start)
+      @page.move_caret(pick(@findings.mentions, mention).span.start)
     }
     :write(fact) => @handle(:paste(model.written([fact])))
     :delete => @control('d')

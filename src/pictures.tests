@@ -26,9 +26,9 @@ pub fn tangle(seed: u64) -> Diagram {
 }
 
 // The text of a box, with its lines joined, and that of each box that its lines lead down to.
-pub data Seen { label: Text, lowers: List<Text> }
+pub data FoundBox { label: Text, lowers: List<Text> }
 
-pub fn expect_shows(diagram: Diagram, seen: [Seen]) {
+pub fn expect_shows(diagram: Diagram, seen: [FoundBox]) {
   expect seen.map(box => box.label).sorted() == diagram.groups.map(group => text_of(group)).sorted()
   for upper, group in diagram.groups {
     box = seen.first_where(box => box.label == text_of(group)) else panic("a box is missing")

@@ -1,4 +1,5 @@
 // Everyday remarks that look like statements of order, followed from the notes to the diagram.
+import ./choices { pick }
 import ./diagram { Diagram }
 import ./findings { Findings }
 import ./grammar { Statement }
@@ -54,22 +55,20 @@ test "doubt about what a thing is leaves its place known" {
 
 // A generated sentence, with how it should be read. The words that go into these are written out
 // here, so that a slip in the vocabulary can't change both sides.
-data Remark { text: Text, statements: List<Statement> = [], italics: List<Text> = [] }
+data Sample { text: Text, statements: List<Statement> = [], italics: List<Text> = [] }
 
 // Each has to be read as it should, whatever the ones around it say.
-fn expect_read(remarks: [Remark]) {
-  notes = remarks.map(remark => remark.text).join(" ")
+fn expect_read(samples: [Sample]) {
+  notes = samples.map(sample => sample.text).join(" ")
   findings = Findings.of(notes)
-  expect remarks == findings.sentences.map(sentence => Remark {
+  expect samples == findings.sentences.map(sentence => Sample {
     text: sentence.span.text_in(notes),
     statements: sentence.reading.statements,
     italics: sentence.reading.skipped.map(span => span.text_in(notes)),
   })
 
-  expect findings.site.relations.size == remarks.sum(remark => remark.statements.size)
+  expect findings.site.relations.size == samples.sum(sample => sample.statements.size)
 }
-
-fn pick(choices: [Text], choice: u8) -> Text { choices[choice % choices.size] }
 
 table Link | verb: Str | phrase: Str | sense: Sense {
   overlies | ""        | "overlies"  | :later
@@ -99,7 +98,7 @@ fn Clause.statement(self) -> Statement {
   Statement { subject: "{@subject}", sense: @link.sense, object: "{@object}" }
 }
 
-fn Clause.plain(self) -> Remark { Remark { text: "{@text()}.", statements: [@statement()] } }
+fn Clause.plain(self) -> Sample { Sample { text: "{@text()}.", statements: [@statement()] } }
 
 const doubts: List<Text> = [
   "TBC", "to be confirmed", "I believe", "we reckon", "hypothesis", "tentatively", "provisionally",
@@ -108,7 +107,7 @@ const doubts: List<Text> = [
 
 data Guess { doubt: u8, place: u8, is_shouted: Bool }
 
-fn Guess.about(self, clause: Clause) -> Remark {
+fn Guess.about(self, clause: Clause) -> Sample {
   doubt = pick(doubts, @doubt)
   said = clause.text()
   places: List<Text> = [
@@ -123,10 +122,10 @@ fn Guess.about(self, clause: Clause) -> Remark {
   text = pick(places, @place)
   phrase = clause.link.phrase
   if @is_shouted {
-    return Remark { text: text.upper_ascii(), italics: [phrase.upper_ascii()] }
+    return Sample { text: text.upper_ascii(), italics: [phrase.upper_ascii()] }
   }
 
-  Remark { text, italics: [phrase] }
+  Sample { text, italics: [phrase] }
 }
 
 test "a guess states nothing, and a plain statement beside it counts" (
@@ -154,7 +153,7 @@ const measures: List<Text> = [
 data Length { amount: u8, measure: u8, place: u8 }
 
 // The length stands where a deposit could, and the clause counts all the same.
-fn Length.within(self, clause: Clause) -> Remark {
+fn Length.within(self, clause: Clause) -> Sample {
   length = "{@amount} {pick(measures, @measure)}"
   (subject, said) = (clause.subject, "{clause.link.verb}{clause.link.phrase} {clause.object}")
   places: List<Text> = [
@@ -164,7 +163,7 @@ fn Length.within(self, clause: Clause) -> Remark {
     "{subject} {said}, {length} down.",
     "At {length} down, {subject} {said}.",
   ]
-  Remark { text: pick(places, @place), statements: [clause.statement()] }
+  Sample { text: pick(places, @place), statements: [clause.statement()] }
 }
 
 test "a measurement states nothing, and a plain statement beside it counts" (
@@ -269,39 +268,39 @@ fn Comparison.is_year(self, object: Numeral) -> Bool {
     and @subject.magnitude.value < 1000 <= object.magnitude.value <= 9999
 }
 
-fn Comparison.remark(self) -> Remark {
+fn Comparison.sample(self) -> Sample {
   (verb, phrase, sense) = if @link is some(link) {
     (copy link.verb, copy link.phrase, link.sense)
   } else {
-    phrases_of_time[@time % phrases_of_time.size]
+    pick(phrases_of_time, @time)
   }
 
   subject = @subject.deposit()
-  var remark = Remark {
+  var sample = Sample {
     text: "{@subject.text()} {verb}{phrase} {@objects.map(object => object.text()).join(" and ")}",
     statements: @objects
       .filter(object => not @is_year(object))
       .map(object => Statement { subject, sense, object: object.deposit() }),
   }
 
-  if remark.statements.is_empty() { remark.italics.push(phrase) }
+  if sample.statements.is_empty() { sample.italics.push(phrase) }
   if @goes_on {
-    remark.text.add(", and cuts 5")
-    remark.statements.push(Statement { subject, sense: :later, object: "5" })
+    sample.text.add(", and cuts 5")
+    sample.statements.push(Statement { subject, sense: :later, object: "5" })
   }
 
-  remark.text.add(".")
-  remark
+  sample.text.add(".")
+  sample
 }
 
 test "a year states nothing, and every deposit beside it counts" (drawn: List<Comparison>) {
-  expect_read(drawn.map(comparison => comparison.remark()))
+  expect_read(drawn.map(comparison => comparison.sample()))
 }
 
 test "the caret finds no deposit in a year, even if one has that number" (drawn: Comparison) {
   numerals = [drawn.subject] + drawn.objects
   described = numerals.map(numeral => "{numeral.deposit()} is ash. ").join("")
-  findings = Findings.of(described + drawn.remark().text)
+  findings = Findings.of(described + drawn.sample().text)
   expect findings.mentions.count(mention => mention.span.start >= described.size)
     == numerals.count(numeral => not drawn.is_year(numeral)) + if drawn.goes_on { 1 } else { 0 }
 }
@@ -319,12 +318,12 @@ test "any letter can end a sentence as a place's name, but circa never ends one"
 ) {
   place = pick(["trench", "Trench", "area", "square", "section", "test pit"], kind)
   for letter in "ABCDEFGHIJKLMNOPQRSTUVWXYZ".chars {
-    plain = Remark { ..first.plain(), text: "{first.text()}, in {place} {letter}." }
-    expect_read([plain, guess.about(second), Remark { text: "Perhaps {place} {letter}." }, plain])
+    plain = Sample { ..first.plain(), text: "{first.text()}, in {place} {letter}." }
+    expect_read([plain, guess.about(second), Sample { text: "Perhaps {place} {letter}." }, plain])
   }
 
   doubted = "{first.text()}, in a {place} c. 2 m wide (TBC)."
-  expect_read([Remark { text: doubted, italics: [first.link.phrase] }])
+  expect_read([Sample { text: doubted, italics: [first.link.phrase] }])
 }
 
 test "a sentence ends with its line, whichever break a word processor wrote" {
@@ -375,7 +374,7 @@ test "a guess stays whole around any abbreviation" (first: Clause, second: Claus
   mark = pick(doubts, doubt)
   for aside in abbreviated {
     for text in ["{second.text()} ({aside}), {mark}.", "{mark}, {aside}: {second.text()}."] {
-      expect_read([first.plain(), Remark { text, italics: [second.link.phrase] }, first.plain()])
+      expect_read([first.plain(), Sample { text, italics: [second.link.phrase] }, first.plain()])
     }
   }
 }
@@ -387,22 +386,22 @@ test "a sentence can end with a temperature, a bag's letter or a no" {
 }
 
 test "a plain statement counts after any ordinary end of a sentence" (clause: Clause) {
-  worded = Remark { ..clause.plain(), text: "Layer {Clause { ..clause, form: 0 }.text()}." }
+  worded = Sample { ..clause.plain(), text: "Layer {Clause { ..clause, form: 0 }.text()}." }
   for letter in "ABCDEFGHIJKLMNOPQRSTUVWXYZ".chars {
     for ending in ["bag", "phase", "trenches A and", "areas A, B,", "600 °", "500 B."] {
       gap = if ending.ends_with("°") or ending.ends_with(".") { "" } else { " " }
-      expect_read([Remark { text: "Perhaps {ending}{gap}{letter}." }, clause.plain()])
+      expect_read([Sample { text: "Perhaps {ending}{gap}{letter}." }, clause.plain()])
     }
 
-    expect_read([Remark { text: "Perhaps we dig {letter}." }, worded])
+    expect_read([Sample { text: "Perhaps we dig {letter}." }, worded])
   }
 
   for ending in ["600°c.", "1200 A.D.", "shell etc.", "not..."] {
-    expect_read([Remark { text: "Perhaps {ending}" }, clause.plain()])
+    expect_read([Sample { text: "Perhaps {ending}" }, clause.plain()])
   }
 
   for text in ["Perhaps no.", "Perhaps a fig.", "«Perhaps so.»", "_Perhaps so._", "*Perhaps so.*"] {
-    expect_read([Remark { text }, worded])
+    expect_read([Sample { text }, worded])
   }
 }
 
@@ -556,5 +555,5 @@ test "a test pit or a spit is read as a trench is, wherever it stands" {
 
 test "and whatever the words around it" (choices: List<u8>) {
   pool = "$ $s 1 2 (3) , . : ( ) and in the is are cuts under it which".words().list()
-  expect_read_as_trench(choices.map(choice => pool[choice % pool.size]).join(" "))
+  expect_read_as_trench(choices.map(choice => pick(pool, choice)).join(" "))
 }

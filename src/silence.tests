@@ -1,23 +1,23 @@
 // A sentence that relates two deposits by a known phrase never passes in silence.
+import ./choices { pick }
 import ./findings { Findings }
 import ./remarks { Seen, seen }
 
-pub const unread_notes = """
-  9 is cut by postholes (14, 15 and 16).
-  9 overlies the sand (layer 14).
-  12 cuts down into 15.
-  9 overlies all of 14.
-  9 lies directly on 14.
-  9 sealed 14.
-  (13) Hearth. 8 seals it. Under it is 14.
-  Cut 5 is beside 6.
-  9 is over 2 m wide, like 14.
-  9 is ash with cut bone.
-  14 abuts 9.
-  """
-
 test "a statement that can't be read is in italics" {
-  expect seen(unread_notes) == Seen {
+  notes = """
+    9 is cut by postholes (14, 15 and 16).
+    9 overlies the sand (layer 14).
+    12 cuts down into 15.
+    9 overlies all of 14.
+    9 lies directly on 14.
+    9 sealed 14.
+    (13) Hearth. 8 seals it. Under it is 14.
+    Cut 5 is beside 6.
+    9 is over 2 m wide, like 14.
+    9 is ash with cut bone.
+    14 abuts 9.
+    """
+  expect seen(notes) == Seen {
     boxes: "13, 5, 9",
     italics: "cut by, overlies, cuts, overlies, lies directly on, sealed, seals, Under",
   }
@@ -61,9 +61,9 @@ test "two deposits and a phrase give a statement or italics, whatever comes betw
   subject: u8,
   object: u8,
 ) {
-  (first, second) = (subjects[subject % subjects.size], objects[object % objects.size])
+  (first, second) = (pick(subjects, subject), pick(objects, object))
   for wording in wordings.split(';') {
-    phrase = wording.trim().replace("_", insertions[insertion % insertions.size])
+    phrase = wording.trim().replace("_", pick(insertions, insertion))
     expect_noticed("{first} {phrase} {second}.")
     expect_noticed("(13) Hearth. {first} {phrase} it.")
     expect_noticed("(13) Hearth. It {phrase} {second}.")

@@ -2,7 +2,7 @@
 import ./diagram { Diagram }
 import ./findings { Findings }
 import ./model { Dig }
-import ./pictures { Seen }
+import ./pictures { FoundBox }
 
 // A line is an area with no width or no height, and a dot has neither.
 data Area { left: Int, top: Int, right: Int, bottom: Int }
@@ -145,8 +145,8 @@ fn Sheet.label(self, box: Area) -> Text {
 }
 
 // Follows the lines down from each box. None may be left over, or end in the air.
-fn Sheet.followed(self) -> List<Seen> {
-  var seen = List<Seen>(), used = Set<Area>()
+fn Sheet.followed(self) -> List<FoundBox> {
+  var seen = List<FoundBox>(), used = Set<Area>()
   for box in @boxes {
     var lowers = List<Text>(), pending = @verticals.filter(line => box.touches(line.start()))
     while pending.pop() is some(line) {
@@ -160,7 +160,7 @@ fn Sheet.followed(self) -> List<Seen> {
       }
     }
 
-    seen.push(Seen { label: @label(box), lowers })
+    seen.push(FoundBox { label: @label(box), lowers })
   }
 
   expect used.size == @verticals.size

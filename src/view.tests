@@ -1,7 +1,7 @@
 // A Session runs the view with no terminal.
 import io
 import system { FakeDisk, FakeLog }
-import ./silence
+import ./choices { pick }
 
 with Fs, Disk, FileInfo, FileControl = FakeDisk.new(), Log = FakeLog.new()
 
@@ -155,7 +155,7 @@ type Extent = Int where 0 <= it <= 50
 test "no keys make it panic, however small the screen" (
   columns: Extent,
   rows: Extent,
-  picks: List<u8>,
+  choices: List<u8>,
 ) {
   keys = [
     "1 cuts 2. ",
@@ -175,12 +175,12 @@ test "no keys make it panic, however small the screen" (
     "\x1b[A",
   ]
   var screen = Screen.new("", (columns, rows))
-  for pick in picks.first_items(30) { _ = screen.after(keys[pick % keys.size]) }
+  for choice in choices.first_items(30) { _ = screen.after(pick(keys, choice)) }
   expect not screen.session.has_quit()
 }
 
 // What's in italics in these notes, with the caret at their end.
-fn italics(notes: Str) -> List<Text> {
+fn italic_runs(notes: Str) -> List<Text> {
   notebook = Notebook.new(notes)
   tui.styled_runs(notes, prose_styles(notebook), 0)
     .filter(run => run.style.italic)
@@ -193,20 +193,20 @@ table Naming | before: Str        | after: Str {
   bracketed  | "the burnt area (" | ")"
 }
 
-table Sequel | text: Str {
-  missing    | ""
-  remark     | " (ash)"
-  shape      | " (L shaped)"
-  aside      | ", a pit"
-  place      | " in the north"
-  trench     | " in trench 2"
-  trenches   | " in trenches 2 and 3"
-  ground     | " in high ground"
-  quality    | " in colour"
-  date       | " on 3 May 1998"
-  depth      | " at 20 to 30 cm"
-  adverb     | " mostly"
-  modal      | " may too"
+table Qualifier | text: Str {
+  missing       | ""
+  remark        | " (ash)"
+  shape         | " (L shaped)"
+  aside         | ", a pit"
+  place         | " in the north"
+  trench        | " in trench 2"
+  trenches      | " in trenches 2 and 3"
+  ground        | " in high ground"
+  quality       | " in colour"
+  date          | " on 3 May 1998"
+  depth         | " at 20 to 30 cm"
+  adverb        | " mostly"
+  modal         | " may too"
 }
 
 table Joiner | text: Str {
@@ -217,21 +217,21 @@ table Joiner | text: Str {
 }
 
 test "each listed deposit is either in a statement or in italics, and no other number is" (
-  listed: List<(Joiner, Naming, Sequel)>,
+  listed: List<(Joiner, Naming, Qualifier)>,
   in_thousands: Bool,
   is_known: Bool,
 ) {
   first = if in_thousands { 1001 } else { 11 }
   var sentence = "9 overlies {first - 1}", others = "", numbers = List<Text>()
-  for at, (joiner, naming, sequel) in listed.first_items(5) {
+  for at, (joiner, naming, qualifier) in listed.first_items(5) {
     numbers.push("{first + at}")
-    sentence.add("{joiner.text}{naming.before}{first + at}{naming.after}{sequel.text}")
+    sentence.add("{joiner.text}{naming.before}{first + at}{naming.after}{qualifier.text}")
     if is_known { others.add(" {first + at} is ash.") }
   }
 
   notes = "{sentence}; 9 cuts {first - 1}.{others} See 9"
   statements = Notebook.new(notes).findings.sentences[0].reading.statements
-  marked = italics(notes).filter(text => text != "overlies")
+  marked = italic_runs(notes).filter(text => text != "overlies")
   expect marked.map(text => copy text.trim_prefix("(").trim_suffix(")"))
     == numbers.filter(number => not statements.any(statement => statement.object == number))
 }
@@ -279,7 +279,7 @@ test "Ctrl-G comes back to the notes from another panel" {
   expect screen.after("x").contains("mostly xunder")
 }
 
-test "Ctrl-G visits what's drawn in italics, in order, and nothing else" (picks: List<u8>) {
+test "Ctrl-G visits what's drawn in italics, in order, and nothing else" (choices: List<u8>) {
   run_as_written()
   pool = [
     "3 cuts 4. ",
@@ -289,7 +289,7 @@ test "Ctrl-G visits what's drawn in italics, in order, and nothing else" (picks:
     "Café over 4. ",
     "\n",
   ]
-  notes = picks.first_items(5).map(pick => pool[pick % pool.size]).join("")
+  notes = choices.first_items(5).map(choice => pick(pool, choice)).join("")
   var screen = Screen.new(notes), rests = List<Text>(), at = 0
   for run in tui.styled_runs(notes, prose_styles(screen.app.notebook), 0) {
     if run.style.italic { rests.push(notes[at..]) }
@@ -337,7 +337,7 @@ test "deleting a heading withdraws what rested on it, and undo brings it back" {
   var screen = Screen.new(two_entries)
   expect not screen.after(go_to(7) + "\x04").contains("Contradiction")
   notes = screen.app.notebook.page.text
-  expect notes.lines()[0] == "Overlies 14." and italics(notes) == ["Overlies"]
+  expect notes.lines()[0] == "Overlies 14." and italic_runs(notes) == ["Overlies"]
   expect screen.relations() == ["14>13"]
   expect screen.after("\x1a").contains("Contradiction 1 of 1")
 }
@@ -539,7 +539,20 @@ test "the help has Ctrl-T, and all of it fits in 24 rows" {
 }
 
 test "the frame, Ctrl-G and the export all have the statements that can't be read" {
-  var screen = Screen.new(silence.unread_notes)
+  notes = """
+    9 is cut by postholes (14, 15 and 16).
+    9 overlies the sand (layer 14).
+    12 cuts down into 15.
+    9 overlies all of 14.
+    9 lies directly on 14.
+    9 sealed 14.
+    (13) Hearth. 8 seals it. Under it is 14.
+    Cut 5 is beside 6.
+    9 is over 2 m wide, like 14.
+    9 is ash with cut bone.
+    14 abuts 9.
+    """
+  var screen = Screen.new(notes)
   expect screen.after("\x0f").lines()[0].contains("8 sentences with italics")
   for next in [
     "cut by", "overlies the", "cuts down", "overlies all", "lies directly", "sealed", "seals it",
