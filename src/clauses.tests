@@ -1,33 +1,10 @@
 // Drawn sentences in which a number stands beside a phrase of order, but isn't related by it.
 import ./choices { pick }
 import ./grammar { Statement }
-import ./vocabulary { Sense }
 import ./words
+import ./reading/drawn { Clause, Wording, expect_states }
 
-table Verb | singular: Str    | plural: Str       | sense: Sense {
-  cuts     | "cuts"           | "cut"             | :later
-  seals    | "seals"          | "seal"            | :later
-  under    | "lies under"     | "lie under"       | :earlier
-  cut_by   | "is cut by"      | "are cut by"      | :earlier
-  same     | "is the same as" | "are the same as" | :same
-}
-
-data Claim { subject: u8, verb: Verb, object: u8 }
-
-fn Claim.text(self) -> Text { "{@subject} {@verb.singular} {@object}" }
-
-fn Claim.about(self, object: u8) -> Statement {
-  Statement { subject: "{@subject}", sense: @verb.sense, object: "{object}" }
-}
-
-fn Claim.statement(self) -> Statement { @about(@object) }
-
-fn expect_states(sentence: Str, statements: [Statement]) {
-  read = words.sentences(sentence).flat_map(run => grammar.read(run).statements)
-  expect "{sentence} {read}" == "{sentence} {statements}"
-}
-
-test "the nouns cut and fill state nothing, and the verbs still do" (plain: Claim, other: u8) {
+test "the nouns cut and fill state nothing, and the verbs still do" (plain: Clause, other: u8) {
   subject = plain.subject
   for joiner in [" and", ",", ", and"] {
     for noun in ["the fill of", "a fill of", "the fills of", "fills of"] {
@@ -55,9 +32,9 @@ test "the nouns cut and fill state nothing, and the verbs still do" (plain: Clai
   }
 }
 
-test "lists are crossed unless they're to be paired" (first: Claim, subject: u8, object: u8) {
-  second = Claim { ..first, subject, object }
-  lists = "{first.subject} and {subject} {first.verb.plural} {first.object} and {object}"
+test "lists are crossed unless they're to be paired" (first: Clause, subject: u8, object: u8) {
+  second = Clause { ..first, subject, object }
+  lists = "{first.subject} and {subject} {first.wording.plural} {first.object} and {object}"
   expect_states("{lists}.", [
     first.statement(),
     first.about(object),
@@ -72,7 +49,7 @@ test "lists are crossed unless they're to be paired" (first: Claim, subject: u8,
   expect_states("Respectively, {lists}.", [])
 }
 
-test "a number that starts a new clause isn't an object" (plain: Claim, other: u8, last: u8) {
+test "a number that starts a new clause isn't an object" (plain: Clause, other: u8, last: u8) {
   for aside in ["", " (ash)", ", a pit,", " here", " in the north"] {
     for said in ["is empty", "has bone", "contains bone", "abuts the wall", "does not", "doesn't"] {
       expect_states("{plain.text()} and {other}{aside} {said}.", [plain.statement()])
@@ -89,7 +66,7 @@ test "a number that starts a new clause isn't an object" (plain: Claim, other: u
   }
 }
 
-test "a place that starts a new clause isn't the last subject's" (plain: Claim, other: u8) {
+test "a place that starts a new clause isn't the last subject's" (plain: Clause, other: u8) {
   under = Statement { subject: "{plain.subject}", sense: :earlier, object: "{other}" }
   for joiner in [" and", ", and", ", but"] {
     for place in ["under", "directly below"] {
@@ -105,7 +82,7 @@ test "a place that starts a new clause isn't the last subject's" (plain: Claim, 
   }
 }
 
-test "the words around a statement can withhold it" (plain: Claim) {
+test "the words around a statement can withhold it" (plain: Clause) {
   for opening in [
     "All but",
     "Everything but",
@@ -144,7 +121,7 @@ test "the words around a statement can withhold it" (plain: Claim) {
   }
 }
 
-test "a size or a quality is compared in any dimension without stating an order" (plain: Claim) {
+test "a size or a quality is compared in any dimension without stating an order" (plain: Clause) {
   for measure in [
     "in high", "in tall", "in height", "in weight", "in volume", "in its colour", "in their size",
     "in, and grey", "across", "across, and grey", "(cm)", "(m) thick", "(BP)", "and 3/4 m",
@@ -157,26 +134,26 @@ test "a size or a quality is compared in any dimension without stating an order"
   }
 }
 
-test "several samples are no more deposits than one is" (plain: Claim, other: u8) {
-  said = "{plain.verb.plural} {plain.object}"
+test "several samples are no more deposits than one is" (plain: Clause, other: u8) {
+  said = "{plain.wording.plural} {plain.object}"
   for thing in ["Sample", "Find", "Bag", "Photo", "Plan", "Drawing", "Section", "Square"] {
     expect_states("{thing}s ({other}) and ({plain.subject}) {said}.", [])
     expect_states("{thing} {other}, {plain.text()}.", [plain.statement()])
 
     // "Cut" could be one deposit's verb, in the past.
-    if plain.verb is not :cuts {
+    if plain.wording is not :cuts {
       expect_states("{thing}s {other}, {plain.subject} {said}.", [])
     }
   }
 }
 
 test "every phrase between two deposits is either underlined or in italics" (
-  plain: Claim,
+  plain: Clause,
   choices: List<u8>,
 ) {
   pool = ["under 7", "seals (8)", "over layer 9", "ash", "and", "which", "is", "not"]
   aside = choices.first_items(8).map(choice => pick(pool, choice)).join(" ")
-  said = "{plain.verb.singular} {plain.object}"
+  said = plain.predicate()
   for text in [
     "{plain.subject} ({aside}) {said}",
     "{plain.subject}, a pit {aside}, {said}",
@@ -192,15 +169,15 @@ test "every phrase between two deposits is either underlined or in italics" (
   }
 }
 
-test "a measurement in a description doesn't change what the rest says" (plain: Claim, size: u8) {
+test "a measurement in a description doesn't change what the rest says" (plain: Clause, size: u8) {
   (subject, object) = (plain.subject, plain.object)
   endings: List<(Text, List<Statement>)> = [
     (" and the fill of {object}", [Statement { ..plain.statement(), sense: :later }]),
     (", under {object}", [Statement { ..plain.statement(), sense: :earlier }]),
-    (", and {plain.verb.singular} {object}", [plain.statement()]),
+    (", and {plain.predicate()}", [plain.statement()]),
     (" beside 7 and the fill of {object}", []),
     (" and not the fill of {object}", []),
-    (" and the hearth is red and {plain.verb.singular} {object}", []),
+    (" and the hearth is red and {plain.predicate()}", []),
   ]
   measurements: List<Text> = [
     "{size} cm thick",
@@ -256,22 +233,22 @@ fn listed(items: Items) -> Text {
   if last == 0 { texts[0] } else { "{texts[..last].join(", ")} and {texts[last]}" }
 }
 
-data Crossing { subjects: Items, verb: Verb, objects: Items }
+data Crossing { subjects: Items, wording: Wording, objects: Items }
 
 fn Crossing.text(self) -> Text {
-  verb = if @subjects.size == 1 { @verb.singular } else { @verb.plural }
+  verb = if @subjects.size == 1 { @wording.singular() } else { @wording.plural }
   "{listed(@subjects)} {verb} {listed(@objects)}"
 }
 
 fn Crossing.statements(self) -> List<Statement> {
   @subjects.flat_map(subject => @objects.map(object => {
-    Claim { subject: subject.number, verb: @verb, object: object.number }.statement()
+    Clause { subject: subject.number, wording: @wording, object: object.number }.statement()
   }))
 }
 
 test "lists state the same whatever remarks they have" (lists: Crossing) {
   for opening in ["", "In trench 2 (north), ", "In 1998 (wet), ", "We dug 7 (turf), and "] {
-    is_likeness = lists.verb is :same and opening.starts_with("In 1998")
+    is_likeness = lists.wording.sense is :same and opening.starts_with("In 1998")
     expect_states("{opening}{lists.text()}.", if is_likeness { [] } else { lists.statements() })
   }
 }
@@ -279,19 +256,19 @@ test "lists state the same whatever remarks they have" (lists: Crossing) {
 test "a list with remarks stops before a measurement, a year or a new subject" (
   lists: Crossing,
   next: Item,
-  plain: Claim,
+  plain: Clause,
 ) {
   for amount in ["20 cm of sand", "20 (cm) of sand", "20 to 30 cm of sand", "2 pits were dug"] {
     expect_states("{lists.text()} and {amount}.", lists.statements())
   }
 
-  later = Crossing { ..lists, subjects: [next], verb: :seals }
+  later = Crossing { ..lists, subjects: [next], wording: :seals }
   expect_states("{next.text()} is later than {listed(lists.objects)} and 1850.", later.statements())
 
-  second = Claim { ..plain, subject: next.number }
+  second = Clause { ..plain, subject: next.number }
   for joiner in [" and", ",", ", and"] {
     opening = "{lists.text()}{joiner} {next.text()}"
-    said = "{plain.verb.singular} {plain.object}"
+    said = plain.predicate()
     expect_states("{opening} {said}.", lists.statements() + [second.statement()])
     for unread in [" in the north {said}", " is empty", ", a pit, has bone"] {
       expect_states("{opening}{unread}.", lists.statements())
@@ -299,7 +276,7 @@ test "a list with remarks stops before a measurement, a year or a new subject" (
   }
 }
 
-test "past a remark, no other remark or aside hides what a number is" (plain: Claim, other: u8) {
+test "past a remark, no other remark or aside hides what a number is" (plain: Clause, other: u8) {
   for ending in [
     " (roughly) cm of sand",
     " (centimetres)",
@@ -332,7 +309,11 @@ test "a list can be followed by with" (lists: Crossing) {
   }
 }
 
-test "with relates no measurement, quality or new subject" (plain: Claim, first: Remark, next: u8) {
+test "with relates no measurement, quality or new subject" (
+  plain: Clause,
+  first: Remark,
+  next: u8,
+) {
   expect_states("{plain.text()} cm with ease.", [])
   expect_states("{plain.text()} with respect to colour.", [])
   expect_states("{plain.subject} predates 1850 with certainty.", [])

@@ -1,5 +1,5 @@
 // Describing a deposit, naming its fills or comparing its looks never adds a link or joins boxes.
-import ./remarks { Seen, seen }
+import ./reading/helpers { Seen, boxes, seen }
 
 test "a participle after a preposition or another verb states nothing" {
   notes = """
@@ -328,8 +328,6 @@ test "sameness after the label of a measurement is in italics, and after any oth
     expect (label, seen("{label}: {said}.")) == (label, Seen { boxes: "8 = 9" })
   }
 }
-
-fn boxes(notes: Str) -> Text { seen(notes).boxes }
 
 test boxes {
   "9 is the same as 4 and 5 in colour."             => "9"

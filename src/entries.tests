@@ -1,6 +1,6 @@
 import ./choices { pick }
 import ./findings { Findings }
-import ./remarks { Seen, seen }
+import ./reading/helpers { Seen, links, seen }
 
 test "a line that starts with a number in brackets and a capital is read as if it had a colon" {
   opening = each("", "It rained.\n", "It rained\u{2028} \t") + each("(13)", "[013]")
@@ -67,8 +67,6 @@ test "what could be misread states nothing" {
   expect seen(notes)
     == Seen { boxes: "10, 4, 5, 6", links: "4>5", italics: "Fills, Above, overlying, under" }
 }
-
-fn links(notes: Str) -> Text { seen(notes).links }
 
 test "an opening phrase borrows nothing if its sentence names a subject" {
   sentence = each(

@@ -1,19 +1,5 @@
 import ./choices { pick }
-
-// What a sentence states, with > for "later than".
-fn stated(sentence: Str) -> Text {
-  read(words.sentences(sentence)[0]).statements
-    .map(statement => {
-      sign = match statement.sense {
-        :later => ">"
-        :earlier => "<"
-        :same => "="
-      }
-
-      "{statement.subject}{sign}{statement.object}"
-    })
-    .join(" ")
-}
+import ./reading/helpers { skipped, stated }
 
 test "the phrases in the spec" {
   expect stated("14 lies under 9") == "14<9"
@@ -178,10 +164,6 @@ test "a deposit is described by a sentence that starts with it" {
   expect read(words.sentences(described)[0]).described == ["20"]
   other = each("20.", "20 shells were found.", "Sample 20 is ash.", "We cut 20.")
   expect read(words.sentences(other)[0]).described.is_empty()
-}
-
-fn skipped(sentence: Str) -> Text {
-  read(words.sentences(sentence)[0]).skipped.map(span => span.text_in(sentence)).join(", ")
 }
 
 test skipped {

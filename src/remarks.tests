@@ -1,31 +1,10 @@
 // Everyday remarks that look like statements of order, followed from the notes to the diagram.
 import ./choices { pick }
-import ./diagram { Diagram }
 import ./findings { Findings }
 import ./grammar { Statement }
 import ./vocabulary { Sense }
-
-// What the writer sees, as lists with commas. A contradiction shows as a box "in dispute".
-pub data Seen { boxes: Text = "", links: Text = "", italics: Text = "" }
-
-pub fn seen(notes: Str) -> Seen {
-  findings = Findings.of(notes)
-  diagram = Diagram.of(findings)
-  expect findings.contradictions.is_empty() != diagram.groups.any(group => group.is_disputed)
-  labels = diagram.groups.map(group => group.label().join(" "))
-  var links = List<Text>()
-  for upper, lowers in diagram.under {
-    for lower in lowers { links.push("{labels[upper]}>{labels[lower]}") }
-  }
-
-  skipped =
-    findings.sentences.flat_map(sentence => sentence.reading.skipped + sentence.reading.left_out)
-  Seen {
-    boxes: labels.sorted().join(", "),
-    links: links.sorted().join(", "),
-    italics: skipped.map(span => span.text_in(notes)).join(", "),
-  }
-}
+import ./reading/drawn { Clause, Sample, Wording, expect_read }
+import ./reading/helpers { Seen, seen }
 
 test "a guess doesn't contradict what's known" {
   guess = each(
@@ -53,53 +32,6 @@ test "doubt about what a thing is leaves its place known" {
     == Seen { boxes: "14, 3, 9", links: "3>9, 9>14" }
 }
 
-// A generated sentence, with how it should be read. The words that go into these are written out
-// here, so that a slip in the vocabulary can't change both sides.
-data Sample { text: Text, statements: List<Statement> = [], italics: List<Text> = [] }
-
-// Each has to be read as it should, whatever the ones around it say.
-fn expect_read(samples: [Sample]) {
-  notes = samples.map(sample => sample.text).join(" ")
-  findings = Findings.of(notes)
-  expect samples == findings.sentences.map(sentence => Sample {
-    text: sentence.span.text_in(notes),
-    statements: sentence.reading.statements,
-    italics: sentence.reading.skipped.map(span => span.text_in(notes)),
-  })
-
-  expect findings.site.relations.size == samples.sum(sample => sample.statements.size)
-}
-
-table Link | verb: Str | phrase: Str | sense: Sense {
-  overlies | ""        | "overlies"  | :later
-  over     | "is "     | "over"      | :later
-  under    | "lies "   | "under"     | :earlier
-  sealed   | "is "     | "sealed by" | :earlier
-  equals   | ""        | "equals"    | :same
-}
-
-data Clause { subject: u8, link: Link, object: u8, form: u8 }
-
-// Some forms doubt what a thing is, which says nothing of where it lies.
-fn Clause.text(self) -> Text {
-  verb = "{@link.verb}{@link.phrase}"
-  forms: List<Text> = [
-    "{@subject} {verb} {@object}",
-    "Layer {@subject} {verb} the ash ({@object}) in the north",
-    "{@subject}, a probable pit, {verb} {@object}",
-    "{@subject} {verb} {@object} and contains a possible hearth",
-    "A tentative floor ({@subject}) {verb} provisional layer {@object}",
-    "{@subject} {verb} {@object} (confirmed, and to be drawn)",
-  ]
-  pick(forms, @form)
-}
-
-fn Clause.statement(self) -> Statement {
-  Statement { subject: "{@subject}", sense: @link.sense, object: "{@object}" }
-}
-
-fn Clause.plain(self) -> Sample { Sample { text: "{@text()}.", statements: [@statement()] } }
-
 const doubts: List<Text> = [
   "TBC", "to be confirmed", "I believe", "we reckon", "hypothesis", "tentatively", "provisionally",
   "possible", "probable", "tentative", "provisional", "perhaps", "I think", "not yet confirmed",
@@ -109,7 +41,7 @@ data Guess { doubt: u8, place: u8, is_shouted: Bool }
 
 fn Guess.about(self, clause: Clause) -> Sample {
   doubt = pick(doubts, @doubt)
-  said = clause.text()
+  said = clause.in_form()
   places: List<Text> = [
     "{said} ({doubt}).",
     "{said}, {doubt}.",
@@ -120,7 +52,7 @@ fn Guess.about(self, clause: Clause) -> Sample {
     "{said}; the date is “{doubt}”.",
   ]
   text = pick(places, @place)
-  phrase = clause.link.phrase
+  phrase = clause.wording.phrase
   if @is_shouted {
     return Sample { text: text.upper_ascii(), italics: [phrase.upper_ascii()] }
   }
@@ -155,7 +87,7 @@ data Length { amount: u8, measure: u8, place: u8 }
 // The length stands where a deposit could, and the clause counts all the same.
 fn Length.within(self, clause: Clause) -> Sample {
   length = "{@amount} {pick(measures, @measure)}"
-  (subject, said) = (clause.subject, "{clause.link.verb}{clause.link.phrase} {clause.object}")
+  (subject, said) = (clause.subject, clause.predicate())
   places: List<Text> = [
     "{subject} is over {length} long and {said}.",
     "{subject} is under {length}, but {said}.",
@@ -259,18 +191,19 @@ fn Numeral.deposit(self) -> Text {
 
 type Numerals = List<Numeral> where 1 <= it.size <= 3
 
-// `link` takes the place of the phrase of time. The sentence may go on to say more of its subject.
-data Comparison { subject: Numeral, time: u8, link: Link?, objects: Numerals, goes_on: Bool }
+// `wording` takes the place of the phrase of time. The sentence may go on to say more of its
+// subject.
+data Comparison { subject: Numeral, time: u8, wording: Wording?, objects: Numerals, goes_on: Bool }
 
 fn Comparison.is_year(self, object: Numeral) -> Bool {
-  @link is none
+  @wording is none
     and object.marking is :bare | :zeros
     and @subject.magnitude.value < 1000 <= object.magnitude.value <= 9999
 }
 
 fn Comparison.sample(self) -> Sample {
-  (verb, phrase, sense) = if @link is some(link) {
-    (copy link.verb, copy link.phrase, link.sense)
+  (verb, phrase, sense) = if @wording is some(wording) {
+    (copy wording.lead, copy wording.phrase, wording.sense)
   } else {
     pick(phrases_of_time, @time)
   }
@@ -318,12 +251,12 @@ test "any letter can end a sentence as a place's name, but circa never ends one"
 ) {
   place = pick(["trench", "Trench", "area", "square", "section", "test pit"], kind)
   for letter in "ABCDEFGHIJKLMNOPQRSTUVWXYZ".chars {
-    plain = Sample { ..first.plain(), text: "{first.text()}, in {place} {letter}." }
+    plain = Sample { ..first.plain(), text: "{first.in_form()}, in {place} {letter}." }
     expect_read([plain, guess.about(second), Sample { text: "Perhaps {place} {letter}." }, plain])
   }
 
-  doubted = "{first.text()}, in a {place} c. 2 m wide (TBC)."
-  expect_read([Sample { text: doubted, italics: [first.link.phrase] }])
+  doubted = "{first.in_form()}, in a {place} c. 2 m wide (TBC)."
+  expect_read([Sample { text: doubted, italics: [first.wording.phrase] }])
 }
 
 test "a sentence ends with its line, whichever break a word processor wrote" {
@@ -373,8 +306,8 @@ const abbreviated: List<Text> = [
 test "a guess stays whole around any abbreviation" (first: Clause, second: Clause, doubt: u8) {
   mark = pick(doubts, doubt)
   for aside in abbreviated {
-    for text in ["{second.text()} ({aside}), {mark}.", "{mark}, {aside}: {second.text()}."] {
-      expect_read([first.plain(), Sample { text, italics: [second.link.phrase] }, first.plain()])
+    for text in ["{second.in_form()} ({aside}), {mark}.", "{mark}, {aside}: {second.in_form()}."] {
+      expect_read([first.plain(), Sample { text, italics: [second.wording.phrase] }, first.plain()])
     }
   }
 }
@@ -386,7 +319,7 @@ test "a sentence can end with a temperature, a bag's letter or a no" {
 }
 
 test "a plain statement counts after any ordinary end of a sentence" (clause: Clause) {
-  worded = Sample { ..clause.plain(), text: "Layer {Clause { ..clause, form: 0 }.text()}." }
+  worded = Sample { ..clause.plain(), text: "Layer {clause.text()}." }
   for letter in "ABCDEFGHIJKLMNOPQRSTUVWXYZ".chars {
     for ending in ["bag", "phase", "trenches A and", "areas A, B,", "600 °", "500 B."] {
       gap = if ending.ends_with("°") or ending.ends_with(".") { "" } else { " " }
@@ -435,17 +368,17 @@ test "digits that are joined by a comma state nothing, but don't pass in silence
 }
 
 test "a list with no spaces is in italics wherever it stands, unless it's a measurement" (
-  link: Link,
+  wording: Wording,
   first: u16,
   rest: Numerals,
   measure: u8,
 ) {
   joined = "{first}," + rest.map(numeral => "{numeral.magnitude.value}").join(",")
-  said = "3 {link.verb}{link.phrase}"
+  said = "3 {wording.singular()}"
   for ending in ["", "a", " (ash)", " in the north", " and 6", " sherds"] {
     for noun in ["", "layers "] {
       expect seen("{said} {noun}{joined}{ending}.")
-        == Seen { boxes: seen("{said} sand.").boxes, italics: link.phrase }
+        == Seen { boxes: seen("{said} sand.").boxes, italics: wording.phrase }
     }
   }
 

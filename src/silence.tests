@@ -1,7 +1,7 @@
 // A sentence that relates two deposits by a known phrase never passes in silence.
 import ./choices { pick }
 import ./findings { Findings }
-import ./remarks { Seen, seen }
+import ./reading/helpers { Seen, italics, seen }
 
 test "a statement that can't be read is in italics" {
   notes = """
@@ -99,8 +99,6 @@ test "a phrase stays plain with one deposit, before a measurement or a year, or 
   )
   expect (notes, seen(notes).italics) == (notes, "")
 }
-
-fn italics(notes: Str) -> Text { seen(notes).italics }
 
 test italics {
   "Perhaps 9 overlies 14 and sealed 15."        => "overlies, sealed"

@@ -1,0 +1,72 @@
+// Generated sentences, for the tests in this folder. The words that go into them are written out in
+// the tests, so that a slip in the vocabulary can't change both sides.
+import ../choices { pick }
+import ../findings { Findings }
+import ../grammar { Statement }
+import ../vocabulary { Sense }
+import ../words
+
+// With one subject, `lead` and `phrase` make the verb.
+pub table Wording | lead: Str | phrase: Str   | plural: Str       | sense: Sense {
+  cuts            | ""        | "cuts"        | "cut"             | :later
+  seals           | ""        | "seals"       | "seal"            | :later
+  overlies        | ""        | "overlies"    | "overlie"         | :later
+  over            | "is "     | "over"        | "are over"        | :later
+  under           | "lies "   | "under"       | "lie under"       | :earlier
+  cut_by          | "is "     | "cut by"      | "are cut by"      | :earlier
+  sealed          | "is "     | "sealed by"   | "are sealed by"   | :earlier
+  same            | "is "     | "the same as" | "are the same as" | :same
+  equals          | ""        | "equals"      | "are equal to"    | :same
+}
+
+pub fn Wording.singular(self) -> Text { "{@lead}{@phrase}" }
+
+// `form` chooses the words that `in_form` puts around it.
+pub data Clause { subject: u8, wording: Wording, object: u8, form: u8 = 0 }
+
+pub fn Clause.text(self) -> Text { "{@subject} {@predicate()}" }
+
+pub fn Clause.predicate(self) -> Text { "{@wording.singular()} {@object}" }
+
+// Some forms doubt what a thing is, which says nothing of where it lies.
+pub fn Clause.in_form(self) -> Text {
+  verb = @wording.singular()
+  forms: List<Text> = [
+    @text(),
+    "Layer {@subject} {verb} the ash ({@object}) in the north",
+    "{@subject}, a probable pit, {verb} {@object}",
+    "{@subject} {verb} {@object} and contains a possible hearth",
+    "A tentative floor ({@subject}) {verb} provisional layer {@object}",
+    "{@subject} {verb} {@object} (confirmed, and to be drawn)",
+  ]
+  pick(forms, @form)
+}
+
+pub fn Clause.about(self, object: u8) -> Statement {
+  Statement { subject: "{@subject}", sense: @wording.sense, object: "{object}" }
+}
+
+pub fn Clause.statement(self) -> Statement { @about(@object) }
+
+pub fn Clause.plain(self) -> Sample { Sample { text: "{@in_form()}.", statements: [@statement()] } }
+
+// A sentence, with how it should be read.
+pub data Sample { text: Text, statements: List<Statement> = [], italics: List<Text> = [] }
+
+// Each has to be read as it should, whatever the ones around it say.
+pub fn expect_read(samples: [Sample]) {
+  notes = samples.map(sample => sample.text).join(" ")
+  findings = Findings.of(notes)
+  expect samples == findings.sentences.map(sentence => Sample {
+    text: sentence.span.text_in(notes),
+    statements: sentence.reading.statements,
+    italics: sentence.reading.skipped.map(span => span.text_in(notes)),
+  })
+
+  expect findings.site.relations.size == samples.sum(sample => sample.statements.size)
+}
+
+pub fn expect_states(sentence: Str, statements: [Statement]) {
+  read = words.sentences(sentence).flat_map(run => grammar.read(run).statements)
+  expect "{sentence} {read}" == "{sentence} {statements}"
+}
