@@ -50,7 +50,7 @@ test "where an entry ends" {
   }
 }
 
-test "the old rules hold inside an entry" {
+test "in an entry, a guess, a denial, a measurement or a year affects only its own sentence" {
   notes = "(13) Probably a hearth. No finds. Over 20 cm thick. Earlier than 1850. "
     + "Cuts 14 (ash) and 15. Same as 16? Not under 17."
   expect seen(notes)

@@ -146,15 +146,28 @@ test "a clause whose subject is unclear is left out" {
   expect stated("14 has a bone that is burnt and lies on 9.") == ""
 }
 
-test "sentences that once gave a false statement" {
+test "being the same in colour isn't being the same" {
   expect stated("7 is the same as 11 in colour.") == ""
+}
+
+test "a denial of certainty makes a guess" {
   expect stated("14 lies under 9 (not yet confirmed).") == ""
   expect stated("14 lies under 9, but I'm not sure.") == ""
-  expect stated("Sample #3 lies under 9.") == ""
+}
+
+test "a # doesn't make a sample a deposit" { expect stated("Sample #3 lies under 9.") == "" }
+
+test "a deposit that was dug or emptied is no subject of the next clause" {
   expect stated("We dug layer 3 and 4 cuts 5.") == ""
   expect stated("Emptied pit 3, 14 lies under 9.") == "14<9"
+}
+
+test "a comma doesn't carry on past something else in or near the deposit" {
   expect stated("14 contains a hearth, cut into 15.") == ""
   expect stated("14 is ash around a hearth (16), cut into 15.") == ""
+}
+
+test "a verb after a place takes the number before it, unless it's in another clause" {
   expect stated("3 cuts 4 and 5 in the north overlies 6.") == "3>4"
   expect stated("3 cuts 4 at the end where it is deep.") == "3>4"
 }

@@ -444,7 +444,9 @@ test "a pair after a phrase states the same with both as without it" {
   }
 }
 
-expect seen("(9) Ash. {each("Cuts", "Fills")} both 14 and 15.").links == "9>14, 9>15"
+test "an opening Cuts or Fills is a verb before both" {
+  expect seen("(9) Ash. {each("Cuts", "Fills")} both 14 and 15.").links == "9>14, 9>15"
+}
 
 test "a test pit or a spit is no deposit" {
   notes = """
@@ -486,7 +488,9 @@ test "a test pit or a spit is read as a trench is, wherever it stands" {
   }
 }
 
-test "and whatever the words around it" (choices: List<u8>) {
+test "a test pit or a spit is read as a trench is, whatever words are around it" (
+  choices: List<u8>,
+) {
   pool = "$ $s 1 2 (3) , . : ( ) and in the is are cuts under it which".words().list()
   expect_read_as_trench(choices.map(choice => pick(pool, choice)).join(" "))
 }
