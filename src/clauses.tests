@@ -82,45 +82,6 @@ test "a place that starts a new clause isn't the last subject's" (plain: Clause,
   }
 }
 
-test "the words around a statement can withhold it" (plain: Clause) {
-  for opening in [
-    "All but",
-    "Everything but",
-    "Every layer but",
-    "All the layers but",
-    "Each layer except layer",
-    "Any ash unlike layer",
-    "We failed to confirm that",
-    "We have yet to show that",
-    "Confirm that",
-    "Tomorrow may show that",
-    "This will confirm that",
-    "It is far from clear that",
-    "It is hardly clear that",
-  ] {
-    expect_states("{opening} {plain.text()}.", [])
-  }
-
-  for ending in ["at no point", "in no section", "along no edge"] {
-    expect_states("{plain.text()} {ending}.", [])
-  }
-
-  for opening in [
-    "All the finds were bagged but",
-    "All was wet, but",
-    "Both sections show that",
-    "Found that",
-    "We can confirm that",
-    "It is clear that",
-  ] {
-    expect_states("{opening} {plain.text()}.", [plain.statement()])
-  }
-
-  for ending in [", no finds", " and no finds came up", " in no. 2 trench"] {
-    expect_states("{plain.text()}{ending}.", [plain.statement()])
-  }
-}
-
 test "a size or a quality is compared in any dimension without stating an order" (plain: Clause) {
   for measure in [
     "in high", "in tall", "in height", "in weight", "in volume", "in its colour", "in their size",

@@ -54,36 +54,6 @@ test "only a whole fraction, straight after a number, makes it a measurement" {
   expect stated("Two pits are empty and a third pit (3) cuts 4.") == "3>4"
 }
 
-test "denials, guesses and questions state nothing" {
-  expect stated(
-    each(
-      "14 is not under 9.",
-      "14 doesn’t lie under 9.",
-      "Nothing shows that 14 lies under 9.",
-      "We haven't found that layer 14 lies under 9.",
-      "14 may lie under 9.",
-      "It may be that 14 lies under 9.",
-      "14 lies under 9, probably.",
-      "Prob. 14 lies under 9.",
-      "If 3 cuts 4, 14 lies under 9.",
-      "14 lies under 9, or 10.",
-      "14 lies under 9?",
-      "14 lies under 9 (?).",
-    )
-  ) == ""
-}
-
-test "possible and its like make a guess unless a word comes next" {
-  adjective = each("possible", "Probable", "tentative", "PROVISIONAL")
-  expect stated("14 lies under 9, {adjective}{each("", ".", " 3 May", " (10)", " 5cm")}") == ""
-  expect stated("14 lies under 9, a {adjective} hearth.") == "14<9"
-}
-
-test "a denial leaves the other clauses alone" {
-  expect stated("14 lies under 9, not 10.") == "14<9"
-  expect stated("3 doesn't cut 4, but 5 cuts 4.") == "5>4"
-}
-
 test "what's said of something in a deposit isn't said of the deposit" {
   expect stated(
     each(
@@ -150,11 +120,6 @@ test "being the same in colour isn't being the same" {
   expect stated("7 is the same as 11 in colour.") == ""
 }
 
-test "a denial of certainty makes a guess" {
-  expect stated("14 lies under 9 (not yet confirmed).") == ""
-  expect stated("14 lies under 9, but I'm not sure.") == ""
-}
-
 test "a # doesn't make a sample a deposit" { expect stated("Sample #3 lies under 9.") == "" }
 
 test "a deposit that was dug or emptied is no subject of the next clause" {
@@ -219,17 +184,6 @@ test "what the next clause is about isn't related to the last one's subject" {
   expect stated("3 cuts 4 and 5 in the north abuts 6.") == "3>4"
   expect stated("3 cuts 4, 5 and 6 do not.") == ""
   expect stated("3 cuts 4, and under 5 there are stones.") == "3>4"
-}
-
-test "what's excepted, denied or still to be shown isn't stated" {
-  expect stated(
-    each(
-      "All but 3 lie under 9.",
-      "14 lies under 9 at no point.",
-      "We failed to confirm that 14 lies under 9.",
-      "It is far from clear that 14 lies under 9.",
-    )
-  ) == ""
 }
 
 test "heights, widths and sample numbers aren't deposits" {

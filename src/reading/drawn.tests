@@ -70,3 +70,42 @@ pub fn expect_states(sentence: Str, statements: [Statement]) {
   read = words.sentences(sentence).flat_map(run => grammar.read(run).statements)
   expect "{sentence} {read}" == "{sentence} {statements}"
 }
+
+pub const doubts: List<Text> = [
+  "TBC", "to be confirmed", "I believe", "we reckon", "hypothesis", "tentatively", "provisionally",
+  "possible", "probable", "tentative", "provisional", "perhaps", "I think", "not yet confirmed",
+]
+
+pub data Guess { doubt: u8, place: u8, is_shouted: Bool }
+
+pub fn Guess.about(self, clause: Clause) -> Sample {
+  doubt = pick(doubts, @doubt)
+  said = clause.in_form()
+  places: List<Text> = [
+    "{said} ({doubt}).",
+    "{said}, {doubt}.",
+    "{said} - {doubt}!",
+    "{doubt}: {said}.",
+    "{doubt}, {said}.",
+    "{said} ({doubt} 3 May).",
+    "{said}; the date is “{doubt}”.",
+  ]
+  text = pick(places, @place)
+  phrase = clause.wording.phrase
+  if @is_shouted {
+    return Sample { text: text.upper_ascii(), italics: [phrase.upper_ascii()] }
+  }
+
+  Sample { text, italics: [phrase] }
+}
+
+// What can follow the number in a measurement.
+pub const measures: List<Text> = [
+  "m",
+  "cm",
+  "and a half metres",
+  "and a quarter inches",
+  "and a third m",
+  "And A Half",
+  "and  a half",
+]
