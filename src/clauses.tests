@@ -82,32 +82,6 @@ test "a place that starts a new clause isn't the last subject's" (plain: Clause,
   }
 }
 
-test "a size or a quality is compared in any dimension without stating an order" (plain: Clause) {
-  for measure in [
-    "in high", "in tall", "in height", "in weight", "in volume", "in its colour", "in their size",
-    "in, and grey", "across", "across, and grey", "(cm)", "(m) thick", "(BP)", "and 3/4 m",
-  ] {
-    expect_states("{plain.text()} {measure}.", [])
-  }
-
-  for place in ["in its centre", "in area B", "across the trench", "(ash)", "and 3.5 m of sand"] {
-    expect_states("{plain.text()} {place}.", [plain.statement()])
-  }
-}
-
-test "several samples are no more deposits than one is" (plain: Clause, other: u8) {
-  said = "{plain.wording.plural} {plain.object}"
-  for thing in ["Sample", "Find", "Bag", "Photo", "Plan", "Drawing", "Section", "Square"] {
-    expect_states("{thing}s ({other}) and ({plain.subject}) {said}.", [])
-    expect_states("{thing} {other}, {plain.text()}.", [plain.statement()])
-
-    // "Cut" could be one deposit's verb, in the past.
-    if plain.wording is not :cuts {
-      expect_states("{thing}s {other}, {plain.subject} {said}.", [])
-    }
-  }
-}
-
 test "every phrase between two deposits is either underlined or in italics" (
   plain: Clause,
   choices: List<u8>,
@@ -126,47 +100,6 @@ test "every phrase between two deposits is either underlined or in italics" (
     for word in sentence.filter(word => word.text is "under" | "seals" | "over") {
       marked = reading.phrases + reading.skipped
       expect marked.count(span => span.start <= word.span.start < span.end) == 1
-    }
-  }
-}
-
-test "a measurement in a description doesn't change what the rest says" (plain: Clause, size: u8) {
-  (subject, object) = (plain.subject, plain.object)
-  endings: List<(Text, List<Statement>)> = [
-    (" and the fill of {object}", [Statement { ..plain.statement(), sense: :later }]),
-    (", under {object}", [Statement { ..plain.statement(), sense: :earlier }]),
-    (", and {plain.predicate()}", [plain.statement()]),
-    (" beside 7 and the fill of {object}", []),
-    (" and not the fill of {object}", []),
-    (" and the hearth is red and {plain.predicate()}", []),
-  ]
-  measurements: List<Text> = [
-    "{size} cm thick",
-    "{size}cm thick",
-    "about {size} centimetres deep",
-    "over {size} m long",
-    "{size} to 300 mm thick",
-    "{size} - 300 mm thick",
-    "between {size} and 300 mm in depth",
-    "{size} x 2.5 m",
-    "{size} and a half metres wide",
-    "{size} and 3/4 m wide",
-    "{size} in thick",
-    "{size}\" thick",
-    "{size} (cm) thick",
-    "{size} cm thick and 2 m wide",
-  ]
-  for measured in measurements {
-    expect_states("{subject} is a pit {measured}, fills {object}.", [])
-  }
-
-  for (ending, statements) in endings {
-    expect_states("{subject} is dark silt{ending}.", statements)
-    for measured in measurements {
-      expect_states("{subject} is {measured}{ending}.", statements)
-      expect_states("{subject}: silt {measured}{ending}.", statements)
-      expect_states("{subject} is silt, {measured}{ending}.", statements)
-      expect_states("{subject} is silt ({measured}){ending}.", statements)
     }
   }
 }

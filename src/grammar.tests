@@ -30,30 +30,6 @@ test "lists, and several statements in a sentence" {
   expect stated("3 May: the section shows that 14 lies under 9.") == "14<9"
 }
 
-test "measurements and counts aren't deposits" {
-  amount = each(
-    "20 cm",
-    "20cm",
-    "2.5",
-    "50%",
-    "20 to 30 cm",
-    "20 - 30 cm",
-    "4 in thick",
-    `4"`,
-    "2 hearths",
-    "1,200",
-  )
-  expect stated("14 is over {amount}.") == ""
-  expect stated("14 lies under 9 and 10 cm of sand.") == "14<9"
-}
-
-test "only a whole fraction, straight after a number, makes it a measurement" {
-  expect stated("14 is over {each("2", "(2)", "layer 2")} and a half.") == ""
-  expect stated("14 lies under 9 and {each("a half-burnt log", "a quarry", "the third")}.")
-    == "14<9"
-  expect stated("Two pits are empty and a third pit (3) cuts 4.") == "3>4"
-}
-
 test "what's said of something in a deposit isn't said of the deposit" {
   expect stated(
     each(
@@ -89,25 +65,6 @@ test "which is about the deposit just before it" {
   expect stated("3 cuts 4, which in turn overlies 5, which seals 6.") == "3>4 4>5 5>6"
 }
 
-test "a year is judged against the subjects of its own clause" {
-  expect stated("1004 cuts 3, which predates 1850.") == "1004>3"
-  expect stated("3 cuts 1004, which predates 1005.") == "3>1004 1004<1005"
-  expect stated("9 is later than 1788 and earlier than 1850, but overlies 1004.") == "9>1004"
-  expect stated("1004 and 9 are earlier than 1850.") == ""
-  expect stated("1850 is later than 9.") == "1850>9"
-}
-
-test "which isn't about a year, nor the deposit before one" {
-  expect stated("9 is later than 1850, which overlies 5.") == ""
-  expect stated("9 is later than 14 and 1850, which overlies 5.") == "9>14"
-}
-
-test "a plural names the rest of its list as deposits" {
-  expect stated("9 predates layers 1004, 1005 and 1006.") == "9<1004 9<1005 9<1006"
-  expect stated("9 predates 1850 and layers 1004 and 1005.") == "9<1004 9<1005"
-  expect stated("9 predates {each("lens 14", "the dumps (14)")} and 1850.") == "9<14"
-}
-
 test "a clause whose subject is unclear is left out" {
   expect stated("11 fills 12, cut into 15.") == "11>12"
   expect stated("3 cuts 4, which overlies 5 and seals 6.") == "3>4 4>5"
@@ -119,8 +76,6 @@ test "a clause whose subject is unclear is left out" {
 test "being the same in colour isn't being the same" {
   expect stated("7 is the same as 11 in colour.") == ""
 }
-
-test "a # doesn't make a sample a deposit" { expect stated("Sample #3 lies under 9.") == "" }
 
 test "a deposit that was dug or emptied is no subject of the next clause" {
   expect stated("We dug layer 3 and 4 cuts 5.") == ""
@@ -186,19 +141,6 @@ test "what the next clause is about isn't related to the last one's subject" {
   expect stated("3 cuts 4, and under 5 there are stones.") == "3>4"
 }
 
-test "heights, widths and sample numbers aren't deposits" {
-  expect stated(
-    each(
-      "14 is over 4 in high.",
-      "14 is over 2 across.",
-      "14 is over 20 (cm) thick.",
-      "14 is over 2 and 3/4 m thick.",
-      "Samples (3) and (4) lie under 9.",
-      "The finds from 3, 4 lie under 9.",
-    )
-  ) == ""
-}
-
 test "a phrase in an aside is in italics, since it doesn't count" {
   expect skipped("14 (under 9) cuts 15.") == "under"
   expect skipped("2 (the fill of 3) lies under 9.") == "the fill of"
@@ -211,10 +153,6 @@ test "plain statements that only look like a new clause or a pit's fills" {
   expect stated("14 lies under 9 and over 15 in trench I.") == "14<9 14>15"
   expect stated("2 is a ditch silt, fills 3.") == "2>3"
   expect stated("3 is a pit with steep sides, fills 4 and 5.") == ""
-}
-
-test "a thickness doesn't stop a deposit from being a fill" {
-  expect stated("2 is 20 cm thick and the fill of 3.") == "2>3"
 }
 
 test "a remark in brackets doesn't end a list" {

@@ -109,3 +109,36 @@ pub const measures: List<Text> = [
   "And A Half",
   "and  a half",
 ]
+
+// The sizes are those on both sides of each limit.
+pub table Magnitude | value: Int {
+  one               | 9
+  three             | 999
+  least_of_four     | 1000
+  four              | 1850
+  most_of_four      | 9999
+  five              | 10000
+}
+
+pub type Marking = bare | zeros | lettered | round | square | hash | noun
+
+pub data Numeral { magnitude: Magnitude, marking: Marking }
+
+pub fn Numeral.text(self) -> Text {
+  value = @magnitude.value
+  match @marking {
+    :bare => "{value}"
+    :zeros => "0{value}"
+    :lettered => "{value}a"
+    :round => "({value})"
+    :square => "[{value}]"
+    :hash => "#{value}"
+    :noun => "layer {value}"
+  }
+}
+
+pub fn Numeral.deposit(self) -> Text {
+  if @marking is :lettered { @text() } else { "{@magnitude.value}" }
+}
+
+pub type Numerals = List<Numeral> where 1 <= it.size <= 3
