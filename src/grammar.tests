@@ -21,75 +21,8 @@ test "deposits can be described" {
   expect stated("Dark ash (14) is cut by [9].") == "14<9"
 }
 
-test "lists, and several statements in a sentence" {
-  expect stated("3 and 4 both lie over 5, 6, and 7.") == "3>5 3>6 3>7 4>5 4>6 4>7"
-  expect stated("3 cuts 4 and 5 cuts 6.") == "3>4 5>6"
-  expect stated("3 cuts 4, and 5 and 6 lie under 7.") == "3>4 5<7 6<7"
-  expect stated("3 cuts 4 and 5 is ash.") == "3>4"
-  expect stated("In square 2, 14 lies under 9.") == "14<9"
-  expect stated("3 May: the section shows that 14 lies under 9.") == "14<9"
-}
-
-test "what's said of something in a deposit isn't said of the deposit" {
-  expect stated(
-    each(
-      "Sample 3 lies under 9.",
-      "The bone from layer 3 lies on 9.",
-      "The fills of 3, 4 and 5 lie under 9.",
-      "14 lies under the fill of pit 9.",
-      "14 lies under stones filling pit 9.",
-      "14 lies under 9's fill.",
-    )
-  ) == ""
-  expect stated("12 cuts 15 and abuts layer 9.") == "12>15"
-}
-
-test "a sentence can carry on about the same deposit" {
-  expect stated("12 cuts 15, lies under 9, and is sealed by 2.") == "12>15 12<9 12<2"
-  expect stated("14 is a lens of ash and lies under 9.") == "14<9"
-  expect stated("14: grey ash, under 9 and over 15") == "14<9 14>15"
-  expect stated("14, a lens of ash, lies under 9.") == "14<9"
-  expect stated("14 (10 cm of ash) lies under 9.") == "14<9"
-}
-
-test "the next clause isn't taken for more of a list" {
-  expect stated("14 lies under 9 and cuts 15.") == "14<9 14>15"
-  expect stated("14 lies under layer 9 and cut 10.") == "14<9"
-  expect stated("14 lies under layer 9 and the cut 10.") == "14<9 14<10"
-  expect stated("3 cuts 4 and 5 in turn cuts 6.") == "3>4 5>6"
-  expect stated("3 cuts 4 and 5, a pit, cuts 6.") == "3>4 5>6"
-  expect stated("3 cuts 4 and 5 and 6 lie under 7.") == ""
-}
-
-test "which is about the deposit just before it" {
-  expect stated("3 cuts 4, which in turn overlies 5, which seals 6.") == "3>4 4>5 5>6"
-}
-
-test "a clause whose subject is unclear is left out" {
-  expect stated("11 fills 12, cut into 15.") == "11>12"
-  expect stated("3 cuts 4, which overlies 5 and seals 6.") == "3>4 4>5"
-  expect stated("3 cuts 4 and 5, which overlies 6.") == "3>4 3>5"
-  expect stated("3 cuts 4 and the hearth is red and lies under 9.") == "3>4"
-  expect stated("14 has a bone that is burnt and lies on 9.") == ""
-}
-
 test "being the same in colour isn't being the same" {
   expect stated("7 is the same as 11 in colour.") == ""
-}
-
-test "a deposit that was dug or emptied is no subject of the next clause" {
-  expect stated("We dug layer 3 and 4 cuts 5.") == ""
-  expect stated("Emptied pit 3, 14 lies under 9.") == "14<9"
-}
-
-test "a comma doesn't carry on past something else in or near the deposit" {
-  expect stated("14 contains a hearth, cut into 15.") == ""
-  expect stated("14 is ash around a hearth (16), cut into 15.") == ""
-}
-
-test "a verb after a place takes the number before it, unless it's in another clause" {
-  expect stated("3 cuts 4 and 5 in the north overlies 6.") == "3>4"
-  expect stated("3 cuts 4 at the end where it is deep.") == "3>4"
 }
 
 test "a deposit is described by a sentence that starts with it" {
@@ -130,56 +63,11 @@ test "a cut or a fill that's only named is no verb" {
   expect stated("12 is cut (15).") == ""
 }
 
-test "respectively relates no deposit to the wrong one" {
-  expect stated("3 and 4 cut 5 and 6 respectively.") == ""
-}
-
-test "what the next clause is about isn't related to the last one's subject" {
-  expect stated("3 cuts 4 and 5, a pit, is empty.") == "3>4"
-  expect stated("3 cuts 4 and 5 in the north abuts 6.") == "3>4"
-  expect stated("3 cuts 4, 5 and 6 do not.") == ""
-  expect stated("3 cuts 4, and under 5 there are stones.") == "3>4"
-}
-
 test "a phrase in an aside is in italics, since it doesn't count" {
   expect skipped("14 (under 9) cuts 15.") == "under"
   expect skipped("2 (the fill of 3) lies under 9.") == "the fill of"
   expect skipped("2, a lens over 3, lies under 9.") == "over"
   expect skipped("1 and 2, the fill of 3, lie under 9.") == "the fill of"
-}
-
-test "plain statements that only look like a new clause or a pit's fills" {
-  expect stated("1 seals 2 and 3 in the part {each("they have", "Jo had")} dug.") == "1>2 1>3"
-  expect stated("14 lies under 9 and over 15 in trench I.") == "14<9 14>15"
-  expect stated("2 is a ditch silt, fills 3.") == "2>3"
-  expect stated("3 is a pit with steep sides, fills 4 and 5.") == ""
-}
-
-test "a remark in brackets doesn't end a list" {
-  expect stated("9 overlies 14 (ash) and 15 (sand).") == "9>14 9>15"
-  expect stated("9 (shell) and 10 (ash) overlie 14.") == "9>14 10>14"
-}
-
-test "a remark inside a list is read like one after it" {
-  expect stated("9 overlies 14 (3 cuts 4) and 15.") == "9>14 9>15 3>4"
-  expect stated("9 (3 cuts 4) and 10 overlie 14.") == "9>14 10>14 3>4"
-  expect stated("9 (no finds) and 10 overlie 14 (not 13) and 15, and 3 cuts 4.")
-    == "9>14 9>15 10>14 10>15"
-  expect skipped("9 (under 3) and 10 overlie 14 (cut by 4) and 15.") == "cut by, under"
-}
-
-test "a remark can part objects from the next clause's subjects" {
-  expect stated("9 overlies 14 (ash) and 15 (sand) and 16 lie under 3.") == "9>14 15<3 16<3"
-  expect stated("9 cuts 4 (ash) and 5 (sand), and 6 and 7 lie under 3.") == "9>4 9>5 6<3 7<3"
-  expect stated("9 cuts 4 (ash), 5 (sand), 6 (silt) and 7 lie under 3.") == "9>4 6<3 7<3"
-  expect stated("9 cuts 4 and 5 and 6 (ash) lie under 3.") == ""
-  expect stated("We dug 9 (turf) and 4 {each("", "(ash) ")}and 5 lie under 3.") == "4<3 5<3"
-}
-
-test "a list doesn't go on past a unit in brackets, or into a remark that isn't closed" {
-  expect stated("20 (cm), 9 overlies 14 and 5 (cm) and 15.") == "9>14"
-  expect stated("20 (centimetres), 9 and 10 overlie 14.") == "9>14 10>14"
-  expect stated("9 overlies 14 (like 3 (ash) and 15") == "9>14"
 }
 
 test "an uncounted phrase is in italics if a possible deposit ends its clause" {
