@@ -1,8 +1,13 @@
-// Drawn sentences in which a number stands beside a phrase of order, but isn't related by it.
-import ./choices { pick }
-import ./grammar { Statement }
-import ./words
-import ./reading/drawn { Clause, expect_states }
+// The nouns "cut" and "fill" state nothing.
+import ../grammar { Statement }
+import ./drawn { Clause, expect_states }
+import ./helpers { seen, stated }
+
+test "a cut or a fill that's only named is no verb" {
+  expect stated("3 lies under 4 and the fill of 5.") == "3<4"
+  expect stated("Pit 3: fills 4 and 5.") == ""
+  expect stated("12 is cut (15).") == ""
+}
 
 test "the nouns cut and fill state nothing, and the verbs still do" (plain: Clause, other: u8) {
   subject = plain.subject
@@ -32,24 +37,6 @@ test "the nouns cut and fill state nothing, and the verbs still do" (plain: Clau
   }
 }
 
-test "every phrase between two deposits is either underlined or in italics" (
-  plain: Clause,
-  choices: List<u8>,
-) {
-  pool = ["under 7", "seals (8)", "over layer 9", "ash", "and", "which", "is", "not"]
-  aside = choices.first_items(8).map(choice => pick(pool, choice)).join(" ")
-  said = plain.predicate()
-  for text in [
-    "{plain.subject} ({aside}) {said}",
-    "{plain.subject}, a pit {aside}, {said}",
-    "{plain.text()} ({aside})",
-    "{plain.subject} {aside} {said}",
-  ] {
-    sentence = words.sentences(text)[0]
-    reading = grammar.read(sentence)
-    for word in sentence.filter(word => word.text is "under" | "seals" | "over") {
-      marked = reading.phrases + reading.skipped
-      expect marked.count(span => span.start <= word.span.start < span.end) == 1
-    }
-  }
+test "an opening Cuts or Fills is a verb before both" {
+  expect seen("(9) Ash. {each("Cuts", "Fills")} both 14 and 15.").links == "9>14, 9>15"
 }

@@ -1,7 +1,98 @@
-// A sentence that relates two deposits by a known phrase never passes in silence.
-import ./choices { pick }
-import ./findings { Findings }
-import ./reading/helpers { Seen, italics, seen }
+// What looks like a statement but doesn't count is in italics, and never passes in silence.
+import ../choices { pick }
+import ../findings { Findings }
+import ../grammar
+import ../words
+import ./drawn { Clause }
+import ./helpers { Seen, italics, seen, skipped, stated }
+
+test skipped {
+  "It lies under 9."          => "under"
+  "It cuts 9."                => "cuts"
+  "Perhaps 12 cuts 15."       => "cuts"
+  "14 lies under 9 mostly."   => "under"
+  "11 fills 12, cut into 15." => "cut into"
+  "14 lies under 9."          => ""
+  "14 is over 20 cm thick."   => ""
+  "We found over 200 shells." => ""
+  "We drew cut 12."           => ""
+}
+
+test "a phrase in an aside is in italics, since it doesn't count" {
+  expect skipped("14 (under 9) cuts 15.") == "under"
+  expect skipped("2 (the fill of 3) lies under 9.") == "the fill of"
+  expect skipped("2, a lens over 3, lies under 9.") == "over"
+  expect skipped("1 and 2, the fill of 3, lie under 9.") == "the fill of"
+}
+
+test "an uncounted phrase is in italics if a possible deposit ends its clause" {
+  for (sentence, phrase) in [
+    ("14 is ash under 9", "under"),
+    ("The pit cuts 5.", "cuts"),
+    ("Pit cuts 5.", "cuts"),
+    ("The pit cuts 5 and 6.", "cuts"),
+    ("The ditch cut 5.", "cut"),
+    ("Dark silt fills (4).", "fills"),
+    ("Doesn't cut 5.", "cut"),
+    ("Seems to fill 4.", "fill"),
+    ("“Overlies 15”", "Overlies"),
+    ("3 cuts 15-17.", "cuts"),
+    ("3 cuts layers 15/16 here.", "cuts"),
+    ("13 overlies the sand 14.", "overlies"),
+    ("13 overlies part of 14.", "overlies"),
+    ("Above: 14", "Above"),
+    ("Cut by: the ditch", "Cut by"),
+    ("13 lies under: 14 and 15.", "under"),
+  ] {
+    expect (sentence, stated(sentence), skipped(sentence)) == (sentence, "", phrase)
+  }
+}
+
+test "nouns, and phrases before other numbers, stay plain" {
+  expect skipped(
+    each(
+      "We emptied fill 3.",
+      "We emptied the upper fill (3).",
+      "We emptied fills 3 and 4.",
+      "Jo drew cuts 3 and 4.",
+      "Bone came from fills 3 and 4.",
+      "We drew the steep cut 12.",
+      "Cuts 5 and 6 are pits.",
+      "Fills 2 and 3: dark silt.",
+      "Fill 3 is silt.",
+      "Fill 3, a silt, is wet.",
+      "Cut 5.",
+      "14 is over 10-20 cm.",
+      "14 is over 1/2.",
+      "14 covers most of trench 2.",
+      "14 predates the survey of 1850.",
+      "14 predates AD 1850.",
+      "See below: 14 cuts 9.",
+    )
+  ) == ""
+}
+
+test "every phrase between two deposits is either underlined or in italics" (
+  plain: Clause,
+  choices: List<u8>,
+) {
+  pool = ["under 7", "seals (8)", "over layer 9", "ash", "and", "which", "is", "not"]
+  aside = choices.first_items(8).map(choice => pick(pool, choice)).join(" ")
+  said = plain.predicate()
+  for text in [
+    "{plain.subject} ({aside}) {said}",
+    "{plain.subject}, a pit {aside}, {said}",
+    "{plain.text()} ({aside})",
+    "{plain.subject} {aside} {said}",
+  ] {
+    sentence = words.sentences(text)[0]
+    reading = grammar.read(sentence)
+    for word in sentence.filter(word => word.text is "under" | "seals" | "over") {
+      marked = reading.phrases + reading.skipped
+      expect marked.count(span => span.start <= word.span.start < span.end) == 1
+    }
+  }
+}
 
 test "a statement that can't be read is in italics" {
   notes = """
@@ -117,4 +208,13 @@ test italics {
   "8 is the same layer as 9."                   => "the same layer as"
   "(13) Hearth. Cuts 14 and 15 is ash."         => "Cuts"
   "(5) Silt. Main fill of the north half of 4." => "fill of"
+}
+
+test "only a number that could be a deposit is in italics for being left out" {
+  expect seen("9 overlies 14 in trench 2, and is 20 cm thick. 9 is later than 15 and 1850.")
+    == Seen { boxes: "14, 15, 9", links: "9>14, 9>15" }
+  expect seen("2 is 20 cm thick and the fill of 3. 4 lies under 5 and the fill of 6.")
+    == Seen { boxes: "2, 3, 4, 5", links: "2>3, 5>4", italics: "the fill of, 6" }
+  expect seen("2 is ash with 3 sherds, and 9 overlies 14 where 9 meets 2.").italics == "3"
+  expect seen("2 is ash with 3 sherds. We dug 4.").italics == ""
 }
