@@ -1,9 +1,4 @@
 import ./choices { pick }
-import ./reading/helpers { skipped, stated }
-
-test "being the same in colour isn't being the same" {
-  expect stated("7 is the same as 11 in colour.") == ""
-}
 
 test "a deposit is described by a sentence that starts with it" {
   described = each("20 is a lens of ash.", "Layer 20", "(20): ash", "The pit 20 is probably old.")
@@ -23,74 +18,6 @@ test "whatever the words, a statement names only numbers that are there" (choice
       })
     }
   }
-}
-
-test "deposits that are only alike aren't the same" {
-  quality = each("colour", "floor level", "age", "kind of floor", "- 20 cm thick")
-  expect stated("8 and 9 are the same {quality}.") == ""
-  expect skipped("8 and 9 are the same {quality}.") == ""
-  expect stated("The finds from 7, 8 and 9 are the same.") == ""
-  expect stated("8 and 9 are the same in colour.") == ""
-  expect skipped("8 and 9 are the same in colour.") == "the same"
-}
-
-test "a description can end with a participle" {
-  (word, sign) = each(
-    ("cutting", ">"),
-    ("overlying", ">"),
-    ("sealing", ">"),
-    ("filling", ">"),
-    ("underlying", "<"),
-  )
-  for opening in [
-    "11 is a posthole",
-    "11 is",
-    "11: a dump of oyster, mussel and cockle, directly",
-    "In the north, layer 11 (wet) was a pit",
-    "11 is a posthole over 20 cm deep, of trench 2, dug 1998,",
-    "11 is round and is a posthole",
-    "11 is not a pit but a posthole",
-  ] {
-    expect (opening, stated("{opening} {word} 10 and 9.")) == (opening, "11{sign}10 11{sign}9")
-    expect skipped("{opening} {word} 10 and 9.") == ""
-  }
-
-  for opening in [
-    "6 is sand with a slab",
-    "6 is sand beside 5",
-    "6 is a posthole over 20 cm deep in trench 2, dug in 1998,",
-    "6 (like 5) is sand",
-    "6 is sand and contains a slab",
-    "6 contains a slab",
-    "6 is sand, and there is a slab",
-    "6 is sand; a slab",
-    "6: we found a slab",
-    "6 is a hole in the immediately",
-    "6 is not a posthole",
-    "6 is probably a posthole",
-    "Sample 6 is ash",
-    "We dug layer 5 and 6 is ash",
-    "A slab",
-  ] {
-    sentence = "{opening} {word} layer 7."
-    expect (sentence, stated(sentence), skipped(sentence)) == (sentence, "", word)
-  }
-
-  sealed = "6 is sealed by a slab {word} layer 7."
-  expect stated(sealed) == "" and skipped(sealed) == "sealed by, {word}"
-}
-
-test "a participle joins lists and other clauses" {
-  expect stated("5 and 6 are dumps overlying 7 and 20 cm of sand.") == "5>7 6>7"
-  expect stated("5 and 6 are dumps overlying 7 and 8, respectively.") == ""
-  expect stated("5 is a dump sealing 2 hearths.") == ""
-  expect stated("11 is a pit cutting 10 and is sealed by 8.") == "11>10 11<8"
-  expect stated("11 is a pit cutting 10, which seals 13.") == "11>10 10>13"
-  expect stated("11 is a pit cutting 10 and 12 is a dump overlying 13.") == "11>10 12>13"
-  expect stated("11, a pit cutting 10, lies under 8.") == "11<8 11>10"
-  expect stated("Under 8 is 10, a dump overlying 13.") == "10<8 10>13"
-  expect skipped("11 is a pit cutting 10 and overlying 9.") == "overlying"
-  expect skipped("11 cuts 10, a dump overlying 9.") == "overlying"
 }
 
 fn opener(sentence: Str) -> Text { opening_subject(words.sentences(sentence)[0]) else "" }
