@@ -103,8 +103,6 @@ README.md lists the sentences that are known to be misread in spite of these.
 - A sentence that opens with another number ends an entry, as "(14) Sand" and "12 oyster" do, unless
   that's a measurement, a date or plainly a count, as in "3 sherds".
 - ", which overlies 15" ends an entry, since its subject is another deposit.
-- A deposit that's described before its number and has no verb, as in "Grey sand (15)", doesn't end
-  an entry.
 - For italics, and for being a pit, a heading counts to the end of its line, even once its entry has
   ended. So "Under" is in italics in "(13) Hearth. 8 seals it. Under it is 14."
 
