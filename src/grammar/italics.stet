@@ -269,6 +269,7 @@ fn numbering_in(statements: [Statement]) -> Numbering {
   for statement in statements {
     numbering.allow_for(statement.subject)
     numbering.allow_for(statement.object)
+    if numbering is :in_thousands { break }
   }
 
   numbering
