@@ -3,7 +3,8 @@
 // Units, verbs, prepositions and hollows each have a `sure_` list, whose words are trusted with
 // little or no look at those around them. Each also has a `possible_` list, which has those and
 // more, for the rules that look closer or that can afford a mistake. Add a word to just one list:
-// the sure one, unless it has another meaning in field notes.
+// the sure one, unless it has another meaning in field notes. Some that have none, such as
+// "centimetres" and "post-hole", are only in a possible list, and moving one changes what's read.
 import ./words { Word }
 
 // What a phrase says of the deposit before it, compared with the one after it.
